@@ -1,0 +1,51 @@
+// Parses a line into a request. README.md lists the commands.
+import ./mixes { Curve, Mix, Point }
+import ./rejection { Rejection }
+import ./units { Celsius, DegreeMinutes, Degrees, GapMinutes, Megapascals, Name, Strength }
+
+pub type Request = | define_mix(name: Name, mix: Mix)
+
+pub fn parse(line: [u8]) -> Request {
+  text = line.utf8() else fail Rejection.unknown_command
+  words = text.words().list()
+  match words[..] {
+    ["MIX", name, datum, max_gap, ..] => :define_mix(parse_name(name), Mix {
+      datum: parse_temperature(datum),
+      max_gap: parse_gap(max_gap),
+      curve: parse_curve(words[4..]),
+    })
+    ["MIX", ..] => fail Rejection.bad_arguments
+    else => fail Rejection.unknown_command
+  }
+}
+
+fn parse_name(word: Str) -> Name { Name.of(word) else fail Rejection.bad_name }
+
+fn parse_temperature(word: Str) -> Celsius {
+  degrees = Degrees.read(word) else fail Rejection.bad_temperature
+  Celsius.of(degrees) else fail Rejection.bad_temperature
+}
+
+fn parse_strength(word: Str) -> Strength {
+  megapascals = Megapascals.read(word) else fail Rejection.bad_strength
+  Strength.of(megapascals) else fail Rejection.bad_strength
+}
+
+fn parse_gap(word: Str) -> GapMinutes {
+  minutes = word.parse_digits(10) else fail Rejection.bad_gap
+  GapMinutes.of(minutes) else fail Rejection.bad_gap
+}
+
+fn parse_curve(words: [Str]) -> Curve {
+  Curve.of(words.map(word => parse_point(word))) else fail Rejection.bad_curve
+}
+
+// A point is written as in "12000:21.5".
+fn parse_point(word: Str) -> Point {
+  (maturity, some(strength)) = word.cut(':') else fail Rejection.bad_curve
+  number = maturity.parse_digits(10) else fail Rejection.bad_curve
+  Point {
+    maturity: DegreeMinutes.of(number) else fail Rejection.bad_curve,
+    strength: parse_strength(strength),
+  }
+}

@@ -1,0 +1,10 @@
+// Why a request was rejected. The client gets "ERR" and the case's name, and nothing is changed.
+pub type Rejection =
+  | unknown_command  // This also closes the connection.
+  | bad_arguments    // The command has too many words, too few, or one that it doesn't know.
+  | bad_name
+  | bad_temperature
+  | bad_strength
+  | bad_gap
+  | bad_curve
+  | name_taken  // Something different already has that name.

@@ -1,0 +1,20 @@
+// Names and quantities. Each one's range is part of its type, so it's checked once, where it's read
+// from a request or from the disk.
+
+pub type Name = Text where is_name(it)
+
+pub type Degrees = Decimal(1)
+pub type Celsius = Degrees where -50 <= it <= 120
+
+pub type Megapascals = Decimal(2)
+pub type Strength = Megapascals where 0 <= it <= 1_000
+
+// Maturity is time multiplied by how far the concrete is above its mix's datum temperature.
+pub type DegreeMinutes = Int where 0 <= it <= 1_000_000_000_000
+
+pub type GapMinutes = Int where 1 <= it <= 24 * 60
+
+fn is_name(text: Str) -> Bool {
+  1 <= text.size <= 64
+    and text.bytes.all(c => c is 'a'..='z' | 'A'..='Z' | '0'..='9' | '-' | '_' | '.')
+}
