@@ -1,5 +1,5 @@
 // A mix of concrete, and the curve that gives its strength at each maturity.
-import ./units { Celsius, DegreeMinutes, GapMinutes, Strength }
+import ./units { Celsius, DegreeMinutes, GapMinutes, Megapascals, Strength }
 
 const max_points = 256
 
@@ -12,6 +12,48 @@ pub data Mix {
   datum: Celsius,       // Concrete that's this cold or colder doesn't harden.
   max_gap: GapMinutes,  // Readings that are further apart than this earn nothing.
   curve: Curve,
+}
+
+// Follows a straight line from each point to the next, rounding down. The curve isn't extended: the
+// strength is zero before its first point, and stays level after its last.
+pub fn Mix.strength_at(self, maturity: DegreeMinutes) -> Strength {
+  // Concrete gets each of the plant's strengths once it's that mature, and no more until then.
+  claim every point in @curve {
+    if maturity >= point.maturity { result >= point.strength }
+  }
+
+  claim every point in @curve {
+    if maturity <= point.maturity { result <= point.strength }
+  }
+
+  claim if maturity < @curve[0].maturity { result == 0 }
+  claim result <= @curve[@curve.size - 1].strength
+
+  next = @curve.find_where(point => point.maturity > maturity)
+    else return @curve[@curve.size - 1].strength
+  if next == 0 { return 0 }
+  interpolate(@curve[next - 1], @curve[next], maturity)
+}
+
+fn interpolate(from: Point, to: Point, maturity: DegreeMinutes) -> Strength {
+  require from.maturity <= maturity < to.maturity, from.strength <= to.strength
+  claim from.strength <= result <= to.strength
+
+  rise = to.strength.units - from.strength.units
+  gained = rise * (maturity - from.maturity) / (to.maturity - from.maturity)
+  Megapascals.units(from.strength.units + gained)
+}
+
+// Returns the least maturity that gives this strength, or none if the mix never gets that strong.
+pub fn Mix.maturity_for(self, strength: Strength) -> DegreeMinutes? {
+  var low: DegreeMinutes = 0, high: DegreeMinutes = @curve[@curve.size - 1].maturity
+  if @strength_at(high) < strength { return none }
+  while low < high {
+    middle = (low + high) / 2
+    if @strength_at(middle) >= strength { high = middle } else { low = middle + 1 }
+  }
+
+  high
 }
 
 fn is_rising(points: [Point]) -> Bool {
