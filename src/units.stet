@@ -14,6 +14,9 @@ pub type DegreeMinutes = Int where 0 <= it <= 1_000_000_000_000
 
 pub type GapMinutes = Int where 1 <= it <= 24 * 60
 
+// Whole seconds since the start of 1970 (UTC), up to the end of the year 9999.
+pub type UnixTime = Int where 0 <= it <= 253_402_300_799
+
 fn is_name(text: Str) -> Bool {
   1 <= text.size <= 64
     and text.bytes.all(c => c is 'a'..='z' | 'A'..='Z' | '0'..='9' | '-' | '_' | '.')
