@@ -25,6 +25,15 @@ test "a mix survives a power failure, and can be repeated but not changed" {
   })
 }
 
+test "a girder needs its mix, and can be repeated but not changed" {
+  with_server(() => {
+    girder = "GIRDER g fast 2027-01-09T06:00:00Z core edge"
+    expect send("plant", girder) == "ERR no_such_mix"
+    for request in [mix, girder[..], girder[..]] { expect send("plant", request) == "OK" }
+    expect send("plant", "{girder}?") == "ERR name_taken"
+  })
+}
+
 test "a line that isn't a command closes the connection, and the lines after it aren't run" {
   with_server(() => {
     reply = write_bytes("plant", "HELLO\nMIX fast 0 30 1:1\n", 1s)

@@ -1,9 +1,13 @@
 // Parses a line into a request. README.md lists the commands.
+import time
+import ./girders { Girder, Sensor, Sensors }
 import ./mixes { Curve, Mix, Point }
 import ./rejection { Rejection }
-import ./units { Celsius, DegreeMinutes, Degrees, GapMinutes, Megapascals, Name, Strength }
+import ./units {
+  Celsius, DegreeMinutes, Degrees, GapMinutes, Megapascals, Name, Strength, UnixTime,
+}
 
-pub type Request = | define_mix(name: Name, mix: Mix)
+pub type Request = define_mix(name: Name, mix: Mix) | define_girder(name: Name, girder: Girder)
 
 pub fn parse(line: [u8]) -> Request {
   text = line.utf8() else fail Rejection.unknown_command
@@ -14,12 +18,22 @@ pub fn parse(line: [u8]) -> Request {
       max_gap: parse_gap(max_gap),
       curve: parse_curve(words[4..]),
     })
-    ["MIX", ..] => fail Rejection.bad_arguments
+    ["GIRDER", name, mix, cast_at, ..] => :define_girder(parse_name(name), Girder {
+      mix: parse_name(mix),
+      cast_at: parse_time(cast_at),
+      sensors: parse_sensors(words[4..]),
+    })
+    ["MIX" | "GIRDER", ..] => fail Rejection.bad_arguments
     else => fail Rejection.unknown_command
   }
 }
 
 fn parse_name(word: Str) -> Name { Name.of(word) else fail Rejection.bad_name }
+
+fn parse_time(word: Str) -> UnixTime {
+  moment = time.parse(word) else fail Rejection.bad_time
+  UnixTime.of(moment.seconds()) else fail Rejection.bad_time
+}
 
 fn parse_temperature(word: Str) -> Celsius {
   degrees = Degrees.read(word) else fail Rejection.bad_temperature
@@ -48,4 +62,13 @@ fn parse_point(word: Str) -> Point {
     maturity: DegreeMinutes.of(number) else fail Rejection.bad_curve,
     strength: parse_strength(strength),
   }
+}
+
+fn parse_sensors(words: [Str]) -> Sensors {
+  Sensors.of(words.map(word => parse_sensor(word))) else fail Rejection.bad_sensors
+}
+
+// A sensor is required unless its name is followed by a question mark.
+fn parse_sensor(word: Str) -> Sensor {
+  Sensor { name: parse_name(word.trim_suffix("?")), is_required: not word.ends_with("?") }
 }

@@ -17,3 +17,20 @@ expect parse("MIX m 0 1441 5:1") fails :bad_gap
 expect parse("MIX m 0 30 5:-1") fails :bad_strength
 expect parse("") fails :unknown_command
 expect parse([0xff]) fails :unknown_command
+
+test "a girder has a mix, a time of casting and sensors" {
+  sensors: Sensors = [
+    Sensor { name: "core", is_required: true },
+    Sensor { name: "air", is_required: false },
+  ]
+  expect parse("GIRDER g m 1970-01-01T01:01:00.9+01:00 core air?")
+    == :define_girder("g", Girder { mix: "m", cast_at: 60, sensors })
+}
+
+test "a girder needs a required sensor, and can't have a name twice or too many" {
+  sensors = each("", "air?", "core core", "core core?", "a b c d e f g h i j k l m n o p q")
+  expect parse("GIRDER g m 2027-01-09T06:00:00Z {sensors}") fails :bad_sensors
+}
+
+expect parse("GIRDER g m 2027-01-09T06:00:00 core") fails :bad_time
+expect parse("GIRDER g m 1969-12-31T23:59:59.5Z core") fails :bad_time

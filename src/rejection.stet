@@ -3,8 +3,11 @@ pub type Rejection =
   | unknown_command  // This also closes the connection.
   | bad_arguments    // The command has too many words, too few, or one that it doesn't know.
   | bad_name
+  | bad_time
   | bad_temperature
   | bad_strength
   | bad_gap
   | bad_curve
+  | bad_sensors
+  | no_such_mix
   | name_taken  // Something different already has that name.

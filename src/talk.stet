@@ -43,6 +43,10 @@ fn respond(line: [u8]) -> Text {
       database.change(rules.no_caller(), (state, _) => state.define_mix(name, mix))
       "OK"
     }
+    :define_girder(name, girder) => {
+      database.change(rules.no_caller(), (state, _) => state.define_girder(name, girder))
+      "OK"
+    }
   }
 }
 
