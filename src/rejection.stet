@@ -10,4 +10,5 @@ pub type Rejection =
   | bad_curve
   | bad_sensors
   | no_such_mix
+  | too_many_readings
   | name_taken  // Something different already has that name.

@@ -1,0 +1,60 @@
+// Every sensor's readings, which are kept on disk, and a tally of each sensor's, which is kept in
+// memory. Only this module can edit them, so they always change together.
+import server/store
+import ./maturity { Credit, Sample, Temperatures }
+import ./mixes { Mix }
+import ./rejection { Rejection }
+import ./units { Celsius, Name, UnixTime }
+
+// A call completes with its sensors' whole histories, so they have to fit in memory.
+const max_samples_per_sensor = 100_000
+
+pub data Reading { time: UnixTime, celsius: Celsius }
+
+pub data Tally { credit: Credit, sample_count: Size, latest: Sample }
+
+// The keys begin with the girder's name and the sensor's.
+pub type Histories {
+  samples: store.Table<(Name, Name, UnixTime), Temperatures, store.OnDisk> = store.Table(),
+  tallies: store.Table<(Name, Name), Tally> = store.Table(),
+}
+
+pub Histories is store.Tables
+
+pub fn Histories.new() -> Histories { Histories {} }
+
+// Returns none if the sensor has no readings yet.
+pub fn Histories.tally(self, girder: Name, sensor: Name) -> Tally? {
+  @tallies.get((girder, sensor))
+}
+
+// Takes a reading wherever it falls in the history, and only looks at its two neighbors.
+pub fn Histories.record(edit self, girder: Name, sensor: Name, mix: Mix, reading: Reading) {
+  key = (girder, sensor, reading.time)
+  known = @samples.get(key)
+  sample = Sample { time: reading.time, temperatures: maturity.merge(known, reading.celsius) }
+  if known == sample.temperatures { return }
+
+  previous = first_sample(@samples.all().under((girder, sensor)).before(key).reversed())
+  next = first_sample(@samples.all().under((girder, sensor)).after(key))
+  var tally = @tally(girder, sensor) else Tally { credit: 0, sample_count: 0, latest: sample }
+  var change = maturity.credit_added(mix, previous, sample, next)
+  if known is some(temperatures) {
+    change -= maturity.credit_added(mix, previous, Sample { ..sample, temperatures }, next)
+  } else {
+    if tally.sample_count >= max_samples_per_sensor { fail Rejection.too_many_readings }
+    tally.sample_count += 1
+  }
+
+  tally.credit += change
+  if next is none { tally.latest = sample }
+  @samples.put(key, sample.temperatures)
+  @tallies.put((girder, sensor), tally)
+}
+
+type Walk = store.Iter<(Name, Name, UnixTime), Temperatures, store.OnDisk>
+
+fn first_sample(take walk: Walk) -> Sample? {
+  row = try walk.next()
+  Sample { time: row.key().2, temperatures: row.value() }
+}
