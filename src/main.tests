@@ -1,10 +1,24 @@
 // These tests run the real main on a simulated network, disk and clock.
-import server/scenarios { checkpoint, power_loss, send_sigterm, set_disk_fault, start, write_bytes }
+import tasks
+import time
+import server/scenarios {
+  checkpoint, power_loss, send_sigterm, set_disk_fault, start, write_bytes, move_clock,
+}
 
 with scenarios
 
 fn with_server(scenario: fn()) {
-  scenarios.run(main, settings: ["--listen", "127.0.0.1:8090"], scenario)
+  scenarios.run(main, settings: ["--listen", "127.0.0.1:8090"], () => {
+    set_clock("08:00")
+    scenario()
+  })
+}
+
+// The tests all happen on one day, and write a time as in "06:30".
+fn at(time_of_day: Str) -> Text { "2027-01-09T{time_of_day}:00Z" }
+
+fn set_clock(time_of_day: Str) {
+  move_clock((time.parse(at(time_of_day)) else panic("that isn't a time")) - Clock.now())
 }
 
 // Sends a request on the named connection, which stays open, and returns the lines that follow.
@@ -14,6 +28,27 @@ fn send(connection: Str, request: Str) -> Text {
 
 // At 60 °C, this mix gains 1 MPa every ten minutes, up to 40 MPa.
 const mix = "MIX fast 0 30 0:0 24000:40"
+
+// Starts the server with the girder g, which was cast at 06:00. It's now 08:00.
+fn with_girder(scenario: fn()) {
+  with_server(() => {
+    expect send("plant", mix) == "OK"
+    expect send("plant", "GIRDER g fast {at("06:00")} core edge air?") == "OK"
+    scenario()
+  })
+}
+
+// Makes a request for g from pairs such as "06:30=60".
+fn readings(sensor: Str, pairs: Str) -> Text {
+  words = pairs.words().map(pair => "{at(pair[..5])} {pair[6..]}")
+  "READINGS g {sensor} {words.join(" ")}"
+}
+
+// Sends readings, and returns the sensor's total.
+fn record(sensor: Str, pairs: Str, connection: Str = "plant") -> Int {
+  reply = send(connection, readings(sensor, pairs))
+  reply.trim_prefix("OK maturity=").trim_suffix(" before_cast=0").to_int() else panic("{reply}")
+}
 
 test "a mix survives a power failure, and can be repeated but not changed" {
   with_server(() => {
@@ -59,5 +94,59 @@ test "a shutdown doesn't wait for an idle client" {
     send_sigterm()
     expect since.exit_codes() == [0]
     expect checkpoint().at - since.at < 1000
+  })
+}
+
+// ## Readings
+
+test "late readings fill a gap or lower the total, and repeats change nothing" {
+  with_girder(() => {
+    expect record("core", "07:00=60 06:00=60") == 0
+    expect record("core", "06:30=60") == 3600
+    expect record("core", "06:30=60 06:00=60") == 3600
+    expect record("core", "06:10=20") == 3000
+    expect record("core", "06:10=90") == 3000
+  })
+}
+
+test "readings from before the cast are left out" {
+  with_girder(() => {
+    expect send("plant", readings("core", "05:50=60 06:00=60 06:10=60"))
+      == "OK maturity=600 before_cast=1"
+  })
+}
+
+test "a request with a reading from the future is rejected whole" {
+  with_girder(() => {
+    expect send("plant", readings("core", "07:50=60 08:02=60")) == "ERR in_the_future"
+    expect record("core", "08:00=60 08:01=60") == 60
+  })
+}
+
+test "readings need a girder and one of its sensors" {
+  with_girder(() => {
+    expect send("plant", "READINGS h core {at("07:00")} 60") == "ERR no_such_girder"
+    expect send("plant", readings("top", "07:00=60")) == "ERR no_such_sensor"
+  })
+}
+
+test "loggers that send one sensor's readings at once get the same total in any order" {
+  with_girder(() => {
+    batches = ["06:00=20 06:40=60", "06:20=50 06:40=60", "06:20=40 07:00=60"]
+    _ = simulate(only: [], () => tasks.map_index(3, i => record("core", batches[i], "logger-{i}")))
+    expect record("core", "06:00=20") == 600 + 1000 + 1200
+  })
+}
+
+// This runs many times, each with a different fault inside `simulate`: a crash, a power loss, a
+// full disk or a failed sync, at each write and sync in turn.
+test "whatever fails, confirmed readings are kept, and sending them again is safe" {
+  with_girder(() => {
+    expect record("core", "06:00=60") == 0
+    reply = simulate(() => send("plant", readings("core", "06:10=60 06:20=60")))
+
+    total = record("core", "06:00=60", "again")
+    expect total == 1200 or (total == 0 and not reply.starts_with("OK"))
+    expect record("core", "06:10=60 06:20=60", "again") == 1200
   })
 }

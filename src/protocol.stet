@@ -1,13 +1,17 @@
 // Parses a line into a request. README.md lists the commands.
 import time
 import ./girders { Girder, Sensor, Sensors }
+import ./histories { Reading }
 import ./mixes { Curve, Mix, Point }
 import ./rejection { Rejection }
 import ./units {
   Celsius, DegreeMinutes, Degrees, GapMinutes, Megapascals, Name, Strength, UnixTime,
 }
 
-pub type Request = define_mix(name: Name, mix: Mix) | define_girder(name: Name, girder: Girder)
+pub type Request =
+  | define_mix(name: Name, mix: Mix)
+  | define_girder(name: Name, girder: Girder)
+  | record(girder: Name, sensor: Name, readings: List<Reading>)
 
 pub fn parse(line: [u8]) -> Request {
   text = line.utf8() else fail Rejection.unknown_command
@@ -23,7 +27,9 @@ pub fn parse(line: [u8]) -> Request {
       cast_at: parse_time(cast_at),
       sensors: parse_sensors(words[4..]),
     })
-    ["MIX" | "GIRDER", ..] => fail Rejection.bad_arguments
+    ["READINGS", girder, sensor, _, ..] =>
+      :record(parse_name(girder), parse_name(sensor), parse_readings(words[3..]))
+    ["MIX" | "GIRDER" | "READINGS", ..] => fail Rejection.bad_arguments
     else => fail Rejection.unknown_command
   }
 }
@@ -71,4 +77,14 @@ fn parse_sensors(words: [Str]) -> Sensors {
 // A sensor is required unless its name is followed by a question mark.
 fn parse_sensor(word: Str) -> Sensor {
   Sensor { name: parse_name(word.trim_suffix("?")), is_required: not word.ends_with("?") }
+}
+
+fn parse_readings(words: [Str]) -> List<Reading> {
+  if words.size % 2 != 0 { fail Rejection.bad_arguments }
+  var readings = List<Reading>()
+  for i in 0..words.size by 2 {
+    readings.push(Reading { time: parse_time(words[i]), celsius: parse_temperature(words[i + 1]) })
+  }
+
+  readings
 }

@@ -34,3 +34,10 @@ test "a girder needs a required sensor, and can't have a name twice or too many"
 
 expect parse("GIRDER g m 2027-01-09T06:00:00 core") fails :bad_time
 expect parse("GIRDER g m 1969-12-31T23:59:59.5Z core") fails :bad_time
+
+expect parse("READINGS g core 1970-01-01T00:01:00Z 21.5 1970-01-01T00:00:00Z -3")
+  == :record("g", "core", [Reading { time: 60, celsius: 21.5 }, Reading { time: 0, celsius: -3 }])
+
+expect parse("READINGS g core") fails :bad_arguments
+expect parse("READINGS g core 2027-01-09T06:00:00Z") fails :bad_arguments
+expect parse("READINGS g core 2027-01-09T06:00:00Z 120.1") fails :bad_temperature

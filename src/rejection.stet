@@ -10,5 +10,8 @@ pub type Rejection =
   | bad_curve
   | bad_sensors
   | no_such_mix
+  | no_such_girder
+  | no_such_sensor
+  | in_the_future  // A reading is dated later than the server's clock allows.
   | too_many_readings
   | name_taken  // Something different already has that name.

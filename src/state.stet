@@ -2,13 +2,19 @@
 import server/saved_state
 import server/store
 import ./girders { Girder }
+import ./histories { Histories, Reading }
+import ./maturity
 import ./mixes { Mix }
 import ./rejection { Rejection }
-import ./units { Name }
+import ./units { DegreeMinutes, Name, UnixTime }
+
+// How far ahead of the server's clock a sensor's may be. A reading dated later is only a forecast.
+const max_seconds_ahead = 60
 
 pub type State {
   mixes: store.Table<Name, Mix> = store.Table(),
   girders: store.Table<Name, Girder> = store.Table(),
+  pub readonly histories: Histories = Histories.new(),
 }
 
 pub State is store.Tables
@@ -32,4 +38,45 @@ pub fn State.define_girder(edit self, name: Name, girder: Girder) {
   if not @mixes.has(girder.mix) { fail Rejection.no_such_mix }
   existing = @girders.get(name) else return @girders.insert(name, girder)
   if existing != girder { fail Rejection.name_taken }
+}
+
+pub fn State.girder(self, name: Name) -> Girder {
+  @girders.get(name) else fail Rejection.no_such_girder
+}
+
+pub fn State.mix_of(self, girder: Girder) -> Mix {
+  @mixes.get(girder.mix) else panic("a girder's mix was defined first, and is never removed")
+}
+
+pub data Receipt {
+  maturity: DegreeMinutes,  // the sensor's total
+  before_cast: Size,        // how many readings were left out, as there was no concrete yet
+}
+
+// If this fails, discard the State, since it may have some of the readings.
+pub fn State.record(
+  edit self,
+  name: Name,
+  sensor: Name,
+  readings: [Reading],
+  now: UnixTime,
+) -> Receipt {
+  claim if succeeds {
+    every reading in readings { reading.time <= now + 60 }
+  }
+
+  girder = @girder(name)
+  if not girder.sensors.any(each => each.name == sensor) { fail Rejection.no_such_sensor }
+  if readings.any(reading => reading.time > now + max_seconds_ahead) {
+    fail Rejection.in_the_future
+  }
+
+  mix = @mix_of(girder)
+  in_concrete = readings.filter(reading => reading.time >= girder.cast_at)
+  for reading in in_concrete { @histories.record(name, sensor, mix, reading) }
+
+  Receipt {
+    maturity: maturity.whole_degree_minutes(@histories.tally(name, sensor)?.credit else 0),
+    before_cast: readings.size - in_concrete.size,
+  }
 }

@@ -7,6 +7,7 @@ import server/rules
 import ./protocol
 import ./rejection { Rejection }
 import ./state { database }
+import ./units
 
 const max_line_size = 64 << 10
 
@@ -46,6 +47,13 @@ fn respond(line: [u8]) -> Text {
     :define_girder(name, girder) => {
       database.change(rules.no_caller(), (state, _) => state.define_girder(name, girder))
       "OK"
+    }
+    :record(girder, sensor, readings) => {
+      receipt = database.change(
+        rules.no_caller(),
+        (state, tx) => state.record(girder, sensor, readings, units.clock_time(tx.now)),
+      )
+      "OK maturity={receipt.maturity} before_cast={receipt.before_cast}"
     }
   }
 }

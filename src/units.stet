@@ -17,6 +17,10 @@ pub type GapMinutes = Int where 1 <= it <= 24 * 60
 // Whole seconds since the start of 1970 (UTC), up to the end of the year 9999.
 pub type UnixTime = Int where 0 <= it <= 253_402_300_799
 
+pub fn clock_time(now: Moment) -> UnixTime {
+  UnixTime.of(now.seconds()) else panic("the clock is set between 1970 and 9999")
+}
+
 fn is_name(text: Str) -> Bool {
   1 <= text.size <= 64
     and text.bytes.all(c => c is 'a'..='z' | 'A'..='Z' | '0'..='9' | '-' | '_' | '.')
