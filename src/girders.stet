@@ -1,5 +1,6 @@
 // A girder, and the sensors that were cast into it.
-import ./units { Name, UnixTime }
+import ./maturity { Sample }
+import ./units { DegreeMinutes, Name, UnixTime }
 
 const max_sensors = 16
 
@@ -10,6 +11,21 @@ pub type Sensors = List<Sensor>
   where it.size <= max_sensors and it.any(sensor => sensor.is_required) and names_differ(it)
 
 pub data Girder { mix: Name, cast_at: UnixTime, sensors: Sensors }
+
+// What one sensor's readings come to so far.
+pub data Standing { sensor: Sensor, maturity: DegreeMinutes, latest: Sample? }
+
+// Returns the required sensor that decides the girder's strength, or the first of several that tie.
+pub fn weakest(standings: [Standing]) -> Standing {
+  require standings.any(standing => standing.sensor.is_required)
+  claim result.sensor.is_required and standings.has(result)
+  claim every other in standings {
+    if other.sensor.is_required { result.maturity <= other.maturity }
+  }
+
+  required = standings.filter(standing => standing.sensor.is_required)
+  required.min_by(standing => standing.maturity) else panic("one is required")
+}
 
 fn names_differ(sensors: [Sensor]) -> Bool {
   sensors.all(sensor => sensors.count(other => other.name == sensor.name) == 1)

@@ -150,3 +150,16 @@ test "whatever fails, confirmed readings are kept, and sending them again is saf
     expect record("core", "06:10=60 06:20=60", "again") == 1200
   })
 }
+
+test "the weakest required sensor decides the strength" {
+  with_girder(() => {
+    expect record("core", "06:00=60 06:30=60") == 1800
+    expect send("ann", "STATUS g")
+      == "OK strength=0.00 weakest=edge maturity=core:1800,edge:0,air:0"
+
+    expect record("edge", "06:00=50 06:30=50 07:00=50") == 3000
+    expect send("ann", "STATUS g")
+      == "OK strength=3.00 weakest=core maturity=core:1800,edge:3000,air:0"
+    expect send("ann", "STATUS h") == "ERR no_such_girder"
+  })
+}

@@ -35,6 +35,12 @@ pub fn Mix.strength_at(self, maturity: DegreeMinutes) -> Strength {
   interpolate(@curve[next - 1], @curve[next], maturity)
 }
 
+// So the least mature part of a girder is also its weakest.
+pub proof fn more_mature_is_never_weaker(mix: Mix, less: DegreeMinutes, more: DegreeMinutes) {
+  require less <= more
+  claim mix.strength_at(less) <= mix.strength_at(more)
+}
+
 fn interpolate(from: Point, to: Point, maturity: DegreeMinutes) -> Strength {
   require from.maturity <= maturity < to.maturity, from.strength <= to.strength
   claim from.strength <= result <= to.strength

@@ -12,6 +12,7 @@ pub type Request =
   | define_mix(name: Name, mix: Mix)
   | define_girder(name: Name, girder: Girder)
   | record(girder: Name, sensor: Name, readings: List<Reading>)
+  | status(girder: Name)
 
 pub fn parse(line: [u8]) -> Request {
   text = line.utf8() else fail Rejection.unknown_command
@@ -29,7 +30,8 @@ pub fn parse(line: [u8]) -> Request {
     })
     ["READINGS", girder, sensor, _, ..] =>
       :record(parse_name(girder), parse_name(sensor), parse_readings(words[3..]))
-    ["MIX" | "GIRDER" | "READINGS", ..] => fail Rejection.bad_arguments
+    ["STATUS", girder] => :status(parse_name(girder))
+    ["MIX" | "GIRDER" | "READINGS" | "STATUS", ..] => fail Rejection.bad_arguments
     else => fail Rejection.unknown_command
   }
 }

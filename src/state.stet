@@ -1,7 +1,7 @@
 // The stored data, and the rules that every change to it has to follow.
 import server/saved_state
 import server/store
-import ./girders { Girder }
+import ./girders { Girder, Standing }
 import ./histories { Histories, Reading }
 import ./maturity
 import ./mixes { Mix }
@@ -48,6 +48,20 @@ pub fn State.mix_of(self, girder: Girder) -> Mix {
   @mixes.get(girder.mix) else panic("a girder's mix was defined first, and is never removed")
 }
 
+// Returns a Standing for each of the girder's sensors, in the order that they were defined.
+pub fn State.standings(self, name: Name) -> List<Standing> {
+  @girder(name).sensors.map(sensor => Standing {
+    sensor,
+    maturity: @maturity(name, sensor.name),
+    latest: @histories.tally(name, sensor.name)?.latest,
+  })
+}
+
+fn State.maturity(self, girder: Name, sensor: Name) -> DegreeMinutes {
+  tally = @histories.tally(girder, sensor) else return 0
+  maturity.whole_degree_minutes(tally.credit)
+}
+
 pub data Receipt {
   maturity: DegreeMinutes,  // the sensor's total
   before_cast: Size,        // how many readings were left out, as there was no concrete yet
@@ -75,8 +89,5 @@ pub fn State.record(
   in_concrete = readings.filter(reading => reading.time >= girder.cast_at)
   for reading in in_concrete { @histories.record(name, sensor, mix, reading) }
 
-  Receipt {
-    maturity: maturity.whole_degree_minutes(@histories.tally(name, sensor)?.credit else 0),
-    before_cast: readings.size - in_concrete.size,
-  }
+  Receipt { maturity: @maturity(name, sensor), before_cast: readings.size - in_concrete.size }
 }

@@ -4,6 +4,7 @@ import error
 import net
 import server/listener
 import server/rules
+import ./messages
 import ./protocol
 import ./rejection { Rejection }
 import ./state { database }
@@ -53,7 +54,11 @@ fn respond(line: [u8]) -> Text {
         rules.no_caller(),
         (state, tx) => state.record(girder, sensor, readings, units.clock_time(tx.now)),
       )
-      "OK maturity={receipt.maturity} before_cast={receipt.before_cast}"
+      messages.receipt(receipt)
+    }
+    :status(girder) => {
+      state = database.state()
+      messages.status(state.mix_of(state.girder(girder)), state.standings(girder))
     }
   }
 }
