@@ -12,6 +12,12 @@ pub type Sensors = List<Sensor>
 
 pub data Girder { mix: Name, cast_at: UnixTime, sensors: Sensors }
 
+pub fn Girder.required_sensors(self) -> List<Sensor> {
+  claim every sensor in @sensors { result.has(sensor) == sensor.is_required }
+
+  @sensors.filter(sensor => sensor.is_required)
+}
+
 // What one sensor's readings come to so far.
 pub data Standing { sensor: Sensor, maturity: DegreeMinutes, latest: Sample? }
 

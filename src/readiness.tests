@@ -1,0 +1,58 @@
+import ./girders { Sensor }
+import ./maturity { Temperatures }
+import ./mixes { Point }
+
+// At 60 °C, this mix gains 1 MPa a minute.
+const mix = Mix {
+  datum: 0,
+  max_gap: 10,
+  curve: [Point { maturity: 0, strength: 0 }, Point { maturity: 2400, strength: 40 }],
+}
+
+const girder = Girder {
+  mix: "m",
+  cast_at: 0,
+  sensors: [
+    Sensor { name: "core", is_required: true },
+    Sensor { name: "air", is_required: false },
+    Sensor { name: "edge", is_required: true },
+  ],
+}
+
+// Each reading is a minute and a temperature.
+fn history(readings: [(Int, Celsius)]) -> History {
+  readings.map(((minute, celsius)) => {
+    Sample { time: minute * 60, temperatures: maturity.merge(none, celsius) }
+  })
+}
+
+fn is_ready(conditions: Conditions, core: History, edge: History, now: UnixTime) -> Bool {
+  complete(conditions, mix, girder, [core, edge], now) is not none
+}
+
+test "every required sensor has to be strong enough, however long ago that was" {
+  lift = Conditions { min_strength: 10 }
+  strong = history([(0, 60), (10, 60)])
+  almost = history([(0, 60), (10, 59.9)])
+  expect is_ready(lift, strong, strong, 1_000_000)
+  expect not is_ready(lift, strong, almost, 1_000_000)
+  expect not is_ready(lift, almost, strong, 1_000_000)
+}
+
+test "every required sensor has to be cool, by a recent reading" {
+  uncover = Conditions { max_temperature: 30 }
+  cool = history([(0, 60), (10, 30)])
+  warm_again = history([(0, 30), (10, 30.1)])
+  expect is_ready(uncover, cool, cool, 1200)
+  expect not is_ready(uncover, cool, cool, 1201)
+  expect not is_ready(uncover, cool, warm_again, 600)
+}
+
+test "of two readings for one second, the warmer has to be cool enough" {
+  doubtful: History = [Sample { time: 0, temperatures: Temperatures { coldest: 20, warmest: 31 } }]
+  expect not is_ready(Conditions { max_temperature: 30 }, doubtful, doubtful, 0)
+}
+
+test "nothing is ready while a required sensor has no readings" (conditions: Conditions) {
+  expect not is_ready(conditions, history([(0, 60), (10, 60)]), [], 600)
+}
