@@ -1,7 +1,7 @@
 // Every sensor's readings, which are kept on disk, and a tally of each sensor's, which is kept in
 // memory. Only this module can edit them, so they always change together.
 import server/store
-import ./maturity { Credit, Sample, Temperatures }
+import ./maturity { Credit, History, Sample, Temperatures }
 import ./mixes { Mix }
 import ./rejection { Rejection }
 import ./units { Celsius, Name, UnixTime }
@@ -26,6 +26,15 @@ pub fn Histories.new() -> Histories { Histories {} }
 // Returns none if the sensor has no readings yet.
 pub fn Histories.tally(self, girder: Name, sensor: Name) -> Tally? {
   @tallies.get((girder, sensor))
+}
+
+pub fn Histories.sample_count(self, girder: Name) -> Int {
+  @tallies.all().under(girder).values().sum(tally => tally.sample_count)
+}
+
+pub fn Histories.history(self, girder: Name, sensor: Name) -> History {
+  rows = @samples.all().under((girder, sensor))
+  rows.map(row => Sample { time: row.key().2, temperatures: row.value() })
 }
 
 // Takes a reading wherever it falls in the history, and only looks at its two neighbors.

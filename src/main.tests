@@ -2,7 +2,7 @@
 import tasks
 import time
 import server/scenarios {
-  checkpoint, power_loss, send_sigterm, set_disk_fault, start, write_bytes, move_clock,
+  checkpoint, power_loss, send_sigterm, set_disk_fault, start, write_bytes, wait, move_clock,
 }
 
 with scenarios
@@ -24,6 +24,10 @@ fn set_clock(time_of_day: Str) {
 // Sends a request on the named connection, which stays open, and returns the lines that follow.
 fn send(connection: Str, request: Str) -> Text {
   write_bytes(connection, "{request}\n", 1s).bytes().utf8_lossy().trim_end()
+}
+
+fn receive(connection: Str) -> Text {
+  write_bytes(connection, "", 1s).bytes().utf8_lossy().trim_end()
 }
 
 // At 60 °C, this mix gains 1 MPa every ten minutes, up to 40 MPa.
@@ -161,5 +165,101 @@ test "the weakest required sensor decides the strength" {
     expect send("ann", "STATUS g")
       == "OK strength=3.00 weakest=core maturity=core:1800,edge:3000,air:0"
     expect send("ann", "STATUS h") == "ERR no_such_girder"
+  })
+}
+
+// ## Calls
+
+// The calls that these lines complete.
+fn completed(lines: Str) -> List<Text> {
+  lines.lines().filter(line => line.starts_with("READY ")).map(line => Text(line.words().list()[1]))
+}
+
+test "a call waits for the weakest sensor, and completes once, with its readings" {
+  with_girder(() => {
+    expect completed(send("ann", "WAIT lift g strength>=3")) == []
+    _ = record("core", "06:00=60 06:30=70 06:30=80")
+    _ = record("edge", "06:00=60 06:40=60")
+    _ = record("air", "06:00=5")
+    expect completed(receive("ann")) == []
+
+    set_clock("08:05")
+    _ = record("edge", "06:20=60")
+    expect receive("ann") == """
+      SENSOR lift core strength=3.25 maturity=1950
+      READING lift core {at("06:00")} 60.0
+      READING lift core {at("06:30")} 70.0
+      READING lift core {at("06:30")} 80.0
+      SENSOR lift edge strength=4.00 maturity=2400
+      READING lift edge {at("06:00")} 60.0
+      READING lift edge {at("06:20")} 60.0
+      READING lift edge {at("06:40")} 60.0
+      READY lift {at("08:05")} strength=3.25 weakest=core
+      """
+
+    _ = record("edge", "07:00=60")
+    expect receive("ann") == ""
+    expect send("ann", "CANCEL lift") == "ERR no_such_call"
+  })
+}
+
+test "a call to uncover needs the girder to be strong and cool at the same time" {
+  with_girder(() => {
+    for sensor in ["core", "edge"] { _ = record(sensor, "07:20=20 07:30=20") }
+    expect completed(send("ann", "WAIT uncover g strength>=1 temperature<=30")) == []
+    for sensor in ["core", "edge"] { _ = record(sensor, "07:50=60") }
+    _ = record("core", "08:00=30")
+    expect completed(receive("ann")) == []
+    _ = record("edge", "08:00=30")
+    expect completed(receive("ann")) == ["uncover"]
+  })
+}
+
+test "a canceled call doesn't complete, and the others on its connection do" {
+  with_girder(() => {
+    for id in ["a", "b"] { _ = send("ann", "WAIT {id} g strength>=1") }
+    expect send("ann", "WAIT a g strength>=2") == "ERR name_taken"
+    expect send("bob", "CANCEL b") == "ERR no_such_call"
+    expect send("ann", "CANCEL a") == "OK"
+    for sensor in ["core", "edge"] { _ = record(sensor, "06:00=60 06:10=60") }
+    expect completed(receive("ann")) == ["b"]
+  })
+}
+
+test "a call that could never complete is rejected" {
+  with_girder(() => {
+    expect send("ann", "WAIT lift g strength>=40.01") == "ERR beyond_curve"
+    expect send("ann", "WAIT lift h strength>=1") == "ERR no_such_girder"
+  })
+}
+
+test "a call outlasts a quiet night, and can be opened again after a restart" {
+  with_girder(() => {
+    _ = send("ann", "WAIT lift g strength>=1")
+    wait(12h)
+    for sensor in ["core", "edge"] { _ = record(sensor, "06:00=60 06:10=60", "logger") }
+    expect completed(receive("ann")) == ["lift"]
+
+    _ = send("ann", "WAIT ship g strength>=40")
+    send_sigterm()
+    expect receive("ann") == "BYE shutting_down"
+    start([])
+    expect completed(send("again", "WAIT lift g strength>=1")) == ["lift"]
+  })
+}
+
+test "calls that are opened as the last readings arrive each complete once" {
+  with_girder(() => {
+    requests = [
+      readings("core", "06:00=60 06:10=60"),
+      readings("edge", "06:00=60 06:10=60"),
+      "WAIT lift g strength>=1",
+      "WAIT lift g strength>=1",
+    ]
+
+    replies = simulate(only: [], () => tasks.map_index(4, i => send("client-{i}", requests[i])))
+    for i in 2..4 {
+      expect completed("{replies[i]}\n{receive("client-{i}")}") == ["lift"]
+    }
   })
 }

@@ -1,8 +1,10 @@
 // Parses a line into a request. README.md lists the commands.
 import time
+import ./calls { Call }
 import ./girders { Girder, Sensor, Sensors }
 import ./histories { Reading }
 import ./mixes { Curve, Mix, Point }
+import ./readiness { Conditions }
 import ./rejection { Rejection }
 import ./units {
   Celsius, DegreeMinutes, Degrees, GapMinutes, Megapascals, Name, Strength, UnixTime,
@@ -13,6 +15,8 @@ pub type Request =
   | define_girder(name: Name, girder: Girder)
   | record(girder: Name, sensor: Name, readings: List<Reading>)
   | status(girder: Name)
+  | wait(id: Name, call: Call)
+  | cancel(id: Name)
 
 pub fn parse(line: [u8]) -> Request {
   text = line.utf8() else fail Rejection.unknown_command
@@ -31,7 +35,13 @@ pub fn parse(line: [u8]) -> Request {
     ["READINGS", girder, sensor, _, ..] =>
       :record(parse_name(girder), parse_name(sensor), parse_readings(words[3..]))
     ["STATUS", girder] => :status(parse_name(girder))
-    ["MIX" | "GIRDER" | "READINGS" | "STATUS", ..] => fail Rejection.bad_arguments
+    ["WAIT", id, girder, _, ..] => :wait(parse_name(id), Call {
+      girder: parse_name(girder),
+      conditions: parse_conditions(words[3..]),
+    })
+    ["CANCEL", id] => :cancel(parse_name(id))
+    ["MIX" | "GIRDER" | "READINGS" | "STATUS" | "WAIT" | "CANCEL", ..] =>
+      fail Rejection.bad_arguments
     else => fail Rejection.unknown_command
   }
 }
@@ -89,4 +99,21 @@ fn parse_readings(words: [Str]) -> List<Reading> {
   }
 
   readings
+}
+
+// Each kind of condition may be given once.
+fn parse_conditions(words: [Str]) -> Conditions {
+  var conditions = Conditions {}
+  for word in words {
+    if word.strip_prefix("strength>=") is some(value) and conditions.min_strength is none {
+      conditions.min_strength = parse_strength(value)
+    } else if word.strip_prefix("temperature<=") is some(value)
+        and conditions.max_temperature is none {
+      conditions.max_temperature = parse_temperature(value)
+    } else {
+      fail Rejection.bad_arguments
+    }
+  }
+
+  conditions
 }

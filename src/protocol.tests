@@ -41,3 +41,12 @@ expect parse("READINGS g core 1970-01-01T00:01:00Z 21.5 1970-01-01T00:00:00Z -3"
 expect parse("READINGS g core") fails :bad_arguments
 expect parse("READINGS g core 2027-01-09T06:00:00Z") fails :bad_arguments
 expect parse("READINGS g core 2027-01-09T06:00:00Z 120.1") fails :bad_temperature
+
+test "a call has a strength, a temperature or both" {
+  conditions = Conditions { min_strength: 27.58, max_temperature: 35 }
+  expect parse("WAIT c g temperature<=35 strength>=27.58")
+    == :wait("c", Call { girder: "g", conditions })
+
+  words = each("", "strength>=1 strength>=2", "temperature<=1 temperature<=2", "strength<=1")
+  expect parse("WAIT c g {words}") fails :bad_arguments
+}

@@ -12,6 +12,9 @@ pub type Rejection =
   | no_such_mix
   | no_such_girder
   | no_such_sensor
+  | no_such_call
+  | beyond_curve   // A call asks for more strength than the mix's curve ever gives.
   | in_the_future  // A reading is dated later than the server's clock allows.
   | too_many_readings
+  | too_many_calls
   | name_taken  // Something different already has that name.

@@ -40,17 +40,15 @@ pub fn State.define_girder(edit self, name: Name, girder: Girder) {
   if existing != girder { fail Rejection.name_taken }
 }
 
-pub fn State.girder(self, name: Name) -> Girder {
-  @girders.get(name) else fail Rejection.no_such_girder
-}
+pub fn State.girder(self, name: Name) -> Girder? { @girders.get(name) }
 
 pub fn State.mix_of(self, girder: Girder) -> Mix {
   @mixes.get(girder.mix) else panic("a girder's mix was defined first, and is never removed")
 }
 
 // Returns a Standing for each of the girder's sensors, in the order that they were defined.
-pub fn State.standings(self, name: Name) -> List<Standing> {
-  @girder(name).sensors.map(sensor => Standing {
+pub fn State.standings(self, name: Name, girder: Girder) -> List<Standing> {
+  girder.sensors.map(sensor => Standing {
     sensor,
     maturity: @maturity(name, sensor.name),
     latest: @histories.tally(name, sensor.name)?.latest,
@@ -79,7 +77,7 @@ pub fn State.record(
     every reading in readings { reading.time <= now + 60 }
   }
 
-  girder = @girder(name)
+  girder = @girder(name) else fail Rejection.no_such_girder
   if not girder.sensors.any(each => each.name == sensor) { fail Rejection.no_such_sensor }
   if readings.any(reading => reading.time > now + max_seconds_ahead) {
     fail Rejection.in_the_future
