@@ -11,7 +11,12 @@ const max_samples_per_sensor = 100_000
 
 pub data Reading { time: UnixTime, celsius: Celsius }
 
-pub data Tally { credit: Credit, sample_count: Size, latest: Sample }
+pub data Tally {
+  credit: Credit,
+  sample_count: Size,
+  latest: Sample,
+  trend_start: Sample,  // the earliest sample that's within `trend_seconds` of the latest
+}
 
 // The keys begin with the girder's name and the sensor's.
 pub type Histories {
@@ -37,7 +42,7 @@ pub fn Histories.history(self, girder: Name, sensor: Name) -> History {
   rows.map(row => Sample { time: row.key().2, temperatures: row.value() })
 }
 
-// Takes a reading wherever it falls in the history, and only looks at its two neighbors.
+// Takes a reading wherever it falls in the history, without reading the rest of that.
 pub fn Histories.record(edit self, girder: Name, sensor: Name, mix: Mix, reading: Reading) {
   key = (girder, sensor, reading.time)
   known = @samples.get(key)
@@ -46,7 +51,8 @@ pub fn Histories.record(edit self, girder: Name, sensor: Name, mix: Mix, reading
 
   previous = first_sample(@samples.all().under((girder, sensor)).before(key).reversed())
   next = first_sample(@samples.all().under((girder, sensor)).after(key))
-  var tally = @tally(girder, sensor) else Tally { credit: 0, sample_count: 0, latest: sample }
+  var tally = @tally(girder, sensor)
+    else Tally { credit: 0, sample_count: 0, latest: sample, trend_start: sample }
   var change = maturity.credit_added(mix, previous, sample, next)
   if known is some(temperatures) {
     change -= maturity.credit_added(mix, previous, Sample { ..sample, temperatures }, next)
@@ -56,10 +62,17 @@ pub fn Histories.record(edit self, girder: Name, sensor: Name, mix: Mix, reading
   }
 
   tally.credit += change
-  if next is none { tally.latest = sample }
   @samples.put(key, sample.temperatures)
+  if next is none { tally.latest = sample }
+
+  since = max(tally.latest.time - trend_seconds(mix), 0)
+  tally.trend_start = first_sample(@samples.all().from((girder, sensor, since)))
+    else panic("the latest sample is in that range")
   @tallies.put((girder, sensor), tally)
 }
+
+// An hour, unless the mix allows readings to be further apart than that.
+fn trend_seconds(mix: Mix) -> Int { max(60, mix.max_gap) * 60 }
 
 type Walk = store.Iter<(Name, Name, UnixTime), Temperatures, store.OnDisk>
 
