@@ -1,5 +1,6 @@
 // The calls that are open on one connection. They aren't saved, since a call that's opened again
 // gets the same answer from the saved readings.
+import ./forecasts { Forecast }
 import ./readiness { Conditions }
 import ./rejection { Rejection }
 import ./state { State }
@@ -11,13 +12,17 @@ pub data Call { girder: Name, conditions: Conditions }
 
 // What the caller has yet to be told. `:ready` goes by the running totals, so it's only a reason to
 // fetch the readings.
-pub type News = | ready(Call)
+pub type News = ready(Call) | forecast(Forecast)
 
-pub type Calls { open: Map<Name, Call> = Map() }
+data OpenCall { call: Call, last_forecast: Forecast? = none }
+
+pub type Calls { open: Map<Name, OpenCall> = Map() }
 
 pub fn Calls.new() -> Calls { Calls {} }
 
 pub fn Calls.ids(self) -> List<Name> { @open.keys() }
+
+pub fn Calls.is_empty(self) -> Bool { @open.is_empty() }
 
 pub fn Calls.start(edit self, state: State, id: Name, call: Call) {
   girder = state.girder(call.girder) else fail Rejection.no_such_girder
@@ -28,7 +33,7 @@ pub fn Calls.start(edit self, state: State, id: Name, call: Call) {
 
   if @open.has(id) { fail Rejection.name_taken }
   if @open.size >= max_open_calls { fail Rejection.too_many_calls }
-  @open.put(id, call)
+  @open.put(id, OpenCall { call })
 }
 
 pub fn Calls.cancel(edit self, id: Name) {
@@ -36,22 +41,37 @@ pub fn Calls.cancel(edit self, id: Name) {
 }
 
 pub fn Calls.have_news(self, state: State, now: UnixTime) -> Bool {
-  @open.any((id, _) => @news(id, state, now) is not none)
+  @open.any((_, open) => open.news(state, now) is not none)
 }
 
 // Returns a call's news, and counts it as told.
 pub fn Calls.take_news(edit self, id: Name, state: State, now: UnixTime) -> News? {
-  // A call completes only once.
-  claim if result is some(:ready(_)) { (old @open).has(id) and not @open.has(id) }
+  // Only an open call has news. Completing it closes it, and a forecast never does.
+  claim if result is not none { (old @open).has(id) }
+  claim @open.has(id) == ((old @open).has(id) and result is not some(:ready(_)))
 
-  news = try @news(id, state, now)
-  _ = @open.swap_remove(id)
+  edit open = @open.get(id) else return none
+  news = try open.news(state, now)
+  match news {
+    :ready(_) => _ = @open.swap_remove(id)
+    :forecast(forecast) => open.last_forecast = forecast
+  }
+
   news
 }
 
-fn Calls.news(self, id: Name, state: State, now: UnixTime) -> News? {
-  call = try @open.get(id)
-  girder = state.girder(call.girder) else panic("a girder is never removed")
-  standings = state.standings(call.girder, girder)
-  if call.conditions.are_met(state.mix_of(girder), standings, now) { :ready(call) } else { none }
+fn OpenCall.news(self, state: State, now: UnixTime) -> News? {
+  name = @call.girder
+  girder = state.girder(name) else panic("a girder is never removed")
+  mix = state.mix_of(girder)
+  if @call.conditions.are_met(mix, state.standings(name, girder), now) { return :ready(@call) }
+
+  forecast = forecasts.forecast(
+    @call.conditions,
+    mix,
+    girder,
+    now,
+    sensor => state.histories.tally(name, sensor),
+  )
+  if @last_forecast == forecast { none } else { :forecast(forecast) }
 }

@@ -263,3 +263,63 @@ test "calls that are opened as the last readings arrive each complete once" {
     }
   })
 }
+
+// ## Forecasts
+
+test "a forecast is revised as readings arrive, in order or not" {
+  with_girder(() => {
+    expect send("ann", "WAIT lift g strength>=20")
+      == "OK\nFORECAST lift unknown sensor=core why=no_readings"
+
+    _ = record("core", "06:00=60 06:30=60 07:00=60 07:30=60 08:00=60")
+    expect receive("ann") == "FORECAST lift unknown sensor=edge why=no_readings"
+
+    // The edge has no credit for the gap from 06:30 to 07:30.
+    _ = record("edge", "06:00=50 06:30=50 07:30=50 08:00=50")
+    expect receive("ann") == "FORECAST lift {at("11:00")} sensor=edge"
+
+    _ = record("edge", "07:00=50")
+    expect receive("ann") == "FORECAST lift {at("10:00")} sensor=edge"
+
+    _ = record("edge", "06:15=30")
+    expect receive("ann") == "FORECAST lift {at("10:06")} sensor=edge"
+
+    _ = record("edge", "07:00=50 06:15=30")
+    _ = record("air", "08:00=5")
+    expect receive("ann") == ""
+  })
+}
+
+test "a forecast that comes due completes nothing, and is withdrawn when its sensor goes silent" {
+  with_girder(() => {
+    for sensor in ["core", "edge"] { _ = record(sensor, "08:00=60") }
+    expect send("ann", "WAIT lift g strength>=1") == "OK\nFORECAST lift {at("08:10")} sensor=core"
+    wait(29m)
+    expect receive("ann") == ""
+    wait(2m)
+    expect receive("ann") == "FORECAST lift unknown sensor=core why=silent"
+
+    for sensor in ["core", "edge"] { _ = record(sensor, "08:10=60", "logger") }
+    expect completed(receive("ann")) == ["lift"]
+  })
+}
+
+test "news isn't held up by half a request, and requests that are sent together all run" {
+  with_girder(() => {
+    _ = write_bytes("ann", "WAIT a g strength>=1\nWAIT b g strength>=9\nCANC", 1s)
+    for sensor in ["core", "edge"] { _ = record(sensor, "06:00=60 06:10=60") }
+    expect completed(receive("ann")) == ["a"]
+    expect send("ann", "EL b\nCANCEL b") == "OK\nERR no_such_call"
+  })
+}
+
+test "a client with a call open can't send an endless line, or leave one unfinished" {
+  with_girder(() => {
+    for client in ["ann", "bob"] { _ = send(client, "WAIT lift g strength>=1") }
+    expect write_bytes("ann", "x".repeat(70_000), 1s).bytes() == "BYE line_too_long\n"
+
+    _ = write_bytes("bob", "STAT", 1s)
+    wait(1m)
+    expect receive("bob") == "BYE idle"
+  })
+}

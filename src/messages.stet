@@ -1,5 +1,6 @@
 // The lines that the server sends. README.md describes them.
 import time
+import ./forecasts { Forecast }
 import ./girders { Standing }
 import ./maturity { Sample }
 import ./mixes { Mix }
@@ -19,6 +20,13 @@ pub fn receipt(receipt: Receipt) -> Text {
 pub fn status(mix: Mix, standings: [Standing]) -> Text {
   totals = standings.map(standing => "{standing.sensor.name}:{standing.maturity}")
   "OK {strength(mix, standings)} maturity={totals.join(",")}\n"
+}
+
+pub fn forecast(call: Name, forecast: Forecast) -> Text {
+  match forecast {
+    :expected(time, sensor) => "FORECAST {call} {timestamp(time)} sensor={sensor}\n"
+    :unknown(obstacle, sensor) => "FORECAST {call} unknown sensor={sensor} why={obstacle.name}\n"
+  }
 }
 
 pub fn sensor(call: Name, mix: Mix, evidence: Evidence) -> Text {

@@ -14,6 +14,9 @@ import ./updates
 
 const max_line_size = 64 << 10
 
+// Nothing is saved when a sensor goes silent, so only a look at the clock can notice it.
+const silence_check_interval = 10s
+
 pub const options: listener.Options = listener.Options {
   files_per_connection: 0,
   memory_per_connection: 2 * max_line_size,
@@ -43,13 +46,23 @@ fn converse(edit connection: listener.Connection) {
   }
 }
 
-// Waits for a request, but returns none as soon as an open call may have news.
+// Waits for a request, but returns none as soon as an open call may have news. Half a request
+// doesn't hold that up.
 fn next_line(edit connection: listener.Connection, calls: Calls) -> List<u8>? {
-  now = units.clock_time(Clock.now())
-  news = database.watch(state => calls.have_news(state, now))
   connection.mark_idle()  // A shutdown doesn't wait for a connection that is between requests.
-  connection.idle_timeout = if calls.ids().is_empty() { options.idle_timeout } else { forever }
-  connection.read_line_or(max_line_size, news.key, () => news.is_due())
+  if not calls.is_empty() and not has_line(connection) {
+    now = units.clock_time(Clock.now())
+    news = database.watch(state => calls.have_news(state, now))
+    _ = connection.wait_for_more_input_or(news.key, silence_check_interval, () => news.is_due())
+    if not has_line(connection) { return none }
+  }
+
+  connection.read_line(max_line_size)
+}
+
+// Whether `read_line` has enough to return a line, or to find it too long.
+fn has_line(connection: listener.Connection) -> Bool {
+  connection.buffered().has('\n') or connection.buffered_size() > max_line_size + "\r".size
 }
 
 fn respond(line: [u8], edit calls: Calls) -> Text {

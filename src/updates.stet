@@ -16,6 +16,7 @@ pub fn send_news(edit connection: listener.Connection, edit calls: Calls) {
     state = database.state()
     now = units.clock_time(Clock.now())
     match calls.take_news(id, state, now) else continue {
+      :forecast(forecast) => connection.send(messages.forecast(id, forecast))
       :ready(call) => {
         connection.reserve_memory(memory_per_sample * state.histories.sample_count(call.girder))
         send_completion(edit connection, id, complete(state, call, now))
