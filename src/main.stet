@@ -1,10 +1,11 @@
-// curing --listen HOST:PORT [--data DIR]
+// TOKENS=plant:TOKEN,NAME:TOKEN,… curing --listen HOST:PORT [--data DIR]
 //
 // Tells a girder plant when its concrete is ready. README.md describes the protocol.
 import cli
 import net
 import system
 import tasks
+import server/config { Tokens }
 import server/listener
 import server/saved_state
 import server/saved_state_disk
@@ -16,13 +17,13 @@ data Options is cli.Cli {
   data: cli.File?,      // the folder that holds the plant's records (data by default)
 }
 
-fn serve(address: net.Address) {
+fn serve(address: net.Address, tokens: Tokens) {
   has_listened = listener.serve(
     address.host,
     address.port,
     talk.options,
     port => Console.line("listening on {address.line_with_port(port)}"),
-    connection => talk.handle_connection(edit connection),
+    connection => talk.handle_connection(edit connection, tokens),
     talk.send_goodbye,
   )
   if not has_listened { tasks.quit(1) }
@@ -33,8 +34,9 @@ fn serve(address: net.Address) {
 fn main() {
   system.private_file_modes()  // so that this machine's other users can't read what it saves
   options = cli.read<Options>("curing")
+  tokens = config.tokens_from_env("TOKENS")
   data: Path = options.data?.path() else "data"
   with saved_state.Store = saved_state_disk.open_in(database, data) {
-    database.upkeep().run(() => serve(options.listen))
+    database.upkeep().run(() => serve(options.listen, tokens))
   }
 }

@@ -2,16 +2,30 @@
 import tasks
 import time
 import server/scenarios {
-  checkpoint, power_loss, send_sigterm, set_disk_fault, start, write_bytes, wait, move_clock,
+  checkpoint, move_clock, power_loss, send_sigterm, set_disk_fault, start, wait, write_bytes,
 }
 
 with scenarios
 
+const plant_token = "the-plant-token-0123"
+const supervisor_token = "a-supervisor-token-4567"
+
+// Starts the server at 08:00, with connections for the plant and for two supervisors.
 fn with_server(scenario: fn()) {
-  scenarios.run(main, settings: ["--listen", "127.0.0.1:8090"], () => {
+  tokens = "TOKENS=plant:{plant_token},supervisors:{supervisor_token}"
+  scenarios.run(main, settings: [tokens, "--listen", "127.0.0.1:8090"], () => {
+    log_in_as_plant("plant")
+    for name in ["ann", "bob"] {
+      expect send(name, "LOGIN {supervisor_token}") == "OK role=supervisor"
+    }
+
     set_clock("08:00")
     scenario()
   })
+}
+
+fn log_in_as_plant(connection: Str) {
+  expect send(connection, "LOGIN {plant_token}") == "OK role=plant"
 }
 
 // The tests all happen on one day, and write a time as in "06:30".
@@ -59,6 +73,7 @@ test "a mix survives a power failure, and can be repeated but not changed" {
     expect send("plant", mix) == "OK"
     power_loss()
     start([])
+    log_in_as_plant("again")
     expect send("again", "MIX fast 0 30 0:0 100:40") == "ERR name_taken"
     expect send("again", mix) == "OK"
   })
@@ -78,6 +93,7 @@ test "a line that isn't a command closes the connection, and the lines after it 
     reply = write_bytes("plant", "HELLO\nMIX fast 0 30 1:1\n", 1s)
     expect reply.bytes() == "ERR unknown_command\n"
     expect reply.is_closed()
+    log_in_as_plant("again")
     expect send("again", mix) == "OK"
   })
 }
@@ -87,6 +103,7 @@ test "a write that can't be saved isn't confirmed" {
     set_disk_fault(:full)
     expect send("plant", "MIX fast 0 30 1:1") == "BYE store_failed"
     set_disk_fault(:ok)
+    log_in_as_plant("again")
     expect send("again", mix) == "OK"
   })
 }
@@ -98,6 +115,29 @@ test "a shutdown doesn't wait for an idle client" {
     send_sigterm()
     expect since.exit_codes() == [0]
     expect checkpoint().at - since.at < 1000
+  })
+}
+
+// ## Access
+
+test "nothing runs without a good token" {
+  with_server(() => {
+    for first_line in [mix, "LOGIN", "LOGIN plant", "LOGIN not-the-plant-token-0123"] {
+      reply = write_bytes(first_line, "{first_line}\nMIX fast 0 30 1:1\n", 1s)
+      expect reply.bytes() == "ERR bad_login\n"
+      expect reply.is_closed()
+    }
+
+    expect send("plant", mix) == "OK"
+  })
+}
+
+test "a supervisor can't write" {
+  with_girder(() => {
+    expect send("ann", "MIX other 0 30 1:1") == "ERR forbidden"
+    expect send("ann", "GIRDER h fast {at("06:00")} core") == "ERR forbidden"
+    expect send("ann", readings("core", "06:00=60 06:10=60")) == "ERR forbidden"
+    expect record("core", "06:00=60") == 0
   })
 }
 
@@ -136,6 +176,7 @@ test "readings need a girder and one of its sensors" {
 
 test "loggers that send one sensor's readings at once get the same total in any order" {
   with_girder(() => {
+    for i in 0..3 { log_in_as_plant("logger-{i}") }
     batches = ["06:00=20 06:40=60", "06:20=50 06:40=60", "06:20=40 07:00=60"]
     _ = simulate(only: [], () => tasks.map_index(3, i => record("core", batches[i], "logger-{i}")))
     expect record("core", "06:00=20") == 600 + 1000 + 1200
@@ -149,6 +190,7 @@ test "whatever fails, confirmed readings are kept, and sending them again is saf
     expect record("core", "06:00=60") == 0
     reply = simulate(() => send("plant", readings("core", "06:10=60 06:20=60")))
 
+    log_in_as_plant("again")
     total = record("core", "06:00=60", "again")
     expect total == 1200 or (total == 0 and not reply.starts_with("OK"))
     expect record("core", "06:10=60 06:20=60", "again") == 1200
@@ -237,13 +279,14 @@ test "a call outlasts a quiet night, and can be opened again after a restart" {
   with_girder(() => {
     _ = send("ann", "WAIT lift g strength>=1")
     wait(12h)
-    for sensor in ["core", "edge"] { _ = record(sensor, "06:00=60 06:10=60", "logger") }
+    for sensor in ["core", "edge"] { _ = record(sensor, "06:00=60 06:10=60") }
     expect completed(receive("ann")) == ["lift"]
 
     _ = send("ann", "WAIT ship g strength>=40")
     send_sigterm()
     expect receive("ann") == "BYE shutting_down"
     start([])
+    log_in_as_plant("again")
     expect completed(send("again", "WAIT lift g strength>=1")) == ["lift"]
   })
 }
@@ -257,6 +300,7 @@ test "calls that are opened as the last readings arrive each complete once" {
       "WAIT lift g strength>=1",
     ]
 
+    for i in 0..4 { log_in_as_plant("client-{i}") }
     replies = simulate(only: [], () => tasks.map_index(4, i => send("client-{i}", requests[i])))
     for i in 2..4 {
       expect completed("{replies[i]}\n{receive("client-{i}")}") == ["lift"]
@@ -299,7 +343,7 @@ test "a forecast that comes due completes nothing, and is withdrawn when its sen
     wait(2m)
     expect receive("ann") == "FORECAST lift unknown sensor=core why=silent"
 
-    for sensor in ["core", "edge"] { _ = record(sensor, "08:10=60", "logger") }
+    for sensor in ["core", "edge"] { _ = record(sensor, "08:10=60") }
     expect completed(receive("ann")) == ["lift"]
   })
 }

@@ -1,5 +1,6 @@
 // The lines that the server sends. README.md describes them.
 import time
+import ./access { Role }
 import ./forecasts { Forecast }
 import ./girders { Standing }
 import ./maturity { Sample }
@@ -12,6 +13,8 @@ import ./units { Name, UnixTime }
 pub const ok = "OK\n"
 
 pub fn rejected(reason: Rejection) -> Text { "ERR {reason.name}\n" }
+
+pub fn logged_in(role: Role) -> Text { "OK role={role.name}\n" }
 
 pub fn receipt(receipt: Receipt) -> Text {
   "OK maturity={receipt.maturity} before_cast={receipt.before_cast}\n"

@@ -18,6 +18,13 @@ pub type Request =
   | wait(id: Name, call: Call)
   | cancel(id: Name)
 
+// Returns the token in a connection's first line, which has to be a LOGIN.
+pub fn parse_login(line: [u8]) -> Text {
+  text = line.utf8() else fail Rejection.bad_login
+  ["LOGIN", token] = text.words().list()[..] else fail Rejection.bad_login
+  token
+}
+
 pub fn parse(line: [u8]) -> Request {
   text = line.utf8() else fail Rejection.unknown_command
   words = text.words().list()

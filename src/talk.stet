@@ -2,8 +2,11 @@
 // only what's on disk.
 import error
 import net
+import server/config { Tokens }
 import server/listener
 import server/rules
+import server/saved_state
+import ./access { Role }
 import ./calls { Calls }
 import ./messages
 import ./protocol
@@ -12,6 +15,7 @@ import ./state { database }
 import ./units
 import ./updates
 
+const max_login_size = 1 << 10
 const max_line_size = 64 << 10
 
 // Nothing is saved when a sensor goes silent, so only a look at the clock can notice it.
@@ -24,19 +28,33 @@ pub const options: listener.Options = listener.Options {
   shutdown_timeout: 4s,
 }
 
-pub fn handle_connection(edit connection: listener.Connection) {
-  converse(edit connection) catch error.Error(failure) {
+pub fn handle_connection(edit connection: listener.Connection, tokens: Tokens) {
+  role = log_in(edit connection, tokens) catch Rejection(reason) {
+    return connection.send(messages.rejected(reason))
+  }
+
+  connection.send(messages.logged_in(role))
+
+  // A call can wait for days, and a logger may report hourly. TCP keepalive drops a dead client.
+  connection.idle_timeout = forever
+  converse(edit connection, role) catch error.Error(failure) {
     Log.line("the store failed: {failure}")
     connection.send("BYE store_failed\n")
   }
 }
 
-fn converse(edit connection: listener.Connection) {
+fn log_in(edit connection: listener.Connection, tokens: Tokens) -> Role {
+  connection.mark_idle()
+  token = protocol.parse_login(connection.read_line(max_login_size))
+  access.role_of(token, tokens, connection)
+}
+
+fn converse(edit connection: listener.Connection, role: Role) {
   var calls = Calls.new()
   loop {
     updates.send_news(edit connection, edit calls)
     line = next_line(edit connection, calls) else continue
-    reply = respond(line, edit calls) catch Rejection(reason) {
+    reply = respond(line, role, edit calls) catch Rejection(reason) {
       // The client may be speaking another protocol, so its later lines mustn't run as commands.
       if reason is :unknown_command { return connection.send(messages.rejected(reason)) }
       messages.rejected(reason)
@@ -65,8 +83,12 @@ fn has_line(connection: listener.Connection) -> Bool {
   connection.buffered().has('\n') or connection.buffered_size() > max_line_size + "\r".size
 }
 
-fn respond(line: [u8], edit calls: Calls) -> Text {
-  match protocol.parse(line) {
+fn respond(line: [u8], role: Role, edit calls: Calls) -> Text {
+  claim if role is :supervisor { saved_state.Database.change never called }
+
+  request = protocol.parse(line)
+  if not role.may_send(request) { fail Rejection.forbidden }
+  match request {
     :define_mix(name, mix) => {
       database.change(rules.no_caller(), (state, _) => state.define_mix(name, mix))
       messages.ok
