@@ -38,12 +38,31 @@ pub fn Histories.sample_count(self, girder: Name) -> Int {
 }
 
 pub fn Histories.history(self, girder: Name, sensor: Name) -> History {
-  rows = @samples.all().under((girder, sensor))
-  rows.map(row => Sample { time: row.key().2, temperatures: row.value() })
+  // It has all that's saved for the sensor, and nothing else.
+  claim every sample in result {
+    @samples.row((girder, sensor, sample.time)) == sample.temperatures
+  }
+
+  claim every time: UnixTime {
+    if @samples.row((girder, sensor, time)) is some(temperatures) {
+      result.has(Sample { time, temperatures })
+    }
+  }
+
+  rows = @samples.all().under((girder, sensor)).to_list()
+  rows.map(((key, temperatures)) => Sample { time: key.2, temperatures })
 }
 
 // Takes a reading wherever it falls in the history, without reading the rest of that.
 pub fn Histories.record(edit self, girder: Name, sensor: Name, mix: Mix, reading: Reading) {
+  // The reading is merged with what's saved for its second, and no other second changes.
+  spec at = (girder, sensor, reading.time)
+  claim if succeeds {
+    @samples.row(at) == maturity.merge(old @samples.row(at), reading.celsius)
+  }
+
+  claim @samples.differs_only_at(old @samples, at)
+
   key = (girder, sensor, reading.time)
   known = @samples.get(key)
   sample = Sample { time: reading.time, temperatures: maturity.merge(known, reading.celsius) }
