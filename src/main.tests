@@ -291,6 +291,28 @@ test "a call outlasts a quiet night, and can be opened again after a restart" {
   })
 }
 
+test "a client that's slow to read holds nobody up, and gets the readings that were judged" {
+  with_girder(() => {
+    // Two hours of these are far more than a connection buffers.
+    cast_at = time.parse(at("06:00")) else panic("that's a time")
+    for batch in 0..2 {
+      times = List.filled_by(1800, i => cast_at + 2s * (1800 * batch + i))
+      request = "READINGS g core {times.map(moment => "{moment} 60").join(" ")}"
+      expect send("plant", request).starts_with("OK")
+    }
+
+    _ = send("ann", "WAIT lift g strength>=1")
+    expect record("edge", "06:00=60 06:10=60") == 600
+    expect record("edge", "06:05=0") == 300
+    expect completed(send("bob", "WAIT lift g strength>=1")) == []
+
+    lines = receive("ann").lines().map(line => Text(line))
+    expect lines.count(line => line.starts_with("READING lift core")) == 3600
+    expect lines.count(line => line.starts_with("READING lift edge")) == 2
+    expect lines[lines.size - 1].ends_with("strength=1.00 weakest=edge")
+  })
+}
+
 test "calls that are opened as the last readings arrive each complete once" {
   with_girder(() => {
     requests = [

@@ -50,3 +50,8 @@ test "a call has a strength, a temperature or both" {
   words = each("", "strength>=1 strength>=2", "temperature<=1 temperature<=2", "strength<=1")
   expect parse("WAIT c g {words}") fails :bad_arguments
 }
+
+test "any words are parsed or rejected, and never panic" (words: List<Text>) {
+  start = each("MIX m 0 30", "GIRDER g m", "READINGS g s", "WAIT c g", "")
+  _ = parse("{start} {words.join(" ")}") catch _ { return }
+}

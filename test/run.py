@@ -1,0 +1,137 @@
+#!/usr/bin/env python3
+"""Runs the built server on real sockets, at the largest sizes that it allows.
+
+The test runner sets PROGRAM and PORT. A number of sensors may be given, up to 16. Each one gets a
+full history, which takes a few seconds.
+"""
+import os
+import random
+import socket
+import subprocess
+import sys
+import time
+from fractions import Fraction
+
+PORT = int(os.environ["PORT"])
+TOKENS = {"plant": "the-plant-token-0123", "ann": "a-supervisor-token-4567"}
+SENSORS = [f"s{i}" for i in range(int(sys.argv[1]) if len(sys.argv) > 1 else 2)]
+MAX_READINGS, MAX_POINTS, MAX_CALLS = 100_000, 256, 256
+DATUM, MAX_GAP_MINUTES = -10, 2
+CAST_AT = int(time.time()) - 200 * 86_400
+
+
+def start_server():
+    server = subprocess.Popen(
+        [os.environ["PROGRAM"], "--listen", f"127.0.0.1:{PORT}"],
+        env={**os.environ, "TOKENS": ",".join(f"{name}:{token}" for name, token in TOKENS.items())},
+        stdout=subprocess.PIPE,
+    )
+    assert server.stdout.readline().startswith(b"listening on")
+    return server
+
+
+class Client:
+    def __init__(self, name):
+        self.socket = socket.create_connection(("127.0.0.1", PORT), timeout=120)
+        self.lines = self.socket.makefile()
+        assert self.ask(f"LOGIN {TOKENS[name]}").startswith("OK")
+
+    def next_line(self):
+        line = self.lines.readline()
+        assert line, "the server closed the connection"
+        return line.rstrip("\n")
+
+    def next_besides_forecasts(self):
+        while (line := self.next_line()).startswith("FORECAST"):
+            pass
+        return line
+
+    def ask(self, request):
+        self.socket.sendall(f"{request}\n".encode())
+        return self.next_besides_forecasts()
+
+
+def timestamp(seconds):
+    return time.strftime("%Y-%m-%dT%H:%M:%SZ", time.gmtime(seconds))
+
+
+def make_history(rng):
+    """Returns pairs of a time and tenths of a degree, with some long gaps and some frost."""
+    history, seconds = [], CAST_AT
+    for _ in range(MAX_READINGS):
+        history.append((seconds, rng.randint(-300, 900)))
+        seconds += rng.randint(1, 130)
+    return history
+
+
+def degree_minutes(history):
+    total = Fraction(0)
+    for (start, first), (end, second) in zip(history, history[1:]):
+        if end - start <= MAX_GAP_MINUTES * 60:
+            total += Fraction(end - start, 60) * max(Fraction(first + second, 20) - DATUM, 0)
+    return int(total)
+
+
+def words(reading):
+    return f"{timestamp(reading[0])} {reading[1] / 10}"
+
+
+def send_shuffled(plant, sensor, history, rng):
+    """Sends every reading out of order, and some twice. Returns the last reply."""
+    readings = history + rng.sample(history, 1000)
+    rng.shuffle(readings)
+    for at in range(0, len(readings), 2000):
+        reply = plant.ask(f"READINGS g {sensor} " + " ".join(map(words, readings[at:at + 2000])))
+        assert reply.startswith("OK"), reply
+    return reply
+
+
+def check_completion(client, histories, totals):
+    """The curve gives 0.01 MPa for each 1,000 degree-minutes."""
+    strengths = {sensor: f"{total // 1000 / 100:.2f}" for sensor, total in totals.items()}
+    weakest = min(totals, key=totals.get)
+    assert client.ask(f"WAIT lift g strength>={strengths[weakest]}") == "OK"
+    for sensor, history in histories.items():
+        summary = f"strength={strengths[sensor]} maturity={totals[sensor]}"
+        assert client.next_line() == f"SENSOR lift {sensor} {summary}"
+        for reading in history:
+            assert client.next_line() == f"READING lift {sensor} {words(reading)}"
+    ready = client.next_line()
+    assert ready.startswith("READY lift "), ready
+    assert ready.endswith(f" strength={strengths[weakest]} weakest={weakest}"), ready
+
+
+def main():
+    rng = random.Random(1)
+    histories = {sensor: make_history(rng) for sensor in SENSORS}
+    totals = {sensor: degree_minutes(history) for sensor, history in histories.items()}
+    server = start_server()
+    try:
+        plant, ann = Client("plant"), Client("ann")
+        curve = " ".join(f"{point * 100_000}:{point}" for point in range(MAX_POINTS))
+        assert plant.ask(f"MIX m {DATUM} {MAX_GAP_MINUTES} {curve}") == "OK"
+        assert plant.ask(f"GIRDER g m {timestamp(CAST_AT)} {' '.join(SENSORS)}") == "OK"
+        for call in range(MAX_CALLS):
+            assert ann.ask(f"WAIT call-{call} g strength>=255") == "OK"
+        assert ann.ask("WAIT one-more g strength>=255") == "ERR too_many_calls"
+
+        for sensor, history in histories.items():
+            reply = send_shuffled(plant, sensor, history, rng)
+            assert reply == f"OK maturity={totals[sensor]} before_cast=0", reply
+
+        # The first reading would lower the total, so this also checks that none of them is kept.
+        too_many = f"{timestamp(CAST_AT)} -50 {timestamp(time.time())} 20"
+        assert plant.ask(f"READINGS g s0 {too_many}") == "ERR too_many_readings"
+
+        server.kill()
+        server.wait()
+        server = start_server()
+        check_completion(Client("ann"), histories, totals)
+
+        server.terminate()
+        assert server.wait(30) == 0
+    finally:
+        server.kill()
+
+
+main()
