@@ -16,3 +16,18 @@
 5. A girder is never called cool while a required sensor is too warm, or has gone silent.
 6. A call whose conditions are met completes, and only once.
 7. A reading that the server has confirmed is never lost.
+
+## Other rules that a user would notice
+
+- A fraction of a second in a time is dropped.
+- A second with two temperatures gets a `READING` line for the coldest and one for the warmest.
+- A `READINGS` request is rejected whole if one of its readings is over a minute ahead of the server's clock, or would pass the sensor's limit.
+- Time before a sensor's first reading, or after its latest, earns nothing.
+- No call completes while a required sensor has no readings, even a call for a strength of zero.
+- A call for more strength than its mix's curve ever gives is rejected.
+- A strength forecast supposes that each sensor stays at its latest temperature, so it runs early while a girder cools.
+- A cooling forecast continues the fall over the last hour of readings, or over the longest gap if that's more.
+- Forecasts are rounded up to a minute. One whose time has passed stands until a reading arrives or the sensor goes silent.
+- A sensor is silent once its latest reading is older than the longest gap. A forecast that needs it is withdrawn within ten seconds.
+- A client that falls behind gets only the latest forecast, and its calls are judged by the latest readings.
+- Mixes, girders and readings are never changed or removed, so a mix or a girder with a mistake needs a new name.

@@ -1,3 +1,102 @@
 # When the Concrete Is Ready
 
-A curing server for a girder plant. SPEC.md says what it's for.
+A curing server for a girder plant. The plant sends it a strength curve for each mix, and readings from the sensors in each girder, in any order. Supervisors open calls that wait until a girder is strong enough, cool enough or both. Each call gets a new forecast whenever its expected time changes, and completes with the readings that justify it.
+
+## Running it
+
+    stet build
+    TOKENS=plant:change-this-plant-token,ann:change-this-token-too \
+      tmp/main --listen 127.0.0.1:7400 --data data
+
+The token named `plant` may do everything, and any other is a supervisor's, which can't write. There's no TLS, so keep the server on a trusted network.
+
+Then, in another bash with GNU `date`:
+
+    ago() { date -u -d "$1 minutes ago" +%FT%H:%M:00Z; }
+    exec 3<> /dev/tcp/127.0.0.1/7400
+    cat >&3 <<END
+    LOGIN change-this-plant-token
+    MIX rapid 0 30 0:0 3000:20 9000:40
+    GIRDER g7 rapid $(ago 60) core edge air?
+    READINGS g7 core $(ago 60) 60 $(ago 30) 70 $(ago 0) 70
+    READINGS g7 edge $(ago 0) 55 $(ago 60) 50
+    WAIT lift g7 strength>=20
+    READINGS g7 edge $(ago 30) 55
+    END
+    timeout 1 cat <&3
+
+The edge has an hour's gap, so the call is forecast for 55 minutes from now. The late reading closes the gap, and completes it. If you run this at 08:00, it ends:
+
+    OK
+    FORECAST lift 2027-01-09T08:55:00Z sensor=edge
+    OK maturity=3225 before_cast=0
+    SENSOR lift core strength=23.50 maturity=4050
+    READING lift core 2027-01-09T07:00:00Z 60.0
+    READING lift core 2027-01-09T07:30:00Z 70.0
+    READING lift core 2027-01-09T08:00:00Z 70.0
+    SENSOR lift edge strength=20.75 maturity=3225
+    READING lift edge 2027-01-09T07:00:00Z 50.0
+    READING lift edge 2027-01-09T07:30:00Z 55.0
+    READING lift edge 2027-01-09T08:00:00Z 55.0
+    READY lift 2027-01-09T08:00:00Z strength=20.75 weakest=edge
+
+## How strength is worked out
+
+Each interval between two of a sensor's readings earns its length multiplied by how far their average is above the mix's *datum* temperature (the Nurse-Saul method). An interval that's longer than the mix's *longest gap* earns nothing. The exact sum, rounded down to whole degree-minutes, is the sensor's *maturity*.
+
+The mix's curve turns maturity into strength, along straight lines between its points, rounding down. Strength is zero before the first point, and level after the last. A girder is as strong as its weakest required sensor.
+
+## The protocol
+
+A request is one line of words, over TCP. Each gets one line in reply, in order: `OK …`, or `ERR word` if nothing was changed (src/rejection.stet lists the words). A write is on disk before its `OK`, and is safe to send again.
+
+| Request | What it does |
+|-|-|
+| `LOGIN token` | Has to come first, and only then. The reply is `OK role=plant` or `OK role=supervisor`. |
+| `MIX mix datum longest-gap maturity:strength …` | Defines a mix. The gap is in minutes. Maturities have to rise, and strengths can't fall. |
+| `GIRDER girder mix cast-time sensor …` | Defines a girder. A sensor with `?` after its name isn't required, and at least one has to be. |
+| `READINGS girder sensor time temperature …` | Records one or more readings. The reply has the sensor's `maturity`, and how many were left out for being `before_cast`. |
+| `STATUS girder` | The reply is like `OK strength=20.75 weakest=edge maturity=core:4050,edge:3225,air:0`. |
+| `WAIT call girder condition …` | Opens a call, under a name that you choose. Give `strength>=N`, `temperature<=N` or both. |
+| `CANCEL call` | Closes a call. |
+
+A call completes when every required sensor meets all of its conditions at once. A temperature goes by the sensor's latest reading, which can't be older than the longest gap. Fresh concrete is cool too, so to uncover, give a strength as well: `WAIT uncover g7 strength>=20 temperature<=35`.
+
+These lines arrive between the replies:
+
+| Line | What it means |
+|-|-|
+| `FORECAST call time sensor=S` | The call should complete at about that time, and S is expected to be last. |
+| `FORECAST call unknown sensor=S why=W` | There's no telling. W is `no_readings`, `silent`, `too_cold`, `not_cooling` or `too_distant`. |
+| `SENSOR call sensor …`, `READING call sensor time temperature` | The call is completing, and these are each required sensor's totals and readings. |
+| `READY call time strength=N weakest=S` | The call is complete, as of that time. Only this line means that the girder is ready. |
+| `BYE why` | The server is closing the connection. A write that got no reply may or may not have been saved. |
+
+Calls end with their connection, even if the client closes only its sending side, so open them again after reconnecting. The server closes the connection after a failed login, and after a line that isn't a command.
+
+Times are in RFC 3339, from 1970 on. Temperatures are in °C, from -50 to 120, with one decimal place at most. Strengths are in MPa, up to 1,000, with two. A name has up to 64 letters, digits, `-`, `_` and `.`. The limits are 64 KiB in a line, 256 points in a curve, a day for the longest gap, 16 sensors in a girder, 100,000 readings from a sensor and 256 open calls on a connection.
+
+## What's proved
+
+- Given the required sensors' readings, the check that completes a call passes exactly when each sensor's are strong enough, cool enough and recent enough for its conditions. It hands back those readings and their exact totals. It isn't given a forecast, and nothing else can make a completion.
+- A long gap adds nothing to such a total.
+- Saving a reading changes only its own second. What's saved for a second is the same if a reading is repeated, or if two are swapped. The history that's fetched has all that's saved for the sensor, and nothing else.
+- Of a girder's sensors, the one that's named weakest is required, and no required one is less mature. More maturity never gives less strength. Concrete gets the strength at each point of the curve once it's that mature, and no more until then.
+- Completing a call closes it, a forecast never does, and a call that isn't open gets neither.
+- A request is rejected if it has a reading from more than a minute after the time that it's checked against.
+- A supervisor's request never starts a change to the saved data.
+
+These take the store's word for its tables. Two more rules are checked as the server runs: a mix or a girder never changes, and a call that looks ready by the running totals is judged again from its readings.
+
+## What's only tested
+
+- The running totals, which `STATUS`, the reply to `READINGS` and the forecasts use. The arithmetic for a late reading is proved to match a recount, but finding its neighbors and applying it are tested against a plain model.
+- That each call is checked against its own girder's readings and the present time, and that it's woken when they change.
+- Forecasts, the values between a curve's points, logging in, and the parsing and wording of lines.
+- That confirmed readings survive a crash, a power failure or a full disk.
+
+The largest girder has 1.6 million readings. A call on it completed in 3 s, with the server under 100 MB, and other clients waited 40 ms at most. slow/largest.sh runs that size.
+
+## The code
+
+In src/, **maturity**, **mixes**, **girders**, **readiness** and **forecasts** have the rules, and never wait. **state** and **histories** have the saved tables. **talk** handles a connection, with **access** for its role, **calls** for its open calls and **updates** to send their news. **protocol** parses requests, and **messages** words the replies.
