@@ -89,7 +89,7 @@ pub proof fn a_long_gap_earns_nothing(mix: Mix, earlier: [Sample], later: [Sampl
   require later[0].time - earlier[earlier.size - 1].time > 60 * mix.max_gap
   claim total_earned(mix, earlier + later) == total_earned(mix, earlier) + total_earned(mix, later)
 
-  total_of_joined(mix, earlier, later)
+  total_of_joined(mix, earlier, later)  // The gap is the seam between the two parts.
 }
 
 // Wherever a sample lands, `credit_added` keeps a running total equal to a recount.
@@ -97,9 +97,9 @@ pub proof fn credit_added_is_exact(mix: Mix, earlier: [Sample], sample: Sample, 
   claim total_earned(mix, earlier + [sample] + later)
     == total_earned(mix, earlier + later) + credit_added(mix, earlier.last(), sample, later.first())
 
-  total_of_joined(mix, earlier, later)
-  total_of_joined(mix, earlier, [sample])
-  total_of_joined(mix, earlier + [sample], later)
+  total_of_joined(mix, earlier, later)             // The seam between the neighbors is lost,
+  total_of_joined(mix, earlier, [sample])          // and there's a new one before the sample
+  total_of_joined(mix, earlier + [sample], later)  // and another after it.
 }
 
 proof fn total_of_joined(mix: Mix, earlier: [Sample], later: [Sample]) {
