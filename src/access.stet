@@ -9,6 +9,12 @@ pub type Role = plant | supervisor
 
 // A token that's listed under any name but "plant" is a supervisor's.
 pub fn role_of(token: Str, tokens: Tokens, connection: listener.Connection) -> Role {
+  claim if succeeds {
+    any auth_throttle.verify_token_text(_, sent, _) returned :valid(name) {
+      sent == token and (result is :plant) == (name == "plant")
+    }
+  }
+
   match auth_throttle.verify_token_text(connection.socket, token, tokens) {
     :valid(name) => if name == "plant" { :plant } else { :supervisor }
     :invalid => fail Rejection.bad_login

@@ -132,6 +132,15 @@ test "nothing runs without a good token" {
   })
 }
 
+test "only the token that's named exactly plant can write" {
+  name = each("plant2", "plant-manager", "plan", "Plant", "the-plant")
+  tokens = "TOKENS=plant:{plant_token},{name}:{supervisor_token}"
+  scenarios.run(main, settings: [tokens, "--listen", "127.0.0.1:8090"], () => {
+    expect send("ann", "LOGIN {supervisor_token}") == "OK role=supervisor"
+    expect send("ann", mix) == "ERR forbidden"
+  })
+}
+
 test "a supervisor can't write" {
   with_girder(() => {
     expect send("ann", "MIX other 0 30 1:1") == "ERR forbidden"

@@ -2,6 +2,7 @@
 // only what's on disk.
 import error
 import net
+import server/auth_throttle
 import server/config { Tokens }
 import server/listener
 import server/rules
@@ -29,6 +30,11 @@ pub const options: listener.Options = listener.Options {
 }
 
 pub fn handle_connection(edit connection: listener.Connection, tokens: Tokens) {
+  // Nothing is changed until this connection has sent the token that's named "plant".
+  claim before saved_state.Database.change(_, _, _) {
+    any auth_throttle.verify_token_text(_, _, _) returned :valid(name) { name == "plant" }
+  }
+
   role = log_in(edit connection, tokens) catch Rejection(reason) {
     return connection.send(messages.rejected(reason))
   }
