@@ -1,6 +1,7 @@
 import ./girders { Sensor }
 import ./histories { Histories, Reading }
 import ./mixes { Point }
+import ./units { GapMinutes }
 
 // At 60 °C, this mix gains 1 MPa every ten minutes, up to 40 MPa.
 const mix = Mix {
@@ -32,17 +33,19 @@ fn forecast_at(
   conditions: Conditions,
   core: [(Int, Celsius)],
   edge: [(Int, Celsius)],
+  max_gap: GapMinutes = 30,
 ) -> Forecast {
+  girder_mix = Mix { ..mix, max_gap }
   var saved = Histories.new()
   for (at, celsius) in core {
-    saved.record("g", "core", mix, Reading { time: at * 60, celsius })
+    saved.record("g", "core", girder_mix, Reading { time: at * 60, celsius })
   }
 
   for (at, celsius) in edge {
-    saved.record("g", "edge", mix, Reading { time: at * 60, celsius })
+    saved.record("g", "edge", girder_mix, Reading { time: at * 60, celsius })
   }
 
-  forecast(conditions, mix, girder, minute * 60, sensor => saved.tally("g", sensor))
+  forecast(conditions, girder_mix, girder, minute * 60, sensor => saved.tally("g", sensor))
 }
 
 test "the slowest sensor sets the time, even if it isn't the weakest yet" {
@@ -58,6 +61,20 @@ test "cooling goes on as it did in the last hour" {
   core: List<(Int, Celsius)> = [(0, 90), (30, 60), (60, 58), (90, 50)]
   expect forecast_at(90, uncover, core, [(90, 20)]) == :expected(210 * 60, "core")
   expect forecast_at(90, uncover, core.reversed(), [(90, 20)]) == :expected(210 * 60, "core")
+}
+
+test "cooling goes on as it did over the longest gap, if that's more than an hour" {
+  // It fell by 30 degrees in the last three hours, and by only 2 in the last one.
+  core: List<(Int, Celsius)> = [(0, 110), (1, 80), (121, 52), (181, 50)]
+  expect forecast_at(181, uncover, core, [(181, 20)], max_gap: 180) == :expected(301 * 60, "core")
+  expect forecast_at(181, uncover, core, [(181, 20)], max_gap: 60) == :expected(781 * 60, "core")
+}
+
+test "a sensor that reports every two hours gets a cooling forecast, if its mix allows that gap" {
+  core: List<(Int, Celsius)> = [(0, 60), (120, 50)]
+  expect forecast_at(120, uncover, core, [(120, 20)], max_gap: 120) == :expected(360 * 60, "core")
+  expect forecast_at(120, uncover, core, [(120, 20)], max_gap: 119)
+    == :unknown(:not_cooling, "core")
 }
 
 test "a call with two conditions waits for the later" {
