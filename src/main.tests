@@ -56,15 +56,15 @@ fn with_girder(scenario: fn()) {
   })
 }
 
-// Makes a request for g from pairs such as "06:30=60".
-fn readings(sensor: Str, pairs: Str) -> Text {
+// Makes a request from pairs such as "06:30=60".
+fn readings(sensor: Str, pairs: Str, girder: Str = "g") -> Text {
   words = pairs.words().map(pair => "{at(pair[..5])} {pair[6..]}")
-  "READINGS g {sensor} {words.join(" ")}"
+  "READINGS {girder} {sensor} {words.join(" ")}"
 }
 
 // Sends readings, and returns the sensor's total.
-fn record(sensor: Str, pairs: Str, connection: Str = "plant") -> Int {
-  reply = send(connection, readings(sensor, pairs))
+fn record(sensor: Str, pairs: Str, connection: Str = "plant", girder: Str = "g") -> Int {
+  reply = send(connection, readings(sensor, pairs, girder))
   reply.trim_prefix("OK maturity=").trim_suffix(" before_cast=0").to_int() else panic("{reply}")
 }
 
@@ -336,6 +336,90 @@ test "calls that are opened as the last readings arrive each complete once" {
     for i in 2..4 {
       expect completed("{replies[i]}\n{receive("client-{i}")}") == ["lift"]
     }
+  })
+}
+
+// ## Several girders
+
+// Adds the girder g2, which has g's sensors and a mix with another datum, gap and curve. At 60 °C,
+// it gains 1 MPa every hundred minutes, up to 10 MPa.
+fn with_two_girders(scenario: fn()) {
+  with_girder(() => {
+    expect send("plant", "MIX slow 10 60 0:0 50000:10") == "OK"
+    expect send("plant", "GIRDER g2 slow {at("05:00")} core edge air?") == "OK"
+    scenario()
+  })
+}
+
+test "the same readings give each girder the total and the strength of its own mix" {
+  with_two_girders(() => {
+    pairs = "06:00=60 06:30=60 07:30=60"
+    for sensor in ["core", "edge"] {
+      expect record(sensor, pairs) == 1800
+      expect record(sensor, pairs, girder: "g2") == 4500
+    }
+
+    expect send("ann", "STATUS g")
+      == "OK strength=3.00 weakest=core maturity=core:1800,edge:1800,air:0"
+    expect send("ann", "STATUS g2")
+      == "OK strength=0.90 weakest=core maturity=core:4500,edge:4500,air:0"
+    expect send("ann", "WAIT ship g2 strength>=10.01") == "ERR beyond_curve"
+    expect send("ann", "WAIT ship g strength>=10.01").starts_with("OK")
+  })
+}
+
+test "a call is judged by its own girder's curve, and completes with its own girder's readings" {
+  with_two_girders(() => {
+    for sensor in ["core", "edge"] { _ = record(sensor, "07:00=60 08:00=60", girder: "g2") }
+    expect send("ann", "WAIT a g2 strength>=1") == "OK\nFORECAST a {at("08:40")} sensor=core"
+    expect send("ann", "WAIT b g strength>=1")
+      == "OK\nFORECAST b unknown sensor=core why=no_readings"
+
+    for sensor in ["core", "edge"] { _ = record(sensor, "06:00=90 06:30=90 07:00=90 07:30=90") }
+    expect completed(receive("ann")) == ["b"]
+
+    _ = record("core", "06:00=70", girder: "g2")
+    expect completed(receive("ann")) == []
+
+    set_clock("08:05")
+    _ = record("edge", "06:20=60", girder: "g2")
+    expect receive("ann") == """
+      SENSOR a core strength=1.26 maturity=6300
+      READING a core {at("06:00")} 70.0
+      READING a core {at("07:00")} 60.0
+      READING a core {at("08:00")} 60.0
+      SENSOR a edge strength=1.00 maturity=5000
+      READING a edge {at("06:20")} 60.0
+      READING a edge {at("07:00")} 60.0
+      READING a edge {at("08:00")} 60.0
+      READY a {at("08:05")} strength=1.00 weakest=edge
+      """
+  })
+}
+
+test "a sensor goes silent by its own girder's longest gap" {
+  with_two_girders(() => {
+    for girder in ["g", "g2"] {
+      for sensor in ["core", "edge"] { _ = record(sensor, "07:15=20", girder: girder) }
+    }
+
+    expect send("ann", "WAIT a g temperature<=30")
+      == "OK\nFORECAST a unknown sensor=core why=silent"
+    expect completed(send("ann", "WAIT b g2 temperature<=30")) == ["b"]
+  })
+}
+
+test "two girders' readings that arrive at once complete only the call that they justify" {
+  with_two_girders(() => {
+    for girder in ["g", "g2"] { _ = send("ann", "WAIT {girder} {girder} strength>=1") }
+    loggers = [("g", "core"), ("g", "edge"), ("g2", "core"), ("g2", "edge")]
+    for i in 0..4 { log_in_as_plant("logger-{i}") }
+    totals = simulate(only: [], () => tasks.map_index(4, i => {
+      record(loggers[i].1, "07:30=60 08:00=60", "logger-{i}", loggers[i].0)
+    }))
+
+    expect totals == [1800, 1800, 1500, 1500]
+    expect completed(receive("ann")) == ["g"]
   })
 }
 
