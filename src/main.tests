@@ -1,9 +1,11 @@
 // These tests run the real main on a simulated network, disk and clock.
+import random
 import tasks
 import time
 import server/scenarios {
   checkpoint, move_clock, power_loss, send_sigterm, set_disk_fault, start, wait, write_bytes,
 }
+import ./model
 
 with scenarios
 
@@ -480,5 +482,96 @@ test "a client with a call open can't send an endless line, or leave one unfinis
     _ = write_bytes("bob", "STAT", 1s)
     wait(1m)
     expect receive("bob") == "BYE idle"
+  })
+}
+
+// ## The server against a model
+
+fn draw_girder(edit rng: random.Rng, name: Str) -> model.Girder {
+  var curve = List<(Int, Int)>(), maturity = rng.below(300), strength = rng.below(50)
+  for _ in 0..3 {
+    curve.push((maturity, strength))
+    maturity += 1 + rng.below(2000)
+    strength += rng.below(300)
+  }
+
+  max_gap = 10 * (1 + rng.below(4))
+  model.Girder {
+    name,
+    mix: model.Mix { datum: rng.below(300) - 150, max_gap, curve },
+    cast_at: 60 + 10 * rng.below(2),
+  }
+}
+
+// Readings are ten minutes apart in the last hour, so they often collide, and gaps fall on both
+// sides of the longest allowed.
+fn draw_reading(edit rng: random.Rng) -> model.Reading {
+  model.Reading {
+    sensor: ["core", "core", "edge", "edge", "air"][rng.below(5)],
+    minute: 60 + 10 * rng.below(7),
+    tenths: rng.below(1000) - 200,
+  }
+}
+
+fn draw_call(edit rng: random.Rng, id: Str, girder: Size, most: Int) -> model.Call {
+  kind = rng.below(3)
+  model.Call {
+    id,
+    girder,
+    min_strength: if kind != 0 { rng.below(most / 3 + 1) } else { none },
+    max_tenths: if kind != 1 { rng.below(800) } else { none },
+  }
+}
+
+fn define(girder: model.Girder) {
+  curve = girder.mix.curve.map(point => "{point.0}:{model.megapascals(point.1)}").join(" ")
+  settings = "{model.degrees(girder.mix.datum)} {girder.mix.max_gap} {curve}"
+  expect send("plant", "MIX mix-{girder.name} {settings}") == "OK"
+  cast_at = model.timestamp(girder.cast_at)
+  expect send("plant", "GIRDER {girder.name} mix-{girder.name} {cast_at} core edge air?") == "OK"
+}
+
+fn wait_request(call: model.Call, girder: Str) -> Text {
+  strength = call.min_strength.map(least => "strength>={model.megapascals(least)}") else ""
+  temperature = call.max_tenths.map(most => "temperature<={model.degrees(most)}") else ""
+  "WAIT {call.id} {girder} {strength} {temperature}"
+}
+
+test "the server agrees with a model, for two girders of drawn mixes" (seed: u64) {
+  set_time_limit(120s)
+  var rng = random.new(seed)
+  var girders: List<model.Girder> = [draw_girder(edit rng, "g"), draw_girder(edit rng, "g2")]
+  var open = List<model.Call>()
+  with_server(() => {
+    for girder in girders { define(girder) }
+    for step in 0..48 {
+      now = 120 + step / 2
+      set_clock("08:{(now - 120).zero_pad(2)}")
+      which: Size = rng.below(2)
+      edit girder = girders[which]
+      news = if rng.below(4) == 0 {
+        call = draw_call(edit rng, "call-{step}", which, girder.mix.curve[2].1)
+        open.push(call)
+        lines = send("ann", wait_request(call, girder.name))
+        expect lines.starts_with("OK\n")
+        Text(lines.trim_prefix("OK\n"))
+      } else {
+        reading = draw_reading(edit rng)
+        words = "{model.timestamp(reading.minute)} {model.degrees(reading.tenths)}"
+        expect send("plant", "READINGS {girder.name} {reading.sensor} {words}")
+          == girder.record(reading)
+        receive("ann")
+      }
+
+      for each in girders { expect send("bob", "STATUS {each.name}") == each.status() }
+
+      // The calls that are due complete, in any order, and nothing else is sent but forecasts.
+      due = open.filter_map(call => girders[call.girder].completion(call, now))
+      open.retain(call => girders[call.girder].completion(call, now) is none)
+      sent = news.lines().filter(line => not line.starts_with("FORECAST ")).map(line => Text(line))
+      by_call = sent.chunks_by(line => Text(line.words().list()[1]))
+      expect by_call.map(lines => lines.join("\n")).sorted()
+        == due.map(lines => lines.join("\n")).sorted()
+    }
   })
 }

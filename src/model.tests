@@ -1,0 +1,95 @@
+// A slow, plain version of the server, written from README.md. It shares no code with the real one.
+// Times are minutes after 06:00, temperatures are in tenths and strengths are in hundredths.
+
+pub data Mix { datum: Int, max_gap: Int, curve: List<(Int, Int)> }
+pub data Reading { sensor: Text, minute: Int, tenths: Int }
+pub data Girder { name: Text, mix: Mix, cast_at: Int, readings: List<Reading> = [] }
+pub data Call { id: Text, girder: Size, min_strength: Int?, max_tenths: Int? }
+
+// Every girder has these sensors, and "air", which isn't required.
+const required: List<Text> = ["core", "edge"]
+
+pub fn timestamp(minute: Int) -> Text {
+  "2027-01-09T{(6 + minute / 60).zero_pad(2)}:{(minute % 60).zero_pad(2)}:00Z"
+}
+
+pub fn degrees(tenths: Int) -> Text {
+  "{if tenths < 0 { "-" } else { "" }}{tenths.abs() / 10}.{tenths.abs() % 10}"
+}
+
+pub fn megapascals(hundredths: Int) -> Text {
+  "{hundredths / 100}.{(hundredths % 100).zero_pad(2)}"
+}
+
+// Returns the server's reply.
+pub fn Girder.record(edit self, reading: Reading) -> Text {
+  is_early = reading.minute < @cast_at
+  if not is_early { @readings.push(reading) }
+  "OK maturity={@maturity(reading.sensor)} before_cast={if is_early { 1 } else { 0 }}"
+}
+
+pub fn Girder.status(self) -> Text {
+  totals = "core:{@maturity("core")},edge:{@maturity("edge")},air:{@maturity("air")}"
+  "OK {@strength_words()} maturity={totals}"
+}
+
+// Returns the lines that complete the call, or none if it has to wait.
+pub fn Girder.completion(self, call: Call, now: Int) -> List<Text>? {
+  var lines = List<Text>()
+  for sensor in required {
+    history = @history(sensor)
+    (latest_minute, _, latest_warmest) = try history.last()
+    strength = @mix.strength(@maturity(sensor))
+    if call.min_strength is some(least) and strength < least { return none }
+    if call.max_tenths is some(most)
+        and (latest_warmest > most or now - latest_minute > @mix.max_gap) {
+      return none
+    }
+
+    totals = "strength={megapascals(strength)} maturity={@maturity(sensor)}"
+    lines.push("SENSOR {call.id} {sensor} {totals}")
+    for (minute, coldest, warmest) in history {
+      start = "READING {call.id} {sensor} {timestamp(minute)}"
+      lines.push("{start} {degrees(coldest)}")
+      if warmest != coldest { lines.push("{start} {degrees(warmest)}") }
+    }
+  }
+
+  lines.push("READY {call.id} {timestamp(now)} {@strength_words()}")
+  lines
+}
+
+fn Girder.strength_words(self) -> Text {
+  weakest = if @maturity("edge") < @maturity("core") { "edge" } else { "core" }
+  "strength={megapascals(@mix.strength(@maturity(weakest)))} weakest={weakest}"
+}
+
+// Each minute that has readings, in order, with the coldest and the warmest of them.
+fn Girder.history(self, sensor: Str) -> List<(Int, Int, Int)> {
+  own = @readings.filter(reading => reading.sensor == sensor)
+  var minutes = own.map(reading => reading.minute).sorted()
+  minutes.dedup()
+  minutes.map(minute => {
+    tenths = own.filter(reading => reading.minute == minute).map(reading => reading.tenths).sorted()
+    (minute, tenths[0], tenths[tenths.size - 1])
+  })
+}
+
+fn Girder.maturity(self, sensor: Str) -> Int {
+  history = @history(sensor)
+  var twentieths = 0
+  for i in 1..history.size {
+    minutes = history[i].0 - history[i - 1].0
+    if minutes <= @mix.max_gap {
+      twentieths += minutes * max(history[i - 1].1 + history[i].1 - 2 * @mix.datum, 0)
+    }
+  }
+
+  twentieths / 20
+}
+
+fn Mix.strength(self, maturity: Int) -> Int {
+  (from, low) = @curve.last_where(point => point.0 <= maturity) else return 0
+  (to, high) = @curve.first_where(point => point.0 > maturity) else return low
+  (low * (to - maturity) + high * (maturity - from)) / (to - from)
+}
