@@ -29,10 +29,27 @@ pub fn Mix.strength_at(self, maturity: DegreeMinutes) -> Strength {
   claim if maturity < @curve[0].maturity { result == 0 }
   claim result <= @curve[@curve.size - 1].strength
 
+  // Between two points, it's the most hundredths that aren't above the line that joins them.
+  claim every i in 1..@curve.size {
+    spec from = @curve[i - 1]
+    spec to = @curve[i]
+    if from.maturity <= maturity < to.maturity {
+      not is_above_line(result.units, maturity, from, to)
+        and is_above_line(result.units + 1, maturity, from, to)
+    }
+  }
+
   next = @curve.find_where(point => point.maturity > maturity)
     else return @curve[@curve.size - 1].strength
   if next == 0 { return 0 }
   interpolate(@curve[next - 1], @curve[next], maturity)
+}
+
+// The line's height is the average of the two strengths, each weighted by how near its point is.
+spec fn is_above_line(hundredths: Int, maturity: Int, from: Point, to: Point) -> Bool {
+  hundredths * (to.maturity - from.maturity)
+    > from.strength.units * (to.maturity - maturity)
+      + to.strength.units * (maturity - from.maturity)
 }
 
 // So the least mature part of a girder is also its weakest.
@@ -52,6 +69,11 @@ fn interpolate(from: Point, to: Point, maturity: DegreeMinutes) -> Strength {
 
 // Returns the least maturity that gives this strength, or none if the mix never gets that strong.
 pub fn Mix.maturity_for(self, strength: Strength) -> DegreeMinutes? {
+  claim (result is none) == (strength > @curve[@curve.size - 1].strength)
+  claim if result is some(least) {
+    @strength_at(least) >= strength and (least == 0 or @strength_at(least - 1) < strength)
+  }
+
   var low: DegreeMinutes = 0, high: DegreeMinutes = @curve[@curve.size - 1].maturity
   if @strength_at(high) < strength { return none }
   while low < high {
