@@ -1,5 +1,7 @@
 // Every sensor's readings, which are kept on disk, and a tally of each sensor's, which is kept in
 // memory. Only this module can edit them, so they always change together.
+part proofs/histories
+
 import server/store
 import ./maturity { Credit, History, Sample, Temperatures }
 import ./mixes { Mix }
@@ -49,8 +51,12 @@ pub fn Histories.history(self, girder: Name, sensor: Name) -> History {
     }
   }
 
+  claim result == @saved(girder, sensor)
+
   rows = @samples.all().under((girder, sensor)).to_list()
-  rows.map(((key, temperatures)) => Sample { time: key.2, temperatures })
+  history: History = rows.map(((key, temperatures)) => Sample { time: key.2, temperatures })
+  proof histories_with_the_same_samples_are_equal(history, @saved(girder, sensor))
+  history
 }
 
 // Takes a reading wherever it falls in the history, without reading the rest of that.
@@ -68,8 +74,8 @@ pub fn Histories.record(edit self, girder: Name, sensor: Name, mix: Mix, reading
   sample = Sample { time: reading.time, temperatures: maturity.merge(known, reading.celsius) }
   if known == sample.temperatures { return }
 
-  previous = first_sample(@samples.all().under((girder, sensor)).before(key).reversed())
-  next = first_sample(@samples.all().under((girder, sensor)).after(key))
+  previous = @sample_before(girder, sensor, reading.time)
+  next = @sample_after(girder, sensor, reading.time)
   var tally = @tally(girder, sensor)
     else Tally { credit: 0, sample_count: 0, latest: sample, trend_start: sample }
   var change = maturity.credit_added(mix, previous, sample, next)
@@ -90,12 +96,103 @@ pub fn Histories.record(edit self, girder: Name, sensor: Name, mix: Mix, reading
   @tallies.put((girder, sensor), tally)
 }
 
+fn Histories.sample_before(self, girder: Name, sensor: Name, time: UnixTime) -> Sample? {
+  claim result == @saved_between(girder, sensor, 0, time).last()
+
+  proof keys_go_by_time(girder, sensor, time)
+  found =
+    first_sample(@samples.all().under((girder, sensor)).before((girder, sensor, time)).reversed())
+  prove if found is some(sample) {
+    sample.time < time and @saved_at(girder, sensor, sample.time) == sample.temperatures
+  }
+
+  prove every other: UnixTime {
+    if (found?.time else -1) < other < time { @saved_at(girder, sensor, other) is none }
+  }
+
+  found
+}
+
+fn Histories.sample_after(self, girder: Name, sensor: Name, time: UnixTime) -> Sample? {
+  claim result == @saved_between(girder, sensor, time + 1, end_of_time).first()
+
+  proof keys_go_by_time(girder, sensor, time)
+  found = first_sample(@samples.all().under((girder, sensor)).after((girder, sensor, time)))
+  prove if found is some(sample) {
+    sample.time > time and @saved_at(girder, sensor, sample.time) == sample.temperatures
+  }
+
+  prove every other: UnixTime {
+    if time < other < (found?.time else end_of_time) { @saved_at(girder, sensor, other) is none }
+  }
+
+  found
+}
+
 // An hour, unless the mix allows readings to be further apart than that.
 fn trend_seconds(mix: Mix) -> Int { max(60, mix.max_gap) * 60 }
 
-type Walk = store.Iter<(Name, Name, UnixTime), Temperatures, store.OnDisk>
+type Key = (Name, Name, UnixTime)
+type Walk = store.Iter<Key, Temperatures, store.OnDisk>
 
 fn first_sample(take walk: Walk) -> Sample? {
+  proved require not walk.has_started and walk.plan.is_exact and not walk.plan.is_limited
+  proved require identical(walk.rows_left(), walk.plan.rows)
+  spec plan = (old walk).plan
+  claim if result is none {
+    every key: Key { not plan.rows.has(key) }
+  }
+
+  claim if result is some(sample) {
+    any key: Key {
+      key.2 == sample.time and plan.rows.get(key) == sample.temperatures and every other: Key {
+        if plan.rows.has(other) { not plan.has_before(other, key) }
+      }
+    }
+  }
+
   row = try walk.next()
   Sample { time: row.key().2, temperatures: row.value() }
+}
+
+// ## What's saved, for claims
+
+const end_of_time = 253_402_300_800  // later than any UnixTime
+
+pub spec fn Histories.saved_at(self, girder: Name, sensor: Name, time: UnixTime) -> Temperatures? {
+  @samples.row((girder, sensor, time))
+}
+
+// A sample for each second that the sensor has a reading for, in order.
+pub spec fn Histories.saved(self, girder: Name, sensor: Name) -> [Sample] {
+  @saved_between(girder, sensor, 0, end_of_time)
+}
+
+spec fn Histories.saved_between(
+  self,
+  girder: Name,
+  sensor: Name,
+  start: Int,
+  end: Int,
+) -> [Sample] {
+  decreases end - start
+  claim every sample in result {
+    start <= sample.time < end and @saved_at(girder, sensor, sample.time) == sample.temperatures
+  }
+
+  claim every time: UnixTime {
+    if start <= time < end and @saved_at(girder, sensor, time) is some(temperatures) {
+      result.has(Sample { time, temperatures })
+    }
+  }
+
+  claim every later in 0..result.size {
+    every earlier in 0..later { result[earlier].time < result[later].time }
+  }
+
+  if end <= start { return [] }
+  earlier = @saved_between(girder, sensor, start, end - 1)
+  time = UnixTime.of(end - 1) else return earlier
+  temperatures = @saved_at(girder, sensor, time) else return earlier
+  earlier + [Sample { time, temperatures }]
 }
