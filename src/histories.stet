@@ -69,6 +69,24 @@ pub fn Histories.record(edit self, girder: Name, sensor: Name, mix: Mix, reading
 
   claim @samples.differs_only_at(old @samples, at)
 
+  // The sensor's tally still equals a recount, and no other sensor is affected.
+  claim if succeeds and (old self).matches_recount(girder, sensor, mix) {
+    @matches_recount(girder, sensor, mix)
+  }
+
+  claim every other: (Name, Name) {
+    if other != (girder, sensor) { @agrees_on(old self, other.0, other.1) }
+  }
+
+  // Only a new second can be refused, and only at the limit.
+  claim if (old self).matches_recount(girder, sensor, mix) {
+    fails == (old @samples.row(at) is none and (old self).saved(girder, sensor).size >= 100_000)
+  }
+
+  spec before = self
+  spec earlier = @saved_between(girder, sensor, 0, reading.time)
+  spec later = @saved_between(girder, sensor, reading.time + 1, end_of_time)
+  proof @divides_at(girder, sensor, reading.time)
   key = (girder, sensor, reading.time)
   known = @samples.get(key)
   sample = Sample { time: reading.time, temperatures: maturity.merge(known, reading.celsius) }
@@ -94,6 +112,23 @@ pub fn Histories.record(edit self, girder: Name, sensor: Name, mix: Mix, reading
   tally.trend_start = first_sample(@samples.all().from((girder, sensor, since)))
     else panic("the latest sample is in that range")
   @tallies.put((girder, sensor), tally)
+
+  proof {
+    @divides_at(girder, sensor, reading.time)
+    @same_rows_give_same_samples(before, girder, sensor, 0, reading.time)
+    @same_rows_give_same_samples(before, girder, sensor, reading.time + 1, end_of_time)
+    maturity.credit_added_is_exact(mix, earlier, sample, later)
+    if known is some(temperatures) {
+      maturity.credit_added_is_exact(mix, earlier, Sample { ..sample, temperatures }, later)
+    }
+  }
+
+  prove @saved(girder, sensor) == earlier + [sample] + later
+  prove every other: (Name, Name) {
+    if other != (girder, sensor) { @agrees_on(before, other.0, other.1) }
+  } by {
+    @same_rows_give_same_samples(before, other.0, other.1, 0, end_of_time)
+  }
 }
 
 fn Histories.sample_before(self, girder: Name, sensor: Name, time: UnixTime) -> Sample? {
@@ -166,6 +201,20 @@ pub spec fn Histories.saved_at(self, girder: Name, sensor: Name, time: UnixTime)
 // A sample for each second that the sensor has a reading for, in order.
 pub spec fn Histories.saved(self, girder: Name, sensor: Name) -> [Sample] {
   @saved_between(girder, sensor, 0, end_of_time)
+}
+
+// Whether the sensor's tally is what its saved samples come to, when they're counted from scratch.
+pub spec fn Histories.matches_recount(self, girder: Name, sensor: Name, mix: Mix) -> Bool {
+  saved = @saved(girder, sensor)
+  tally = @tally(girder, sensor) else return saved.is_empty()
+  tally.credit == maturity.total_earned(mix, saved)
+    and tally.sample_count == saved.size
+    and saved.last() == tally.latest
+}
+
+pub spec fn Histories.agrees_on(self, other: Histories, girder: Name, sensor: Name) -> Bool {
+  @saved(girder, sensor) == other.saved(girder, sensor)
+    and @tally(girder, sensor) == other.tally(girder, sensor)
 }
 
 spec fn Histories.saved_between(

@@ -36,3 +36,55 @@ proof fn histories_with_the_same_samples_are_equal(a: [Sample], b: [Sample]) {
 
   same_members_sorted(a, b, (first, second) => first.time < second.time)
 }
+
+proof fn Histories.same_rows_give_same_samples(
+  self,
+  other: Histories,
+  girder: Name,
+  sensor: Name,
+  start: Int,
+  end: Int,
+) {
+  require every time: UnixTime {
+    if start <= time < end {
+      @saved_at(girder, sensor, time) == other.saved_at(girder, sensor, time)
+    }
+  }
+
+  claim @saved_between(girder, sensor, start, end)
+    == other.saved_between(girder, sensor, start, end)
+  decreases end - start
+
+  if start < end {
+    @same_rows_give_same_samples(other, girder, sensor, start, end - 1)
+  }
+}
+
+// A history is what's before a second, what's saved for that second, and what's after it.
+proof fn Histories.divides_at(self, girder: Name, sensor: Name, time: UnixTime) {
+  spec earlier = @saved_between(girder, sensor, 0, time)
+  spec later = @saved_between(girder, sensor, time + 1, end_of_time)
+  claim if @saved_at(girder, sensor, time) is some(temperatures) {
+    @saved(girder, sensor) == earlier + [Sample { time, temperatures }] + later
+  } else {
+    @saved(girder, sensor) == earlier + later
+  }
+
+  @periods_join(girder, sensor, 0, time + 1, end_of_time)
+}
+
+proof fn Histories.periods_join(
+  self,
+  girder: Name,
+  sensor: Name,
+  start: Int,
+  middle: Int,
+  end: Int,
+) {
+  require start <= middle <= end
+  claim @saved_between(girder, sensor, start, end)
+    == @saved_between(girder, sensor, start, middle) + @saved_between(girder, sensor, middle, end)
+  decreases end - middle
+
+  if middle < end { @periods_join(girder, sensor, start, middle, end - 1) }
+}
