@@ -23,18 +23,33 @@ pub const database = saved_state.Database<State>.new()
 
 pub State is saved_state.Stored {
   fn rules(before: State, after: State, edit tx: saved_state.Tx) {
-    tx.guard_rule("a mix never changes", after.mixes.all_old_rows(before.mixes, _ => false))
-    tx.guard_rule("a girder never changes", after.girders.all_old_rows(before.girders, _ => false))
+    kept_mixes =
+      tx.keeps_rule("a mix never changes", after.mixes.all_old_rows(before.mixes, _ => false))
+    proved require kept_mixes
+
+    kept_girders = tx.keeps_rule(
+      "a girder never changes",
+      after.girders.all_old_rows(before.girders, _ => false),
+    )
+    proved require kept_girders
+
+    if not tx.skips_proof {
+      proved require if before.is_valid() { after.is_valid() }
+    }
   }
 }
 
 // A mix or a girder can be defined again in the same way, so a client that got no reply can retry.
 pub fn State.define_mix(edit self, name: Name, mix: Mix) {
+  claim if (old self).is_valid() { @is_valid() }
+
   existing = @mixes.get(name) else return @mixes.insert(name, mix)
   if existing != mix { fail Rejection.name_taken }
 }
 
 pub fn State.define_girder(edit self, name: Name, girder: Girder) {
+  claim if (old self).is_valid() { @is_valid() }
+
   if not @mixes.has(girder.mix) { fail Rejection.no_such_mix }
   existing = @girders.get(name) else return @girders.insert(name, girder)
   if existing != girder { fail Rejection.name_taken }
@@ -56,6 +71,8 @@ pub fn State.standings(self, name: Name, girder: Girder) -> List<Standing> {
 }
 
 fn State.maturity(self, girder: Name, sensor: Name) -> DegreeMinutes {
+  claim if @is_valid() { result == @recount(girder, sensor) }
+
   tally = @histories.tally(girder, sensor) else return 0
   maturity.whole_degree_minutes(tally.credit)
 }
@@ -77,6 +94,10 @@ pub fn State.record(
     every reading in readings { reading.time <= now + 60 }
   }
 
+  claim if succeeds and (old self).is_valid() {
+    @is_valid() and result.maturity == @recount(name, sensor)
+  }
+
   girder = @girder(name) else fail Rejection.no_such_girder
   if not girder.sensors.any(each => each.name == sensor) { fail Rejection.no_such_sensor }
   if readings.any(reading => reading.time > now + max_seconds_ahead) {
@@ -85,7 +106,41 @@ pub fn State.record(
 
   mix = @mix_of(girder)
   in_concrete = readings.filter(reading => reading.time >= girder.cast_at)
-  for reading in in_concrete { @histories.record(name, sensor, mix, reading) }
+  for reading in in_concrete {
+    invariant if (old self).is_valid() { @is_valid() }
+
+    @histories.record(name, sensor, mix, reading)
+  }
 
   Receipt { maturity: @maturity(name, sensor), before_cast: readings.size - in_concrete.size }
+}
+
+// ## For claims
+
+// Every girder has its mix, and every running total is what the sensor's saved readings come to by
+// that mix. A new State is valid, and `rules` has it proved that every change leaves it so.
+pub spec fn State.is_valid(self) -> Bool {
+  every name: Name {
+    every sensor: Name {
+      if @girders.row(name) is some(girder) {
+        @mixes.row(girder.mix) is some(mix) and @histories.matches_recount(name, sensor, mix)
+      } else {
+        @histories.saved(name, sensor).is_empty() and @histories.tally(name, sensor) is none
+      }
+    }
+  }
+}
+
+pub proof fn new_state_is_valid() { claim State {}.is_valid() }
+
+// The mix that the girder of this name was defined with.
+pub spec fn State.own_mix(self, name: Name) -> Mix? {
+  girder = try @girders.row(name)
+  @mixes.row(girder.mix)
+}
+
+// A sensor's whole degree-minutes, counted from its saved readings by its own girder's mix.
+pub spec fn State.recount(self, name: Name, sensor: Name) -> Int {
+  mix = @own_mix(name) else return 0
+  maturity.total_earned(mix, @histories.saved(name, sensor)) / 1200
 }

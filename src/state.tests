@@ -1,0 +1,38 @@
+import ./girders { Sensor }
+import ./mixes { Point }
+
+const mix = Mix { datum: 0, max_gap: 30, curve: [Point { maturity: 0, strength: 0 }] }
+
+const girder = Girder {
+  mix: "m",
+  cast_at: 60,
+  sensors: [Sensor { name: "core", is_required: true }],
+}
+
+fn with_girder() -> State {
+  var state = State {}
+  state.define_mix("m", mix)
+  state.define_girder("g", girder)
+  state
+}
+
+// No request breaks a rule, so nothing else would notice if one were weakened or removed.
+fn is_allowed(change: fn(edit State)) -> Bool {
+  before = with_girder()
+  var after = copy before, tx = saved_state.fake_tx("", Moment.epoch())
+  change(edit after)
+  saved_state.run_rules(before, after, edit tx)
+  tx.broken_rule is none
+}
+
+test "a mix can be added, but not changed or removed" {
+  expect is_allowed(state => state.mixes.put("other", mix))
+  expect not is_allowed(state => state.mixes.put("m", Mix { ..mix, datum: -10 }))
+  expect not is_allowed(state => state.mixes.remove("m"))
+}
+
+test "a girder can be added, but not changed or removed" {
+  expect is_allowed(state => state.girders.put("other", girder))
+  expect not is_allowed(state => state.girders.put("g", Girder { ..girder, cast_at: 0 }))
+  expect not is_allowed(state => state.girders.remove("g"))
+}
