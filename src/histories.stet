@@ -203,6 +203,30 @@ pub spec fn Histories.saved(self, girder: Name, sensor: Name) -> [Sample] {
   @saved_between(girder, sensor, 0, end_of_time)
 }
 
+// What's saved for a second once these readings have arrived, if `known` was saved before them.
+pub spec fn merged(known: Temperatures?, readings: [Reading], time: UnixTime) -> Temperatures? {
+  // It's the coldest and the warmest of them all.
+  claim (result is none) == (known is none and every reading in readings { reading.time != time })
+  claim if result is some(saved) {
+    (if known is some(was) {
+      saved.coldest <= was.coldest and saved.warmest >= was.warmest
+    })
+      and every reading in readings {
+        if reading.time == time { saved.coldest <= reading.celsius <= saved.warmest }
+      }
+  }
+
+  claim if result is some(saved) {
+    (known?.coldest == saved.coldest or readings.has(Reading { time, celsius: saved.coldest }))
+      and (known?.warmest == saved.warmest
+        or readings.has(Reading { time, celsius: saved.warmest }))
+  }
+
+  last = readings.last() else return known
+  earlier = merged(known, readings[..readings.size - 1], time)
+  if last.time == time { maturity.merge(earlier, last.celsius) } else { earlier }
+}
+
 // Whether the sensor's tally is what its saved samples come to, when they're counted from scratch.
 pub spec fn Histories.matches_recount(self, girder: Name, sensor: Name, mix: Mix) -> Bool {
   saved = @saved(girder, sensor)

@@ -18,6 +18,9 @@ pub type History = List<Sample> where every i in 1..it.size { it[i - 1].time < i
 
 // Adds a reading to what's known about its second.
 pub fn merge(known: Temperatures?, celsius: Celsius) -> Temperatures {
+  claim result.coldest == min(celsius, known?.coldest else celsius)
+  claim result.warmest == max(celsius, known?.warmest else celsius)
+
   earlier = known else return Temperatures { coldest: celsius, warmest: celsius }
   Temperatures { coldest: min(earlier.coldest, celsius), warmest: max(earlier.warmest, celsius) }
 }

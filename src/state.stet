@@ -98,6 +98,13 @@ pub fn State.record(
     @is_valid() and result.maturity == @recount(name, sensor)
   }
 
+  // They're all saved for that sensor, and every other sensor gains nothing.
+  claim if succeeds {
+    every other: (Name, Name) {
+      @has_gained(old self, other.0, other.1, if other == (name, sensor) { readings } else { [] })
+    }
+  }
+
   girder = @girder(name) else fail Rejection.no_such_girder
   if not girder.sensors.any(each => each.name == sensor) { fail Rejection.no_such_sensor }
   if readings.any(reading => reading.time > now + max_seconds_ahead) {
@@ -106,10 +113,25 @@ pub fn State.record(
 
   mix = @mix_of(girder)
   in_concrete = readings.filter(reading => reading.time >= girder.cast_at)
-  for reading in in_concrete {
+  for done, reading in in_concrete {
     invariant if (old self).is_valid() { @is_valid() }
+    invariant every key: (Name, Name, UnixTime) {
+      spec was = (old self).histories.saved_at(key.0, key.1, key.2)
+      @histories.saved_at(key.0, key.1, key.2)
+        == if key.0 == name and key.1 == sensor {
+          histories.merged(was, in_concrete[..done], key.2)
+        } else {
+          was
+        }
+    }
 
     @histories.record(name, sensor, mix, reading)
+  }
+
+  prove every time: UnixTime {
+    spec was = (old self).histories.saved_at(name, sensor, time)
+    histories.merged(was, in_concrete, time)
+      == if time < girder.cast_at { was } else { histories.merged(was, readings, time) }
   }
 
   Receipt { maturity: @maturity(name, sensor), before_cast: readings.size - in_concrete.size }
@@ -143,4 +165,83 @@ pub spec fn State.own_mix(self, name: Name) -> Mix? {
 pub spec fn State.recount(self, name: Name, sensor: Name) -> Int {
   mix = @own_mix(name) else return 0
   maturity.total_earned(mix, @histories.saved(name, sensor)) / 1200
+}
+
+// Whether the sensor has just what it had `before` and these readings, apart from any that are from
+// before the cast.
+pub spec fn State.has_gained(
+  self,
+  before: State,
+  name: Name,
+  sensor: Name,
+  readings: [Reading],
+) -> Bool {
+  cast_at = before.girders.row(name)?.cast_at else 0
+  if @girders.row(name) != before.girders.row(name) or @own_mix(name) != before.own_mix(name) {
+    return false
+  }
+
+  every time: UnixTime {
+    spec was = before.histories.saved_at(name, sensor, time)
+    @histories.saved_at(name, sensor, time)
+      == if time < cast_at { was } else { histories.merged(was, readings, time) }
+  }
+}
+
+// So it makes no difference how a sensor's readings are split into requests.
+pub proof fn requests_add_up(
+  start: State,
+  middle: State,
+  end: State,
+  name: Name,
+  sensor: Name,
+  first: [Reading],
+  second: [Reading],
+) {
+  require middle.has_gained(start, name, sensor, first),
+    end.has_gained(middle, name, sensor, second)
+  claim end.has_gained(start, name, sensor, first + second)
+
+  prove every time: UnixTime {
+    spec was = start.histories.saved_at(name, sensor, time)
+    histories.merged(histories.merged(was, first, time), second, time)
+      == histories.merged(was, first + second, time)
+  } by {
+    histories.merging_in_two_parts(
+      start.histories.saved_at(name, sensor, time),
+      first,
+      second,
+      time,
+    )
+  }
+}
+
+// The same readings give the same total, in whatever order they come and however often.
+pub proof fn repeats_and_order_leave_the_total_alone(
+  start: State,
+  one: State,
+  another: State,
+  name: Name,
+  sensor: Name,
+  first: [Reading],
+  second: [Reading],
+) {
+  require one.is_valid(), one.has_gained(start, name, sensor, first)
+  require another.is_valid(), another.has_gained(start, name, sensor, second)
+  require every reading in first { second.has(reading) }
+  require every reading in second { first.has(reading) }
+  claim one.maturity(name, sensor) == another.maturity(name, sensor)
+
+  prove every time: UnixTime {
+    one.histories.saved_at(name, sensor, time) == another.histories.saved_at(name, sensor, time)
+  } by {
+    histories.merging_ignores_repeats_and_order(
+      start.histories.saved_at(name, sensor, time),
+      first,
+      second,
+      time,
+    )
+  }
+
+  one.histories.same_rows_give_same_history(another.histories, name, sensor)
 }
