@@ -78,6 +78,8 @@ pub fn Histories.record(edit self, girder: Name, sensor: Name, mix: Mix, reading
     if other != (girder, sensor) { @agrees_on(old self, other.0, other.1) }
   }
 
+  claim @saved(girder, sensor).size <= (old self).saved(girder, sensor).size + 1
+
   // Only a new second can be refused, and only at the limit.
   claim if (old self).matches_recount(girder, sensor, mix) {
     fails == (old @samples.row(at) is none and (old self).saved(girder, sensor).size >= 100_000)
@@ -234,6 +236,17 @@ pub spec fn Histories.matches_recount(self, girder: Name, sensor: Name, mix: Mix
   tally.credit == maturity.total_earned(mix, saved)
     and tally.sample_count == saved.size
     and saved.last() == tally.latest
+}
+
+// Whether every second that was saved still is, with temperatures at least as cold and as warm.
+pub spec fn Histories.has_kept_all_of(self, before: Histories) -> Bool {
+  every key: Key {
+    if before.samples.row(key) is some(was) {
+      @samples.row(key) is some(kept)
+        and kept.coldest <= was.coldest
+        and kept.warmest >= was.warmest
+    }
+  }
 }
 
 pub spec fn Histories.agrees_on(self, other: Histories, girder: Name, sensor: Name) -> Bool {

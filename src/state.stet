@@ -35,6 +35,7 @@ pub State is saved_state.Stored {
 
     if not tx.skips_proof {
       proved require if before.is_valid() { after.is_valid() }
+      proved require after.histories.has_kept_all_of(before.histories)
     }
   }
 }
@@ -105,6 +106,11 @@ pub fn State.record(
     }
   }
 
+  claim @histories.has_kept_all_of(old @histories)
+  claim if (old self).is_valid() and (old self).must_accept(name, sensor, readings, now) {
+    succeeds
+  }
+
   girder = @girder(name) else fail Rejection.no_such_girder
   if not girder.sensors.any(each => each.name == sensor) { fail Rejection.no_such_sensor }
   if readings.any(reading => reading.time > now + max_seconds_ahead) {
@@ -115,6 +121,10 @@ pub fn State.record(
   in_concrete = readings.filter(reading => reading.time >= girder.cast_at)
   for done, reading in in_concrete {
     invariant if (old self).is_valid() { @is_valid() }
+    invariant if (old self).is_valid() {
+      @histories.saved(name, sensor).size <= (old @histories).saved(name, sensor).size + done
+    }
+
     invariant every key: (Name, Name, UnixTime) {
       spec was = (old self).histories.saved_at(key.0, key.1, key.2)
       @histories.saved_at(key.0, key.1, key.2)
@@ -165,6 +175,19 @@ pub spec fn State.own_mix(self, name: Name) -> Mix? {
 pub spec fn State.recount(self, name: Name, sensor: Name) -> Int {
   mix = @own_mix(name) else return 0
   maturity.total_earned(mix, @histories.saved(name, sensor)) / 1200
+}
+
+spec fn State.must_accept(
+  self,
+  name: Name,
+  sensor: Name,
+  readings: [Reading],
+  now: UnixTime,
+) -> Bool {
+  girder = @girders.row(name) else return false
+  girder.sensors.any(each => each.name == sensor)
+    and readings.all(reading => reading.time <= now + 60)
+    and @histories.saved(name, sensor).size + readings.size <= 100_000
 }
 
 // Whether the sensor has just what it had `before` and these readings, apart from any that are from

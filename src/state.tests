@@ -36,3 +36,10 @@ test "a girder can be added, but not changed or removed" {
   expect not is_allowed(state => state.girders.put("g", Girder { ..girder, cast_at: 0 }))
   expect not is_allowed(state => state.girders.remove("g"))
 }
+
+test "a reading counts from the second of the cast, and up to a minute ahead of the clock" {
+  var state = with_girder()
+  readings = [59, 60, 180].map(time => Reading { time, celsius: 10 })
+  expect state.record("g", "core", readings, now: 119) fails :in_the_future
+  expect state.record("g", "core", readings, now: 120) == Receipt { maturity: 20, before_cast: 1 }
+}
