@@ -10,6 +10,10 @@ const max_open_calls = 256
 
 pub data Call { girder: Name, conditions: Conditions }
 
+pub spec fn Call.is_justified(self, state: State, now: UnixTime) -> Bool {
+  state.justifies(@girder, @conditions, now)
+}
+
 // What the caller has yet to be told. `:ready` goes by the running totals, so it's only a reason to
 // fetch the readings.
 pub type News = ready(Call) | forecast(Forecast)
@@ -41,6 +45,11 @@ pub fn Calls.cancel(edit self, id: Name) {
 }
 
 pub fn Calls.have_news(self, state: State, now: UnixTime) -> Bool {
+  // So a connection doesn't go on waiting while one of its calls could complete.
+  claim every _, open in @open {
+    if state.is_valid() and open.call.is_justified(state, now) { result }
+  }
+
   @open.any((_, open) => open.news(state, now) is not none)
 }
 
@@ -49,6 +58,16 @@ pub fn Calls.take_news(edit self, id: Name, state: State, now: UnixTime) -> News
   // Only an open call has news. Completing it closes it, and a forecast never does.
   claim if result is not none { (old @open).has(id) }
   claim @open.has(id) == ((old @open).has(id) and result is not some(:ready(_)))
+
+  // An open call is ready exactly when its girder's saved readings justify it.
+  claim if state.is_valid() and (old @open).get(id) is some(open) {
+    (result is some(:ready(_))) == open.call.is_justified(state, now)
+  }
+
+  claim if result is some(:ready(call)) { (old @open).get(id)?.call == call }
+
+  // The other calls are left as they were.
+  claim every other: Name { other == id or @open.get(other) == (old @open).get(other) }
 
   edit open = @open.get(id) else return none
   news = try open.news(state, now)
@@ -61,6 +80,12 @@ pub fn Calls.take_news(edit self, id: Name, state: State, now: UnixTime) -> News
 }
 
 fn OpenCall.news(self, state: State, now: UnixTime) -> News? {
+  claim if state.is_valid() {
+    (result is some(:ready(_))) == @call.is_justified(state, now)
+  }
+
+  claim if result is some(:ready(call)) { call == @call }
+
   name = @call.girder
   girder = state.girder(name) else panic("a girder is never removed")
   mix = state.mix_of(girder)

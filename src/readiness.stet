@@ -76,7 +76,7 @@ pub fn complete(
   Completion { mix, at: now, evidence }
 }
 
-spec fn justifies(history: History, conditions: Conditions, mix: Mix, now: UnixTime) -> Bool {
+pub spec fn justifies(history: [Sample], conditions: Conditions, mix: Mix, now: UnixTime) -> Bool {
   latest = history.last() else return false
   degree_minutes = DegreeMinutes.of(maturity.total_earned(mix, history) / 1200) else return false
   is_strong = if conditions.min_strength is some(least) {

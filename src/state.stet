@@ -5,6 +5,7 @@ import ./girders { Girder, Standing }
 import ./histories { Histories, Reading }
 import ./maturity
 import ./mixes { Mix }
+import ./readiness { Conditions }
 import ./rejection { Rejection }
 import ./units { DegreeMinutes, Name, UnixTime }
 
@@ -59,11 +60,23 @@ pub fn State.define_girder(edit self, name: Name, girder: Girder) {
 pub fn State.girder(self, name: Name) -> Girder? { @girders.get(name) }
 
 pub fn State.mix_of(self, girder: Girder) -> Mix {
+  claim @mixes.row(girder.mix) == result
+
   @mixes.get(girder.mix) else panic("a girder's mix was defined first, and is never removed")
 }
 
 // Returns a Standing for each of the girder's sensors, in the order that they were defined.
 pub fn State.standings(self, name: Name, girder: Girder) -> List<Standing> {
+  proved require @girder(name) == girder
+  claim result.size == girder.sensors.size
+  claim if @is_valid() {
+    every i, standing in result {
+      standing.sensor == girder.sensors[i]
+        and standing.maturity == @recount(name, standing.sensor.name)
+        and standing.latest == @histories.saved(name, standing.sensor.name).last()
+    }
+  }
+
   girder.sensors.map(sensor => Standing {
     sensor,
     maturity: @maturity(name, sensor.name),
@@ -175,6 +188,18 @@ pub spec fn State.own_mix(self, name: Name) -> Mix? {
 pub spec fn State.recount(self, name: Name, sensor: Name) -> Int {
   mix = @own_mix(name) else return 0
   maturity.total_earned(mix, @histories.saved(name, sensor)) / 1200
+}
+
+// Whether the girder's own saved readings meet the conditions by its own mix, at every required
+// sensor.
+pub spec fn State.justifies(self, name: Name, conditions: Conditions, now: UnixTime) -> Bool {
+  girder = @girders.row(name) else return false
+  mix = @own_mix(name) else return false
+  every sensor in girder.sensors {
+    if sensor.is_required {
+      readiness.justifies(@histories.saved(name, sensor.name), conditions, mix, now)
+    }
+  }
 }
 
 spec fn State.must_accept(
