@@ -24,11 +24,19 @@ pub type Calls { open: Map<Name, OpenCall> = Map() }
 
 pub fn Calls.new() -> Calls { Calls {} }
 
-pub fn Calls.ids(self) -> List<Name> { @open.keys() }
+pub fn Calls.ids(self) -> List<Name> {
+  claim every id: Name { result.has(id) == (@call(id) is not none) }
+
+  @open.keys()
+}
+
+pub spec fn Calls.call(self, id: Name) -> Call? { @open.get(id)?.call }
 
 pub fn Calls.is_empty(self) -> Bool { @open.is_empty() }
 
 pub fn Calls.start(edit self, state: State, id: Name, call: Call) {
+  claim if succeeds { (old self).call(id) is none and @call(id) == call }
+
   girder = state.girder(call.girder) else fail Rejection.no_such_girder
   if call.conditions.min_strength is some(strength)
       and state.mix_of(girder).maturity_for(strength) is none {

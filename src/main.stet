@@ -9,8 +9,14 @@ import server/config { Tokens }
 import server/listener
 import server/saved_state
 import server/saved_state_disk
+import ./messages
 import ./state { database }
 import ./talk
+import ./updates
+
+// READY is only ever worded for a completion that `send_news_of` has judged.
+claim never uses messages.ready except [updates.send_completion]
+claim never uses updates.send_completion except [updates.send_news_of]
 
 data Options is cli.Cli {
   listen: net.Address,  // where clients connect

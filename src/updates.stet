@@ -1,7 +1,9 @@
 // Sends a connection the news of its open calls.
 import server/listener
+import server/saved_state
 import server/store
 import ./calls { Call, Calls }
+import ./maturity { History }
 import ./messages
 import ./readiness { Completion }
 import ./state { database, State }
@@ -11,29 +13,83 @@ const memory_per_sample = 64  // with room for its list to grow
 const samples_per_send = 500
 
 pub fn send_news(edit connection: listener.Connection, edit calls: Calls) {
+  // Each open call is judged, by the saved state and the time as they were last read.
+  claim if succeeds {
+    every id in (old calls).ids() { send_news_of(id: id) returned _ }
+  }
+
+  claim before send_news_of(_, _, _, state, now) {
+    (last saved_state.Database<State>.state(_) returned saved and identical(saved, state))
+      and (last Clock.now returned moment and now == moment.seconds())
+  }
+
   for id in calls.ids() {
     // These are read again for each call, since a send may have waited for a slow client.
     state = database.state()
     now = units.clock_time(Clock.now())
-    match calls.take_news(id, state, now) else continue {
-      :forecast(forecast) => connection.send(messages.forecast(id, forecast))
-      :ready(call) => {
-        connection.reserve_memory(memory_per_sample * state.histories.sample_count(call.girder))
-        send_completion(edit connection, id, complete(state, call, now))
-      }
+    send_news_of(edit connection, edit calls, id, state, now)
+  }
+}
+
+fn send_news_of(
+  edit connection: listener.Connection,
+  edit calls: Calls,
+  id: Name,
+  state: Frozen<State>,
+  now: UnixTime,
+) {
+  // Only an open call completes, and only if its own girder's saved readings justify that. It comes
+  // with those readings.
+  claim before send_completion(_, completed, completion) {
+    completed == id
+      and (old calls).call(id) is some(call)
+      and call.is_justified(state, now)
+      and is_evidence_for(completion, call.girder, state, now)
+  }
+
+  // If they do justify it, it completes, and only once.
+  claim if succeeds
+      and state.is_valid()
+      and (old calls).call(id) is some(call)
+      and call.is_justified(state, now) {
+    send_completion returned _
+  }
+
+  claim send_completion.calls.size <= 1
+  claim if send_completion called { calls.call(id) is none }
+
+  match calls.take_news(id, state, now) else return {
+    :forecast(forecast) => connection.send(messages.forecast(id, forecast))
+    :ready(call) => {
+      connection.reserve_memory(memory_per_sample * state.histories.sample_count(call.girder))
+      completion =
+        complete(state, call, now) else panic("the running totals agree with the readings")
+      send_completion(edit connection, id, completion)
     }
   }
 }
 
 // Fetches the readings, and works out the totals again from them alone.
-fn complete(state: Frozen<State>, call: Call, now: UnixTime) -> Completion {
+fn complete(state: Frozen<State>, call: Call, now: UnixTime) -> Completion? {
+  claim if succeeds { (result is not none) == call.is_justified(state, now) }
+  claim if succeeds and result is some(completion) {
+    is_evidence_for(completion, call.girder, state, now)
+  }
+
   girder = state.girder(call.girder) else panic("a girder is never removed")
-  histories = girder.required_sensors().map(sensor => {
-    store.read_state(state, saved => saved.histories.history(call.girder, sensor.name))
-  })
+  histories =
+    girder.required_sensors().map(sensor => fetch_history(state, call.girder, sensor.name))
+  prove every i, sensor in girder.required_sensors() {
+    histories[i] == state.histories.saved(call.girder, sensor.name)
+  }
 
   readiness.complete(call.conditions, state.mix_of(girder), girder, histories, now)
-    else panic("the running totals agree with the readings")
+}
+
+fn fetch_history(state: Frozen<State>, girder: Name, sensor: Name) -> History {
+  claim if succeeds { result == state.histories.saved(girder, sensor) }
+
+  store.read_state(state, saved => saved.histories.history(girder, sensor))
 }
 
 // READY comes last, so a client that has it has all of the readings too.
@@ -46,4 +102,19 @@ fn send_completion(edit connection: listener.Connection, id: Name, completion: C
   }
 
   connection.send(messages.ready(id, completion))
+}
+
+// Whether the completion has this girder's mix, and the saved readings and the total of each of its
+// required sensors.
+spec fn is_evidence_for(completion: Completion, name: Name, state: State, now: UnixTime) -> Bool {
+  girder = state.girder(name) else return false
+  required = girder.required_sensors()
+  state.own_mix(name) == completion.mix
+    and completion.at == now
+    and completion.evidence.size == required.size
+    and every i, evidence in completion.evidence {
+      evidence.standing.sensor == required[i]
+        and evidence.history == state.histories.saved(name, required[i].name)
+        and evidence.standing.maturity == state.recount(name, required[i].name)
+    }
 }
