@@ -12,7 +12,7 @@ import ./calls { Calls }
 import ./messages
 import ./protocol
 import ./rejection { Rejection }
-import ./state { database }
+import ./state { database, Receipt, State }
 import ./units
 import ./updates
 
@@ -91,6 +91,24 @@ fn has_line(connection: listener.Connection) -> Bool {
 
 fn respond(line: [u8], role: Role, edit calls: Calls) -> Text {
   claim if role is :supervisor { saved_state.Database.change never called }
+
+  // STATUS reports the girder that was asked for, by its own mix and its own saved readings.
+  claim before messages.status(mix, standings) {
+    last protocol.parse returned request
+      and request is :status(name)
+      and last saved_state.Database<State>.state(_) returned state
+      and state.own_mix(name) == mix
+      and if state.is_valid() {
+        every standing in standings {
+          standing.maturity == state.recount(name, standing.sensor.name)
+        }
+      }
+  }
+
+  // Readings are only confirmed by the receipt of a change that has been saved.
+  claim before messages.receipt(receipt) {
+    saved_state.Database<State>.change<Receipt>(_, _) returned receipt
+  }
 
   request = protocol.parse(line)
   if not role.may_send(request) { fail Rejection.forbidden }
