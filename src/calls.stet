@@ -36,6 +36,9 @@ pub fn Calls.is_empty(self) -> Bool { @open.is_empty() }
 
 pub fn Calls.start(edit self, state: State, id: Name, call: Call) {
   claim if succeeds { (old self).call(id) is none and @call(id) == call }
+  claim every other: Name {
+    (succeeds and other == id) or @call(other) == (old self).call(other)
+  }
 
   girder = state.girder(call.girder) else fail Rejection.no_such_girder
   if call.conditions.min_strength is some(strength)
@@ -49,6 +52,9 @@ pub fn Calls.start(edit self, state: State, id: Name, call: Call) {
 }
 
 pub fn Calls.cancel(edit self, id: Name) {
+  claim @call(id) is none
+  claim every other: Name { other == id or @call(other) == (old self).call(other) }
+
   _ = @open.swap_remove(id) else fail Rejection.no_such_call
 }
 

@@ -302,16 +302,19 @@ test "a call outlasts a quiet night, and can be opened again after a restart" {
   })
 }
 
+// These readings are far more than a connection buffers.
+fn record_two_hours_of_core() {
+  cast_at = time.parse(at("06:00")) else panic("that's a time")
+  for batch in 0..2 {
+    times = List.filled_by(1800, i => cast_at + 2s * (1800 * batch + i))
+    request = "READINGS g core {times.map(moment => "{moment} 60").join(" ")}"
+    expect send("plant", request).starts_with("OK")
+  }
+}
+
 test "a client that's slow to read holds nobody up, and gets the readings that were judged" {
   with_girder(() => {
-    // Two hours of these are far more than a connection buffers.
-    cast_at = time.parse(at("06:00")) else panic("that's a time")
-    for batch in 0..2 {
-      times = List.filled_by(1800, i => cast_at + 2s * (1800 * batch + i))
-      request = "READINGS g core {times.map(moment => "{moment} 60").join(" ")}"
-      expect send("plant", request).starts_with("OK")
-    }
-
+    record_two_hours_of_core()
     _ = send("ann", "WAIT lift g strength>=1")
     expect record("edge", "06:00=60 06:10=60") == 600
     expect record("edge", "06:05=0") == 300
@@ -321,6 +324,19 @@ test "a client that's slow to read holds nobody up, and gets the readings that w
     expect lines.count(line => line.starts_with("READING lift core")) == 3600
     expect lines.count(line => line.starts_with("READING lift edge")) == 2
     expect lines[lines.size - 1].ends_with("strength=1.00 weakest=edge")
+  })
+}
+
+test "a call that's met while another's readings are being sent completes right after them" {
+  with_girder(() => {
+    record_two_hours_of_core()
+    for request in ["WAIT ship g strength>=2", "WAIT lift g strength>=1"] {
+      _ = send("ann", request)
+    }
+
+    expect record("edge", "06:00=60 06:10=60") == 600
+    expect record("edge", "06:20=60") == 1200
+    expect completed(receive("ann")) == ["lift", "ship"]
   })
 }
 
