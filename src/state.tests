@@ -37,6 +37,18 @@ test "a girder can be added, but not changed or removed" {
   expect not is_allowed(state => state.girders.remove("g"))
 }
 
+test "a mix or a girder can't be defined again with any part of it different" {
+  var state = with_girder()
+  for other in [Mix { ..mix, datum: 1 }, Mix { ..mix, max_gap: 31 }] {
+    expect state.define_mix("m", other) fails :name_taken
+  }
+
+  state.define_mix("m2", mix)
+  for other in [Girder { ..girder, mix: "m2" }, Girder { ..girder, cast_at: 61 }] {
+    expect state.define_girder("g", other) fails :name_taken
+  }
+}
+
 test "a reading counts from the second of the cast, and up to a minute ahead of the clock" {
   var state = with_girder()
   readings = [59, 60, 180].map(time => Reading { time, celsius: 10 })
