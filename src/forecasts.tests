@@ -57,6 +57,18 @@ test "a time is rounded up to a minute" {
   expect forecast_at(0, lift, [(0, 70)], [(0, 80)]) == :expected(86 * 60, "core")
 }
 
+test "a time that's a fraction of a second past a minute is rounded up too" {
+  // At 113.2 °C, 6,000 degree-minutes take 53 minutes and 0.2 seconds.
+  expect forecast_at(0, lift, [(0, 113.2)], [(0, 120)]) == :expected(54 * 60, "core")
+}
+
+test "of two temperatures for one second, the colder forecasts strength and the warmer cooling" {
+  expect forecast_at(0, lift, [(0, 50), (0, 100)], [(0, 60)]) == :expected(120 * 60, "core")
+
+  core: List<(Int, Celsius)> = [(0, 60), (0, 45), (10, 40), (10, 20)]
+  expect forecast_at(10, uncover, core, [(10, 20)]) == :expected(15 * 60, "core")
+}
+
 test "cooling goes on as it did in the last hour" {
   core: List<(Int, Celsius)> = [(0, 90), (30, 60), (60, 58), (90, 50)]
   expect forecast_at(90, uncover, core, [(90, 20)]) == :expected(210 * 60, "core")

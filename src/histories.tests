@@ -48,3 +48,19 @@ test "repeats and order make no difference to a tally" (arrivals: List<Arrival>,
   rng.shuffle(edit again)
   expect recorded(again).tally("g", "b") == recorded(arrivals).tally("g", "b")
 }
+
+// Readings are half an hour apart, or a second more, so they fall on both sides of a trend's start.
+test "a trend starts an hour before the latest reading, or the longest gap if that's more" (
+  arrivals: List<(Slot, Bool)>,
+) {
+  (max_gap, seconds) = each((1, 3600), (60, 3600), (90, 5400), (300, 18_000))
+  times = arrivals.map(((slot, is_late)) => slot * 1800 + if is_late { 1 } else { 0 })
+  var histories = Histories.new()
+  for time in times {
+    histories.record("g", "b", Mix { ..mix, max_gap }, Reading { time, celsius: 20 })
+  }
+
+  latest = times.max() else return
+  expect histories.tally("g", "b")?.trend_start.time
+    == times.filter(time => latest - time <= seconds).min()
+}

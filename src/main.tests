@@ -481,6 +481,16 @@ test "a forecast that comes due completes nothing, and is withdrawn when its sen
   })
 }
 
+test "a forecast is withdrawn within ten seconds of its sensor going silent" {
+  with_girder(() => {
+    for sensor in ["core", "edge"] { _ = record(sensor, "08:00=60") }
+    _ = send("ann", "WAIT lift g strength>=1")
+    set_clock("08:31")
+    wait(10s)
+    expect receive("ann") == "FORECAST lift unknown sensor=core why=silent"
+  })
+}
+
 test "news isn't held up by half a request, and requests that are sent together all run" {
   with_girder(() => {
     _ = write_bytes("ann", "WAIT a g strength>=1\nWAIT b g strength>=9\nCANC", 1s)
