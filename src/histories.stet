@@ -125,7 +125,6 @@ pub fn Histories.record(edit self, girder: Name, sensor: Name, mix: Mix, reading
     }
   }
 
-  prove @saved(girder, sensor) == earlier + [sample] + later
   prove every other: (Name, Name) {
     if other != (girder, sensor) { @agrees_on(before, other.0, other.1) }
   } by {

@@ -251,19 +251,6 @@ pub proof fn requests_add_up(
   require middle.has_gained(start, name, sensor, first),
     end.has_gained(middle, name, sensor, second)
   claim end.has_gained(start, name, sensor, first + second)
-
-  prove every time: UnixTime {
-    spec was = start.histories.saved_at(name, sensor, time)
-    histories.merged(histories.merged(was, first, time), second, time)
-      == histories.merged(was, first + second, time)
-  } by {
-    histories.merging_in_two_parts(
-      start.histories.saved_at(name, sensor, time),
-      first,
-      second,
-      time,
-    )
-  }
 }
 
 // The same readings give the same total, in whatever order they come and however often.
@@ -281,17 +268,6 @@ pub proof fn repeats_and_order_leave_the_total_alone(
   require every reading in first { second.has(reading) }
   require every reading in second { first.has(reading) }
   claim one.maturity(name, sensor) == another.maturity(name, sensor)
-
-  prove every time: UnixTime {
-    one.histories.saved_at(name, sensor, time) == another.histories.saved_at(name, sensor, time)
-  } by {
-    histories.merging_ignores_repeats_and_order(
-      start.histories.saved_at(name, sensor, time),
-      first,
-      second,
-      time,
-    )
-  }
 
   one.histories.same_rows_give_same_history(another.histories, name, sensor)
 }

@@ -103,29 +103,3 @@ pub proof fn Histories.same_rows_give_same_history(
 
   @same_rows_give_same_samples(other, girder, sensor, 0, end_of_time)
 }
-
-// ## Merging
-
-pub proof fn merging_ignores_repeats_and_order(
-  known: Temperatures?,
-  first: [Reading],
-  second: [Reading],
-  time: UnixTime,
-) {
-  require every reading in first { second.has(reading) }
-  require every reading in second { first.has(reading) }
-  claim merged(known, first, time) == merged(known, second, time)
-}
-
-pub proof fn merging_in_two_parts(
-  known: Temperatures?,
-  first: [Reading],
-  second: [Reading],
-  time: UnixTime,
-) {
-  claim merged(merged(known, first, time), second, time) == merged(known, first + second, time)
-
-  if second.size > 0 {
-    merging_in_two_parts(known, first, second[..second.size - 1], time)
-  }
-}
