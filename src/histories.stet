@@ -78,9 +78,8 @@ pub fn Histories.record(edit self, girder: Name, sensor: Name, mix: Mix, reading
     if other != (girder, sensor) { @agrees_on(old self, other.0, other.1) }
   }
 
+  // It adds one sample at most. Only a new second can be refused, and only at the limit.
   claim @saved(girder, sensor).size <= (old self).saved(girder, sensor).size + 1
-
-  // Only a new second can be refused, and only at the limit.
   claim if (old self).matches_recount(girder, sensor, mix) {
     fails == (old @samples.row(at) is none and (old self).saved(girder, sensor).size >= 100_000)
   }
@@ -89,6 +88,7 @@ pub fn Histories.record(edit self, girder: Name, sensor: Name, mix: Mix, reading
   spec earlier = @saved_between(girder, sensor, 0, reading.time)
   spec later = @saved_between(girder, sensor, reading.time + 1, end_of_time)
   proof @divides_at(girder, sensor, reading.time)
+
   key = (girder, sensor, reading.time)
   known = @samples.get(key)
   sample = Sample { time: reading.time, temperatures: maturity.merge(known, reading.celsius) }
@@ -115,20 +115,14 @@ pub fn Histories.record(edit self, girder: Name, sensor: Name, mix: Mix, reading
     else panic("the latest sample is in that range")
   @tallies.put((girder, sensor), tally)
 
+  // Both the new sample and any that it replaces lie between the same earlier and later ones.
   proof {
+    @only_one_second_changed(before, girder, sensor, reading.time)
     @divides_at(girder, sensor, reading.time)
-    @same_rows_give_same_samples(before, girder, sensor, 0, reading.time)
-    @same_rows_give_same_samples(before, girder, sensor, reading.time + 1, end_of_time)
     maturity.credit_added_is_exact(mix, earlier, sample, later)
     if known is some(temperatures) {
       maturity.credit_added_is_exact(mix, earlier, Sample { ..sample, temperatures }, later)
     }
-  }
-
-  prove every other: (Name, Name) {
-    if other != (girder, sensor) { @agrees_on(before, other.0, other.1) }
-  } by {
-    @same_rows_give_same_samples(before, other.0, other.1, 0, end_of_time)
   }
 }
 
@@ -174,6 +168,8 @@ type Walk = store.Iter<Key, Temperatures, store.OnDisk>
 fn first_sample(take walk: Walk) -> Sample? {
   proved require not walk.has_started and walk.plan.is_exact and not walk.plan.is_limited
   proved require identical(walk.rows_left(), walk.plan.rows)
+
+  // It's the row that the walk reaches before any other.
   spec plan = (old walk).plan
   claim if result is none {
     every key: Key { not plan.rows.has(key) }

@@ -34,6 +34,7 @@ pub State is saved_state.Stored {
     )
     proved require kept_girders
 
+    // These are proved for every change, and never run. Nothing may call `skip_proof`.
     if not tx.skips_proof {
       proved require if before.is_valid() { after.is_valid() }
       proved require after.histories.has_kept_all_of(before.histories)
@@ -122,6 +123,8 @@ pub fn State.record(
   }
 
   claim @histories.has_kept_all_of(old @histories)
+
+  // Good readings are accepted while there's room for them.
   claim if (old self).is_valid() and (old self).must_accept(name, sensor, readings, now) {
     succeeds
   }

@@ -60,6 +60,27 @@ proof fn Histories.same_rows_give_same_samples(
   }
 }
 
+proof fn Histories.only_one_second_changed(
+  self,
+  before: Histories,
+  girder: Name,
+  sensor: Name,
+  time: UnixTime,
+) {
+  require @samples.differs_only_at(before.samples, (girder, sensor, time))
+  claim @saved_between(girder, sensor, 0, time) == before.saved_between(girder, sensor, 0, time)
+  claim @saved_between(girder, sensor, time + 1, end_of_time)
+    == before.saved_between(girder, sensor, time + 1, end_of_time)
+  claim every other: (Name, Name) {
+    if other != (girder, sensor) { @saved(other.0, other.1) == before.saved(other.0, other.1) }
+  } by {
+    @same_rows_give_same_samples(before, other.0, other.1, 0, end_of_time)
+  }
+
+  @same_rows_give_same_samples(before, girder, sensor, 0, time)
+  @same_rows_give_same_samples(before, girder, sensor, time + 1, end_of_time)
+}
+
 // A history is what's before a second, what's saved for that second, and what's after it.
 proof fn Histories.divides_at(self, girder: Name, sensor: Name, time: UnixTime) {
   spec earlier = @saved_between(girder, sensor, 0, time)
