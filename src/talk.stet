@@ -92,15 +92,18 @@ fn has_line(connection: listener.Connection) -> Bool {
 fn respond(line: [u8], role: Role, edit calls: Calls) -> Text {
   claim if role is :supervisor { saved_state.Database.change never called }
 
-  // STATUS reports the girder that was asked for, by its own mix and its own saved readings.
+  // STATUS reports every sensor of the girder that was asked for, by its own mix and readings.
   claim before messages.status(mix, standings) {
     last protocol.parse returned request
       and request is :status(name)
       and last saved_state.Database<State>.state(_) returned state
+      and state.girder(name) is some(girder)
       and state.own_mix(name) == mix
+      and standings.size == girder.sensors.size
       and if state.is_valid() {
-        every standing in standings {
-          standing.maturity == state.recount(name, standing.sensor.name)
+        every i, standing in standings {
+          standing.sensor == girder.sensors[i]
+            and standing.maturity == state.recount(name, standing.sensor.name)
         }
       }
   }
