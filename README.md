@@ -78,25 +78,44 @@ Times are in RFC 3339, from 1970 on. Temperatures are in °C, from -50 to 120, w
 
 ## What's proved
 
-- Given the required sensors' readings, the check that completes a call passes exactly when each sensor's are strong enough, cool enough and recent enough for its conditions. It hands back those readings and their exact totals. It isn't given a forecast, and nothing else can make a completion.
-- A long gap adds nothing to such a total.
-- Saving a reading changes only its own second. What's saved for a second is the same if a reading is repeated, or if two are swapped. The history that's fetched has all that's saved for the sensor, and nothing else.
-- Of a girder's sensors, the one that's named weakest is required, and no required one is less mature. More maturity never gives less strength. Concrete gets the strength at each point of the curve once it's that mature, and no more until then.
-- Completing a call closes it, a forecast never does, and a call that isn't open gets neither.
-- A request is rejected if it has a reading from more than a minute after the time that it's checked against.
-- A supervisor's request never starts a change to the saved data.
+**Totals**
+- A sensor's running total is always what its saved readings come to by its own girder's mix. That's so in a new store, and after every change that the server can make. `STATUS` reports that total for each of the girder's sensors, and recording readings returns it.
+- The same accepted readings give exactly the same total, however they're ordered, repeated or split into requests, and whatever other sensors send in between.
+- A long gap adds nothing to a total.
 
-These take the store's word for its tables. Two more rules are checked as the server runs: a mix or a girder never changes, and a call that looks ready by the running totals is judged again from its readings.
+**Strength**
+- Strength is zero before a curve's first point and level after its last. Between two points, it's on the straight line that joins them, rounded down to a hundredth. More maturity never gives less strength.
+- Of a girder's sensors, the one that's picked as weakest is required, and no required one is less mature.
+
+**Calls**
+- Each time that a connection sends its news, all of its open calls are judged, by the saved data and the clock as they've just been read.
+- A call then completes exactly when its own girder's saved readings, by that girder's mix, are strong enough, cool enough and recent enough at every required sensor. A forecast has no part in that, and nothing else can make a completion. Sending it can still fail, which ends the connection.
+- A completion has all the saved readings of each required sensor, and their exact totals.
+- Completing a call closes it, and a call that isn't open can't complete. Opening, canceling or judging one call leaves the others open.
+
+**Saved data**
+- Recording readings saves all but those from before the cast, for that sensor alone. Of two temperatures for one second, it keeps the coldest and the warmest.
+- It's refused if a reading is from more than a minute after the time that it's checked against. Otherwise, it's accepted if the sensor exists and has room.
+- No change drops a saved reading, apart from one that's between the coldest and the warmest for its second. None changes or removes a mix or a girder.
+- Defining a mix or a girder succeeds exactly when it ends up saved as it was given.
+- A connection never starts a change to the saved data unless it has logged in with the token that's named exactly `plant`.
+
+**Where the proofs stop.** They begin with a parsed request, and end before a reply is put into words. They take the libraries' word for the store's tables and for which name a token has. What they say of running totals, and that a justified call completes, supposes that only this server has written its data folder.
+
+Two things are also checked as the server runs: that a mix or a girder never changes, and that a call which looks ready by the running totals is ready by its readings.
 
 ## What's only tested
 
-- The running totals, which `STATUS`, the reply to `READINGS` and the forecasts use. The arithmetic for a late reading is proved to match a recount, but finding its neighbors and applying it are tested against a plain model.
-- That each call is checked against its own girder's readings and the present time, and that it's woken when they change.
-- Forecasts, the values between a curve's points, logging in, and the parsing and wording of lines.
+- The parsing and wording of lines, and that the values in a write or a `WAIT` are handed on as they were parsed, with the present time.
+- That a connection is woken to send its news when readings arrive, or when a sensor goes silent.
+- Forecasts, apart from the maturity that a strength needs, which is proved.
+- That a bad login closes the connection, and the limits on lines and open calls.
 - That confirmed readings survive a crash, a power failure or a full disk.
+
+One test runs the whole server beside a plain model (src/model.tests), with two girders whose datums, gaps, curves, readings and calls are drawn at random. It compares every reply and completion, but not the forecasts.
 
 The largest girder has 1.6 million readings. A call on it completed in 3 s, with the server under 100 MB, and other clients waited 40 ms at most. slow/largest.sh runs that size.
 
 ## The code
 
-In src/, **maturity**, **mixes**, **girders**, **readiness** and **forecasts** have the rules, and never wait. **state** and **histories** have the saved tables. **talk** handles a connection, with **access** for its role, **calls** for its open calls and **updates** to send their news. **protocol** parses requests, and **messages** words the replies.
+In src/, **maturity**, **mixes**, **girders**, **readiness** and **forecasts** have the rules, and never wait. **state** and **histories** have the saved tables, and src/proofs/ has lemmas about them. **talk** handles a connection, with **access** for its role, **calls** for its open calls and **updates** to send their news. **protocol** parses requests, and **messages** words the replies.
