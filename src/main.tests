@@ -357,6 +357,39 @@ test "calls that are opened as the last readings arrive each complete once" {
   })
 }
 
+// ## A clock that's set back
+
+test "a reading that was dated by a fast clock doesn't get a hot girder called cool" {
+  with_girder(() => {
+    set_clock("20:00")
+    for sensor in ["core", "edge"] { _ = record(sensor, "20:00=20") }
+
+    set_clock("08:00")
+    for sensor in ["core", "edge"] { _ = record(sensor, "08:00=70") }
+    expect completed(send("ann", "WAIT uncover g temperature<=30")) == []
+  })
+}
+
+test "a clock that has fallen behind doesn't keep an old, cool reading fresh" {
+  with_girder(() => {
+    for sensor in ["core", "edge"] { _ = record(sensor, "08:00=20") }
+
+    set_clock("01:00")
+    wait(2h)
+    expect send("plant", readings("core", "10:00=70")) == "ERR in_the_future"
+    expect completed(send("ann", "WAIT uncover g temperature<=30")) == []
+  })
+}
+
+test "a girder isn't called strong for hours that the clock says are still to come" {
+  with_girder(() => {
+    for sensor in ["core", "edge"] { _ = record(sensor, "06:00=60 06:30=60 07:00=60 07:30=60") }
+
+    set_clock("06:10")
+    expect completed(send("ann", "WAIT lift g strength>=9")) == []
+  })
+}
+
 // ## Several girders
 
 // Adds the girder g2, which has g's sensors and a mix with another datum, gap and curve. At 60 °C,
