@@ -60,6 +60,14 @@ pub fn complete(
       }
   }
 
+  // Whatever the clock has done since they were saved, none of them is from over a minute after the
+  // completion. Such a reading is no better than a forecast.
+  claim if result is some(completion) {
+    every evidence in completion.evidence {
+      every sample in evidence.history { sample.time <= completion.at + 60 }
+    }
+  }
+
   sensors = girder.required_sensors()
   var evidence = List<Evidence>()
   for i, history in take histories {
