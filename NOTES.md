@@ -10,7 +10,7 @@
 ## Rules that must always hold
 
 1. A girder is never called stronger than its weakest required sensor.
-2. A call completes only on readings that have arrived, never on a forecast, and it comes with those readings.
+2. A call completes only on readings that have arrived, never on a forecast or on a reading that's over a minute ahead of the clock, and it comes with those readings.
 3. A long gap in a sensor's readings earns no credit.
 4. Repeated or reordered readings give exactly the same total, in whole degree-minutes.
 5. A girder is never called cool while a required sensor is too warm, or has gone silent.

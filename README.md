@@ -62,12 +62,14 @@ A request is one line of words, over TCP. Each gets one line in reply, in order:
 
 A call completes when every required sensor meets all of its conditions at once. A temperature goes by the sensor's latest reading, which can't be older than the longest gap. Fresh concrete is cool too, so to uncover, give a strength as well: `WAIT uncover g7 strength>=20 temperature<=35`.
 
+If the server's clock is set back, a saved reading can be left more than a minute ahead of it. While a required sensor has one, the girder's calls wait, with `why=in_the_future`.
+
 These lines arrive between the replies:
 
 | Line | What it means |
 |-|-|
 | `FORECAST call time sensor=S` | The call should complete at about that time, and S is expected to be last. |
-| `FORECAST call unknown sensor=S why=W` | There's no telling. W is `no_readings`, `silent`, `too_cold`, `not_cooling` or `too_distant`. |
+| `FORECAST call unknown sensor=S why=W` | There's no telling. W is `no_readings`, `in_the_future`, `silent`, `too_cold`, `not_cooling` or `too_distant`. |
 | `SENSOR call sensor …`, `READING call sensor time temperature` | The call is completing, and these are each required sensor's totals and readings. |
 | `READY call time strength=N weakest=S` | The call is complete, as of that time. Only this line means that the girder is ready. |
 | `BYE why` | The server is closing the connection. A write that got no reply may or may not have been saved. |
@@ -89,7 +91,7 @@ Times are in RFC 3339, from 1970 on. Temperatures are in °C, from -50 to 120, w
 
 **Calls**
 - Each time that a connection sends its news, all of its open calls are judged, by the saved data and the clock as they've just been read.
-- A call then completes exactly when its own girder's saved readings, by that girder's mix, are strong enough, cool enough and recent enough at every required sensor. A forecast has no part in that, and nothing else can make a completion. Sending it can still fail, which ends the connection.
+- A call then completes exactly when its own girder's saved readings, by that girder's mix, are strong enough, cool enough and recent enough at every required sensor, and none of those is over a minute ahead of the clock. A forecast has no part in that, and nothing else can make a completion. Sending it can still fail, which ends the connection.
 - A completion has all the saved readings of each required sensor, and their exact totals.
 - Completing a call closes it, and a call that isn't open can't complete. Opening, canceling or judging one call leaves the others open.
 

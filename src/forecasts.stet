@@ -7,7 +7,7 @@ import ./readiness { Conditions }
 import ./units { Celsius, DegreeMinutes, Name, UnixTime }
 
 // Why a sensor's ready time can't be guessed.
-pub type Obstacle = no_readings | silent | too_cold | not_cooling | too_distant
+pub type Obstacle = no_readings | in_the_future | silent | too_cold | not_cooling | too_distant
 
 // Each names the required sensor that's holding the girder up.
 pub type Forecast = expected(time: UnixTime, sensor: Name) | unknown(Obstacle, sensor: Name)
@@ -47,6 +47,7 @@ fn ready_time(
   tally: Tally,
   now: UnixTime,
 ) -> UnixTime fails Obstacle {
+  if readiness.is_in_the_future(tally.latest.time, now) { fail Obstacle.in_the_future }
   is_silent = readiness.is_silent(mix, tally.latest, now)
   var time = 0
   if needed is some(target) and maturity.whole_degree_minutes(tally.credit) < target {

@@ -102,6 +102,7 @@ test "a sensor that's strong enough may go silent" {
 
 test "there's no time if a sensor gives nothing to go on" {
   expect forecast_at(0, lift, [(0, 60)], []) == :unknown(:no_readings, "edge")
+  expect forecast_at(0, lift, [(1, 60)], [(2, 60)]) == :unknown(:in_the_future, "edge")
   expect forecast_at(31, lift, [(0, 60)], [(1, 60)]) == :unknown(:silent, "core")
   expect forecast_at(31, uncover, [(1, 20)], [(0, 20)]) == :unknown(:silent, "edge")
   expect forecast_at(0, lift, [(0, 0)], [(0, 60)]) == :unknown(:too_cold, "core")

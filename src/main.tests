@@ -366,7 +366,8 @@ test "a reading that was dated by a fast clock doesn't get a hot girder called c
 
     set_clock("08:00")
     for sensor in ["core", "edge"] { _ = record(sensor, "08:00=70") }
-    expect completed(send("ann", "WAIT uncover g temperature<=30")) == []
+    expect send("ann", "WAIT uncover g temperature<=30")
+      == "OK\nFORECAST uncover unknown sensor=core why=in_the_future"
   })
 }
 
@@ -386,7 +387,13 @@ test "a girder isn't called strong for hours that the clock says are still to co
     for sensor in ["core", "edge"] { _ = record(sensor, "06:00=60 06:30=60 07:00=60 07:30=60") }
 
     set_clock("06:10")
-    expect completed(send("ann", "WAIT lift g strength>=9")) == []
+    expect send("ann", "WAIT lift g strength>=9")
+      == "OK\nFORECAST lift unknown sensor=core why=in_the_future"
+
+    // The call goes on waiting, and needs no new reading once the clock is right.
+    set_clock("08:00")
+    wait(10s)
+    expect completed(receive("ann")) == ["lift"]
   })
 }
 

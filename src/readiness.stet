@@ -5,6 +5,9 @@ import ./maturity { History, Sample }
 import ./mixes { Mix }
 import ./units { Celsius, DegreeMinutes, Strength, UnixTime }
 
+// How far ahead of the server's clock a sensor's may be.
+const max_seconds_ahead = 60
+
 // What a call waits for. Every required sensor has to meet all of it at the same time.
 pub data Conditions { min_strength: Strength? = none, max_temperature: Celsius? = none }
 
@@ -14,12 +17,17 @@ pub fn is_silent(mix: Mix, latest: Sample, now: UnixTime) -> Bool {
   now - latest.time > mix.max_gap * 60
 }
 
+// A reading with such a date is only a forecast. It's rejected when it arrives, but a saved one can
+// become so if the clock is set back.
+pub fn is_in_the_future(time: UnixTime, now: UnixTime) -> Bool { time > now + max_seconds_ahead }
+
 pub fn Conditions.are_met(self, mix: Mix, standings: [Standing], now: UnixTime) -> Bool {
   standings.all(standing => not standing.sensor.is_required or @are_met_by(mix, standing, now))
 }
 
 pub fn Conditions.are_met_by(self, mix: Mix, standing: Standing, now: UnixTime) -> Bool {
   latest = standing.latest else return false
+  if is_in_the_future(latest.time, now) { return false }
   if @min_strength is some(least) and mix.strength_at(standing.maturity) < least { return false }
   most = @max_temperature else return true
   latest.temperatures.warmest <= most and not is_silent(mix, latest, now)
@@ -99,5 +107,5 @@ pub spec fn justifies(history: [Sample], conditions: Conditions, mix: Mix, now: 
     true
   }
 
-  is_strong and is_cool
+  is_strong and is_cool and latest.time <= now + 60
 }

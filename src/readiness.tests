@@ -48,6 +48,14 @@ test "every required sensor has to be cool, by a recent reading" {
   expect not is_ready(uncover, cool, warm_again, 600)
 }
 
+test "a required sensor's latest reading may be a minute ahead of the clock, and no more" {
+  conditions = each(Conditions { min_strength: 1 }, Conditions { max_temperature: 60 })
+  on_time = history([(0, 60), (9, 60)])
+  ahead = history([(0, 60), (10, 60)])
+  expect is_ready(conditions, on_time, ahead, 540)
+  expect not is_ready(conditions, on_time, ahead, 539)
+}
+
 test "of two readings for one second, the warmer has to be cool enough" {
   doubtful: History = [Sample { time: 0, temperatures: Temperatures { coldest: 20, warmest: 31 } }]
   expect not is_ready(Conditions { max_temperature: 30 }, doubtful, doubtful, 0)

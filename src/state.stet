@@ -9,9 +9,6 @@ import ./readiness { Conditions }
 import ./rejection { Rejection }
 import ./units { DegreeMinutes, Name, UnixTime }
 
-// How far ahead of the server's clock a sensor's may be. A reading dated later is only a forecast.
-const max_seconds_ahead = 60
-
 pub type State {
   mixes: store.Table<Name, Mix> = store.Table(),
   girders: store.Table<Name, Girder> = store.Table(),
@@ -131,7 +128,7 @@ pub fn State.record(
 
   girder = @girder(name) else fail Rejection.no_such_girder
   if not girder.sensors.any(each => each.name == sensor) { fail Rejection.no_such_sensor }
-  if readings.any(reading => reading.time > now + max_seconds_ahead) {
+  if readings.any(reading => readiness.is_in_the_future(reading.time, now)) {
     fail Rejection.in_the_future
   }
 
