@@ -10,6 +10,7 @@ import socket
 import subprocess
 import sys
 import time
+from concurrent.futures import ThreadPoolExecutor
 from fractions import Fraction
 
 PORT = int(os.environ["PORT"])
@@ -18,12 +19,14 @@ SENSORS = [f"s{i}" for i in range(int(sys.argv[1]) if len(sys.argv) > 1 else 2)]
 MAX_READINGS, MAX_POINTS, MAX_CALLS = 100_000, 256, 256
 DATUM, MAX_GAP_MINUTES = -10, 2
 CAST_AT = int(time.time()) - 200 * 86_400
+LONGEST_NAME = "n" * 64
 
 
-def start_server():
+def start_server(**settings):
+    settings["TOKENS"] = ",".join(f"{name}:{token}" for name, token in TOKENS.items())
     server = subprocess.Popen(
         [os.environ["PROGRAM"], "--listen", f"127.0.0.1:{PORT}"],
-        env={**os.environ, "TOKENS": ",".join(f"{name}:{token}" for name, token in TOKENS.items())},
+        env={**os.environ, **settings},
         stdout=subprocess.PIPE,
     )
     assert server.stdout.readline().startswith(b"listening on")
@@ -101,6 +104,25 @@ def check_completion(client, histories, totals):
     assert ready.endswith(f" strength={strengths[weakest]} weakest={weakest}"), ready
 
 
+def record_under_longest_names(plant):
+    assert plant.ask(f"GIRDER {LONGEST_NAME} m {timestamp(CAST_AT)} {LONGEST_NAME}") == "OK"
+    for start in range(CAST_AT, CAST_AT + MAX_READINGS, 2000):
+        readings = " ".join(words((seconds, 600)) for seconds in range(start, start + 2000))
+        assert plant.ask(f"READINGS {LONGEST_NAME} {LONGEST_NAME} {readings}").startswith("OK")
+
+
+def check_calls_take_turns_for_memory():
+    """There isn't room for all of these completions at once, but each one has to arrive."""
+    def complete(client):
+        assert client.ask(f"WAIT lift {LONGEST_NAME} strength>=0") == "OK"
+        lines = [client.next_line() for _ in range(1 + MAX_READINGS + 1)]
+        assert lines[-1].startswith("READY lift "), lines[-1]
+
+    clients = [Client("ann") for _ in range(12)]
+    with ThreadPoolExecutor(len(clients)) as pool:
+        list(pool.map(complete, clients))
+
+
 def main():
     rng = random.Random(1)
     histories = {sensor: make_history(rng) for sensor in SENSORS}
@@ -123,6 +145,8 @@ def main():
         too_many = f"{timestamp(CAST_AT)} -50 {timestamp(time.time())} 20"
         assert plant.ask(f"READINGS g s0 {too_many}") == "ERR too_many_readings"
 
+        record_under_longest_names(plant)
+
         server.kill()
         server.wait()
         server = start_server()
@@ -130,6 +154,9 @@ def main():
 
         server.terminate()
         assert server.wait(30) == 0
+
+        server = start_server(STET_MEMORY="64M")
+        check_calls_take_turns_for_memory()
     finally:
         server.kill()
 
