@@ -53,8 +53,23 @@ pub fn Histories.history(self, girder: Name, sensor: Name) -> History {
 
   claim result == @saved(girder, sensor)
 
-  rows = @samples.all().under((girder, sensor)).to_list()
-  history: History = rows.map(((key, temperatures)) => Sample { time: key.2, temperatures })
+  // A list of the rows would hold both names for each, and take several times the memory.
+  var samples = List<Sample>()
+  for row in @samples.all().under((girder, sensor)) {
+    invariant every sample in samples {
+      @saved_at(girder, sensor, sample.time) == sample.temperatures
+    }
+
+    invariant every time: UnixTime {
+      if @saved_at(girder, sensor, time) is some(temperatures) {
+        samples.has(Sample { time, temperatures }) or _rest.rows_left().has((girder, sensor, time))
+      }
+    }
+
+    samples.push(Sample { time: row.key().2, temperatures: row.value() })
+  }
+
+  history: History = samples
   proof histories_with_the_same_samples_are_equal(history, @saved(girder, sensor))
   history
 }

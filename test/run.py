@@ -12,6 +12,7 @@ import sys
 import time
 from concurrent.futures import ThreadPoolExecutor
 from fractions import Fraction
+from itertools import islice
 
 PORT = int(os.environ["PORT"])
 TOKENS = {"plant": "the-plant-token-0123", "ann": "a-supervisor-token-4567"}
@@ -115,8 +116,8 @@ def check_calls_take_turns_for_memory():
     """There isn't room for all of these completions at once, but each one has to arrive."""
     def complete(client):
         assert client.ask(f"WAIT lift {LONGEST_NAME} strength>=0") == "OK"
-        lines = [client.next_line() for _ in range(1 + MAX_READINGS + 1)]
-        assert lines[-1].startswith("READY lift "), lines[-1]
+        last = next(islice(client.lines, 1 + MAX_READINGS, None))
+        assert last.startswith("READY lift "), last
 
     clients = [Client("ann") for _ in range(12)]
     with ThreadPoolExecutor(len(clients)) as pool:
