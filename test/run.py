@@ -124,6 +124,19 @@ def check_calls_take_turns_for_memory():
         list(pool.map(complete, clients))
 
 
+def check_goodbye_when_memory_runs_out():
+    """Each client stops reading its completion, until there's no memory for another."""
+    clients = [Client("ann") for _ in range(40)]
+    for client in clients:
+        client.socket.sendall(f"WAIT lift {LONGEST_NAME} strength>=0\n".encode())
+        client.socket.shutdown(socket.SHUT_WR)  # so that the server won't wait long for memory
+        assert client.next_line() == "OK"
+        line = client.next_line()
+        if not line.startswith("SENSOR "):
+            break
+    assert line == "BYE full", line
+
+
 def main():
     rng = random.Random(1)
     histories = {sensor: make_history(rng) for sensor in SENSORS}
@@ -158,6 +171,7 @@ def main():
 
         server = start_server(STET_MEMORY="64M")
         check_calls_take_turns_for_memory()
+        check_goodbye_when_memory_runs_out()
     finally:
         server.kill()
 
