@@ -61,6 +61,7 @@ fn send_news_of(
   match calls.take_news(id, state, now) else return {
     :forecast(forecast) => connection.send(messages.forecast(id, forecast))
     :ready(call) => {
+      connection.mark_idle()  // Otherwise a lack of memory resets the connection, with no BYE.
       connection.reserve_memory(memory_per_sample * state.histories.sample_count(call.girder))
       completion =
         complete(state, call, now) else panic("the running totals agree with the readings")
