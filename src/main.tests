@@ -143,6 +143,14 @@ test "only the token that's named exactly plant can write" {
   })
 }
 
+test "a token may be a phrase, and all of it is needed" {
+  phrase = "warm concrete hardens  faster"
+  scenarios.run(main, settings: ["TOKENS=plant:{phrase}", "--listen", "127.0.0.1:8090"], () => {
+    expect send("plant", "LOGIN {phrase}") == "OK role=plant"
+    expect send("stranger", "LOGIN warm concrete") == "ERR bad_login"
+  })
+}
+
 test "a supervisor can't write" {
   with_girder(() => {
     expect send("ann", "MIX other 0 30 1:1") == "ERR forbidden"
