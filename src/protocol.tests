@@ -1,3 +1,16 @@
+// TOKENS takes any token that has no whitespace around it.
+test "a login gives its token exactly, whatever is inside it" (first: Text, second: Text) {
+  token = "a{first}{each("", " ", "\t", "  ")}{second}z"
+  (before, after) = each(("", ""), (" ", "\t "))
+  expect parse_login("{before}LOGIN {before}{token}{after}") == token
+}
+
+test "a login needs the word LOGIN by itself, and a token" {
+  expect parse_login(
+    each("", "LOGIN", "LOGIN  ", "LOGINa b", "login a", "a LOGIN b")
+  ) fails :bad_login
+}
+
 test "a mix has a datum, a longest gap and a curve" {
   curve: Curve = [Point { maturity: 0, strength: 0 }, Point { maturity: 900, strength: 2.5 }]
   expect parse("MIX m-1 -10.5 30 0:0 900:2.5")
