@@ -52,7 +52,7 @@ A request is one line of words, over TCP. Each gets one line in reply, in order:
 
 | Request | What it does |
 |-|-|
-| `LOGIN token` | Has to come first, and only then. The reply is `OK role=plant` or `OK role=supervisor`. |
+| `LOGIN token` | Has to come first, and only then. The token is the rest of the line. The reply is `OK role=plant` or `OK role=supervisor`. |
 | `MIX mix datum longest-gap maturity:strength …` | Defines a mix. The gap is in minutes. Maturities have to rise, and strengths can't fall. |
 | `GIRDER girder mix cast-time sensor …` | Defines a girder. A sensor with `?` after its name isn't required, and at least one has to be. |
 | `READINGS girder sensor time temperature …` | Records one or more readings. The reply has the sensor's `maturity`, and how many were left out for being `before_cast`. |
@@ -76,7 +76,7 @@ These lines arrive between the replies:
 
 Calls end with their connection, even if the client closes only its sending side, so open them again after reconnecting. The server closes the connection after a failed login, and after a line that isn't a command.
 
-Times are in RFC 3339, from 1970 on. Temperatures are in °C, from -50 to 120, with one decimal place at most. Strengths are in MPa, up to 1,000, with two. A name has up to 64 letters, digits, `-`, `_` and `.`. The limits are 64 KiB in a line, 256 points in a curve, a day for the longest gap, 16 sensors in a girder, 100,000 readings from a sensor and 256 open calls on a connection.
+Times are in RFC 3339, from 1970 on. Temperatures are in °C, from -50 to 120, with one decimal place at most. Strengths are in MPa, up to 1,000, with two. A name has up to 64 letters, digits, `-`, `_` and `.`. The limits are 64 KiB in a line (1 KiB for `LOGIN`), 256 points in a curve, a day for the longest gap, 16 sensors in a girder, 100,000 readings from a sensor and 256 open calls on a connection.
 
 ## What's proved
 

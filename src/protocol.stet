@@ -18,11 +18,12 @@ pub type Request =
   | wait(id: Name, call: Call)
   | cancel(id: Name)
 
-// Returns the token in a connection's first line, which has to be a LOGIN.
+// Returns the token in a connection's first line, which has to be a LOGIN. The token is the rest of
+// the line, since it may have spaces in it.
 pub fn parse_login(line: [u8]) -> Text {
   text = line.utf8() else fail Rejection.bad_login
-  ["LOGIN", token] = text.words().list()[..] else fail Rejection.bad_login
-  token
+  ["LOGIN", _, ..] = text.words().list()[..] else fail Rejection.bad_login
+  text.trim_start().trim_prefix("LOGIN").trim()
 }
 
 pub fn parse(line: [u8]) -> Request {
