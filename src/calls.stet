@@ -71,7 +71,7 @@ pub fn Calls.have_news(self, state: State, now: UnixTime) -> Bool {
 pub fn Calls.take_news(edit self, id: Name, state: State, now: UnixTime) -> News? {
   // Only an open call has news. Completing it closes it, and a forecast never does.
   claim if result is not none { (old @open).has(id) }
-  claim @open.has(id) == ((old @open).has(id) and result is not some(:ready(_)))
+  claim @call(id) == if result is some(:ready(_)) { none } else { (old self).call(id) }
 
   // An open call is ready exactly when its girder's saved readings justify it.
   claim if state.is_valid() and (old @open).get(id) is some(open) {

@@ -42,6 +42,7 @@ pub State is saved_state.Stored {
 // A mix or a girder can be defined again in the same way, so a client that got no reply can retry.
 pub fn State.define_mix(edit self, name: Name, mix: Mix) {
   claim succeeds == (@mixes.row(name) == mix)
+  claim if not (old @mixes).has(name) { succeeds }
   claim if (old self).is_valid() { @is_valid() }
 
   existing = @mixes.get(name) else return @mixes.insert(name, mix)
@@ -50,6 +51,7 @@ pub fn State.define_mix(edit self, name: Name, mix: Mix) {
 
 pub fn State.define_girder(edit self, name: Name, girder: Girder) {
   claim succeeds == (@mixes.has(girder.mix) and @girders.row(name) == girder)
+  claim if (old @mixes).has(girder.mix) and not (old @girders).has(name) { succeeds }
   claim if (old self).is_valid() { @is_valid() }
 
   if not @mixes.has(girder.mix) { fail Rejection.no_such_mix }

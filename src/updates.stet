@@ -58,6 +58,10 @@ fn send_news_of(
   claim send_completion.calls.size <= 1
   claim if send_completion called { calls.call(id) is none }
 
+  // A call that doesn't complete stays open, and so do all the others.
+  claim if succeeds and send_completion never called { calls.call(id) == (old calls).call(id) }
+  claim every other: Name { other == id or calls.call(other) == (old calls).call(other) }
+
   match calls.take_news(id, state, now) else return {
     :forecast(forecast) => connection.send(messages.forecast(id, forecast))
     :ready(call) => {
