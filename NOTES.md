@@ -6,6 +6,13 @@
 2. **What if a required sensor dies?** It earns nothing more, so calls for more strength, or for a temperature, wait until they're canceled. Nobody can waive a sensor, since that would get around the weakest one.
 3. **What if a sensor reports two temperatures for the same second?** Keeping the first or the last would make the total depend on their order. So the colder counts for strength, and the warmer for cooling.
 4. **How long is a long gap?** The plant says so for each mix, along with its curve.
+5. **What if a reading undoes a call while its completion is on the way?** `READY` is still sent, dated when the call was judged. A slow link or a lack of memory can delay it, so it may arrive well after the server has confirmed a hot or a cold reading. The alternative is to judge again just before `READY`, and withdraw the lines that were sent.
+6. **Are 100,000 readings enough for a sensor?** That's 69 days at one a minute, but 28 hours at one a second. After that, new and late readings are rejected, so its total depends on which came first, and a call for more never completes. The alternative is a higher limit, which makes completions larger.
+7. **Should a rejected reading hold up a call to uncover?** It doesn't. If a hot reading's request is rejected, as when another reading in it is misdated, the call goes by the last saved one until that's older than the longest gap. The alternative is to save a request's good readings.
+8. **Should a call for a temperature alone be allowed?** It is, and completes at once on fresh concrete that hasn't warmed up yet. The alternative is to require a strength with it.
+9. **What if the server's clock was fast when readings were saved?** That girder's calls wait until the clock reaches them, and then they count as real. The way out is to send the right readings under a new girder name. The alternative is to let the plant remove readings.
+10. **Should a cooling forecast start from the peak?** It starts an hour back, or the longest gap if that's more. So after 40, 50, 60, 70, 65, 58 and 50 °C at ten-minute steps it's still `not_cooling`, and a longer gap prolongs that. It also trusts any two readings, even a second apart.
+11. **May a curve give strength at a maturity of zero?** It may, and `STATUS` then reports that strength for a girder with no readings. The alternative is to reject such a curve.
 
 ## Rules that must always hold
 

@@ -93,13 +93,13 @@ Times are in RFC 3339, from 1970 on. Temperatures are in °C, from -50 to 120, w
 - Each time that a connection sends its news, all of its open calls are judged, by the saved data and the clock as they've just been read.
 - A call then completes exactly when its own girder's saved readings, by that girder's mix, are strong enough, cool enough and recent enough at every required sensor, and none of those is over a minute ahead of the clock. A forecast has no part in that, and nothing else can make a completion. Sending it can still fail, which ends the connection.
 - A completion has all the saved readings of each required sensor, and their exact totals.
-- Completing a call closes it, and a call that isn't open can't complete. Opening, canceling or judging one call leaves the others open.
+- Judging a call closes it exactly when it completes, and a call that isn't open can't complete. Opening, canceling or judging one call leaves the others open.
 
 **Saved data**
 - Recording readings saves all but those from before the cast, for that sensor alone. Of two temperatures for one second, it keeps the coldest and the warmest.
 - It's refused if a reading is from more than a minute after the time that it's checked against. Otherwise, it's accepted if the sensor exists and has room.
 - No change drops a saved reading, apart from one that's between the coldest and the warmest for its second. None changes or removes a mix or a girder.
-- Defining a mix or a girder succeeds exactly when it ends up saved as it was given.
+- Defining a mix or a girder succeeds exactly when it ends up saved as it was given. A new name is accepted, as long as a girder's mix exists.
 - A connection never starts a change to the saved data unless it has logged in with the token that's named exactly `plant`.
 
 **Where the proofs stop.** They begin with a parsed request, and end before a reply is put into words. They take the libraries' word for the store's tables and for which name a token has. What they say of running totals, and that a justified call completes, supposes that only this server has written its data folder.
@@ -108,15 +108,17 @@ Two things are also checked as the server runs: that a mix or a girder never cha
 
 ## What's only tested
 
-- The parsing and wording of lines, and that the values in a write or a `WAIT` are handed on as they were parsed, with the present time.
+- The parsing and wording of lines, and that the values in a write, a `WAIT` or a `CANCEL` are handed on as they were parsed, with the present time.
+- That the strength in a `STATUS` or `READY` line is the weakest sensor's, and that all of a completion's readings are sent before its `READY`.
 - That a connection is woken to send its news when readings arrive, or when a sensor goes silent.
 - Forecasts, apart from the maturity that a strength needs, which is proved.
 - That a bad login closes the connection, and the limits on lines and open calls.
 - That confirmed readings survive a crash, a power failure or a full disk.
+- That completions take turns when memory is short, and that a client whose turn doesn't come gets `BYE full`.
 
 One test runs the whole server beside a plain model (src/model.tests), with two girders whose datums, gaps, curves, readings and calls are drawn at random. It compares every reply and completion, but not the forecasts.
 
-The largest girder has 1.6 million readings. A call on it completed in 3 s, with the server under 100 MB, and other clients waited 40 ms at most. slow/largest.sh runs that size.
+The largest girder has 1.6 million readings. A call on it completed in 3 s, with the server under 100 MB, and other clients waited 40 ms at most. slow/largest.sh runs that size. Each such completion holds about 50 MB until its client has read it, and `STET_MEMORY` limits the server's total.
 
 ## The code
 
