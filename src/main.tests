@@ -365,6 +365,80 @@ test "calls that are opened as the last readings arrive each complete once" {
   })
 }
 
+// ## Bad readings beside good ones
+
+// Starts the server with a girder g that has the one sensor `core`. It's now 08:00.
+fn with_core(cast_at: Str, scenario: fn()) {
+  with_server(() => {
+    expect send("plant", "MIX m 0 30 0:0 3000:20 9000:40") == "OK"
+    expect send("plant", "GIRDER g m {at(cast_at)} core") == "OK"
+    scenario()
+  })
+}
+
+test "a hot reading holds up a call to uncover, though a bad one came with it" {
+  (pairs, reply) = each(
+    ("07:59=70 08:00=-127", "OK maturity=5250 before_cast=0 out_of_range=1 in_the_future=0"),
+    ("18:00=70 08:00=70", "OK maturity=5300 before_cast=0 out_of_range=0 in_the_future=1"),
+  )
+  with_core("06:30", () => {
+    expect record("core", "06:30=70 07:00=70 07:30=50 07:40=30") == 4300
+    for _ in 0..2 { expect send("plant", readings("core", pairs)) == reply }
+    expect send("plant", "WAIT uncover g strength>=20 temperature<=35")
+      == "OK\nFORECAST uncover unknown sensor=core why=not_cooling"
+  })
+}
+
+test "a reading that's left out is counted once, and isn't saved" {
+  with_core("07:30", () => {
+    pairs = "07:20=20 07:20=-127 07:30=-50 07:40=120 07:45=120.1 07:48=-50.1 07:50=60"
+    expect send("plant", readings("core", "{pairs} 18:00=999 18:00=20"))
+      == "OK maturity=1250 before_cast=1 out_of_range=4 in_the_future=1"
+    expect send("plant", "WAIT c g strength>=8") == """
+      OK
+      SENSOR c core strength=8.33 maturity=1250
+      READING c core {at("07:30")} -50.0
+      READING c core {at("07:40")} 120.0
+      READING c core {at("07:50")} 60.0
+      READY c {at("08:00")} strength=8.33 weakest=core
+      """
+  })
+}
+
+test "a request is rejected whole if it's malformed, or if all of its readings are bad" {
+  with_core("07:30", () => {
+    expect record("core", "07:30=-50 07:40=120 07:50=60") == 1250
+    expect send("plant", readings("core", "18:00=20")) == "ERR in_the_future"
+    for pairs in [
+      "08:00=-127",
+      "18:00=20 08:00=-127",
+      "07:55=60 08:00=20.25",
+      "07:55=60 08:00=warm",
+    ] {
+      expect send("plant", readings("core", pairs)) == "ERR bad_temperature"
+    }
+
+    expect send("plant", "{readings("core", "07:55=60")} noon 60") == "ERR bad_time"
+    expect send("plant", "{readings("core", "07:55=60")} {at("08:00")}") == "ERR bad_arguments"
+
+    status = "OK strength=8.33 weakest=core maturity=core:1250"
+    expect send("plant", "STATUS g") == status
+    send_sigterm()
+    start([])
+    log_in_as_plant("again")
+    expect send("again", "STATUS g") == status
+  })
+}
+
+test "of a request with only bad readings, a temperature is refused first and a date last" {
+  with_core("07:30", () => {
+    expect send("ann", readings("core", "08:00=-127")) == "ERR bad_temperature"
+    expect send("plant", readings("core", "18:00=20 08:00=-127", "h")) == "ERR bad_temperature"
+    expect send("plant", readings("core", "18:00=20", "h")) == "ERR no_such_girder"
+    expect send("plant", readings("top", "18:00=20")) == "ERR no_such_sensor"
+  })
+}
+
 // ## A clock that's set back
 
 test "a reading that was dated by a fast clock doesn't get a hot girder called cool" {
