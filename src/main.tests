@@ -651,14 +651,17 @@ fn draw_girder(edit rng: random.Rng, name: Str) -> model.Girder {
   }
 }
 
-// Readings are ten minutes apart in the last hour, so they often collide, and gaps fall on both
-// sides of the longest allowed.
-fn draw_reading(edit rng: random.Rng) -> model.Reading {
-  model.Reading {
-    sensor: ["core", "core", "edge", "edge", "air"][rng.below(5)],
-    minute: 60 + 10 * rng.below(7),
-    tenths: rng.below(1000) - 200,
-  }
+// Most readings are ten minutes apart in the last hour, so they often collide, and gaps fall on
+// both sides of the longest allowed. Some are near or past the limit on a time or a temperature.
+fn draw_readings(edit rng: random.Rng, now: Int) -> List<model.Reading> {
+  sensor = ["core", "core", "edge", "edge", "air"][rng.below(5)]
+  odd_minutes = [now + 1, now + 2, now + 600]
+  odd_tenths = [-1270, -501, -500, 1200, 1201, Int.max_value()]
+  List.filled_by(1 + rng.below(3), _ => model.Reading {
+    sensor,
+    minute: if rng.below(6) == 0 { odd_minutes[rng.below(3)] } else { 60 + 10 * rng.below(7) },
+    tenths: if rng.below(6) == 0 { odd_tenths[rng.below(6)] } else { rng.below(1000) - 200 },
+  })
 }
 
 fn draw_call(edit rng: random.Rng, id: Str, girder: Size, most: Int) -> model.Call {
@@ -704,10 +707,10 @@ test "the server agrees with a model, for two girders of drawn mixes" (seed: u64
         expect lines.starts_with("OK\n")
         Text(lines.trim_prefix("OK\n"))
       } else {
-        reading = draw_reading(edit rng)
-        words = "{model.timestamp(reading.minute)} {model.degrees(reading.tenths)}"
-        expect send("plant", "READINGS {girder.name} {reading.sensor} {words}")
-          == girder.record(reading)
+        drawn = draw_readings(edit rng, now)
+        words = drawn.map(each => "{model.timestamp(each.minute)} {model.degrees(each.tenths)}")
+        expect send("plant", "READINGS {girder.name} {drawn[0].sensor} {words.join(" ")}")
+          == girder.record(drawn, now)
         receive("ann")
       }
 

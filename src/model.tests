@@ -21,11 +21,28 @@ pub fn megapascals(hundredths: Int) -> Text {
   "{hundredths / 100}.{(hundredths % 100).zero_pad(2)}"
 }
 
-// Returns the server's reply.
-pub fn Girder.record(edit self, reading: Reading) -> Text {
-  is_early = reading.minute < @cast_at
-  if not is_early { @readings.push(reading) }
-  "OK maturity={@maturity(reading.sensor)} before_cast={if is_early { 1 } else { 0 }}"
+// Returns the server's reply to a request with these readings, which are all from one sensor.
+pub fn Girder.record(edit self, readings: [Reading], now: Int) -> Text {
+  var out_of_range = 0, in_the_future = 0, before_cast = 0
+  for reading in readings {
+    if reading.tenths < -500 or reading.tenths > 1200 {
+      out_of_range += 1
+    } else if reading.minute > now + 1 {
+      in_the_future += 1
+    } else if reading.minute < @cast_at {
+      before_cast += 1
+    } else {
+      @readings.push(reading)
+    }
+  }
+
+  if out_of_range + in_the_future == readings.size {
+    return if out_of_range > 0 { "ERR bad_temperature" } else { "ERR in_the_future" }
+  }
+
+  reply = "OK maturity={@maturity(readings[0].sensor)} before_cast={before_cast}"
+  if out_of_range + in_the_future == 0 { return reply }
+  "{reply} out_of_range={out_of_range} in_the_future={in_the_future}"
 }
 
 pub fn Girder.status(self) -> Text {

@@ -123,7 +123,7 @@ pub fn State.record(
 
   claim @histories.has_kept_all_of(old @histories)
 
-  // Good readings are accepted while there's room for them.
+  // Good readings are accepted while there's room for them, whatever comes with them.
   claim if (old self).is_valid() and (old self).must_accept(name, sensor, readings, now) {
     succeeds
   }
@@ -215,7 +215,7 @@ spec fn State.must_accept(
 ) -> Bool {
   girder = @girders.row(name) else return false
   girder.sensors.any(each => each.name == sensor)
-    and readings.all(reading => reading.time <= now + 60)
+    and readings.any(reading => reading.time <= now + 60)
     and @histories.saved(name, sensor).size + readings.size <= 100_000
 }
 
