@@ -55,10 +55,16 @@ A request is one line of words, over TCP. Each gets one line in reply, in order:
 | `LOGIN token` | Has to come first, and only then. The token is the rest of the line. The reply is `OK role=plant` or `OK role=supervisor`. |
 | `MIX mix datum longest-gap maturity:strength …` | Defines a mix. The gap is in minutes. Maturities have to rise, and strengths can't fall. |
 | `GIRDER girder mix cast-time sensor …` | Defines a girder. A sensor with `?` after its name isn't required, and at least one has to be. |
-| `READINGS girder sensor time temperature …` | Records one or more readings. The reply has the sensor's `maturity`, and how many were left out for being `before_cast`. |
+| `READINGS girder sensor time temperature …` | Records one or more readings. The reply has the sensor's `maturity`, and how many were left out, as below. |
 | `STATUS girder` | The reply is like `OK strength=20.75 weakest=edge maturity=core:4050,edge:3225,air:0`. |
 | `WAIT call girder condition …` | Opens a call, under a name that you choose. Give `strength>=N`, `temperature<=N` or both. |
 | `CANCEL call` | Closes a call. |
+
+A reading is left out if its temperature is a number outside -50 to 120 (`out_of_range`), if it's over a minute ahead of the server's clock (`in_the_future`), or if it's from `before_cast`. It's counted under the first of those that fits, and the request's other readings are saved. The reply is like `OK maturity=4300 before_cast=0`. If any was out of range or in the future, it has both of those counts too: `OK maturity=5250 before_cast=0 out_of_range=1 in_the_future=0`.
+
+The whole request is rejected if it's malformed, as with a bad time, a missing word, or a temperature that's no number or has two decimal places. So is one that would pass the sensor's limit, though readings that are left out take no room. If every reading is out of range or in the future, the reply is `ERR bad_temperature` if any is out of range, and otherwise `ERR in_the_future`.
+
+**A reading that wasn't saved has no effect on any call,** however hot it was. Calls go by the sensor's saved readings, so a logger should check its replies.
 
 A call completes when every required sensor meets all of its conditions at once. A temperature goes by the sensor's latest reading, which can't be older than the longest gap. Fresh concrete is cool too, so to uncover, give a strength as well: `WAIT uncover g7 strength>=20 temperature<=35`.
 
@@ -82,7 +88,7 @@ Times are in RFC 3339, from 1970 on. Temperatures are in °C, from -50 to 120, w
 
 **Totals**
 - A sensor's running total is always what its saved readings come to by its own girder's mix. That's so in a new store, and after every change that the server can make. `STATUS` reports that total for each of the girder's sensors, and recording readings returns it.
-- The same accepted readings give exactly the same total, however they're ordered, repeated or split into requests, and whatever other sensors send in between.
+- The same good readings give exactly the same total, however they're ordered, repeated or split into requests, whatever bad ones come with them, and whatever other sensors send in between. A good reading is one that's in range, and at most a minute ahead of the time that its request is checked against. This holds within the sensor's limit.
 - A long gap adds nothing to a total.
 
 **Strength**
@@ -96,8 +102,8 @@ Times are in RFC 3339, from 1970 on. Temperatures are in °C, from -50 to 120, w
 - Judging a call closes it exactly when it completes, and a call that isn't open can't complete. Opening, canceling or judging one call leaves the others open.
 
 **Saved data**
-- Recording readings saves all but those from before the cast, for that sensor alone. Of two temperatures for one second, it keeps the coldest and the warmest.
-- It's refused if a reading is from more than a minute after the time that it's checked against. Otherwise, it's accepted if the sensor exists and has room.
+- Recording readings saves all the good ones from the cast on, and no others, for that sensor alone. Of two temperatures for one second, it keeps the coldest and the warmest.
+- It's refused if there's no good reading. Otherwise, it's accepted if the sensor exists and has room for those that are to be saved, whatever comes with them.
 - No change drops a saved reading, apart from one that's between the coldest and the warmest for its second. None changes or removes a mix or a girder.
 - Defining a mix or a girder succeeds exactly when it ends up saved as it was given. A new name is accepted, as long as a girder's mix exists.
 - A connection never starts a change to the saved data unless it has logged in with the token that's named exactly `plant`.
@@ -109,6 +115,7 @@ Two things are also checked as the server runs: that a mix or a girder never cha
 ## What's only tested
 
 - The parsing and wording of lines, and that the values in a write, a `WAIT` or a `CANCEL` are handed on as they were parsed, with the present time.
+- Telling a temperature that's out of range from a malformed one, the counts of readings that were left out, and which error a request with no good reading gets.
 - That the strength in a `STATUS` or `READY` line is the weakest sensor's, and that all of a completion's readings are sent before its `READY`.
 - That a connection is woken to send its news when readings arrive, or when a sensor goes silent.
 - Forecasts, apart from the maturity that a strength needs, which is proved.
@@ -116,7 +123,7 @@ Two things are also checked as the server runs: that a mix or a girder never cha
 - That confirmed readings survive a crash, a power failure or a full disk.
 - That completions take turns when memory is short, and that a client whose turn doesn't come gets `BYE full`.
 
-One test runs the whole server beside a plain model (src/model.tests), with two girders whose datums, gaps, curves, readings and calls are drawn at random. It compares every reply and completion, but not the forecasts.
+One test runs the whole server beside a plain model (src/model.tests), with two girders whose datums, gaps, curves, readings and calls are drawn at random, with bad readings among the good. It compares every reply and completion, but not the forecasts.
 
 The largest girder has 1.6 million readings. A call on it completed in 3 s, with the server under 100 MB, and other clients waited 40 ms at most. slow/largest.sh runs that size. Each such completion holds about 50 MB until its client has read it, and `STET_MEMORY` limits the server's total.
 

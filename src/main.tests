@@ -179,10 +179,11 @@ test "readings from before the cast are left out" {
   })
 }
 
-test "a request with a reading from the future is rejected whole" {
+test "a reading from over a minute ahead is left out" {
   with_girder(() => {
-    expect send("plant", readings("core", "07:50=60 08:02=60")) == "ERR in_the_future"
-    expect record("core", "08:00=60 08:01=60") == 60
+    expect send("plant", readings("core", "07:50=60 08:02=60"))
+      == "OK maturity=0 before_cast=0 out_of_range=0 in_the_future=1"
+    expect record("core", "08:00=60 08:01=60") == 660
   })
 }
 

@@ -17,7 +17,9 @@ pub fn rejected(reason: Rejection) -> Text { "ERR {reason.name}\n" }
 pub fn logged_in(role: Role) -> Text { "OK role={role.name}\n" }
 
 pub fn receipt(receipt: Receipt) -> Text {
-  "OK maturity={receipt.maturity} before_cast={receipt.before_cast}\n"
+  start = "OK maturity={receipt.maturity} before_cast={receipt.before_cast}"
+  if receipt.out_of_range == 0 and receipt.in_the_future == 0 { return "{start}\n" }
+  "{start} out_of_range={receipt.out_of_range} in_the_future={receipt.in_the_future}\n"
 }
 
 pub fn status(mix: Mix, standings: [Standing]) -> Text {

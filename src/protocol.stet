@@ -1,4 +1,5 @@
 // Parses a line into a request. README.md lists the commands.
+import decimal
 import time
 import ./calls { Call }
 import ./girders { Girder, Sensor, Sensors }
@@ -6,6 +7,7 @@ import ./histories { Reading }
 import ./mixes { Curve, Mix, Point }
 import ./readiness { Conditions }
 import ./rejection { Rejection }
+import ./state { Batch }
 import ./units {
   Celsius, DegreeMinutes, Degrees, GapMinutes, Megapascals, Name, Strength, UnixTime,
 }
@@ -13,7 +15,7 @@ import ./units {
 pub type Request =
   | define_mix(name: Name, mix: Mix)
   | define_girder(name: Name, girder: Girder)
-  | record(girder: Name, sensor: Name, readings: List<Reading>)
+  | record(girder: Name, sensor: Name, batch: Batch)
   | status(girder: Name)
   | wait(id: Name, call: Call)
   | cancel(id: Name)
@@ -99,14 +101,24 @@ fn parse_sensor(word: Str) -> Sensor {
   Sensor { name: parse_name(word.trim_suffix("?")), is_required: not word.ends_with("?") }
 }
 
-fn parse_readings(words: [Str]) -> List<Reading> {
+fn parse_readings(words: [Str]) -> Batch {
   if words.size % 2 != 0 { fail Rejection.bad_arguments }
   var readings = List<Reading>()
   for i in 0..words.size by 2 {
-    readings.push(Reading { time: parse_time(words[i]), celsius: parse_temperature(words[i + 1]) })
+    time = parse_time(words[i])
+    if parse_measurement(words[i + 1]) is some(celsius) { readings.push(Reading { time, celsius }) }
   }
 
-  readings
+  if readings.is_empty() { fail Rejection.bad_temperature }
+  Batch { out_of_range: words.size / 2 - readings.size, readings }
+}
+
+// Returns none for a number that's out of range, even one that's too large for Degrees.
+fn parse_measurement(word: Str) -> Celsius? {
+  number = decimal.Unbounded.read(word) else fail Rejection.bad_temperature
+  (_, places) = number.size()
+  if places > Degrees.places { fail Rejection.bad_temperature }
+  Celsius.of(try number.to<Degrees>())
 }
 
 // Each kind of condition may be given once.

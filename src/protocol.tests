@@ -49,11 +49,42 @@ expect parse("GIRDER g m 2027-01-09T06:00:00 core") fails :bad_time
 expect parse("GIRDER g m 1969-12-31T23:59:59.5Z core") fails :bad_time
 
 expect parse("READINGS g core 1970-01-01T00:01:00Z 21.5 1970-01-01T00:00:00Z -3")
-  == :record("g", "core", [Reading { time: 60, celsius: 21.5 }, Reading { time: 0, celsius: -3 }])
+  == :record("g", "core", Batch {
+    readings: [Reading { time: 60, celsius: 21.5 }, Reading { time: 0, celsius: -3 }],
+    out_of_range: 0,
+  })
 
 expect parse("READINGS g core") fails :bad_arguments
 expect parse("READINGS g core 2027-01-09T06:00:00Z") fails :bad_arguments
 expect parse("READINGS g core 2027-01-09T06:00:00Z 120.1") fails :bad_temperature
+
+// A request with a good reading, and then one of this temperature.
+fn beside_a_good_reading(word: Str) -> Text {
+  "READINGS g core 1970-01-01T00:00:00Z 20 1970-01-01T00:01:00Z {word}"
+}
+
+test "a temperature that's out of range is only counted, however large it is" {
+  sign = each("", "+", "-")
+  nines = "9".repeat(60_000)
+  number =
+    each("120.1", "127.00", "922337203685477580.9", "3.4028235e+38", "{nines}.5", "1e{nines}")
+  expect parse(beside_a_good_reading("{sign}{number}"))
+    == :record("g", "core", Batch { readings: [Reading { time: 0, celsius: 20 }], out_of_range: 1 })
+}
+
+test "a temperature that's no number or has two places is malformed, whatever its size" {
+  word = each("warm", "NaN", "inf", "-", "1e", "20.25", "1e-2", "999.25", "{"9".repeat(30)}.25")
+  expect parse(beside_a_good_reading(word)) fails :bad_temperature
+}
+
+test "a reading that's out of range still needs a good time" {
+  expect parse("READINGS g core 1970-01-01T00:00:00Z 20 noon -127") fails :bad_time
+}
+
+test "a reading takes any temperature that a call does" (celsius: Celsius) {
+  word = each("{celsius}", "{celsius}00", "{celsius.units}e-1")
+  expect parse_measurement(word) == parse_temperature(word)
+}
 
 test "a call has a strength, a temperature or both" {
   conditions = Conditions { min_strength: 27.58, max_temperature: 35 }

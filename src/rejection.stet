@@ -20,6 +20,6 @@ pub type Rejection =
   | no_such_call
   | name_taken     // An open call, or a different mix or girder, already has that name.
   | beyond_curve   // A call asks for more strength than the mix's curve ever gives.
-  | in_the_future  // A reading is dated later than the server's clock allows.
+  | in_the_future  // Every reading is dated later than the server's clock allows.
   | too_many_readings
   | too_many_calls

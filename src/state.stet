@@ -93,49 +93,58 @@ fn State.maturity(self, girder: Name, sensor: Name) -> DegreeMinutes {
   maturity.whole_degree_minutes(tally.credit)
 }
 
+// One request's readings. A Reading can't hold a temperature that's out of range, so those that had
+// one are only counted.
+pub data Batch { readings: List<Reading>, out_of_range: Size }
+
+// The sensor's total, and how many readings were left out for each reason.
 pub data Receipt {
-  maturity: DegreeMinutes,  // the sensor's total
-  before_cast: Size,        // how many readings were left out, as there was no concrete yet
+  maturity: DegreeMinutes,
+  before_cast: Size,
+  out_of_range: Size,
+  in_the_future: Size,
 }
 
 // If this fails, discard the State, since it may have some of the readings.
-pub fn State.record(
-  edit self,
-  name: Name,
-  sensor: Name,
-  readings: [Reading],
-  now: UnixTime,
-) -> Receipt {
+pub fn State.record(edit self, name: Name, sensor: Name, batch: Batch, now: UnixTime) -> Receipt {
+  spec good = not_ahead(batch.readings, now)
+
+  // Nothing is saved for a time that's over a minute ahead.
   claim if succeeds {
-    every reading in readings { reading.time <= now + 60 }
+    every time: UnixTime {
+      if time > now + 60 {
+        @histories.saved_at(name, sensor, time) == (old @histories).saved_at(name, sensor, time)
+      }
+    }
   }
 
   claim if succeeds and (old self).is_valid() {
     @is_valid() and result.maturity == @recount(name, sensor)
   }
 
-  // They're all saved for that sensor, and every other sensor gains nothing.
+  // The good ones are all saved for that sensor, and every other sensor gains nothing.
   claim if succeeds {
     every other: (Name, Name) {
-      @has_gained(old self, other.0, other.1, if other == (name, sensor) { readings } else { [] })
+      @has_gained(old self, other.0, other.1, if other == (name, sensor) { good } else { [] })
     }
   }
 
   claim @histories.has_kept_all_of(old @histories)
 
   // Good readings are accepted while there's room for them, whatever comes with them.
-  claim if (old self).is_valid() and (old self).must_accept(name, sensor, readings, now) {
-    succeeds
-  }
+  claim if (old self).is_valid() and (old self).must_accept(name, sensor, good) { succeeds }
+  claim if good.is_empty() { fails }
 
+  on_time = batch.readings.filter(reading => not readiness.is_in_the_future(reading.time, now))
+  if on_time.is_empty() and batch.out_of_range > 0 { fail Rejection.bad_temperature }
   girder = @girder(name) else fail Rejection.no_such_girder
   if not girder.sensors.any(each => each.name == sensor) { fail Rejection.no_such_sensor }
-  if readings.any(reading => readiness.is_in_the_future(reading.time, now)) {
-    fail Rejection.in_the_future
-  }
+  if on_time.is_empty() { fail Rejection.in_the_future }
 
   mix = @mix_of(girder)
-  in_concrete = readings.filter(reading => reading.time >= girder.cast_at)
+  in_concrete = on_time.filter(reading => reading.time >= girder.cast_at)
+  prove on_time == good
+  prove in_concrete.size == good.count(reading => reading.time >= girder.cast_at)
   for done, reading in in_concrete {
     invariant if (old self).is_valid() { @is_valid() }
     invariant if (old self).is_valid() {
@@ -158,10 +167,15 @@ pub fn State.record(
   prove every time: UnixTime {
     spec was = (old self).histories.saved_at(name, sensor, time)
     histories.merged(was, in_concrete, time)
-      == if time < girder.cast_at { was } else { histories.merged(was, readings, time) }
+      == if time < girder.cast_at { was } else { histories.merged(was, good, time) }
   }
 
-  Receipt { maturity: @maturity(name, sensor), before_cast: readings.size - in_concrete.size }
+  Receipt {
+    maturity: @maturity(name, sensor),
+    before_cast: on_time.size - in_concrete.size,
+    out_of_range: batch.out_of_range,
+    in_the_future: batch.readings.size - on_time.size,
+  }
 }
 
 // ## For claims
@@ -206,17 +220,17 @@ pub spec fn State.justifies(self, name: Name, conditions: Conditions, now: UnixT
   }
 }
 
-spec fn State.must_accept(
-  self,
-  name: Name,
-  sensor: Name,
-  readings: [Reading],
-  now: UnixTime,
-) -> Bool {
+pub spec fn not_ahead(readings: [Reading], now: UnixTime) -> [Reading] {
+  readings.filter(reading => reading.time <= now + 60)
+}
+
+// Only the good readings from the cast on need room.
+spec fn State.must_accept(self, name: Name, sensor: Name, good: [Reading]) -> Bool {
   girder = @girders.row(name) else return false
+  to_save = good.count(reading => reading.time >= girder.cast_at)
   girder.sensors.any(each => each.name == sensor)
-    and readings.any(reading => reading.time <= now + 60)
-    and @histories.saved(name, sensor).size + readings.size <= 100_000
+    and not good.is_empty()
+    and @histories.saved(name, sensor).size + to_save <= 100_000
 }
 
 // Whether the sensor has just what it had `before` and these readings, apart from any that are from
@@ -253,6 +267,20 @@ pub proof fn requests_add_up(
   require middle.has_gained(start, name, sensor, first),
     end.has_gained(middle, name, sensor, second)
   claim end.has_gained(start, name, sensor, first + second)
+}
+
+// Nor does it matter which request a reading from the future is in. One that has nothing else is
+// rejected, which comes to the same as saving its good readings.
+pub proof fn bad_readings_add_nothing(
+  state: State,
+  name: Name,
+  sensor: Name,
+  first: [Reading],
+  second: [Reading],
+  now: UnixTime,
+) {
+  claim not_ahead(first + second, now) == not_ahead(first, now) + not_ahead(second, now)
+  claim state.has_gained(state, name, sensor, [])
 }
 
 // The same readings give the same total, in whatever order they come and however often.

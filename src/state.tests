@@ -49,9 +49,22 @@ test "a mix or a girder can't be defined again with any part of it different" {
   }
 }
 
+fn batch_at(times: [UnixTime]) -> Batch {
+  Batch { readings: times.map(time => Reading { time, celsius: 10 }), out_of_range: 0 }
+}
+
 test "a reading counts from the second of the cast, and up to a minute ahead of the clock" {
   var state = with_girder()
-  readings = [59, 60, 180].map(time => Reading { time, celsius: 10 })
-  expect state.record("g", "core", readings, now: 119) fails :in_the_future
-  expect state.record("g", "core", readings, now: 120) == Receipt { maturity: 20, before_cast: 1 }
+  batch = batch_at([59, 60, 180])
+  expect state.record("g", "core", batch, now: 119)
+    == Receipt { maturity: 0, before_cast: 1, out_of_range: 0, in_the_future: 1 }
+  expect state.record("g", "core", batch, now: 120)
+    == Receipt { maturity: 20, before_cast: 1, out_of_range: 0, in_the_future: 0 }
+}
+
+test "a reading that's both ahead of the clock and before the cast is counted as in the future" {
+  var state = with_girder()
+  state.define_girder("later", Girder { ..girder, cast_at: 1000 })
+  expect state.record("later", "core", batch_at([60, 61]), now: 0)
+    == Receipt { maturity: 0, before_cast: 1, out_of_range: 0, in_the_future: 1 }
 }

@@ -124,10 +124,10 @@ fn respond(line: [u8], role: Role, edit calls: Calls) -> Text {
       database.change(rules.no_caller(), (state, _) => state.define_girder(name, girder))
       messages.ok
     }
-    :record(girder, sensor, readings) => {
+    :record(girder, sensor, batch) => {
       receipt = database.change(
         rules.no_caller(),
-        (state, tx) => state.record(girder, sensor, readings, units.clock_time(tx.now)),
+        (state, tx) => state.record(girder, sensor, batch, units.clock_time(tx.now)),
       )
       messages.receipt(receipt)
     }

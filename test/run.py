@@ -157,7 +157,15 @@ def main():
 
         # The first reading would lower the total, so this also checks that none of them is kept.
         too_many = f"{timestamp(CAST_AT)} -50 {timestamp(time.time())} 20"
-        assert plant.ask(f"READINGS g s0 {too_many}") == "ERR too_many_readings"
+        for bad in ["", f"{timestamp(CAST_AT)} -127"]:
+            assert plant.ask(f"READINGS g s0 {too_many} {bad}") == "ERR too_many_readings"
+
+        # Readings that are left out take no room, so a full sensor accepts a line of them.
+        left_out = [f"{timestamp(CAST_AT - 1)} 20", f"{timestamp(time.time())} -127"]
+        left_out.append(f"{timestamp(time.time() + 36_000)} 20")
+        reply = plant.ask(f"READINGS g s0 {words(histories['s0'][0])} {' '.join(left_out * 870)}")
+        counts = "before_cast=870 out_of_range=870 in_the_future=870"
+        assert reply == f"OK maturity={totals['s0']} {counts}", reply
 
         record_under_longest_names(plant)
 
