@@ -440,6 +440,24 @@ test "of a request with only bad readings, a temperature is refused first and a 
   })
 }
 
+// ## Fresh concrete
+
+test "a call needs a strength, so fresh concrete isn't called ready to uncover" {
+  with_core("07:55", () => {
+    _ = record("core", "07:55=20 08:00=21")
+    expect send("plant", "WAIT u g temperature<=35") == "ERR needs_strength"
+    expect send("plant", "WAIT u nowhere temperature<=35") == "ERR needs_strength"
+    expect send("plant", "WAIT u g temperature<=warm") == "ERR bad_temperature"
+
+    lines = send("plant", "WAIT u g temperature<=35 strength>=0")
+    expect lines.starts_with("OK\n")
+    expect lines.ends_with("READY u {at("08:00")} strength=0.68 weakest=core")
+
+    _ = send("plant", "WAIT lift g strength>=20")
+    expect send("plant", "WAIT lift g temperature<=35") == "ERR needs_strength"
+  })
+}
+
 // ## A clock that's set back
 
 test "a reading that was dated by a fast clock doesn't get a hot girder called cool" {
