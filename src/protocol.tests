@@ -95,6 +95,26 @@ test "a call has a strength, a temperature or both" {
   expect parse("WAIT c g {words}") fails :bad_arguments
 }
 
+test "whatever a call's words are, it's accepted only with a strength" (
+  least: Strength,
+  most: Celsius,
+) {
+  (strength, temperature) = ("strength>={least}", "temperature<={most}")
+  choices: List<Text> = [strength, temperature, "strength>=", "temperature<=", "soon"]
+  words = List.filled_by(each(1..4), _ => choices[each(0..5)])
+  is_well_formed =
+    words.all(word => word == strength or word == temperature) and Set.of(words).size == words.size
+
+  request = parse("WAIT c g {words.join(" ")}") catch Rejection(reason) {
+    expect not (is_well_formed and words.has(strength))
+    expect (reason.name == "needs_strength") == is_well_formed
+    return
+  }
+
+  expect is_well_formed and words.has(strength)
+  expect request is :wait(_, call) and call.conditions.min_strength == least
+}
+
 test "any words are parsed or rejected, and never panic" (words: List<Text>) {
   start = each("MIX m 0 30", "GIRDER g m", "READINGS g s", "WAIT c g", "")
   _ = parse("{start} {words.join(" ")}") catch _ { return }
