@@ -8,10 +8,9 @@
 4. **How long is a long gap?** The plant says so for each mix, along with its curve.
 5. **What if a reading undoes a call while its completion is on the way?** `READY` is still sent, dated when the call was judged. A slow link or a lack of memory can delay it, so it may arrive well after the server has confirmed a hot or a cold reading. The alternative is to judge again just before `READY`, and withdraw the lines that were sent.
 6. **Are 100,000 readings enough for a sensor?** That's 69 days at one a minute, but 28 hours at one a second. After that, new and late readings are rejected, so its total depends on which came first, and a call for more never completes. The alternative is a higher limit, which makes completions larger.
-7. **Should a call for a temperature alone be allowed?** It is, and completes at once on fresh concrete that hasn't warmed up yet. The alternative is to require a strength with it.
-8. **What if the server's clock was fast when readings were saved?** That girder's calls wait until the clock reaches them, and then they count as real. The way out is to send the right readings under a new girder name. The alternative is to let the plant remove readings.
-9. **Should a cooling forecast start from the peak?** It starts an hour back, or the longest gap if that's more. So after 40, 50, 60, 70, 65, 58 and 50 °C at ten-minute steps it's still `not_cooling`, and a longer gap prolongs that. It also trusts any two readings, even a second apart.
-10. **May a curve give strength at a maturity of zero?** It may, and `STATUS` then reports that strength for a girder with no readings. The alternative is to reject such a curve.
+7. **What if the server's clock was fast when readings were saved?** That girder's calls wait until the clock reaches them, and then they count as real. The way out is to send the right readings under a new girder name. The alternative is to let the plant remove readings.
+8. **Should a cooling forecast start from the peak?** It starts an hour back, or the longest gap if that's more. So after 40, 50, 60, 70, 65, 58 and 50 °C at ten-minute steps it's still `not_cooling`, and a longer gap prolongs that. It also trusts any two readings, even a second apart.
+9. **May a curve give strength at a maturity of zero?** It may, and `STATUS` then reports that strength for a girder with no readings. The alternative is to reject such a curve.
 
 ## Rules that must always hold
 
@@ -23,6 +22,7 @@
 6. A call whose conditions are met completes, and only once.
 7. A reading that the server has confirmed is never lost.
 8. A reading that's out of range or in the future is never saved, and never keeps a good one from being saved.
+9. No call is opened without a strength.
 
 ## Other rules that a user would notice
 
@@ -32,6 +32,7 @@
 - A reading that was left out for being in the future is saved like any other if it's sent again once the clock has reached it.
 - Time before a sensor's first reading, or after its latest, earns nothing.
 - No call completes while a required sensor has no readings, even a call for a strength of zero.
+- `ERR needs_strength` comes after the errors for malformed words, and before any other. A `WAIT` with no condition at all is missing a word, and gets `ERR bad_arguments`.
 - A call for more strength than its mix's curve ever gives is rejected.
 - A strength forecast supposes that each sensor stays at its latest temperature, so it runs early while a girder cools.
 - A cooling forecast continues the fall over the last hour of readings, or over the longest gap if that's more.

@@ -1,6 +1,6 @@
 # When the Concrete Is Ready
 
-A curing server for a girder plant. The plant sends it a strength curve for each mix, and readings from the sensors in each girder, in any order. Supervisors open calls that wait until a girder is strong enough, cool enough or both. Each call gets a new forecast whenever its expected time changes, and completes with the readings that justify it.
+A curing server for a girder plant. The plant sends it a strength curve for each mix, and readings from the sensors in each girder, in any order. Supervisors open calls that wait until a girder is strong enough, or both strong and cool enough. Each call gets a new forecast whenever its expected time changes, and completes with the readings that justify it.
 
 ## Running it
 
@@ -57,7 +57,7 @@ A request is one line of words, over TCP. Each gets one line in reply, in order:
 | `GIRDER girder mix cast-time sensor …` | Defines a girder. A sensor with `?` after its name isn't required, and at least one has to be. |
 | `READINGS girder sensor time temperature …` | Records one or more readings. The reply has the sensor's `maturity`, and how many were left out, as below. |
 | `STATUS girder` | The reply is like `OK strength=20.75 weakest=edge maturity=core:4050,edge:3225,air:0`. |
-| `WAIT call girder condition …` | Opens a call, under a name that you choose. Give `strength>=N`, `temperature<=N` or both. |
+| `WAIT call girder condition …` | Opens a call, under a name that you choose. Give `strength>=N`, and `temperature<=N` too if it has to be cool. |
 | `CANCEL call` | Closes a call. |
 
 A reading is left out if its temperature is a number outside -50 to 120 (`out_of_range`), if it's over a minute ahead of the server's clock (`in_the_future`), or if it's from `before_cast`. It's counted under the first of those that fits, and the request's other readings are saved. The reply is like `OK maturity=4300 before_cast=0`. If any was out of range or in the future, it has both of those counts too: `OK maturity=5250 before_cast=0 out_of_range=1 in_the_future=0`.
@@ -66,7 +66,7 @@ The whole request is rejected if it's malformed, as with a bad time, a missing w
 
 **A reading that wasn't saved has no effect on any call,** however hot it was. Calls go by the sensor's saved readings, so a logger should check its replies.
 
-A call completes when every required sensor meets all of its conditions at once. A temperature goes by the sensor's latest reading, which can't be older than the longest gap. Fresh concrete is cool too, so to uncover, give a strength as well: `WAIT uncover g7 strength>=20 temperature<=35`.
+A call completes when every required sensor meets all of its conditions at once. A temperature goes by the sensor's latest reading, which can't be older than the longest gap. Fresh concrete is cool too, so a call to uncover has a strength as well: `WAIT uncover g7 strength>=20 temperature<=35`. A temperature alone gets `ERR needs_strength`. If you mean any strength, give `strength>=0`.
 
 If the server's clock is set back, a saved reading can be left more than a minute ahead of it. While a required sensor has one, the girder's calls wait, with `why=in_the_future`.
 
@@ -96,6 +96,7 @@ Times are in RFC 3339, from 1970 on. Temperatures are in °C, from -50 to 120, w
 - Of a girder's sensors, the one that's picked as weakest is required, and no required one is less mature.
 
 **Calls**
+- No call is opened without a strength.
 - Each time that a connection sends its news, all of its open calls are judged, by the saved data and the clock as they've just been read.
 - A call then completes exactly when its own girder's saved readings, by that girder's mix, are strong enough, cool enough and recent enough at every required sensor, and none of those is over a minute ahead of the clock. A forecast has no part in that, and nothing else can make a completion. Sending it can still fail, which ends the connection.
 - A completion has all the saved readings of each required sensor, and their exact totals.

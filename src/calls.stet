@@ -41,8 +41,7 @@ pub fn Calls.start(edit self, state: State, id: Name, call: Call) {
   }
 
   girder = state.girder(call.girder) else fail Rejection.no_such_girder
-  if call.conditions.min_strength is some(strength)
-      and state.mix_of(girder).maturity_for(strength) is none {
+  if state.mix_of(girder).maturity_for(call.conditions.min_strength) is none {
     fail Rejection.beyond_curve
   }
 

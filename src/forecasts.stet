@@ -20,9 +20,8 @@ pub fn forecast(
   now: UnixTime,
   tally_of: fn(Name) -> Tally?,
 ) -> Forecast {
-  needed = conditions.min_strength.map(strength => {
-    mix.maturity_for(strength) else panic("a call for more than the curve gives is rejected")
-  })
+  needed = mix.maturity_for(conditions.min_strength)
+    else panic("a call for more than the curve gives is rejected")
 
   var times = List<(UnixTime, Name)>()
   for sensor in girder.required_sensors() {
@@ -41,7 +40,7 @@ pub fn forecast(
 // The result is rounded up to a whole minute, so that small changes aren't worth a message. It's 0
 // for a sensor that's ready already.
 fn ready_time(
-  needed: DegreeMinutes?,
+  needed: DegreeMinutes,
   max_temperature: Celsius?,
   mix: Mix,
   tally: Tally,
@@ -50,9 +49,9 @@ fn ready_time(
   if readiness.is_in_the_future(tally.latest.time, now) { fail Obstacle.in_the_future }
   is_silent = readiness.is_silent(mix, tally.latest, now)
   var time = 0
-  if needed is some(target) and maturity.whole_degree_minutes(tally.credit) < target {
+  if maturity.whole_degree_minutes(tally.credit) < needed {
     if is_silent { fail Obstacle.silent }
-    time = time_of_maturity(target, mix, tally)
+    time = time_of_maturity(needed, mix, tally)
   }
 
   if max_temperature is some(most) {

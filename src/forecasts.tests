@@ -25,7 +25,7 @@ const girder = Girder {
 }
 
 const lift = Conditions { min_strength: 10 }
-const uncover = Conditions { max_temperature: 30 }
+const uncover = Conditions { min_strength: 0, max_temperature: 30 }
 
 // Each reading is a minute and a temperature.
 fn forecast_at(

@@ -467,7 +467,7 @@ test "a reading that was dated by a fast clock doesn't get a hot girder called c
 
     set_clock("08:00")
     for sensor in ["core", "edge"] { _ = record(sensor, "08:00=70") }
-    expect send("ann", "WAIT uncover g temperature<=30")
+    expect send("ann", "WAIT uncover g strength>=0 temperature<=30")
       == "OK\nFORECAST uncover unknown sensor=core why=in_the_future"
   })
 }
@@ -479,7 +479,7 @@ test "a clock that has fallen behind doesn't keep an old, cool reading fresh" {
     set_clock("01:00")
     wait(2h)
     expect send("plant", readings("core", "10:00=70")) == "ERR in_the_future"
-    expect completed(send("ann", "WAIT uncover g temperature<=30")) == []
+    expect completed(send("ann", "WAIT uncover g strength>=0 temperature<=30")) == []
   })
 }
 
@@ -562,9 +562,9 @@ test "a sensor goes silent by its own girder's longest gap" {
       for sensor in ["core", "edge"] { _ = record(sensor, "07:15=20", girder: girder) }
     }
 
-    expect send("ann", "WAIT a g temperature<=30")
+    expect send("ann", "WAIT a g strength>=0 temperature<=30")
       == "OK\nFORECAST a unknown sensor=core why=silent"
-    expect completed(send("ann", "WAIT b g2 temperature<=30")) == ["b"]
+    expect completed(send("ann", "WAIT b g2 strength>=0 temperature<=30")) == ["b"]
   })
 }
 
@@ -688,7 +688,7 @@ fn draw_call(edit rng: random.Rng, id: Str, girder: Size, most: Int) -> model.Ca
   model.Call {
     id,
     girder,
-    min_strength: if kind != 0 { rng.below(most / 3 + 1) } else { none },
+    min_strength: if kind != 0 { rng.below(most / 3 + 1) } else { 0 },
     max_tenths: if kind != 1 { rng.below(800) } else { none },
   }
 }
@@ -702,9 +702,8 @@ fn define(girder: model.Girder) {
 }
 
 fn wait_request(call: model.Call, girder: Str) -> Text {
-  strength = call.min_strength.map(least => "strength>={model.megapascals(least)}") else ""
   temperature = call.max_tenths.map(most => "temperature<={model.degrees(most)}") else ""
-  "WAIT {call.id} {girder} {strength} {temperature}"
+  "WAIT {call.id} {girder} strength>={model.megapascals(call.min_strength)} {temperature}"
 }
 
 test "the server agrees with a model, for two girders of drawn mixes" (seed: u64) {

@@ -4,7 +4,7 @@
 pub data Mix { datum: Int, max_gap: Int, curve: List<(Int, Int)> }
 pub data Reading { sensor: Text, minute: Int, tenths: Int }
 pub data Girder { name: Text, mix: Mix, cast_at: Int, readings: List<Reading> = [] }
-pub data Call { id: Text, girder: Size, min_strength: Int?, max_tenths: Int? }
+pub data Call { id: Text, girder: Size, min_strength: Int, max_tenths: Int? }
 
 // Every girder has these sensors, and "air", which isn't required.
 const required: List<Text> = ["core", "edge"]
@@ -57,7 +57,7 @@ pub fn Girder.completion(self, call: Call, now: Int) -> List<Text>? {
     history = @history(sensor)
     (latest_minute, _, latest_warmest) = try history.last()
     strength = @mix.strength(@maturity(sensor))
-    if call.min_strength is some(least) and strength < least { return none }
+    if strength < call.min_strength { return none }
     if call.max_tenths is some(most)
         and (latest_warmest > most or now - latest_minute > @mix.max_gap) {
       return none

@@ -123,17 +123,16 @@ fn parse_measurement(word: Str) -> Celsius? {
 
 // Each kind of condition may be given once.
 fn parse_conditions(words: [Str]) -> Conditions {
-  var conditions = Conditions {}
+  var min_strength: Strength? = none, max_temperature: Celsius? = none
   for word in words {
-    if word.strip_prefix("strength>=") is some(value) and conditions.min_strength is none {
-      conditions.min_strength = parse_strength(value)
-    } else if word.strip_prefix("temperature<=") is some(value)
-        and conditions.max_temperature is none {
-      conditions.max_temperature = parse_temperature(value)
+    if word.strip_prefix("strength>=") is some(value) and min_strength is none {
+      min_strength = parse_strength(value)
+    } else if word.strip_prefix("temperature<=") is some(value) and max_temperature is none {
+      max_temperature = parse_temperature(value)
     } else {
       fail Rejection.bad_arguments
     }
   }
 
-  conditions
+  Conditions { min_strength: min_strength else fail Rejection.needs_strength, max_temperature }
 }

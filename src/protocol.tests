@@ -86,7 +86,7 @@ test "a reading takes any temperature that a call does" (celsius: Celsius) {
   expect parse_measurement(word) == parse_temperature(word)
 }
 
-test "a call has a strength, a temperature or both" {
+test "a call has a strength, and may have a temperature" {
   conditions = Conditions { min_strength: 27.58, max_temperature: 35 }
   expect parse("WAIT c g temperature<=35 strength>=27.58")
     == :wait("c", Call { girder: "g", conditions })
@@ -107,7 +107,7 @@ test "whatever a call's words are, it's accepted only with a strength" (
 
   request = parse("WAIT c g {words.join(" ")}") catch Rejection(reason) {
     expect not (is_well_formed and words.has(strength))
-    expect (reason.name == "needs_strength") == is_well_formed
+    expect (reason is :needs_strength) == is_well_formed
     return
   }
 

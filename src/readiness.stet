@@ -8,8 +8,9 @@ import ./units { Celsius, DegreeMinutes, Strength, UnixTime }
 // How far ahead of the server's clock a sensor's may be.
 const max_seconds_ahead = 60
 
-// What a call waits for. Every required sensor has to meet all of it at the same time.
-pub data Conditions { min_strength: Strength? = none, max_temperature: Celsius? = none }
+// What a call waits for. Every required sensor has to meet all of it at the same time. There's
+// always a strength, since fresh concrete is cool too.
+pub data Conditions { min_strength: Strength, max_temperature: Celsius? = none }
 
 // Once a sensor has been quiet for longer than a gap may be, its latest reading says nothing of
 // now.
@@ -28,7 +29,7 @@ pub fn Conditions.are_met(self, mix: Mix, standings: [Standing], now: UnixTime) 
 pub fn Conditions.are_met_by(self, mix: Mix, standing: Standing, now: UnixTime) -> Bool {
   latest = standing.latest else return false
   if is_in_the_future(latest.time, now) { return false }
-  if @min_strength is some(least) and mix.strength_at(standing.maturity) < least { return false }
+  if mix.strength_at(standing.maturity) < @min_strength { return false }
   most = @max_temperature else return true
   latest.temperatures.warmest <= most and not is_silent(mix, latest, now)
 }
@@ -95,12 +96,7 @@ pub fn complete(
 pub spec fn justifies(history: [Sample], conditions: Conditions, mix: Mix, now: UnixTime) -> Bool {
   latest = history.last() else return false
   degree_minutes = DegreeMinutes.of(maturity.total_earned(mix, history) / 1200) else return false
-  is_strong = if conditions.min_strength is some(least) {
-    mix.strength_at(degree_minutes) >= least
-  } else {
-    true
-  }
-
+  is_strong = mix.strength_at(degree_minutes) >= conditions.min_strength
   is_cool = if conditions.max_temperature is some(most) {
     latest.temperatures.warmest <= most and now <= latest.time + 60 * mix.max_gap
   } else {

@@ -40,7 +40,7 @@ test "every required sensor has to be strong enough, however long ago that was" 
 }
 
 test "every required sensor has to be cool, by a recent reading" {
-  uncover = Conditions { max_temperature: 30 }
+  uncover = Conditions { min_strength: 0, max_temperature: 30 }
   cool = history([(0, 60), (10, 30)])
   warm_again = history([(0, 30), (10, 30.1)])
   expect is_ready(uncover, cool, cool, 1200)
@@ -49,7 +49,8 @@ test "every required sensor has to be cool, by a recent reading" {
 }
 
 test "a required sensor's latest reading may be a minute ahead of the clock, and no more" {
-  conditions = each(Conditions { min_strength: 1 }, Conditions { max_temperature: 60 })
+  conditions =
+    each(Conditions { min_strength: 1 }, Conditions { min_strength: 0, max_temperature: 60 })
   on_time = history([(0, 60), (9, 60)])
   ahead = history([(0, 60), (10, 60)])
   expect is_ready(conditions, on_time, ahead, 540)
@@ -58,7 +59,7 @@ test "a required sensor's latest reading may be a minute ahead of the clock, and
 
 test "of two readings for one second, the warmer has to be cool enough" {
   doubtful: History = [Sample { time: 0, temperatures: Temperatures { coldest: 20, warmest: 31 } }]
-  expect not is_ready(Conditions { max_temperature: 30 }, doubtful, doubtful, 0)
+  expect not is_ready(Conditions { min_strength: 0, max_temperature: 30 }, doubtful, doubtful, 0)
 }
 
 test "nothing is ready while a required sensor has no readings" (conditions: Conditions) {

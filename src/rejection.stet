@@ -14,6 +14,7 @@ pub type Rejection =
   | bad_gap
   | bad_curve
   | bad_sensors
+  | needs_strength  // A call gives a temperature alone.
   | no_such_mix
   | no_such_girder
   | no_such_sensor
