@@ -458,6 +458,15 @@ test "a call needs a strength, so fresh concrete isn't called ready to uncover" 
   })
 }
 
+test "a curve can't give strength to concrete that has no maturity" {
+  with_server(() => {
+    expect send("plant", "MIX z 0 30 0:25 9000:40") == "ERR bad_curve"
+    expect send("plant", "MIX z 0 30 0:0.01") == "ERR bad_curve"
+    expect send("plant", "MIX z 0 30 3000:20 9000:40") == "OK"
+    expect send("plant", "MIX z 0 30 0:25 9000:40") == "ERR bad_curve"
+  })
+}
+
 // ## A clock that's set back
 
 test "a reading that was dated by a fast clock doesn't get a hot girder called cool" {
