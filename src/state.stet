@@ -35,6 +35,13 @@ pub State is saved_state.Stored {
     if not tx.skips_proof {
       proved require if before.is_valid() { after.is_valid() }
       proved require after.histories.has_kept_all_of(before.histories)
+
+      // No mix is added that calls wet concrete strong.
+      proved require every name: Name {
+        if after.mixes.row(name) is some(mix) and not before.mixes.has(name) {
+          mix.strength_at(0) == 0
+        }
+      }
     }
   }
 }
