@@ -10,7 +10,6 @@
 6. **Are 100,000 readings enough for a sensor?** That's 69 days at one a minute, but 28 hours at one a second. After that, new and late readings are rejected, so its total depends on which came first, and a call for more never completes. The alternative is a higher limit, which makes completions larger.
 7. **What if the server's clock was fast when readings were saved?** That girder's calls wait until the clock reaches them, and then they count as real. The way out is to send the right readings under a new girder name. The alternative is to let the plant remove readings.
 8. **Should a cooling forecast start from the peak?** It starts an hour back, or the longest gap if that's more. So after 40, 50, 60, 70, 65, 58 and 50 °C at ten-minute steps it's still `not_cooling`, and a longer gap prolongs that. It also trusts any two readings, even a second apart.
-9. **May a curve give strength at a maturity of zero?** It may, and `STATUS` then reports that strength for a girder with no readings. The alternative is to reject such a curve.
 
 ## Rules that must always hold
 
@@ -39,4 +38,5 @@
 - Forecasts are rounded up to a minute. One whose time has passed stands until a reading arrives or the sensor goes silent.
 - A sensor is silent once its latest reading is older than the longest gap. A forecast that needs it is withdrawn within ten seconds.
 - A client that falls behind gets only the latest forecast, and its calls are judged by the latest readings.
+- A `MIX` with strength at a maturity of zero is rejected even if that same mix is already saved. New girders can still use the saved one.
 - Mixes, girders and readings are never changed or removed, so a mix or a girder with a mistake needs a new name.

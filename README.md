@@ -46,6 +46,8 @@ Each interval between two of a sensor's readings earns its length multiplied by 
 
 The mix's curve turns maturity into strength, along straight lines between its points, rounding down. Strength is zero before the first point, and level after the last. A girder is as strong as its weakest required sensor.
 
+A curve that gives any strength at a maturity of zero gets `ERR bad_curve`. If a data folder already has such a mix, it still works, and calls wet concrete that strong. So define a corrected one under a new name, and use that for new girders.
+
 ## The protocol
 
 A request is one line of words, over TCP. Each gets one line in reply, in order: `OK …`, or `ERR word` if nothing was changed (src/rejection.stet lists the words). A write is on disk before its `OK`, and is safe to send again.
@@ -53,7 +55,7 @@ A request is one line of words, over TCP. Each gets one line in reply, in order:
 | Request | What it does |
 |-|-|
 | `LOGIN token` | Has to come first, and only then. The token is the rest of the line. The reply is `OK role=plant` or `OK role=supervisor`. |
-| `MIX mix datum longest-gap maturity:strength …` | Defines a mix. The gap is in minutes. Maturities have to rise, and strengths can't fall. |
+| `MIX mix datum longest-gap maturity:strength …` | Defines a mix. The gap is in minutes. Maturities have to rise, strengths can't fall, and there can be no strength at a maturity of zero. |
 | `GIRDER girder mix cast-time sensor …` | Defines a girder. A sensor with `?` after its name isn't required, and at least one has to be. |
 | `READINGS girder sensor time temperature …` | Records one or more readings. The reply has the sensor's `maturity`, and how many were left out, as below. |
 | `STATUS girder` | The reply is like `OK strength=20.75 weakest=edge maturity=core:4050,edge:3225,air:0`. |
@@ -107,6 +109,7 @@ Times are in RFC 3339, from 1970 on. Temperatures are in °C, from -50 to 120, w
 - It's refused if there's no good reading. Otherwise, it's accepted if the sensor exists and has room for those that are to be saved, whatever comes with them.
 - No change drops a saved reading, apart from one that's between the coldest and the warmest for its second. None changes or removes a mix or a girder.
 - Defining a mix or a girder succeeds exactly when it ends up saved as it was given. A new name is accepted, as long as a girder's mix exists.
+- No change adds a mix that gives any strength at a maturity of zero.
 - A connection never starts a change to the saved data unless it has logged in with the token that's named exactly `plant`.
 
 **Where the proofs stop.** They begin with a parsed request, and end before a reply is put into words. They take the libraries' word for the store's tables and for which name a token has. What they say of running totals, and that a justified call completes, supposes that only this server has written its data folder.
@@ -121,6 +124,7 @@ Two things are also checked as the server runs: that a mix or a girder never cha
 - That a connection is woken to send its news when readings arrive, or when a sensor goes silent.
 - Forecasts, apart from the maturity that a strength needs, which is proved.
 - That a bad login closes the connection, and the limits on lines and open calls.
+- That a data folder which has a mix with strength at a maturity of zero still opens, and the mix works.
 - That confirmed readings survive a crash, a power failure or a full disk.
 - That completions take turns when memory is short, and that a client whose turn doesn't come gets `BYE full`.
 

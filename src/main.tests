@@ -665,6 +665,7 @@ test "a client with a call open can't send an endless line, or leave one unfinis
 
 fn draw_girder(edit rng: random.Rng, name: Str) -> model.Girder {
   var curve = List<(Int, Int)>(), maturity = rng.below(300), strength = rng.below(50)
+  if maturity == 0 { strength = 0 }  // Any other is rejected.
   for _ in 0..3 {
     curve.push((maturity, strength))
     maturity += 1 + rng.below(2000)

@@ -14,6 +14,10 @@ pub data Mix {
   curve: Curve,
 }
 
+// Wet concrete has no strength. This isn't a rule of Mix itself, since a data folder may have a mix
+// that breaks it, and has to open.
+pub type NewMix = Mix where it.strength_at(0) == 0
+
 // Follows a straight line from each point to the next, rounding down. The curve isn't extended: the
 // strength is zero before its first point, and stays level after its last.
 pub fn Mix.strength_at(self, maturity: DegreeMinutes) -> Strength {

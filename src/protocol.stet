@@ -4,7 +4,7 @@ import time
 import ./calls { Call }
 import ./girders { Girder, Sensor, Sensors }
 import ./histories { Reading }
-import ./mixes { Curve, Mix, Point }
+import ./mixes { Curve, Mix, NewMix, Point }
 import ./readiness { Conditions }
 import ./rejection { Rejection }
 import ./state { Batch }
@@ -13,7 +13,7 @@ import ./units {
 }
 
 pub type Request =
-  | define_mix(name: Name, mix: Mix)
+  | define_mix(name: Name, mix: NewMix)
   | define_girder(name: Name, girder: Girder)
   | record(girder: Name, sensor: Name, batch: Batch)
   | status(girder: Name)
@@ -32,11 +32,8 @@ pub fn parse(line: [u8]) -> Request {
   text = line.utf8() else fail Rejection.unknown_command
   words = text.words().list()
   match words[..] {
-    ["MIX", name, datum, max_gap, ..] => :define_mix(parse_name(name), Mix {
-      datum: parse_temperature(datum),
-      max_gap: parse_gap(max_gap),
-      curve: parse_curve(words[4..]),
-    })
+    ["MIX", name, datum, max_gap, ..] =>
+      :define_mix(parse_name(name), parse_mix(datum, max_gap, words[4..]))
     ["GIRDER", name, mix, cast_at, ..] => :define_girder(parse_name(name), Girder {
       mix: parse_name(mix),
       cast_at: parse_time(cast_at),
@@ -76,6 +73,16 @@ fn parse_strength(word: Str) -> Strength {
 fn parse_gap(word: Str) -> GapMinutes {
   minutes = word.parse_digits(10) else fail Rejection.bad_gap
   GapMinutes.of(minutes) else fail Rejection.bad_gap
+}
+
+fn parse_mix(datum: Str, max_gap: Str, points: [Str]) -> NewMix {
+  mix = Mix {
+    datum: parse_temperature(datum),
+    max_gap: parse_gap(max_gap),
+    curve: parse_curve(points),
+  }
+
+  NewMix.of(mix) else fail Rejection.bad_curve
 }
 
 fn parse_curve(words: [Str]) -> Curve {

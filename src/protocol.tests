@@ -22,6 +22,13 @@ test "a curve can't be empty, go back or fall" {
   expect parse("MIX m 0 30 {curve}") fails :bad_curve
 }
 
+test "a curve may start at any strength, but not at a maturity of zero" (strength: Strength) {
+  expect parse("MIX m 0 30 1:{strength}") is :define_mix(_, _)
+  if strength > 0 {
+    expect parse("MIX m 0 30 0:{strength} 9000:1000") fails :bad_curve
+  }
+}
+
 expect parse("MIX m 0") fails :bad_arguments
 expect parse("MIX m/1 0 30 5:1") fails :bad_name
 expect parse("MIX m 0.25 30 5:1") fails :bad_temperature

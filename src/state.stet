@@ -4,7 +4,7 @@ import server/store
 import ./girders { Girder, Standing }
 import ./histories { Histories, Reading }
 import ./maturity
-import ./mixes { Mix }
+import ./mixes { Mix, NewMix }
 import ./readiness { Conditions }
 import ./rejection { Rejection }
 import ./units { DegreeMinutes, Name, UnixTime }
@@ -47,7 +47,7 @@ pub State is saved_state.Stored {
 }
 
 // A mix or a girder can be defined again in the same way, so a client that got no reply can retry.
-pub fn State.define_mix(edit self, name: Name, mix: Mix) {
+pub fn State.define_mix(edit self, name: Name, mix: NewMix) {
   claim succeeds == (@mixes.row(name) == mix)
   claim if not (old @mixes).has(name) { succeeds }
   claim if (old self).is_valid() { @is_valid() }
