@@ -42,7 +42,7 @@ The edge has an hour's gap, so the call is forecast for 55 minutes from now. The
 
 ## How strength is worked out
 
-Each interval between two of a sensor's readings earns its length multiplied by how far their average is above the mix's *datum* temperature (the Nurse-Saul method). An interval that's longer than the mix's *longest gap* earns nothing. The exact sum, rounded down to whole degree-minutes, is the sensor's *maturity*.
+Each interval between two of a sensor's readings earns its length multiplied by how far their average is above the mix's *datum* temperature (the Nurse-Saul method). An interval that's longer than the mix's *longest gap* earns nothing, and each mix has its own. The exact sum, rounded down to whole degree-minutes, is the sensor's *maturity*. If a sensor reports two temperatures for the same second, the colder counts for strength, and the warmer for cooling.
 
 The mix's curve turns maturity into strength, along straight lines between its points, rounding down. Strength is zero before the first point, and level after the last. A girder is as strong as its weakest required sensor.
 
@@ -70,8 +70,6 @@ The whole request is rejected if it's malformed, as with a bad time, a missing w
 
 A call completes when every required sensor meets all of its conditions at once. A temperature goes by the sensor's latest reading, which can't be older than the longest gap. Fresh concrete is cool too, so a call to uncover has a strength as well: `WAIT uncover g7 strength>=20 temperature<=35`. A temperature alone gets `ERR needs_strength`. If you mean any strength, give `strength>=0`.
 
-If the server's clock is set back, a saved reading can be left more than a minute ahead of it. While a required sensor has one, the girder's calls wait, with `why=in_the_future`.
-
 These lines arrive between the replies:
 
 | Line | What it means |
@@ -85,6 +83,14 @@ These lines arrive between the replies:
 Calls end with their connection, even if the client closes only its sending side, so open them again after reconnecting. The server closes the connection after a failed login, and after a line that isn't a command.
 
 Times are in RFC 3339, from 1970 on. Temperatures are in °C, from -50 to 120, with one decimal place at most. Strengths are in MPa, up to 1,000, with two. A name has up to 64 letters, digits, `-`, `_` and `.`. The limits are 64 KiB in a line (1 KiB for `LOGIN`), 256 points in a curve, a day for the longest gap, 16 sensors in a girder, 100,000 readings from a sensor and 256 open calls on a connection.
+
+## Limits to plan for
+
+- **A completion is final.** It's true as of the time on its `READY` line, even if a slow link or a lack of memory delays it. A reading that arrives after that time doesn't withdraw it, though a late cold one can lower the total that later calls go by.
+- **A dead required sensor holds up its girder's calls.** It earns nothing more, so a call for more strength than it has shown waits until it's canceled, and so does a call for a temperature once the sensor is silent. Nobody can waive a sensor.
+- **A sensor has room for 100,000 readings.** That suits one a minute, which lasts 69 days, but it lasts only 28 hours at one a second. After that, a request with a reading for any new second gets `ERR too_many_readings`.
+- **Readings that were saved under a fast clock hold up their girder's calls until the clock reaches them.** While a required sensor has one that's over a minute ahead, the calls wait, with `why=in_the_future`. After that, it counts like any other. The way out is to send the right readings under a new girder name.
+- **A cooling forecast can lag for an hour after the peak,** or for the longest gap if that's more. It continues the fall over that much of the latest readings, so it can run late or say `not_cooling` until the peak is that far back. The call itself completes as soon as the girder is ready.
 
 ## What's proved
 
@@ -119,7 +125,8 @@ Two things are also checked as the server runs: that a mix or a girder never cha
 ## What's only tested
 
 - The parsing and wording of lines, and that the values in a write, a `WAIT` or a `CANCEL` are handed on as they were parsed, with the present time.
-- Telling a temperature that's out of range from a malformed one, the counts of readings that were left out, and which error a request with no good reading gets.
+- That the parser keeps a request's other readings when a temperature is out of range, and rejects the request when one is malformed.
+- The counts of readings that were left out, and which error a request with no good reading gets.
 - That the strength in a `STATUS` or `READY` line is the weakest sensor's, and that all of a completion's readings are sent before its `READY`.
 - That a connection is woken to send its news when readings arrive, or when a sensor goes silent.
 - Forecasts, apart from the maturity that a strength needs, which is proved.
