@@ -142,6 +142,8 @@ pub fn State.record(edit self, name: Name, sensor: Name, batch: Batch, now: Unix
   claim if (old self).is_valid() and (old self).must_accept(name, sensor, good) { succeeds }
   claim if good.is_empty() { fails }
 
+  // With no good reading, a bad temperature is reported before an unknown name, as it is when the
+  // parser rejects the request.
   on_time = batch.readings.filter(reading => not readiness.is_in_the_future(reading.time, now))
   if on_time.is_empty() and batch.out_of_range > 0 { fail Rejection.bad_temperature }
   girder = @girder(name) else fail Rejection.no_such_girder
