@@ -48,6 +48,8 @@ The mix's curve turns maturity into strength, along straight lines between its p
 
 A curve that gives any strength at a maturity of zero gets `ERR bad_curve`. If a data folder already has such a mix, it still works, and calls wet concrete that strong. So define a corrected one under a new name, and use that for new girders.
 
+**The plant has to check its curves.** The server can't tell a slip from a fast mix, so it accepts `1:25 9000:40`, which gives 25 MPa within a minute.
+
 ## The protocol
 
 A request is one line of words, over TCP. Each gets one line in reply, in order: `OK …`, or `ERR word` if nothing was changed (src/rejection.stet lists the words). A write is on disk before its `OK`, and is safe to send again.
@@ -62,9 +64,9 @@ A request is one line of words, over TCP. Each gets one line in reply, in order:
 | `WAIT call girder condition …` | Opens a call, under a name that you choose. Give `strength>=N`, and `temperature<=N` too if it has to be cool. |
 | `CANCEL call` | Closes a call. |
 
-A reading is left out if its temperature is a number outside -50 to 120 (`out_of_range`), if it's over a minute ahead of the server's clock (`in_the_future`), or if it's from `before_cast`. It's counted under the first of those that fits, and the request's other readings are saved. The reply is like `OK maturity=4300 before_cast=0`. If any was out of range or in the future, it has both of those counts too: `OK maturity=5250 before_cast=0 out_of_range=1 in_the_future=0`.
+A reading is left out if its temperature is a number outside -50 to 120, whatever its decimal places (`out_of_range`), if it's over a minute ahead of the server's clock (`in_the_future`), or if it's from `before_cast`. It's counted under the first of those that fits, and the request's other readings are saved. The reply is like `OK maturity=4300 before_cast=0`. If any was out of range or in the future, it has both of those counts too: `OK maturity=5250 before_cast=0 out_of_range=1 in_the_future=0`.
 
-The whole request is rejected if it's malformed, as with a bad time, a missing word, or a temperature that's no number or has two decimal places. So is one that would pass the sensor's limit, though readings that are left out take no room. If every reading is out of range or in the future, the reply is `ERR bad_temperature` if any is out of range, and otherwise `ERR in_the_future`.
+The whole request is rejected if it's malformed, as with a bad time, a missing word, or a temperature that's no number, or is in range and has two decimal places. So is one that would pass the sensor's limit, though readings that are left out take no room. If every reading is out of range or in the future, the reply is `ERR bad_temperature` if any is out of range, and otherwise `ERR in_the_future`.
 
 **A reading that wasn't saved has no effect on any call,** however hot it was. Calls go by the sensor's saved readings, so a logger should check its replies.
 

@@ -431,6 +431,14 @@ test "a request is rejected whole if it's malformed, or if all of its readings a
   })
 }
 
+test "a logger's code for a fault is left out, though it has two decimal places" {
+  with_core("07:50", () => {
+    expect send("plant", readings("core", "07:50=20 07:55=327.67 07:56=120.01 08:00=20"))
+      == "OK maturity=200 before_cast=0 out_of_range=2 in_the_future=0"
+    expect send("plant", readings("core", "07:55=60 08:00=20.25")) == "ERR bad_temperature"
+  })
+}
+
 test "of a request with only bad readings, a temperature is refused first and a date last" {
   with_core("07:30", () => {
     expect send("ann", readings("core", "08:00=-127")) == "ERR bad_temperature"

@@ -120,12 +120,14 @@ fn parse_readings(words: [Str]) -> Batch {
   Batch { out_of_range: words.size / 2 - readings.size, readings }
 }
 
-// Returns none for a number that's out of range, even one that's too large for Degrees.
+// Returns none for a number that's out of range, however large it is and whatever its places, since
+// a logger's code for a fault may be 327.67.
 fn parse_measurement(word: Str) -> Celsius? {
   number = decimal.Unbounded.read(word) else fail Rejection.bad_temperature
-  (_, places) = number.size()
-  if places > Degrees.places { fail Rejection.bad_temperature }
-  Celsius.of(try number.to<Degrees>())
+  is_too_cold = number.compare(decimal.Unbounded.of_int(-50)) < 0
+  if is_too_cold or number.compare(decimal.Unbounded.of_int(120)) > 0 { return none }
+  degrees = number.to<Degrees>() else fail Rejection.bad_temperature
+  Celsius.of(degrees) else panic("it's in range")
 }
 
 // Each kind of condition may be given once.

@@ -79,8 +79,15 @@ test "a temperature that's out of range is only counted, however large it is" {
     == :record("g", "core", Batch { readings: [Reading { time: 0, celsius: 20 }], out_of_range: 1 })
 }
 
-test "a temperature that's no number or has two places is malformed, whatever its size" {
-  word = each("warm", "NaN", "inf", "-", "1e", "20.25", "1e-2", "999.25", "{"9".repeat(30)}.25")
+test "a temperature that's out of range is only counted, whatever its places" {
+  word =
+    each("327.67", "120.01", "-50.01", "999.25", "{"9".repeat(30)}.25", "120.{"0".repeat(99)}1")
+  expect parse(beside_a_good_reading(word))
+    == :record("g", "core", Batch { readings: [Reading { time: 0, celsius: 20 }], out_of_range: 1 })
+}
+
+test "a temperature that's no number, or is in range and has two places, is malformed" {
+  word = each("warm", "NaN", "inf", "-", "1e", "20.25", "1e-2", "119.99", "-49.99", "1e-99999")
   expect parse(beside_a_good_reading(word)) fails :bad_temperature
 }
 
