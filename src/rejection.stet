@@ -23,4 +23,5 @@ pub type Rejection =
   | beyond_curve   // A call asks for more strength than the mix's curve ever gives.
   | in_the_future  // Every reading is dated later than the server's clock allows.
   | too_many_readings
+  | too_many_strikes
   | too_many_calls

@@ -1,0 +1,117 @@
+// The spans of time that the plant has struck out, and whose readings count in their place.
+import server/store
+import ./rejection { Rejection }
+import ./units { Name, UnixTime }
+
+const max_spans = 64
+
+// No time is later, so a period that ends here never ends.
+pub const onward = 253_402_300_799
+
+// It includes both of its ends.
+pub data Period { from: UnixTime, to: UnixTime } where from <= to
+
+pub fn Period.has(self, time: Int) -> Bool { @from <= time <= @to }
+
+// A struck period, and the sensor that stands in for it, if any does.
+pub data Span { period: Period, spare: Name? }
+
+// One sensor's spans, in time order. Two that touch have different spares.
+pub type Spans = List<Span> where it.size <= max_spans and are_apart(it)
+
+pub type Correction = strike(Span) | restore(Period)
+
+// One girder's spans, by sensor.
+pub type Strikes { spans: Map<Name, Spans> = Map() }
+
+pub Strikes is store.Row
+pub Strikes is Equal
+
+pub fn Strikes.new() -> Strikes { Strikes {} }
+
+pub fn Strikes.spans_of(self, sensor: Name) -> [Span] {
+  spans = @spans.get(sensor) else return []
+  spans
+}
+
+pub fn Strikes.correct(edit self, sensor: Name, correction: Correction) {
+  // The request stands for its own period, and every other second stays as it was.
+  claim if succeeds {
+    every time: UnixTime {
+      @status(sensor, time) == correction.status_after((old self).status(sensor, time), time)
+    }
+  }
+
+  claim every other: Name {
+    other == sensor or @spans_of(other) == (old self).spans_of(other)
+  }
+
+  spans = corrected(@spans_of(sensor), correction)
+  if spans.size > max_spans { fail Rejection.too_many_strikes }
+  @spans.put(sensor, spans)  // allow(slow-guard): there are 64 spans at most
+}
+
+fn corrected(spans: [Span], correction: Correction) -> List<Span> {
+  period = match correction {
+    :strike(span) => span.period
+    :restore(restored) => restored
+  }
+
+  var kept = List<Span>()
+  for span in spans {
+    if span.period.from < period.from {
+      to = min(span.period.to, period.from - 1)
+      kept.push(Span { ..span, period: Period { ..span.period, to } })
+    }
+  }
+
+  if correction is :strike(span) { push_joined(edit kept, span) }
+  for span in spans {
+    if span.period.to > period.to {
+      from = max(span.period.from, period.to + 1)
+      push_joined(edit kept, Span { ..span, period: Period { ..span.period, from } })
+    }
+  }
+
+  kept
+}
+
+fn push_joined(edit spans: List<Span>, span: Span) {
+  if spans.last() is some(last) and can_join(last, span) {
+    spans[spans.size - 1] = Span { ..span, period: Period { ..last.period, to: span.period.to } }
+  } else {
+    spans.push(span)
+  }
+}
+
+fn can_join(earlier: Span, later: Span) -> Bool {
+  earlier.period.to + 1 == later.period.from and earlier.spare == later.spare
+}
+
+fn are_apart(spans: [Span]) -> Bool {
+  every later in 0..spans.size {
+    every earlier in 0..later {
+      spans[earlier].period.to < spans[later].period.from
+        and not can_join(spans[earlier], spans[later])
+    }
+  }
+}
+
+// ## The rules, for claims
+
+// What the plant has said of one second of a sensor's time.
+pub type Status = own | struck(spare: Name?)
+
+pub spec fn Strikes.status(self, sensor: Name, time: Int) -> Status {
+  span = @spans_of(sensor).first_where(span => span.period.from <= time <= span.period.to)
+    else return :own
+  :struck(span.spare)
+}
+
+pub spec fn Correction.status_after(self, before: Status, time: Int) -> Status {
+  match self {
+    :strike(span) if span.period.from <= time <= span.period.to => :struck(span.spare)
+    :restore(period) if period.from <= time <= period.to => :own
+    else => before
+  }
+}
