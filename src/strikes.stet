@@ -21,6 +21,9 @@ pub type Spans = List<Span> where it.size <= max_spans and are_apart(it)
 
 pub type Correction = strike(Span) | restore(Period)
 
+// What the plant has said of one second of a sensor's time.
+pub type Status = own | struck(spare: Name?)
+
 // One girder's spans, by sensor.
 pub type Strikes { spans: Map<Name, Spans> = Map() }
 
@@ -30,8 +33,62 @@ pub Strikes is Equal
 pub fn Strikes.new() -> Strikes { Strikes {} }
 
 pub fn Strikes.spans_of(self, sensor: Name) -> [Span] {
+  from self
+
   spans = @spans.get(sensor) else return []
   spans
+}
+
+pub fn Strikes.is_corrected(self, sensor: Name) -> Bool { not @spans_of(sensor).is_empty() }
+
+// These sensors and their spares, which have all of the readings that can count for them.
+pub fn Strikes.with_spares(self, sensors: [Name]) -> Set<Name> {
+  claim every sensor in sensors {
+    result.has(sensor) and every time: UnixTime {
+      if @source(sensor, time) is some(source) { result.has(source) }
+    }
+  }
+
+  var names = Set.of(sensors)
+  for sensor in sensors {
+    names.extend(@spans_of(sensor).filter_map(span => span.spare))
+  }
+
+  names
+}
+
+// Throughout its period, a sensor counts the readings of `source`, or none at all.
+pub data Stretch { period: Period, source: Name? }
+
+pub fn Strikes.stretch_at(self, sensor: Name, time: UnixTime) -> Stretch {
+  claim result.period.has(time)
+  claim every other: UnixTime {
+    if result.period.has(other) { @source(sensor, other) == result.source }
+  }
+
+  (period, status) = status_around(@spans_of(sensor), time)
+  :struck(stand_in) = status else return Stretch { period, source: sensor }
+  spare = stand_in else return Stretch { period, source: none }
+  (spare_period, spare_status) = status_around(@spans_of(spare), time)
+  Stretch {
+    period: Period {
+      from: max(period.from, spare_period.from),
+      to: min(period.to, spare_period.to),
+    },
+    source: if spare_status is :own { spare } else { none },
+  }
+}
+
+// Finds the span that has this time, or else the period between two spans that does.
+fn status_around(spans: [Span], time: UnixTime) -> (Period, Status) {
+  next = spans.partition_point(span => span.period.to < time)
+  if spans.get(next) is some(span) and span.period.has(time) {
+    return (span.period, :struck(span.spare))
+  }
+
+  from = if next > 0 { spans[next - 1].period.to + 1 } else { 0 }
+  to = if next < spans.size { spans[next].period.from - 1 } else { onward }
+  (Period { from, to }, :own)
 }
 
 pub fn Strikes.correct(edit self, sensor: Name, correction: Correction) {
@@ -99,13 +156,22 @@ fn are_apart(spans: [Span]) -> Bool {
 
 // ## The rules, for claims
 
-// What the plant has said of one second of a sensor's time.
-pub type Status = own | struck(spare: Name?)
-
 pub spec fn Strikes.status(self, sensor: Name, time: Int) -> Status {
   span = @spans_of(sensor).first_where(span => span.period.from <= time <= span.period.to)
     else return :own
   :struck(span.spare)
+}
+
+// The sensor whose own reading for this second counts for `sensor`, if any does.
+pub spec fn Strikes.source(self, sensor: Name, time: Int) -> Name? {
+  // Nobody counts a struck reading, and a spare never passes on what it borrowed.
+  claim if result is some(source) { @status(source, time) is :own }
+
+  match @status(sensor, time) {
+    :own => sensor
+    :struck(some(spare)) if @status(spare, time) is :own => spare
+    :struck(_) => none
+  }
 }
 
 pub spec fn Correction.status_after(self, before: Status, time: Int) -> Status {

@@ -1,0 +1,44 @@
+// Sorts a girder's saved readings into those that count for a sensor and those that are struck.
+import ./maturity { History, Sample }
+import ./strikes { Period, Strikes }
+import ./units { Name, UnixTime }
+
+// A girder's spans, and all that's saved for some of its sensors. Each history is held once,
+// however many sensors borrow from it.
+pub data Records { strikes: Strikes, saved: Map<Name, History> }
+
+// Counted samples that follow one another, and are all `source`'s own.
+pub data Run { source: Name, samples: [Sample] }
+
+// What counts for the sensor, in order. It and its spares have to be in `saved`.
+pub fn Records.runs(self, sensor: Name) -> List<Run> {
+  from self
+
+  var runs = List<Run>(), time = 0
+  while time <= strikes.onward {
+    stretch = @strikes.stretch_at(sensor, time)
+    if stretch.source is some(source) {
+      runs.push(Run { source, samples: @saved_in(source, Period { ..stretch.period, from: time }) })
+    }
+
+    time = stretch.period.to + 1
+  }
+
+  runs
+}
+
+pub fn Records.counted_history(self, sensor: Name) -> History {
+  var samples = List<Sample>()
+  for run in @runs(sensor) { samples.extend(run.samples) }
+  samples
+}
+
+// The sensor's own samples in that period, struck or not.
+pub fn Records.saved_in(self, sensor: Name, period: Period) -> [Sample] {
+  from self
+
+  history = @saved.get(sensor) else panic("the sensor's history was fetched")
+  start = history.partition_point(sample => sample.time < period.from)
+  end = history.partition_point(sample => sample.time <= period.to)
+  history[start..end]
+}

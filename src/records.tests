@@ -1,0 +1,48 @@
+import ./strikes { Span }
+import ./units { Celsius }
+
+// Each sensor has a reading for every second from 0 to 5, at a temperature that tells it apart.
+fn after_strikes(requests: [(Name, UnixTime, UnixTime, Name?)]) -> Records {
+  var records = Records { strikes: Strikes.new(), saved: Map() }
+  sensors: List<(Name, Celsius)> = [("a", 1), ("b", 2), ("c", 3)]
+  for (sensor, celsius) in sensors {
+    temperatures = maturity.merge(none, celsius)
+    records.saved[sensor] = List.filled_by(6, time => Sample { time, temperatures })
+  }
+
+  for (sensor, from, to, spare) in requests {
+    records.strikes.correct(sensor, :strike(Span { period: Period { from, to }, spare }))
+  }
+
+  records
+}
+
+// Has the counted temperature for each second, or "-".
+fn picture(records: Records, sensor: Name) -> Text {
+  var seconds = List.filled(6, Text("-"))
+  for sample in records.counted_history(sensor) {
+    seconds[sample.time] = "{sample.temperatures.coldest.units / 10}"
+  }
+
+  seconds.join("")
+}
+
+test "a span takes out the readings at both of its ends, and its spare's count in their place" {
+  records = after_strikes([("a", 1, 2, none), ("a", 4, strikes.onward, "b")])
+  expect picture(records, "a") == "1--122"
+  expect picture(records, "b") == "222222"
+  expect records.runs("a").map(run => (run.source, run.samples.size))
+    == [("a", 1), ("a", 1), ("b", 2)]
+}
+
+test "a spare lends neither its struck readings nor those that it borrowed" {
+  records = after_strikes([("a", 0, 4, "b"), ("b", 1, 1, none), ("b", 3, 5, "c")])
+  expect picture(records, "a") == "2-2--1"
+  expect picture(records, "b") == "2-2333"
+}
+
+test "two sensors may stand in for each other, except while both are struck" {
+  records = after_strikes([("a", 0, 3, "b"), ("b", 2, 5, "a")])
+  expect picture(records, "a") == "22--11"
+  expect picture(records, "b") == "22--11"
+}
