@@ -1,7 +1,7 @@
 // Guesses when a girder will be ready. Nothing here has any say in whether it is.
 import ./girders { Girder }
 import ./histories { Tally }
-import ./maturity
+import ./maturity { Credit, Sample }
 import ./mixes { Mix }
 import ./readiness { Conditions }
 import ./units { Celsius, DegreeMinutes, Name, UnixTime }
@@ -18,14 +18,14 @@ pub fn forecast(
   mix: Mix,
   girder: Girder,
   now: UnixTime,
-  tally_of: fn(Name) -> Tally?,
+  tally_of: fn(Name) -> Tally,
 ) -> Forecast {
   needed = mix.maturity_for(conditions.min_strength)
     else panic("a call for more than the curve gives is rejected")
 
   var times = List<(UnixTime, Name)>()
   for sensor in girder.required_sensors() {
-    tally = tally_of(sensor.name) else return :unknown(:no_readings, sensor.name)
+    tally = tally_of(sensor.name)
     time = ready_time(needed, conditions.max_temperature, mix, tally, now) catch obstacle {
       return :unknown(obstacle, sensor.name)
     }
@@ -46,36 +46,41 @@ fn ready_time(
   tally: Tally,
   now: UnixTime,
 ) -> UnixTime fails Obstacle {
-  if readiness.is_in_the_future(tally.latest.time, now) { fail Obstacle.in_the_future }
-  is_silent = readiness.is_silent(mix, tally.latest, now)
+  latest = tally.latest else fail Obstacle.no_readings
+  if readiness.is_in_the_future(latest.time, now) { fail Obstacle.in_the_future }
+  is_silent = readiness.is_silent(mix, latest, now)
   var time = 0
   if maturity.whole_degree_minutes(tally.credit) < needed {
     if is_silent { fail Obstacle.silent }
-    time = time_of_maturity(needed, mix, tally)
+    time = time_of_maturity(needed, mix, tally.credit, latest)
   }
 
   if max_temperature is some(most) {
     if is_silent { fail Obstacle.silent }
-    if tally.latest.temperatures.warmest > most { time = max(time, time_of_cooling(most, tally)) }
+    if latest.temperatures.warmest > most {
+      trend_start = tally.trend_start else panic("a trend has the latest sample at least")
+      time = max(time, time_of_cooling(most, trend_start, latest))
+    }
   }
 
   UnixTime.of(time.round_up(60)) else fail Obstacle.too_distant
 }
 
 // Supposes that the sensor stays at its latest temperature.
-fn time_of_maturity(target: DegreeMinutes, mix: Mix, tally: Tally) -> Int fails Obstacle {
-  celsius = tally.latest.temperatures.coldest
+fn time_of_maturity(target: DegreeMinutes, mix: Mix, credit: Credit, latest: Sample) -> Int
+    fails Obstacle {
+  celsius = latest.temperatures.coldest
   rate = maturity.credit_per_second(mix, celsius, celsius)
   if rate == 0 { fail Obstacle.too_cold }
-  missing = target * maturity.credit_per_degree_minute - tally.credit
-  tally.latest.time + missing.ceil_div(rate)
+  missing = target * maturity.credit_per_degree_minute - credit
+  latest.time + missing.ceil_div(rate)
 }
 
 // Supposes that the sensor goes on cooling as fast as it lately has.
-fn time_of_cooling(target: Celsius, tally: Tally) -> Int fails Obstacle {
-  latest = tally.latest.temperatures.warmest.units
-  fallen = tally.trend_start.temperatures.warmest.units - latest
+fn time_of_cooling(target: Celsius, trend_start: Sample, latest: Sample) -> Int fails Obstacle {
+  warmest = latest.temperatures.warmest.units
+  fallen = trend_start.temperatures.warmest.units - warmest
   if fallen <= 0 { fail Obstacle.not_cooling }
-  seconds = tally.latest.time - tally.trend_start.time
-  tally.latest.time + ((latest - target.units) * seconds).ceil_div(fallen)
+  seconds = latest.time - trend_start.time
+  latest.time + ((warmest - target.units) * seconds).ceil_div(fallen)
 }

@@ -1,11 +1,13 @@
-// Every sensor's readings, which are kept on disk, and a tally of each sensor's, which is kept in
-// memory. Only this module can edit them, so they always change together.
+// Every sensor's readings, which are kept on disk, and its struck spans and its tally, which are
+// kept in memory. Only this module can edit them, so they always change together.
 part proofs/histories
 
 import server/store
 import ./maturity { Credit, History, Sample, Temperatures }
 import ./mixes { Mix }
+import ./records { Records }
 import ./rejection { Rejection }
+import ./strikes { Correction, Strikes }
 import ./units { Celsius, Name, UnixTime }
 
 // A call completes with its sensors' whole histories, so they have to fit in memory.
@@ -13,26 +15,32 @@ const max_samples_per_sensor = 100_000
 
 pub data Reading { time: UnixTime, celsius: Celsius }
 
+// What a sensor's counted samples come to, and how much room its own take.
 pub data Tally {
   credit: Credit,
-  sample_count: Size,
-  latest: Sample,
-  trend_start: Sample,  // the earliest sample that's within `trend_seconds` of the latest
+  sample_count: Size,  // its own, struck or not
+  latest: Sample?,
+  trend_start: Sample?,  // the earliest sample that's within `trend_seconds` of the latest
 }
 
-// The keys begin with the girder's name and the sensor's.
+// The keys begin with the girder's name, and then the sensor's.
 pub type Histories {
   samples: store.Table<(Name, Name, UnixTime), Temperatures, store.OnDisk> = store.Table(),
   tallies: store.Table<(Name, Name), Tally> = store.Table(),
+  strikes: store.Table<Name, Frozen<Strikes>> = store.Table(),  // Every reading looks these up.
 }
 
 pub Histories is store.Tables
 
 pub fn Histories.new() -> Histories { Histories {} }
 
-// Returns none if the sensor has no readings yet.
-pub fn Histories.tally(self, girder: Name, sensor: Name) -> Tally? {
+pub fn Histories.tally(self, girder: Name, sensor: Name) -> Tally {
   @tallies.get((girder, sensor))
+    else Tally { credit: 0, sample_count: 0, latest: none, trend_start: none }
+}
+
+pub fn Histories.strikes_of(self, girder: Name) -> Frozen<Strikes> {
+  @strikes.get(girder) else Frozen.of(Strikes.new())
 }
 
 pub fn Histories.sample_count(self, girder: Name) -> Int {
@@ -84,98 +92,176 @@ pub fn Histories.record(edit self, girder: Name, sensor: Name, mix: Mix, reading
 
   claim @samples.differs_only_at(old @samples, at)
 
-  // The sensor's tally still equals a recount, and no other sensor is affected.
-  claim if succeeds and (old self).matches_recount(girder, sensor, mix) {
-    @matches_recount(girder, sensor, mix)
-  }
+  claim identical(@strikes, old @strikes)
 
-  claim every other: (Name, Name) {
-    if other != (girder, sensor) { @agrees_on(old self, other.0, other.1) }
-  }
+  // The girder's tallies still equal a recount, and no other girder is affected.
+  claim if succeeds and (old self).matches_recount(girder, mix) { @matches_recount(girder, mix) }
+  claim every other: Name { other == girder or @agrees_on(old self, other) }
 
   // It adds one sample at most. Only a new second can be refused, and only at the limit.
   claim @saved(girder, sensor).size <= (old self).saved(girder, sensor).size + 1
-  claim if (old self).matches_recount(girder, sensor, mix) {
+  claim if (old self).matches_recount(girder, mix) {
     fails == (old @samples.row(at) is none and (old self).saved(girder, sensor).size >= 100_000)
   }
-
-  spec before = self
-  spec earlier = @saved_between(girder, sensor, 0, reading.time)
-  spec later = @saved_between(girder, sensor, reading.time + 1, end_of_time)
-  proof @divides_at(girder, sensor, reading.time)
 
   key = (girder, sensor, reading.time)
   known = @samples.get(key)
   sample = Sample { time: reading.time, temperatures: maturity.merge(known, reading.celsius) }
   if known == sample.temperatures { return }
-
-  previous = @sample_before(girder, sensor, reading.time)
-  next = @sample_after(girder, sensor, reading.time)
-  var tally = @tally(girder, sensor)
-    else Tally { credit: 0, sample_count: 0, latest: sample, trend_start: sample }
-  var change = maturity.credit_added(mix, previous, sample, next)
-  if known is some(temperatures) {
-    change -= maturity.credit_added(mix, previous, Sample { ..sample, temperatures }, next)
-  } else {
+  if known is none {
+    tally = @tally(girder, sensor)
     if tally.sample_count >= max_samples_per_sensor { fail Rejection.too_many_readings }
-    tally.sample_count += 1
+    @tallies.put((girder, sensor), Tally { ..tally, sample_count: tally.sample_count + 1 })
   }
 
-  tally.credit += change
   @samples.put(key, sample.temperatures)
-  if next is none { tally.latest = sample }
+  for name in @strikes_of(girder).counting(sensor, reading.time) {
+    @tallies.put((girder, name), @tally_with(girder, name, mix, sample, known))
+  }
+}
 
-  since = max(tally.latest.time - trend_seconds(mix), 0)
-  tally.trend_start = first_sample(@samples.all().from((girder, sensor, since)))
-    else panic("the latest sample is in that range")
-  @tallies.put((girder, sensor), tally)
+// A sensor's tally, once it counts a sample that has just been saved in place of `known`.
+fn Histories.tally_with(
+  self,
+  girder: Name,
+  sensor: Name,
+  mix: Mix,
+  sample: Sample,
+  known: Temperatures?,
+) -> Tally {
+  spec earlier = @between(:counted, girder, sensor, 0, sample.time)
+  spec later = @between(:counted, girder, sensor, sample.time + 1, end_of_time)
 
   // Both the new sample and any that it replaces lie between the same earlier and later ones.
   proof {
-    @only_one_second_changed(before, girder, sensor, reading.time)
-    @divides_at(girder, sensor, reading.time)
+    @divides_at(:counted, girder, sensor, sample.time)
     maturity.credit_added_is_exact(mix, earlier, sample, later)
     if known is some(temperatures) {
       maturity.credit_added_is_exact(mix, earlier, Sample { ..sample, temperatures }, later)
     }
   }
+
+  tally = @tally(girder, sensor)
+  previous = @last_counted(girder, sensor, sample.time - 1)
+  next = @first_counted(girder, sensor, sample.time + 1)
+  var change = maturity.credit_added(mix, previous, sample, next)
+  if known is some(temperatures) {
+    change -= maturity.credit_added(mix, previous, Sample { ..sample, temperatures }, next)
+  }
+
+  latest = if next is none { sample } else { tally.latest else panic("it has counted `next`") }
+  Tally {
+    ..tally,
+    credit: tally.credit + change,
+    latest,
+    trend_start: @first_counted(girder, sensor, max(latest.time - trend_seconds(mix), 0)),
+  }
 }
 
-fn Histories.sample_before(self, girder: Name, sensor: Name, time: UnixTime) -> Sample? {
-  claim result == @saved_between(girder, sensor, 0, time).last()
-
-  proof keys_go_by_time(girder, sensor, time)
-  found =
-    first_sample(@samples.all().under((girder, sensor)).before((girder, sensor, time)).reversed())
-  prove if found is some(sample) {
-    sample.time < time and @saved_at(girder, sensor, sample.time) == sample.temperatures
+// Changes a sensor's spans, and counts it and those that borrow from it again from scratch.
+pub fn Histories.correct(edit self, girder: Name, sensor: Name, mix: Mix, correction: Correction) {
+  claim identical(@samples, old @samples)
+  claim if succeeds {
+    @strikes_of(girder).is_after((old self).strikes_of(girder), sensor, correction)
   }
 
-  prove every other: UnixTime {
-    if (found?.time else -1) < other < time { @saved_at(girder, sensor, other) is none }
-  }
+  claim if succeeds and (old self).matches_recount(girder, mix) { @matches_recount(girder, mix) }
+  claim every other: Name { other == girder or @agrees_on(old self, other) }
 
-  found
+  var strikes = copy @strikes_of(girder).value
+  strikes.correct(sensor, correction)
+  @strikes.put(girder, Frozen.of(strikes))
+
+  affected = [sensor] + strikes.borrowers(sensor)
+  var records = Records { strikes, saved: Map() }
+  for name in strikes.with_spares(affected) { records.saved.put(name, @history(girder, name)) }
+  for name in affected {
+    @tallies.put((girder, name), @tally(girder, name).recounted(mix, records.counted_history(name)))
+  }
 }
 
-fn Histories.sample_after(self, girder: Name, sensor: Name, time: UnixTime) -> Sample? {
-  claim result == @saved_between(girder, sensor, time + 1, end_of_time).first()
+fn Tally.recounted(self, mix: Mix, counted: History) -> Tally {
+  latest = counted.last() else return Tally { ..self, credit: 0, latest: none, trend_start: none }
+  Tally {
+    ..self,
+    credit: maturity.credit_of(mix, counted),
+    latest,
+    trend_start: counted.first_where(sample => sample.time >= latest.time - trend_seconds(mix)),
+  }
+}
 
-  proof keys_go_by_time(girder, sensor, time)
-  found = first_sample(@samples.all().under((girder, sensor)).after((girder, sensor, time)))
-  prove if found is some(sample) {
-    sample.time > time and @saved_at(girder, sensor, sample.time) == sample.temperatures
+// The sensor's latest counted sample up to and including `end`.
+fn Histories.last_counted(self, girder: Name, sensor: Name, end: Int) -> Sample? {
+  require -1 <= end < end_of_time
+  claim result == @between(:counted, girder, sensor, 0, end + 1).last()
+
+  strikes = @strikes_of(girder)
+  var time = end
+  while time >= 0 {
+    stretch = strikes.stretch_at(sensor, time)
+    if stretch.source is some(source)
+        and @last_saved(girder, source, time) is some(sample)
+        and sample.time >= stretch.period.from {
+      return sample
+    }
+
+    time = stretch.period.from - 1
   }
 
-  prove every other: UnixTime {
-    if time < other < (found?.time else end_of_time) { @saved_at(girder, sensor, other) is none }
+  none
+}
+
+// The sensor's earliest counted sample from `start` on.
+fn Histories.first_counted(self, girder: Name, sensor: Name, start: Int) -> Sample? {
+  require 0 <= start <= end_of_time
+  claim result == @between(:counted, girder, sensor, start, end_of_time).first()
+
+  strikes = @strikes_of(girder)
+  var time = start
+  while time < end_of_time {
+    stretch = strikes.stretch_at(sensor, time)
+    if stretch.source is some(source)
+        and @first_saved(girder, source, time) is some(sample)
+        and sample.time <= stretch.period.to {
+      return sample
+    }
+
+    time = stretch.period.to + 1
   }
 
-  found
+  none
+}
+
+fn Histories.last_saved(self, girder: Name, sensor: Name, end: UnixTime) -> Sample? {
+  claim if result is some(sample) {
+    sample.time <= end and @saved_at(girder, sensor, sample.time) == sample.temperatures
+  }
+
+  claim every time: UnixTime {
+    if (result?.time else -1) < time <= end { @saved_at(girder, sensor, time) is none }
+  }
+
+  proof keys_go_by_time(girder, sensor, end)
+  first_sample(@samples.all().under((girder, sensor)).through((girder, sensor, end)).reversed())
+}
+
+fn Histories.first_saved(self, girder: Name, sensor: Name, start: UnixTime) -> Sample? {
+  claim if result is some(sample) {
+    sample.time >= start and @saved_at(girder, sensor, sample.time) == sample.temperatures
+  }
+
+  claim every time: UnixTime {
+    if start <= time < (result?.time else end_of_time) { @saved_at(girder, sensor, time) is none }
+  }
+
+  proof keys_go_by_time(girder, sensor, start)
+  first_sample(@samples.all().under((girder, sensor)).from((girder, sensor, start)))
 }
 
 // An hour, unless the mix allows readings to be further apart than that.
 fn trend_seconds(mix: Mix) -> Int { max(60, mix.max_gap) * 60 }
+
+const end_of_time = strikes.onward + 1  // later than any UnixTime
 
 type Key = (Name, Name, UnixTime)
 type Walk = store.Iter<Key, Temperatures, store.OnDisk>
@@ -204,15 +290,27 @@ fn first_sample(take walk: Walk) -> Sample? {
 
 // ## What's saved, for claims
 
-const end_of_time = 253_402_300_800  // later than any UnixTime
-
 pub spec fn Histories.saved_at(self, girder: Name, sensor: Name, time: UnixTime) -> Temperatures? {
   @samples.row((girder, sensor, time))
 }
 
 // A sample for each second that the sensor has a reading for, in order.
 pub spec fn Histories.saved(self, girder: Name, sensor: Name) -> [Sample] {
-  @saved_between(girder, sensor, 0, end_of_time)
+  @between(:saved, girder, sensor, 0, end_of_time)
+}
+
+pub spec fn Histories.counted_at(
+  self,
+  girder: Name,
+  sensor: Name,
+  time: UnixTime,
+) -> Temperatures? {
+  @saved_at(girder, try @strikes_of(girder).source(sensor, time), time)
+}
+
+// A sample for each second that has a reading which counts for the sensor, in order.
+pub spec fn Histories.counted(self, girder: Name, sensor: Name) -> [Sample] {
+  @between(:counted, girder, sensor, 0, end_of_time)
 }
 
 // What's saved for a second once these readings have arrived, if `known` was saved before them.
@@ -239,13 +337,25 @@ pub spec fn merged(known: Temperatures?, readings: [Reading], time: UnixTime) ->
   if last.time == time { maturity.merge(earlier, last.celsius) } else { earlier }
 }
 
-// Whether the sensor's tally is what its saved samples come to, when they're counted from scratch.
-pub spec fn Histories.matches_recount(self, girder: Name, sensor: Name, mix: Mix) -> Bool {
-  saved = @saved(girder, sensor)
-  tally = @tally(girder, sensor) else return saved.is_empty()
-  tally.credit == maturity.total_earned(mix, saved)
-    and tally.sample_count == saved.size
-    and saved.last() == tally.latest
+// Whether each of the girder's tallies is what its sensor's samples come to from scratch.
+pub spec fn Histories.matches_recount(self, girder: Name, mix: Mix) -> Bool {
+  every sensor: Name {
+    spec tally = @tally(girder, sensor)
+    tally.sums_up(mix, @counted(girder, sensor))
+      and tally.sample_count == @saved(girder, sensor).size
+  }
+}
+
+pub spec fn Histories.has_nothing_for(self, girder: Name) -> Bool {
+  every sensor: Name {
+    @saved(girder, sensor).is_empty()
+      and @counted(girder, sensor).is_empty()
+      and @tallies.row((girder, sensor)) is none
+  }
+}
+
+pub spec fn Tally.sums_up(self, mix: Mix, counted: [Sample]) -> Bool {
+  @credit == maturity.total_earned(mix, counted) and @latest == counted.last()
 }
 
 // Whether every second that was saved still is, with temperatures at least as cold and as warm.
@@ -259,13 +369,32 @@ pub spec fn Histories.has_kept_all_of(self, before: Histories) -> Bool {
   }
 }
 
-pub spec fn Histories.agrees_on(self, other: Histories, girder: Name, sensor: Name) -> Bool {
-  @saved(girder, sensor) == other.saved(girder, sensor)
-    and @tally(girder, sensor) == other.tally(girder, sensor)
+pub spec fn Histories.agrees_on(self, other: Histories, girder: Name) -> Bool {
+  every sensor: Name {
+    @saved(girder, sensor) == other.saved(girder, sensor)
+      and @counted(girder, sensor) == other.counted(girder, sensor)
+      and @tallies.row((girder, sensor)) == other.tallies.row((girder, sensor))
+  }
 }
 
-spec fn Histories.saved_between(
+type View = saved | counted
+
+spec fn Histories.at(
   self,
+  view: View,
+  girder: Name,
+  sensor: Name,
+  time: UnixTime,
+) -> Temperatures? {
+  match view {
+    :saved => @saved_at(girder, sensor, time)
+    :counted => @counted_at(girder, sensor, time)
+  }
+}
+
+spec fn Histories.between(
+  self,
+  view: View,
   girder: Name,
   sensor: Name,
   start: Int,
@@ -273,11 +402,11 @@ spec fn Histories.saved_between(
 ) -> [Sample] {
   decreases end - start
   claim every sample in result {
-    start <= sample.time < end and @saved_at(girder, sensor, sample.time) == sample.temperatures
+    start <= sample.time < end and @at(view, girder, sensor, sample.time) == sample.temperatures
   }
 
   claim every time: UnixTime {
-    if start <= time < end and @saved_at(girder, sensor, time) is some(temperatures) {
+    if start <= time < end and @at(view, girder, sensor, time) is some(temperatures) {
       result.has(Sample { time, temperatures })
     }
   }
@@ -287,8 +416,8 @@ spec fn Histories.saved_between(
   }
 
   if end <= start { return [] }
-  earlier = @saved_between(girder, sensor, start, end - 1)
+  earlier = @between(view, girder, sensor, start, end - 1)
   time = UnixTime.of(end - 1) else return earlier
-  temperatures = @saved_at(girder, sensor, time) else return earlier
+  temperatures = @at(view, girder, sensor, time) else return earlier
   earlier + [Sample { time, temperatures }]
 }

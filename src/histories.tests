@@ -1,4 +1,5 @@
 import random
+import ./strikes { Period, Span }
 
 const mix = Mix { datum: 0, max_gap: 1, curve: [mixes.Point { maturity: 0, strength: 0 }] }
 
@@ -39,7 +40,7 @@ fn model_degree_minutes(arrivals: [Arrival]) -> Int {
 }
 
 test "the running total agrees with a recount" (arrivals: List<Arrival>) {
-  credit = recorded(arrivals).tally("g", "b")?.credit else 0
+  credit = recorded(arrivals).tally("g", "b").credit
   expect maturity.whole_degree_minutes(credit) == model_degree_minutes(arrivals)
 }
 
@@ -61,6 +62,94 @@ test "a trend starts an hour before the latest reading, or the longest gap if th
   }
 
   latest = times.max() else return
-  expect histories.tally("g", "b")?.trend_start.time
+  expect histories.tally("g", "b").trend_start?.time
     == times.filter(time => latest - time <= seconds).min()
+}
+
+// ## Strikes
+
+const sensors: List<Name> = ["a", "b", "c"]
+
+type Which = Int where 0 <= it <= 2
+
+// Slots are ten minutes apart here, so that a trend leaves some of them out.
+type Step =
+  | reading(Which, Slot, Celsius)
+  | strike(Which, Slot, Slot, spare: Which)  // A sensor's own number stands for no spare.
+  | restore(Which, Slot, Slot)
+
+const slow_mix = Mix { ..mix, max_gap: 30 }
+
+fn period(one: Slot, other: Slot) -> Period {
+  Period { from: 600 * min(one, other), to: 600 * max(one, other) }
+}
+
+fn Histories.run(edit self, step: Step) {
+  match step {
+    :reading(which, slot, celsius) =>
+      @record("g", sensors[which], slow_mix, Reading { time: slot * 600, celsius })
+    :strike(which, one, other, spare) => @correct("g", sensors[which], slow_mix, :strike(Span {
+      period: period(one, other),
+      spare: if spare == which { none } else { sensors[spare] },
+    }))
+    :restore(which, one, other) =>
+      @correct("g", sensors[which], slow_mix, :restore(period(one, other)))
+  }
+}
+
+// The spare in the last request for this slot, or none if that doesn't leave it struck.
+fn struck_with(steps: [Step], sensor: Which, slot: Slot) -> Which? {
+  for step in steps.reversed() {
+    match step {
+      :strike(which, one, other, spare) if which == sensor and period(one, other).has(slot * 600) =>
+        return spare
+      :restore(which, one, other) if which == sensor and period(one, other).has(slot * 600) =>
+        return none
+      else => {}
+    }
+  }
+
+  none
+}
+
+// The tally of a sensor that had sent its counted readings and no others.
+fn as_if_sent(steps: [Step], sensor: Which) -> Tally {
+  var histories = Histories.new()
+  for step in steps {
+    if step is :reading(which, slot, celsius)
+        and struck_with(steps, which, slot) is none
+        and (which == sensor or struck_with(steps, sensor, slot) == which) {
+      histories.run(:reading(sensor, slot, celsius))
+    }
+  }
+
+  histories.tally("g", sensors[sensor])
+}
+
+test "a tally is as if the counted readings were all that had been sent" (steps: List<Step>) {
+  var histories = Histories.new()
+  for step in steps { histories.run(step) }
+  for which, sensor in sensors {
+    own = steps.filter_map(step => if step is :reading(sender, slot, _) and sender == which {
+      slot
+    } else {
+      none
+    })
+
+    expect histories.tally("g", sensor)
+      == Tally { ..as_if_sent(steps, which), sample_count: Set.of(own).size }
+  }
+}
+
+test "restoring everything gives the tally that no strike would have" (steps: List<Step>) {
+  var restored = Histories.new(), untouched = Histories.new()
+  for step in steps {
+    restored.run(step)
+    if step is :reading(_, _, _) { untouched.run(step) }
+  }
+
+  for which in 0..3 { restored.run(:restore(which, 0, 15)) }
+  for sensor in sensors {
+    expect restored.tally("g", sensor) == untouched.tally("g", sensor)
+  }
 }

@@ -48,6 +48,12 @@ pub fn whole_degree_minutes(credit: Credit) -> DegreeMinutes { credit / credit_p
 pub fn maturity_of(mix: Mix, history: History) -> DegreeMinutes {
   claim result == total_earned(mix, history) / 1200
 
+  whole_degree_minutes(credit_of(mix, history))
+}
+
+pub fn credit_of(mix: Mix, history: History) -> Credit {
+  claim result == total_earned(mix, history)
+
   var credit = 0
   for i in 0..history.size {
     invariant credit == total_earned(mix, history[..i])
@@ -55,7 +61,7 @@ pub fn maturity_of(mix: Mix, history: History) -> DegreeMinutes {
     if i > 0 { credit += credit_between(mix, history[i - 1], history[i]) }
   }
 
-  whole_degree_minutes(credit)
+  credit
 }
 
 // How much a history's credit changes when `sample` is put between these neighbors. It's negative

@@ -82,22 +82,21 @@ pub fn State.standings(self, name: Name, girder: Girder) -> List<Standing> {
     every i, standing in result {
       standing.sensor == girder.sensors[i]
         and standing.maturity == @recount(name, standing.sensor.name)
-        and standing.latest == @histories.saved(name, standing.sensor.name).last()
+        and standing.latest == @histories.counted(name, standing.sensor.name).last()
     }
   }
 
   girder.sensors.map(sensor => Standing {
     sensor,
     maturity: @maturity(name, sensor.name),
-    latest: @histories.tally(name, sensor.name)?.latest,
+    latest: @histories.tally(name, sensor.name).latest,
   })
 }
 
 fn State.maturity(self, girder: Name, sensor: Name) -> DegreeMinutes {
   claim if @is_valid() { result == @recount(girder, sensor) }
 
-  tally = @histories.tally(girder, sensor) else return 0
-  maturity.whole_degree_minutes(tally.credit)
+  maturity.whole_degree_minutes(@histories.tally(girder, sensor).credit)
 }
 
 // One request's readings. A Reading can't hold a temperature that's out of range, so those that had
@@ -189,16 +188,14 @@ pub fn State.record(edit self, name: Name, sensor: Name, batch: Batch, now: Unix
 
 // ## For claims
 
-// Every girder has its mix, and every running total is what the sensor's saved readings come to by
-// that mix. A new State is valid, and `rules` has it proved that every change leaves it so.
+// Every girder has its mix, and every running total is what the sensor's counted readings come to
+// by that mix. A new State is valid, and `rules` has it proved that every change leaves it so.
 pub spec fn State.is_valid(self) -> Bool {
   every name: Name {
-    every sensor: Name {
-      if @girders.row(name) is some(girder) {
-        @mixes.row(girder.mix) is some(mix) and @histories.matches_recount(name, sensor, mix)
-      } else {
-        @histories.saved(name, sensor).is_empty() and @histories.tally(name, sensor) is none
-      }
+    if @girders.row(name) is some(girder) {
+      @mixes.row(girder.mix) is some(mix) and @histories.matches_recount(name, mix)
+    } else {
+      @histories.has_nothing_for(name)
     }
   }
 }
@@ -211,20 +208,20 @@ pub spec fn State.own_mix(self, name: Name) -> Mix? {
   @mixes.row(girder.mix)
 }
 
-// A sensor's whole degree-minutes, counted from its saved readings by its own girder's mix.
+// A sensor's whole degree-minutes, worked out from its counted readings by its own girder's mix.
 pub spec fn State.recount(self, name: Name, sensor: Name) -> Int {
   mix = @own_mix(name) else return 0
-  maturity.total_earned(mix, @histories.saved(name, sensor)) / 1200
+  maturity.total_earned(mix, @histories.counted(name, sensor)) / 1200
 }
 
-// Whether the girder's own saved readings meet the conditions by its own mix, at every required
+// Whether the girder's own counted readings meet the conditions by its own mix, at every required
 // sensor.
 pub spec fn State.justifies(self, name: Name, conditions: Conditions, now: UnixTime) -> Bool {
   girder = @girders.row(name) else return false
   mix = @own_mix(name) else return false
   every sensor in girder.sensors {
     if sensor.is_required {
-      readiness.justifies(@histories.saved(name, sensor.name), conditions, mix, now)
+      readiness.justifies(@histories.counted(name, sensor.name), conditions, mix, now)
     }
   }
 }

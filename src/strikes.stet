@@ -57,6 +57,31 @@ pub fn Strikes.with_spares(self, sensors: [Name]) -> Set<Name> {
   names
 }
 
+// The sensors for which this one's reading at that time counts.
+pub fn Strikes.counting(self, sensor: Name, time: UnixTime) -> Set<Name> {
+  claim every other: Name { result.has(other) == (@source(other, time) == sensor) }
+
+  var names = Set<Name>()
+  if status_around(@spans_of(sensor), time).1 is not :own { return names }
+  names.add(sensor)
+  for borrower, spans in @spans {
+    if status_around(spans, time).1 == :struck(sensor) { names.add(borrower) }
+  }
+
+  names
+}
+
+// The sensors that have this one as a spare in any span.
+pub fn Strikes.borrowers(self, spare: Name) -> List<Name> {
+  claim every other: Name {
+    every time: UnixTime {
+      if @status(other, time) == :struck(spare) { result.has(other) }
+    }
+  }
+
+  @spans.keys().filter(sensor => @spans_of(sensor).any(span => span.spare == spare))
+}
+
 // Throughout its period, a sensor counts the readings of `source`, or none at all.
 pub data Stretch { period: Period, source: Name? }
 
@@ -92,16 +117,7 @@ fn status_around(spans: [Span], time: UnixTime) -> (Period, Status) {
 }
 
 pub fn Strikes.correct(edit self, sensor: Name, correction: Correction) {
-  // The request stands for its own period, and every other second stays as it was.
-  claim if succeeds {
-    every time: UnixTime {
-      @status(sensor, time) == correction.status_after((old self).status(sensor, time), time)
-    }
-  }
-
-  claim every other: Name {
-    other == sensor or @spans_of(other) == (old self).spans_of(other)
-  }
+  claim if succeeds { @is_after(old self, sensor, correction) }
 
   spans = corrected(@spans_of(sensor), correction)
   if spans.size > max_spans { fail Rejection.too_many_strikes }
@@ -174,7 +190,17 @@ pub spec fn Strikes.source(self, sensor: Name, time: Int) -> Name? {
   }
 }
 
-pub spec fn Correction.status_after(self, before: Status, time: Int) -> Status {
+// Whether the request stands for its own sensor and period, and all else is as it was `before`.
+pub spec fn Strikes.is_after(self, before: Strikes, sensor: Name, correction: Correction) -> Bool {
+  every name: Name {
+    every time: UnixTime {
+      spec was = before.status(name, time)
+      @status(name, time) == if name == sensor { correction.status_after(was, time) } else { was }
+    }
+  }
+}
+
+spec fn Correction.status_after(self, before: Status, time: Int) -> Status {
   match self {
     :strike(span) if span.period.from <= time <= span.period.to => :struck(span.spare)
     :restore(period) if period.from <= time <= period.to => :own

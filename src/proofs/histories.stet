@@ -40,6 +40,7 @@ proof fn histories_with_the_same_samples_are_equal(a: [Sample], b: [Sample]) {
 proof fn Histories.same_rows_give_same_samples(
   self,
   other: Histories,
+  view: View,
   girder: Name,
   sensor: Name,
   start: Int,
@@ -47,55 +48,36 @@ proof fn Histories.same_rows_give_same_samples(
 ) {
   require every time: UnixTime {
     if start <= time < end {
-      @saved_at(girder, sensor, time) == other.saved_at(girder, sensor, time)
+      @at(view, girder, sensor, time) == other.at(view, girder, sensor, time)
     }
   }
 
-  claim @saved_between(girder, sensor, start, end)
-    == other.saved_between(girder, sensor, start, end)
+  claim @between(view, girder, sensor, start, end)
+    == other.between(view, girder, sensor, start, end)
   decreases end - start
 
   if start < end {
-    @same_rows_give_same_samples(other, girder, sensor, start, end - 1)
+    @same_rows_give_same_samples(other, view, girder, sensor, start, end - 1)
   }
-}
-
-proof fn Histories.only_one_second_changed(
-  self,
-  before: Histories,
-  girder: Name,
-  sensor: Name,
-  time: UnixTime,
-) {
-  require @samples.differs_only_at(before.samples, (girder, sensor, time))
-  claim @saved_between(girder, sensor, 0, time) == before.saved_between(girder, sensor, 0, time)
-  claim @saved_between(girder, sensor, time + 1, end_of_time)
-    == before.saved_between(girder, sensor, time + 1, end_of_time)
-  claim every other: (Name, Name) {
-    if other != (girder, sensor) { @saved(other.0, other.1) == before.saved(other.0, other.1) }
-  } by {
-    @same_rows_give_same_samples(before, other.0, other.1, 0, end_of_time)
-  }
-
-  @same_rows_give_same_samples(before, girder, sensor, 0, time)
-  @same_rows_give_same_samples(before, girder, sensor, time + 1, end_of_time)
 }
 
 // A history is what's before a second, what's saved for that second, and what's after it.
-proof fn Histories.divides_at(self, girder: Name, sensor: Name, time: UnixTime) {
-  spec earlier = @saved_between(girder, sensor, 0, time)
-  spec later = @saved_between(girder, sensor, time + 1, end_of_time)
-  claim if @saved_at(girder, sensor, time) is some(temperatures) {
-    @saved(girder, sensor) == earlier + [Sample { time, temperatures }] + later
+proof fn Histories.divides_at(self, view: View, girder: Name, sensor: Name, time: UnixTime) {
+  spec earlier = @between(view, girder, sensor, 0, time)
+  spec later = @between(view, girder, sensor, time + 1, end_of_time)
+  claim if @at(view, girder, sensor, time) is some(temperatures) {
+    @between(view, girder, sensor, 0, end_of_time)
+      == earlier + [Sample { time, temperatures }] + later
   } else {
-    @saved(girder, sensor) == earlier + later
+    @between(view, girder, sensor, 0, end_of_time) == earlier + later
   }
 
-  @periods_join(girder, sensor, 0, time + 1, end_of_time)
+  @periods_join(view, girder, sensor, 0, time + 1, end_of_time)
 }
 
 proof fn Histories.periods_join(
   self,
+  view: View,
   girder: Name,
   sensor: Name,
   start: Int,
@@ -103,11 +85,11 @@ proof fn Histories.periods_join(
   end: Int,
 ) {
   require start <= middle <= end
-  claim @saved_between(girder, sensor, start, end)
-    == @saved_between(girder, sensor, start, middle) + @saved_between(girder, sensor, middle, end)
+  claim @between(view, girder, sensor, start, end)
+    == @between(view, girder, sensor, start, middle) + @between(view, girder, sensor, middle, end)
   decreases end - middle
 
-  if middle < end { @periods_join(girder, sensor, start, middle, end - 1) }
+  if middle < end { @periods_join(view, girder, sensor, start, middle, end - 1) }
 }
 
 pub proof fn Histories.same_rows_give_same_history(
@@ -117,10 +99,10 @@ pub proof fn Histories.same_rows_give_same_history(
   sensor: Name,
 ) {
   require every time: UnixTime {
-    @saved_at(girder, sensor, time) == other.saved_at(girder, sensor, time)
+    @counted_at(girder, sensor, time) == other.counted_at(girder, sensor, time)
   }
 
-  claim @saved(girder, sensor) == other.saved(girder, sensor)
+  claim @counted(girder, sensor) == other.counted(girder, sensor)
 
-  @same_rows_give_same_samples(other, girder, sensor, 0, end_of_time)
+  @same_rows_give_same_samples(other, :counted, girder, sensor, 0, end_of_time)
 }
