@@ -72,7 +72,7 @@ pub fn Calls.take_news(edit self, id: Name, state: State, now: UnixTime) -> News
   claim if result is not none { (old @open).has(id) }
   claim @call(id) == if result is some(:ready(_)) { none } else { (old self).call(id) }
 
-  // An open call is ready exactly when its girder's saved readings justify it.
+  // An open call is ready exactly when its girder's counted readings justify it.
   claim if state.is_valid() and (old @open).get(id) is some(open) {
     (result is some(:ready(_))) == open.call.is_justified(state, now)
   }

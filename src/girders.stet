@@ -1,5 +1,6 @@
 // A girder, and the sensors that were cast into it.
 import ./maturity { Sample }
+import ./strikes { Strikes }
 import ./units { DegreeMinutes, Name, UnixTime }
 
 const max_sensors = 16
@@ -18,7 +19,16 @@ pub fn Girder.required_sensors(self) -> List<Sensor> {
   @sensors.filter(sensor => sensor.is_required)
 }
 
-// What one sensor's readings come to so far.
+// The sensors that have a struck span, required or not, in the girder's order.
+pub fn Girder.corrected_sensors(self, strikes: Strikes) -> List<Name> {
+  claim every sensor in @sensors {
+    result.has(sensor.name) == (strikes.spans_of(sensor.name).size > 0)
+  }
+
+  @sensors.map(sensor => sensor.name).filter(name => not strikes.spans_of(name).is_empty())
+}
+
+// What one sensor's counted readings come to so far.
 pub data Standing { sensor: Sensor, maturity: DegreeMinutes, latest: Sample? }
 
 // Returns the required sensor that decides the girder's strength, or the first of several that tie.

@@ -5,9 +5,10 @@ import ./forecasts { Forecast }
 import ./girders { Standing }
 import ./maturity { Sample }
 import ./mixes { Mix }
-import ./readiness { Completion, Evidence }
+import ./readiness { Completion }
 import ./rejection { Rejection }
 import ./state { Receipt }
+import ./strikes { Span }
 import ./units { Name, UnixTime }
 
 pub const ok = "OK\n"
@@ -34,20 +35,37 @@ pub fn forecast(call: Name, forecast: Forecast) -> Text {
   }
 }
 
-pub fn sensor(call: Name, mix: Mix, evidence: Evidence) -> Text {
-  standing = evidence.standing
+pub fn strike(call: Name, sensor: Name, span: Span) -> Text {
+  to = if span.period.to == strikes.onward { "onward" } else { timestamp(span.period.to) }
+  spare = span.spare.map(name => " spare={name}") else ""
+  "STRIKE {call} {sensor} {timestamp(span.period.from)} {to}{spare}\n"
+}
+
+pub fn struck(call: Name, sensor: Name, samples: [Sample]) -> Text {
+  sample_lines("STRUCK {call} {sensor}", samples, "")
+}
+
+pub fn sensor(call: Name, mix: Mix, standing: Standing) -> Text {
   totals = "strength={mix.strength_at(standing.maturity)} maturity={standing.maturity}"
   "SENSOR {call} {standing.sensor.name} {totals}\n"
 }
 
+pub fn readings(call: Name, sensor: Name, source: Name, samples: [Sample]) -> Text {
+  sample_lines(
+    "READING {call} {sensor}",
+    samples,
+    if source == sensor { "" } else { " from={source}" },
+  )
+}
+
 // A second with two temperatures gets a line for each.
-pub fn readings(call: Name, sensor: Name, samples: [Sample]) -> Text {
+fn sample_lines(prefix: Str, samples: [Sample], suffix: Str) -> Text {
   var lines = ""
   for sample in samples {
-    start = "READING {call} {sensor} {timestamp(sample.time)}"
-    lines.add("{start} {sample.temperatures.coldest}\n")
+    start = "{prefix} {timestamp(sample.time)}"
+    lines.add("{start} {sample.temperatures.coldest}{suffix}\n")
     if sample.temperatures.warmest != sample.temperatures.coldest {
-      lines.add("{start} {sample.temperatures.warmest}\n")
+      lines.add("{start} {sample.temperatures.warmest}{suffix}\n")
     }
   }
 
@@ -55,8 +73,12 @@ pub fn readings(call: Name, sensor: Name, samples: [Sample]) -> Text {
 }
 
 pub fn ready(call: Name, completion: Completion) -> Text {
-  standings = completion.evidence.map(evidence => evidence.standing)
-  "READY {call} {timestamp(completion.at)} {strength(completion.mix, standings)}\n"
+  start = "READY {call} {timestamp(completion.at)}"
+  "{start} {strength(completion.mix, completion.standings)}{corrections(completion.corrected)}\n"
+}
+
+fn corrections(sensors: [Name]) -> Text {
+  if sensors.is_empty() { "" } else { " corrected={sensors.join(",")}" }
 }
 
 fn strength(mix: Mix, standings: [Standing]) -> Text {

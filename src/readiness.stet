@@ -1,9 +1,10 @@
 // Decides whether a girder is ready. A Completion can only be made here, from whole histories, so
 // neither a forecast nor a running total can complete a call.
 import ./girders { Girder, Standing }
-import ./maturity { History, Sample }
+import ./maturity { Sample }
 import ./mixes { Mix }
-import ./units { Celsius, DegreeMinutes, Strength, UnixTime }
+import ./records { Records }
+import ./units { Celsius, DegreeMinutes, Name, Strength, UnixTime }
 
 // How far ahead of the server's clock a sensor's may be.
 const max_seconds_ahead = 60
@@ -34,63 +35,66 @@ pub fn Conditions.are_met_by(self, mix: Mix, standing: Standing, now: UnixTime) 
   latest.temperatures.warmest <= most and not is_silent(mix, latest, now)
 }
 
-// One required sensor's readings, and what they come to.
-pub type Evidence { pub readonly standing: Standing, pub readonly history: History }
-
 pub type Completion {
   pub readonly mix: Mix,
   pub readonly at: UnixTime,
-  pub readonly evidence: List<Evidence>,
+  pub readonly standings: List<Standing>,  // one for each required sensor
+  pub readonly corrected: List<Name>,      // every sensor that has a struck span
+  pub readonly records: Records,
 }
 
-// `histories` has one for each of the girder's required sensors, in their order.
+// `records` has the histories of the girder's required and corrected sensors, and of their spares.
 pub fn complete(
   conditions: Conditions,
   mix: Mix,
   girder: Girder,
-  take histories: List<History>,
+  take records: Records,
   now: UnixTime,
 ) -> Completion? {
-  require histories.size == girder.required_sensors().size
-
-  // A call completes exactly when every required sensor's readings justify it.
-  claim (result is not none)
-    == every history in old histories { justifies(history, conditions, mix, now) }
+  // A call completes exactly when every required sensor's counted readings justify it.
+  claim (result is not none) == every sensor in girder.required_sensors() {
+    justifies((old records).counted(sensor.name), conditions, mix, now)
+  }
 
   // It comes with those readings, and the totals that it reports are theirs.
   claim if result is some(completion) {
     completion.mix == mix
       and completion.at == now
-      and completion.evidence.size == (old histories).size
-      and every i, evidence in completion.evidence {
-        evidence.history == (old histories)[i]
-          and evidence.standing.sensor == girder.required_sensors()[i]
-          and evidence.standing.maturity == maturity.total_earned(mix, evidence.history) / 1200
+      and identical(completion.records, old records)
+      and completion.corrected == girder.corrected_sensors((old records).strikes)
+      and completion.standings.size == girder.required_sensors().size
+      and every i, standing in completion.standings {
+        spec counted = (old records).counted(standing.sensor.name)
+        standing.sensor == girder.required_sensors()[i]
+          and standing.maturity == maturity.total_earned(mix, counted) / 1200
       }
   }
 
   // Whatever the clock has done since they were saved, none of them is from over a minute after the
   // completion. Such a reading is no better than a forecast.
   claim if result is some(completion) {
-    every evidence in completion.evidence {
-      every sample in evidence.history { sample.time <= completion.at + 60 }
+    every standing in completion.standings {
+      every sample in (old records).counted(standing.sensor.name) {
+        sample.time <= completion.at + 60
+      }
     }
   }
 
-  sensors = girder.required_sensors()
-  var evidence = List<Evidence>()
-  for i, history in take histories {
+  var standings = List<Standing>()
+  for sensor in girder.required_sensors() {
+    history = records.counted_history(sensor.name)
     standing = Standing {
-      sensor: sensors[i],
+      sensor,
       maturity: maturity.maturity_of(mix, history),
       latest: history.last(),
     }
 
     if not conditions.are_met_by(mix, standing, now) { return none }
-    evidence.push(Evidence { standing, history })
+    standings.push(standing)
   }
 
-  Completion { mix, at: now, evidence }
+  corrected = girder.corrected_sensors(records.strikes)
+  Completion { mix, at: now, standings, corrected, records }
 }
 
 pub spec fn justifies(history: [Sample], conditions: Conditions, mix: Mix, now: UnixTime) -> Bool {

@@ -1,6 +1,7 @@
 import ./girders { Sensor }
-import ./maturity { Temperatures }
+import ./maturity { History, Temperatures }
 import ./mixes { Point }
+import ./strikes { Period, Span, Strikes }
 
 // At 60 °C, this mix gains 1 MPa a minute.
 const mix = Mix {
@@ -27,7 +28,12 @@ fn history(readings: [(Int, Celsius)]) -> History {
 }
 
 fn is_ready(conditions: Conditions, core: History, edge: History, now: UnixTime) -> Bool {
-  complete(conditions, mix, girder, [core, edge], now) is not none
+  records = Records {
+    strikes: Strikes.new(),
+    saved: Map.of_pairs([("core", core), ("edge", edge)]),
+  }
+
+  complete(conditions, mix, girder, records, now) is not none
 }
 
 test "every required sensor has to be strong enough, however long ago that was" {
@@ -64,4 +70,19 @@ test "of two readings for one second, the warmer has to be cool enough" {
 
 test "nothing is ready while a required sensor has no readings" (conditions: Conditions) {
   expect not is_ready(conditions, history([(0, 60), (10, 60)]), [], 600)
+}
+
+test "a call goes by the counted readings, and names every corrected sensor in the girder's order" {
+  lift = Conditions { min_strength: 10 }
+  strong = history([(0, 60), (10, 60)])
+  var records = Records { strikes: Strikes.new(), saved: Map() }
+  for sensor in girder.sensors { records.saved.put(sensor.name, strong) }
+
+  period = Period { from: 600, to: 600 }
+  records.strikes.correct("edge", :strike(Span { period, spare: none }))
+  expect complete(lift, mix, girder, records, 600) is none
+
+  records.strikes.correct("edge", :strike(Span { period, spare: "air" }))
+  records.strikes.correct("air", :strike(Span { period: Period { from: 0, to: 0 }, spare: none }))
+  expect complete(lift, mix, girder, records, 600)?.corrected == ["air", "edge"]
 }

@@ -28,6 +28,8 @@ pub fn Records.runs(self, sensor: Name) -> List<Run> {
 }
 
 pub fn Records.counted_history(self, sensor: Name) -> History {
+  claim result == @counted(sensor)
+
   var samples = List<Sample>()
   for run in @runs(sensor) { samples.extend(run.samples) }
   samples
@@ -41,4 +43,32 @@ pub fn Records.saved_in(self, sensor: Name, period: Period) -> [Sample] {
   start = history.partition_point(sample => sample.time < period.from)
   end = history.partition_point(sample => sample.time <= period.to)
   history[start..end]
+}
+
+// ## For claims
+
+pub spec fn Records.counts(self, sensor: Name, sample: Sample) -> Bool {
+  source = @strikes.source(sensor, sample.time) else return false
+  @saved.get(source) is some(history) and history.has(sample)
+}
+
+// The samples that count for the sensor, in order.
+pub spec fn Records.counted(self, sensor: Name) -> [Sample] {
+  @counted_before(sensor, strikes.onward + 1)
+}
+
+spec fn Records.counted_before(self, sensor: Name, end: Int) -> [Sample] {
+  decreases end
+  claim every sample: Sample {
+    result.has(sample) == (sample.time < end and @counts(sensor, sample))
+  }
+
+  claim every i in 1..result.size { result[i - 1].time < result[i].time }
+
+  if end <= 0 { return [] }
+  earlier = @counted_before(sensor, end - 1)
+  source = @strikes.source(sensor, end - 1) else return earlier
+  history = @saved.get(source) else return earlier
+  last = history.first_where(sample => sample.time == end - 1) else return earlier
+  earlier + [last]
 }

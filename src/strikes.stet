@@ -39,8 +39,6 @@ pub fn Strikes.spans_of(self, sensor: Name) -> [Span] {
   spans
 }
 
-pub fn Strikes.is_corrected(self, sensor: Name) -> Bool { not @spans_of(sensor).is_empty() }
-
 // These sensors and their spares, which have all of the readings that can count for them.
 pub fn Strikes.with_spares(self, sensors: [Name]) -> Set<Name> {
   claim every sensor in sensors {

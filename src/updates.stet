@@ -6,6 +6,7 @@ import ./calls { Call, Calls }
 import ./maturity { History }
 import ./messages
 import ./readiness { Completion }
+import ./records { Records }
 import ./state { database, State }
 import ./units { Name, UnixTime }
 
@@ -38,8 +39,8 @@ fn send_news_of(
   state: Frozen<State>,
   now: UnixTime,
 ) {
-  // Only an open call completes, and only if its own girder's saved readings justify that. It comes
-  // with those readings.
+  // Only an open call completes, and only if its own girder's counted readings justify that. It
+  // comes with those readings.
   claim before send_completion(_, completed, completion) {
     completed == id
       and (old calls).call(id) is some(call)
@@ -82,13 +83,14 @@ fn complete(state: Frozen<State>, call: Call, now: UnixTime) -> Completion? {
   }
 
   girder = state.girder(call.girder) else panic("a girder is never removed")
-  histories =
-    girder.required_sensors().map(sensor => fetch_history(state, call.girder, sensor.name))
-  prove every i, sensor in girder.required_sensors() {
-    histories[i] == state.histories.saved(call.girder, sensor.name)
+  strikes = state.histories.strikes_of(call.girder)
+  shown = girder.required_sensors().map(sensor => sensor.name) + girder.corrected_sensors(strikes)
+  var records = Records { strikes: strikes.value, saved: Map() }
+  for sensor in strikes.with_spares(shown) {
+    records.saved.put(sensor, fetch_history(state, call.girder, sensor))
   }
 
-  readiness.complete(call.conditions, state.mix_of(girder), girder, histories, now)
+  readiness.complete(call.conditions, state.mix_of(girder), girder, records, now)
 }
 
 fn fetch_history(state: Frozen<State>, girder: Name, sensor: Name) -> History {
@@ -97,29 +99,50 @@ fn fetch_history(state: Frozen<State>, girder: Name, sensor: Name) -> History {
   store.read_state(state, saved => saved.histories.history(girder, sensor))
 }
 
-// READY comes last, so a client that has it has all of the readings too.
+// READY comes last, so a client that has it has all of the spans and readings too.
 fn send_completion(edit connection: listener.Connection, id: Name, completion: Completion) {
-  for evidence in completion.evidence {
-    connection.send(messages.sensor(id, completion.mix, evidence))
-    for samples in evidence.history.chunks(samples_per_send) {
-      connection.send(messages.readings(id, evidence.standing.sensor.name, samples))
+  for sensor in completion.corrected {
+    for span in completion.records.strikes.spans_of(sensor) {
+      connection.send(messages.strike(id, sensor, span))
+      for samples in completion.records.saved_in(sensor, span.period).chunks(samples_per_send) {
+        connection.send(messages.struck(id, sensor, samples))
+      }
+    }
+  }
+
+  for standing in completion.standings {
+    connection.send(messages.sensor(id, completion.mix, standing))
+    for run in completion.records.runs(standing.sensor.name) {
+      for samples in run.samples.chunks(samples_per_send) {
+        connection.send(messages.readings(id, standing.sensor.name, run.source, samples))
+      }
     }
   }
 
   connection.send(messages.ready(id, completion))
 }
 
-// Whether the completion has this girder's mix, and the saved readings and the total of each of its
-// required sensors.
+// Whether the completion has this girder's mix, the counted readings and the total of each of its
+// required sensors, and the spans and the saved readings of each that's corrected.
 spec fn is_evidence_for(completion: Completion, name: Name, state: State, now: UnixTime) -> Bool {
   girder = state.girder(name) else return false
   required = girder.required_sensors()
+  strikes = state.histories.strikes_of(name)
   state.own_mix(name) == completion.mix
     and completion.at == now
-    and completion.evidence.size == required.size
-    and every i, evidence in completion.evidence {
-      evidence.standing.sensor == required[i]
-        and evidence.history == state.histories.saved(name, required[i].name)
-        and evidence.standing.maturity == state.recount(name, required[i].name)
+    and completion.standings.size == required.size
+    and (every i, standing in completion.standings {
+      standing.sensor == required[i]
+        and completion.records.counted(required[i].name)
+          == state.histories.counted(name, required[i].name)
+        and standing.maturity == state.recount(name, required[i].name)
+    })
+    and every sensor in girder.sensors {
+      if strikes.spans_of(sensor.name).size > 0 {
+        completion.corrected.has(sensor.name)
+          and completion.records.strikes.spans_of(sensor.name) == strikes.spans_of(sensor.name)
+          and completion.records.saved.get(sensor.name) is some(history)
+          and history == state.histories.saved(name, sensor.name)
+      }
     }
 }
