@@ -13,6 +13,8 @@ pub type Sensors = List<Sensor>
 
 pub data Girder { mix: Name, cast_at: UnixTime, sensors: Sensors }
 
+pub fn Girder.has_sensor(self, name: Name) -> Bool { @sensors.any(sensor => sensor.name == name) }
+
 pub fn Girder.required_sensors(self) -> List<Sensor> {
   claim every sensor in @sensors { result.has(sensor) == sensor.is_required }
 

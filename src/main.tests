@@ -669,6 +669,158 @@ test "a client with a call open can't send an endless line, or leave one unfinis
   })
 }
 
+// ## Strikes and spares
+
+// Makes a request from words such as "STRIKE a edge 07:40 onward".
+fn dated(request: Str) -> Text {
+  request.words().map(word => if word.has(':') { at(word) } else { Text(word) }).join(" ")
+}
+
+fn correct(request: Str, connection: Str = "plant") -> Text { send(connection, dated(request)) }
+
+// Starts the server with the girder a, whose edge stuck at 120 °C at 07:40. It's now 08:00.
+fn with_stuck_edge(scenario: fn()) {
+  with_core("07:00", () => {
+    expect send("plant", "GIRDER a m {at("07:00")} core edge backup?") == "OK"
+    _ = record("core", "07:00=70 07:30=70 08:00=70", girder: "a")
+    _ = record("edge", "07:00=40 07:20=40 07:40=120 08:00=120", girder: "a")
+    _ = record("backup", "07:00=30 07:20=30 07:40=50 08:00=50", girder: "a")
+    scenario()
+  })
+}
+
+test "a stuck sensor is struck out, and its call completes once a spare stands in" {
+  with_stuck_edge(() => {
+    expect correct("STRIKE a edge 07:40 onward") == "OK maturity=800"
+    expect send("ann", "STATUS a")
+      == "OK strength=5.33 weakest=edge maturity=core:4200,edge:800,backup:2400 corrected=edge"
+    expect send("ann", "WAIT lift a strength>=18")
+      == "OK\nFORECAST lift unknown sensor=edge why=silent"
+
+    expect correct("STRIKE a edge 07:40 onward backup") == "OK maturity=2700"
+    expect receive("ann") == """
+      STRIKE lift edge {at("07:40")} onward spare=backup
+      STRUCK lift edge {at("07:40")} 120.0
+      STRUCK lift edge {at("08:00")} 120.0
+      SENSOR lift core strength=24.00 maturity=4200
+      READING lift core {at("07:00")} 70.0
+      READING lift core {at("07:30")} 70.0
+      READING lift core {at("08:00")} 70.0
+      SENSOR lift edge strength=18.00 maturity=2700
+      READING lift edge {at("07:00")} 40.0
+      READING lift edge {at("07:20")} 40.0
+      READING lift edge {at("07:40")} 50.0 from=backup
+      READING lift edge {at("08:00")} 50.0 from=backup
+      READY lift {at("08:00")} strength=18.00 weakest=edge corrected=edge
+      """
+
+    expect correct("STRIKE a edge 07:00 onward") == "OK maturity=0"
+    expect receive("ann") == ""
+  })
+}
+
+test "late readings follow the spans, which outlast a power failure and can be restored" {
+  with_stuck_edge(() => {
+    expect correct("STRIKE a edge 07:40 onward backup") == "OK maturity=2700"
+    expect record("edge", "07:50=120", girder: "a") == 2700
+    expect record("backup", "07:50=60", girder: "a") == 2500
+    expect send("ann", "STATUS a").contains("edge:2800")
+    expect correct("STRIKE a backup 07:55 08:00 core") == "OK maturity=2600"
+    status = "OK strength=15.00 weakest=edge maturity=core:4200,edge:2250,backup:2600 corrected=edge,backup"
+    expect send("ann", "STATUS a") == status
+
+    power_loss()
+    start([])
+    log_in_as_plant("again")
+    expect send("again", "STATUS a") == status
+    for _ in 0..2 {
+      expect correct("RESTORE a edge 07:00 onward", "again") == "OK maturity=4800"
+    }
+
+    expect correct("RESTORE a backup 07:00 onward", "again") == "OK maturity=2500"
+    expect send("again", "STATUS a")
+      == "OK strength=24.00 weakest=core maturity=core:4200,edge:4800,backup:2500"
+  })
+}
+
+test "spans join and split, and strike out readings that arrive later" {
+  with_core("06:30", () => {
+    expect correct("STRIKE g core 06:50 07:10") == "OK maturity=0"
+    expect correct("STRIKE g core 07:00 07:20") == "OK maturity=0"
+    first_hour = "06:30=60 06:40=60 06:50=60 07:00=60 07:10=60 07:20=60"
+    expect record("core", "{first_hour} 07:30=60 07:40=-40 07:50=60 08:00=60") == 1400
+    expect correct("STRIKE g core 07:40 07:40") == "OK maturity=2400"
+    expect correct("RESTORE g core 07:00 07:10") == "OK maturity=5400"
+
+    lines = send("ann", "WAIT w g strength>=28")
+    expect lines.starts_with("""
+      OK
+      STRIKE w core {at("06:50")} 2027-01-09T06:59:59Z
+      STRUCK w core {at("06:50")} 60.0
+      STRIKE w core 2027-01-09T07:10:01Z {at("07:20")}
+      STRUCK w core {at("07:20")} 60.0
+      STRIKE w core {at("07:40")} {at("07:40")}
+      STRUCK w core {at("07:40")} -40.0
+      SENSOR w core strength=28.00 maturity=5400
+      """)
+    expect lines.count("\nREADING ") == 7
+    expect completed(lines) == ["w"]
+  })
+}
+
+// Starts the server with the girder c, whose core reads falsely cool at 07:40. It's now 08:00.
+fn with_cool_core(scenario: fn()) {
+  with_core("07:00", () => {
+    expect send("plant", "GIRDER c m {at("07:00")} core backup?") == "OK"
+    _ = record("core", "07:00=70 07:20=70 07:40=30", girder: "c")
+    _ = record("backup", "07:40=70 08:00=60", girder: "c")
+    scenario()
+  })
+}
+
+test "cooling and its forecast go by a spare's readings" {
+  with_cool_core(() => {
+    expect correct("STRIKE c core 07:40 onward backup") == "OK maturity=4100"
+    expect send("ann", "WAIT u c strength>=10 temperature<=35")
+      == "OK\nFORECAST u {at("10:30")} sensor=core"
+
+    _ = record("core", "08:01=30", girder: "c")
+    expect receive("ann") == ""
+    _ = record("backup", "08:01=35", girder: "c")
+    expect completed(receive("ann")) == ["u"]
+  })
+}
+
+test "a strike or a restore that's rejected changes nothing" {
+  with_cool_core(() => {
+    status = send("ann", "STATUS c")
+    expect correct("STRIKE c core 08:00 07:59") == "ERR bad_span"
+    expect correct("STRIKE c core 07:59 08:00 core") == "ERR bad_spare"
+    expect correct("STRIKE c core 07:59 08:00 nowhere") == "ERR no_such_sensor"
+    expect correct("STRIKE c core onward 08:00") == "ERR bad_time"
+    expect correct("RESTORE c core 07:59 08:00 backup") == "ERR bad_arguments"
+    for command in ["STRIKE", "RESTORE"] {
+      expect correct("{command} c core 07:59 08:00", "ann") == "ERR forbidden"
+      expect correct("{command} h core 07:59 08:00") == "ERR no_such_girder"
+      expect correct("{command} c top 07:59 08:00") == "ERR no_such_sensor"
+    }
+
+    expect send("ann", "STATUS c") == status
+  })
+}
+
+test "a sensor may have 64 spans" {
+  with_cool_core(() => {
+    for minute in 121..=184 {
+      moment = model.timestamp(minute)
+      expect send("plant", "STRIKE c backup {moment} {moment}") == "OK maturity=1300"
+    }
+
+    expect correct("STRIKE c backup 09:05 09:05") == "ERR too_many_strikes"
+    expect correct("STRIKE c backup 09:04 09:05") == "OK maturity=1300"
+  })
+}
+
 // ## The server against a model
 
 fn draw_girder(edit rng: random.Rng, name: Str) -> model.Girder {

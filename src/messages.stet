@@ -9,7 +9,7 @@ import ./readiness { Completion }
 import ./rejection { Rejection }
 import ./state { Receipt }
 import ./strikes { Span }
-import ./units { Name, UnixTime }
+import ./units { DegreeMinutes, Name, UnixTime }
 
 pub const ok = "OK\n"
 
@@ -23,9 +23,11 @@ pub fn receipt(receipt: Receipt) -> Text {
   "{start} out_of_range={receipt.out_of_range} in_the_future={receipt.in_the_future}\n"
 }
 
-pub fn status(mix: Mix, standings: [Standing]) -> Text {
+pub fn total(maturity: DegreeMinutes) -> Text { "OK maturity={maturity}\n" }
+
+pub fn status(mix: Mix, standings: [Standing], corrected: [Name]) -> Text {
   totals = standings.map(standing => "{standing.sensor.name}:{standing.maturity}")
-  "OK {strength(mix, standings)} maturity={totals.join(",")}\n"
+  "OK {strength(mix, standings)} maturity={totals.join(",")}{corrections(corrected)}\n"
 }
 
 pub fn forecast(call: Name, forecast: Forecast) -> Text {

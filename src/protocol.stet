@@ -8,6 +8,7 @@ import ./mixes { Curve, Mix, NewMix, Point }
 import ./readiness { Conditions }
 import ./rejection { Rejection }
 import ./state { Batch }
+import ./strikes { Correction, Period, Span }
 import ./units {
   Celsius, DegreeMinutes, Degrees, GapMinutes, Megapascals, Name, Strength, UnixTime,
 }
@@ -16,6 +17,7 @@ pub type Request =
   | define_mix(name: Name, mix: NewMix)
   | define_girder(name: Name, girder: Girder)
   | record(girder: Name, sensor: Name, batch: Batch)
+  | correct(girder: Name, sensor: Name, correction: Correction)
   | status(girder: Name)
   | wait(id: Name, call: Call)
   | cancel(id: Name)
@@ -41,13 +43,17 @@ pub fn parse(line: [u8]) -> Request {
     })
     ["READINGS", girder, sensor, _, ..] =>
       :record(parse_name(girder), parse_name(sensor), parse_readings(words[3..]))
+    ["STRIKE", girder, sensor, from, to] => parse_strike(girder, sensor, from, to, none)
+    ["STRIKE", girder, sensor, from, to, spare] => parse_strike(girder, sensor, from, to, spare)
+    ["RESTORE", girder, sensor, from, to] =>
+      :correct(parse_name(girder), parse_name(sensor), :restore(parse_period(from, to)))
     ["STATUS", girder] => :status(parse_name(girder))
     ["WAIT", id, girder, _, ..] => :wait(parse_name(id), Call {
       girder: parse_name(girder),
       conditions: parse_conditions(words[3..]),
     })
     ["CANCEL", id] => :cancel(parse_name(id))
-    ["MIX" | "GIRDER" | "READINGS" | "STATUS" | "WAIT" | "CANCEL", ..] =>
+    ["MIX" | "GIRDER" | "READINGS" | "STRIKE" | "RESTORE" | "STATUS" | "WAIT" | "CANCEL", ..] =>
       fail Rejection.bad_arguments
     else => fail Rejection.unknown_command
   }
@@ -128,6 +134,20 @@ fn parse_measurement(word: Str) -> Celsius? {
   if is_too_cold or number.compare(decimal.Unbounded.of_int(120)) > 0 { return none }
   degrees = number.to<Degrees>() else fail Rejection.bad_temperature
   Celsius.of(degrees) else panic("it's in range")
+}
+
+fn parse_strike(girder: Str, sensor: Str, from: Str, to: Str, spare: Str?) -> Request {
+  (girder_name, sensor_name) = (parse_name(girder), parse_name(sensor))
+  span = Span { spare: spare.map(word => parse_name(word)), period: parse_period(from, to) }
+  if span.spare == sensor_name { fail Rejection.bad_spare }
+  :correct(girder_name, sensor_name, :strike(span))
+}
+
+fn parse_period(from_word: Str, to_word: Str) -> Period {
+  from = parse_time(from_word)
+  to = if to_word == "onward" { strikes.onward } else { parse_time(to_word) }
+  if to < from { fail Rejection.bad_span }
+  Period { from, to }
 }
 
 // Each kind of condition may be given once.

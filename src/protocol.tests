@@ -100,6 +100,28 @@ test "a reading takes any temperature that a call does" (celsius: Celsius) {
   expect parse_measurement(word) == parse_temperature(word)
 }
 
+test "a strike has a span, which may be onward, and may have a spare" {
+  expect parse("STRIKE g core 1970-01-01T00:01:00.9Z 1970-01-01T00:01:00Z")
+    == :correct("g", "core", :strike(Span { period: Period { from: 60, to: 60 }, spare: none }))
+
+  period = Period { from: 60, to: strikes.onward }
+  to = each("onward", "9999-12-31T23:59:59Z")
+  expect parse("STRIKE g core 1970-01-01T00:01:00Z {to} onward")
+    == :correct("g", "core", :strike(Span { period, spare: "onward" }))
+  expect parse("RESTORE g core 1970-01-01T00:01:00Z {to}")
+    == :correct("g", "core", :restore(period))
+}
+
+test "a strike's malformed words are reported before its span, and that before its spare" {
+  backward = "1970-01-01T00:00:01Z 1970-01-01T00:00:00Z"
+  expect parse("STRIKE g core {backward} core extra") fails :bad_arguments
+  expect parse("STRIKE g core {backward} air?") fails :bad_name
+  expect parse("STRIKE g core {backward} core") fails :bad_span
+  expect parse("RESTORE g core {backward}") fails :bad_span
+}
+
+expect parse("STRIKE g core 1970-01-01T00:00:00Z") fails :bad_arguments
+
 test "a call has a strength, and may have a temperature" {
   conditions = Conditions { min_strength: 27.58, max_temperature: 35 }
   expect parse("WAIT c g temperature<=35 strength>=27.58")
@@ -130,6 +152,7 @@ test "whatever a call's words are, it's accepted only with a strength" (
 }
 
 test "any words are parsed or rejected, and never panic" (words: List<Text>) {
-  start = each("MIX m 0 30", "GIRDER g m", "READINGS g s", "WAIT c g", "")
+  start =
+    each("MIX m 0 30", "GIRDER g m", "READINGS g s", "STRIKE g s", "RESTORE g s", "WAIT c g", "")
   _ = parse("{start} {words.join(" ")}") catch _ { return }
 }

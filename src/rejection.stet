@@ -14,6 +14,8 @@ pub type Rejection =
   | bad_gap
   | bad_curve
   | bad_sensors
+  | bad_span        // A span ends before it begins.
+  | bad_spare       // A sensor is given as its own spare.
   | needs_strength  // A call gives a temperature alone.
   | no_such_mix
   | no_such_girder

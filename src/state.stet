@@ -7,6 +7,7 @@ import ./maturity
 import ./mixes { Mix, NewMix }
 import ./readiness { Conditions }
 import ./rejection { Rejection }
+import ./strikes { Correction }
 import ./units { DegreeMinutes, Name, UnixTime }
 
 pub type State {
@@ -146,7 +147,7 @@ pub fn State.record(edit self, name: Name, sensor: Name, batch: Batch, now: Unix
   on_time = batch.readings.filter(reading => not readiness.is_in_the_future(reading.time, now))
   if on_time.is_empty() and batch.out_of_range > 0 { fail Rejection.bad_temperature }
   girder = @girder(name) else fail Rejection.no_such_girder
-  if not girder.sensors.any(each => each.name == sensor) { fail Rejection.no_such_sensor }
+  if not girder.has_sensor(sensor) { fail Rejection.no_such_sensor }
   if on_time.is_empty() { fail Rejection.in_the_future }
 
   mix = @mix_of(girder)
@@ -184,6 +185,29 @@ pub fn State.record(edit self, name: Name, sensor: Name, batch: Batch, now: Unix
     out_of_range: batch.out_of_range,
     in_the_future: batch.readings.size - on_time.size,
   }
+}
+
+// Strikes or restores a span, and returns the sensor's new total.
+pub fn State.correct(edit self, name: Name, sensor: Name, correction: Correction) -> DegreeMinutes {
+  claim if succeeds {
+    @histories.strikes_of(name).is_after((old @histories).strikes_of(name), sensor, correction)
+  }
+
+  claim if succeeds and (old self).is_valid() { @is_valid() and result == @recount(name, sensor) }
+
+  // Struck readings are still saved.
+  claim every key: (Name, Name, UnixTime) {
+    @histories.saved_at(key.0, key.1, key.2) == (old @histories).saved_at(key.0, key.1, key.2)
+  }
+
+  girder = @girder(name) else fail Rejection.no_such_girder
+  if not girder.has_sensor(sensor) { fail Rejection.no_such_sensor }
+  if correction is :strike(span) and span.spare is some(spare) and not girder.has_sensor(spare) {
+    fail Rejection.no_such_sensor
+  }
+
+  @histories.correct(name, sensor, @mix_of(girder), correction)
+  @maturity(name, sensor)
 }
 
 // ## For claims

@@ -13,7 +13,7 @@ import ./messages
 import ./protocol
 import ./rejection { Rejection }
 import ./state { database, Receipt, State }
-import ./units
+import ./units { DegreeMinutes }
 import ./updates
 
 const max_login_size = 1 << 10
@@ -93,12 +93,13 @@ fn respond(line: [u8], role: Role, edit calls: Calls) -> Text {
   claim if role is :supervisor { saved_state.Database.change never called }
 
   // STATUS reports every sensor of the girder that was asked for, by its own mix and readings.
-  claim before messages.status(mix, standings) {
+  claim before messages.status(mix, standings, corrected) {
     last protocol.parse returned request
       and request is :status(name)
       and last saved_state.Database<State>.state(_) returned state
       and state.girder(name) is some(girder)
       and state.own_mix(name) == mix
+      and corrected == girder.corrected_sensors(state.histories.strikes_of(name))
       and standings.size == girder.sensors.size
       and if state.is_valid() {
         every i, standing in standings {
@@ -111,6 +112,11 @@ fn respond(line: [u8], role: Role, edit calls: Calls) -> Text {
   // Readings are only confirmed by the receipt of a change that has been saved.
   claim before messages.receipt(receipt) {
     saved_state.Database<State>.change<Receipt>(_, _) returned receipt
+  }
+
+  // So is a strike or a restore.
+  claim before messages.total(total) {
+    saved_state.Database<State>.change<DegreeMinutes>(_, _) returned total
   }
 
   request = protocol.parse(line)
@@ -131,10 +137,16 @@ fn respond(line: [u8], role: Role, edit calls: Calls) -> Text {
       )
       messages.receipt(receipt)
     }
+    :correct(girder, sensor, correction) => {
+      total =
+        database.change(rules.no_caller(), (state, _) => state.correct(girder, sensor, correction))
+      messages.total(total)
+    }
     :status(name) => {
       state = database.state()
       girder = state.girder(name) else fail Rejection.no_such_girder
-      messages.status(state.mix_of(girder), state.standings(name, girder))
+      corrected = girder.corrected_sensors(state.histories.strikes_of(name))
+      messages.status(state.mix_of(girder), state.standings(name, girder), corrected)
     }
     :wait(id, call) => {
       calls.start(database.state(), id, call)
