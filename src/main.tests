@@ -821,6 +821,81 @@ test "a sensor may have 64 spans" {
   })
 }
 
+test "a restore completes an open call, which then shows no strike" {
+  with_stuck_edge(() => {
+    expect correct("STRIKE a edge 07:00 onward") == "OK maturity=0"
+    expect send("ann", "WAIT lift a strength>=18")
+      == "OK\nFORECAST lift unknown sensor=edge why=no_readings"
+    expect correct("RESTORE a edge 07:00 onward") == "OK maturity=4800"
+    lines = receive("ann")
+    expect lines.starts_with("SENSOR lift core")
+    expect lines.ends_with("READY lift {at("08:00")} strength=24.00 weakest=core")
+  })
+}
+
+test "a spare stands in for a sensor that never reported" {
+  with_girder(() => {
+    _ = record("core", "06:00=60 06:10=60")
+    expect correct("STRIKE g edge 05:00 onward air") == "OK maturity=0"
+    expect completed(send("ann", "WAIT lift g strength>=1")) == []
+    _ = record("air", "06:00=60 06:10=60")
+    expect completed(receive("ann")) == ["lift"]
+  })
+}
+
+test "a reading that was dated by a fast clock holds up calls only where it's counted" {
+  with_girder(() => {
+    set_clock("20:00")
+    for sensor in ["core", "edge", "air"] { _ = record(sensor, "06:00=60 06:10=60 20:00=20") }
+
+    set_clock("08:00")
+    expect correct("STRIKE g core 20:00 20:00") == "OK maturity=600"
+    expect correct("STRIKE g edge 20:00 20:00 air") == "OK maturity=600"
+    expect send("ann", "WAIT lift g strength>=1")
+      == "OK\nFORECAST lift unknown sensor=edge why=in_the_future"
+    expect correct("STRIKE g air 20:00 20:00") == "OK maturity=600"
+    expect receive("ann").ends_with("strength=1.00 weakest=core corrected=core,edge,air")
+  })
+}
+
+test "strikes, readings and a call that arrive at once come to the same in any order" {
+  with_stuck_edge(() => {
+    expect correct("STRIKE a edge 07:40 onward") == "OK maturity=800"
+    requests = [
+      dated("STRIKE a edge 07:40 onward backup"),
+      dated("STRIKE a backup 07:55 08:00 core"),
+      readings("edge", "07:50=120", "a"),
+      readings("backup", "07:50=60", "a"),
+      "WAIT lift a strength>=15",
+    ]
+
+    for i in 0..5 { log_in_as_plant("client-{i}") }
+    replies = simulate(only: [], () => tasks.map_index(5, i => send("client-{i}", requests[i])))
+    expect send("ann", "STATUS a").contains(" maturity=core:4200,edge:2250,backup:2600 ")
+
+    lines = "{replies[4]}\n{receive("client-4")}"
+    expect completed(lines) == ["lift"]
+    expect lines.contains("STRIKE lift edge {at("07:40")} onward spare=backup\n")
+    expect not lines.lines().any(line => line.starts_with("READING") and line.contains(" 120.0"))
+  })
+}
+
+test "whatever fails, a confirmed strike is kept with all of its totals, and can be sent again" {
+  with_stuck_edge(() => {
+    expect correct("STRIKE a edge 07:40 onward backup") == "OK maturity=2700"
+    before = send("plant", "STATUS a")
+    after = "OK strength=11.33 weakest=edge maturity=core:4200,edge:1700,backup:1400"
+    reply = simulate(() => correct("STRIKE a backup 08:00 onward"))
+
+    log_in_as_plant("again")
+    status = send("again", "STATUS a")
+    expect status == "{after} corrected=edge,backup"
+      or (status == before and not reply.starts_with("OK"))
+    expect correct("STRIKE a backup 08:00 onward", "again") == "OK maturity=1400"
+    expect send("again", "STATUS a") == "{after} corrected=edge,backup"
+  })
+}
+
 // ## The server against a model
 
 fn draw_girder(edit rng: random.Rng, name: Str) -> model.Girder {
@@ -863,6 +938,26 @@ fn draw_call(edit rng: random.Rng, id: Str, girder: Size, most: Int) -> model.Ca
   }
 }
 
+// Spans begin and end where most readings are, and a few are backward or their own spare.
+fn draw_correction(edit rng: random.Rng) -> model.Correction {
+  is_strike = rng.below(3) != 0
+  from = 50 + 10 * rng.below(9)
+  model.Correction {
+    is_strike,
+    sensor: model.sensors[rng.below(3)],
+    from,
+    to: if rng.below(5) == 0 { none } else { from + [-1, 0, 0, 10, 10, 20, 30][rng.below(7)] },
+    spare: if is_strike and rng.below(4) != 0 { model.sensors[rng.below(3)] } else { none },
+  }
+}
+
+fn correction_request(correction: model.Correction, girder: Str) -> Text {
+  command = if correction.is_strike { "STRIKE" } else { "RESTORE" }
+  to = correction.to.map(minute => model.timestamp(minute)) else "onward"
+  span = "{model.timestamp(correction.from)} {to}"
+  "{command} {girder} {correction.sensor} {span} {correction.spare else ""}"
+}
+
 fn define(girder: model.Girder) {
   curve = girder.mix.curve.map(point => "{point.0}:{model.megapascals(point.1)}").join(" ")
   settings = "{model.degrees(girder.mix.datum)} {girder.mix.max_gap} {curve}"
@@ -883,12 +978,19 @@ test "the server agrees with a model, for two girders of drawn mixes" (seed: u64
   var open = List<model.Call>()
   with_server(() => {
     for girder in girders { define(girder) }
-    for step in 0..48 {
+    for step in 0..64 {
       now = 120 + step / 2
       set_clock("08:{(now - 120).zero_pad(2)}")
       which: Size = rng.below(2)
       edit girder = girders[which]
-      news = if rng.below(4) == 0 {
+
+      // The second girder is never corrected, so it has to answer as if there were no strikes.
+      news = if which == 0 and rng.below(3) == 0 {
+        correction = draw_correction(edit rng)
+        expect send("plant", correction_request(correction, girder.name))
+          == girder.correct(correction)
+        receive("ann")
+      } else if rng.below(4) == 0 {
         call = draw_call(edit rng, "call-{step}", which, girder.mix.curve[2].1)
         open.push(call)
         lines = send("ann", wait_request(call, girder.name))

@@ -3,14 +3,28 @@
 
 pub data Mix { datum: Int, max_gap: Int, curve: List<(Int, Int)> }
 pub data Reading { sensor: Text, minute: Int, tenths: Int }
-pub data Girder { name: Text, mix: Mix, cast_at: Int, readings: List<Reading> = [] }
 pub data Call { id: Text, girder: Size, min_strength: Int, max_tenths: Int? }
+
+// A `to` of none is onward.
+pub data Correction { is_strike: Bool, sensor: Text, from: Int, to: Int?, spare: Text? }
+
+pub data Girder {
+  name: Text,
+  mix: Mix,
+  cast_at: Int,
+  readings: List<Reading> = [],
+  corrections: List<Correction> = [],
+}
 
 // Every girder has these sensors, and "air", which isn't required.
 const required: List<Text> = ["core", "edge"]
+pub const sensors: List<Text> = ["core", "edge", "air"]
 
-pub fn timestamp(minute: Int) -> Text {
-  "2027-01-09T{(6 + minute / 60).zero_pad(2)}:{(minute % 60).zero_pad(2)}:00Z"
+pub fn timestamp(minute: Int) -> Text { exact_timestamp(60 * minute) }
+
+fn exact_timestamp(second: Int) -> Text {
+  parts = [6 + second / 3600, second / 60 % 60, second % 60].map(part => part.zero_pad(2))
+  "2027-01-09T{parts.join(":")}Z"
 }
 
 pub fn degrees(tenths: Int) -> Text {
@@ -45,14 +59,39 @@ pub fn Girder.record(edit self, readings: [Reading], now: Int) -> Text {
   "{reply} out_of_range={out_of_range} in_the_future={in_the_future}"
 }
 
+pub fn Girder.correct(edit self, correction: Correction) -> Text {
+  if correction.to is some(to) and to < correction.from { return "ERR bad_span" }
+  if correction.spare == correction.sensor { return "ERR bad_spare" }
+  @corrections.push(correction)
+  "OK maturity={@maturity(correction.sensor)}"
+}
+
 pub fn Girder.status(self) -> Text {
   totals = "core:{@maturity("core")},edge:{@maturity("edge")},air:{@maturity("air")}"
-  "OK {@strength_words()} maturity={totals}"
+  "OK {@strength_words()} maturity={totals}{@corrected_words()}"
 }
 
 // Returns the lines that complete the call, or none if it has to wait.
 pub fn Girder.completion(self, call: Call, now: Int) -> List<Text>? {
   var lines = List<Text>()
+  for sensor in sensors {
+    for span in @spans(sensor) {
+      to = span.to.map(second => exact_timestamp(second)) else "onward"
+      spare = span.spare.map(name => " spare={name}") else ""
+      lines.push("STRIKE {call.id} {sensor} {exact_timestamp(span.from)} {to}{spare}")
+      struck = @readings.filter(reading => {
+        second = 60 * reading.minute
+        reading.sensor == sensor and span.from <= second <= (span.to else second)
+      })
+
+      for (minute, coldest, warmest) in by_minute(struck) {
+        start = "STRUCK {call.id} {sensor} {timestamp(minute)}"
+        lines.push("{start} {degrees(coldest)}")
+        if warmest != coldest { lines.push("{start} {degrees(warmest)}") }
+      }
+    }
+  }
+
   for sensor in required {
     history = @history(sensor)
     (latest_minute, _, latest_warmest) = try history.last()
@@ -67,12 +106,13 @@ pub fn Girder.completion(self, call: Call, now: Int) -> List<Text>? {
     lines.push("SENSOR {call.id} {sensor} {totals}")
     for (minute, coldest, warmest) in history {
       start = "READING {call.id} {sensor} {timestamp(minute)}"
-      lines.push("{start} {degrees(coldest)}")
-      if warmest != coldest { lines.push("{start} {degrees(warmest)}") }
+      end = @strike_at(sensor, 60 * minute)?.spare.map(spare => " from={spare}") else ""
+      lines.push("{start} {degrees(coldest)}{end}")
+      if warmest != coldest { lines.push("{start} {degrees(warmest)}{end}") }
     }
   }
 
-  lines.push("READY {call.id} {timestamp(now)} {@strength_words()}")
+  lines.push("READY {call.id} {timestamp(now)} {@strength_words()}{@corrected_words()}")
   lines
 }
 
@@ -81,13 +121,58 @@ fn Girder.strength_words(self) -> Text {
   "strength={megapascals(@mix.strength(@maturity(weakest)))} weakest={weakest}"
 }
 
-// Each minute that has readings, in order, with the coldest and the warmest of them.
+fn Girder.corrected_words(self) -> Text {
+  corrected = sensors.filter(sensor => @spans(sensor).size > 0)
+  if corrected.size > 0 { " corrected={corrected.join(",")}" } else { "" }
+}
+
+// The last request for that second, if it was a strike.
+fn Girder.strike_at(self, sensor: Str, second: Int) -> Correction? {
+  last = try @corrections.last_where(each => {
+    each.sensor == sensor and 60 * each.from <= second <= (each.to.map(to => 60 * to) else second)
+  })
+
+  if last.is_strike { last } else { none }
+}
+
+// Its times are in seconds.
+data Span { from: Int, to: Int?, spare: Text? }
+
+fn Girder.spans(self, sensor: Str) -> List<Span> {
+  // Nothing changes but at the start of a request's span, or just after its end.
+  starts = @corrections.map(each => 60 * each.from)
+  ends = @corrections.filter_map(each => each.to.map(to => 60 * to + 1))
+  var spans = List<Span>()
+  for second in (starts + ends).sorted() {
+    strike = @strike_at(sensor, second)
+    if spans.last() is some(last) and last.to is none {
+      if strike is some(next) and next.spare == last.spare { continue }
+      spans[spans.size - 1].to = second - 1
+    }
+
+    if strike is some(next) {
+      spans.push(Span { from: second, to: none, spare: next.spare })
+    }
+  }
+
+  spans
+}
+
 fn Girder.history(self, sensor: Str) -> List<(Int, Int, Int)> {
-  own = @readings.filter(reading => reading.sensor == sensor)
-  var minutes = own.map(reading => reading.minute).sorted()
+  by_minute(@readings.filter(reading => {
+    second = 60 * reading.minute
+    @strike_at(reading.sensor, second) is none
+      and (reading.sensor == sensor or @strike_at(sensor, second)?.spare == reading.sensor)
+  }))
+}
+
+// Each minute that has readings, in order, with the coldest and the warmest of them.
+fn by_minute(readings: [Reading]) -> List<(Int, Int, Int)> {
+  var minutes = readings.map(reading => reading.minute).sorted()
   minutes.dedup()
   minutes.map(minute => {
-    tenths = own.filter(reading => reading.minute == minute).map(reading => reading.tenths).sorted()
+    tenths =
+      readings.filter(reading => reading.minute == minute).map(reading => reading.tenths).sorted()
     (minute, tenths[0], tenths[tenths.size - 1])
   })
 }
