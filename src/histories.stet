@@ -196,13 +196,15 @@ fn Histories.last_counted(self, girder: Name, sensor: Name, end: Int) -> Sample?
   claim result == @between(:counted, girder, sensor, 0, end + 1).last()
 
   strikes = @strikes_of(girder)
-  var time = end
+  var time = end, found = Map<Name, Sample?>()  // as in `first_counted`
   while time >= 0 {
     stretch = strikes.stretch_at(sensor, time)
-    if stretch.source is some(source)
-        and @last_saved(girder, source, time) is some(sample)
-        and sample.time >= stretch.period.from {
-      return sample
+    if stretch.source is some(source) {
+      if not found.has(source) or (found[source] is some(passed) and passed.time > time) {
+        found.put(source, @last_saved(girder, source, time))
+      }
+
+      if found[source] is some(sample) and sample.time >= stretch.period.from { return sample }
     }
 
     time = stretch.period.from - 1
@@ -216,14 +218,17 @@ fn Histories.first_counted(self, girder: Name, sensor: Name, start: Int) -> Samp
   require 0 <= start <= end_of_time
   claim result == @between(:counted, girder, sensor, start, end_of_time).first()
 
+  // Many stretches in a row may be empty, so each source's next sample is kept until it's passed.
   strikes = @strikes_of(girder)
-  var time = start
+  var time = start, found = Map<Name, Sample?>()
   while time < end_of_time {
     stretch = strikes.stretch_at(sensor, time)
-    if stretch.source is some(source)
-        and @first_saved(girder, source, time) is some(sample)
-        and sample.time <= stretch.period.to {
-      return sample
+    if stretch.source is some(source) {
+      if not found.has(source) or (found[source] is some(passed) and passed.time < time) {
+        found.put(source, @first_saved(girder, source, time))
+      }
+
+      if found[source] is some(sample) and sample.time <= stretch.period.to { return sample }
     }
 
     time = stretch.period.to + 1
