@@ -30,8 +30,10 @@ pub fn Records.runs(self, sensor: Name) -> List<Run> {
 pub fn Records.counted_history(self, sensor: Name) -> History {
   claim result == @counted(sensor)
 
+  runs = @runs(sensor)
   var samples = List<Sample>()
-  for run in @runs(sensor) { samples.extend(run.samples) }
+  samples.reserve(runs.sum(run => run.samples.size))  // With many spares, growing would be costly.
+  for run in runs { samples.extend(run.samples) }
   samples
 }
 

@@ -1,7 +1,7 @@
 #!/usr/bin/env python3
 """Runs the built server on real sockets, at the largest sizes that it allows.
 
-The test runner sets PROGRAM and PORT. A number of sensors may be given, up to 16. Each one gets a
+The test runner sets PROGRAM and PORT. A number of sensors may be given, from 2 to 16. Each one gets a
 full history, which takes a few seconds.
 """
 import os
@@ -10,6 +10,7 @@ import socket
 import subprocess
 import sys
 import time
+from collections import defaultdict
 from concurrent.futures import ThreadPoolExecutor
 from fractions import Fraction
 from itertools import islice
@@ -17,7 +18,7 @@ from itertools import islice
 PORT = int(os.environ["PORT"])
 TOKENS = {"plant": "the-plant-token-0123", "ann": "a-supervisor-token-4567"}
 SENSORS = [f"s{i}" for i in range(int(sys.argv[1]) if len(sys.argv) > 1 else 2)]
-MAX_READINGS, MAX_POINTS, MAX_CALLS = 100_000, 256, 256
+MAX_READINGS, MAX_POINTS, MAX_CALLS, MAX_SPANS = 100_000, 256, 256, 64
 DATUM, MAX_GAP_MINUTES = -10, 2
 CAST_AT = int(time.time()) - 200 * 86_400
 LONGEST_NAME = "n" * 64
@@ -70,7 +71,7 @@ def make_history(rng):
 
 def degree_minutes(history):
     total = Fraction(0)
-    for (start, first), (end, second) in zip(history, history[1:]):
+    for (start, first, *_), (end, second, *_) in zip(history, history[1:]):
         if end - start <= MAX_GAP_MINUTES * 60:
             total += Fraction(end - start, 60) * max(Fraction(first + second, 20) - DATUM, 0)
     return int(total)
@@ -103,6 +104,56 @@ def check_completion(client, histories, totals):
     ready = client.next_line()
     assert ready.startswith("READY lift "), ready
     assert ready.endswith(f" strength={strengths[weakest]} weakest={weakest}"), ready
+
+
+def check_spare_stands_in(plant, histories):
+    """Every sensor but the last borrows from it, in as many spans as a sensor may have."""
+    *borrowers, spare = SENSORS
+    # Each span is the first half of a period, and the periods cover the longest history.
+    period = 130 * MAX_READINGS // MAX_SPANS
+    spans = [(CAST_AT + i * period, CAST_AT + i * period + period // 2) for i in range(MAX_SPANS)]
+
+    def is_struck(reading):
+        return (reading[0] - CAST_AT) % period <= period // 2
+
+    lent = [(*reading, f" from={spare}") for reading in histories[spare] if is_struck(reading)]
+    counted = {spare: [(*reading, "") for reading in histories[spare]]}
+    expected = []
+    for sensor in borrowers:
+        struck = defaultdict(list)
+        for reading in filter(is_struck, histories[sensor]):
+            line = f"STRUCK lift {sensor} {words(reading)}"
+            struck[(reading[0] - CAST_AT) // period].append(line)
+        for i, (start, end) in enumerate(spans):
+            span = f"{sensor} {timestamp(start)} {timestamp(end)}"
+            reply = plant.ask(f"STRIKE g {span} {spare}")
+            expected += [f"STRIKE lift {span} spare={spare}", *struck[i]]
+        own = [(*reading, "") for reading in histories[sensor] if not is_struck(reading)]
+        counted[sensor] = sorted(own + lent)
+        assert reply == f"OK maturity={degree_minutes(counted[sensor])}", reply
+
+    # Struck readings still take room.
+    assert plant.ask(f"READINGS g s0 {timestamp(time.time())} 20") == "ERR too_many_readings"
+
+    # A full line of warmer readings reaches every borrower, and changes no total.
+    warmer = {reading[0] for reading in lent[::len(lent) // 2000][:2000]}
+    readings = " ".join(words((seconds, 1200)) for seconds in warmer)
+    assert plant.ask(f"READINGS g {spare} {readings}").startswith("OK")
+
+    assert plant.ask("WAIT lift g strength>=0") == "OK"
+    for line in expected:
+        assert plant.next_line() == line
+    for sensor in SENSORS:
+        assert plant.next_line().endswith(f" maturity={degree_minutes(counted[sensor])}")
+        for seconds, tenths, end in counted[sensor]:
+            is_doubled = seconds in warmer and (end or sensor == spare)
+            for each in [tenths, 1200] if is_doubled else [tenths]:
+                assert plant.next_line() == f"READING lift {sensor} {words((seconds, each))}{end}"
+    assert plant.next_line().endswith(f" corrected={','.join(borrowers)}")
+
+    for sensor in borrowers:
+        reply = plant.ask(f"RESTORE g {sensor} {timestamp(0)} onward")
+        assert reply == f"OK maturity={degree_minutes(histories[sensor])}", reply
 
 
 def record_under_longest_names(plant):
@@ -173,6 +224,7 @@ def main():
         server.wait()
         server = start_server()
         check_completion(Client("ann"), histories, totals)
+        check_spare_stands_in(Client("plant"), histories)
 
         server.terminate()
         assert server.wait(30) == 0
