@@ -1,0 +1,75 @@
+#!/usr/bin/env python3
+"""Opens data folders that earlier servers wrote. Each is in data/, without its empty `room` files.
+
+old_curve.tar.gz has a mix which can no longer be defined. The server at commit 051cfee saved it for:
+
+    MIX old 0 30 0:25 9000:40
+    GIRDER g old 2026-01-09T06:00:00Z core
+
+old_readings.tar.gz has running totals from before there were strikes. The server at commit d581f29
+saved it for these requests, whose times are on 2026-01-09:
+
+    MIX m 0 30 0:0 3000:20 9000:40
+    GIRDER g m 07:00 edge backup?
+    READINGS g edge 07:00 40 07:20 40 07:40 120
+    READINGS g backup 07:20 30 07:40 50
+"""
+import os
+import socket
+import subprocess
+from pathlib import Path
+
+PORT = int(os.environ["PORT"])
+TOKEN = "the-plant-token-0123"
+
+# Each request, and how the lines that follow it begin.
+OLD_CURVE = [
+    (f"LOGIN {TOKEN}", ["OK role=plant\n"]),
+    ("STATUS g", ["OK strength=25.00 weakest=core maturity=core:0\n"]),
+    ("GIRDER h old 2026-01-09T06:00:00Z core", ["OK\n"]),
+    ("READINGS h core 2026-01-09T06:00:00Z 20", ["OK maturity=0 before_cast=0\n"]),
+    ("WAIT c h strength>=25", [
+        "OK\n",
+        "SENSOR c core strength=25.00 maturity=0\n",
+        "READING c core 2026-01-09T06:00:00Z 20.0\n",
+        "READY c ",
+    ]),
+    ("MIX old 0 30 0:25 9000:40", ["ERR bad_curve\n"]),
+]
+
+OLD_READINGS = [
+    (f"LOGIN {TOKEN}", ["OK role=plant\n"]),
+    ("STATUS g", ["OK strength=16.00 weakest=edge maturity=edge:2400,backup:800\n"]),
+    ("WAIT c g strength>=17", ["OK\n", "FORECAST c unknown sensor=edge why=silent\n"]),
+    ("CANCEL c", ["OK\n"]),
+    ("READINGS g backup 2026-01-09T07:30:00Z 60", ["OK maturity=1000 before_cast=0\n"]),
+    ("STRIKE g edge 2026-01-09T07:40:00Z onward backup", ["OK maturity=1700\n"]),
+    ("RESTORE g edge 2026-01-09T07:40:00Z onward", ["OK maturity=2400\n"]),
+]
+
+
+def check(name, exchanges):
+    os.mkdir(name)
+    archive = Path(__file__).parent / f"data/{name}.tar.gz"
+    subprocess.run(["tar", "-xzf", archive, "-C", name], check=True)
+    server = subprocess.Popen(
+        [os.environ["PROGRAM"], "--listen", f"127.0.0.1:{PORT}", "--data", f"{name}/data"],
+        env={**os.environ, "TOKENS": f"plant:{TOKEN}"},
+        stdout=subprocess.PIPE,
+    )
+    try:
+        assert server.stdout.readline().startswith(b"listening on")
+        client = socket.create_connection(("127.0.0.1", PORT), timeout=60)
+        lines = client.makefile()
+        for request, starts in exchanges:
+            client.sendall(f"{request}\n".encode())
+            for start in starts:
+                line = lines.readline()
+                assert line.startswith(start), (request, line)
+    finally:
+        server.kill()
+        server.wait()
+
+
+check("old_curve", OLD_CURVE)
+check("old_readings", OLD_READINGS)
