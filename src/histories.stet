@@ -40,6 +40,10 @@ pub fn Histories.tally(self, girder: Name, sensor: Name) -> Tally {
 }
 
 pub fn Histories.strikes_of(self, girder: Name) -> Frozen<Strikes> {
+  claim every sensor: Name {
+    every time: UnixTime { result.source(sensor, time) == @source(girder, sensor, time) }
+  }
+
   @strikes.get(girder) else Frozen.of(Strikes.new())
 }
 
@@ -78,7 +82,7 @@ pub fn Histories.history(self, girder: Name, sensor: Name) -> History {
   }
 
   history: History = samples
-  proof histories_with_the_same_samples_are_equal(history, @saved(girder, sensor))
+  proof maturity.histories_with_the_same_samples_are_equal(history, @saved(girder, sensor))
   history
 }
 
@@ -104,6 +108,7 @@ pub fn Histories.record(edit self, girder: Name, sensor: Name, mix: Mix, reading
     fails == (old @samples.row(at) is none and (old self).saved(girder, sensor).size >= 100_000)
   }
 
+  spec before = self
   key = (girder, sensor, reading.time)
   known = @samples.get(key)
   sample = Sample { time: reading.time, temperatures: maturity.merge(known, reading.celsius) }
@@ -115,7 +120,40 @@ pub fn Histories.record(edit self, girder: Name, sensor: Name, mix: Mix, reading
   }
 
   @samples.put(key, sample.temperatures)
-  for name in @strikes_of(girder).counting(sensor, reading.time) {
+  proof @only_one_second_changed(before, girder, sensor, mix, reading.time)
+  @count(girder, sensor, mix, sample, known)
+}
+
+// Updates the tallies for a sample of this sensor's that has just been saved in place of `known`.
+fn Histories.count(
+  edit self,
+  girder: Name,
+  sensor: Name,
+  mix: Mix,
+  sample: Sample,
+  known: Temperatures?,
+) {
+  proved require @saved_at(girder, sensor, sample.time) == sample.temperatures
+  claim @differs_only_in_totals(old self, girder)
+  claim every name: Name {
+    if (old self).source(girder, name, sample.time) != sensor {
+      @tally(girder, name) == (old self).tally(girder, name)
+    } else if (old self).counted_instead(girder, name, mix, sample.time, known) {
+      @tally(girder, name).sums_up(mix, (old self).counted(girder, name))
+    }
+  }
+
+  counting = @strikes_of(girder).counting(sensor, sample.time)
+  for name in counting {
+    invariant @differs_only_in_totals(old self, girder)
+    invariant every other: Name {
+      if _rest.has(other) or not counting.has(other) {
+        @tally(girder, other) == (old self).tally(girder, other)
+      } else if (old self).counted_instead(girder, other, mix, sample.time, known) {
+        @tally(girder, other).sums_up(mix, (old self).counted(girder, other))
+      }
+    }
+
     @tallies.put((girder, name), @tally_with(girder, name, mix, sample, known))
   }
 }
@@ -129,6 +167,12 @@ fn Histories.tally_with(
   sample: Sample,
   known: Temperatures?,
 ) -> Tally {
+  proved require @counted_at(girder, sensor, sample.time) == sample.temperatures
+  claim result.sample_count == @tally(girder, sensor).sample_count
+  claim if @counted_instead(girder, sensor, mix, sample.time, known) {
+    result.sums_up(mix, @counted(girder, sensor))
+  }
+
   spec earlier = @between(:counted, girder, sensor, 0, sample.time)
   spec later = @between(:counted, girder, sensor, sample.time + 1, end_of_time)
 
@@ -160,7 +204,7 @@ fn Histories.tally_with(
 
 // Changes a sensor's spans, and counts it and those that borrow from it again from scratch.
 pub fn Histories.correct(edit self, girder: Name, sensor: Name, mix: Mix, correction: Correction) {
-  claim identical(@samples, old @samples)
+  claim identical(@samples, old @samples) and @strikes.differs_only_at(old @strikes, girder)
   claim if succeeds {
     @strikes_of(girder).is_after((old self).strikes_of(girder), sensor, correction)
   }
@@ -173,14 +217,51 @@ pub fn Histories.correct(edit self, girder: Name, sensor: Name, mix: Mix, correc
   @strikes.put(girder, Frozen.of(strikes))
 
   affected = [sensor] + strikes.borrowers(sensor)
-  var records = Records { strikes, saved: Map() }
-  for name in strikes.with_spares(affected) { records.saved.put(name, @history(girder, name)) }
-  for name in affected {
+  proof @only_spans_changed(old self, girder, affected)
+  @recount(girder, affected, mix)
+}
+
+fn Histories.recount(edit self, girder: Name, sensors: [Name], mix: Mix) {
+  claim @differs_only_in_totals(old self, girder)
+  claim every name: Name {
+    if sensors.has(name) {
+      @tally(girder, name).sums_up(mix, (old self).counted(girder, name))
+    } else {
+      @tally(girder, name) == (old self).tally(girder, name)
+    }
+  }
+
+  strikes = @strikes_of(girder)
+  var records = Records { strikes: strikes.value, saved: Map() }
+  needed = strikes.with_spares(sensors)
+  for name in needed {
+    invariant identical(records.strikes, strikes.value)
+    invariant every other in needed { _rest.has(other) or @is_in(records, girder, other) }
+
+    records.saved.put(name, @history(girder, name))
+  }
+
+  prove every name in sensors { records.counted(name) == @counted(girder, name) } by {
+    @records_count_the_same(records, girder, name)
+  }
+
+  for done, name in sensors {
+    invariant @differs_only_in_totals(old self, girder)
+    invariant every other: Name {
+      if sensors[..done].has(other) {
+        @tally(girder, other).sums_up(mix, (old self).counted(girder, other))
+      } else {
+        @tally(girder, other) == (old self).tally(girder, other)
+      }
+    }
+
     @tallies.put((girder, name), @tally(girder, name).recounted(mix, records.counted_history(name)))
   }
 }
 
 fn Tally.recounted(self, mix: Mix, counted: History) -> Tally {
+  claim result.sums_up(mix, counted) and result.sample_count == @sample_count
+
   latest = counted.last() else return Tally { ..self, credit: 0, latest: none, trend_start: none }
   Tally {
     ..self,
@@ -198,6 +279,13 @@ fn Histories.last_counted(self, girder: Name, sensor: Name, end: Int) -> Sample?
   strikes = @strikes_of(girder)
   var time = end, found = Map<Name, Sample?>()  // as in `first_counted`
   while time >= 0 {
+    invariant -1 <= time <= end
+    invariant every other: UnixTime {
+      if time < other <= end { @counted_at(girder, sensor, other) is none }
+    }
+
+    invariant every source, sample in found { @is_last_saved(girder, source, sample, time) }
+
     stretch = strikes.stretch_at(sensor, time)
     if stretch.source is some(source) {
       if not found.has(source) or (found[source] is some(passed) and passed.time > time) {
@@ -222,6 +310,13 @@ fn Histories.first_counted(self, girder: Name, sensor: Name, start: Int) -> Samp
   strikes = @strikes_of(girder)
   var time = start, found = Map<Name, Sample?>()
   while time < end_of_time {
+    invariant start <= time <= end_of_time
+    invariant every other: UnixTime {
+      if start <= other < time { @counted_at(girder, sensor, other) is none }
+    }
+
+    invariant every source, sample in found { @is_first_saved(girder, source, sample, time) }
+
     stretch = strikes.stretch_at(sensor, time)
     if stretch.source is some(source) {
       if not found.has(source) or (found[source] is some(passed) and passed.time < time) {
@@ -238,26 +333,14 @@ fn Histories.first_counted(self, girder: Name, sensor: Name, start: Int) -> Samp
 }
 
 fn Histories.last_saved(self, girder: Name, sensor: Name, end: UnixTime) -> Sample? {
-  claim if result is some(sample) {
-    sample.time <= end and @saved_at(girder, sensor, sample.time) == sample.temperatures
-  }
-
-  claim every time: UnixTime {
-    if (result?.time else -1) < time <= end { @saved_at(girder, sensor, time) is none }
-  }
+  claim @is_last_saved(girder, sensor, result, end) and (result?.time else end) <= end
 
   proof keys_go_by_time(girder, sensor, end)
   first_sample(@samples.all().under((girder, sensor)).through((girder, sensor, end)).reversed())
 }
 
 fn Histories.first_saved(self, girder: Name, sensor: Name, start: UnixTime) -> Sample? {
-  claim if result is some(sample) {
-    sample.time >= start and @saved_at(girder, sensor, sample.time) == sample.temperatures
-  }
-
-  claim every time: UnixTime {
-    if start <= time < (result?.time else end_of_time) { @saved_at(girder, sensor, time) is none }
-  }
+  claim @is_first_saved(girder, sensor, result, start) and (result?.time else start) >= start
 
   proof keys_go_by_time(girder, sensor, start)
   first_sample(@samples.all().under((girder, sensor)).from((girder, sensor, start)))
@@ -304,13 +387,18 @@ pub spec fn Histories.saved(self, girder: Name, sensor: Name) -> [Sample] {
   @between(:saved, girder, sensor, 0, end_of_time)
 }
 
+pub spec fn Histories.source(self, girder: Name, sensor: Name, time: UnixTime) -> Name? {
+  strikes = @strikes.row(girder) else return sensor
+  strikes.source(sensor, time)
+}
+
 pub spec fn Histories.counted_at(
   self,
   girder: Name,
   sensor: Name,
   time: UnixTime,
 ) -> Temperatures? {
-  @saved_at(girder, try @strikes_of(girder).source(sensor, time), time)
+  @saved_at(girder, try @source(girder, sensor, time), time)
 }
 
 // A sample for each second that has a reading which counts for the sensor, in order.
@@ -351,6 +439,64 @@ pub spec fn Histories.matches_recount(self, girder: Name, mix: Mix) -> Bool {
   }
 }
 
+// Whether the sensor's tally would be right if `known` were what counted for that second.
+spec fn Histories.counted_instead(
+  self,
+  girder: Name,
+  sensor: Name,
+  mix: Mix,
+  time: UnixTime,
+  known: Temperatures?,
+) -> Bool {
+  earlier = @between(:counted, girder, sensor, 0, time)
+  later = @between(:counted, girder, sensor, time + 1, end_of_time)
+  temperatures = known else return @tally(girder, sensor).sums_up(mix, earlier + later)
+  @tally(girder, sensor).sums_up(mix, earlier + [Sample { time, temperatures }] + later)
+}
+
+spec fn Histories.differs_only_in_totals(self, other: Histories, girder: Name) -> Bool {
+  identical(@samples, other.samples)
+    and identical(@strikes, other.strikes)
+    and (every key: (Name, Name) {
+      key.0 == girder or @tallies.row(key) == other.tallies.row(key)
+    })
+    and every sensor: Name {
+      @tally(girder, sensor).sample_count == other.tally(girder, sensor).sample_count
+    }
+}
+
+// Whether `found` is saved, and the sensor has nothing after it up to and including `end`.
+spec fn Histories.is_last_saved(
+  self,
+  girder: Name,
+  sensor: Name,
+  found: Sample?,
+  end: Int,
+) -> Bool {
+  (if found is some(sample) {
+    @saved_at(girder, sensor, sample.time) == sample.temperatures
+  })
+    and every time: UnixTime {
+      if (found?.time else -1) < time <= end { @saved_at(girder, sensor, time) is none }
+    }
+}
+
+// Whether `found` is saved, and the sensor has nothing before it from `start` on.
+spec fn Histories.is_first_saved(
+  self,
+  girder: Name,
+  sensor: Name,
+  found: Sample?,
+  start: Int,
+) -> Bool {
+  (if found is some(sample) {
+    @saved_at(girder, sensor, sample.time) == sample.temperatures
+  })
+    and every time: UnixTime {
+      if start <= time < (found?.time else end_of_time) { @saved_at(girder, sensor, time) is none }
+    }
+}
+
 pub spec fn Histories.has_nothing_for(self, girder: Name) -> Bool {
   every sensor: Name {
     @saved(girder, sensor).is_empty()
@@ -372,6 +518,15 @@ pub spec fn Histories.has_kept_all_of(self, before: Histories) -> Bool {
         and kept.warmest >= was.warmest
     }
   }
+}
+
+// Whether `records` has all that's saved for the sensor.
+pub spec fn Histories.is_in(self, records: Records, girder: Name, sensor: Name) -> Bool {
+  records.saved.get(sensor) is some(history) and history == @saved(girder, sensor)
+}
+
+pub spec fn Histories.has_same_spans(self, other: Histories, girder: Name) -> Bool {
+  identical(@strikes.row(girder), other.strikes.row(girder))
 }
 
 pub spec fn Histories.agrees_on(self, other: Histories, girder: Name) -> Bool {

@@ -123,3 +123,13 @@ proof fn total_of_joined(mix: Mix, earlier: [Sample], later: [Sample]) {
 
   if later.size > 0 { total_of_joined(mix, earlier, later[..later.size - 1]) }
 }
+
+pub proof fn histories_with_the_same_samples_are_equal(a: [Sample], b: [Sample]) {
+  require every i in 1..a.size { a[i - 1].time < a[i].time }
+  require every i in 1..b.size { b[i - 1].time < b[i].time }
+  require every sample in a { b.has(sample) }
+  require every sample in b { a.has(sample) }
+  claim a == b
+
+  same_members_sorted(a, b, (first, second) => first.time < second.time)
+}

@@ -14,8 +14,25 @@ pub data Run { source: Name, samples: [Sample] }
 pub fn Records.runs(self, sensor: Name) -> List<Run> {
   from self
 
+  claim every sample: Sample {
+    (any run in result { run.samples.has(sample) }) == @counts(sensor, sample)
+  }
+
+  claim every run in result {
+    every sample in run.samples { @strikes.source(sensor, sample.time) == run.source }
+  }
+
   var runs = List<Run>(), time = 0
   while time <= strikes.onward {
+    invariant every sample: Sample {
+      (any run in runs { run.samples.has(sample) })
+        == (sample.time < time and @counts(sensor, sample))
+    }
+
+    invariant every run in runs {
+      every sample in run.samples { @strikes.source(sensor, sample.time) == run.source }
+    }
+
     stretch = @strikes.stretch_at(sensor, time)
     if stretch.source is some(source) {
       runs.push(Run { source, samples: @saved_in(source, Period { ..stretch.period, from: time }) })
@@ -33,13 +50,27 @@ pub fn Records.counted_history(self, sensor: Name) -> History {
   runs = @runs(sensor)
   var samples = List<Sample>()
   samples.reserve(runs.sum(run => run.samples.size))  // With many spares, growing would be costly.
-  for run in runs { samples.extend(run.samples) }
-  samples
+  for done, run in runs {
+    invariant every sample: Sample {
+      samples.has(sample) == any earlier in runs[..done] { earlier.samples.has(sample) }
+    }
+
+    samples.extend(run.samples)
+  }
+
+  history: History = samples
+  proof maturity.histories_with_the_same_samples_are_equal(history, @counted(sensor))
+  history
 }
 
 // The sensor's own samples in that period, struck or not.
 pub fn Records.saved_in(self, sensor: Name, period: Period) -> [Sample] {
   from self
+
+  claim every sample: Sample {
+    result.has(sample)
+      == (period.has(sample.time) and @saved.get(sensor) is some(history) and history.has(sample))
+  }
 
   history = @saved.get(sensor) else panic("the sensor's history was fetched")
   start = history.partition_point(sample => sample.time < period.from)

@@ -7,7 +7,7 @@ import ./maturity
 import ./mixes { Mix, NewMix }
 import ./readiness { Conditions }
 import ./rejection { Rejection }
-import ./strikes { Correction }
+import ./strikes { Correction, Period, Strikes }
 import ./units { DegreeMinutes, Name, UnixTime }
 
 pub type State {
@@ -137,6 +137,7 @@ pub fn State.record(edit self, name: Name, sensor: Name, batch: Batch, now: Unix
   }
 
   claim @histories.has_kept_all_of(old @histories)
+  claim every girder: Name { @histories.has_same_spans(old @histories, girder) }
 
   // Good readings are accepted while there's room for them, whatever comes with them.
   claim if (old self).is_valid() and (old self).must_accept(name, sensor, good) { succeeds }
@@ -156,6 +157,7 @@ pub fn State.record(edit self, name: Name, sensor: Name, batch: Batch, now: Unix
   prove in_concrete.size == good.count(reading => reading.time >= girder.cast_at)
   for done, reading in in_concrete {
     invariant if (old self).is_valid() { @is_valid() }
+    invariant every other: Name { @histories.has_same_spans(old @histories, other) }
     invariant if (old self).is_valid() {
       @histories.saved(name, sensor).size <= (old @histories).saved(name, sensor).size + done
     }
@@ -191,6 +193,10 @@ pub fn State.record(edit self, name: Name, sensor: Name, batch: Batch, now: Unix
 pub fn State.correct(edit self, name: Name, sensor: Name, correction: Correction) -> DegreeMinutes {
   claim if succeeds {
     @histories.strikes_of(name).is_after((old @histories).strikes_of(name), sensor, correction)
+  }
+
+  claim every other: Name {
+    other == name or @histories.has_same_spans(old @histories, other)
   }
 
   claim if succeeds and (old self).is_valid() { @is_valid() and result == @recount(name, sensor) }
@@ -313,21 +319,91 @@ pub proof fn bad_readings_add_nothing(
   claim state.has_gained(state, name, sensor, [])
 }
 
-// The same readings give the same total, in whatever order they come and however often.
+// With the same spans, the same readings give the same total, in whatever order they come and
+// however often. Only the readings of the sensor and its spares matter.
 pub proof fn repeats_and_order_leave_the_total_alone(
   start: State,
   one: State,
   another: State,
   name: Name,
   sensor: Name,
-  first: [Reading],
-  second: [Reading],
+  first: Map<Name, List<Reading>>,
+  second: Map<Name, List<Reading>>,
 ) {
-  require one.is_valid(), one.has_gained(start, name, sensor, first)
-  require another.is_valid(), another.has_gained(start, name, sensor, second)
-  require every reading in first { second.has(reading) }
-  require every reading in second { first.has(reading) }
+  require one.is_valid(), another.is_valid(), one.has_the_mix_and_spans_of(another, name)
+  require every time: UnixTime {
+    if one.histories.source(name, sensor, time) is some(source) {
+      first.get(source) is some(sent)
+        and second.get(source) is some(sent_again)
+        and one.has_gained(start, name, source, sent)
+        and another.has_gained(start, name, source, sent_again)
+        and (every reading in sent { sent_again.has(reading) })
+        and (every reading in sent_again { sent.has(reading) })
+    }
+  }
+
   claim one.maturity(name, sensor) == another.maturity(name, sensor)
 
   one.histories.same_rows_give_same_history(another.histories, name, sensor)
+}
+
+// Whatever the struck readings are, and however the spans came to be as they are, the totals are
+// the same and so are the calls that complete.
+pub proof fn only_the_spans_and_the_unstruck_readings_matter(
+  one: State,
+  another: State,
+  name: Name,
+  conditions: Conditions,
+  now: UnixTime,
+) {
+  require one.is_valid(), another.is_valid(), one.has_the_mix_and_spans_of(another, name)
+  require every sensor: Name {
+    every time: UnixTime {
+      one.histories.strikes_of(name).status(sensor, time) is :struck(_)
+        or one.histories.saved_at(name, sensor, time)
+          == another.histories.saved_at(name, sensor, time)
+    }
+  }
+
+  claim every sensor: Name { one.maturity(name, sensor) == another.maturity(name, sensor) }
+  claim one.justifies(name, conditions, now) == another.justifies(name, conditions, now)
+
+  prove every sensor: Name {
+    one.histories.counted(name, sensor) == another.histories.counted(name, sensor)
+  } by {
+    one.histories.same_rows_give_same_history(another.histories, name, sensor)
+  }
+}
+
+// Once all of a sensor's time is restored, its total is that of all its own saved readings.
+pub proof fn restoring_everything_undoes_every_strike(
+  state: State,
+  before: Strikes,
+  name: Name,
+  sensor: Name,
+  mix: Mix,
+) {
+  spec all_time = Period { from: 0, to: strikes.onward }
+
+  require state.is_valid(), state.own_mix(name) == mix
+  require state.histories.strikes_of(name).is_after(before, sensor, :restore(all_time))
+
+  claim state.maturity(name, sensor)
+    == maturity.total_earned(mix, state.histories.saved(name, sensor)) / 1200
+
+  maturity.histories_with_the_same_samples_are_equal(
+    state.histories.counted(name, sensor),
+    state.histories.saved(name, sensor),
+  )
+}
+
+spec fn State.has_the_mix_and_spans_of(self, other: State, name: Name) -> Bool {
+  @girders.row(name) == other.girders.row(name)
+    and @own_mix(name) == other.own_mix(name)
+    and every sensor: Name {
+      every time: UnixTime {
+        @histories.strikes_of(name).status(sensor, time)
+          == other.histories.strikes_of(name).status(sensor, time)
+      }
+    }
 }

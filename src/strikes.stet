@@ -21,6 +21,13 @@ pub type Spans = List<Span> where it.size <= max_spans and are_apart(it)
 
 pub type Correction = strike(Span) | restore(Period)
 
+fn Correction.period(self) -> Period {
+  match self {
+    :strike(span) => span.period
+    :restore(period) => period
+  }
+}
+
 // What the plant has said of one second of a sensor's time.
 pub type Status = own | struck(spare: Name?)
 
@@ -123,13 +130,26 @@ pub fn Strikes.correct(edit self, sensor: Name, correction: Correction) {
 }
 
 fn corrected(spans: [Span], correction: Correction) -> List<Span> {
-  period = match correction {
-    :strike(span) => span.period
-    :restore(restored) => restored
+  claim every time: UnixTime {
+    every spare: Name? {
+      covers(result, time, spare)
+        == if correction.period().has(time) {
+          correction is :strike(span) and span.spare == spare
+        } else {
+          covers(spans, time, spare)
+        }
+    }
   }
 
+  period = correction.period()
   var kept = List<Span>()
-  for span in spans {
+  for done, span in spans {
+    invariant every time: UnixTime {
+      every spare: Name? {
+        covers(kept, time, spare) == (time < period.from and covers(spans[..done], time, spare))
+      }
+    }
+
     if span.period.from < period.from {
       to = min(span.period.to, period.from - 1)
       kept.push(Span { ..span, period: Period { ..span.period, to } })
@@ -137,7 +157,16 @@ fn corrected(spans: [Span], correction: Correction) -> List<Span> {
   }
 
   if correction is :strike(span) { push_joined(edit kept, span) }
-  for span in spans {
+  spec earlier = kept
+  for done, span in spans {
+    invariant every time: UnixTime {
+      every spare: Name? {
+        covers(kept, time, spare)
+          == (covers(earlier, time, spare)
+            or (time > period.to and covers(spans[..done], time, spare)))
+      }
+    }
+
     if span.period.to > period.to {
       from = max(span.period.from, period.to + 1)
       push_joined(edit kept, Span { ..span, period: Period { ..span.period, from } })
@@ -148,6 +177,13 @@ fn corrected(spans: [Span], correction: Correction) -> List<Span> {
 }
 
 fn push_joined(edit spans: List<Span>, span: Span) {
+  claim every time: UnixTime {
+    every spare: Name? {
+      covers(spans, time, spare)
+        == (covers(old spans, time, spare) or (span.period.has(time) and span.spare == spare))
+    }
+  }
+
   if spans.last() is some(last) and can_join(last, span) {
     spans[spans.size - 1] = Span { ..span, period: Period { ..last.period, to: span.period.to } }
   } else {
@@ -203,5 +239,11 @@ spec fn Correction.status_after(self, before: Status, time: Int) -> Status {
     :strike(span) if span.period.from <= time <= span.period.to => :struck(span.spare)
     :restore(period) if period.from <= time <= period.to => :own
     else => before
+  }
+}
+
+spec fn covers(spans: [Span], time: Int, spare: Name?) -> Bool {
+  any span in spans {
+    span.period.from <= time <= span.period.to and span.spare == spare
   }
 }

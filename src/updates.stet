@@ -85,12 +85,45 @@ fn complete(state: Frozen<State>, call: Call, now: UnixTime) -> Completion? {
   girder = state.girder(call.girder) else panic("a girder is never removed")
   strikes = state.histories.strikes_of(call.girder)
   shown = girder.required_sensors().map(sensor => sensor.name) + girder.corrected_sensors(strikes)
-  var records = Records { strikes: strikes.value, saved: Map() }
-  for sensor in strikes.with_spares(shown) {
-    records.saved.put(sensor, fetch_history(state, call.girder, sensor))
+  records = fetch_records(state, call.girder, shown)
+  readiness.complete(call.conditions, state.mix_of(girder), girder, records, now)
+}
+
+// Fetches the histories of these sensors and their spares.
+fn fetch_records(state: Frozen<State>, girder: Name, sensors: [Name]) -> Records {
+  claim if succeeds {
+    identical(result.strikes, state.histories.strikes_of(girder).value)
   }
 
-  readiness.complete(call.conditions, state.mix_of(girder), girder, records, now)
+  claim if succeeds {
+    every sensor in sensors { state.histories.is_in(result, girder, sensor) }
+  }
+
+  claim if succeeds {
+    every sensor in sensors {
+      result.counted(sensor) == state.histories.counted(girder, sensor)
+    }
+  }
+
+  strikes = state.histories.strikes_of(girder)
+  var records = Records { strikes: strikes.value, saved: Map() }
+  needed = strikes.with_spares(sensors)
+  for sensor in needed {
+    invariant identical(records.strikes, strikes.value)
+    invariant every name in needed {
+      _rest.has(name) or state.histories.is_in(records, girder, name)
+    }
+
+    records.saved.put(sensor, fetch_history(state, girder, sensor))
+  }
+
+  prove every sensor in sensors {
+    records.counted(sensor) == state.histories.counted(girder, sensor)
+  } by {
+    state.histories.records_count_the_same(records, girder, sensor)
+  }
+
+  records
 }
 
 fn fetch_history(state: Frozen<State>, girder: Name, sensor: Name) -> History {
@@ -141,8 +174,7 @@ spec fn is_evidence_for(completion: Completion, name: Name, state: State, now: U
       if strikes.spans_of(sensor.name).size > 0 {
         completion.corrected.has(sensor.name)
           and completion.records.strikes.spans_of(sensor.name) == strikes.spans_of(sensor.name)
-          and completion.records.saved.get(sensor.name) is some(history)
-          and history == state.histories.saved(name, sensor.name)
+          and state.histories.is_in(completion.records, name, sensor.name)
       }
     }
 }

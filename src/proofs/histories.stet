@@ -27,16 +27,6 @@ spec fn bound(girder: Text, sensor: Text, time: UnixTime) -> store.Prefix<(Text,
 
 // ## Saved samples
 
-proof fn histories_with_the_same_samples_are_equal(a: [Sample], b: [Sample]) {
-  require every i in 1..a.size { a[i - 1].time < a[i].time }
-  require every i in 1..b.size { b[i - 1].time < b[i].time }
-  require every sample in a { b.has(sample) }
-  require every sample in b { a.has(sample) }
-  claim a == b
-
-  same_members_sorted(a, b, (first, second) => first.time < second.time)
-}
-
 proof fn Histories.same_rows_give_same_samples(
   self,
   other: Histories,
@@ -59,6 +49,72 @@ proof fn Histories.same_rows_give_same_samples(
   if start < end {
     @same_rows_give_same_samples(other, view, girder, sensor, start, end - 1)
   }
+}
+
+// What's left to do once a sample has been saved and has taken its room.
+proof fn Histories.only_one_second_changed(
+  self,
+  before: Histories,
+  girder: Name,
+  sensor: Name,
+  mix: Mix,
+  time: UnixTime,
+) {
+  require @samples.differs_only_at(before.samples, (girder, sensor, time))
+  require identical(@strikes, before.strikes), @saved_at(girder, sensor, time) is not none
+
+  spec known = before.saved_at(girder, sensor, time)
+
+  claim @saved(girder, sensor).size
+      == before.saved(girder, sensor).size + if known is none { 1 } else { 0 } by {
+    @same_around(before, :saved, girder, sensor, time)
+    @divides_at(:saved, girder, sensor, time)
+    before.divides_at(:saved, girder, sensor, time)
+  }
+
+  claim every other: (Name, Name) {
+    if other != (girder, sensor) { @saved(other.0, other.1) == before.saved(other.0, other.1) }
+  } by {
+    @same_rows_give_same_samples(before, :saved, other.0, other.1, 0, end_of_time)
+  }
+
+  claim every other: (Name, Name) {
+    if other.0 != girder or @source(girder, other.1, time) != sensor {
+      @counted(other.0, other.1) == before.counted(other.0, other.1)
+    }
+  } by {
+    @same_rows_give_same_samples(before, :counted, other.0, other.1, 0, end_of_time)
+  }
+
+  claim every name: Name {
+    if @source(girder, name, time) == sensor
+        and @tally(girder, name).sums_up(mix, before.counted(girder, name)) {
+      @counted_instead(girder, name, mix, time, known)
+    }
+  } by {
+    @same_around(before, :counted, girder, name, time)
+    before.divides_at(:counted, girder, name, time)
+  }
+}
+
+proof fn Histories.same_around(
+  self,
+  other: Histories,
+  view: View,
+  girder: Name,
+  sensor: Name,
+  time: UnixTime,
+) {
+  require every each: UnixTime {
+    each == time or @at(view, girder, sensor, each) == other.at(view, girder, sensor, each)
+  }
+
+  claim @between(view, girder, sensor, 0, time) == other.between(view, girder, sensor, 0, time)
+  claim @between(view, girder, sensor, time + 1, end_of_time)
+    == other.between(view, girder, sensor, time + 1, end_of_time)
+
+  @same_rows_give_same_samples(other, view, girder, sensor, 0, time)
+  @same_rows_give_same_samples(other, view, girder, sensor, time + 1, end_of_time)
 }
 
 // A history is what's before a second, what's saved for that second, and what's after it.
@@ -105,4 +161,41 @@ pub proof fn Histories.same_rows_give_same_history(
   claim @counted(girder, sensor) == other.counted(girder, sensor)
 
   @same_rows_give_same_samples(other, :counted, girder, sensor, 0, end_of_time)
+}
+
+// A copy of a girder's spans and saved samples gives the same counted ones.
+pub proof fn Histories.records_count_the_same(self, records: Records, girder: Name, sensor: Name) {
+  require every time: UnixTime {
+    records.strikes.source(sensor, time) == @source(girder, sensor, time)
+      and if @source(girder, sensor, time) is some(source) { @is_in(records, girder, source) }
+  }
+
+  claim records.counted(sensor) == @counted(girder, sensor)
+
+  maturity.histories_with_the_same_samples_are_equal(
+    records.counted(sensor),
+    @counted(girder, sensor),
+  )
+}
+
+// A change to one sensor's spans leaves alone what counts for those that don't borrow from it.
+proof fn Histories.only_spans_changed(self, before: Histories, girder: Name, affected: [Name]) {
+  require identical(@samples, before.samples), @strikes.differs_only_at(before.strikes, girder)
+  require every name: Name {
+    affected.has(name) or every time: UnixTime {
+      @source(girder, name, time) == before.source(girder, name, time)
+    }
+  }
+
+  claim every key: (Name, Name) { @saved(key.0, key.1) == before.saved(key.0, key.1) } by {
+    @same_rows_give_same_samples(before, :saved, key.0, key.1, 0, end_of_time)
+  }
+
+  claim every key: (Name, Name) {
+    if key.0 != girder or not affected.has(key.1) {
+      @counted(key.0, key.1) == before.counted(key.0, key.1)
+    }
+  } by {
+    @same_rows_give_same_samples(before, :counted, key.0, key.1, 0, end_of_time)
+  }
 }
