@@ -56,6 +56,7 @@ pub fn credit_of(mix: Mix, history: History) -> Credit {
 
   var credit = 0
   for i in 0..history.size {
+    // The loop adds the intervals in the order that `total_earned` does.
     invariant credit == total_earned(mix, history[..i])
 
     if i > 0 { credit += credit_between(mix, history[i - 1], history[i]) }

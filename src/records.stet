@@ -29,10 +29,6 @@ pub fn Records.runs(self, sensor: Name) -> List<Run> {
         == (sample.time < time and @counts(sensor, sample))
     }
 
-    invariant every run in runs {
-      every sample in run.samples { @strikes.source(sensor, sample.time) == run.source }
-    }
-
     stretch = @strikes.stretch_at(sensor, time)
     if stretch.source is some(source) {
       runs.push(Run { source, samples: @saved_in(source, Period { ..stretch.period, from: time }) })

@@ -109,7 +109,6 @@ fn fetch_records(state: Frozen<State>, girder: Name, sensors: [Name]) -> Records
   var records = Records { strikes: strikes.value, saved: Map() }
   needed = strikes.with_spares(sensors)
   for sensor in needed {
-    invariant identical(records.strikes, strikes.value)
     invariant every name in needed {
       _rest.has(name) or state.histories.is_in(records, girder, name)
     }

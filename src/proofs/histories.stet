@@ -69,7 +69,6 @@ proof fn Histories.only_one_second_changed(
       == before.saved(girder, sensor).size + if known is none { 1 } else { 0 } by {
     @same_around(before, :saved, girder, sensor, time)
     @divides_at(:saved, girder, sensor, time)
-    before.divides_at(:saved, girder, sensor, time)
   }
 
   claim every other: (Name, Name) {
