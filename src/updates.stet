@@ -133,6 +133,14 @@ fn fetch_history(state: Frozen<State>, girder: Name, sensor: Name) -> History {
 
 // READY comes last, so a client that has it has all of the spans and readings too.
 fn send_completion(edit connection: listener.Connection, id: Name, completion: Completion) {
+  claim before messages.ready(_, _) {
+    every sensor in completion.corrected {
+      every span in completion.records.strikes.spans_of(sensor) {
+        messages.strike(id, sensor, span) returned _
+      }
+    }
+  }
+
   for sensor in completion.corrected {
     for span in completion.records.strikes.spans_of(sensor) {
       connection.send(messages.strike(id, sensor, span))
