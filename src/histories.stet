@@ -13,6 +13,10 @@ import ./units { Celsius, Name, UnixTime }
 // A call completes with its sensors' whole histories, so they have to fit in memory.
 const max_samples_per_sensor = 100_000
 
+// Finding a reading's neighbors can take a look at the disk for each span. Once a request's
+// readings multiplied by the spans come to more than this, counting from scratch is quicker.
+const max_span_visits = 5_000
+
 pub data Reading { time: UnixTime, celsius: Celsius }
 
 // What a sensor's counted samples come to, and how much room its own take.
@@ -86,6 +90,42 @@ pub fn Histories.history(self, girder: Name, sensor: Name) -> History {
   history
 }
 
+pub fn Histories.record_all(edit self, girder: Name, sensor: Name, mix: Mix, readings: [Reading]) {
+  claim if succeeds { @has_merged(old self, girder, sensor, readings) }
+  claim @has_kept_all_of(old self) and identical(@strikes, old @strikes)
+  claim if succeeds and (old self).matches_recount(girder, mix) { @matches_recount(girder, mix) }
+  claim every other: Name { other == girder or @agrees_on(old self, other) }
+  claim if (old self).matches_recount(girder, mix)
+      and (old self).saved(girder, sensor).size + readings.size <= 100_000 {
+    succeeds
+  }
+
+  strikes = @strikes_of(girder)
+  affected = strikes.affected_by(sensor)
+  span_count = strikes.with_spares(affected).keys().sum(name => strikes.spans_of(name).size)
+  counts_later = readings.size * span_count > max_span_visits
+  spec stale = if counts_later { affected[..] } else { [] }
+  for done, reading in readings {
+    invariant @has_merged(old self, girder, sensor, readings[..done])
+    invariant identical(@strikes, old @strikes)
+    invariant every other: Name { other == girder or @agrees_on(old self, other) }
+    invariant @saved(girder, sensor).size <= (old self).saved(girder, sensor).size + done
+    invariant if (old self).matches_recount(girder, mix) {
+      @matches_recount_except(girder, mix, stale)
+    }
+
+    if counts_later {
+      spec before = self
+      _ = @save(girder, sensor, reading)
+      proof @only_one_second_changed(before, girder, sensor, reading.time)
+    } else {
+      @record(girder, sensor, mix, reading)
+    }
+  }
+
+  if counts_later { @recount(girder, affected, mix) }
+}
+
 // Takes a reading wherever it falls in the history, without reading the rest of that.
 pub fn Histories.record(edit self, girder: Name, sensor: Name, mix: Mix, reading: Reading) {
   // The reading is merged with what's saved for its second, and no other second changes.
@@ -95,7 +135,6 @@ pub fn Histories.record(edit self, girder: Name, sensor: Name, mix: Mix, reading
   }
 
   claim @samples.differs_only_at(old @samples, at)
-
   claim identical(@strikes, old @strikes)
 
   // The girder's tallies still equal a recount, and no other girder is affected.
@@ -109,19 +148,46 @@ pub fn Histories.record(edit self, girder: Name, sensor: Name, mix: Mix, reading
   }
 
   spec before = self
-  key = (girder, sensor, reading.time)
-  known = @samples.get(key)
+  known = @save(girder, sensor, reading)
   sample = Sample { time: reading.time, temperatures: maturity.merge(known, reading.celsius) }
-  if known == sample.temperatures { return }
-  if known is none {
-    tally = @tally(girder, sensor)
-    if tally.sample_count >= max_samples_per_sensor { fail Rejection.too_many_readings }
-    @tallies.put((girder, sensor), Tally { ..tally, sample_count: tally.sample_count + 1 })
+  proof @only_one_second_changed(before, girder, sensor, reading.time)
+  proof @tallies_are_one_second_behind(before, girder, sensor, mix, reading.time)
+  if known != sample.temperatures { @count(girder, sensor, mix, sample, known) }
+}
+
+// Saves a reading without counting it, and returns what was known of its second.
+fn Histories.save(edit self, girder: Name, sensor: Name, reading: Reading) -> Temperatures? {
+  spec at = (girder, sensor, reading.time)
+  spec was = old @samples.row(at)
+  claim if succeeds {
+    result == was and @samples.row(at) == maturity.merge(was, reading.celsius)
   }
 
-  @samples.put(key, sample.temperatures)
-  proof @only_one_second_changed(before, girder, sensor, mix, reading.time)
-  @count(girder, sensor, mix, sample, known)
+  claim @samples.differs_only_at(old @samples, at) and identical(@strikes, old @strikes)
+  claim if fails { identical(self, old self) }
+
+  // Only a new second takes room.
+  spec tally = (old self).tally(girder, sensor)
+  claim fails == (was is none and tally.sample_count >= 100_000)
+  claim @tallies.differs_only_at(old @tallies, (girder, sensor))
+  claim if succeeds {
+    @tally(girder, sensor).sample_count == tally.sample_count + (if was is none { 1 } else { 0 })
+      and @tally(girder, sensor).credit == tally.credit
+      and @tally(girder, sensor).latest == tally.latest
+  }
+
+  key = (girder, sensor, reading.time)
+  known = @samples.get(key)
+  temperatures = maturity.merge(known, reading.celsius)
+  if known == temperatures { return known }
+  if known is none {
+    own = @tally(girder, sensor)
+    if own.sample_count >= max_samples_per_sensor { fail Rejection.too_many_readings }
+    @tallies.put((girder, sensor), Tally { ..own, sample_count: own.sample_count + 1 })
+  }
+
+  @samples.put(key, temperatures)
+  known
 }
 
 // Updates the tallies for a sample of this sensor's that has just been saved in place of `known`.
@@ -216,7 +282,7 @@ pub fn Histories.correct(edit self, girder: Name, sensor: Name, mix: Mix, correc
   strikes.correct(sensor, correction)
   @strikes.put(girder, Frozen.of(strikes))
 
-  affected = [sensor] + strikes.borrowers(sensor)
+  affected = strikes.affected_by(sensor)
   proof @only_spans_changed(old self, girder, affected)
   @recount(girder, affected, mix)
 }
@@ -277,22 +343,18 @@ fn Histories.last_counted(self, girder: Name, sensor: Name, end: Int) -> Sample?
   claim result == @between(:counted, girder, sensor, 0, end + 1).last()
 
   strikes = @strikes_of(girder)
-  var time = end, found = Map<Name, Sample?>()  // as in `first_counted`
+  var time = end
   while time >= 0 {
     invariant -1 <= time <= end
     invariant every other: UnixTime {
       if time < other <= end { @counted_at(girder, sensor, other) is none }
     }
 
-    invariant every source, sample in found { @is_last_saved(girder, source, sample, time) }
-
     stretch = strikes.stretch_at(sensor, time)
-    if stretch.source is some(source) {
-      if not found.has(source) or (found[source] is some(passed) and passed.time > time) {
-        found.put(source, @last_saved(girder, source, time))
-      }
-
-      if found[source] is some(sample) and sample.time >= stretch.period.from { return sample }
+    if stretch.source is some(source)
+        and @last_saved(girder, source, time) is some(sample)
+        and sample.time >= stretch.period.from {
+      return sample
     }
 
     time = stretch.period.from - 1
@@ -306,24 +368,19 @@ fn Histories.first_counted(self, girder: Name, sensor: Name, start: Int) -> Samp
   require 0 <= start <= end_of_time
   claim result == @between(:counted, girder, sensor, start, end_of_time).first()
 
-  // Many stretches in a row may be empty, so each source's next sample is kept until it's passed.
   strikes = @strikes_of(girder)
-  var time = start, found = Map<Name, Sample?>()
+  var time = start
   while time < end_of_time {
     invariant start <= time <= end_of_time
     invariant every other: UnixTime {
       if start <= other < time { @counted_at(girder, sensor, other) is none }
     }
 
-    invariant every source, sample in found { @is_first_saved(girder, source, sample, time) }
-
     stretch = strikes.stretch_at(sensor, time)
-    if stretch.source is some(source) {
-      if not found.has(source) or (found[source] is some(passed) and passed.time < time) {
-        found.put(source, @first_saved(girder, source, time))
-      }
-
-      if found[source] is some(sample) and sample.time <= stretch.period.to { return sample }
+    if stretch.source is some(source)
+        and @first_saved(girder, source, time) is some(sample)
+        and sample.time <= stretch.period.to {
+      return sample
     }
 
     time = stretch.period.to + 1
@@ -333,14 +390,26 @@ fn Histories.first_counted(self, girder: Name, sensor: Name, start: Int) -> Samp
 }
 
 fn Histories.last_saved(self, girder: Name, sensor: Name, end: UnixTime) -> Sample? {
-  claim @is_last_saved(girder, sensor, result, end) and (result?.time else end) <= end
+  claim if result is some(sample) {
+    sample.time <= end and @saved_at(girder, sensor, sample.time) == sample.temperatures
+  }
+
+  claim every time: UnixTime {
+    if (result?.time else -1) < time <= end { @saved_at(girder, sensor, time) is none }
+  }
 
   proof keys_go_by_time(girder, sensor, end)
   first_sample(@samples.all().under((girder, sensor)).through((girder, sensor, end)).reversed())
 }
 
 fn Histories.first_saved(self, girder: Name, sensor: Name, start: UnixTime) -> Sample? {
-  claim @is_first_saved(girder, sensor, result, start) and (result?.time else start) >= start
+  claim if result is some(sample) {
+    sample.time >= start and @saved_at(girder, sensor, sample.time) == sample.temperatures
+  }
+
+  claim every time: UnixTime {
+    if start <= time < (result?.time else end_of_time) { @saved_at(girder, sensor, time) is none }
+  }
 
   proof keys_go_by_time(girder, sensor, start)
   first_sample(@samples.all().under((girder, sensor)).from((girder, sensor, start)))
@@ -430,11 +499,31 @@ pub spec fn merged(known: Temperatures?, readings: [Reading], time: UnixTime) ->
   if last.time == time { maturity.merge(earlier, last.celsius) } else { earlier }
 }
 
+// Whether these readings of the sensor's are all that has been saved since `before`.
+pub spec fn Histories.has_merged(
+  self,
+  before: Histories,
+  girder: Name,
+  sensor: Name,
+  readings: [Reading],
+) -> Bool {
+  every key: Key {
+    spec was = before.saved_at(key.0, key.1, key.2)
+    @saved_at(key.0, key.1, key.2)
+      == if key.0 == girder and key.1 == sensor { merged(was, readings, key.2) } else { was }
+  }
+}
+
 // Whether each of the girder's tallies is what its sensor's samples come to from scratch.
 pub spec fn Histories.matches_recount(self, girder: Name, mix: Mix) -> Bool {
+  @matches_recount_except(girder, mix, [])
+}
+
+// The `stale` sensors may have samples that are yet to be counted.
+spec fn Histories.matches_recount_except(self, girder: Name, mix: Mix, stale: [Name]) -> Bool {
   every sensor: Name {
     spec tally = @tally(girder, sensor)
-    tally.sums_up(mix, @counted(girder, sensor))
+    (stale.has(sensor) or tally.sums_up(mix, @counted(girder, sensor)))
       and tally.sample_count == @saved(girder, sensor).size
   }
 }
@@ -462,38 +551,6 @@ spec fn Histories.differs_only_in_totals(self, other: Histories, girder: Name) -
     })
     and every sensor: Name {
       @tally(girder, sensor).sample_count == other.tally(girder, sensor).sample_count
-    }
-}
-
-// Whether `found` is saved, and the sensor has nothing after it up to and including `end`.
-spec fn Histories.is_last_saved(
-  self,
-  girder: Name,
-  sensor: Name,
-  found: Sample?,
-  end: Int,
-) -> Bool {
-  (if found is some(sample) {
-    @saved_at(girder, sensor, sample.time) == sample.temperatures
-  })
-    and every time: UnixTime {
-      if (found?.time else -1) < time <= end { @saved_at(girder, sensor, time) is none }
-    }
-}
-
-// Whether `found` is saved, and the sensor has nothing before it from `start` on.
-spec fn Histories.is_first_saved(
-  self,
-  girder: Name,
-  sensor: Name,
-  found: Sample?,
-  start: Int,
-) -> Bool {
-  (if found is some(sample) {
-    @saved_at(girder, sensor, sample.time) == sample.temperatures
-  })
-    and every time: UnixTime {
-      if start <= time < (found?.time else end_of_time) { @saved_at(girder, sensor, time) is none }
     }
 }
 

@@ -153,3 +153,30 @@ test "restoring everything gives the tally that no strike would have" (steps: Li
     expect restored.tally("g", sensor) == untouched.tally("g", sensor)
   }
 }
+
+test "many readings among many spans come to what they would one at a time" (
+  steps: List<Step>,
+  which: Which,
+  arrivals: List<Arrival>,
+) {
+  var together = Histories.new()
+  for step in steps { together.run(step) }
+  for i in 0..48 {
+    span = Span { period: Period { from: 10_000 + 2 * i, to: 10_000 + 2 * i }, spare: none }
+    together.correct("g", sensors[which], slow_mix, :strike(span))
+  }
+
+  var one_at_a_time = copy together, readings = List<Reading>()
+  for arrival in arrivals {
+    reading = Reading { time: arrival.slot * 600, celsius: arrival.celsius }
+    one_at_a_time.record("g", sensors[which], slow_mix, reading)
+    readings.push(reading)
+  }
+
+  // Repeats take the request over the limit.
+  readings.grow_by(max_span_visits / 48, readings.last() else return)
+  together.record_all("g", sensors[which], slow_mix, readings)
+  for sensor in sensors {
+    expect together.tally("g", sensor) == one_at_a_time.tally("g", sensor)
+  }
+}

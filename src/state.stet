@@ -155,26 +155,7 @@ pub fn State.record(edit self, name: Name, sensor: Name, batch: Batch, now: Unix
   in_concrete = on_time.filter(reading => reading.time >= girder.cast_at)
   prove on_time == good
   prove in_concrete.size == good.count(reading => reading.time >= girder.cast_at)
-  for done, reading in in_concrete {
-    invariant if (old self).is_valid() { @is_valid() }
-    invariant every other: Name { @histories.has_same_spans(old @histories, other) }
-    invariant if (old self).is_valid() {
-      @histories.saved(name, sensor).size <= (old @histories).saved(name, sensor).size + done
-    }
-
-    invariant every key: (Name, Name, UnixTime) {
-      spec was = (old self).histories.saved_at(key.0, key.1, key.2)
-      @histories.saved_at(key.0, key.1, key.2)
-        == if key.0 == name and key.1 == sensor {
-          histories.merged(was, in_concrete[..done], key.2)
-        } else {
-          was
-        }
-    }
-
-    @histories.record(name, sensor, mix, reading)
-  }
-
+  @histories.record_all(name, sensor, mix, in_concrete)
   prove every time: UnixTime {
     spec was = (old self).histories.saved_at(name, sensor, time)
     histories.merged(was, in_concrete, time)

@@ -76,15 +76,16 @@ pub fn Strikes.counting(self, sensor: Name, time: UnixTime) -> Set<Name> {
   names
 }
 
-// The sensors that have this one as a spare in any span.
-pub fn Strikes.borrowers(self, spare: Name) -> List<Name> {
+// This sensor, and those that have it as a spare in any span.
+pub fn Strikes.affected_by(self, sensor: Name) -> List<Name> {
+  claim result.has(sensor)
   claim every other: Name {
     every time: UnixTime {
-      if @status(other, time) == :struck(spare) { result.has(other) }
+      if @status(other, time) == :struck(sensor) { result.has(other) }
     }
   }
 
-  @spans.keys().filter(sensor => @spans_of(sensor).any(span => span.spare == spare))
+  [sensor] + @spans.keys().filter(other => @spans_of(other).any(span => span.spare == sensor))
 }
 
 // Throughout its period, a sensor counts the readings of `source`, or none at all.

@@ -51,13 +51,11 @@ proof fn Histories.same_rows_give_same_samples(
   }
 }
 
-// What's left to do once a sample has been saved and has taken its room.
 proof fn Histories.only_one_second_changed(
   self,
   before: Histories,
   girder: Name,
   sensor: Name,
-  mix: Mix,
   time: UnixTime,
 ) {
   require @samples.differs_only_at(before.samples, (girder, sensor, time))
@@ -78,13 +76,29 @@ proof fn Histories.only_one_second_changed(
   }
 
   claim every other: (Name, Name) {
-    if other.0 != girder or @source(girder, other.1, time) != sensor {
+    if other.0 != girder
+        or @source(girder, other.1, time) != sensor
+        or @saved_at(girder, sensor, time) == known {
       @counted(other.0, other.1) == before.counted(other.0, other.1)
     }
   } by {
     @same_rows_give_same_samples(before, :counted, other.0, other.1, 0, end_of_time)
   }
+}
 
+// Each tally that was right only has to count that second again.
+proof fn Histories.tallies_are_one_second_behind(
+  self,
+  before: Histories,
+  girder: Name,
+  sensor: Name,
+  mix: Mix,
+  time: UnixTime,
+) {
+  require @samples.differs_only_at(before.samples, (girder, sensor, time))
+  require identical(@strikes, before.strikes)
+
+  spec known = before.saved_at(girder, sensor, time)
   claim every name: Name {
     if @source(girder, name, time) == sensor
         and @tally(girder, name).sums_up(mix, before.counted(girder, name)) {
