@@ -106,7 +106,7 @@ def check_completion(client, histories, totals):
     assert ready.endswith(f" strength={strengths[weakest]} weakest={weakest}"), ready
 
 
-def check_spare_stands_in(plant, histories):
+def check_spare_stands_in(plant, histories, totals):
     """Every sensor but the last borrows from it, in as many spans as a sensor may have."""
     *borrowers, spare = SENSORS
     # Each span is the first half of a period, and the periods cover the longest history.
@@ -118,7 +118,7 @@ def check_spare_stands_in(plant, histories):
 
     lent = [(*reading, f" from={spare}") for reading in histories[spare] if is_struck(reading)]
     counted = {spare: [(*reading, "") for reading in histories[spare]]}
-    expected = []
+    expected, counted_totals = [], {spare: totals[spare]}
     for sensor in borrowers:
         struck = defaultdict(list)
         for reading in filter(is_struck, histories[sensor]):
@@ -130,7 +130,8 @@ def check_spare_stands_in(plant, histories):
             expected += [f"STRIKE lift {span} spare={spare}", *struck[i]]
         own = [(*reading, "") for reading in histories[sensor] if not is_struck(reading)]
         counted[sensor] = sorted(own + lent)
-        assert reply == f"OK maturity={degree_minutes(counted[sensor])}", reply
+        counted_totals[sensor] = degree_minutes(counted[sensor])
+        assert reply == f"OK maturity={counted_totals[sensor]}", reply
 
     # Struck readings still take room.
     assert plant.ask(f"READINGS g s0 {timestamp(time.time())} 20") == "ERR too_many_readings"
@@ -144,7 +145,7 @@ def check_spare_stands_in(plant, histories):
     for line in expected:
         assert plant.next_line() == line
     for sensor in SENSORS:
-        assert plant.next_line().endswith(f" maturity={degree_minutes(counted[sensor])}")
+        assert plant.next_line().endswith(f" maturity={counted_totals[sensor]}")
         for seconds, tenths, end in counted[sensor]:
             is_doubled = seconds in warmer and (end or sensor == spare)
             for each in [tenths, 1200] if is_doubled else [tenths]:
@@ -153,7 +154,7 @@ def check_spare_stands_in(plant, histories):
 
     for sensor in borrowers:
         reply = plant.ask(f"RESTORE g {sensor} {timestamp(0)} onward")
-        assert reply == f"OK maturity={degree_minutes(histories[sensor])}", reply
+        assert reply == f"OK maturity={totals[sensor]}", reply
 
 
 def record_under_longest_names(plant):
@@ -224,7 +225,7 @@ def main():
         server.wait()
         server = start_server()
         check_completion(Client("ann"), histories, totals)
-        check_spare_stands_in(Client("plant"), histories)
+        check_spare_stands_in(Client("plant"), histories, totals)
 
         server.terminate()
         assert server.wait(30) == 0
