@@ -45,7 +45,6 @@ pub fn Records.counted_history(self, sensor: Name) -> History {
 
   runs = @runs(sensor)
   var samples = List<Sample>()
-  samples.reserve(runs.sum(run => run.samples.size))  // With many spares, growing would be costly.
   for done, run in runs {
     invariant every sample: Sample {
       samples.has(sample) == any earlier in runs[..done] { earlier.samples.has(sample) }
