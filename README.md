@@ -1,6 +1,6 @@
 # When the Concrete Is Ready
 
-A curing server for a girder plant. The plant sends it a strength curve for each mix, and readings from the sensors in each girder, in any order. Supervisors open calls that wait until a girder is strong enough, or both strong and cool enough. Each call gets a new forecast whenever its expected time changes, and completes with the readings that justify it.
+A curing server for a girder plant. The plant sends it a strength curve for each mix, and readings from the sensors in each girder, in any order. Supervisors open calls that wait until a girder is strong enough, or both strong and cool enough. Each call gets a new forecast whenever its expected time changes, and completes with the readings that justify it. The plant can strike out a faulty sensor's readings, and let a spare stand in.
 
 ## Running it
 
@@ -60,6 +60,8 @@ A request is one line of words, over TCP. Each gets one line in reply, in order:
 | `MIX mix datum longest-gap maturity:strength …` | Defines a mix. The gap is in minutes. Maturities have to rise, strengths can't fall, and there can be no strength at a maturity of zero. |
 | `GIRDER girder mix cast-time sensor …` | Defines a girder. A sensor with `?` after its name isn't required, and at least one has to be. |
 | `READINGS girder sensor time temperature …` | Records one or more readings. The reply has the sensor's `maturity`, and how many were left out, as below. |
+| `STRIKE girder sensor from to spare` | Strikes out a span of a sensor's time, as below. The spare may be left out. The reply has the sensor's new total, as in `OK maturity=2700`. |
+| `RESTORE girder sensor from to` | Makes a span the sensor's own again, whether it was struck or not, with the same reply. |
 | `STATUS girder` | The reply is like `OK strength=20.75 weakest=edge maturity=core:4050,edge:3225,air:0`. |
 | `WAIT call girder condition …` | Opens a call, under a name that you choose. Give `strength>=N`, and `temperature<=N` too if it has to be cool. |
 | `CANCEL call` | Closes a call. |
@@ -68,9 +70,9 @@ A reading is left out if its temperature is a number outside -50 to 120, whateve
 
 The whole request is rejected if it's malformed, as with a bad time, a missing word, or a temperature that's no number, or is in range and has two decimal places. So is one that would pass the sensor's limit, though readings that are left out take no room. If every reading is out of range or in the future, the reply is `ERR bad_temperature` if any is out of range, and otherwise `ERR in_the_future`.
 
-**A reading that wasn't saved has no effect on any call,** however hot it was. Calls go by the sensor's saved readings, so a logger should check its replies.
+**A reading that wasn't saved has no effect on any call,** however hot it was. Calls go by saved readings alone, so a logger should check its replies.
 
-A call completes when every required sensor meets all of its conditions at once. A temperature goes by the sensor's latest reading, which can't be older than the longest gap. Fresh concrete is cool too, so a call to uncover has a strength as well: `WAIT uncover g7 strength>=20 temperature<=35`. A temperature alone gets `ERR needs_strength`. If you mean any strength, give `strength>=0`.
+A call completes when every required sensor meets all of its conditions at once. A temperature goes by the sensor's latest counted reading, which can't be older than the longest gap. Fresh concrete is cool too, so a call to uncover has a strength as well: `WAIT uncover g7 strength>=20 temperature<=35`. A temperature alone gets `ERR needs_strength`. If you mean any strength, give `strength>=0`.
 
 These lines arrive between the replies:
 
@@ -78,28 +80,49 @@ These lines arrive between the replies:
 |-|-|
 | `FORECAST call time sensor=S` | The call should complete at about that time, and S is expected to be last. |
 | `FORECAST call unknown sensor=S why=W` | There's no telling. W is `no_readings`, `in_the_future`, `silent`, `too_cold`, `not_cooling` or `too_distant`. |
-| `SENSOR call sensor …`, `READING call sensor time temperature` | The call is completing, and these are each required sensor's totals and readings. |
+| `STRIKE call sensor from to`, `STRUCK call sensor time temperature` | The call is completing. These come first, and are each sensor's struck spans, required or not, in time order. A span that has a spare ends with `spare=S`, and each is followed by its struck readings. |
+| `SENSOR call sensor …`, `READING call sensor time temperature` | The call is completing, and these are each required sensor's totals and counted readings. A borrowed one ends with `from=S`. |
 | `READY call time strength=N weakest=S` | The call is complete, as of that time. Only this line means that the girder is ready. |
 | `BYE why` | The server is closing the connection. A write that got no reply may or may not have been saved. |
 
 Calls end with their connection, even if the client closes only its sending side, so open them again after reconnecting. The server closes the connection after a failed login, and after a line that isn't a command.
 
-Times are in RFC 3339, from 1970 on. Temperatures are in °C, from -50 to 120, with one decimal place at most. Strengths are in MPa, up to 1,000, with two. A name has up to 64 letters, digits, `-`, `_` and `.`. The limits are 64 KiB in a line (1 KiB for `LOGIN`), 256 points in a curve, a day for the longest gap, 16 sensors in a girder, 100,000 readings from a sensor and 256 open calls on a connection.
+Times are in RFC 3339, from 1970 on. Temperatures are in °C, from -50 to 120, with one decimal place at most. Strengths are in MPa, up to 1,000, with two. A name has up to 64 letters, digits, `-`, `_` and `.`. The limits are 64 KiB in a line (1 KiB for `LOGIN`), 256 points in a curve, a day for the longest gap, 16 sensors in a girder, 100,000 readings from a sensor, 64 struck spans for a sensor and 256 open calls on a connection.
+
+## Strikes and spares
+
+If a sensor sticks or dies, the plant can send `STRIKE g7 edge 2027-01-09T07:40:00Z onward backup`. The spare may be any other sensor of the girder.
+
+A span includes both ends. Its times may be past or future, and `to` may be `onward`. Where spans overlap, the later request stands, for the overlap only. Struck spans with no second between them become one if they have the same spare, or both have none. A `to` before its `from` gets `ERR bad_span`, a sensor as its own spare gets `ERR bad_spare`, and a request that would leave a sensor with over 64 spans gets `ERR too_many_strikes`.
+
+A sensor's own readings in its struck spans are *struck*, including any that arrive later. Its *counted* readings are its own that aren't struck, and, within each span that has a spare, the spare's own that aren't struck. So a spare never passes on what it borrowed. Lending changes neither its total nor whether it's required.
+
+Totals, gaps, silence, cooling, readings ahead of the clock and forecasts all go by the counted readings, as if they were all that the sensor had sent. So a strike can leave a long gap, or raise a total by removing a false cold reading. Open calls are judged again at once after a strike, a restore or a spare's new reading.
+
+While any of a girder's sensors has a struck span, its `STATUS` and `READY` lines end with those sensors in the girder's order, as in `corrected=edge,backup`.
 
 ## Limits to plan for
 
-- **A completion is final.** It's true as of the time on its `READY` line, even if a slow link or a lack of memory delays it. A reading that arrives after that time doesn't withdraw it, though a late cold one can lower the total that later calls go by.
-- **A dead required sensor holds up its girder's calls.** It earns nothing more, so a call for more strength than it has shown waits until it's canceled, and so does a call for a temperature once the sensor is silent. Nobody can waive a sensor.
-- **A sensor has room for 100,000 readings.** That suits one a minute, which lasts 69 days, but it lasts only 28 hours at one a second. After that, a request with a reading for any new second gets `ERR too_many_readings`.
-- **Readings that were saved under a fast clock hold up their girder's calls until the clock reaches them.** While a required sensor has one that's over a minute ahead, the calls wait, with `why=in_the_future`. After that, it counts like any other. The way out is to send the right readings under a new girder name.
+- **A completion is final.** It's true as of the time on its `READY` line, even if a slow link or a lack of memory delays it. A reading, a strike or a restore that arrives after that time doesn't withdraw it, though it can lower the total that later calls go by.
+- **A faulty sensor is believed until the plant strikes it.** One that sticks hot can release a girder early, if its readings are in range.
+- **A dead required sensor holds up its girder's calls until a spare stands in.** It earns nothing more, so a call for more strength than it has shown waits, and so does a call for a temperature once the sensor is silent. A strike with no spare doesn't waive it, and a spare has to be one of the sensors that the girder was defined with.
+- **A strike is the plant's word.** A spare in a warmer spot overstates strength, and striking a hot reading can let an earlier, cool one complete a call to uncover. A completion shows the spans as they stand, but not when they were struck, or any that have been restored.
+- **A sensor has room for 64 struck spans.** A `RESTORE` in the middle of a span makes two, so it can be refused as well.
+- **A sensor has room for 100,000 readings.** That suits one a minute, which lasts 69 days, but it lasts only 28 hours at one a second. After that, a request with a reading for any new second gets `ERR too_many_readings`. Struck readings are still saved, and take room. Borrowed ones take only their spare's.
+- **Readings that were saved under a fast clock hold up their girder's calls until the clock reaches them.** While a required sensor counts one that's over a minute ahead, the calls wait, with `why=in_the_future`. After that, it counts like any other. The way out is to strike them. That also strikes any true readings that arrive for the same span, so keep it narrow or give it a spare.
 - **A cooling forecast can lag for an hour after the peak,** or for the longest gap if that's more. It continues the fall over that much of the latest readings, so it can run late or say `not_cooling` until the peak is that far back. The call itself completes as soon as the girder is ready.
 
 ## What's proved
 
 **Totals**
-- A sensor's running total is always what its saved readings come to by its own girder's mix. That's so in a new store, and after every change that the server can make. `STATUS` reports that total for each of the girder's sensors, and recording readings returns it.
-- The same good readings give exactly the same total, however they're ordered, repeated or split into requests, whatever bad ones come with them, and whatever other sensors send in between. A good reading is one that's in range, and at most a minute ahead of the time that its request is checked against. This holds within the sensor's limit.
+- A sensor's running total is always what its counted readings come to by its own girder's mix, going by the spans as they now stand. That's so in a new store, and after every change that the server can make. `STATUS` reports that total for each of the girder's sensors, and recording readings, striking and restoring return it.
+- With the same spans, the same good readings from a sensor and its spares give exactly the same total, however they're ordered, repeated or split into requests, whatever bad ones come with them, and whatever other sensors send in between. A good reading is one that's in range, and at most a minute ahead of the time that its request is checked against. This holds within the sensor's limit.
 - A long gap adds nothing to a total.
+
+**Strikes**
+- A strike or a restore that's accepted stands for its own sensor and span, and leaves every other second, sensor and girder's spans as they were. It changes no saved reading, and recording readings changes no span.
+- Struck readings make no difference to any total, or to whether a call completes, whenever they arrived. Nor does it matter how the spans came to be as they are.
+- Once all of a sensor's time is restored, its total is what all of its own saved readings come to.
 
 **Strength**
 - Strength is zero before a curve's first point and level after its last. Between two points, it's on the straight line that joins them, rounded down to a hundredth. More maturity never gives less strength.
@@ -108,8 +131,9 @@ Times are in RFC 3339, from 1970 on. Temperatures are in °C, from -50 to 120, w
 **Calls**
 - No call is opened without a strength.
 - Each time that a connection sends its news, all of its open calls are judged, by the saved data and the clock as they've just been read.
-- A call then completes exactly when its own girder's saved readings, by that girder's mix, are strong enough, cool enough and recent enough at every required sensor, and none of those is over a minute ahead of the clock. A forecast has no part in that, and nothing else can make a completion. Sending it can still fail, which ends the connection.
-- A completion has all the saved readings of each required sensor, and their exact totals.
+- A call then completes exactly when its own girder's counted readings, by that girder's mix, are strong enough, cool enough and recent enough at every required sensor, and none of those is over a minute ahead of the clock. A forecast has no part in that, and nothing else can make a completion. Sending it can still fail, which ends the connection.
+- A completion has all the counted readings of each required sensor, and their exact totals.
+- It also has every struck span of each of the girder's sensors, required or not, and the readings in them. Its `READY` line isn't worded until each span's line has been.
 - Judging a call closes it exactly when it completes, and a call that isn't open can't complete. Opening, canceling or judging one call leaves the others open.
 
 **Saved data**
@@ -122,25 +146,28 @@ Times are in RFC 3339, from 1970 on. Temperatures are in °C, from -50 to 120, w
 
 **Where the proofs stop.** They begin with a parsed request, and end before a reply is put into words. They take the libraries' word for the store's tables and for which name a token has. What they say of running totals, and that a justified call completes, supposes that only this server has written its data folder.
 
-Two things are also checked as the server runs: that a mix or a girder never changes, and that a call which looks ready by the running totals is ready by its readings.
+Three things are also checked as the server runs: that a mix or a girder never changes, that a sensor has at most 64 spans, in order and joined where they can be, and that a call which looks ready by the running totals is ready by its readings.
 
 ## What's only tested
 
 - The parsing and wording of lines, and that the values in a write, a `WAIT` or a `CANCEL` are handed on as they were parsed, with the present time.
 - That the parser keeps a request's other readings when a temperature is out of range, and rejects the request when one is malformed.
 - The counts of readings that were left out, and which error a request with no good reading gets.
-- That the strength in a `STATUS` or `READY` line is the weakest sensor's, and that all of a completion's readings are sent before its `READY`.
-- That a connection is woken to send its news when readings arrive, or when a sensor goes silent.
-- Forecasts, apart from the maturity that a strength needs, which is proved.
+- Which strikes and restores are accepted, and which error the others get.
+- That the strength in a `STATUS` or `READY` line is the weakest sensor's, and that all of a completion's spans and readings are sent before its `READY`.
+- That a connection is woken to send its news when readings arrive, when spans change, or when a sensor goes silent.
+- Forecasts, apart from the maturity that a strength needs, which is proved. That includes leaving struck readings out of a cooling trend.
 - That a bad login closes the connection, and the limits on lines and open calls.
-- That a data folder which has a mix with strength at a maturity of zero still opens, and the mix works.
-- That confirmed readings survive a crash, a power failure or a full disk.
+- That a data folder which has a mix with strength at a maturity of zero still opens, and the mix works, and that one from before there were strikes does too.
+- That confirmed readings and strikes survive a crash, a power failure or a full disk.
 - That completions take turns when memory is short, and that a client whose turn doesn't come gets `BYE full`.
 
-One test runs the whole server beside a plain model (src/model.tests), with two girders whose datums, gaps, curves, readings and calls are drawn at random, with bad readings among the good. It compares every reply and completion, but not the forecasts.
+One test runs the whole server beside a plain model (src/model.tests), with two girders whose datums, gaps, curves, readings and calls are drawn at random, with bad readings among the good, and with strikes and restores on one of them. It compares every reply and completion, but not the forecasts.
 
 The largest girder has 1.6 million readings. A call on it completed in 3 s, with the server under 100 MB, and other clients waited 40 ms at most. slow/largest.sh runs that size. Each such completion holds about 50 MB until its client has read it, and `STET_MEMORY` limits the server's total.
 
+A strike or a restore counts the sensor, and those that borrow from it, again from all of their readings, and other writes wait meanwhile. So does a request with many readings among many spans. If every sensor of the largest girder borrows all of the others' readings, that takes 1 s, with the server under 150 MB. A call on that girder has 25.6 million lines, and also completed in 3 s.
+
 ## The code
 
-In src/, **maturity**, **mixes**, **girders**, **readiness** and **forecasts** have the rules, and never wait. **state** and **histories** have the saved tables, and src/proofs/ has lemmas about them. **talk** handles a connection, with **access** for its role, **calls** for its open calls and **updates** to send their news. **protocol** parses requests, and **messages** words the replies.
+In src/, **maturity**, **mixes**, **girders**, **strikes**, **records**, **readiness** and **forecasts** have the rules, and never wait. **state** and **histories** have the saved tables, and src/proofs/ has lemmas about them. **talk** handles a connection, with **access** for its role, **calls** for its open calls and **updates** to send their news. **protocol** parses requests, and **messages** words the replies.
