@@ -2,23 +2,25 @@
 
 ## Open questions about the spec
 
-1. **Should a call to uncover wait when a sensor's latest reading is hot, and struck with no spare?** Cooling goes by the counted readings, as the ticket says. So an earlier, cool reading completes the call, as long as it's no older than the longest gap. The alternative is to wait for a counted reading that's later than the struck one.
+1. **Should a reading that's left out as `before_cast` be kept, in case the cast time is moved earlier?** It isn't saved and takes no room, as before there was a `CAST`. So once a cast time that was too late is corrected, the girder gets credit for those hours only if the plant sends their readings again. The alternative is to save them, which would use up a sensor's room on the empty form, even for a girder that never has a `CAST`.
 
 ## Rules that must always hold
 
 1. A girder is never called stronger than its weakest required sensor.
 2. A call completes only on readings that have arrived, never on a forecast or on a reading that's over a minute ahead of the clock, and it comes with those readings.
 3. A long gap in a sensor's readings earns no credit.
-4. Within a sensor's limit, and with the same struck spans, the same readings give exactly the same total, in whole degree-minutes, however they're repeated, reordered or split into requests, with bad ones among them or not.
+4. Within a sensor's limit, and with the same struck spans and cast time, the same readings give exactly the same total, in whole degree-minutes, however they're repeated, reordered or split into requests, with bad ones among them or not.
 5. A girder is never called cool while a required sensor's latest counted reading is too warm, or the sensor has gone silent.
 6. A call whose conditions are met completes, and only once.
 7. A reading that the server has confirmed is never lost.
 8. A reading that's out of range or in the future is never saved, and never keeps a good one from being saved.
 9. No call is opened without a strength.
 10. A struck reading never counts toward a total, a forecast or a call, whether it arrived before the strike or after, and whether it's a sensor's own or a spare's.
-11. A total depends only on the saved readings and the spans as they now stand, so restoring everything gives the total that no strike would have.
+11. A total depends only on the saved readings, and on the spans and the cast time as they now stand, so restoring everything gives the total that no strike would have.
 12. No call completes without showing every struck span of its girder.
 13. Only the plant may strike or restore, and once that's confirmed it's never lost.
+14. No reading from before a girder's present cast time counts toward a total, a forecast or a call, whether it's a sensor's own or a spare's.
+15. Only the plant may correct a cast time, and once that's confirmed it's never lost.
 
 ## Other rules that a user would notice
 
@@ -27,8 +29,10 @@
 - A second with two temperatures gets a `READING` or `STRUCK` line for the coldest and one for the warmest.
 - Zeros at the end of a number don't count as decimal places, so `20.50` is saved.
 - A reading that was left out for being in the future is saved like any other if it's sent again once the clock has reached it.
+- So is one that was left out as `before_cast`, if it's sent again once the cast time is no later than it.
+- A saved reading that a later cast time passes over stays saved and takes room, and counts again if the cast time is moved back.
 - Time before a sensor's first counted reading, or after its latest, earns nothing.
-- No call completes while a required sensor has no counted readings, even a call for a strength of zero. Its forecast says `why=no_readings`, even if it has struck ones.
+- No call completes while a required sensor has no counted readings, even a call for a strength of zero. Its forecast says `why=no_readings`, even if it has some that are struck or from before the cast.
 - `ERR needs_strength` comes after the errors for malformed words, and before any other. A `WAIT` with no condition at all is missing a word, and gets `ERR bad_arguments`.
 - A call for more strength than its mix's curve ever gives is rejected.
 - A strength forecast supposes that each sensor stays at its latest temperature, so it runs early while a girder cools.
@@ -38,9 +42,10 @@
 - A client that falls behind gets only the latest forecast, and its calls are judged by the latest readings.
 - A `MIX` with strength at a maturity of zero is rejected even if that same mix is already saved. New girders can still use the saved one.
 - `onward` is the last second of the year 9999, so a span that's given that time as its `to` is shown as `onward`.
-- A span may begin before the cast, and a sensor with no readings may be struck or be a spare.
+- A span may begin or end before the cast, and is shown whole. A sensor with no readings may be struck or be a spare.
 - `ERR bad_span` and then `ERR bad_spare` come after the errors for malformed words, and before any other, even `ERR forbidden`.
 - A `RESTORE` that would split one of a sensor's 64 spans in two gets `ERR too_many_strikes`.
 - Borrowed readings take none of the borrower's room.
-- Only the spans as they now stand are kept, so a completion shows no trace of a strike that has been restored.
-- Mixes, girders and readings are never changed or removed, so a mix or a girder with a mistake needs a new name.
+- A struck reading is as if it had never been sent, so an earlier, cool one within the longest gap can complete a call to uncover.
+- Only the spans and the cast time as they now stand are kept, so a completion shows no trace of a strike that has been restored, or of a `CAST` that has been undone.
+- Mixes, girders and readings are never changed or removed, so a mix or a girder with a mistake in anything but its cast time needs a new name.
