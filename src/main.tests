@@ -791,6 +791,17 @@ test "cooling and its forecast go by a spare's readings" {
   })
 }
 
+test "once a hot reading is struck, an earlier cool one can complete a call to uncover" {
+  with_core("07:40", () => {
+    _ = record("core", "07:40=30 07:50=30 08:00=120")
+    expect send("ann", "WAIT u g strength>=1 temperature<=35")
+      == "OK\nFORECAST u unknown sensor=core why=not_cooling"
+    expect correct("STRIKE g core 08:00 08:00") == "OK maturity=300"
+    expect receive("ann")
+      .ends_with("\nREADY u {at("08:00")} strength=2.00 weakest=core corrected=core")
+  })
+}
+
 test "a strike or a restore that's rejected changes nothing" {
   with_cool_core(() => {
     status = send("ann", "STATUS c")
