@@ -3,7 +3,7 @@ import ./maturity { History, Sample }
 import ./strikes { Period, Strikes }
 import ./units { Name, UnixTime }
 
-// A girder's spans, and all that's saved for some of its sensors. Each history is held once,
+// A girder's Strikes, and all that's saved for some of its sensors. Each history is held once,
 // however many sensors borrow from it.
 pub data Records { strikes: Strikes, saved: Map<Name, History> }
 
@@ -58,17 +58,22 @@ pub fn Records.counted_history(self, sensor: Name) -> History {
   history
 }
 
-// The sensor's own samples in that period, struck or not.
+// The sensor's own samples in that period, struck or not, apart from any from before the cast.
 pub fn Records.saved_in(self, sensor: Name, period: Period) -> [Sample] {
   from self
 
   claim every sample: Sample {
     result.has(sample)
-      == (period.has(sample.time) and @saved.get(sensor) is some(history) and history.has(sample))
+      == (period.has(sample.time)
+        and sample.time >= @strikes.start()
+        and @saved.get(sensor) is some(history)
+        and history.has(sample))
   }
 
   history = @saved.get(sensor) else panic("the sensor's history was fetched")
-  start = history.partition_point(sample => sample.time < period.from)
+  from = max(period.from, @strikes.start())
+  if period.to < from { return [] }
+  start = history.partition_point(sample => sample.time < from)
   end = history.partition_point(sample => sample.time <= period.to)
   history[start..end]
 }

@@ -46,3 +46,19 @@ test "two sensors may stand in for each other, except while both are struck" {
   expect picture(records, "a") == "22--11"
   expect picture(records, "b") == "22--11"
 }
+
+test "nothing counts from before a corrected cast, whether it's a sensor's own or a spare's" {
+  var records = after_strikes([("a", 1, 3, "b")])
+  for (cast_at, expected) in [(2, "--2211"), (5, "-----1"), (6, "------"), (0, "122211")] {
+    records.strikes.correct_cast(cast_at)
+    expect picture(records, "a") == expected
+  }
+}
+
+test "a struck span has no readings to show from before a corrected cast" {
+  var records = after_strikes([("a", 1, 3, none)])
+  cast_at = each(0..=6)
+  records.strikes.correct_cast(cast_at)
+  expect records.saved_in("a", Period { from: 1, to: 3 }).map(sample => sample.time)
+    == [1, 2, 3].filter(time => time >= cast_at)
+}

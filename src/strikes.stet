@@ -1,4 +1,5 @@
 // The spans of time that the plant has struck out, and whose readings count in their place.
+// Nobody's count from before a corrected cast time.
 import server/store
 import ./rejection { Rejection }
 import ./units { Name, UnixTime }
@@ -31,13 +32,23 @@ fn Correction.period(self) -> Period {
 // What the plant has said of one second of a sensor's time.
 pub type Status = own | struck(spare: Name?)
 
-// One girder's spans, by sensor.
-pub type Strikes { spans: Map<Name, Spans> = Map() }
+// All that decides which of one girder's saved readings count.
+pub type Strikes {
+  spans: Map<Name, Spans> = Map(),  // by sensor
+
+  // The time in the latest CAST. Until there is one, no reading from before the cast is saved.
+  pub readonly cast_at: UnixTime? = none,
+}
 
 pub Strikes is store.Row
 pub Strikes is Equal
 
 pub fn Strikes.new() -> Strikes { Strikes {} }
+
+pub fn Strikes.correct_cast(edit self, time: UnixTime) { @cast_at = time }
+
+// No reading from before this time counts, or is shown.
+pub fn Strikes.start(self) -> UnixTime { @cast_at else 0 }
 
 pub fn Strikes.spans_of(self, sensor: Name) -> [Span] {
   from self
@@ -67,7 +78,7 @@ pub fn Strikes.counting(self, sensor: Name, time: UnixTime) -> Set<Name> {
   claim every other: Name { result.has(other) == (@source(other, time) == sensor) }
 
   var names = Set<Name>()
-  if status_around(@spans_of(sensor), time).1 is not :own { return names }
+  if time < @start() or status_around(@spans_of(sensor), time).1 is not :own { return names }
   names.add(sensor)
   for borrower, spans in @spans {
     if status_around(spans, time).1 == :struck(sensor) { names.add(borrower) }
@@ -97,7 +108,13 @@ pub fn Strikes.stretch_at(self, sensor: Name, time: UnixTime) -> Stretch {
     if result.period.has(other) { @source(sensor, other) == result.source }
   }
 
-  (period, status) = status_around(@spans_of(sensor), time)
+  start = @start()
+  if time < start {
+    return Stretch { period: Period { from: 0, to: start - 1 }, source: none }
+  }
+
+  (around, status) = status_around(@spans_of(sensor), time)
+  period = Period { ..around, from: max(around.from, start) }
   :struck(stand_in) = status else return Stretch { period, source: sensor }
   spare = stand_in else return Stretch { period, source: none }
   (spare_period, spare_status) = status_around(@spans_of(spare), time)
@@ -218,6 +235,7 @@ pub spec fn Strikes.source(self, sensor: Name, time: Int) -> Name? {
   // Nobody counts a struck reading, and a spare never passes on what it borrowed.
   claim if result is some(source) { @status(source, time) is :own }
 
+  if @cast_at is some(cast_at) and time < cast_at { return none }
   match @status(sensor, time) {
     :own => sensor
     :struck(some(spare)) if @status(spare, time) is :own => spare

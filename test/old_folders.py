@@ -13,6 +13,13 @@ saved it for these requests, whose times are on 2026-01-09:
     GIRDER g m 07:00 edge backup?
     READINGS g edge 07:00 40 07:20 40 07:40 120
     READINGS g backup 07:20 30 07:40 50
+
+old_strikes.tar.gz has a span from before a cast time could be corrected. The server at commit
+f905438 saved it for the same mix and girder, and:
+
+    READINGS g edge 07:00 120 07:20 120 07:40 40 08:00 40
+    READINGS g backup 07:00 30 07:20 30
+    STRIKE g edge 07:00 07:20 backup
 """
 import os
 import socket
@@ -47,6 +54,11 @@ OLD_READINGS = [
     ("RESTORE g edge 2026-01-09T07:40:00Z onward", ["OK maturity=2400\n"]),
 ]
 
+OLD_STRIKES = [
+    (f"LOGIN {TOKEN}", ["OK role=plant\n"]),
+    ("STATUS g", ["OK strength=14.00 weakest=edge maturity=edge:2100,backup:600 corrected=edge\n"]),
+]
+
 
 def check(name, exchanges):
     os.mkdir(name)
@@ -73,3 +85,4 @@ def check(name, exchanges):
 
 check("old_curve", OLD_CURVE)
 check("old_readings", OLD_READINGS)
+check("old_strikes", OLD_STRIKES)
