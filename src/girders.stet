@@ -11,9 +11,12 @@ pub data Sensor { name: Name, is_required: Bool }
 pub type Sensors = List<Sensor>
   where it.size <= max_sensors and it.any(sensor => sensor.is_required) and names_differ(it)
 
+// A girder as it was defined. If its cast time has been corrected since, that's in its Strikes.
 pub data Girder { mix: Name, cast_at: UnixTime, sensors: Sensors }
 
 pub fn Girder.has_sensor(self, name: Name) -> Bool { @sensors.any(sensor => sensor.name == name) }
+
+pub fn Girder.present_cast(self, strikes: Strikes) -> UnixTime { strikes.cast_at else @cast_at }
 
 pub fn Girder.required_sensors(self) -> List<Sensor> {
   claim every sensor in @sensors { result.has(sensor) == sensor.is_required }

@@ -287,6 +287,14 @@ pub fn Histories.correct(edit self, girder: Name, sensor: Name, mix: Mix, correc
   @recount(girder, affected, mix)
 }
 
+// Changes a girder's cast time, and counts all of its sensors again from scratch.
+pub fn Histories.correct_cast(edit self, girder: Name, sensors: [Name], mix: Mix, time: UnixTime) {
+  var strikes = copy @strikes_of(girder).value
+  strikes.correct_cast(time)
+  @strikes.put(girder, Frozen.of(strikes))
+  @recount(girder, sensors, mix)
+}
+
 fn Histories.recount(edit self, girder: Name, sensors: [Name], mix: Mix) {
   claim @differs_only_in_totals(old self, girder)
   claim every name: Name {

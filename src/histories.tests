@@ -66,7 +66,7 @@ test "a trend starts an hour before the latest reading, or the longest gap if th
     == times.filter(time => latest - time <= seconds).min()
 }
 
-// ## Strikes
+// ## Strikes and cast times
 
 const sensors: List<Name> = ["a", "b", "c"]
 
@@ -77,6 +77,7 @@ type Step =
   | reading(Which, Slot, Celsius)
   | strike(Which, Slot, Slot, spare: Which)  // A sensor's own number stands for no spare.
   | restore(Which, Slot, Slot)
+  | cast(Slot)
 
 const slow_mix = Mix { ..mix, max_gap: 30 }
 
@@ -94,6 +95,7 @@ fn Histories.run(edit self, step: Step) {
     }))
     :restore(which, one, other) =>
       @correct("g", sensors[which], slow_mix, :restore(period(one, other)))
+    :cast(slot) => @correct_cast("g", sensors, slow_mix, slot * 600)
   }
 }
 
@@ -114,9 +116,11 @@ fn struck_with(steps: [Step], sensor: Which, slot: Slot) -> Which? {
 
 // The tally of a sensor that had sent its counted readings and no others.
 fn as_if_sent(steps: [Step], sensor: Which) -> Tally {
+  casts = steps.filter_map(step => if step is :cast(slot) { slot } else { none })
   var histories = Histories.new()
   for step in steps {
     if step is :reading(which, slot, celsius)
+        and slot >= (casts.last() else 0)
         and struck_with(steps, which, slot) is none
         and (which == sensor or struck_with(steps, sensor, slot) == which) {
       histories.run(:reading(sensor, slot, celsius))
@@ -145,7 +149,7 @@ test "restoring everything gives the tally that no strike would have" (steps: Li
   var restored = Histories.new(), untouched = Histories.new()
   for step in steps {
     restored.run(step)
-    if step is :reading(_, _, _) { untouched.run(step) }
+    if step is :reading(_, _, _) | :cast(_) { untouched.run(step) }
   }
 
   for which in 0..3 { restored.run(:restore(which, 0, 15)) }

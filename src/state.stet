@@ -152,14 +152,15 @@ pub fn State.record(edit self, name: Name, sensor: Name, batch: Batch, now: Unix
   if on_time.is_empty() { fail Rejection.in_the_future }
 
   mix = @mix_of(girder)
-  in_concrete = on_time.filter(reading => reading.time >= girder.cast_at)
+  cast_at = girder.present_cast(@histories.strikes_of(name))
+  in_concrete = on_time.filter(reading => reading.time >= cast_at)
   prove on_time == good
-  prove in_concrete.size == good.count(reading => reading.time >= girder.cast_at)
+  prove in_concrete.size == good.count(reading => reading.time >= cast_at)
   @histories.record_all(name, sensor, mix, in_concrete)
   prove every time: UnixTime {
     spec was = (old self).histories.saved_at(name, sensor, time)
     histories.merged(was, in_concrete, time)
-      == if time < girder.cast_at { was } else { histories.merged(was, good, time) }
+      == if time < cast_at { was } else { histories.merged(was, good, time) }
   }
 
   Receipt {
@@ -195,6 +196,13 @@ pub fn State.correct(edit self, name: Name, sensor: Name, correction: Correction
 
   @histories.correct(name, sensor, @mix_of(girder), correction)
   @maturity(name, sensor)
+}
+
+// The girder's definition stays as it was, and so do the saved readings from before the new time.
+pub fn State.correct_cast(edit self, name: Name, time: UnixTime) {
+  girder = @girder(name) else fail Rejection.no_such_girder
+  sensors = girder.sensors.map(sensor => sensor.name)
+  @histories.correct_cast(name, sensors, @mix_of(girder), time)
 }
 
 // ## For claims
