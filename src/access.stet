@@ -24,8 +24,11 @@ pub fn role_of(token: Str, tokens: Tokens, connection: listener.Connection) -> R
 
 pub fn Role.may_send(self, request: Request) -> Bool {
   match request {
-    :define_mix(_, _) | :define_girder(_, _) | :record(_, _, _) | :correct(_, _, _) =>
-      self is :plant
+    :define_mix(_, _)
+      | :define_girder(_, _)
+      | :record(_, _, _)
+      | :correct(_, _, _)
+      | :correct_cast(_, _) => self is :plant
     :status(_) | :wait(_, _) | :cancel(_) => true
   }
 }

@@ -18,6 +18,14 @@ pub fn Girder.has_sensor(self, name: Name) -> Bool { @sensors.any(sensor => sens
 
 pub fn Girder.present_cast(self, strikes: Strikes) -> UnixTime { strikes.cast_at else @cast_at }
 
+// The present cast time, while it differs from the one that the girder was defined with.
+pub fn Girder.corrected_cast(self, strikes: Strikes) -> UnixTime? {
+  claim result == if strikes.cast_at == @cast_at { none } else { strikes.cast_at }
+
+  time = @present_cast(strikes)
+  if time == @cast_at { none } else { time }
+}
+
 pub fn Girder.required_sensors(self) -> List<Sensor> {
   claim every sensor in @sensors { result.has(sensor) == sensor.is_required }
 

@@ -907,6 +907,131 @@ test "whatever fails, a confirmed strike is kept with all of its totals, and can
   })
 }
 
+// ## Cast times
+
+// Starts the server with the girder a, which was defined as cast at 06:30 but poured at 07:00. It's
+// now 08:00.
+fn with_late_pour(scenario: fn()) {
+  with_core("07:00", () => {
+    expect send("plant", "GIRDER a m {at("06:30")} core edge") == "OK"
+    _ = record("core", "06:30=20 07:00=60 07:30=60 08:00=60", girder: "a")
+    _ = record("edge", "06:30=20 07:00=50 07:30=50 08:00=50", girder: "a")
+    scenario()
+  })
+}
+
+const status_as_defined = "OK strength=23.50 weakest=edge maturity=core:4800,edge:4050"
+
+fn status_as_poured() -> Text {
+  "OK strength=20.00 weakest=edge maturity=core:3600,edge:3000 cast={at("07:00")}"
+}
+
+test "a corrected cast time can be repeated, and outlasts a repeated definition and a restart" {
+  with_late_pour(() => {
+    expect send("ann", "STATUS a") == status_as_defined
+    expect correct("CAST a 07:00") == "OK"
+    expect send("ann", "STATUS a") == status_as_poured()
+
+    expect correct("CAST a 07:00") == "OK"
+    expect correct("GIRDER a m 06:30 core edge") == "OK"
+    expect correct("GIRDER a m 07:00 core edge") == "ERR name_taken"
+    expect send("ann", "STATUS a") == status_as_poured()
+
+    power_loss()
+    start([])
+    log_in_as_plant("again")
+    expect send("again", "STATUS a") == status_as_poured()
+    expect correct("CAST a 06:30", "again") == "OK"
+    expect send("again", "STATUS a") == status_as_defined
+  })
+}
+
+test "replies, completions and open calls' forecasts go by a corrected cast time" {
+  with_late_pour(() => {
+    expect correct("CAST a 07:00") == "OK"
+    expect send("plant", readings("edge", "06:50=50 07:50=50", "a"))
+      == "OK maturity=3000 before_cast=1"
+    expect send("plant", "WAIT lift a strength>=20") == """
+      OK
+      SENSOR lift core strength=22.00 maturity=3600
+      READING lift core {at("07:00")} 60.0
+      READING lift core {at("07:30")} 60.0
+      READING lift core {at("08:00")} 60.0
+      SENSOR lift edge strength=20.00 maturity=3000
+      READING lift edge {at("07:00")} 50.0
+      READING lift edge {at("07:30")} 50.0
+      READING lift edge {at("07:50")} 50.0
+      READING lift edge {at("08:00")} 50.0
+      READY lift {at("08:00")} strength=20.00 weakest=edge cast={at("07:00")}
+      """
+
+    expect send("ann", "WAIT more a strength>=22") == "OK\nFORECAST more {at("08:12")} sensor=edge"
+    expect correct("CAST a 07:01") == "OK"
+    expect receive("ann") == "FORECAST more {at("08:42")} sensor=edge"
+    expect correct("CAST a 08:10") == "OK"
+    expect receive("ann") == "FORECAST more unknown sensor=core why=no_readings"
+    expect send("ann", "STATUS a")
+      == "OK strength=0.00 weakest=core maturity=core:0,edge:0 cast={at("08:10")}"
+
+    set_clock("08:05")
+    expect correct("CAST a 06:30") == "OK"
+    expect receive("ann").ends_with("\nREADY more {at("08:05")} strength=23.50 weakest=edge")
+  })
+}
+
+test "readings from an earlier cast time stop counting when the defined one is put back" {
+  with_core("07:30", () => {
+    expect correct("CAST g 07:00") == "OK"
+    expect record("core", "07:00=40 07:30=40 08:00=40") == 2400
+    expect correct("CAST g 07:30") == "OK"
+    expect send("ann", "STATUS g") == "OK strength=8.00 weakest=core maturity=core:1200"
+  })
+}
+
+test "a completion shows a span whole, but no struck or borrowed reading from before the cast" {
+  with_core("07:00", () => {
+    expect correct("GIRDER c m 07:00 edge backup?") == "OK"
+    _ = record("edge", "07:00=120 07:20=120 07:40=40 08:00=40", girder: "c")
+    _ = record("backup", "07:00=30 07:20=30", girder: "c")
+    expect correct("STRIKE c edge 07:00 07:20 backup") == "OK maturity=2100"
+    expect correct("CAST c 07:20") == "OK"
+    expect send("ann", "WAIT w c strength>=10") == """
+      OK
+      STRIKE w edge {at("07:00")} {at("07:20")} spare=backup
+      STRUCK w edge {at("07:20")} 120.0
+      SENSOR w edge strength=10.00 maturity=1500
+      READING w edge {at("07:20")} 30.0 from=backup
+      READING w edge {at("07:40")} 40.0
+      READING w edge {at("08:00")} 40.0
+      READY w {at("08:00")} strength=10.00 weakest=edge corrected=edge cast={at("07:20")}
+      """
+  })
+}
+
+test "a cooling forecast doesn't go by the form's warmth from before the cast" {
+  with_core("07:00", () => {
+    _ = record("core", "07:00=80 07:30=40 08:00=50")
+    expect send("ann", "WAIT u g strength>=1 temperature<=35")
+      == "OK\nFORECAST u {at("08:30")} sensor=core"
+    expect correct("CAST g 07:30") == "OK"
+    expect receive("ann") == "FORECAST u unknown sensor=core why=not_cooling"
+    _ = record("core", "07:45=50")
+    expect receive("ann") == ""
+  })
+}
+
+test "a CAST that's rejected changes nothing" {
+  with_late_pour(() => {
+    expect correct("CAST a 07:00") == "OK"
+    expect correct("CAST nowhere 08:00") == "ERR no_such_girder"
+    expect correct("CAST a onward") == "ERR bad_time"
+    expect correct("CAST a") == "ERR bad_arguments"
+    expect correct("CAST a 08:00 edge") == "ERR bad_arguments"
+    expect correct("CAST a 08:00", "ann") == "ERR forbidden"
+    expect send("ann", "STATUS a") == status_as_poured()
+  })
+}
+
 // ## The server against a model
 
 fn draw_girder(edit rng: random.Rng, name: Str) -> model.Girder {

@@ -25,9 +25,9 @@ pub fn receipt(receipt: Receipt) -> Text {
 
 pub fn total(maturity: DegreeMinutes) -> Text { "OK maturity={maturity}\n" }
 
-pub fn status(mix: Mix, standings: [Standing], corrected: [Name]) -> Text {
+pub fn status(mix: Mix, standings: [Standing], corrected: [Name], cast_at: UnixTime?) -> Text {
   totals = standings.map(standing => "{standing.sensor.name}:{standing.maturity}")
-  "OK {strength(mix, standings)} maturity={totals.join(",")}{corrections(corrected)}\n"
+  "OK {strength(mix, standings)} maturity={totals.join(",")}{corrections(corrected, cast_at)}\n"
 }
 
 pub fn forecast(call: Name, forecast: Forecast) -> Text {
@@ -76,11 +76,14 @@ fn sample_lines(prefix: Str, samples: [Sample], suffix: Str) -> Text {
 
 pub fn ready(call: Name, completion: Completion) -> Text {
   start = "READY {call} {timestamp(completion.at)}"
-  "{start} {strength(completion.mix, completion.standings)}{corrections(completion.corrected)}\n"
+  end = corrections(completion.corrected, completion.corrected_cast)
+  "{start} {strength(completion.mix, completion.standings)}{end}\n"
 }
 
-fn corrections(sensors: [Name]) -> Text {
-  if sensors.is_empty() { "" } else { " corrected={sensors.join(",")}" }
+fn corrections(sensors: [Name], cast_at: UnixTime?) -> Text {
+  corrected = if sensors.is_empty() { "" } else { " corrected={sensors.join(",")}" }
+  cast = cast_at.map(time => " cast={timestamp(time)}") else ""
+  "{corrected}{cast}"
 }
 
 fn strength(mix: Mix, standings: [Standing]) -> Text {

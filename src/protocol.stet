@@ -18,6 +18,7 @@ pub type Request =
   | define_girder(name: Name, girder: Girder)
   | record(girder: Name, sensor: Name, batch: Batch)
   | correct(girder: Name, sensor: Name, correction: Correction)
+  | correct_cast(girder: Name, time: UnixTime)
   | status(girder: Name)
   | wait(id: Name, call: Call)
   | cancel(id: Name)
@@ -47,14 +48,17 @@ pub fn parse(line: [u8]) -> Request {
     ["STRIKE", girder, sensor, from, to, spare] => parse_strike(girder, sensor, from, to, spare)
     ["RESTORE", girder, sensor, from, to] =>
       :correct(parse_name(girder), parse_name(sensor), :restore(parse_period(from, to)))
+    ["CAST", girder, time] => :correct_cast(parse_name(girder), parse_time(time))
     ["STATUS", girder] => :status(parse_name(girder))
     ["WAIT", id, girder, _, ..] => :wait(parse_name(id), Call {
       girder: parse_name(girder),
       conditions: parse_conditions(words[3..]),
     })
     ["CANCEL", id] => :cancel(parse_name(id))
-    ["MIX" | "GIRDER" | "READINGS" | "STRIKE" | "RESTORE" | "STATUS" | "WAIT" | "CANCEL", ..] =>
-      fail Rejection.bad_arguments
+    [
+      "MIX" | "GIRDER" | "READINGS" | "STRIKE" | "RESTORE" | "CAST" | "STATUS" | "WAIT" | "CANCEL",
+      ..,
+    ] => fail Rejection.bad_arguments
     else => fail Rejection.unknown_command
   }
 }

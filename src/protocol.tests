@@ -122,6 +122,11 @@ test "a strike's malformed words are reported before its span, and that before i
 
 expect parse("STRIKE g core 1970-01-01T00:00:00Z") fails :bad_arguments
 
+expect parse("CAST g 1970-01-01T01:01:00.9+01:00") == :correct_cast("g", 60)
+expect parse("CAST") fails :bad_arguments
+expect parse("CAST g/1 noon") fails :bad_name
+expect parse("CAST g 1969-12-31T23:59:59Z") fails :bad_time
+
 test "a call has a strength, and may have a temperature" {
   conditions = Conditions { min_strength: 27.58, max_temperature: 35 }
   expect parse("WAIT c g temperature<=35 strength>=27.58")
@@ -152,7 +157,15 @@ test "whatever a call's words are, it's accepted only with a strength" (
 }
 
 test "any words are parsed or rejected, and never panic" (words: List<Text>) {
-  start =
-    each("MIX m 0 30", "GIRDER g m", "READINGS g s", "STRIKE g s", "RESTORE g s", "WAIT c g", "")
+  start = each(
+    "MIX m 0 30",
+    "GIRDER g m",
+    "READINGS g s",
+    "STRIKE g s",
+    "RESTORE g s",
+    "CAST g",
+    "WAIT c g",
+    "",
+  )
   _ = parse("{start} {words.join(" ")}") catch _ { return }
 }

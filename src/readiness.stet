@@ -40,6 +40,7 @@ pub type Completion {
   pub readonly at: UnixTime,
   pub readonly standings: List<Standing>,  // one for each required sensor
   pub readonly corrected: List<Name>,      // every sensor that has a struck span
+  pub readonly corrected_cast: UnixTime?,
   pub readonly records: Records,
 }
 
@@ -62,6 +63,7 @@ pub fn complete(
       and completion.at == now
       and identical(completion.records, old records)
       and completion.corrected == girder.corrected_sensors((old records).strikes)
+      and completion.corrected_cast == girder.corrected_cast((old records).strikes)
       and completion.standings.size == girder.required_sensors().size
       and every i, standing in completion.standings {
         spec counted = (old records).counted(standing.sensor.name)
@@ -94,7 +96,8 @@ pub fn complete(
   }
 
   corrected = girder.corrected_sensors(records.strikes)
-  Completion { mix, at: now, standings, corrected, records }
+  corrected_cast = girder.corrected_cast(records.strikes)
+  Completion { mix, at: now, standings, corrected, corrected_cast, records }
 }
 
 pub spec fn justifies(history: [Sample], conditions: Conditions, mix: Mix, now: UnixTime) -> Bool {

@@ -93,13 +93,14 @@ fn respond(line: [u8], role: Role, edit calls: Calls) -> Text {
   claim if role is :supervisor { saved_state.Database.change never called }
 
   // STATUS reports every sensor of the girder that was asked for, by its own mix and readings.
-  claim before messages.status(mix, standings, corrected) {
+  claim before messages.status(mix, standings, corrected, cast_at) {
     last protocol.parse returned request
       and request is :status(name)
       and last saved_state.Database<State>.state(_) returned state
       and state.girder(name) is some(girder)
       and state.own_mix(name) == mix
       and corrected == girder.corrected_sensors(state.histories.strikes_of(name))
+      and cast_at == girder.corrected_cast(state.histories.strikes_of(name))
       and standings.size == girder.sensors.size
       and if state.is_valid() {
         every i, standing in standings {
@@ -142,11 +143,20 @@ fn respond(line: [u8], role: Role, edit calls: Calls) -> Text {
         database.change(rules.no_caller(), (state, _) => state.correct(girder, sensor, correction))
       messages.total(total)
     }
+    :correct_cast(girder, time) => {
+      database.change(rules.no_caller(), (state, _) => state.correct_cast(girder, time))
+      messages.ok
+    }
     :status(name) => {
       state = database.state()
       girder = state.girder(name) else fail Rejection.no_such_girder
-      corrected = girder.corrected_sensors(state.histories.strikes_of(name))
-      messages.status(state.mix_of(girder), state.standings(name, girder), corrected)
+      strikes = state.histories.strikes_of(name)
+      messages.status(
+        state.mix_of(girder),
+        state.standings(name, girder),
+        girder.corrected_sensors(strikes),
+        girder.corrected_cast(strikes),
+      )
     }
     :wait(id, call) => {
       calls.start(database.state(), id, call)
