@@ -1032,6 +1032,43 @@ test "a CAST that's rejected changes nothing" {
   })
 }
 
+test "a CAST, a strike, readings and a call that arrive at once come to the same in any order" {
+  with_late_pour(() => {
+    expect correct("CAST a 07:30") == "OK"
+    requests = [
+      dated("CAST a 07:00"),
+      dated("STRIKE a edge 06:30 07:00 core"),
+      readings("core", "06:45=120 07:45=60", "a"),
+      "WAIT lift a strength>=20",
+    ]
+
+    for i in 0..4 { log_in_as_plant("client-{i}") }
+    replies = simulate(only: [], () => tasks.map_index(4, i => send("client-{i}", requests[i])))
+    expect send("ann", "STATUS a")
+      == "OK strength=20.50 weakest=edge maturity=core:3600,edge:3150 corrected=edge cast={at("07:00")}"
+
+    lines = "{replies[3]}\n{receive("client-3")}"
+    expect completed(lines) == ["lift"]
+    expect lines.trim_end().ends_with(" cast={at("07:00")}")
+    for line in lines.lines().filter(line => not line.starts_with("STRIKE ")) {
+      expect not line.contains("T06:")
+    }
+  })
+}
+
+test "whatever fails, a confirmed cast time is kept with all of its totals, and can be sent again" {
+  with_late_pour(() => {
+    reply = simulate(() => correct("CAST a 07:00"))
+
+    log_in_as_plant("again")
+    status = send("again", "STATUS a")
+    expect status == status_as_poured()
+      or (status == status_as_defined and not reply.starts_with("OK"))
+    expect correct("CAST a 07:00", "again") == "OK"
+    expect send("again", "STATUS a") == status_as_poured()
+  })
+}
+
 // ## The server against a model
 
 fn draw_girder(edit rng: random.Rng, name: Str) -> model.Girder {
@@ -1087,6 +1124,9 @@ fn draw_correction(edit rng: random.Rng) -> model.Correction {
   }
 }
 
+// Most are near the first readings, and some are after the last, or still to come.
+fn draw_cast(edit rng: random.Rng) -> Int { [50, 60, 60, 61, 70, 70, 80, 100, 140][rng.below(9)] }
+
 fn correction_request(correction: model.Correction, girder: Str) -> Text {
   command = if correction.is_strike { "STRIKE" } else { "RESTORE" }
   to = correction.to.map(minute => model.timestamp(minute)) else "onward"
@@ -1120,11 +1160,17 @@ test "the server agrees with a model, for two girders of drawn mixes" (seed: u64
       which: Size = rng.below(2)
       edit girder = girders[which]
 
-      // The second girder is never corrected, so it has to answer as if there were no strikes.
+      // The second girder is never corrected, so it has to answer as if there were no strikes
+      // or CASTs.
       news = if which == 0 and rng.below(3) == 0 {
         correction = draw_correction(edit rng)
         expect send("plant", correction_request(correction, girder.name))
           == girder.correct(correction)
+        receive("ann")
+      } else if which == 0 and rng.below(6) == 0 {
+        minute = draw_cast(edit rng)
+        expect send("plant", "CAST {girder.name} {model.timestamp(minute)}")
+          == girder.correct_cast(minute)
         receive("ann")
       } else if rng.below(4) == 0 {
         call = draw_call(edit rng, "call-{step}", which, girder.mix.curve[2].1)

@@ -11,7 +11,8 @@ pub data Correction { is_strike: Bool, sensor: Text, from: Int, to: Int?, spare:
 pub data Girder {
   name: Text,
   mix: Mix,
-  cast_at: Int,
+  cast_at: Int,  // as it was defined
+  casts: List<Int> = [],
   readings: List<Reading> = [],
   corrections: List<Correction> = [],
 }
@@ -43,7 +44,7 @@ pub fn Girder.record(edit self, readings: [Reading], now: Int) -> Text {
       out_of_range += 1
     } else if reading.minute > now + 1 {
       in_the_future += 1
-    } else if reading.minute < @cast_at {
+    } else if reading.minute < @present_cast() {
       before_cast += 1
     } else {
       @readings.push(reading)
@@ -66,6 +67,11 @@ pub fn Girder.correct(edit self, correction: Correction) -> Text {
   "OK maturity={@maturity(correction.sensor)}"
 }
 
+pub fn Girder.correct_cast(edit self, minute: Int) -> Text {
+  @casts.push(minute)
+  "OK"
+}
+
 pub fn Girder.status(self) -> Text {
   totals = "core:{@maturity("core")},edge:{@maturity("edge")},air:{@maturity("air")}"
   "OK {@strength_words()} maturity={totals}{@corrected_words()}"
@@ -79,7 +85,7 @@ pub fn Girder.completion(self, call: Call, now: Int) -> List<Text>? {
       to = span.to.map(second => exact_timestamp(second)) else "onward"
       spare = span.spare.map(name => " spare={name}") else ""
       lines.push("STRIKE {call.id} {sensor} {exact_timestamp(span.from)} {to}{spare}")
-      struck = @readings.filter(reading => {
+      struck = @readings_since_cast().filter(reading => {
         second = 60 * reading.minute
         reading.sensor == sensor and span.from <= second <= (span.to else second)
       })
@@ -123,7 +129,16 @@ fn Girder.strength_words(self) -> Text {
 
 fn Girder.corrected_words(self) -> Text {
   corrected = sensors.filter(sensor => @spans(sensor).size > 0)
-  if corrected.size > 0 { " corrected={corrected.join(",")}" } else { "" }
+  var words = ""
+  if corrected.size > 0 { words.add(" corrected={corrected.join(",")}") }
+  if @present_cast() != @cast_at { words.add(" cast={timestamp(@present_cast())}") }
+  words
+}
+
+fn Girder.present_cast(self) -> Int { @casts.last() else @cast_at }
+
+fn Girder.readings_since_cast(self) -> List<Reading> {
+  @readings.filter(reading => reading.minute >= @present_cast())
 }
 
 // The last request for that second, if it was a strike.
@@ -159,7 +174,7 @@ fn Girder.spans(self, sensor: Str) -> List<Span> {
 }
 
 fn Girder.history(self, sensor: Str) -> List<(Int, Int, Int)> {
-  by_minute(@readings.filter(reading => {
+  by_minute(@readings_since_cast().filter(reading => {
     second = 60 * reading.minute
     @strike_at(reading.sensor, second) is none
       and (reading.sensor == sensor or @strike_at(sensor, second)?.spare == reading.sensor)
