@@ -57,6 +57,11 @@ OLD_READINGS = [
 OLD_STRIKES = [
     (f"LOGIN {TOKEN}", ["OK role=plant\n"]),
     ("STATUS g", ["OK strength=14.00 weakest=edge maturity=edge:2100,backup:600 corrected=edge\n"]),
+    ("CAST g 2026-01-09T07:20:00Z", ["OK\n"]),
+    ("STATUS g", [
+        "OK strength=10.00 weakest=edge maturity=edge:1500,backup:0 corrected=edge"
+        " cast=2026-01-09T07:20:00Z\n",
+    ]),
 ]
 
 

@@ -152,9 +152,27 @@ def check_spare_stands_in(plant, histories, totals):
                 assert plant.next_line() == f"READING lift {sensor} {words((seconds, each))}{end}"
     assert plant.next_line().endswith(f" corrected={','.join(borrowers)}")
 
+    check_cast_moves(plant, counted)
+
     for sensor in borrowers:
         reply = plant.ask(f"RESTORE g {sensor} {timestamp(0)} onward")
         assert reply == f"OK maturity={totals[sensor]}", reply
+
+
+def check_cast_moves(plant, counted):
+    """Moves the cast to the middle of the counted readings, and then back."""
+    middle = counted["s0"][len(counted["s0"]) // 2][0]
+    for cast_at, end in [(middle, f" cast={timestamp(middle)}"), (CAST_AT, "")]:
+        assert plant.ask(f"CAST g {timestamp(cast_at)}") == "OK"
+        totals = ",".join(
+            f"{sensor}:{degree_minutes([each for each in counted[sensor] if each[0] >= cast_at])}"
+            for sensor in SENSORS
+        )
+        status = plant.ask("STATUS g")
+        assert status.endswith(f" maturity={totals} corrected={','.join(SENSORS[:-1])}{end}"), status
+
+        # Readings from before the cast still take room.
+        assert plant.ask(f"READINGS g s0 {timestamp(time.time())} 20") == "ERR too_many_readings"
 
 
 def record_under_longest_names(plant):
