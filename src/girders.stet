@@ -16,6 +16,12 @@ pub data Girder { mix: Name, cast_at: UnixTime, sensors: Sensors }
 
 pub fn Girder.has_sensor(self, name: Name) -> Bool { @sensors.any(sensor => sensor.name == name) }
 
+pub fn Girder.sensor_names(self) -> List<Name> {
+  claim every name: Name { result.has(name) == @has_sensor(name) }
+
+  @sensors.map(sensor => sensor.name)
+}
+
 pub fn Girder.present_cast(self, strikes: Strikes) -> UnixTime { strikes.cast_at else @cast_at }
 
 // The present cast time, while it differs from the one that the girder was defined with.
@@ -38,7 +44,7 @@ pub fn Girder.corrected_sensors(self, strikes: Strikes) -> List<Name> {
     result.has(sensor.name) == (strikes.spans_of(sensor.name).size > 0)
   }
 
-  @sensors.map(sensor => sensor.name).filter(name => not strikes.spans_of(name).is_empty())
+  @sensor_names().filter(name => not strikes.spans_of(name).is_empty())
 }
 
 // What one sensor's counted readings come to so far.

@@ -283,15 +283,29 @@ pub fn Histories.correct(edit self, girder: Name, sensor: Name, mix: Mix, correc
   @strikes.put(girder, Frozen.of(strikes))
 
   affected = strikes.affected_by(sensor)
-  proof @only_spans_changed(old self, girder, affected)
+  proof @only_strikes_changed(old self, girder)
   @recount(girder, affected, mix)
 }
 
 // Changes a girder's cast time, and counts all of its sensors again from scratch.
 pub fn Histories.correct_cast(edit self, girder: Name, sensors: [Name], mix: Mix, time: UnixTime) {
+  claim identical(@samples, old @samples) and @strikes.differs_only_at(old @strikes, girder)
+  claim @strikes_of(girder).cast_at == time
+  claim every sensor: Name {
+    @strikes_of(girder).spans_of(sensor) == (old self).strikes_of(girder).spans_of(sensor)
+  }
+
+  claim if (old self).matches_recount(girder, mix) and (old self).has_only(girder, sensors) {
+    @matches_recount(girder, mix)
+  }
+
+  claim every other: Name { other == girder or @agrees_on(old self, other) }
+
   var strikes = copy @strikes_of(girder).value
   strikes.correct_cast(time)
   @strikes.put(girder, Frozen.of(strikes))
+
+  proof @only_strikes_changed(old self, girder)
   @recount(girder, sensors, mix)
 }
 
@@ -562,8 +576,25 @@ spec fn Histories.differs_only_in_totals(self, other: Histories, girder: Name) -
     }
 }
 
-pub spec fn Histories.has_nothing_for(self, girder: Name) -> Bool {
+// Whether these are the only sensors of the girder's that have a reading or a struck span.
+pub spec fn Histories.has_only(self, girder: Name, sensors: [Name]) -> Bool {
   every sensor: Name {
+    every time: UnixTime {
+      sensors.has(sensor)
+        or (@saved_at(girder, sensor, time) is none
+          and @strikes_of(girder).status(sensor, time) is :own)
+    }
+  }
+}
+
+pub spec fn Histories.has_nothing_before(self, girder: Name, start: UnixTime) -> Bool {
+  every sensor: Name {
+    every time: UnixTime { time >= start or @saved_at(girder, sensor, time) is none }
+  }
+}
+
+pub spec fn Histories.has_nothing_for(self, girder: Name) -> Bool {
+  @strikes.row(girder) is none and every sensor: Name {
     @saved(girder, sensor).is_empty()
       and @counted(girder, sensor).is_empty()
       and @tallies.row((girder, sensor)) is none
@@ -590,7 +621,7 @@ pub spec fn Histories.is_in(self, records: Records, girder: Name, sensor: Name) 
   records.saved.get(sensor) is some(history) and history == @saved(girder, sensor)
 }
 
-pub spec fn Histories.has_same_spans(self, other: Histories, girder: Name) -> Bool {
+pub spec fn Histories.has_same_strikes(self, other: Histories, girder: Name) -> Bool {
   identical(@strikes.row(girder), other.strikes.row(girder))
 }
 

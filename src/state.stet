@@ -51,6 +51,7 @@ pub State is saved_state.Stored {
 pub fn State.define_mix(edit self, name: Name, mix: NewMix) {
   claim succeeds == (@mixes.row(name) == mix)
   claim if not (old @mixes).has(name) { succeeds }
+  claim identical(@histories, old @histories)
   claim if (old self).is_valid() { @is_valid() }
 
   existing = @mixes.get(name) else return @mixes.insert(name, mix)
@@ -60,6 +61,7 @@ pub fn State.define_mix(edit self, name: Name, mix: NewMix) {
 pub fn State.define_girder(edit self, name: Name, girder: Girder) {
   claim succeeds == (@mixes.has(girder.mix) and @girders.row(name) == girder)
   claim if (old @mixes).has(girder.mix) and not (old @girders).has(name) { succeeds }
+  claim identical(@histories, old @histories)  // So a repeat doesn't undo a correction.
   claim if (old self).is_valid() { @is_valid() }
 
   if not @mixes.has(girder.mix) { fail Rejection.no_such_mix }
@@ -137,7 +139,7 @@ pub fn State.record(edit self, name: Name, sensor: Name, batch: Batch, now: Unix
   }
 
   claim @histories.has_kept_all_of(old @histories)
-  claim every girder: Name { @histories.has_same_spans(old @histories, girder) }
+  claim every girder: Name { @histories.has_same_strikes(old @histories, girder) }
 
   // Good readings are accepted while there's room for them, whatever comes with them.
   claim if (old self).is_valid() and (old self).must_accept(name, sensor, good) { succeeds }
@@ -178,7 +180,7 @@ pub fn State.correct(edit self, name: Name, sensor: Name, correction: Correction
   }
 
   claim every other: Name {
-    other == name or @histories.has_same_spans(old @histories, other)
+    other == name or @histories.has_same_strikes(old @histories, other)
   }
 
   claim if succeeds and (old self).is_valid() { @is_valid() and result == @recount(name, sensor) }
@@ -200,19 +202,42 @@ pub fn State.correct(edit self, name: Name, sensor: Name, correction: Correction
 
 // The girder's definition stays as it was, and so do the saved readings from before the new time.
 pub fn State.correct_cast(edit self, name: Name, time: UnixTime) {
+  claim succeeds == (old @girders).has(name)
+  claim if succeeds { @cast_time(name) == time }
+  claim if succeeds and (old self).is_valid() { @is_valid() }
+
+  // No span, saved reading or other girder's cast time changes.
+  claim every sensor: Name {
+    @histories.strikes_of(name).spans_of(sensor)
+      == (old @histories).strikes_of(name).spans_of(sensor)
+  }
+
+  claim every other: Name {
+    other == name or @histories.has_same_strikes(old @histories, other)
+  }
+
+  claim every key: (Name, Name, UnixTime) {
+    @histories.saved_at(key.0, key.1, key.2) == (old @histories).saved_at(key.0, key.1, key.2)
+  }
+
   girder = @girder(name) else fail Rejection.no_such_girder
-  sensors = girder.sensors.map(sensor => sensor.name)
-  @histories.correct_cast(name, sensors, @mix_of(girder), time)
+  @histories.correct_cast(name, girder.sensor_names(), @mix_of(girder), time)
 }
 
 // ## For claims
 
 // Every girder has its mix, and every running total is what the sensor's counted readings come to
-// by that mix. A new State is valid, and `rules` has it proved that every change leaves it so.
+// by that mix. Nothing is saved for a sensor that the girder doesn't have, or, until its cast time
+// is corrected, from before that. A new State is valid, and `rules` has it proved that every change
+// leaves it so.
 pub spec fn State.is_valid(self) -> Bool {
   every name: Name {
     if @girders.row(name) is some(girder) {
-      @mixes.row(girder.mix) is some(mix) and @histories.matches_recount(name, mix)
+      @mixes.row(girder.mix) is some(mix)
+        and @histories.matches_recount(name, mix)
+        and @histories.has_only(name, girder.sensor_names())
+        and (@histories.strikes_of(name).cast_at is not none
+          or @histories.has_nothing_before(name, girder.cast_at))
     } else {
       @histories.has_nothing_for(name)
     }
@@ -225,6 +250,20 @@ pub proof fn new_state_is_valid() { claim State {}.is_valid() }
 pub spec fn State.own_mix(self, name: Name) -> Mix? {
   girder = try @girders.row(name)
   @mixes.row(girder.mix)
+}
+
+// The time in the girder's latest CAST, or else in its definition.
+pub spec fn State.cast_time(self, name: Name) -> UnixTime {
+  girder = @girders.row(name) else return 0
+  @histories.strikes_of(name).cast_at else girder.cast_at
+}
+
+// Whoever's reading it is, and whether the girder has had a CAST or not.
+pub proof fn nothing_counts_from_before_the_cast(state: State, name: Name, sensor: Name) {
+  require state.is_valid()
+  claim every sample in state.histories.counted(name, sensor) {
+    sample.time >= state.cast_time(name)
+  }
 }
 
 // A sensor's whole degree-minutes, worked out from its counted readings by its own girder's mix.
@@ -252,7 +291,7 @@ pub spec fn not_ahead(readings: [Reading], now: UnixTime) -> [Reading] {
 // Only the good readings from the cast on need room.
 spec fn State.must_accept(self, name: Name, sensor: Name, good: [Reading]) -> Bool {
   girder = @girders.row(name) else return false
-  to_save = good.count(reading => reading.time >= girder.cast_at)
+  to_save = good.count(reading => reading.time >= @cast_time(name))
   girder.sensors.any(each => each.name == sensor)
     and not good.is_empty()
     and @histories.saved(name, sensor).size + to_save <= 100_000
@@ -267,8 +306,10 @@ pub spec fn State.has_gained(
   sensor: Name,
   readings: [Reading],
 ) -> Bool {
-  cast_at = before.girders.row(name)?.cast_at else 0
-  if @girders.row(name) != before.girders.row(name) or @own_mix(name) != before.own_mix(name) {
+  cast_at = before.cast_time(name)
+  if @girders.row(name) != before.girders.row(name)
+      or @own_mix(name) != before.own_mix(name)
+      or @cast_time(name) != cast_at {
     return false
   }
 
@@ -308,8 +349,8 @@ pub proof fn bad_readings_add_nothing(
   claim state.has_gained(state, name, sensor, [])
 }
 
-// With the same spans, the same readings give the same total, in whatever order they come and
-// however often. Only the readings of the sensor and its spares matter.
+// With the same spans and cast time, the same readings give the same total, in whatever order they
+// come and however often. Only the readings of the sensor and its spares matter.
 pub proof fn repeats_and_order_leave_the_total_alone(
   start: State,
   one: State,
@@ -319,7 +360,7 @@ pub proof fn repeats_and_order_leave_the_total_alone(
   first: Map<Name, List<Reading>>,
   second: Map<Name, List<Reading>>,
 ) {
-  require one.is_valid(), another.is_valid(), one.has_the_mix_and_spans_of(another, name)
+  require one.is_valid(), another.is_valid(), one.has_the_mix_cast_and_spans_of(another, name)
   require every time: UnixTime {
     if one.histories.source(name, sensor, time) is some(source) {
       first.get(source) is some(sent)
@@ -336,19 +377,20 @@ pub proof fn repeats_and_order_leave_the_total_alone(
   one.histories.same_rows_give_same_history(another.histories, name, sensor)
 }
 
-// Whatever the struck readings are, and however the spans came to be as they are, the totals are
-// the same and so are the calls that complete.
-pub proof fn only_the_spans_and_the_unstruck_readings_matter(
+// Whatever readings are struck or from before the cast, and however the spans and the cast time
+// came to be as they are, the totals are the same and so are the calls that complete.
+pub proof fn uncounted_readings_make_no_difference(
   one: State,
   another: State,
   name: Name,
   conditions: Conditions,
   now: UnixTime,
 ) {
-  require one.is_valid(), another.is_valid(), one.has_the_mix_and_spans_of(another, name)
+  require one.is_valid(), another.is_valid(), one.has_the_mix_cast_and_spans_of(another, name)
   require every sensor: Name {
     every time: UnixTime {
-      one.histories.strikes_of(name).status(sensor, time) is :struck(_)
+      time < one.cast_time(name)
+        or one.histories.strikes_of(name).status(sensor, time) is :struck(_)
         or one.histories.saved_at(name, sensor, time)
           == another.histories.saved_at(name, sensor, time)
     }
@@ -364,7 +406,8 @@ pub proof fn only_the_spans_and_the_unstruck_readings_matter(
   }
 }
 
-// Once all of a sensor's time is restored, its total is that of all its own saved readings.
+// Once all of a sensor's time is restored, its total is that of all its own saved readings from the
+// cast on.
 pub proof fn restoring_everything_undoes_every_strike(
   state: State,
   before: Strikes,
@@ -373,22 +416,24 @@ pub proof fn restoring_everything_undoes_every_strike(
   mix: Mix,
 ) {
   spec all_time = Period { from: 0, to: strikes.onward }
+  spec since_cast =
+    state.histories.saved(name, sensor).filter(sample => sample.time >= state.cast_time(name))
 
   require state.is_valid(), state.own_mix(name) == mix
   require state.histories.strikes_of(name).is_after(before, sensor, :restore(all_time))
 
-  claim state.maturity(name, sensor)
-    == maturity.total_earned(mix, state.histories.saved(name, sensor)) / 1200
+  claim state.maturity(name, sensor) == maturity.total_earned(mix, since_cast) / 1200
 
   maturity.histories_with_the_same_samples_are_equal(
     state.histories.counted(name, sensor),
-    state.histories.saved(name, sensor),
+    since_cast,
   )
 }
 
-spec fn State.has_the_mix_and_spans_of(self, other: State, name: Name) -> Bool {
+spec fn State.has_the_mix_cast_and_spans_of(self, other: State, name: Name) -> Bool {
   @girders.row(name) == other.girders.row(name)
     and @own_mix(name) == other.own_mix(name)
+    and @cast_time(name) == other.cast_time(name)
     and every sensor: Name {
       every time: UnixTime {
         @histories.strikes_of(name).status(sensor, time)

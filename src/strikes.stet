@@ -1,5 +1,5 @@
 // The spans of time that the plant has struck out, and whose readings count in their place.
-// Nobody's count from before a corrected cast time.
+// A corrected cast time is kept with them, since no reading from before it counts.
 import server/store
 import ./rejection { Rejection }
 import ./units { Name, UnixTime }
@@ -245,7 +245,7 @@ pub spec fn Strikes.source(self, sensor: Name, time: Int) -> Name? {
 
 // Whether the request stands for its own sensor and period, and all else is as it was `before`.
 pub spec fn Strikes.is_after(self, before: Strikes, sensor: Name, correction: Correction) -> Bool {
-  every name: Name {
+  @cast_at == before.cast_at and every name: Name {
     every time: UnixTime {
       spec was = before.status(name, time)
       @status(name, time) == if name == sensor { correction.status_after(was, time) } else { was }

@@ -120,6 +120,11 @@ fn respond(line: [u8], role: Role, edit calls: Calls) -> Text {
     saved_state.Database<State>.change<DegreeMinutes>(_, _) returned total
   }
 
+  // A CAST gets a reply only once its change has been saved.
+  claim if succeeds {
+    after protocol.parse(_) returned :correct_cast(_, _) { saved_state.Database.change returned _ }
+  }
+
   request = protocol.parse(line)
   if not role.may_send(request) { fail Rejection.forbidden }
   match request {

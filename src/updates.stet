@@ -141,6 +141,16 @@ fn send_completion(edit connection: listener.Connection, id: Name, completion: C
     }
   }
 
+  // Nothing is listed from before a corrected cast, even as struck.
+  spec cast_at = completion.records.strikes.cast_at else 0
+  claim before messages.struck(_, _, samples) {
+    every sample in samples { sample.time >= cast_at }
+  }
+
+  claim before messages.readings(_, _, _, samples) {
+    every sample in samples { sample.time >= cast_at }
+  }
+
   for sensor in completion.corrected {
     for span in completion.records.strikes.spans_of(sensor) {
       connection.send(messages.strike(id, sensor, span))
@@ -162,14 +172,16 @@ fn send_completion(edit connection: listener.Connection, id: Name, completion: C
   connection.send(messages.ready(id, completion))
 }
 
-// Whether the completion has this girder's mix, the counted readings and the total of each of its
-// required sensors, and the spans and the saved readings of each that's corrected.
+// Whether the completion has this girder's mix and cast time, the counted readings and the total of
+// each of its required sensors, and the spans and the saved readings of each that's corrected.
 spec fn is_evidence_for(completion: Completion, name: Name, state: State, now: UnixTime) -> Bool {
   girder = state.girder(name) else return false
   required = girder.required_sensors()
   strikes = state.histories.strikes_of(name)
   state.own_mix(name) == completion.mix
     and completion.at == now
+    and completion.corrected_cast == girder.corrected_cast(strikes)
+    and completion.records.strikes.cast_at == strikes.cast_at
     and completion.standings.size == required.size
     and (every i, standing in completion.standings {
       standing.sensor == required[i]

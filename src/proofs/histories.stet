@@ -191,21 +191,19 @@ pub proof fn Histories.records_count_the_same(self, records: Records, girder: Na
   )
 }
 
-// A change to one sensor's spans leaves alone what counts for those that don't borrow from it.
-proof fn Histories.only_spans_changed(self, before: Histories, girder: Name, affected: [Name]) {
+// A change to a girder's Strikes leaves alone each history whose seconds all count as they did.
+proof fn Histories.only_strikes_changed(self, before: Histories, girder: Name) {
   require identical(@samples, before.samples), @strikes.differs_only_at(before.strikes, girder)
-  require every name: Name {
-    affected.has(name) or every time: UnixTime {
-      @source(girder, name, time) == before.source(girder, name, time)
-    }
-  }
 
   claim every key: (Name, Name) { @saved(key.0, key.1) == before.saved(key.0, key.1) } by {
     @same_rows_give_same_samples(before, :saved, key.0, key.1, 0, end_of_time)
   }
 
   claim every key: (Name, Name) {
-    if key.0 != girder or not affected.has(key.1) {
+    if key.0 != girder
+        or (every time: UnixTime {
+          @counted_at(girder, key.1, time) == before.counted_at(girder, key.1, time)
+        }) {
       @counted(key.0, key.1) == before.counted(key.0, key.1)
     }
   } by {
