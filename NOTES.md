@@ -29,8 +29,6 @@
 - A second with two temperatures gets a `READING` or `STRUCK` line for the coldest and one for the warmest.
 - Zeros at the end of a number don't count as decimal places, so `20.50` is saved.
 - A reading that was left out for being in the future is saved like any other if it's sent again once the clock has reached it.
-- So is one that was left out as `before_cast`, if it's sent again once the cast time is no later than it.
-- A saved reading that a later cast time passes over stays saved and takes room, and counts again if the cast time is moved back.
 - Time before a sensor's first counted reading, or after its latest, earns nothing.
 - No call completes while a required sensor has no counted readings, even a call for a strength of zero. Its forecast says `why=no_readings`, even if it has some that are struck or from before the cast.
 - `ERR needs_strength` comes after the errors for malformed words, and before any other. A `WAIT` with no condition at all is missing a word, and gets `ERR bad_arguments`.
@@ -42,7 +40,7 @@
 - A client that falls behind gets only the latest forecast, and its calls are judged by the latest readings.
 - A `MIX` with strength at a maturity of zero is rejected even if that same mix is already saved. New girders can still use the saved one.
 - `onward` is the last second of the year 9999, so a span that's given that time as its `to` is shown as `onward`.
-- A span may begin or end before the cast, and is shown whole. A sensor with no readings may be struck or be a spare.
+- A span may begin or end before the cast, and a sensor with no readings may be struck or be a spare.
 - `ERR bad_span` and then `ERR bad_spare` come after the errors for malformed words, and before any other, even `ERR forbidden`.
 - A `RESTORE` that would split one of a sensor's 64 spans in two gets `ERR too_many_strikes`.
 - Borrowed readings take none of the borrower's room.

@@ -1,6 +1,6 @@
 # When the Concrete Is Ready
 
-A curing server for a girder plant. The plant sends it a strength curve for each mix, and readings from the sensors in each girder, in any order. Supervisors open calls that wait until a girder is strong enough, or both strong and cool enough. Each call gets a new forecast whenever its expected time changes, and completes with the readings that justify it. The plant can strike out a faulty sensor's readings, and let a spare stand in.
+A curing server for a girder plant. The plant sends it a strength curve for each mix, and readings from the sensors in each girder, in any order. Supervisors open calls that wait until a girder is strong enough, or both strong and cool enough. Each call gets a new forecast whenever its expected time changes, and completes with the readings that justify it. The plant can strike out a faulty sensor's readings, let a spare stand in, and correct a girder's cast time.
 
 ## Running it
 
@@ -62,6 +62,7 @@ A request is one line of words, over TCP. Each gets one line in reply, in order:
 | `READINGS girder sensor time temperature …` | Records one or more readings. The reply has the sensor's `maturity`, and how many were left out, as below. |
 | `STRIKE girder sensor from to spare` | Strikes out a span of a sensor's time, as below. The spare may be left out. The reply has the sensor's new total, as in `OK maturity=2700`. |
 | `RESTORE girder sensor from to` | Makes a span the sensor's own again, whether it was struck or not, with the same reply. |
+| `CAST girder time` | Corrects a girder's cast time, as below. |
 | `STATUS girder` | The reply is like `OK strength=20.75 weakest=edge maturity=core:4050,edge:3225,air:0`. |
 | `WAIT call girder condition …` | Opens a call, under a name that you choose. Give `strength>=N`, and `temperature<=N` too if it has to be cool. |
 | `CANCEL call` | Closes a call. |
@@ -80,7 +81,7 @@ These lines arrive between the replies:
 |-|-|
 | `FORECAST call time sensor=S` | The call should complete at about that time, and S is expected to be last. |
 | `FORECAST call unknown sensor=S why=W` | There's no telling. W is `no_readings`, `in_the_future`, `silent`, `too_cold`, `not_cooling` or `too_distant`. |
-| `STRIKE call sensor from to`, `STRUCK call sensor time temperature` | The call is completing. These come first, and are each sensor's struck spans, required or not, in time order. A span that has a spare ends with `spare=S`, and each is followed by its struck readings. |
+| `STRIKE call sensor from to`, `STRUCK call sensor time temperature` | The call is completing. These come first, and are each sensor's struck spans, required or not, in time order. A span that has a spare ends with `spare=S`, and each is followed by its struck readings from the cast on. |
 | `SENSOR call sensor …`, `READING call sensor time temperature` | The call is completing, and these are each required sensor's totals and counted readings. A borrowed one ends with `from=S`. |
 | `READY call time strength=N weakest=S` | The call is complete, as of that time. Only this line means that the girder is ready. |
 | `BYE why` | The server is closing the connection. A write that got no reply may or may not have been saved. |
@@ -95,34 +96,52 @@ If a sensor sticks or dies, the plant can send `STRIKE g7 edge 2027-01-09T07:40:
 
 A span includes both ends. Its times may be past or future, and `to` may be `onward`. Where spans overlap, the later request stands, for the overlap only. Struck spans with no second between them become one if they have the same spare, or both have none. A `to` before its `from` gets `ERR bad_span`, a sensor as its own spare gets `ERR bad_spare`, and a request that would leave a sensor with over 64 spans gets `ERR too_many_strikes`.
 
-A sensor's own readings in its struck spans are *struck*, including any that arrive later. Its *counted* readings are its own that aren't struck, and, within each span that has a spare, the spare's own that aren't struck. So a spare never passes on what it borrowed. Lending changes neither its total nor whether it's required.
+A sensor's own readings in its struck spans are *struck*, including any that arrive later. Its *counted* readings are its own that aren't struck, and, within each span that has a spare, the spare's own that aren't struck. None from before the cast is counted. So a spare never passes on what it borrowed. Lending changes neither its total nor whether it's required.
 
 Totals, gaps, silence, cooling, readings ahead of the clock and forecasts all go by the counted readings, as if they were all that the sensor had sent. So a strike can leave a long gap, or raise a total by removing a false cold reading. Open calls are judged again at once after a strike, a restore or a spare's new reading.
 
-While any of a girder's sensors has a struck span, its `STATUS` and `READY` lines end with those sensors in the girder's order, as in `corrected=edge,backup`.
+While any of a girder's sensors has a struck span, its `STATUS` and `READY` lines end with those sensors in the girder's order, as in `corrected=edge,backup`. Only a `cast=` comes after that.
+
+## Correcting a cast time
+
+If a pour misses its planned time, the plant can send `CAST g7 2027-01-09T10:00:00Z`. The time may be earlier or later than the present one, and past or future.
+
+From then on, the girder's totals, forecasts and calls go by the new time, and so does `before_cast`. A reading at exactly that time counts. An earlier one doesn't, whether it's a sensor's own or a spare's, and no completion lists it, even as `STRUCK`. Struck spans stay as they are, and are shown whole. Open calls are judged again at once.
+
+While the cast time differs from the one that the girder was defined with, its `STATUS` and `READY` lines end with `cast=TIME`, after any `corrected=`. A repeated `GIRDER` is compared with the first definition, and doesn't undo a correction.
+
+**After moving a cast time earlier, send again any readings that were left out as `before_cast`.** They weren't saved, so until then the girder has no credit for them. Readings that were saved are never dropped, and count again if the cast time is moved back before them.
 
 ## Limits to plan for
 
-- **A completion is final.** It's true as of the time on its `READY` line, even if a slow link or a lack of memory delays it. A reading, a strike or a restore that arrives after that time doesn't withdraw it, though it can lower the total that later calls go by.
+- **A completion is final.** It's true as of the time on its `READY` line, even if a slow link or a lack of memory delays it. A reading, a strike, a restore or a `CAST` that arrives after that time doesn't withdraw it, though it can lower the total that later calls go by.
 - **A faulty sensor is believed until the plant strikes it.** One that sticks hot can release a girder early, if its readings are in range.
 - **A dead required sensor holds up its girder's calls until a spare stands in.** It earns nothing more, so a call for more strength than it has shown waits, and so does a call for a temperature once the sensor is silent. A strike with no spare doesn't waive it, and a spare has to be one of the sensors that the girder was defined with.
 - **A strike is the plant's word.** A spare in a warmer spot overstates strength, and striking a hot reading can let an earlier, cool one complete a call to uncover. A completion shows the spans as they stand, but not when they were struck, or any that have been restored.
+- **So is a cast time.** One that's too early credits the warmth of the empty form, and can release a girder early. A completion shows a corrected time as it stands, but not when it was corrected, or any before it.
 - **A sensor has room for 64 struck spans.** A `RESTORE` in the middle of a span makes two, so it can be refused as well.
-- **A sensor has room for 100,000 readings.** That suits one a minute, which lasts 69 days, but it lasts only 28 hours at one a second. After that, a request with a reading for any new second gets `ERR too_many_readings`. Struck readings are still saved, and take room. Borrowed ones take only their spare's.
+- **A sensor has room for 100,000 readings.** That suits one a minute, which lasts 69 days, but it lasts only 28 hours at one a second. After that, a request with a reading for any new second gets `ERR too_many_readings`. Struck readings are still saved, and take room, as do those that a later cast time has passed over. Borrowed ones take only their spare's.
 - **Readings that were saved under a fast clock hold up their girder's calls until the clock reaches them.** While a required sensor counts one that's over a minute ahead, the calls wait, with `why=in_the_future`. After that, it counts like any other. The way out is to strike them. That also strikes any true readings that arrive for the same span, so keep it narrow or give it a spare.
 - **A cooling forecast can lag for an hour after the peak,** or for the longest gap if that's more. It continues the fall over that much of the latest readings, so it can run late or say `not_cooling` until the peak is that far back. The call itself completes as soon as the girder is ready.
 
 ## What's proved
 
 **Totals**
-- A sensor's running total is always what its counted readings come to by its own girder's mix, going by the spans as they now stand. That's so in a new store, and after every change that the server can make. `STATUS` reports that total for each of the girder's sensors, and recording readings, striking and restoring return it.
-- With the same spans, the same good readings from a sensor and its spares give exactly the same total, however they're ordered, repeated or split into requests, whatever bad ones come with them, and whatever other sensors send in between. A good reading is one that's in range, and at most a minute ahead of the time that its request is checked against. This holds within the sensor's limit.
+- A sensor's running total is always what its counted readings come to by its own girder's mix, going by the spans and the cast time as they now stand. That's so in a new store, and after every change that the server can make. `STATUS` reports that total for each of the girder's sensors, and recording readings, striking and restoring return it.
+- With the same spans, and no change of cast time among them, the same good readings from a sensor and its spares give exactly the same total, however they're ordered, repeated or split into requests, whatever bad ones come with them, and whatever other sensors send in between. A good reading is one that's in range, and at most a minute ahead of the time that its request is checked against. This holds within the sensor's limit.
 - A long gap adds nothing to a total.
 
 **Strikes**
 - A strike or a restore that's accepted stands for its own sensor and span, and leaves every other second, sensor and girder's spans as they were. It changes no saved reading, and recording readings changes no span.
 - Struck readings make no difference to any total, or to whether a call completes, whenever they arrived. Nor does it matter how the spans came to be as they are.
-- Once all of a sensor's time is restored, its total is what all of its own saved readings come to.
+- Once all of a sensor's time is restored, its total is what all of its own saved readings from the cast on come to.
+
+**Cast times**
+- No reading from before a girder's present cast time is counted, whether it's a sensor's own or a spare's. Such readings make no difference to any total, or to whether a call completes, and a completion lists none, even as struck.
+- A correction is accepted exactly when the girder exists, and its time then stands. It changes no span, no saved reading and no other girder's cast time.
+- Defining a mix or a girder, recording readings, striking and restoring all leave a corrected cast time as it is.
+- A `CAST` gets its `OK` only after a change to the saved data has succeeded.
+- `STATUS` and a completion have the present cast time exactly when it differs from the defined one.
 
 **Strength**
 - Strength is zero before a curve's first point and level after its last. Between two points, it's on the straight line that joins them, rounded down to a hundredth. More maturity never gives less strength.
@@ -137,16 +156,16 @@ While any of a girder's sensors has a struck span, its `STATUS` and `READY` line
 - Judging a call closes it exactly when it completes, and a call that isn't open can't complete. Opening, canceling or judging one call leaves the others open.
 
 **Saved data**
-- Recording readings saves all the good ones from the cast on, and no others, for that sensor alone. Of two temperatures for one second, it keeps the coldest and the warmest.
+- Recording readings saves all the good ones from the present cast time on, and no others, for that sensor alone. Of two temperatures for one second, it keeps the coldest and the warmest.
 - It's refused if there's no good reading. Otherwise, it's accepted if the sensor exists and has room for those that are to be saved, whatever comes with them.
-- No change drops a saved reading, apart from one that's between the coldest and the warmest for its second. None changes or removes a mix or a girder.
+- No change drops a saved reading, apart from one that's between the coldest and the warmest for its second. None changes or removes the definition of a mix or a girder.
 - Defining a mix or a girder succeeds exactly when it ends up saved as it was given. A new name is accepted, as long as a girder's mix exists.
 - No change adds a mix that gives any strength at a maturity of zero.
 - A connection never starts a change to the saved data unless it has logged in with the token that's named exactly `plant`.
 
-**Where the proofs stop.** They begin with a parsed request, and end before a reply is put into words. They take the libraries' word for the store's tables and for which name a token has. What they say of running totals, and that a justified call completes, supposes that only this server has written its data folder.
+**Where the proofs stop.** They begin with a parsed request, and end before a reply is put into words. They take the libraries' word for the store's tables and for which name a token has. What they say of running totals and of readings from before the cast, and that a justified call completes, supposes that only this server has written its data folder.
 
-Three things are also checked as the server runs: that a mix or a girder never changes, that a sensor has at most 64 spans, in order and joined where they can be, and that a call which looks ready by the running totals is ready by its readings.
+Three things are also checked as the server runs: that the definition of a mix or a girder never changes, that a sensor has at most 64 spans, in order and joined where they can be, and that a call which looks ready by the running totals is ready by its readings.
 
 ## What's only tested
 
@@ -155,18 +174,18 @@ Three things are also checked as the server runs: that a mix or a girder never c
 - The counts of readings that were left out, and which error a request with no good reading gets.
 - Which strikes and restores are accepted, and which error the others get.
 - That the strength in a `STATUS` or `READY` line is the weakest sensor's, and that all of a completion's spans and readings are sent before its `READY`.
-- That a connection is woken to send its news when readings arrive, when spans change, or when a sensor goes silent.
-- Forecasts, apart from the maturity that a strength needs, which is proved. That includes leaving struck readings out of a cooling trend.
+- That a connection is woken to send its news when readings arrive, when spans or a cast time change, or when a sensor goes silent.
+- Forecasts, apart from the maturity that a strength needs, which is proved. That includes leaving struck readings, and those from before the cast, out of a cooling trend.
 - That a bad login closes the connection, and the limits on lines and open calls.
-- That a data folder which has a mix with strength at a maturity of zero still opens, and the mix works, and that one from before there were strikes does too.
-- That confirmed readings and strikes survive a crash, a power failure or a full disk.
+- That a data folder which has a mix with strength at a maturity of zero still opens, and the mix works, and that those from before there were strikes or corrected cast times do too.
+- That confirmed readings, strikes and cast times survive a crash, a power failure or a full disk.
 - That completions take turns when memory is short, and that a client whose turn doesn't come gets `BYE full`.
 
-One test runs the whole server beside a plain model (src/model.tests), with two girders whose datums, gaps, curves, readings and calls are drawn at random, with bad readings among the good, and with strikes and restores on one of them. It compares every reply and completion, but not the forecasts.
+One test runs the whole server beside a plain model (src/model.tests), with two girders whose datums, gaps, curves, readings and calls are drawn at random, with bad readings among the good, and with strikes, restores and corrected cast times on one of them. It compares every reply and completion, but not the forecasts.
 
 The largest girder has 1.6 million readings. A call on it completed in 3 s, with the server under 100 MB, and other clients waited 40 ms at most. slow/largest.sh runs that size. Each such completion holds about 50 MB until its client has read it, and `STET_MEMORY` limits the server's total.
 
-A strike or a restore counts the sensor, and those that borrow from it, again from all of their readings, and other writes wait meanwhile. So does a request with many readings among many spans. If every sensor of the largest girder borrows all of the others' readings, that takes 1 s, with the server under 150 MB. A call on that girder has 25.6 million lines, and also completed in 3 s.
+A strike or a restore counts the sensor, and those that borrow from it, again from all of their readings, and other writes wait meanwhile. So does a request with many readings among many spans, and a `CAST` counts all of its girder's sensors again. If every sensor of the largest girder borrows all of the others' readings, that takes 1 s, with the server under 150 MB. A call on that girder has 25.6 million lines, and also completed in 3 s.
 
 ## The code
 
