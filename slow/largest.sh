@@ -1,5 +1,5 @@
 #!/bin/sh
-# Runs test/run.py with the largest girder: 16 sensors of 100,000 readings. It takes two minutes.
+# Runs test/run.py with the largest girder: 16 sensors of 100,000 readings. It takes three minutes.
 # Set PROGRAM to the built server's full path, and PORT to a free port.
 set -e
 script="$(cd "$(dirname "$0")/../test" && pwd)/run.py"
