@@ -128,42 +128,45 @@ While the cast time differs from the one that the girder was defined with, its `
 
 **Totals**
 - A sensor's running total is always what its counted readings come to by its own girder's mix, going by the spans and the cast time as they now stand. That's so in a new store, and after every change that the server can make. `STATUS` reports that total for each of the girder's sensors, and recording readings, striking and restoring return it.
-- With the same spans, and no change of cast time among them, the same good readings from a sensor and its spares give exactly the same total, however they're ordered, repeated or split into requests, whatever bad ones come with them, and whatever other sensors send in between. A good reading is one that's in range, and at most a minute ahead of the time that its request is checked against. This holds within the sensor's limit.
+- As long as the spans are the same and the cast time doesn't change, the same good readings from a sensor and its spares give exactly the same total, however they're ordered, repeated or split into requests, whatever bad ones come with them, and whatever other sensors send in between. A good reading is one that's in range, and at most a minute ahead of the clock when it arrives. This holds within the sensor's limit.
 - A long gap adds nothing to a total.
 
 **Strikes**
-- A strike or a restore that's accepted stands for its own sensor and span, and leaves every other second, sensor and girder's spans as they were. It changes no saved reading, and recording readings changes no span.
+- A strike or a restore that's accepted stands for its own sensor and span, and strikes or restores nothing else. It changes no saved reading, and recording readings changes no span.
 - Struck readings make no difference to any total, or to whether a call completes, whenever they arrived. Nor does it matter how the spans came to be as they are.
 - Once all of a sensor's time is restored, its total is what all of its own saved readings from the cast on come to.
 
 **Cast times**
 - No reading from before a girder's present cast time is counted, whether it's a sensor's own or a spare's. Such readings make no difference to any total, or to whether a call completes, and a completion lists none, even as struck.
-- A correction is accepted exactly when the girder exists, and its time then stands. It changes no span, no saved reading and no other girder's cast time.
+- The rules accept a `CAST` exactly when its girder exists, and its time then stands. It changes no span, no saved reading and no other girder's cast time.
 - Defining a mix or a girder, recording readings, striking and restoring all leave a corrected cast time as it is.
-- A `CAST` gets its `OK` only after a change to the saved data has succeeded.
-- `STATUS` and a completion have the present cast time exactly when it differs from the defined one.
+- A `CAST` gets its `OK` only after a save has succeeded.
+- `STATUS` and a completion give the present cast time exactly when it differs from the defined one.
 
 **Strength**
 - Strength is zero before a curve's first point and level after its last. Between two points, it's on the straight line that joins them, rounded down to a hundredth. More maturity never gives less strength.
 - Of a girder's sensors, the one that's picked as weakest is required, and no required one is less mature.
 
 **Calls**
-- No call is opened without a strength.
-- Each time that a connection sends its news, all of its open calls are judged, by the saved data and the clock as they've just been read.
-- A call then completes exactly when its own girder's counted readings, by that girder's mix, are strong enough, cool enough and recent enough at every required sensor, and none of those is over a minute ahead of the clock. A forecast has no part in that, and nothing else can make a completion. Sending it can still fail, which ends the connection.
+- Every open call has a strength. That a `WAIT` without one is refused, and not taken to mean zero, is only tested.
+- Whenever a connection checks its open calls, it judges all of them, by the saved data and the clock as they've just been read.
+- A call then completes exactly when its own girder's counted readings, by that girder's mix, show enough strength at every required sensor, and none of those sensors counts a reading that's over a minute ahead of the clock. If the call has a temperature, each one's latest counted reading also has to be cool enough, and no older than the longest gap. A call for strength alone can complete on readings of any age.
+- Nothing else can complete a call, not even a forecast.
 - A completion has all the counted readings of each required sensor, and their exact totals.
-- It also has every struck span of each of the girder's sensors, required or not, and the readings in them. Its `READY` line isn't worded until each span's line has been.
+- It also has every struck span of each of the girder's sensors, required or not, and the readings in them.
 - Judging a call closes it exactly when it completes, and a call that isn't open can't complete. Opening, canceling or judging one call leaves the others open.
 
 **Saved data**
 - Recording readings saves all the good ones from the present cast time on, and no others, for that sensor alone. Of two temperatures for one second, it keeps the coldest and the warmest.
-- It's refused if there's no good reading. Otherwise, it's accepted if the sensor exists and has room for those that are to be saved, whatever comes with them.
+- The rules refuse a request that has no good reading. They accept any other if the sensor exists and has room for its good readings from the cast on, whatever comes with them. That a repeated reading needs no room is left out of this proof.
 - No change drops a saved reading, apart from one that's between the coldest and the warmest for its second. None changes or removes the definition of a mix or a girder.
-- Defining a mix or a girder succeeds exactly when it ends up saved as it was given. A new name is accepted, as long as a girder's mix exists.
+- The rules accept a mix or a girder exactly when it ends up saved as it was given. They accept any new name, as long as a girder's mix exists.
 - No change adds a mix that gives any strength at a maturity of zero.
 - A connection never starts a change to the saved data unless it has logged in with the token that's named exactly `plant`.
 
 **Where the proofs stop.** They begin with a parsed request, and end before a reply is put into words. They take the libraries' word for the store's tables and for which name a token has. What they say of running totals and of readings from before the cast, and that a justified call completes, supposes that only this server has written its data folder.
+
+They don't cover running out of memory or disk. A write that the rules accept can still fail, and so can sending a completion, and either ends the connection. With a very large girder and too little memory, that can happen on every try (see REVIEWS.md).
 
 Three things are also checked as the server runs: that the definition of a mix or a girder never changes, that a sensor has at most 64 spans, in order and joined where they can be, and that a call which looks ready by the running totals is ready by its readings.
 
@@ -172,9 +175,9 @@ Three things are also checked as the server runs: that the definition of a mix o
 - The parsing and wording of lines, and that the values in a write, a `WAIT` or a `CANCEL` are handed on as they were parsed, with the present time.
 - That the parser keeps a request's other readings when a temperature is out of range, and rejects the request when one is malformed.
 - The counts of readings that were left out, and which error a request with no good reading gets.
-- Which strikes and restores are accepted, and which error the others get.
-- That the strength in a `STATUS` or `READY` line is the weakest sensor's, and that all of a completion's spans and readings are sent before its `READY`.
-- That a connection is woken to send its news when readings arrive, when spans or a cast time change, or when a sensor goes silent.
+- That the plant's writes are let through, which strikes, restores and calls are accepted, and which error the others get.
+- That the strength in a `STATUS` or `READY` line is the weakest sensor's, and that all of a completion's spans and readings, and no others, are sent before its `READY`.
+- That a connection checks its open calls when readings arrive, when spans or a cast time change, or when a sensor goes silent.
 - Forecasts, apart from the maturity that a strength needs, which is proved. That includes leaving struck readings, and those from before the cast, out of a cooling trend.
 - That a bad login closes the connection, and the limits on lines and open calls.
 - That a data folder which has a mix with strength at a maturity of zero still opens, and the mix works, and that those from before there were strikes or corrected cast times do too.
