@@ -3,7 +3,7 @@ import random
 import tasks
 import time
 import server/scenarios {
-  checkpoint, move_clock, power_loss, send_sigterm, set_disk_fault, start, wait, write_bytes,
+  checkpoint, kill, move_clock, power_loss, send_sigterm, set_disk_fault, start, wait, write_bytes,
 }
 import ./model
 
@@ -1066,6 +1066,82 @@ test "whatever fails, a confirmed cast time is kept with all of its totals, and 
       or (status == status_as_defined and not reply.starts_with("OK"))
     expect correct("CAST a 07:00", "again") == "OK"
     expect send("again", "STATUS a") == status_as_poured()
+  })
+}
+
+// ## Readings from before the cast
+
+test "hot readings that arrive under a wrong cast time hold up a call once it's put right" {
+  with_core("06:30", () => {
+    _ = record("core", "06:30=60 07:00=60 07:30=60 07:40=30")
+    expect send("plant", "CAST g 2027-01-10T08:00:00Z") == "OK"
+    expect send("plant", readings("core", "07:50=70 08:00=80")) == "OK maturity=0 before_cast=2"
+
+    kill()
+    start([])
+    log_in_as_plant("again")
+    expect send("again", "WAIT u g strength>=20 temperature<=35")
+      == "OK\nFORECAST u unknown sensor=core why=no_readings"
+    expect correct("CAST g 06:30", "again") == "OK\nFORECAST u unknown sensor=core why=not_cooling"
+    expect send("again", "STATUS g") == "OK strength=27.66 weakest=core maturity=core:5300"
+  })
+}
+
+test "readings from before the defined cast are listed and counted only once it's moved earlier" {
+  with_core("07:30", () => {
+    expect send("plant", readings("core", "06:30=60 07:00=60 07:30=60 08:00=60"))
+      == "OK maturity=1800 before_cast=2"
+    expect send("ann", "WAIT w g strength>=12") == """
+      OK
+      SENSOR w core strength=12.00 maturity=1800
+      READING w core {at("07:30")} 60.0
+      READING w core {at("08:00")} 60.0
+      READY w {at("08:00")} strength=12.00 weakest=core
+      """
+
+    expect send("ann", "WAIT more g strength>=28") == "OK\nFORECAST more {at("09:00")} sensor=core"
+    expect correct("CAST g 06:30") == "OK"
+    expect receive("ann") == """
+      SENSOR more core strength=28.00 maturity=5400
+      READING more core {at("06:30")} 60.0
+      READING more core {at("07:00")} 60.0
+      READING more core {at("07:30")} 60.0
+      READING more core {at("08:00")} 60.0
+      READY more {at("08:00")} strength=28.00 weakest=core cast={at("06:30")}
+      """
+  })
+}
+
+test "a cold reading from before a corrected cast lowers the total when that's moved back" {
+  with_core("07:00", () => {
+    _ = record("core", "07:00=60 07:30=60 08:00=60")
+    expect correct("CAST g 07:30") == "OK"
+    expect send("plant", readings("core", "07:15=0")) == "OK maturity=1800 before_cast=1"
+    expect correct("CAST g 07:00") == "OK"
+    expect send("ann", "STATUS g") == "OK strength=18.00 weakest=core maturity=core:2700"
+  })
+}
+
+test "struck and borrowed readings from before the defined cast wait for it to move too" {
+  with_core("07:40", () => {
+    expect correct("GIRDER d m 07:40 edge backup?") == "OK"
+    expect send("plant", readings("edge", "07:00=120 07:20=120 07:40=40 08:00=40", "d"))
+      == "OK maturity=800 before_cast=2"
+    expect send("plant", readings("backup", "07:00=30 07:20=30", "d"))
+      == "OK maturity=0 before_cast=2"
+    expect correct("STRIKE d edge 07:00 07:20 backup") == "OK maturity=800"
+    expect send("ann", "WAIT w d strength>=5") == """
+      OK
+      STRIKE w edge {at("07:00")} {at("07:20")} spare=backup
+      SENSOR w edge strength=5.33 maturity=800
+      READING w edge {at("07:40")} 40.0
+      READING w edge {at("08:00")} 40.0
+      READY w {at("08:00")} strength=5.33 weakest=edge corrected=edge
+      """
+
+    expect correct("CAST d 07:00") == "OK"
+    expect send("ann", "STATUS d")
+      == "OK strength=14.00 weakest=edge maturity=edge:2100,backup:600 corrected=edge cast={at("07:00")}"
   })
 }
 

@@ -182,6 +182,16 @@ def record_under_longest_names(plant):
         assert plant.ask(f"READINGS {LONGEST_NAME} {LONGEST_NAME} {readings}").startswith("OK")
 
 
+def check_early_readings_take_room(plant):
+    assert plant.ask(f"GIRDER early m {timestamp(CAST_AT)} core") == "OK"
+    for start in range(CAST_AT - MAX_READINGS, CAST_AT, 2000):
+        readings = " ".join(words((seconds, 200)) for seconds in range(start, start + 2000))
+        assert plant.ask(f"READINGS early core {readings}") == "OK maturity=0 before_cast=2000"
+    assert plant.ask(f"READINGS early core {words((CAST_AT, 200))}") == "ERR too_many_readings"
+    reply = plant.ask(f"READINGS early core {words((CAST_AT - 1, 200))}")
+    assert reply == "OK maturity=0 before_cast=1", reply
+
+
 def check_calls_take_turns_for_memory():
     """There isn't room for all of these completions at once, but each one has to arrive."""
     def complete(client):
@@ -237,6 +247,7 @@ def main():
         counts = "before_cast=870 out_of_range=870 in_the_future=870"
         assert reply == f"OK maturity={totals['s0']} {counts}", reply
 
+        check_early_readings_take_room(plant)
         record_under_longest_names(plant)
 
         server.kill()
