@@ -44,9 +44,8 @@ pub fn Girder.record(edit self, readings: [Reading], now: Int) -> Text {
       out_of_range += 1
     } else if reading.minute > now + 1 {
       in_the_future += 1
-    } else if reading.minute < @present_cast() {
-      before_cast += 1
     } else {
+      if reading.minute < @present_cast() { before_cast += 1 }
       @readings.push(reading)
     }
   }

@@ -131,7 +131,7 @@ pub fn State.record(edit self, name: Name, sensor: Name, batch: Batch, now: Unix
     @is_valid() and result.maturity == @recount(name, sensor)
   }
 
-  // The good ones are all saved for that sensor, and every other sensor gains nothing.
+  // The good ones are all saved for that sensor, whatever the cast time, and no other gains any.
   claim if succeeds {
     every other: (Name, Name) {
       @has_gained(old self, other.0, other.1, if other == (name, sensor) { good } else { [] })
@@ -140,6 +140,7 @@ pub fn State.record(edit self, name: Name, sensor: Name, batch: Batch, now: Unix
 
   claim @histories.has_kept_all_of(old @histories)
   claim every girder: Name { @histories.has_same_strikes(old @histories, girder) }
+  claim identical(@girders, old @girders) and identical(@mixes, old @mixes)
 
   // Good readings are accepted while there's room for them, whatever comes with them.
   claim if (old self).is_valid() and (old self).must_accept(name, sensor, good) { succeeds }
@@ -186,9 +187,7 @@ pub fn State.correct(edit self, name: Name, sensor: Name, correction: Correction
   claim if succeeds and (old self).is_valid() { @is_valid() and result == @recount(name, sensor) }
 
   // Struck readings are still saved.
-  claim every key: (Name, Name, UnixTime) {
-    @histories.saved_at(key.0, key.1, key.2) == (old @histories).saved_at(key.0, key.1, key.2)
-  }
+  claim every key: (Name, Name) { @has_gained(old self, key.0, key.1, []) }
 
   girder = @girder(name) else fail Rejection.no_such_girder
   if not girder.has_sensor(sensor) { fail Rejection.no_such_sensor }
@@ -216,9 +215,7 @@ pub fn State.correct_cast(edit self, name: Name, time: UnixTime) {
     other == name or @histories.has_same_strikes(old @histories, other)
   }
 
-  claim every key: (Name, Name, UnixTime) {
-    @histories.saved_at(key.0, key.1, key.2) == (old @histories).saved_at(key.0, key.1, key.2)
-  }
+  claim every key: (Name, Name) { @has_gained(old self, key.0, key.1, []) }
 
   girder = @girder(name) else fail Rejection.no_such_girder
   @histories.correct_cast(name, girder.sensor_names(), @mix_of(girder), time)
@@ -297,8 +294,8 @@ spec fn State.must_accept(self, name: Name, sensor: Name, good: [Reading]) -> Bo
     and @histories.saved(name, sensor).size + to_save <= 100_000
 }
 
-// Whether the sensor has just what it had `before` and these readings, apart from any that are from
-// before the cast.
+// Whether the sensor has just what it had `before` and these readings. The spans and the cast time
+// have no say in this, and may have changed any number of times since.
 pub spec fn State.has_gained(
   self,
   before: State,
@@ -306,21 +303,14 @@ pub spec fn State.has_gained(
   sensor: Name,
   readings: [Reading],
 ) -> Bool {
-  cast_at = before.cast_time(name)
-  if @girders.row(name) != before.girders.row(name)
-      or @own_mix(name) != before.own_mix(name)
-      or @cast_time(name) != cast_at {
-    return false
-  }
-
   every time: UnixTime {
-    spec was = before.histories.saved_at(name, sensor, time)
     @histories.saved_at(name, sensor, time)
-      == if time < cast_at { was } else { histories.merged(was, readings, time) }
+      == histories.merged(before.histories.saved_at(name, sensor, time), readings, time)
   }
 }
 
-// So it makes no difference how a sensor's readings are split into requests.
+// So it makes no difference how a sensor's readings are split into requests. A strike, a restore
+// and a CAST each gain it no readings, so any of those may come in between.
 pub proof fn requests_add_up(
   start: State,
   middle: State,
@@ -349,8 +339,9 @@ pub proof fn bad_readings_add_nothing(
   claim state.has_gained(state, name, sensor, [])
 }
 
-// With the same spans and cast time, the same readings give the same total, in whatever order they
-// come and however often. Only the readings of the sensor and its spares matter.
+// If the spans and the cast time end up the same, the same readings give the same total, however
+// often they come, and in whatever order with the strikes and the CASTs. Only the readings of the
+// sensor and its spares matter.
 pub proof fn repeats_and_order_leave_the_total_alone(
   start: State,
   one: State,
