@@ -2,17 +2,17 @@
 
 ## Open questions about the spec
 
-1. **Should a reading that's left out as `before_cast` be kept, in case the cast time is moved earlier?** It isn't saved and takes no room, as before there was a `CAST`. So once a cast time that was too late is corrected, the girder gets credit for those hours only if the plant sends their readings again. The alternative is to save them, which would use up a sensor's room on the empty form, even for a girder that never has a `CAST`.
+None.
 
 ## Rules that must always hold
 
 1. A girder is never called stronger than its weakest required sensor.
 2. A call completes only on readings that have arrived, never on a forecast or on a reading that's over a minute ahead of the clock, and it comes with those readings.
 3. A long gap in a sensor's readings earns no credit.
-4. Within a sensor's limit, and with the same struck spans and cast time, the same readings give exactly the same total, in whole degree-minutes, however they're repeated, reordered or split into requests, with bad ones among them or not.
+4. Within a sensor's limit, the same readings, struck spans and present cast time give exactly the same total, in whole degree-minutes, in whatever order the readings, strikes and `CAST`s came. It makes no difference how the readings are repeated or split into requests, or whether bad ones are among them.
 5. A girder is never called cool while a required sensor's latest counted reading is too warm, or the sensor has gone silent.
 6. A call whose conditions are met completes, and only once.
-7. A reading that the server has confirmed is never lost.
+7. A reading that the server has confirmed is never lost, even one from before the cast.
 8. A reading that's out of range or in the future is never saved, and never keeps a good one from being saved.
 9. No call is opened without a strength.
 10. A struck reading never counts toward a total, a forecast or a call, whether it arrived before the strike or after, and whether it's a sensor's own or a spare's.

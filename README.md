@@ -59,7 +59,7 @@ A request is one line of words, over TCP. Each gets one line in reply, in order:
 | `LOGIN token` | Has to come first, and only then. The token is the rest of the line. The reply is `OK role=plant` or `OK role=supervisor`. |
 | `MIX mix datum longest-gap maturity:strength …` | Defines a mix. The gap is in minutes. Maturities have to rise, strengths can't fall, and there can be no strength at a maturity of zero. |
 | `GIRDER girder mix cast-time sensor …` | Defines a girder. A sensor with `?` after its name isn't required, and at least one has to be. |
-| `READINGS girder sensor time temperature …` | Records one or more readings. The reply has the sensor's `maturity`, and how many were left out, as below. |
+| `READINGS girder sensor time temperature …` | Records one or more readings. The reply has the sensor's `maturity`, and how many were from before the cast or left out, as below. |
 | `STRIKE girder sensor from to spare` | Strikes out a span of a sensor's time, as below. The spare may be left out. The reply has the sensor's new total, as in `OK maturity=2700`. |
 | `RESTORE girder sensor from to` | Makes a span the sensor's own again, whether it was struck or not, with the same reply. |
 | `CAST girder time` | Corrects a girder's cast time, as below. |
@@ -67,7 +67,7 @@ A request is one line of words, over TCP. Each gets one line in reply, in order:
 | `WAIT call girder condition …` | Opens a call, under a name that you choose. Give `strength>=N`, and `temperature<=N` too if it has to be cool. |
 | `CANCEL call` | Closes a call. |
 
-A reading is left out if its temperature is a number outside -50 to 120, whatever its decimal places (`out_of_range`), if it's over a minute ahead of the server's clock (`in_the_future`), or if it's from `before_cast`. It's counted under the first of those that fits, and the request's other readings are saved. The reply is like `OK maturity=4300 before_cast=0`. If any was out of range or in the future, it has both of those counts too: `OK maturity=5250 before_cast=0 out_of_range=1 in_the_future=0`.
+A reading is left out if its temperature is a number outside -50 to 120, whatever its decimal places (`out_of_range`), or else if it's over a minute ahead of the server's clock (`in_the_future`). The request's other readings are saved, and `before_cast` says how many of those are from before the present cast time. The reply is like `OK maturity=4300 before_cast=0`. If any was out of range or in the future, it has both of those counts too: `OK maturity=5250 before_cast=0 out_of_range=1 in_the_future=0`.
 
 The whole request is rejected if it's malformed, as with a bad time, a missing word, or a temperature that's no number, or is in range and has two decimal places. So is one that would pass the sensor's limit, though readings that are left out take no room. If every reading is out of range or in the future, the reply is `ERR bad_temperature` if any is out of range, and otherwise `ERR in_the_future`.
 
@@ -110,7 +110,7 @@ From then on, the girder's totals, forecasts and calls go by the new time, and s
 
 While the cast time differs from the one that the girder was defined with, its `STATUS` and `READY` lines end with `cast=TIME`, after any `corrected=`. A repeated `GIRDER` is compared with the first definition, and doesn't undo a correction.
 
-**After moving a cast time earlier, send again any readings that were left out as `before_cast`.** They weren't saved, so until then the girder has no credit for them. Readings that were saved are never dropped, and count again if the cast time is moved back before them.
+A reading from before the cast is saved like any other, and counts whenever the cast time is at or before it, with no need to send it again. Earlier versions of the server left such readings out, so any that one of those reported as `before_cast` do have to be sent again.
 
 ## Limits to plan for
 
@@ -120,7 +120,7 @@ While the cast time differs from the one that the girder was defined with, its `
 - **A strike is the plant's word.** A spare in a warmer spot overstates strength, and striking a hot reading can let an earlier, cool one complete a call to uncover. A completion shows the spans as they stand, but not when they were struck, or any that have been restored.
 - **So is a cast time.** One that's too early credits the warmth of the empty form, and can release a girder early. A completion shows a corrected time as it stands, but not when it was corrected, or any before it.
 - **A sensor has room for 64 struck spans.** A `RESTORE` in the middle of a span makes two, so it can be refused as well.
-- **A sensor has room for 100,000 readings.** That suits one a minute, which lasts 69 days, but it lasts only 28 hours at one a second. After that, a request with a reading for any new second gets `ERR too_many_readings`. Struck readings are still saved, and take room, as do those that a later cast time has passed over. Borrowed ones take only their spare's.
+- **A sensor has room for 100,000 readings.** That suits one a minute, which lasts 69 days, but it lasts only 28 hours at one a second. After that, a request with a reading for any new second gets `ERR too_many_readings`. Struck readings are still saved, and take room, as do those from before the cast. Borrowed ones take only their spare's.
 - **Readings that were saved under a fast clock hold up their girder's calls until the clock reaches them.** While a required sensor counts one that's over a minute ahead, the calls wait, with `why=in_the_future`. After that, it counts like any other. The way out is to strike them. That also strikes any true readings that arrive for the same span, so keep it narrow or give it a spare.
 - **A cooling forecast can lag for an hour after the peak,** or for the longest gap if that's more. It continues the fall over that much of the latest readings, so it can run late or say `not_cooling` until the peak is that far back. The call itself completes as soon as the girder is ready.
 
@@ -128,7 +128,7 @@ While the cast time differs from the one that the girder was defined with, its `
 
 **Totals**
 - A sensor's running total is always what its counted readings come to by its own girder's mix, going by the spans and the cast time as they now stand. That's so in a new store, and after every change that the server can make. `STATUS` reports that total for each of the girder's sensors, and recording readings, striking and restoring return it.
-- As long as the spans are the same and the cast time doesn't change, the same good readings from a sensor and its spares give exactly the same total, however they're ordered, repeated or split into requests, whatever bad ones come with them, and whatever other sensors send in between. A good reading is one that's in range, and at most a minute ahead of the clock when it arrives. This holds within the sensor's limit.
+- If the spans and the cast time end up the same, the same good readings from a sensor and its spares give exactly the same total, however they're ordered, repeated or split into requests, whatever bad ones come with them, and whatever strikes, restores, `CAST`s and other sensors' readings come in between. A good reading is one that's in range, and at most a minute ahead of the clock when it arrives. This holds within the sensor's limit.
 - A long gap adds nothing to a total.
 
 **Strikes**
@@ -139,7 +139,7 @@ While the cast time differs from the one that the girder was defined with, its `
 **Cast times**
 - No reading from before a girder's present cast time is counted, whether it's a sensor's own or a spare's. Such readings make no difference to any total, or to whether a call completes, and a completion lists none, even as struck.
 - The rules accept a `CAST` exactly when its girder exists, and its time then stands. It changes no span, no saved reading and no other girder's cast time.
-- Defining a mix or a girder, recording readings, striking and restoring all leave a corrected cast time as it is.
+- Defining a mix or a girder, recording readings, striking and restoring all leave the cast time as it is.
 - A `CAST` gets its `OK` only after a save has succeeded.
 - `STATUS` and a completion give the present cast time exactly when it differs from the defined one.
 
@@ -157,8 +157,8 @@ While the cast time differs from the one that the girder was defined with, its `
 - Judging a call closes it exactly when it completes, and a call that isn't open can't complete. Opening, canceling or judging one call leaves the others open.
 
 **Saved data**
-- Recording readings saves all the good ones from the present cast time on, and no others, for that sensor alone. Of two temperatures for one second, it keeps the coldest and the warmest.
-- The rules refuse a request that has no good reading. They accept any other if the sensor exists and has room for its good readings from the cast on, whatever comes with them. That a repeated reading needs no room is left out of this proof.
+- Recording readings saves all the good ones, whatever the cast time, and no others, for that sensor alone. Of two temperatures for one second, it keeps the coldest and the warmest.
+- The rules refuse a request that has no good reading. They accept any other if the sensor exists and has room for its good readings, whatever comes with them. That a repeated reading needs no room is left out of this proof.
 - No change drops a saved reading, apart from one that's between the coldest and the warmest for its second. None changes or removes the definition of a mix or a girder.
 - The rules accept a mix or a girder exactly when it ends up saved as it was given. They accept any new name, as long as a girder's mix exists.
 - No change adds a mix that gives any strength at a maturity of zero.
@@ -174,7 +174,7 @@ Three things are also checked as the server runs: that the definition of a mix o
 
 - The parsing and wording of lines, and that the values in a write, a `WAIT` or a `CANCEL` are handed on as they were parsed, with the present time.
 - That the parser keeps a request's other readings when a temperature is out of range, and rejects the request when one is malformed.
-- The counts of readings that were left out, and which error a request with no good reading gets.
+- The counts of readings that were left out or from before the cast, and which error a request with no good reading gets.
 - That the plant's writes are let through, which strikes, restores and calls are accepted, and which error the others get.
 - That the strength in a `STATUS` or `READY` line is the weakest sensor's, and that all of a completion's spans and readings, and no others, are sent before its `READY`.
 - That a connection checks its open calls when readings arrive, when spans or a cast time change, or when a sensor goes silent.

@@ -301,12 +301,30 @@ pub fn Histories.correct_cast(edit self, girder: Name, sensors: [Name], mix: Mix
 
   claim every other: Name { other == girder or @agrees_on(old self, other) }
 
+  @set_cast(girder, time)
+  proof @only_strikes_changed(old self, girder)
+  @recount(girder, sensors, mix)
+}
+
+// Counts nothing again, so by itself it only suits a time that leaves the same readings counted.
+pub fn Histories.set_cast(edit self, girder: Name, time: UnixTime) {
+  claim identical(@samples, old @samples) and identical(@tallies, old @tallies)
+  claim @strikes.differs_only_at(old @strikes, girder)
+  claim @strikes_of(girder).cast_at == time
+  claim every sensor: Name {
+    @strikes_of(girder).spans_of(sensor) == (old self).strikes_of(girder).spans_of(sensor)
+  }
+
+  claim every other: Name { other == girder or @agrees_on(old self, other) }
+  claim if (old self).strikes_of(girder).cast_at is none
+      and (old self).has_nothing_before(girder, time) {
+    @agrees_on(old self, girder)
+  }
+
   var strikes = copy @strikes_of(girder).value
   strikes.correct_cast(time)
   @strikes.put(girder, Frozen.of(strikes))
-
   proof @only_strikes_changed(old self, girder)
-  @recount(girder, sensors, mix)
 }
 
 fn Histories.recount(edit self, girder: Name, sensors: [Name], mix: Mix) {

@@ -172,7 +172,7 @@ test "late readings fill a gap or lower the total, and repeats change nothing" {
   })
 }
 
-test "readings from before the cast are left out" {
+test "readings from before the cast aren't counted" {
   with_girder(() => {
     expect send("plant", readings("core", "05:50=60 06:00=60 06:10=60"))
       == "OK maturity=600 before_cast=1"
@@ -975,7 +975,7 @@ test "replies, completions and open calls' forecasts go by a corrected cast time
 
     set_clock("08:05")
     expect correct("CAST a 06:30") == "OK"
-    expect receive("ann").ends_with("\nREADY more {at("08:05")} strength=23.50 weakest=edge")
+    expect receive("ann").ends_with("\nREADY more {at("08:05")} strength=24.00 weakest=edge")
   })
 }
 

@@ -106,7 +106,8 @@ fn State.maturity(self, girder: Name, sensor: Name) -> DegreeMinutes {
 // one are only counted.
 pub data Batch { readings: List<Reading>, out_of_range: Size }
 
-// The sensor's total, and how many readings were left out for each reason.
+// The sensor's total, how many readings were saved from before the cast, and how many were left out
+// for each reason.
 pub data Receipt {
   maturity: DegreeMinutes,
   before_cast: Size,
@@ -139,7 +140,14 @@ pub fn State.record(edit self, name: Name, sensor: Name, batch: Batch, now: Unix
   }
 
   claim @histories.has_kept_all_of(old @histories)
-  claim every girder: Name { @histories.has_same_strikes(old @histories, girder) }
+
+  // No span or cast time changes.
+  claim @cast_time(name) == (old self).cast_time(name)
+  claim every other: Name {
+    @histories.strikes_of(name).spans_of(other) == (old @histories).strikes_of(name).spans_of(other)
+      and (other == name or @histories.has_same_strikes(old @histories, other))
+  }
+
   claim identical(@girders, old @girders) and identical(@mixes, old @mixes)
 
   // Good readings are accepted while there's room for them, whatever comes with them.
@@ -155,20 +163,19 @@ pub fn State.record(edit self, name: Name, sensor: Name, batch: Batch, now: Unix
   if on_time.is_empty() { fail Rejection.in_the_future }
 
   mix = @mix_of(girder)
-  cast_at = girder.present_cast(@histories.strikes_of(name))
-  in_concrete = on_time.filter(reading => reading.time >= cast_at)
-  prove on_time == good
-  prove in_concrete.size == good.count(reading => reading.time >= cast_at)
-  @histories.record_all(name, sensor, mix, in_concrete)
-  prove every time: UnixTime {
-    spec was = (old self).histories.saved_at(name, sensor, time)
-    histories.merged(was, in_concrete, time)
-      == if time < cast_at { was } else { histories.merged(was, good, time) }
+  strikes = @histories.strikes_of(name)
+  before_cast = on_time.count(reading => reading.time < girder.present_cast(strikes))
+  if before_cast > 0 and strikes.cast_at is none { @histories.set_cast(name, girder.cast_at) }
+  prove if (old self).is_valid() { @is_valid() }
+  prove if (old self).is_valid() and @histories.strikes_of(name).cast_at is none {
+    every reading in on_time { reading.time >= girder.cast_at }
   }
 
+  prove on_time == good
+  @histories.record_all(name, sensor, mix, on_time)
   Receipt {
     maturity: @maturity(name, sensor),
-    before_cast: on_time.size - in_concrete.size,
+    before_cast,
     out_of_range: batch.out_of_range,
     in_the_future: batch.readings.size - on_time.size,
   }
@@ -224,9 +231,9 @@ pub fn State.correct_cast(edit self, name: Name, time: UnixTime) {
 // ## For claims
 
 // Every girder has its mix, and every running total is what the sensor's counted readings come to
-// by that mix. Nothing is saved for a sensor that the girder doesn't have, or, until its cast time
-// is corrected, from before that. A new State is valid, and `rules` has it proved that every change
-// leaves it so.
+// by that mix. Nothing is saved for a sensor that the girder doesn't have, or from before its cast
+// unless its Strikes have the time of that. A new State is valid, and `rules` has it proved that
+// every change leaves it so.
 pub spec fn State.is_valid(self) -> Bool {
   every name: Name {
     if @girders.row(name) is some(girder) {
@@ -285,13 +292,12 @@ pub spec fn not_ahead(readings: [Reading], now: UnixTime) -> [Reading] {
   readings.filter(reading => reading.time <= now + 60)
 }
 
-// Only the good readings from the cast on need room.
+// Only the good readings need room.
 spec fn State.must_accept(self, name: Name, sensor: Name, good: [Reading]) -> Bool {
   girder = @girders.row(name) else return false
-  to_save = good.count(reading => reading.time >= @cast_time(name))
   girder.sensors.any(each => each.name == sensor)
     and not good.is_empty()
-    and @histories.saved(name, sensor).size + to_save <= 100_000
+    and @histories.saved(name, sensor).size + good.size <= 100_000
 }
 
 // Whether the sensor has just what it had `before` and these readings. The spans and the cast time

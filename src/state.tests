@@ -69,7 +69,7 @@ test "a reading that's both ahead of the clock and before the cast is counted as
     == Receipt { maturity: 0, before_cast: 1, out_of_range: 0, in_the_future: 1 }
 }
 
-test "a reading is saved from the second of a corrected cast, be it earlier or later" {
+test "a reading counts from the second of a corrected cast, be it earlier or later" {
   var state = with_girder()
   cast_at = each(30, 90)
   state.correct_cast("g", cast_at)
@@ -77,13 +77,11 @@ test "a reading is saved from the second of a corrected cast, be it earlier or l
     == Receipt { maturity: 10, before_cast: 1, out_of_range: 0, in_the_future: 0 }
 }
 
-test "moving a cast back brings back the readings that were saved, and not those left out" {
+test "moving a cast back counts every reading from then on, whenever it arrived" {
   var state = with_girder()
   expect state.record("g", "core", batch_at([0, 60, 120, 180]), now: 200).maturity == 20
-  for (cast_at, total) in [(61, 10), (strikes.onward, 0), (60, 20), (0, 20)] {
+  for (cast_at, total) in [(61, 10), (strikes.onward, 0), (60, 20), (0, 30)] {
     state.correct_cast("g", cast_at)
     expect state.maturity("g", "core") == total
   }
-
-  expect state.record("g", "core", batch_at([0]), now: 200).maturity == 30
 }

@@ -1,5 +1,5 @@
 // The spans of time that the plant has struck out, and whose readings count in their place.
-// A corrected cast time is kept with them, since no reading from before it counts.
+// The cast time is kept with them, since no reading from before it counts.
 import server/store
 import ./rejection { Rejection }
 import ./units { Name, UnixTime }
@@ -36,7 +36,8 @@ pub type Status = own | struck(spare: Name?)
 pub type Strikes {
   spans: Map<Name, Spans> = Map(),  // by sensor
 
-  // The time in the latest CAST. Until there is one, no reading from before the cast is saved.
+  // The present cast time. It's none only while the girder has had neither a CAST nor a reading
+  // from before its cast.
   pub readonly cast_at: UnixTime? = none,
 }
 

@@ -141,7 +141,7 @@ fn send_completion(edit connection: listener.Connection, id: Name, completion: C
     }
   }
 
-  // Nothing is listed from before a corrected cast, even as struck.
+  // Nothing is listed from before the cast, even as struck.
   spec cast_at = completion.records.strikes.cast_at else 0
   claim before messages.struck(_, _, samples) {
     every sample in samples { sample.time >= cast_at }

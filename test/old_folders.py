@@ -52,6 +52,10 @@ OLD_READINGS = [
     ("READINGS g backup 2026-01-09T07:30:00Z 60", ["OK maturity=1000 before_cast=0\n"]),
     ("STRIKE g edge 2026-01-09T07:40:00Z onward backup", ["OK maturity=1700\n"]),
     ("RESTORE g edge 2026-01-09T07:40:00Z onward", ["OK maturity=2400\n"]),
+    ("READINGS g edge 2026-01-09T06:40:00Z 40", ["OK maturity=2400 before_cast=1\n"]),
+    ("STATUS g", ["OK strength=16.00 weakest=edge maturity=edge:2400,backup:1000\n"]),
+    ("CAST g 2026-01-09T06:40:00Z", ["OK\n"]),
+    ("STATUS g", ["OK strength=20.66 weakest=edge maturity=edge:3200,backup:1000 cast="]),
 ]
 
 OLD_STRIKES = [

@@ -241,11 +241,11 @@ def main():
             assert plant.ask(f"READINGS g s0 {too_many} {bad}") == "ERR too_many_readings"
 
         # Readings that are left out take no room, so a full sensor accepts a line of them.
-        left_out = [f"{timestamp(CAST_AT - 1)} 20", f"{timestamp(time.time())} -127"]
-        left_out.append(f"{timestamp(time.time() + 36_000)} 20")
-        reply = plant.ask(f"READINGS g s0 {words(histories['s0'][0])} {' '.join(left_out * 870)}")
-        counts = "before_cast=870 out_of_range=870 in_the_future=870"
+        left_out = [f"{timestamp(time.time())} -127", f"{timestamp(time.time() + 36_000)} 20"]
+        reply = plant.ask(f"READINGS g s0 {words(histories['s0'][0])} {' '.join(left_out * 1300)}")
+        counts = "before_cast=0 out_of_range=1300 in_the_future=1300"
         assert reply == f"OK maturity={totals['s0']} {counts}", reply
+        assert plant.ask(f"READINGS g s0 {timestamp(CAST_AT - 1)} 20") == "ERR too_many_readings"
 
         check_early_readings_take_room(plant)
         record_under_longest_names(plant)
