@@ -1145,6 +1145,47 @@ test "struck and borrowed readings from before the defined cast wait for it to m
   })
 }
 
+// ## Old temperatures
+
+// Starts the server with the girder e, whose mix allows a gap of a day. It's strong enough by
+// readings that end at 13:00 yesterday, and it's now 08:00.
+fn with_old_readings(scenario: fn()) {
+  with_server(() => {
+    expect send("plant", "MIX day 0 1440 0:0 3000:20 9000:40") == "OK"
+    expect send("plant", "GIRDER e day 2027-01-08T10:20:00Z core") == "OK"
+    expect send("plant", "READINGS e core 2027-01-08T10:20:00Z 20 2027-01-08T13:00:00Z 20")
+      == "OK maturity=3200 before_cast=0"
+    scenario()
+  })
+}
+
+test "a call to uncover needs a reading from the last hour, however long a gap its mix allows" {
+  with_old_readings(() => {
+    expect send("ann", "WAIT old e strength>=20 temperature<=35")
+      == "OK\nFORECAST old unknown sensor=core why=silent"
+    expect send("bob", "WAIT w e strength>=20").ends_with(" strength=20.66 weakest=core")
+    expect record("core", "06:59=20", girder: "e") == 24_780
+    expect receive("ann") == ""
+    expect record("core", "07:05=20", girder: "e") == 24_900
+    expect receive("ann").ends_with("\nREADY old {at("08:00")} strength=40.00 weakest=core")
+  })
+}
+
+test "after an hour's silence, only a call with a temperature loses its forecast" {
+  with_old_readings(() => {
+    expect send("plant", "GIRDER f day {at("08:00")} core") == "OK"
+    _ = record("core", "08:00=20", girder: "f")
+    for (client, conditions) in [("ann", "strength>=20 temperature<=35"), ("bob", "strength>=20")] {
+      expect send(client, "WAIT w f {conditions}") == "OK\nFORECAST w {at("10:30")} sensor=core"
+    }
+
+    set_clock("09:01")
+    wait(10s)
+    expect receive("ann") == "FORECAST w unknown sensor=core why=silent"
+    expect receive("bob") == ""
+  })
+}
+
 // ## The server against a model
 
 fn draw_girder(edit rng: random.Rng, name: Str) -> model.Girder {

@@ -54,6 +54,14 @@ test "every required sensor has to be cool, by a recent reading" {
   expect not is_ready(uncover, cool, warm_again, 600)
 }
 
+test "a cool reading is recent for an hour, or for the longest gap if that's less" {
+  (max_gap, seconds) = each((59, 3540), (60, 3600), (61, 3600), (1440, 3600))
+  uncover = Conditions { min_strength: 0, max_temperature: 30 }
+  standing = Standing { sensor: girder.sensors[0], maturity: 0, latest: history([(0, 20)])[0] }
+  expect uncover.are_met_by(Mix { ..mix, max_gap }, standing, seconds)
+  expect not uncover.are_met_by(Mix { ..mix, max_gap }, standing, seconds + 1)
+}
+
 test "a required sensor's latest reading may be a minute ahead of the clock, and no more" {
   conditions =
     each(Conditions { min_strength: 1 }, Conditions { min_strength: 0, max_temperature: 60 })
