@@ -102,8 +102,8 @@ pub fn Girder.completion(self, call: Call, now: Int) -> List<Text>? {
     (latest_minute, _, latest_warmest) = try history.last()
     strength = @mix.strength(@maturity(sensor))
     if strength < call.min_strength { return none }
-    if call.max_tenths is some(most)
-        and (latest_warmest > most or now - latest_minute > @mix.max_gap) {
+    age = now - latest_minute
+    if call.max_tenths is some(most) and (latest_warmest > most or age > 60 or age > @mix.max_gap) {
       return none
     }
 

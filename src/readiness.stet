@@ -82,6 +82,15 @@ pub fn complete(
     }
   }
 
+  // Whatever its mix, a girder is never called cool on a reading that's over an hour old.
+  claim if result is some(completion) and conditions.max_temperature is some(most) {
+    every sensor in girder.required_sensors() {
+      (old records).counted(sensor.name).last() is some(latest)
+        and latest.temperatures.warmest <= most
+        and completion.at - latest.time <= 3600
+    }
+  }
+
   var standings = List<Standing>()
   for sensor in girder.required_sensors() {
     history = records.counted_history(sensor.name)
@@ -105,7 +114,7 @@ pub spec fn justifies(history: [Sample], conditions: Conditions, mix: Mix, now: 
   degree_minutes = DegreeMinutes.of(maturity.total_earned(mix, history) / 1200) else return false
   is_strong = mix.strength_at(degree_minutes) >= conditions.min_strength
   is_cool = if conditions.max_temperature is some(most) {
-    latest.temperatures.warmest <= most and now <= latest.time + 60 * mix.max_gap
+    latest.temperatures.warmest <= most and now <= latest.time + 60 * min(mix.max_gap, 60)
   } else {
     true
   }
