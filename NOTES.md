@@ -10,7 +10,7 @@ None.
 2. A call completes only on readings that have arrived, never on a forecast or on a reading that's over a minute ahead of the clock, and it comes with those readings.
 3. A long gap in a sensor's readings earns no credit.
 4. Within a sensor's limit, the same readings, struck spans and present cast time give exactly the same total, in whole degree-minutes, in whatever order the readings, strikes and `CAST`s came. It makes no difference how the readings are repeated or split into requests, or whether bad ones are among them.
-5. A girder is never called cool while a required sensor's latest counted reading is too warm, or the sensor has gone silent.
+5. A girder is never called cool while a required sensor's latest counted reading is too warm, or is over an hour old, or the sensor has gone silent.
 6. A call whose conditions are met completes, and only once.
 7. A reading that the server has confirmed is never lost, even one from before the cast.
 8. A reading that's out of range or in the future is never saved, and never keeps a good one from being saved.
@@ -36,7 +36,7 @@ None.
 - A strength forecast supposes that each sensor stays at its latest temperature, so it runs early while a girder cools.
 - A cooling forecast trusts any two readings, even a second apart.
 - Forecasts are rounded up to a minute. One whose time has passed stands until a reading arrives or the sensor goes silent.
-- A sensor is silent once its latest counted reading is older than the longest gap. A forecast that needs it is withdrawn within ten seconds.
+- A sensor is silent once its latest counted reading is older than the longest gap, or, for a call that has a temperature, over an hour old. A forecast that needs it is withdrawn within ten seconds.
 - A client that falls behind gets only the latest forecast, and its calls are judged by the latest readings.
 - A `MIX` with strength at a maturity of zero is rejected even if that same mix is already saved. New girders can still use the saved one.
 - `onward` is the last second of the year 9999, so a span that's given that time as its `to` is shown as `onward`.
@@ -44,6 +44,6 @@ None.
 - `ERR bad_span` and then `ERR bad_spare` come after the errors for malformed words, and before any other, even `ERR forbidden`.
 - A `RESTORE` that would split one of a sensor's 64 spans in two gets `ERR too_many_strikes`.
 - Borrowed readings take none of the borrower's room.
-- A struck reading is as if it had never been sent, so an earlier, cool one within the longest gap can complete a call to uncover.
+- A struck reading is as if it had never been sent, so an earlier, cool one that's recent enough can complete a call to uncover.
 - Only the spans and the cast time as they now stand are kept, so a completion shows no trace of a strike that has been restored, or of a `CAST` that has been undone.
 - Mixes, girders and readings are never changed or removed, so a mix or a girder with a mistake in anything but its cast time needs a new name.

@@ -73,7 +73,7 @@ The whole request is rejected if it's malformed, as with a bad time, a missing w
 
 **A reading that wasn't saved has no effect on any call,** however hot it was. Calls go by saved readings alone, so a logger should check its replies.
 
-A call completes when every required sensor meets all of its conditions at once. A temperature goes by the sensor's latest counted reading, which can't be older than the longest gap. Fresh concrete is cool too, so a call to uncover has a strength as well: `WAIT uncover g7 strength>=20 temperature<=35`. A temperature alone gets `ERR needs_strength`. If you mean any strength, give `strength>=0`.
+A call completes when every required sensor meets all of its conditions at once. A temperature goes by the sensor's latest counted reading, which can't be over an hour old, or older than the longest gap if that's less. After that the sensor is *silent*, and the call waits. Fresh concrete is cool too, so a call to uncover has a strength as well: `WAIT uncover g7 strength>=20 temperature<=35`. A temperature alone gets `ERR needs_strength`. If you mean any strength, give `strength>=0`.
 
 These lines arrive between the replies:
 
@@ -150,7 +150,7 @@ A reading from before the cast is saved like any other, and counts whenever the 
 **Calls**
 - Every open call has a strength. That a `WAIT` without one is refused, and not taken to mean zero, is only tested.
 - Whenever a connection checks its open calls, it judges all of them, by the saved data and the clock as they've just been read.
-- A call then completes exactly when its own girder's counted readings, by that girder's mix, show enough strength at every required sensor, and none of those sensors counts a reading that's over a minute ahead of the clock. If the call has a temperature, each one's latest counted reading also has to be cool enough, and no older than the longest gap. A call for strength alone can complete on readings of any age.
+- A call then completes exactly when its own girder's counted readings, by that girder's mix, show enough strength at every required sensor, and none of those sensors counts a reading that's over a minute ahead of the clock. If the call has a temperature, each one's latest counted reading also has to be cool enough, and no older than either an hour or the longest gap. A call for strength alone can complete on readings of any age.
 - Nothing else can complete a call, not even a forecast.
 - A completion has all the counted readings of each required sensor, and their exact totals.
 - It also has every struck span of each of the girder's sensors, required or not, and the readings in them.

@@ -26,7 +26,7 @@ pub fn forecast(
   var times = List<(UnixTime, Name)>()
   for sensor in girder.required_sensors() {
     tally = tally_of(sensor.name)
-    time = ready_time(needed, conditions.max_temperature, mix, tally, now) catch obstacle {
+    time = ready_time(needed, conditions, mix, tally, now) catch obstacle {
       return :unknown(obstacle, sensor.name)
     }
 
@@ -41,21 +41,21 @@ pub fn forecast(
 // for a sensor that's ready already.
 fn ready_time(
   needed: DegreeMinutes,
-  max_temperature: Celsius?,
+  conditions: Conditions,
   mix: Mix,
   tally: Tally,
   now: UnixTime,
 ) -> UnixTime fails Obstacle {
   latest = tally.latest else fail Obstacle.no_readings
   if readiness.is_in_the_future(latest.time, now) { fail Obstacle.in_the_future }
-  is_silent = readiness.is_silent(mix, latest, now)
+  is_silent = conditions.is_silent(mix, latest, now)
   var time = 0
   if maturity.whole_degree_minutes(tally.credit) < needed {
     if is_silent { fail Obstacle.silent }
     time = time_of_maturity(needed, mix, tally.credit, latest)
   }
 
-  if max_temperature is some(most) {
+  if conditions.max_temperature is some(most) {
     if is_silent { fail Obstacle.silent }
     if latest.temperatures.warmest > most {
       trend_start = tally.trend_start else panic("a trend has the latest sample at least")

@@ -1166,6 +1166,8 @@ test "a call to uncover needs a reading from the last hour, however long a gap i
     expect send("bob", "WAIT w e strength>=20").ends_with(" strength=20.66 weakest=core")
     expect record("core", "06:59=20", girder: "e") == 24_780
     expect receive("ann") == ""
+
+    set_clock("08:00")
     expect record("core", "07:05=20", girder: "e") == 24_900
     expect receive("ann").ends_with("\nREADY old {at("08:00")} strength=40.00 weakest=core")
   })

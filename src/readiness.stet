@@ -9,14 +9,18 @@ import ./units { Celsius, DegreeMinutes, Name, Strength, UnixTime }
 // How far ahead of the server's clock a sensor's may be.
 const max_seconds_ahead = 60
 
+// How old a temperature may be, however long a gap the mix allows.
+const max_temperature_age_seconds = 3600
+
 // What a call waits for. Every required sensor has to meet all of it at the same time. There's
 // always a strength, since fresh concrete is cool too.
 pub data Conditions { min_strength: Strength, max_temperature: Celsius? = none }
 
 // Once a sensor has been quiet for longer than a gap may be, its latest reading says nothing of
-// now.
-pub fn is_silent(mix: Mix, latest: Sample, now: UnixTime) -> Bool {
-  now - latest.time > mix.max_gap * 60
+// now. For a call that has a temperature, that may come sooner.
+pub fn Conditions.is_silent(self, mix: Mix, latest: Sample, now: UnixTime) -> Bool {
+  age = now - latest.time
+  age > mix.max_gap * 60 or (@max_temperature is not none and age > max_temperature_age_seconds)
 }
 
 // A reading with such a date is only a forecast. It's rejected when it arrives, but a saved one can
@@ -32,7 +36,7 @@ pub fn Conditions.are_met_by(self, mix: Mix, standing: Standing, now: UnixTime) 
   if is_in_the_future(latest.time, now) { return false }
   if mix.strength_at(standing.maturity) < @min_strength { return false }
   most = @max_temperature else return true
-  latest.temperatures.warmest <= most and not is_silent(mix, latest, now)
+  latest.temperatures.warmest <= most and not @is_silent(mix, latest, now)
 }
 
 pub type Completion {
