@@ -4,10 +4,8 @@
 The test runner sets PROGRAM and PORT. A number of sensors may be given, from 2 to 16. Each one gets a
 full history, which takes a few seconds.
 """
-import os
 import random
 import socket
-import subprocess
 import sys
 import time
 from collections import defaultdict
@@ -15,49 +13,13 @@ from concurrent.futures import ThreadPoolExecutor
 from fractions import Fraction
 from itertools import islice
 
-PORT = int(os.environ["PORT"])
-TOKENS = {"plant": "the-plant-token-0123", "ann": "a-supervisor-token-4567"}
+from harness import Client, start_server, timestamp
+
 SENSORS = [f"s{i}" for i in range(int(sys.argv[1]) if len(sys.argv) > 1 else 2)]
 MAX_READINGS, MAX_POINTS, MAX_CALLS, MAX_SPANS = 100_000, 256, 256, 64
 DATUM, MAX_GAP_MINUTES = -10, 2
 CAST_AT = int(time.time()) - 200 * 86_400
 LONGEST_NAME = "n" * 64
-
-
-def start_server(**settings):
-    settings["TOKENS"] = ",".join(f"{name}:{token}" for name, token in TOKENS.items())
-    server = subprocess.Popen(
-        [os.environ["PROGRAM"], "--listen", f"127.0.0.1:{PORT}"],
-        env={**os.environ, **settings},
-        stdout=subprocess.PIPE,
-    )
-    assert server.stdout.readline().startswith(b"listening on")
-    return server
-
-
-class Client:
-    def __init__(self, name):
-        self.socket = socket.create_connection(("127.0.0.1", PORT), timeout=120)
-        self.lines = self.socket.makefile()
-        assert self.ask(f"LOGIN {TOKENS[name]}").startswith("OK")
-
-    def next_line(self):
-        line = self.lines.readline()
-        assert line, "the server closed the connection"
-        return line.rstrip("\n")
-
-    def next_besides_forecasts(self):
-        while (line := self.next_line()).startswith("FORECAST"):
-            pass
-        return line
-
-    def ask(self, request):
-        self.socket.sendall(f"{request}\n".encode())
-        return self.next_besides_forecasts()
-
-
-def timestamp(seconds):
-    return time.strftime("%Y-%m-%dT%H:%M:%SZ", time.gmtime(seconds))
 
 
 def make_history(rng):
