@@ -1,0 +1,87 @@
+#!/usr/bin/env python3
+"""Runs the built server on the largest girder, with little memory to spare or a damaged file."""
+import shutil
+import time
+from contextlib import contextmanager
+from pathlib import Path
+
+from harness import Client, start_server, timestamp
+
+SENSORS = [f"s{i}" for i in range(16)]
+MAX_READINGS = 100_000
+NOW = int(time.time()) // 60 * 60
+
+
+def ago(minutes):
+    return timestamp(NOW - 60 * minutes)
+
+
+@contextmanager
+def serving(megabytes=None):
+    server = start_server(**({"STET_MEMORY": f"{megabytes}M"} if megabytes else {}))
+    try:
+        yield Client("plant")
+    finally:
+        server.kill()
+        server.wait()
+
+
+def record(plant, girder, sensors, count):
+    """Sends each sensor readings of 40 °C a minute apart, up to now."""
+    words = [f"{ago(minutes)} 40" for minutes in reversed(range(count))]
+    for sensor in sensors:
+        for at in range(0, count, 2000):
+            reply = plant.ask(f"READINGS {girder} {sensor} {' '.join(words[at:at + 2000])}")
+            assert reply.startswith("OK"), reply
+
+
+def make_folder(sensors, full_sensors):
+    """Starts a new folder with the girder g. Its readings are quicker to save before its cast."""
+    shutil.rmtree("data", ignore_errors=True)
+    with serving() as plant:
+        assert plant.ask("MIX m 0 30 0:0 3000:20 9000:40") == "OK"
+        assert plant.ask(f"GIRDER g m {ago(MAX_READINGS)} {' '.join(sensors)}") == "OK"
+        assert plant.ask(f"CAST g {ago(-1)}") == "OK"
+        record(plant, "g", full_sensors, MAX_READINGS)
+        assert plant.ask(f"CAST g {ago(MAX_READINGS)}") == "OK"
+
+
+def check_cast(plant, minutes):
+    assert plant.ask(f"CAST g {ago(minutes)}") == "OK"
+    totals = ",".join(f"{sensor}:{40 * minutes}" for sensor in SENSORS)
+    status = plant.ask("STATUS g")
+    assert status.endswith(f" maturity={totals} cast={ago(minutes)}"), status
+
+
+def check_cast_needs_little_memory():
+    with serving(256) as plant:
+        paused = Client("ann")
+        assert paused.ask("WAIT w g strength>=20") == "OK"
+        assert paused.next_line().startswith("SENSOR ")
+        check_cast(plant, MAX_READINGS - 1)
+
+    with serving(128) as plant:
+        check_cast(plant, MAX_READINGS - 2)
+
+
+def check_writes_report_damage():
+    for table in Path("data/store").glob("*.table"):
+        contents = bytearray(table.read_bytes())
+        for at in range(len(contents) // 20, len(contents) // 2, 500):
+            contents[at] ^= 1
+        table.write_bytes(contents)
+
+    with serving():
+        span = f"g s2 {ago(1)} {ago(0)}"
+        for request in [f"CAST g {ago(MAX_READINGS)}", f"STRIKE {span}", f"RESTORE {span}",
+                        f"READINGS g s2 {ago(50_000)} 20"]:
+            assert Client("plant").ask(request) == "BYE store_failed", request
+
+
+def main():
+    make_folder(SENSORS, SENSORS)
+    check_cast_needs_little_memory()
+    check_writes_report_damage()
+
+
+main()
