@@ -1,5 +1,6 @@
 // These tests run the real main on a simulated network, disk and clock.
 import random
+import runtime
 import tasks
 import time
 import server/scenarios {
@@ -1185,6 +1186,44 @@ test "after an hour's silence, only a call with a temperature loses its forecast
     wait(10s)
     expect receive("ann") == "FORECAST w unknown sensor=core why=silent"
     expect receive("bob") == ""
+  })
+}
+
+// ## Too little memory
+
+// One write of each kind that adds to the saved data, and its reply.
+fn each_write() -> (Text, Text) {
+  each(
+    ("MIX other 0 30 1:1", "OK"),
+    (dated("GIRDER h fast 06:00 core"), "OK"),
+    (readings("core", "06:00=60 06:10=60"), "OK maturity=600 before_cast=0"),
+    (dated("STRIKE g core 06:00 onward"), "OK maturity=0"),
+    (dated("RESTORE g core 06:00 onward"), "OK maturity=0"),
+    (dated("CAST g 07:00"), "OK"),
+  )
+}
+
+test "a write waits for memory, and holds up no earlier reply" {
+  (request, reply) = each_write()
+  with_girder(() => {
+    runtime.simulate_memory_shortage(true)
+    expect send("plant", "CANCEL nothing\n{request}") == "ERR no_such_call"
+    wait(20s)
+    expect receive("plant") == ""
+    runtime.simulate_memory_shortage(false)
+    expect receive("plant") == reply
+  })
+}
+
+test "a write that gets no memory is told so, and changes nothing" {
+  (request, _) = each_write()
+  with_girder(() => {
+    status = send("ann", "STATUS g")
+    runtime.simulate_memory_shortage(true)
+    expect send("plant", request) == ""
+    wait(30s)
+    expect receive("plant") == "BYE full"
+    expect send("ann", "STATUS g") == status
   })
 }
 

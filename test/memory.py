@@ -64,6 +64,23 @@ def check_cast_needs_little_memory():
         check_cast(plant, MAX_READINGS - 2)
 
 
+def check_recounts_need_little_memory():
+    """Each kind of write that counts again from scratch, with every sensor borrowing."""
+    with serving(64) as plant:
+        total = f"OK maturity={40 * (MAX_READINGS - 2)}"
+        spans = [(sensor, 100 * i, SENSORS[i - 1]) for i, sensor in enumerate(SENSORS)]
+        spans += [(sensor, 5000, "s0") for sensor in SENSORS[1:]]
+        spans += [("s0", 10_000 + 100 * i, spare) for i, spare in enumerate(SENSORS[1:])]
+        for sensor, end, spare in spans:
+            assert plant.ask(f"STRIKE g {sensor} {ago(end + 50)} {ago(end)} {spare}") == total
+
+        readings = " ".join(f"{ago(minutes)} 40" for minutes in range(2000))
+        assert plant.ask(f"READINGS g s0 {readings}") == f"{total} before_cast=0"
+        assert plant.ask(f"CAST g {ago(MAX_READINGS - 2)}") == "OK"
+        for sensor in SENSORS:
+            assert plant.ask(f"RESTORE g {sensor} {ago(MAX_READINGS)} onward") == total
+
+
 def check_writes_report_damage():
     for table in Path("data/store").glob("*.table"):
         contents = bytearray(table.read_bytes())
@@ -81,6 +98,7 @@ def check_writes_report_damage():
 def main():
     make_folder(SENSORS, SENSORS)
     check_cast_needs_little_memory()
+    check_recounts_need_little_memory()
     check_writes_report_damage()
 
 
