@@ -3,11 +3,11 @@
 part proofs/histories
 
 import server/store
-import ./maturity { Credit, History, Sample, Temperatures }
+import ./maturity { Credit, History, Sample, Subtotal, Temperatures }
 import ./mixes { Mix }
 import ./records { Records }
 import ./rejection { Rejection }
-import ./strikes { Correction, Strikes }
+import ./strikes { Correction, Period, Strikes }
 import ./units { Celsius, Name, UnixTime }
 
 // A call completes with its sensors' whole histories, so they have to fit in memory.
@@ -264,7 +264,7 @@ fn Histories.tally_with(
     ..tally,
     credit: tally.credit + change,
     latest,
-    trend_start: @first_counted(girder, sensor, max(latest.time - trend_seconds(mix), 0)),
+    trend_start: @trend_start(girder, sensor, mix, latest),
   }
 }
 
@@ -337,20 +337,7 @@ fn Histories.recount(edit self, girder: Name, sensors: [Name], mix: Mix) {
     }
   }
 
-  strikes = @strikes_of(girder)
-  var records = Records { strikes: strikes.value, saved: Map() }
-  needed = strikes.with_spares(sensors)
-  for name in needed {
-    invariant identical(records.strikes, strikes.value)
-    invariant every other in needed { _rest.has(other) or @is_in(records, girder, other) }
-
-    records.saved.put(name, @history(girder, name))
-  }
-
-  prove every name in sensors { records.counted(name) == @counted(girder, name) } by {
-    @records_count_the_same(records, girder, name)
-  }
-
+  totals = @totals(girder, sensors, mix)
   for done, name in sensors {
     invariant @differs_only_in_totals(old self, girder)
     invariant every other: Name {
@@ -361,20 +348,107 @@ fn Histories.recount(edit self, girder: Name, sensors: [Name], mix: Mix) {
       }
     }
 
-    @tallies.put((girder, name), @tally(girder, name).recounted(mix, records.counted_history(name)))
+    latest = totals[done].last
+    @tallies.put((girder, name), Tally {
+      ..@tally(girder, name),
+      credit: totals[done].credit,
+      latest,
+      trend_start: if latest is some(sample) {
+        @trend_start(girder, name, mix, sample)
+      } else {
+        none
+      },
+    })
   }
 }
 
-fn Tally.recounted(self, mix: Mix, counted: History) -> Tally {
-  claim result.sums_up(mix, counted) and result.sample_count == @sample_count
+// What each sensor's counted samples come to. No history is held in memory, since a write has to
+// work when little is left, and no row is read twice, however many sensors borrow it.
+fn Histories.totals(self, girder: Name, sensors: [Name], mix: Mix) -> List<Subtotal> {
+  claim result.size == sensors.size
+  claim every i, sensor in sensors { result[i].sums_up(mix, @counted(girder, sensor)) }
 
-  latest = counted.last() else return Tally { ..self, credit: 0, latest: none, trend_start: none }
-  Tally {
-    ..self,
-    credit: maturity.credit_of(mix, counted),
-    latest,
-    trend_start: counted.first_where(sample => sample.time >= latest.time - trend_seconds(mix)),
+  strikes = @strikes_of(girder)
+  var totals = List.filled(sensors.size, Subtotal {}), time = 0
+  while time < end_of_time {
+    invariant 0 <= time <= end_of_time and totals.size == sensors.size
+    invariant every i, sensor in sensors {
+      totals[i].sums_up(mix, @between(:counted, girder, sensor, 0, time))
+    }
+
+    period = strikes.steady_period(sensors, time)
+    var by_source = Map<Name, Subtotal>()
+    for done, sensor in sensors {
+      invariant totals.size == sensors.size
+      invariant every i, other in sensors {
+        spec end = if i < done { period.to + 1 } else { time }
+        totals[i].sums_up(mix, @between(:counted, girder, other, 0, end))
+      }
+
+      invariant every source, part in by_source {
+        part.sums_up(mix, @between(:saved, girder, source, time, period.to + 1))
+      }
+
+      proof @counts_one_source(girder, sensor, period)
+      source = strikes.stretch_at(sensor, time).source else continue
+      part = by_source.get(source) else @subtotal(girder, source, mix, period)
+      proof maturity.subtotals_join(
+        mix,
+        totals[done],
+        part,
+        @between(:counted, girder, sensor, 0, time),
+        @between(:saved, girder, source, time, period.to + 1),
+      )
+      totals[done] = totals[done].followed_by(mix, part)
+      by_source.put(source, part)
+    }
+
+    time = period.to + 1
   }
+
+  totals
+}
+
+// What the sensor's own samples in that period come to.
+fn Histories.subtotal(self, girder: Name, sensor: Name, mix: Mix, period: Period) -> Subtotal {
+  claim result.sums_up(mix, @between(:saved, girder, sensor, period.from, period.to + 1))
+
+  var total = Subtotal {}
+  spec var next: Int = period.from
+  for row in @rows_in(girder, sensor, period) {
+    invariant period.from <= next <= period.to + 1
+    invariant total.sums_up(mix, @between(:saved, girder, sensor, period.from, next))
+    invariant every time: UnixTime {
+      _rest.rows_left().has((girder, sensor, time))
+        == (next <= time <= period.to and @saved_at(girder, sensor, time) is not none)
+    }
+
+    sample = Sample { time: row.key().2, temperatures: row.value() }
+    proof {
+      spec earlier = @between(:saved, girder, sensor, period.from, next)
+      @skips_empty_time(girder, sensor, period.from, next, sample.time)
+      maturity.subtotals_join(mix, total, Subtotal.of(sample), earlier, [sample])
+    }
+
+    total = total.followed_by(mix, Subtotal.of(sample))
+    spec next = sample.time + 1
+  }
+
+  proof @skips_empty_time(girder, sensor, period.from, next, period.to + 1)
+  total
+}
+
+inline fn Histories.rows_in(self, girder: Name, sensor: Name, period: Period) -> Walk {
+  from self
+
+  proof keys_go_by_time(girder, sensor, period.from)
+  proof keys_go_by_time(girder, sensor, period.to)
+  rows = @samples.all().under((girder, sensor))
+  rows.from((girder, sensor, period.from)).through((girder, sensor, period.to))
+}
+
+fn Histories.trend_start(self, girder: Name, sensor: Name, mix: Mix, latest: Sample) -> Sample? {
+  @first_counted(girder, sensor, max(latest.time - trend_seconds(mix), 0))
 }
 
 // The sensor's latest counted sample up to and including `end`.

@@ -78,6 +78,18 @@ pub fn credit_added(mix: Mix, previous: Sample?, sample: Sample, next: Sample?) 
   }
 }
 
+// What some samples that follow one another come to, with what's needed to join them to others.
+pub data Subtotal { credit: Int = 0, first: Sample? = none, last: Sample? = none }
+
+pub fn Subtotal.of(sample: Sample) -> Subtotal { Subtotal { first: sample, last: sample } }
+
+pub fn Subtotal.followed_by(self, mix: Mix, later: Subtotal) -> Subtotal {
+  from = @last else return later
+  to = later.first else return self
+  credit = @credit + credit_between(mix, from, to) + later.credit
+  Subtotal { credit, first: @first, last: later.last }
+}
+
 // ## The rule, for claims
 
 pub spec fn earned(mix: Mix, from: Sample, to: Sample) -> Int {
@@ -91,6 +103,23 @@ pub spec fn total_earned(mix: Mix, samples: [Sample]) -> Int {
   last = samples.size - 1
   if last < 1 { return 0 }
   total_earned(mix, samples[..last]) + earned(mix, samples[last - 1], samples[last])
+}
+
+pub spec fn Subtotal.sums_up(self, mix: Mix, samples: [Sample]) -> Bool {
+  @credit == total_earned(mix, samples) and @first == samples.first() and @last == samples.last()
+}
+
+pub proof fn subtotals_join(
+  mix: Mix,
+  one: Subtotal,
+  next: Subtotal,
+  earlier: [Sample],
+  later: [Sample],
+) {
+  require one.sums_up(mix, earlier), next.sums_up(mix, later)
+  claim one.followed_by(mix, next).sums_up(mix, earlier + later)
+
+  total_of_joined(mix, earlier, later)
 }
 
 // A history with a long gap earns just what its two parts would by themselves.

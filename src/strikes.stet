@@ -128,6 +128,20 @@ pub fn Strikes.stretch_at(self, sensor: Name, time: UnixTime) -> Stretch {
   }
 }
 
+// A period that begins at `from`, in which none of these sensors changes its source.
+pub fn Strikes.steady_period(self, sensors: [Name], from: UnixTime) -> Period {
+  claim result.from == from
+  claim every sensor in sensors {
+    every time: UnixTime {
+      if result.has(time) { @source(sensor, time) == @source(sensor, from) }
+    }
+  }
+
+  var to = onward
+  for sensor in sensors { to = min(to, @stretch_at(sensor, from).period.to) }
+  Period { from, to }
+}
+
 // Finds the span that has this time, or else the period between two spans that does.
 fn status_around(spans: [Span], time: UnixTime) -> (Period, Status) {
   next = spans.partition_point(span => span.period.to < time)

@@ -161,6 +161,50 @@ proof fn Histories.periods_join(
   if middle < end { @periods_join(view, girder, sensor, start, middle, end - 1) }
 }
 
+proof fn Histories.skips_empty_time(
+  self,
+  girder: Name,
+  sensor: Name,
+  start: Int,
+  middle: Int,
+  end: Int,
+) {
+  require start <= middle <= end
+  require every time: UnixTime {
+    if middle <= time < end { @saved_at(girder, sensor, time) is none }
+  }
+
+  claim @between(:saved, girder, sensor, start, end)
+    == @between(:saved, girder, sensor, start, middle)
+
+  @periods_join(:saved, girder, sensor, start, middle, end)
+}
+
+// While a sensor has one source, what it counts is what that one saved.
+proof fn Histories.counts_one_source(self, girder: Name, sensor: Name, period: Period) {
+  spec source = @source(girder, sensor, period.from)
+  spec earlier = @between(:counted, girder, sensor, 0, period.from)
+
+  require every time: UnixTime {
+    if period.has(time) { @source(girder, sensor, time) == source }
+  }
+
+  claim @between(:counted, girder, sensor, 0, period.to + 1)
+    == if source is some(name) {
+      earlier + @between(:saved, girder, name, period.from, period.to + 1)
+    } else {
+      earlier
+    }
+
+  @periods_join(:counted, girder, sensor, 0, period.from, period.to + 1)
+  if source is some(name) {
+    maturity.histories_with_the_same_samples_are_equal(
+      @between(:counted, girder, sensor, period.from, period.to + 1),
+      @between(:saved, girder, name, period.from, period.to + 1),
+    )
+  }
+}
+
 pub proof fn Histories.same_rows_give_same_history(
   self,
   other: Histories,
