@@ -21,6 +21,7 @@ None.
 13. Only the plant may strike or restore, and once that's confirmed it's never lost.
 14. No reading from before a girder's present cast time counts toward a total, a forecast or a call, whether it's a sensor's own or a spare's.
 15. Only the plant may correct a cast time, and once that's confirmed it's never lost.
+16. A write that can't be carried out gets `ERR` or `BYE`, and not a bare reset.
 
 ## Other rules that a user would notice
 

@@ -52,7 +52,7 @@ A curve that gives any strength at a maturity of zero gets `ERR bad_curve`. If a
 
 ## The protocol
 
-A request is one line of words, over TCP. Each gets one line in reply, in order: `OK …`, or `ERR word` if nothing was changed (src/rejection.stet lists the words). A write is on disk before its `OK`, and is safe to send again.
+A request is one line of words, over TCP. Each gets one line in reply, in order: `OK …`, or `ERR word` if nothing was changed (src/rejection.stet lists the words). A write is on disk before its `OK`, and is safe to send again. If memory is short, it waits for up to 30 s. One that can't be carried out gets `ERR` or `BYE`.
 
 | Request | What it does |
 |-|-|
@@ -84,7 +84,7 @@ These lines arrive between the replies:
 | `STRIKE call sensor from to`, `STRUCK call sensor time temperature` | The call is completing. These come first, and are each sensor's struck spans, required or not, in time order. A span that has a spare ends with `spare=S`, and each is followed by its struck readings from the cast on. |
 | `SENSOR call sensor …`, `READING call sensor time temperature` | The call is completing, and these are each required sensor's totals and counted readings. A borrowed one ends with `from=S`. |
 | `READY call time strength=N weakest=S` | The call is complete, as of that time. Only this line means that the girder is ready. |
-| `BYE why` | The server is closing the connection. A write that got no reply may or may not have been saved. |
+| `BYE why` | The server is closing the connection. It's `full` if there was no room or no memory in time, and `store_failed` if the saved data couldn't be read or written. A write that got no reply may or may not have been saved. |
 
 Calls end with their connection, even if the client closes only its sending side, so open them again after reconnecting. The server closes the connection after a failed login, and after a line that isn't a command.
 
@@ -182,7 +182,8 @@ Three things are also checked as the server runs: that the definition of a mix o
 - That a bad login closes the connection, and the limits on lines and open calls.
 - That a data folder which has a mix with strength at a maturity of zero still opens, and the mix works, and that those from before there were strikes or corrected cast times do too.
 - That confirmed readings, strikes and cast times survive a crash, a power failure or a full disk.
-- That completions take turns when memory is short, and that a client whose turn doesn't come gets `BYE full`.
+- That writes wait and completions take turns when memory is short, and that a client whose turn doesn't come gets `BYE full`.
+- That a write which meets a damaged file gets `BYE store_failed`.
 
 One test runs the whole server beside a plain model (src/model.tests), with two girders whose datums, gaps, curves, readings and calls are drawn at random, with bad readings among the good, and with strikes, restores and corrected cast times on one of them. It compares every reply and completion, but not the forecasts.
 

@@ -2,6 +2,7 @@
 // only what's on disk.
 import error
 import net
+import tasks
 import server/auth_throttle
 import server/config { Tokens }
 import server/listener
@@ -21,6 +22,10 @@ const max_line_size = 64 << 10
 
 // Nothing is saved when a sensor goes silent, so only a look at the clock can notice it.
 const silence_check_interval = 10s
+
+// A write waits for memory as long as a completion does.
+const max_wait_for_memory = 30s
+const memory_check_interval = 250ms
 
 pub const options: listener.Options = listener.Options {
   files_per_connection: 0,
@@ -60,7 +65,7 @@ fn converse(edit connection: listener.Connection, role: Role) {
   loop {
     updates.send_news(edit connection, edit calls)
     line = next_line(edit connection, calls) else continue
-    reply = respond(line, role, edit calls) catch Rejection(reason) {
+    reply = respond(edit connection, line, role, edit calls) catch Rejection(reason) {
       // The client may be speaking another protocol, so its later lines mustn't run as commands.
       if reason is :unknown_command { return connection.send(messages.rejected(reason)) }
       messages.rejected(reason)
@@ -89,7 +94,12 @@ fn has_line(connection: listener.Connection) -> Bool {
   connection.buffered().has('\n') or connection.buffered_size() > max_line_size + "\r".size
 }
 
-fn respond(line: [u8], role: Role, edit calls: Calls) -> Text {
+fn respond(
+  edit connection: listener.Connection,
+  line: [u8],
+  role: Role,
+  edit calls: Calls,
+) -> Text {
   claim if role is :supervisor { saved_state.Database.change never called }
 
   // STATUS reports every sensor of the girder that was asked for, by its own mix and readings.
@@ -122,34 +132,33 @@ fn respond(line: [u8], role: Role, edit calls: Calls) -> Text {
 
   // A CAST gets a reply only once its change has been saved.
   claim if succeeds {
-    after protocol.parse(_) returned :correct_cast(_, _) { saved_state.Database.change returned _ }
+    after protocol.parse(_) returned :correct_cast(_, _) { save returned _ }
   }
 
   request = protocol.parse(line)
   if not role.may_send(request) { fail Rejection.forbidden }
   match request {
     :define_mix(name, mix) => {
-      database.change(rules.no_caller(), (state, _) => state.define_mix(name, mix))
+      save(edit connection, (state, _) => state.define_mix(name, mix))
       messages.ok
     }
     :define_girder(name, girder) => {
-      database.change(rules.no_caller(), (state, _) => state.define_girder(name, girder))
+      save(edit connection, (state, _) => state.define_girder(name, girder))
       messages.ok
     }
     :record(girder, sensor, batch) => {
-      receipt = database.change(
-        rules.no_caller(),
+      receipt = save(
+        edit connection,
         (state, tx) => state.record(girder, sensor, batch, units.clock_time(tx.now)),
       )
       messages.receipt(receipt)
     }
     :correct(girder, sensor, correction) => {
-      total =
-        database.change(rules.no_caller(), (state, _) => state.correct(girder, sensor, correction))
+      total = save(edit connection, (state, _) => state.correct(girder, sensor, correction))
       messages.total(total)
     }
     :correct_cast(girder, time) => {
-      database.change(rules.no_caller(), (state, _) => state.correct_cast(girder, time))
+      save(edit connection, (state, _) => state.correct_cast(girder, time))
       messages.ok
     }
     :status(name) => {
@@ -170,6 +179,36 @@ fn respond(line: [u8], role: Role, edit calls: Calls) -> Text {
     :cancel(id) => {
       calls.cancel(id)
       messages.ok
+    }
+  }
+}
+
+// Makes a change, after waiting for memory if need be. It has a task of its own, so that the
+// connection is still there to say why if that task is stopped.
+fn save<T: Copy + Owned>(
+  edit connection: listener.Connection,
+  change: saved_state.Edit<State, T, Rejection>,
+) -> T {
+  claim if succeeds {
+    any saved_state.Database<State>.change<T>(_, _) returned saved { identical(saved, result) }
+  }
+
+  deadline = Clock.monotonic() + max_wait_for_memory
+  loop {
+    return tasks.isolated(() => database.change(rules.no_caller(), change)) catch failure {
+      is_unsaved = match failure {
+        error.Error(problem) if problem.cause is :no_memory => problem.had_no_effect()
+        tasks.StopReport(stop) if stop.reason is :memory =>
+          stop.in_change or not stop.had_side_effect
+        tasks.StopReport(stop) => fail error.other("a change was stopped: {stop}")
+        else => fail failure
+      }
+
+      connection.mark_idle()
+      connection.flush()
+      if not is_unsaved or Clock.monotonic() >= deadline { fail listener.EndReason.full }
+      if tasks.sleep(memory_check_interval) is not :woke { fail listener.EndReason.draining }
+      continue
     }
   }
 }
