@@ -2,6 +2,7 @@
 """Runs the built server on the largest girder, with little memory to spare or a damaged file."""
 import shutil
 import time
+from concurrent.futures import ThreadPoolExecutor
 from contextlib import contextmanager
 from pathlib import Path
 
@@ -81,6 +82,32 @@ def check_recounts_need_little_memory():
             assert plant.ask(f"RESTORE g {sensor} {ago(MAX_READINGS)} onward") == total
 
 
+def last_line(client):
+    while not (line := client.next_line()).startswith(("READY ", "BYE ")):
+        pass
+    return line
+
+
+def check_calls_wait_their_turn():
+    """The plant writes enough meanwhile for the store to let go of its earlier versions."""
+    def read_slowly(client):
+        assert client.ask("WAIT w L strength>=20") == "OK"
+        line = client.next_line()
+        if not line.startswith("SENSOR "):
+            return line
+        time.sleep(10)
+        return last_line(client)
+
+    with serving(64) as plant, ThreadPoolExecutor(8) as pool:
+        assert plant.ask(f"GIRDER L m {ago(40_320)} a b c e") == "OK"
+        assert plant.ask(f"GIRDER other m {ago(MAX_READINGS)} a b c e") == "OK"
+        record(plant, "L", "abce", 40_320)
+        endings = pool.map(read_slowly, [Client("ann") for _ in range(8)])
+        record(plant, "other", "abce", MAX_READINGS)
+        for line in endings:
+            assert line.startswith("READY w ") or line == "BYE full", line
+
+
 def check_writes_report_damage():
     for table in Path("data/store").glob("*.table"):
         contents = bytearray(table.read_bytes())
@@ -98,6 +125,7 @@ def check_writes_report_damage():
 def main():
     make_folder(SENSORS, SENSORS)
     check_cast_needs_little_memory()
+    check_calls_wait_their_turn()
     check_recounts_need_little_memory()
     check_writes_report_damage()
 
