@@ -24,6 +24,17 @@ pub fn send_news(edit connection: listener.Connection, edit calls: Calls) {
       and (last Clock.now returned moment and now == moment.seconds())
   }
 
+  // The store soon lets go of a version that has been replaced, so readings are only fetched from
+  // one that was read after any wait for memory or for the client.
+  claim before fetch_history(_, _, _) {
+    (after listener.Connection.reserve_memory(_, _) returned _ {
+      saved_state.Database<State>.state returned _
+    })
+      and after listener.Connection.send(_, _) returned _ {
+        saved_state.Database<State>.state returned _
+      }
+  }
+
   for id in calls.ids() {
     // These are read again for each call, since a send may have waited for a slow client.
     state = database.state()
