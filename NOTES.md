@@ -38,7 +38,7 @@ None.
 - A cooling forecast trusts any two readings, even a second apart.
 - Forecasts are rounded up to a minute. One whose time has passed stands until a reading arrives or the sensor goes silent.
 - A sensor is silent once its latest counted reading is older than the longest gap, or, for a call that has a temperature, over an hour old. A forecast that needs it is withdrawn within ten seconds.
-- A client that falls behind gets only the latest forecast, and its calls are judged by the latest readings.
+- A client that falls behind, or whose completion has to wait for memory, gets only the latest forecast, and its calls are judged by the latest readings.
 - A `MIX` with strength at a maturity of zero is rejected even if that same mix is already saved. New girders can still use the saved one.
 - `onward` is the last second of the year 9999, so a span that's given that time as its `to` is shown as `onward`.
 - A span may begin or end before the cast, and a sensor with no readings may be struck or be a spare.

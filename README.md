@@ -114,7 +114,7 @@ A reading from before the cast is saved like any other, and counts whenever the 
 
 ## Limits to plan for
 
-- **A completion is final.** It's true as of the time on its `READY` line, even if a slow link or a lack of memory delays it. A reading, a strike, a restore or a `CAST` that arrives after that time doesn't withdraw it, though it can lower the total that later calls go by.
+- **A completion is final.** It's true as of the time on its `READY` line, even if a slow link delays it. A call that has to wait for memory is judged again when its turn comes. A reading, a strike, a restore or a `CAST` that arrives after that time doesn't withdraw it, though it can lower the total that later calls go by.
 - **A faulty sensor is believed until the plant strikes it.** One that sticks hot can release a girder early, if its readings are in range.
 - **A dead required sensor holds up its girder's calls until a spare stands in.** It earns nothing more, so a call for more strength than it has shown waits, and so does a call for a temperature once the sensor is silent. A strike with no spare doesn't waive it, and a spare has to be one of the sensors that the girder was defined with.
 - **A strike is the plant's word.** A spare in a warmer spot overstates strength, and striking a hot reading can let an earlier, cool one complete a call to uncover. A completion shows the spans as they stand, but not when they were struck, or any that have been restored.

@@ -54,7 +54,15 @@ pub fn Calls.cancel(edit self, id: Name) {
   claim @call(id) is none
   claim every other: Name { other == id or @call(other) == (old self).call(other) }
 
-  _ = @open.swap_remove(id) else fail Rejection.no_such_call
+  if not @open.has(id) { fail Rejection.no_such_call }
+  @close(id)
+}
+
+pub fn Calls.close(edit self, id: Name) {
+  claim @call(id) is none
+  claim every other: Name { other == id or @call(other) == (old self).call(other) }
+
+  _ = @open.swap_remove(id)
 }
 
 pub fn Calls.have_news(self, state: State, now: UnixTime) -> Bool {
@@ -66,11 +74,11 @@ pub fn Calls.have_news(self, state: State, now: UnixTime) -> Bool {
   @open.any((_, open) => open.news(state, now) is not none)
 }
 
-// Returns a call's news, and counts it as told.
+// Returns a call's news, and counts a forecast as told.
 pub fn Calls.take_news(edit self, id: Name, state: State, now: UnixTime) -> News? {
-  // Only an open call has news. Completing it closes it, and a forecast never does.
+  // Only an open call has news, and it stays open.
   claim if result is not none { (old @open).has(id) }
-  claim @call(id) == if result is some(:ready(_)) { none } else { (old self).call(id) }
+  claim @call(id) == (old self).call(id)
 
   // An open call is ready exactly when its girder's counted readings justify it.
   claim if state.is_valid() and (old @open).get(id) is some(open) {
@@ -84,11 +92,7 @@ pub fn Calls.take_news(edit self, id: Name, state: State, now: UnixTime) -> News
 
   edit open = @open.get(id) else return none
   news = try open.news(state, now)
-  match news {
-    :ready(_) => _ = @open.swap_remove(id)
-    :forecast(forecast) => open.last_forecast = forecast
-  }
-
+  if news is :forecast(forecast) { open.last_forecast = forecast }
   news
 }
 

@@ -10,16 +10,19 @@ import ./records { Records }
 import ./state { database, State }
 import ./units { Name, UnixTime }
 
-const memory_per_sample = 64  // with room for its list to grow
+const memory_per_sample = 64        // with room for its list to grow
+const unreserved_memory = 64 << 10  // The listener lets any reply have this much.
 const samples_per_send = 500
+
+type Outcome = done | needs_memory(bytes: Int)
 
 pub fn send_news(edit connection: listener.Connection, edit calls: Calls) {
   // Each open call is judged, by the saved state and the time as they were last read.
   claim if succeeds {
-    every id in (old calls).ids() { send_news_of(id: id) returned _ }
+    every id in (old calls).ids() { send_news_of(id: id) returned :done }
   }
 
-  claim before send_news_of(_, _, _, state, now) {
+  claim before send_news_of(_, _, _, state, now, _) {
     (last saved_state.Database<State>.state(_) returned saved and identical(saved, state))
       and (last Clock.now returned moment and now == moment.seconds())
   }
@@ -36,20 +39,30 @@ pub fn send_news(edit connection: listener.Connection, edit calls: Calls) {
   }
 
   for id in calls.ids() {
-    // These are read again for each call, since a send may have waited for a slow client.
-    state = database.state()
-    now = units.clock_time(Clock.now())
-    send_news_of(edit connection, edit calls, id, state, now)
+    var memory = unreserved_memory
+    loop {
+      // The time and the state are read again after any wait for memory or for a slow client.
+      now = units.clock_time(Clock.now())
+      outcome = send_news_of(edit connection, edit calls, id, database.state(), now, memory)
+      :needs_memory(needed) = outcome else break
+      connection.mark_idle()  // Otherwise a lack of memory resets the connection, with no BYE.
+      connection.reserve_memory(needed)
+
+      // Without this margin, a girder whose readings keep arriving would never get its turn.
+      memory = needed + needed / 8
+    }
   }
 }
 
+// Sends nothing for a call that's met, if its completion would take more than `memory`.
 fn send_news_of(
   edit connection: listener.Connection,
   edit calls: Calls,
   id: Name,
   state: Frozen<State>,
   now: UnixTime,
-) {
+  memory: Int,
+) -> Outcome {
   // Only an open call completes, and only if its own girder's counted readings justify that. It
   // comes with those readings.
   claim before send_completion(_, completed, completion) {
@@ -59,8 +72,9 @@ fn send_news_of(
       and is_evidence_for(completion, call.girder, state, now)
   }
 
-  // If they do justify it, it completes, and only once.
+  // If they do justify it, it completes or waits for memory, and completes only once.
   claim if succeeds
+      and result is :done
       and state.is_valid()
       and (old calls).call(id) is some(call)
       and call.is_justified(state, now) {
@@ -74,16 +88,19 @@ fn send_news_of(
   claim if succeeds and send_completion never called { calls.call(id) == (old calls).call(id) }
   claim every other: Name { other == id or calls.call(other) == (old calls).call(other) }
 
-  match calls.take_news(id, state, now) else return {
+  match calls.take_news(id, state, now) else return :done {
     :forecast(forecast) => connection.send(messages.forecast(id, forecast))
     :ready(call) => {
-      connection.mark_idle()  // Otherwise a lack of memory resets the connection, with no BYE.
-      connection.reserve_memory(memory_per_sample * state.histories.sample_count(call.girder))
+      needed = memory_per_sample * state.histories.sample_count(call.girder)
+      if needed > memory { return :needs_memory(needed) }
       completion =
         complete(state, call, now) else panic("the running totals agree with the readings")
+      calls.close(id)
       send_completion(edit connection, id, completion)
     }
   }
+
+  :done
 }
 
 // Fetches the readings, and works out the totals again from them alone.

@@ -109,17 +109,19 @@ def check_calls_wait_their_turn():
 
 
 def check_writes_report_damage():
+    """In a new folder, the first sensors' rows are in the first half of a table file."""
     for table in Path("data/store").glob("*.table"):
         contents = bytearray(table.read_bytes())
-        for at in range(len(contents) // 20, len(contents) // 2, 500):
+        for at in range(len(contents) // 100, len(contents) // 2, 500):
             contents[at] ^= 1
         table.write_bytes(contents)
 
     with serving():
-        span = f"g s2 {ago(1)} {ago(0)}"
+        span = f"g s1 {ago(1)} {ago(0)}"
+        readings = " ".join(f"{ago(minutes)} 20" for minutes in range(0, MAX_READINGS, 50))
         for request in [f"CAST g {ago(MAX_READINGS)}", f"STRIKE {span}", f"RESTORE {span}",
-                        f"READINGS g s2 {ago(50_000)} 20"]:
-            assert Client("plant").ask(request) == "BYE store_failed", request
+                        f"READINGS g s1 {readings}"]:
+            assert Client("plant").ask(request) == "BYE store_failed", request[:40]
 
 
 def main():
@@ -127,6 +129,8 @@ def main():
     check_cast_needs_little_memory()
     check_calls_wait_their_turn()
     check_recounts_need_little_memory()
+
+    make_folder(SENSORS, SENSORS)
     check_writes_report_damage()
 
 
