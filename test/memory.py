@@ -108,6 +108,23 @@ def check_calls_wait_their_turn():
             assert line.startswith("READY w ") or line == "BYE full", line
 
 
+def check_short_completion(strike_lines, corrections=""):
+    """The call is met by core's last three readings, and has to complete without a wait."""
+    client = Client("ann")
+    assert client.ask("WAIT w g strength>=20") == "OK"
+    expected = [*strike_lines, "SENSOR w core strength=22.00 maturity=3600"]
+    expected += [f"READING w core {ago(minutes)} 60.0" for minutes in [60, 30, 0]]
+    for line in expected:
+        assert (sent := client.next_line()) == line, sent
+    assert client.next_line().endswith(f" strength=22.00 weakest=core{corrections}")
+
+
+def check_unlisted_readings_need_no_memory():
+    with serving(64) as plant:
+        assert plant.ask(f"READINGS g core {ago(60)} 60 {ago(30)} 60 {ago(0)} 60").startswith("OK")
+        check_short_completion([])
+
+
 def check_writes_report_damage():
     """In a new folder, the first sensors' rows are in the first half of a table file."""
     for table in Path("data/store").glob("*.table"):
@@ -130,7 +147,8 @@ def main():
     check_calls_wait_their_turn()
     check_recounts_need_little_memory()
 
-    make_folder(SENSORS, SENSORS)
+    make_folder(["core", *(f"{sensor}?" for sensor in SENSORS[1:])], SENSORS[1:])
+    check_unlisted_readings_need_no_memory()
     check_writes_report_damage()
 
 
