@@ -38,6 +38,8 @@ pub fn Girder.required_sensors(self) -> List<Sensor> {
   @sensors.filter(sensor => sensor.is_required)
 }
 
+pub fn Girder.required_names(self) -> List<Name> { @required_sensors().map(sensor => sensor.name) }
+
 // The sensors that have a struck span, required or not, in the girder's order.
 pub fn Girder.corrected_sensors(self, strikes: Strikes) -> List<Name> {
   claim every sensor in @sensors {

@@ -258,6 +258,13 @@ pub spec fn Strikes.source(self, sensor: Name, time: Int) -> Name? {
   }
 }
 
+// Whether a completion lists the sensor's own reading for this second, as struck or as counted.
+pub spec fn Strikes.lists(self, required: [Name], sensor: Name, time: Int) -> Bool {
+  time >= (@cast_at else 0)
+    and (@status(sensor, time) is :struck(_)
+      or any other in required { @source(other, time) == sensor })
+}
+
 // Whether the request stands for its own sensor and period, and all else is as it was `before`.
 pub spec fn Strikes.is_after(self, before: Strikes, sensor: Name, correction: Correction) -> Bool {
   @cast_at == before.cast_at and every name: Name {

@@ -110,9 +110,18 @@ fn complete(state: Frozen<State>, call: Call, now: UnixTime) -> Completion? {
     is_evidence_for(completion, call.girder, state, now)
   }
 
+  // It holds no reading that it doesn't list.
+  claim if succeeds and result is some(completion) and state.girder(call.girder) is some(girder) {
+    every sensor, history in completion.records.saved {
+      every sample in history {
+        completion.records.strikes.lists(girder.required_names(), sensor, sample.time)
+      }
+    }
+  }
+
   girder = state.girder(call.girder) else panic("a girder is never removed")
   strikes = state.histories.strikes_of(call.girder)
-  shown = girder.required_sensors().map(sensor => sensor.name) + girder.corrected_sensors(strikes)
+  shown = girder.required_names() + girder.corrected_sensors(strikes)
   records = fetch_records(state, call.girder, shown)
   readiness.complete(call.conditions, state.mix_of(girder), girder, records, now)
 }

@@ -124,6 +124,32 @@ def check_unlisted_readings_need_no_memory():
         assert plant.ask(f"READINGS g core {ago(60)} 60 {ago(30)} 60 {ago(0)} 60").startswith("OK")
         check_short_completion([])
 
+        # Each long history is now a spare's, for a second in which core has no reading.
+        lent = [(sensor, timestamp(NOW - 100 - i)) for i, sensor in enumerate(SENSORS[1:])][::-1]
+        for spare, at in lent:
+            assert plant.ask(f"STRIKE g core {at} {at} {spare}") == "OK maturity=3600"
+        lines = [f"STRIKE w core {at} {at} spare={spare}" for spare, at in lent]
+        check_short_completion(lines, " corrected=core")
+
+        # Then each has one struck reading, and then only the last of many is from the cast on.
+        for start, cast_at in [(60, MAX_READINGS), (MAX_READINGS, 60)]:
+            assert plant.ask(f"CAST g {ago(cast_at)}") == "OK"
+            struck = []
+            for sensor in SENSORS[1:]:
+                span = f"{sensor} {ago(start)} {ago(60)}"
+                assert plant.ask(f"STRIKE g {span}").startswith("OK")
+                struck += [f"STRIKE w {span}", f"STRUCK w {sensor} {ago(60)} 40.0"]
+            cast = f" cast={ago(60)}" if cast_at == 60 else ""
+            check_short_completion(lines + struck, f" corrected=core,{','.join(SENSORS[1:])}{cast}")
+
+
+def check_early_readings_need_no_memory():
+    with serving(64) as plant:
+        assert plant.ask(f"CAST g {ago(2)}") == "OK"
+        client = Client("ann")
+        assert client.ask("WAIT w g strength>=0") == "OK"
+        assert last_line(client).startswith("READY w ")
+
 
 def check_writes_report_damage():
     """In a new folder, the first sensors' rows are in the first half of a table file."""
@@ -146,6 +172,7 @@ def main():
     check_cast_needs_little_memory()
     check_calls_wait_their_turn()
     check_recounts_need_little_memory()
+    check_early_readings_need_no_memory()
 
     make_folder(["core", *(f"{sensor}?" for sensor in SENSORS[1:])], SENSORS[1:])
     check_unlisted_readings_need_no_memory()
