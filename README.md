@@ -153,7 +153,7 @@ A reading from before the cast is saved like any other, and counts whenever the 
 - A call then completes exactly when its own girder's counted readings, by that girder's mix, show enough strength at every required sensor, and none of those sensors counts a reading that's over a minute ahead of the clock. If the call has a temperature, each one's latest counted reading also has to be cool enough, and no older than either an hour or the longest gap. A call for strength alone can complete on readings of any age.
 - Nothing else can complete a call, not even a forecast.
 - A completion has all the counted readings of each required sensor, and their exact totals.
-- It also has every struck span of each of the girder's sensors, required or not, and the readings in them.
+- It also has every struck span of each of the girder's sensors, required or not, and the readings in them from the cast on. It holds no other reading.
 - Judging a call closes it exactly when it completes, and a call that isn't open can't complete. Opening, canceling or judging one call leaves the others open.
 
 **Saved data**
@@ -183,6 +183,7 @@ Three things are also checked as the server runs: that the definition of a mix o
 - That a data folder which has a mix with strength at a maturity of zero still opens, and the mix works, and that those from before there were strikes or corrected cast times do too.
 - That confirmed readings, strikes and cast times survive a crash, a power failure or a full disk.
 - That writes wait and completions take turns when memory is short, and that a client whose turn doesn't come gets `BYE full`.
+- That a completion asks for memory only for the readings that it lists.
 - That a write which meets a damaged file gets `BYE store_failed`.
 
 One test runs the whole server beside a plain model (src/model.tests), with two girders whose datums, gaps, curves, readings and calls are drawn at random, with bad readings among the good, and with strikes, restores and corrected cast times on one of them. It compares every reply and completion, but not the forecasts.

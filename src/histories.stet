@@ -51,43 +51,44 @@ pub fn Histories.strikes_of(self, girder: Name) -> Frozen<Strikes> {
   @strikes.get(girder) else Frozen.of(Strikes.new())
 }
 
-pub fn Histories.sample_count(self, girder: Name) -> Int {
-  @tallies.all().under(girder).values().sum(tally => tally.sample_count)
+// The size of `history`, without reading the rows.
+pub fn Histories.sample_count(self, girder: Name, sensor: Name, periods: [Period]) -> Int {
+  periods.sum(period => @rows_in(girder, sensor, period).count())
 }
 
-pub fn Histories.history(self, girder: Name, sensor: Name) -> History {
-  // It has all that's saved for the sensor, and nothing else.
-  claim every sample in result {
-    @samples.row((girder, sensor, sample.time)) == sample.temperatures
+// The periods have to be in order, and not overlap.
+pub fn Histories.history(self, girder: Name, sensor: Name, periods: [Period]) -> History {
+  // It has all that's saved for the sensor in those periods, and nothing else.
+  claim every sample: Sample {
+    result.has(sample)
+      == (@saved_at(girder, sensor, sample.time) == sample.temperatures
+        and any period in periods { period.has(sample.time) })
   }
-
-  claim every time: UnixTime {
-    if @samples.row((girder, sensor, time)) is some(temperatures) {
-      result.has(Sample { time, temperatures })
-    }
-  }
-
-  claim result == @saved(girder, sensor)
 
   // A list of the rows would hold both names for each, and take several times the memory.
   var samples = List<Sample>()
-  for row in @samples.all().under((girder, sensor)) {
-    invariant every sample in samples {
-      @saved_at(girder, sensor, sample.time) == sample.temperatures
+  for done, period in periods {
+    invariant every sample: Sample {
+      samples.has(sample)
+        == (@saved_at(girder, sensor, sample.time) == sample.temperatures
+          and any earlier in periods[..done] { earlier.has(sample.time) })
     }
 
-    invariant every time: UnixTime {
-      if @saved_at(girder, sensor, time) is some(temperatures) {
-        samples.has(Sample { time, temperatures }) or _rest.rows_left().has((girder, sensor, time))
+    spec before = samples
+    for row in @rows_in(girder, sensor, period) {
+      invariant every sample: Sample {
+        samples.has(sample)
+          == (before.has(sample)
+            or (@saved_at(girder, sensor, sample.time) == sample.temperatures
+              and period.has(sample.time)
+              and not _rest.rows_left().has((girder, sensor, sample.time))))
       }
-    }
 
-    samples.push(Sample { time: row.key().2, temperatures: row.value() })
+      samples.push(Sample { time: row.key().2, temperatures: row.value() })
+    }
   }
 
-  history: History = samples
-  proof maturity.histories_with_the_same_samples_are_equal(history, @saved(girder, sensor))
-  history
+  samples
 }
 
 pub fn Histories.record_all(edit self, girder: Name, sensor: Name, mix: Mix, readings: [Reading]) {
@@ -708,9 +709,29 @@ pub spec fn Histories.has_kept_all_of(self, before: Histories) -> Bool {
   }
 }
 
-// Whether `records` has all that's saved for the sensor.
-pub spec fn Histories.is_in(self, records: Records, girder: Name, sensor: Name) -> Bool {
-  records.saved.get(sensor) is some(history) and history == @saved(girder, sensor)
+// Whether these are just those of the sensor's saved samples that a completion lists.
+pub spec fn Histories.is_listed(
+  self,
+  samples: [Sample],
+  girder: Name,
+  required: [Name],
+  sensor: Name,
+) -> Bool {
+  every sample: Sample {
+    samples.has(sample)
+      == (@saved_at(girder, sensor, sample.time) == sample.temperatures
+        and @strikes_of(girder).lists(required, sensor, sample.time))
+  }
+}
+
+pub spec fn Histories.is_listed_in(
+  self,
+  records: Records,
+  girder: Name,
+  required: [Name],
+  sensor: Name,
+) -> Bool {
+  records.saved.get(sensor) is some(history) and @is_listed(history, girder, required, sensor)
 }
 
 pub spec fn Histories.has_same_strikes(self, other: Histories, girder: Name) -> Bool {

@@ -48,7 +48,7 @@ pub type Completion {
   pub readonly records: Records,
 }
 
-// `records` has the histories of the girder's required and corrected sensors, and of their spares.
+// `records` has the samples that count for the girder's required sensors, and any that are struck.
 pub fn complete(
   conditions: Conditions,
   mix: Mix,

@@ -3,8 +3,8 @@ import ./maturity { History, Sample }
 import ./strikes { Period, Strikes }
 import ./units { Name, UnixTime }
 
-// A girder's Strikes, and all that's saved for some of its sensors. Each history is held once,
-// however many sensors borrow from it.
+// A girder's Strikes, and the saved samples that a completion lists. Each is held once, however
+// many sensors borrow it.
 pub data Records { strikes: Strikes, saved: Map<Name, History> }
 
 // Counted samples that follow one another, and are all `source`'s own.

@@ -142,6 +142,34 @@ pub fn Strikes.steady_period(self, sensors: [Name], from: UnixTime) -> Period {
   Period { from, to }
 }
 
+// The periods, in order, for which a completion lists this sensor's own readings.
+pub fn Strikes.listed_periods(self, required: [Name], sensor: Name) -> List<Period> {
+  claim every time: UnixTime {
+    (any period in result { period.has(time) }) == @lists(required, sensor, time)
+  }
+
+  if required.has(sensor) { return [Period { from: @start(), to: onward }] }
+  var periods = List<Period>(), time: Int = @start()
+  sensors = required + [sensor]
+  while time <= onward {
+    invariant time >= @start()
+    invariant every other: UnixTime {
+      (any period in periods { period.has(other) })
+        == (other < time and @lists(required, sensor, other))
+    }
+
+    period = @steady_period(sensors, time)
+    is_struck = @stretch_at(sensor, time).source != sensor
+    if is_struck or required.any(other => @stretch_at(other, time).source == sensor) {
+      periods.push(period)
+    }
+
+    time = period.to + 1
+  }
+
+  periods
+}
+
 // Finds the span that has this time, or else the period between two spans that does.
 fn status_around(spans: [Span], time: UnixTime) -> (Period, Status) {
   next = spans.partition_point(span => span.period.to < time)

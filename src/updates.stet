@@ -3,6 +3,7 @@ import server/listener
 import server/saved_state
 import server/store
 import ./calls { Call, Calls }
+import ./girders { Girder }
 import ./maturity { History }
 import ./messages
 import ./readiness { Completion }
@@ -29,7 +30,7 @@ pub fn send_news(edit connection: listener.Connection, edit calls: Calls) {
 
   // The store soon lets go of a version that has been replaced, so readings are only fetched from
   // one that was read after any wait for memory or for the client.
-  claim before fetch_history(_, _, _) {
+  claim before store.read_state(_, _) {
     (after listener.Connection.reserve_memory(_, _) returned _ {
       saved_state.Database<State>.state returned _
     })
@@ -91,7 +92,7 @@ fn send_news_of(
   match calls.take_news(id, state, now) else return :done {
     :forecast(forecast) => connection.send(messages.forecast(id, forecast))
     :ready(call) => {
-      needed = memory_per_sample * state.histories.sample_count(call.girder)
+      needed = completion_memory(state, call.girder)
       if needed > memory { return :needs_memory(needed) }
       completion =
         complete(state, call, now) else panic("the running totals agree with the readings")
@@ -120,52 +121,67 @@ fn complete(state: Frozen<State>, call: Call, now: UnixTime) -> Completion? {
   }
 
   girder = state.girder(call.girder) else panic("a girder is never removed")
-  strikes = state.histories.strikes_of(call.girder)
-  shown = girder.required_names() + girder.corrected_sensors(strikes)
-  records = fetch_records(state, call.girder, shown)
+  records = fetch_records(state, call.girder, girder)
   readiness.complete(call.conditions, state.mix_of(girder), girder, records, now)
 }
 
-// Fetches the histories of these sensors and their spares.
-fn fetch_records(state: Frozen<State>, girder: Name, sensors: [Name]) -> Records {
+fn completion_memory(state: Frozen<State>, name: Name) -> Int {
+  girder = state.girder(name) else panic("a girder is never removed")
+  strikes = state.histories.strikes_of(name)
+  memory_per_sample * store.read_state(state, saved => girder.sensors.sum(sensor => {
+    periods = strikes.listed_periods(girder.required_names(), sensor.name)
+    saved.histories.sample_count(name, sensor.name, periods)
+  }))
+}
+
+// Fetches the readings that a completion lists.
+fn fetch_records(state: Frozen<State>, name: Name, girder: Girder) -> Records {
   claim if succeeds {
-    identical(result.strikes, state.histories.strikes_of(girder).value)
+    identical(result.strikes, state.histories.strikes_of(name).value)
   }
 
   claim if succeeds {
-    every sensor in sensors { state.histories.is_in(result, girder, sensor) }
-  }
-
-  claim if succeeds {
-    every sensor in sensors {
-      result.counted(sensor) == state.histories.counted(girder, sensor)
+    every sensor: Name {
+      if girder.has_sensor(sensor) or result.saved.has(sensor) {
+        state.histories.is_listed_in(result, name, girder.required_names(), sensor)
+      }
     }
   }
 
-  strikes = state.histories.strikes_of(girder)
+  claim if succeeds {
+    every sensor in girder.required_names() {
+      result.counted(sensor) == state.histories.counted(name, sensor)
+    }
+  }
+
+  strikes = state.histories.strikes_of(name)
+  required = girder.required_names()
   var records = Records { strikes: strikes.value, saved: Map() }
-  needed = strikes.with_spares(sensors)
+  needed = strikes.with_spares(girder.sensor_names())
   for sensor in needed {
-    invariant every name in needed {
-      _rest.has(name) or state.histories.is_in(records, girder, name)
+    invariant every other: Name {
+      if (needed.has(other) and not _rest.has(other)) or records.saved.has(other) {
+        state.histories.is_listed_in(records, name, required, other)
+      }
     }
 
-    records.saved.put(sensor, fetch_history(state, girder, sensor))
+    records.saved.put(sensor, fetch_history(state, name, required, sensor))
   }
 
-  prove every sensor in sensors {
-    records.counted(sensor) == state.histories.counted(girder, sensor)
+  prove every sensor in required {
+    records.counted(sensor) == state.histories.counted(name, sensor)
   } by {
-    state.histories.records_count_the_same(records, girder, sensor)
+    state.histories.records_count_the_same(records, name, required, sensor)
   }
 
   records
 }
 
-fn fetch_history(state: Frozen<State>, girder: Name, sensor: Name) -> History {
-  claim if succeeds { result == state.histories.saved(girder, sensor) }
+fn fetch_history(state: Frozen<State>, girder: Name, required: [Name], sensor: Name) -> History {
+  claim if succeeds { state.histories.is_listed(result, girder, required, sensor) }
 
-  store.read_state(state, saved => saved.histories.history(girder, sensor))
+  periods = state.histories.strikes_of(girder).listed_periods(required, sensor)
+  store.read_state(state, saved => saved.histories.history(girder, sensor, periods))
 }
 
 // READY comes last, so a client that has it has all of the spans and readings too.
@@ -210,7 +226,7 @@ fn send_completion(edit connection: listener.Connection, id: Name, completion: C
 }
 
 // Whether the completion has this girder's mix and cast time, the counted readings and the total of
-// each of its required sensors, and the spans and the saved readings of each that's corrected.
+// each of its required sensors, and the spans and the struck readings of each that's corrected.
 spec fn is_evidence_for(completion: Completion, name: Name, state: State, now: UnixTime) -> Bool {
   girder = state.girder(name) else return false
   required = girder.required_sensors()
@@ -230,7 +246,12 @@ spec fn is_evidence_for(completion: Completion, name: Name, state: State, now: U
       if strikes.spans_of(sensor.name).size > 0 {
         completion.corrected.has(sensor.name)
           and completion.records.strikes.spans_of(sensor.name) == strikes.spans_of(sensor.name)
-          and state.histories.is_in(completion.records, name, sensor.name)
+          and state.histories.is_listed_in(
+            completion.records,
+            name,
+            girder.required_names(),
+            sensor.name,
+          )
       }
     }
 }

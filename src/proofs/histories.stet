@@ -220,11 +220,20 @@ pub proof fn Histories.same_rows_give_same_history(
   @same_rows_give_same_samples(other, :counted, girder, sensor, 0, end_of_time)
 }
 
-// A copy of a girder's spans and saved samples gives the same counted ones.
-pub proof fn Histories.records_count_the_same(self, records: Records, girder: Name, sensor: Name) {
+// A girder's spans and listed samples give a required sensor the same counted ones.
+pub proof fn Histories.records_count_the_same(
+  self,
+  records: Records,
+  girder: Name,
+  required: [Name],
+  sensor: Name,
+) {
+  require required.has(sensor)
   require every time: UnixTime {
     records.strikes.source(sensor, time) == @source(girder, sensor, time)
-      and if @source(girder, sensor, time) is some(source) { @is_in(records, girder, source) }
+      and if @source(girder, sensor, time) is some(source) {
+        @is_listed_in(records, girder, required, source)
+      }
   }
 
   claim records.counted(sensor) == @counted(girder, sensor)
