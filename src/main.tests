@@ -1227,6 +1227,34 @@ test "a write that gets no memory is told so, and changes nothing" {
   })
 }
 
+test "a write that's waiting for memory is told of a shutdown" {
+  with_girder(() => {
+    runtime.simulate_memory_shortage(true)
+    expect correct("CAST g 07:00") == ""
+    send_sigterm()
+    expect receive("plant") == "BYE shutting_down"
+  })
+}
+
+test "writes that wait for memory at once are all saved, and complete a call" {
+  with_girder(() => {
+    _ = send("ann", "WAIT lift g strength>=1")
+    requests = [
+      readings("core", "05:50=60 06:00=60"),
+      readings("edge", "05:50=60 06:00=60"),
+      dated("CAST g 05:50"),
+    ]
+
+    for i in 0..3 { log_in_as_plant("client-{i}") }
+    runtime.simulate_memory_shortage(true)
+    for i in 0..3 { expect send("client-{i}", requests[i]) == "" }
+    runtime.simulate_memory_shortage(false)
+    replies = simulate(only: [], () => tasks.map_index(3, i => receive("client-{i}")))
+    expect replies.all(reply => reply.starts_with("OK"))
+    expect completed(receive("ann")) == ["lift"]
+  })
+}
+
 // ## The server against a model
 
 fn draw_girder(edit rng: random.Rng, name: Str) -> model.Girder {

@@ -47,6 +47,12 @@ def make_folder(sensors, full_sensors):
         assert plant.ask(f"CAST g {ago(MAX_READINGS)}") == "OK"
 
 
+def last_line(client):
+    while not (line := client.next_line()).startswith(("READY ", "BYE ")):
+        pass
+    return line
+
+
 def check_cast(plant, minutes):
     assert plant.ask(f"CAST g {ago(minutes)}") == "OK"
     totals = ",".join(f"{sensor}:{40 * minutes}" for sensor in SENSORS)
@@ -60,6 +66,7 @@ def check_cast_needs_little_memory():
         assert paused.ask("WAIT w g strength>=20") == "OK"
         assert paused.next_line().startswith("SENSOR ")
         check_cast(plant, MAX_READINGS - 1)
+        assert last_line(paused).endswith(" strength=40.00 weakest=s0")
 
     with serving(128) as plant:
         check_cast(plant, MAX_READINGS - 2)
@@ -80,12 +87,6 @@ def check_recounts_need_little_memory():
         assert plant.ask(f"CAST g {ago(MAX_READINGS - 2)}") == "OK"
         for sensor in SENSORS:
             assert plant.ask(f"RESTORE g {sensor} {ago(MAX_READINGS)} onward") == total
-
-
-def last_line(client):
-    while not (line := client.next_line()).startswith(("READY ", "BYE ")):
-        pass
-    return line
 
 
 def check_calls_wait_their_turn():
