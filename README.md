@@ -119,6 +119,7 @@ A reading from before the cast is saved like any other, and counts whenever the 
 - **A dead required sensor holds up its girder's calls until a spare stands in.** It earns nothing more, so a call for more strength than it has shown waits, and so does a call for a temperature once the sensor is silent. A strike with no spare doesn't waive it, and a spare has to be one of the sensors that the girder was defined with.
 - **A strike is the plant's word.** A spare in a warmer spot overstates strength, and striking a hot reading can let an earlier, cool one complete a call to uncover. A completion shows the spans as they stand, but not when they were struck, or any that have been restored.
 - **So is a cast time.** One that's too early credits the warmth of the empty form, and can release a girder early. A completion shows a corrected time as it stands, but not when it was corrected, or any before it.
+- **For the largest girder, set `STET_MEMORY=256M` or more.** Its calls and writes were measured to work at that, even if every sensor borrows all of the others' readings. Its writes also worked at `64M`, but a call on it gets `BYE full` at `128M`. A completion waits for 64 bytes for each reading that it lists, for up to 30 s, and holds about half of that until its client has read it. So with several large ones at once, or slow readers, some can get `BYE full` unless there's more.
 - **A sensor has room for 64 struck spans.** A `RESTORE` in the middle of a span makes two, so it can be refused as well.
 - **A sensor has room for 100,000 readings.** That suits one a minute, which lasts 69 days, but it lasts only 28 hours at one a second. After that, a request with a reading for any new second gets `ERR too_many_readings`. Struck readings are still saved, and take room, as do those from before the cast. Borrowed ones take only their spare's.
 - **Readings that were saved under a fast clock hold up their girder's calls until the clock reaches them.** While a required sensor counts one that's over a minute ahead, the calls wait, with `why=in_the_future`. After that, it counts like any other. The way out is to strike them. That also strikes any true readings that arrive for the same span, so keep it narrow or give it a spare.
@@ -149,7 +150,7 @@ A reading from before the cast is saved like any other, and counts whenever the 
 
 **Calls**
 - Every open call has a strength. That a `WAIT` without one is refused, and not taken to mean zero, is only tested.
-- Whenever a connection checks its open calls, it judges all of them, by the saved data and the clock as they've just been read.
+- Whenever a connection checks its open calls, it judges all of them, by the saved data and the clock as they've just been read. A completion's readings are never fetched from data that was read before a wait for memory.
 - A call then completes exactly when its own girder's counted readings, by that girder's mix, show enough strength at every required sensor, and none of those sensors counts a reading that's over a minute ahead of the clock. If the call has a temperature, each one's latest counted reading also has to be cool enough, and no older than either an hour or the longest gap. A call for strength alone can complete on readings of any age.
 - Nothing else can complete a call, not even a forecast.
 - A completion has all the counted readings of each required sensor, and their exact totals.
@@ -166,7 +167,7 @@ A reading from before the cast is saved like any other, and counts whenever the 
 
 **Where the proofs stop.** They begin with a parsed request, and end before a reply is put into words. They take the libraries' word for the store's tables and for which name a token has. What they say of running totals and of readings from before the cast, and that a justified call completes, supposes that only this server has written its data folder.
 
-They don't cover running out of memory or disk. A write that the rules accept can still fail, and so can sending a completion, and either ends the connection. With a very large girder and too little memory, that can happen on every try (see REVIEWS.md).
+They don't cover running out of memory or disk. A write that the rules accept can still fail, and so can sending a completion, and either ends the connection. A completion that's too large for the server's memory gets `BYE full` on every try.
 
 Three things are also checked as the server runs: that the definition of a mix or a girder never changes, that a sensor has at most 64 spans, in order and joined where they can be, and that a call which looks ready by the running totals is ready by its readings.
 
@@ -183,14 +184,14 @@ Three things are also checked as the server runs: that the definition of a mix o
 - That a data folder which has a mix with strength at a maturity of zero still opens, and the mix works, and that those from before there were strikes or corrected cast times do too.
 - That confirmed readings, strikes and cast times survive a crash, a power failure or a full disk.
 - That writes wait and completions take turns when memory is short, and that a client whose turn doesn't come gets `BYE full`.
-- That a completion asks for memory only for the readings that it lists.
+- That a completion asks for memory only for the readings that it lists, and that a write needs little, however large its girder.
 - That a write which meets a damaged file gets `BYE store_failed`.
 
 One test runs the whole server beside a plain model (src/model.tests), with two girders whose datums, gaps, curves, readings and calls are drawn at random, with bad readings among the good, and with strikes, restores and corrected cast times on one of them. It compares every reply and completion, but not the forecasts.
 
-The largest girder has 1.6 million readings. A call on it completed in 3 s, with the server under 100 MB, and other clients waited 40 ms at most. slow/largest.sh runs that size. Each such completion holds about 50 MB until its client has read it, and `STET_MEMORY` limits the server's total.
+The largest girder has 1.6 million readings. A call on it completed within 3 s. test/memory.py runs that size under memory limits, and slow/largest.sh with shuffled readings and spares.
 
-A strike or a restore counts the sensor, and those that borrow from it, again from all of their readings, and other writes wait meanwhile. So does a request with many readings among many spans, and a `CAST` counts all of its girder's sensors again. If every sensor of the largest girder borrows all of the others' readings, that takes 1 s, with the server under 150 MB. A call on that girder has 25.6 million lines, and also completed in 3 s.
+A strike or a restore counts the sensor, and those that borrow from it, again from all of their readings, and other writes wait meanwhile. So does a request with many readings among many spans, and a `CAST` counts all of its girder's sensors again. On the largest girder that takes about half a second, even if every sensor borrows all of the others' readings. A call on such a girder has 25.6 million lines, and also completed in 3 s.
 
 ## The code
 
