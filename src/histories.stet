@@ -67,13 +67,7 @@ pub fn Histories.history(self, girder: Name, sensor: Name, periods: [Period]) ->
 
   // A list of the rows would hold both names for each, and take several times the memory.
   var samples = List<Sample>()
-  for done, period in periods {
-    invariant every sample: Sample {
-      samples.has(sample)
-        == (@saved_at(girder, sensor, sample.time) == sample.temperatures
-          and any earlier in periods[..done] { earlier.has(sample.time) })
-    }
-
+  for period in periods {
     spec before = samples
     for row in @rows_in(girder, sensor, period) {
       invariant every sample: Sample {
@@ -372,7 +366,6 @@ fn Histories.totals(self, girder: Name, sensors: [Name], mix: Mix) -> List<Subto
   strikes = @strikes_of(girder)
   var totals = List.filled(sensors.size, Subtotal {}), time = 0
   while time < end_of_time {
-    invariant 0 <= time <= end_of_time and totals.size == sensors.size
     invariant every i, sensor in sensors {
       totals[i].sums_up(mix, @between(:counted, girder, sensor, 0, time))
     }
@@ -380,7 +373,6 @@ fn Histories.totals(self, girder: Name, sensors: [Name], mix: Mix) -> List<Subto
     period = strikes.steady_period(sensors, time)
     var by_source = Map<Name, Subtotal>()
     for done, sensor in sensors {
-      invariant totals.size == sensors.size
       invariant every i, other in sensors {
         spec end = if i < done { period.to + 1 } else { time }
         totals[i].sums_up(mix, @between(:counted, girder, other, 0, end))

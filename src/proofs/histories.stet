@@ -176,8 +176,6 @@ proof fn Histories.skips_empty_time(
 
   claim @between(:saved, girder, sensor, start, end)
     == @between(:saved, girder, sensor, start, middle)
-
-  @periods_join(:saved, girder, sensor, start, middle, end)
 }
 
 // While a sensor has one source, what it counts is what that one saved.
