@@ -165,6 +165,9 @@ pub fn State.record(edit self, name: Name, sensor: Name, batch: Batch, now: Unix
   mix = @mix_of(girder)
   strikes = @histories.strikes_of(name)
   before_cast = on_time.count(reading => reading.time < girder.present_cast(strikes))
+
+  // Counting goes by the Strikes alone, so they need the cast time before anything earlier is
+  // saved.
   if before_cast > 0 and strikes.cast_at is none { @histories.set_cast(name, girder.cast_at) }
   prove if (old self).is_valid() { @is_valid() }
   prove if (old self).is_valid() and @histories.strikes_of(name).cast_at is none {
