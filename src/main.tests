@@ -101,6 +101,18 @@ test "a line that isn't a command closes the connection, and the lines after it 
   })
 }
 
+test "words may have any space around them, but a command has to be spelled exactly" {
+  with_core("08:00", () => {
+    expect send("plant", "  STATUS\tg\r") == "OK strength=0.00 weakest=core maturity=core:0"
+    for i, line in ["", "status g", "LOGIN {plant_token}"] {
+      log_in_as_plant("client-{i}")
+      reply = write_bytes("client-{i}", "{line}\n", 1s)
+      expect reply.bytes() == "ERR unknown_command\n"
+      expect reply.is_closed()
+    }
+  })
+}
+
 test "a write that can't be saved isn't confirmed" {
   with_server(() => {
     set_disk_fault(:full)
@@ -158,6 +170,17 @@ test "a supervisor can't write" {
     expect send("ann", "GIRDER h fast {at("06:00")} core") == "ERR forbidden"
     expect send("ann", readings("core", "06:00=60 06:10=60")) == "ERR forbidden"
     expect record("core", "06:00=60") == 0
+  })
+}
+
+test "a supervisor is told of a malformed write first, and of an unknown girder never" {
+  with_core("08:00", () => {
+    expect correct("STRIKE g core 08:00 07:59", "ann") == "ERR bad_span"
+    expect correct("STRIKE g core 08:00 08:00 core", "ann") == "ERR bad_spare"
+    expect send("ann", "CAST g noon") == "ERR bad_time"
+    expect correct("STRIKE nowhere core 08:00 08:00", "ann") == "ERR forbidden"
+    expect correct("CAST nowhere 08:00", "ann") == "ERR forbidden"
+    expect send("ann", "STATUS g") == "OK strength=0.00 weakest=core maturity=core:0"
   })
 }
 
@@ -640,6 +663,21 @@ test "a forecast that comes due completes nothing, and is withdrawn when its sen
   })
 }
 
+test "a forecast that's already past completes nothing, and a completed call's name is free" {
+  with_core("07:30", () => {
+    expect record("core", "07:30=-5 07:40=-5") == 0
+    expect send("plant", "WAIT w g strength>=2")
+      == "OK\nFORECAST w unknown sensor=core why=too_cold"
+    expect send("plant", readings("core", "07:50=25"))
+      == "OK maturity=100 before_cast=0\nFORECAST w {at("07:58")} sensor=core"
+
+    lines = send("plant", readings("core", "08:00=25"))
+    expect lines.starts_with("OK maturity=350 before_cast=0\n")
+    expect lines.ends_with("\nREADY w {at("08:00")} strength=2.33 weakest=core")
+    expect send("plant", "WAIT w g strength>=4") == "OK\nFORECAST w {at("08:10")} sensor=core"
+  })
+}
+
 test "a forecast is withdrawn within ten seconds of its sensor going silent" {
   with_girder(() => {
     for sensor in ["core", "edge"] { _ = record(sensor, "08:00=60") }
@@ -855,6 +893,26 @@ test "a spare stands in for a sensor that never reported" {
   })
 }
 
+test "a completion shows the span of a sensor that isn't required, but not what it borrowed" {
+  with_core("07:00", () => {
+    expect correct("GIRDER d m 07:00 core air? backup?") == "OK"
+    _ = record("core", "07:00=60 07:30=60 08:00=60", girder: "d")
+    _ = record("air", "07:00=10 07:30=99 08:00=10", girder: "d")
+    _ = record("backup", "07:30=12", girder: "d")
+    expect correct("STRIKE d air 07:30 07:30 backup") == "OK maturity=660"
+    expect send("plant", "WAIT w d strength>=20") == """
+      OK
+      STRIKE w air {at("07:30")} {at("07:30")} spare=backup
+      STRUCK w air {at("07:30")} 99.0
+      SENSOR w core strength=22.00 maturity=3600
+      READING w core {at("07:00")} 60.0
+      READING w core {at("07:30")} 60.0
+      READING w core {at("08:00")} 60.0
+      READY w {at("08:00")} strength=22.00 weakest=core corrected=air
+      """
+  })
+}
+
 test "a reading that was dated by a fast clock holds up calls only where it's counted" {
   with_girder(() => {
     set_clock("20:00")
@@ -1021,6 +1079,34 @@ test "a cooling forecast doesn't go by the form's warmth from before the cast" {
   })
 }
 
+test "a name that's used for a new pour keeps the old one's credit until it gets a CAST" {
+  with_core("07:00", () => {
+    expect send("plant", "GIRDER bed1 m 2027-01-08T07:00:00Z core") == "OK"
+    yesterday = ["07:00", "07:30", "08:00"].map(time => "2027-01-08T{time}:00Z 60").join(" ")
+    expect send("plant", "READINGS bed1 core {yesterday}") == "OK maturity=3600 before_cast=0"
+
+    expect correct("GIRDER bed1 m 07:55 core") == "ERR name_taken"
+    expect record("core", "07:55=20 08:00=20", girder: "bed1") == 3700
+    expect correct("CAST bed1 07:55") == "OK"
+    expect send("plant", "STATUS bed1")
+      == "OK strength=0.66 weakest=core maturity=core:100 cast={at("07:55")}"
+    expect send("plant", "WAIT lift bed1 strength>=20")
+      == "OK\nFORECAST lift {at("10:25")} sensor=core"
+  })
+}
+
+test "a CAST to the year 9999 stops a girder's calls from completing" {
+  with_core("07:00", () => {
+    _ = record("core", "07:00=60 07:30=60 08:00=60")
+    expect send("plant", "CAST g 9999-01-01T00:00:00Z") == "OK"
+    expect send("plant", "WAIT w g strength>=0")
+      == "OK\nFORECAST w unknown sensor=core why=no_readings"
+    expect send("plant", readings("core", "07:45=60")) == "OK maturity=0 before_cast=1"
+    expect send("plant", "STATUS g")
+      == "OK strength=0.00 weakest=core maturity=core:0 cast=9999-01-01T00:00:00Z"
+  })
+}
+
 test "a CAST that's rejected changes nothing" {
   with_late_pour(() => {
     expect correct("CAST a 07:00") == "OK"
@@ -1109,6 +1195,29 @@ test "readings from before the defined cast are listed and counted only once it'
       READING more core {at("07:30")} 60.0
       READING more core {at("08:00")} 60.0
       READY more {at("08:00")} strength=28.00 weakest=core cast={at("06:30")}
+      """
+  })
+}
+
+test "readings from before the defined cast outlast a kill, and aren't taken for a CAST" {
+  with_core("07:30", () => {
+    expect send("plant", readings("core", "07:00=40 07:00=80 07:30=60 08:00=60"))
+      == "OK maturity=1800 before_cast=2"
+
+    kill()
+    start([])
+    log_in_as_plant("again")
+    expect correct("GIRDER g m 07:30 core", "again") == "OK"
+    expect send("again", "STATUS g") == "OK strength=12.00 weakest=core maturity=core:1800"
+    expect correct("CAST g 07:00", "again") == "OK"
+    expect send("again", "WAIT w g strength>=21") == """
+      OK
+      SENSOR w core strength=21.00 maturity=3300
+      READING w core {at("07:00")} 40.0
+      READING w core {at("07:00")} 80.0
+      READING w core {at("07:30")} 60.0
+      READING w core {at("08:00")} 60.0
+      READY w {at("08:00")} strength=21.00 weakest=core cast={at("07:00")}
       """
   })
 }
