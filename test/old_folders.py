@@ -20,6 +20,14 @@ f905438 saved it for the same mix and girder, and:
     READINGS g edge 07:00 120 07:20 120 07:40 40 08:00 40
     READINGS g backup 07:00 30 07:20 30
     STRIKE g edge 07:00 07:20 backup
+
+old_casts.tar.gz has a corrected cast time, and a defined one that was saved again beside an early
+reading. The server at commit 29ca31a saved it for the requests of old_strikes.tar.gz, with the
+girder named `moved`, and:
+
+    CAST moved 07:20
+    GIRDER early m 07:30 core
+    READINGS early core 07:00 40 07:30 60 08:00 60
 """
 import os
 import socket
@@ -68,6 +76,25 @@ OLD_STRIKES = [
     ]),
 ]
 
+OLD_CASTS = [
+    (f"LOGIN {TOKEN}", ["OK role=plant\n"]),
+    ("STATUS moved", [
+        "OK strength=10.00 weakest=edge maturity=edge:1500,backup:0 corrected=edge"
+        " cast=2026-01-09T07:20:00Z\n",
+    ]),
+    ("READINGS moved backup 2026-01-09T07:10:00Z 30", ["OK maturity=0 before_cast=1\n"]),
+    ("CAST moved 2026-01-09T07:00:00Z", ["OK\n"]),
+    ("STATUS moved", [
+        "OK strength=14.00 weakest=edge maturity=edge:2100,backup:600 corrected=edge\n",
+    ]),
+    ("STATUS early", ["OK strength=12.00 weakest=core maturity=core:1800\n"]),
+    ("RESTORE early core 2026-01-09T07:00:00Z onward", ["OK maturity=1800\n"]),
+    ("CAST early 2026-01-09T07:00:00Z", ["OK\n"]),
+    ("STATUS early", [
+        "OK strength=21.00 weakest=core maturity=core:3300 cast=2026-01-09T07:00:00Z\n",
+    ]),
+]
+
 
 def check(name, exchanges):
     os.mkdir(name)
@@ -95,3 +122,4 @@ def check(name, exchanges):
 check("old_curve", OLD_CURVE)
 check("old_readings", OLD_READINGS)
 check("old_strikes", OLD_STRIKES)
+check("old_casts", OLD_CASTS)
