@@ -27,7 +27,7 @@ pub fn Role.may_send(self, request: Request) -> Bool {
     :define_mix(_, _)
       | :define_girder(_, _)
       | :record(_, _, _)
-      | :correct(_, _, _)
+      | :change_spans(_, _, _)
       | :correct_cast(_, _) => self is :plant
     :status(_) | :wait(_, _) | :cancel(_) => true
   }

@@ -24,14 +24,6 @@ pub fn Girder.sensor_names(self) -> List<Name> {
 
 pub fn Girder.present_cast(self, strikes: Strikes) -> UnixTime { strikes.cast_at else @cast_at }
 
-// The present cast time, while it differs from the one that the girder was defined with.
-pub fn Girder.corrected_cast(self, strikes: Strikes) -> UnixTime? {
-  claim result == if strikes.cast_at == @cast_at { none } else { strikes.cast_at }
-
-  time = @present_cast(strikes)
-  if time == @cast_at { none } else { time }
-}
-
 pub fn Girder.required_sensors(self) -> List<Sensor> {
   claim every sensor in @sensors { result.has(sensor) == sensor.is_required }
 
@@ -40,13 +32,24 @@ pub fn Girder.required_sensors(self) -> List<Sensor> {
 
 pub fn Girder.required_names(self) -> List<Name> { @required_sensors().map(sensor => sensor.name) }
 
-// The sensors that have a struck span, required or not, in the girder's order.
-pub fn Girder.corrected_sensors(self, strikes: Strikes) -> List<Name> {
+// What a STATUS or READY line says of the plant's changes to a girder.
+pub data Caveats {
+  struck_sensors: List<Name>,  // those that have a span, required or not, in the girder's order
+  corrected_cast: UnixTime?,   // the present cast time, while it differs from the defined one
+}
+
+pub fn Girder.caveats(self, strikes: Strikes) -> Caveats {
   claim every sensor in @sensors {
-    result.has(sensor.name) == (strikes.spans_of(sensor.name).size > 0)
+    result.struck_sensors.has(sensor.name) == (strikes.spans_of(sensor.name).size > 0)
   }
 
-  @sensor_names().filter(name => not strikes.spans_of(name).is_empty())
+  claim result.corrected_cast == if strikes.cast_at == @cast_at { none } else { strikes.cast_at }
+
+  time = @present_cast(strikes)
+  Caveats {
+    struck_sensors: @sensor_names().filter(name => not strikes.spans_of(name).is_empty()),
+    corrected_cast: if time == @cast_at { none } else { time },
+  }
 }
 
 // What one sensor's counted readings come to so far.

@@ -7,7 +7,7 @@ import ./maturity { Credit, History, Sample, Subtotal, Temperatures }
 import ./mixes { Mix }
 import ./records { Records }
 import ./rejection { Rejection }
-import ./strikes { Correction, Period, Strikes }
+import ./strikes { SpanChange, Period, Strikes }
 import ./units { Celsius, Name, UnixTime }
 
 // A call completes with its sensors' whole histories, so they have to fit in memory.
@@ -264,17 +264,17 @@ fn Histories.tally_with(
 }
 
 // Changes a sensor's spans, and counts it and those that borrow from it again from scratch.
-pub fn Histories.correct(edit self, girder: Name, sensor: Name, mix: Mix, correction: Correction) {
+pub fn Histories.change_spans(edit self, girder: Name, sensor: Name, mix: Mix, change: SpanChange) {
   claim identical(@samples, old @samples) and @strikes.differs_only_at(old @strikes, girder)
   claim if succeeds {
-    @strikes_of(girder).is_after((old self).strikes_of(girder), sensor, correction)
+    @strikes_of(girder).is_after((old self).strikes_of(girder), sensor, change)
   }
 
   claim if succeeds and (old self).matches_recount(girder, mix) { @matches_recount(girder, mix) }
   claim every other: Name { other == girder or @agrees_on(old self, other) }
 
   var strikes = copy @strikes_of(girder).value
-  strikes.correct(sensor, correction)
+  strikes.change_spans(sensor, change)
   @strikes.put(girder, Frozen.of(strikes))
 
   affected = strikes.affected_by(sensor)

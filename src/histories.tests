@@ -89,12 +89,12 @@ fn Histories.run(edit self, step: Step) {
   match step {
     :reading(which, slot, celsius) =>
       @record("g", sensors[which], slow_mix, Reading { time: slot * 600, celsius })
-    :strike(which, one, other, spare) => @correct("g", sensors[which], slow_mix, :strike(Span {
+    :strike(which, one, other, spare) => @change_spans("g", sensors[which], slow_mix, :strike(Span {
       period: period(one, other),
       spare: if spare == which { none } else { sensors[spare] },
     }))
     :restore(which, one, other) =>
-      @correct("g", sensors[which], slow_mix, :restore(period(one, other)))
+      @change_spans("g", sensors[which], slow_mix, :restore(period(one, other)))
     :cast(slot) => @correct_cast("g", sensors, slow_mix, slot * 600)
   }
 }
@@ -167,7 +167,7 @@ test "many readings among many spans come to what they would one at a time" (
   for step in steps { together.run(step) }
   for i in 0..48 {
     span = Span { period: Period { from: 10_000 + 2 * i, to: 10_000 + 2 * i }, spare: none }
-    together.correct("g", sensors[which], slow_mix, :strike(span))
+    together.change_spans("g", sensors[which], slow_mix, :strike(span))
   }
 
   var one_at_a_time = copy together, readings = List<Reading>()

@@ -1407,10 +1407,10 @@ fn draw_call(edit rng: random.Rng, id: Str, girder: Size, most: Int) -> model.Ca
 }
 
 // Spans begin and end where most readings are, and a few are backward or their own spare.
-fn draw_correction(edit rng: random.Rng) -> model.Correction {
+fn draw_span_change(edit rng: random.Rng) -> model.SpanChange {
   is_strike = rng.below(3) != 0
   from = 50 + 10 * rng.below(9)
-  model.Correction {
+  model.SpanChange {
     is_strike,
     sensor: model.sensors[rng.below(3)],
     from,
@@ -1422,11 +1422,11 @@ fn draw_correction(edit rng: random.Rng) -> model.Correction {
 // Most are near the first readings, and some are after the last, or still to come.
 fn draw_cast(edit rng: random.Rng) -> Int { [50, 60, 60, 61, 70, 70, 80, 100, 140][rng.below(9)] }
 
-fn correction_request(correction: model.Correction, girder: Str) -> Text {
-  command = if correction.is_strike { "STRIKE" } else { "RESTORE" }
-  to = correction.to.map(minute => model.timestamp(minute)) else "onward"
-  span = "{model.timestamp(correction.from)} {to}"
-  "{command} {girder} {correction.sensor} {span} {correction.spare else ""}"
+fn span_request(change: model.SpanChange, girder: Str) -> Text {
+  command = if change.is_strike { "STRIKE" } else { "RESTORE" }
+  to = change.to.map(minute => model.timestamp(minute)) else "onward"
+  span = "{model.timestamp(change.from)} {to}"
+  "{command} {girder} {change.sensor} {span} {change.spare else ""}"
 }
 
 fn define(girder: model.Girder) {
@@ -1458,9 +1458,8 @@ test "the server agrees with a model, for two girders of drawn mixes" (seed: u64
       // The second girder is never corrected, so it has to answer as if there were no strikes
       // or CASTs.
       news = if which == 0 and rng.below(3) == 0 {
-        correction = draw_correction(edit rng)
-        expect send("plant", correction_request(correction, girder.name))
-          == girder.correct(correction)
+        change = draw_span_change(edit rng)
+        expect send("plant", span_request(change, girder.name)) == girder.change_spans(change)
         receive("ann")
       } else if which == 0 and rng.below(6) == 0 {
         minute = draw_cast(edit rng)

@@ -2,7 +2,7 @@
 import time
 import ./access { Role }
 import ./forecasts { Forecast }
-import ./girders { Standing }
+import ./girders { Caveats, Standing }
 import ./maturity { Sample }
 import ./mixes { Mix }
 import ./readiness { Completion }
@@ -25,9 +25,9 @@ pub fn receipt(receipt: Receipt) -> Text {
 
 pub fn total(maturity: DegreeMinutes) -> Text { "OK maturity={maturity}\n" }
 
-pub fn status(mix: Mix, standings: [Standing], corrected: [Name], cast_at: UnixTime?) -> Text {
+pub fn status(mix: Mix, standings: [Standing], caveats: Caveats) -> Text {
   totals = standings.map(standing => "{standing.sensor.name}:{standing.maturity}")
-  "OK {strength(mix, standings)} maturity={totals.join(",")}{corrections(corrected, cast_at)}\n"
+  "OK {strength(mix, standings)} maturity={totals.join(",")}{ending(caveats)}\n"
 }
 
 pub fn forecast(call: Name, forecast: Forecast) -> Text {
@@ -76,14 +76,15 @@ fn sample_lines(prefix: Str, samples: [Sample], suffix: Str) -> Text {
 
 pub fn ready(call: Name, completion: Completion) -> Text {
   start = "READY {call} {timestamp(completion.at)}"
-  end = corrections(completion.corrected, completion.corrected_cast)
-  "{start} {strength(completion.mix, completion.standings)}{end}\n"
+  "{start} {strength(completion.mix, completion.standings)}{ending(completion.caveats)}\n"
 }
 
-fn corrections(sensors: [Name], cast_at: UnixTime?) -> Text {
-  corrected = if sensors.is_empty() { "" } else { " corrected={sensors.join(",")}" }
-  cast = cast_at.map(time => " cast={timestamp(time)}") else ""
-  "{corrected}{cast}"
+// The protocol's word for a sensor that has a struck span is "corrected".
+fn ending(caveats: Caveats) -> Text {
+  sensors = caveats.struck_sensors
+  struck = if sensors.is_empty() { "" } else { " corrected={sensors.join(",")}" }
+  cast = caveats.corrected_cast.map(time => " cast={timestamp(time)}") else ""
+  "{struck}{cast}"
 }
 
 fn strength(mix: Mix, standings: [Standing]) -> Text {

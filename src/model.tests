@@ -6,7 +6,7 @@ pub data Reading { sensor: Text, minute: Int, tenths: Int }
 pub data Call { id: Text, girder: Size, min_strength: Int, max_tenths: Int? }
 
 // A `to` of none is onward.
-pub data Correction { is_strike: Bool, sensor: Text, from: Int, to: Int?, spare: Text? }
+pub data SpanChange { is_strike: Bool, sensor: Text, from: Int, to: Int?, spare: Text? }
 
 pub data Girder {
   name: Text,
@@ -14,7 +14,7 @@ pub data Girder {
   cast_at: Int,  // as it was defined
   casts: List<Int> = [],
   readings: List<Reading> = [],
-  corrections: List<Correction> = [],
+  span_changes: List<SpanChange> = [],
 }
 
 // Every girder has these sensors, and "air", which isn't required.
@@ -59,11 +59,11 @@ pub fn Girder.record(edit self, readings: [Reading], now: Int) -> Text {
   "{reply} out_of_range={out_of_range} in_the_future={in_the_future}"
 }
 
-pub fn Girder.correct(edit self, correction: Correction) -> Text {
-  if correction.to is some(to) and to < correction.from { return "ERR bad_span" }
-  if correction.spare == correction.sensor { return "ERR bad_spare" }
-  @corrections.push(correction)
-  "OK maturity={@maturity(correction.sensor)}"
+pub fn Girder.change_spans(edit self, change: SpanChange) -> Text {
+  if change.to is some(to) and to < change.from { return "ERR bad_span" }
+  if change.spare == change.sensor { return "ERR bad_spare" }
+  @span_changes.push(change)
+  "OK maturity={@maturity(change.sensor)}"
 }
 
 pub fn Girder.correct_cast(edit self, minute: Int) -> Text {
@@ -73,7 +73,7 @@ pub fn Girder.correct_cast(edit self, minute: Int) -> Text {
 
 pub fn Girder.status(self) -> Text {
   totals = "core:{@maturity("core")},edge:{@maturity("edge")},air:{@maturity("air")}"
-  "OK {@strength_words()} maturity={totals}{@corrected_words()}"
+  "OK {@strength_words()} maturity={totals}{@caveats()}"
 }
 
 // Returns the lines that complete the call, or none if it has to wait.
@@ -117,7 +117,7 @@ pub fn Girder.completion(self, call: Call, now: Int) -> List<Text>? {
     }
   }
 
-  lines.push("READY {call.id} {timestamp(now)} {@strength_words()}{@corrected_words()}")
+  lines.push("READY {call.id} {timestamp(now)} {@strength_words()}{@caveats()}")
   lines
 }
 
@@ -126,10 +126,10 @@ fn Girder.strength_words(self) -> Text {
   "strength={megapascals(@mix.strength(@maturity(weakest)))} weakest={weakest}"
 }
 
-fn Girder.corrected_words(self) -> Text {
-  corrected = sensors.filter(sensor => @spans(sensor).size > 0)
+fn Girder.caveats(self) -> Text {
+  struck = sensors.filter(sensor => @spans(sensor).size > 0)
   var words = ""
-  if corrected.size > 0 { words.add(" corrected={corrected.join(",")}") }
+  if struck.size > 0 { words.add(" corrected={struck.join(",")}") }
   if @present_cast() != @cast_at { words.add(" cast={timestamp(@present_cast())}") }
   words
 }
@@ -141,8 +141,8 @@ fn Girder.readings_since_cast(self) -> List<Reading> {
 }
 
 // The last request for that second, if it was a strike.
-fn Girder.strike_at(self, sensor: Str, second: Int) -> Correction? {
-  last = try @corrections.last_where(each => {
+fn Girder.strike_at(self, sensor: Str, second: Int) -> SpanChange? {
+  last = try @span_changes.last_where(each => {
     each.sensor == sensor and 60 * each.from <= second <= (each.to.map(to => 60 * to) else second)
   })
 
@@ -154,8 +154,8 @@ data Span { from: Int, to: Int?, spare: Text? }
 
 fn Girder.spans(self, sensor: Str) -> List<Span> {
   // Nothing changes but at the start of a request's span, or just after its end.
-  starts = @corrections.map(each => 60 * each.from)
-  ends = @corrections.filter_map(each => each.to.map(to => 60 * to + 1))
+  starts = @span_changes.map(each => 60 * each.from)
+  ends = @span_changes.filter_map(each => each.to.map(to => 60 * to + 1))
   var spans = List<Span>()
   for second in (starts + ends).sorted() {
     strike = @strike_at(sensor, second)

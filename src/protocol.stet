@@ -8,7 +8,7 @@ import ./mixes { Curve, Mix, NewMix, Point }
 import ./readiness { Conditions }
 import ./rejection { Rejection }
 import ./state { Batch }
-import ./strikes { Correction, Period, Span }
+import ./strikes { SpanChange, Period, Span }
 import ./units {
   Celsius, DegreeMinutes, Degrees, GapMinutes, Megapascals, Name, Strength, UnixTime,
 }
@@ -17,7 +17,7 @@ pub type Request =
   | define_mix(name: Name, mix: NewMix)
   | define_girder(name: Name, girder: Girder)
   | record(girder: Name, sensor: Name, batch: Batch)
-  | correct(girder: Name, sensor: Name, correction: Correction)
+  | change_spans(girder: Name, sensor: Name, change: SpanChange)
   | correct_cast(girder: Name, time: UnixTime)
   | status(girder: Name)
   | wait(id: Name, call: Call)
@@ -47,7 +47,7 @@ pub fn parse(line: [u8]) -> Request {
     ["STRIKE", girder, sensor, from, to] => parse_strike(girder, sensor, from, to, none)
     ["STRIKE", girder, sensor, from, to, spare] => parse_strike(girder, sensor, from, to, spare)
     ["RESTORE", girder, sensor, from, to] =>
-      :correct(parse_name(girder), parse_name(sensor), :restore(parse_period(from, to)))
+      :change_spans(parse_name(girder), parse_name(sensor), :restore(parse_period(from, to)))
     ["CAST", girder, time] => :correct_cast(parse_name(girder), parse_time(time))
     ["STATUS", girder] => :status(parse_name(girder))
     ["WAIT", id, girder, _, ..] => :wait(parse_name(id), Call {
@@ -144,7 +144,7 @@ fn parse_strike(girder: Str, sensor: Str, from: Str, to: Str, spare: Str?) -> Re
   (girder_name, sensor_name) = (parse_name(girder), parse_name(sensor))
   span = Span { spare: spare.map(word => parse_name(word)), period: parse_period(from, to) }
   if span.spare == sensor_name { fail Rejection.bad_spare }
-  :correct(girder_name, sensor_name, :strike(span))
+  :change_spans(girder_name, sensor_name, :strike(span))
 }
 
 fn parse_period(from_word: Str, to_word: Str) -> Period {

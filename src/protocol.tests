@@ -102,14 +102,17 @@ test "a reading takes any temperature that a call does" (celsius: Celsius) {
 
 test "a strike has a span, which may be onward, and may have a spare" {
   expect parse("STRIKE g core 1970-01-01T00:01:00.9Z 1970-01-01T00:01:00Z")
-    == :correct("g", "core", :strike(Span { period: Period { from: 60, to: 60 }, spare: none }))
+    == :change_spans("g", "core", :strike(Span {
+      period: Period { from: 60, to: 60 },
+      spare: none,
+    }))
 
   period = Period { from: 60, to: strikes.onward }
   to = each("onward", "9999-12-31T23:59:59Z")
   expect parse("STRIKE g core 1970-01-01T00:01:00Z {to} onward")
-    == :correct("g", "core", :strike(Span { period, spare: "onward" }))
+    == :change_spans("g", "core", :strike(Span { period, spare: "onward" }))
   expect parse("RESTORE g core 1970-01-01T00:01:00Z {to}")
-    == :correct("g", "core", :restore(period))
+    == :change_spans("g", "core", :restore(period))
 }
 
 test "a strike's malformed words are reported before its span, and that before its spare" {

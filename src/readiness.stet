@@ -1,6 +1,6 @@
 // Decides whether a girder is ready. A Completion can only be made here, from whole histories, so
 // neither a forecast nor a running total can complete a call.
-import ./girders { Girder, Standing }
+import ./girders { Caveats, Girder, Standing }
 import ./maturity { Sample }
 import ./mixes { Mix }
 import ./records { Records }
@@ -43,8 +43,7 @@ pub type Completion {
   pub readonly mix: Mix,
   pub readonly at: UnixTime,
   pub readonly standings: List<Standing>,  // one for each required sensor
-  pub readonly corrected: List<Name>,      // every sensor that has a struck span
-  pub readonly corrected_cast: UnixTime?,
+  pub readonly caveats: Caveats,
   pub readonly records: Records,
 }
 
@@ -66,8 +65,7 @@ pub fn complete(
     completion.mix == mix
       and completion.at == now
       and identical(completion.records, old records)
-      and completion.corrected == girder.corrected_sensors((old records).strikes)
-      and completion.corrected_cast == girder.corrected_cast((old records).strikes)
+      and completion.caveats == girder.caveats((old records).strikes)
       and completion.standings.size == girder.required_sensors().size
       and every i, standing in completion.standings {
         spec counted = (old records).counted(standing.sensor.name)
@@ -108,9 +106,7 @@ pub fn complete(
     standings.push(standing)
   }
 
-  corrected = girder.corrected_sensors(records.strikes)
-  corrected_cast = girder.corrected_cast(records.strikes)
-  Completion { mix, at: now, standings, corrected, corrected_cast, records }
+  Completion { mix, at: now, standings, caveats: girder.caveats(records.strikes), records }
 }
 
 pub spec fn justifies(history: [Sample], conditions: Conditions, mix: Mix, now: UnixTime) -> Bool {

@@ -80,17 +80,21 @@ test "nothing is ready while a required sensor has no readings" (conditions: Con
   expect not is_ready(conditions, history([(0, 60), (10, 60)]), [], 600)
 }
 
-test "a call goes by the counted readings, and names every corrected sensor in the girder's order" {
+test "a call goes by the counted readings, and names every struck sensor in the girder's order" {
   lift = Conditions { min_strength: 10 }
   strong = history([(0, 60), (10, 60)])
   var records = Records { strikes: Strikes.new(), saved: Map() }
   for sensor in girder.sensors { records.saved.put(sensor.name, strong) }
 
   period = Period { from: 600, to: 600 }
-  records.strikes.correct("edge", :strike(Span { period, spare: none }))
+  records.strikes.change_spans("edge", :strike(Span { period, spare: none }))
   expect complete(lift, mix, girder, records, 600) is none
 
-  records.strikes.correct("edge", :strike(Span { period, spare: "air" }))
-  records.strikes.correct("air", :strike(Span { period: Period { from: 0, to: 0 }, spare: none }))
-  expect complete(lift, mix, girder, records, 600)?.corrected == ["air", "edge"]
+  records.strikes.change_spans("edge", :strike(Span { period, spare: "air" }))
+  records.strikes.change_spans("air", :strike(Span {
+    period: Period { from: 0, to: 0 },
+    spare: none,
+  }))
+
+  expect complete(lift, mix, girder, records, 600)?.caveats.struck_sensors == ["air", "edge"]
 }

@@ -11,7 +11,7 @@ fn after_strikes(requests: [(Name, UnixTime, UnixTime, Name?)]) -> Records {
   }
 
   for (sensor, from, to, spare) in requests {
-    records.strikes.correct(sensor, :strike(Span { period: Period { from, to }, spare }))
+    records.strikes.change_spans(sensor, :strike(Span { period: Period { from, to }, spare }))
   }
 
   records

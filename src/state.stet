@@ -7,7 +7,7 @@ import ./maturity
 import ./mixes { Mix, NewMix }
 import ./readiness { Conditions }
 import ./rejection { Rejection }
-import ./strikes { Correction, Period, Strikes }
+import ./strikes { SpanChange, Period, Strikes }
 import ./units { DegreeMinutes, Name, UnixTime }
 
 pub type State {
@@ -61,7 +61,7 @@ pub fn State.define_mix(edit self, name: Name, mix: NewMix) {
 pub fn State.define_girder(edit self, name: Name, girder: Girder) {
   claim succeeds == (@mixes.has(girder.mix) and @girders.row(name) == girder)
   claim if (old @mixes).has(girder.mix) and not (old @girders).has(name) { succeeds }
-  claim identical(@histories, old @histories)  // So a repeat doesn't undo a correction.
+  claim identical(@histories, old @histories)  // So a repeat doesn't undo a CAST.
   claim if (old self).is_valid() { @is_valid() }
 
   if not @mixes.has(girder.mix) { fail Rejection.no_such_mix }
@@ -185,9 +185,14 @@ pub fn State.record(edit self, name: Name, sensor: Name, batch: Batch, now: Unix
 }
 
 // Strikes or restores a span, and returns the sensor's new total.
-pub fn State.correct(edit self, name: Name, sensor: Name, correction: Correction) -> DegreeMinutes {
+pub fn State.change_spans(
+  edit self,
+  name: Name,
+  sensor: Name,
+  change: SpanChange,
+) -> DegreeMinutes {
   claim if succeeds {
-    @histories.strikes_of(name).is_after((old @histories).strikes_of(name), sensor, correction)
+    @histories.strikes_of(name).is_after((old @histories).strikes_of(name), sensor, change)
   }
 
   claim every other: Name {
@@ -201,11 +206,11 @@ pub fn State.correct(edit self, name: Name, sensor: Name, correction: Correction
 
   girder = @girder(name) else fail Rejection.no_such_girder
   if not girder.has_sensor(sensor) { fail Rejection.no_such_sensor }
-  if correction is :strike(span) and span.spare is some(spare) and not girder.has_sensor(spare) {
+  if change is :strike(span) and span.spare is some(spare) and not girder.has_sensor(spare) {
     fail Rejection.no_such_sensor
   }
 
-  @histories.correct(name, sensor, @mix_of(girder), correction)
+  @histories.change_spans(name, sensor, @mix_of(girder), change)
   @maturity(name, sensor)
 }
 

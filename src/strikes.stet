@@ -20,9 +20,9 @@ pub data Span { period: Period, spare: Name? }
 // One sensor's spans, in time order. Two that touch have different spares.
 pub type Spans = List<Span> where it.size <= max_spans and are_apart(it)
 
-pub type Correction = strike(Span) | restore(Period)
+pub type SpanChange = strike(Span) | restore(Period)
 
-fn Correction.period(self) -> Period {
+fn SpanChange.period(self) -> Period {
   match self {
     :strike(span) => span.period
     :restore(period) => period
@@ -182,27 +182,27 @@ fn status_around(spans: [Span], time: UnixTime) -> (Period, Status) {
   (Period { from, to }, :own)
 }
 
-pub fn Strikes.correct(edit self, sensor: Name, correction: Correction) {
-  claim if succeeds { @is_after(old self, sensor, correction) }
+pub fn Strikes.change_spans(edit self, sensor: Name, change: SpanChange) {
+  claim if succeeds { @is_after(old self, sensor, change) }
 
-  spans = corrected(@spans_of(sensor), correction)
+  spans = changed_spans(@spans_of(sensor), change)
   if spans.size > max_spans { fail Rejection.too_many_strikes }
   @spans.put(sensor, spans)  // allow(slow-guard): there are 64 spans at most
 }
 
-fn corrected(spans: [Span], correction: Correction) -> List<Span> {
+fn changed_spans(spans: [Span], change: SpanChange) -> List<Span> {
   claim every time: UnixTime {
     every spare: Name? {
       covers(result, time, spare)
-        == if correction.period().has(time) {
-          correction is :strike(span) and span.spare == spare
+        == if change.period().has(time) {
+          change is :strike(span) and span.spare == spare
         } else {
           covers(spans, time, spare)
         }
     }
   }
 
-  period = correction.period()
+  period = change.period()
   var kept = List<Span>()
   for done, span in spans {
     invariant every time: UnixTime {
@@ -217,7 +217,7 @@ fn corrected(spans: [Span], correction: Correction) -> List<Span> {
     }
   }
 
-  if correction is :strike(span) { push_joined(edit kept, span) }
+  if change is :strike(span) { push_joined(edit kept, span) }
   spec earlier = kept
   for done, span in spans {
     invariant every time: UnixTime {
@@ -294,16 +294,16 @@ pub spec fn Strikes.lists(self, required: [Name], sensor: Name, time: Int) -> Bo
 }
 
 // Whether the request stands for its own sensor and period, and all else is as it was `before`.
-pub spec fn Strikes.is_after(self, before: Strikes, sensor: Name, correction: Correction) -> Bool {
+pub spec fn Strikes.is_after(self, before: Strikes, sensor: Name, change: SpanChange) -> Bool {
   @cast_at == before.cast_at and every name: Name {
     every time: UnixTime {
       spec was = before.status(name, time)
-      @status(name, time) == if name == sensor { correction.status_after(was, time) } else { was }
+      @status(name, time) == if name == sensor { change.status_after(was, time) } else { was }
     }
   }
 }
 
-spec fn Correction.status_after(self, before: Status, time: Int) -> Status {
+spec fn SpanChange.status_after(self, before: Status, time: Int) -> Status {
   match self {
     :strike(span) if span.period.from <= time <= span.period.to => :struck(span.spare)
     :restore(period) if period.from <= time <= period.to => :own

@@ -2,15 +2,15 @@ fn span(from: UnixTime, to: UnixTime, spare: Name? = none) -> Span {
   Span { period: Period { from, to }, spare }
 }
 
-fn strike(from: UnixTime, to: UnixTime, spare: Name? = none) -> Correction {
+fn strike(from: UnixTime, to: UnixTime, spare: Name? = none) -> SpanChange {
   :strike(span(from, to, spare))
 }
 
-fn restore(from: UnixTime, to: UnixTime) -> Correction { :restore(Period { from, to }) }
+fn restore(from: UnixTime, to: UnixTime) -> SpanChange { :restore(Period { from, to }) }
 
-fn spans_after(corrections: [Correction]) -> List<Span> {
+fn spans_after(changes: [SpanChange]) -> List<Span> {
   var strikes = Strikes.new()
-  for correction in corrections { strikes.correct("core", correction) }
+  for change in changes { strikes.change_spans("core", change) }
   copy strikes.spans_of("core")
 }
 
@@ -36,19 +36,19 @@ test "a span may reach either end of time" {
 
 test "no request leaves a sensor with over 64 spans" {
   var strikes = Strikes.new()
-  for i in 0..64 { strikes.correct("core", strike(10 * i, 10 * i + 2)) }
+  for i in 0..64 { strikes.change_spans("core", strike(10 * i, 10 * i + 2)) }
   full = copy strikes
-  for correction in [strike(700, 700), strike(0, 0, "a"), restore(1, 1)] {
-    expect strikes.correct("core", correction) fails :too_many_strikes
+  for change in [strike(700, 700), strike(0, 0, "a"), restore(1, 1)] {
+    expect strikes.change_spans("core", change) fails :too_many_strikes
     expect strikes == full
   }
 
-  for correction in [strike(0, 2), strike(3, 4), strike(0, 4, "a"), restore(0, 0)] {
-    strikes.correct("core", correction)
+  for change in [strike(0, 2), strike(3, 4), strike(0, 4, "a"), restore(0, 0)] {
+    strikes.change_spans("core", change)
     expect strikes.spans_of("core").size == 64
   }
 
-  strikes.correct("edge", strike(700, 700))
+  strikes.change_spans("edge", strike(700, 700))
 }
 
 // With so few seconds, spans often overlap and touch.
@@ -58,13 +58,11 @@ type Kind = restore | no_spare | spare_a | spare_b
 test "the spans are the longest runs of seconds that were last struck in the same way" (
   requests: List<(Second, Second, Kind)>,
 ) {
-  var seconds = List.filled(12, Kind.restore), corrections = List<Correction>()
+  var seconds = List.filled(12, Kind.restore), changes = List<SpanChange>()
   for (one, other, kind) in requests {
     (from, to) = (min(one, other), max(one, other))
     for second in from..=to { seconds[second] = kind }
-    corrections.push(
-      if kind is :restore { restore(from, to) } else { strike(from, to, spare(kind)) }
-    )
+    changes.push(if kind is :restore { restore(from, to) } else { strike(from, to, spare(kind)) })
   }
 
   var expected = List<Span>(), start = 0
@@ -76,7 +74,7 @@ test "the spans are the longest runs of seconds that were last struck in the sam
     start += run.size
   }
 
-  expect spans_after(corrections) == expected
+  expect spans_after(changes) == expected
 }
 
 fn spare(kind: Kind) -> Name? {

@@ -103,14 +103,13 @@ fn respond(
   claim if role is :supervisor { saved_state.Database.change never called }
 
   // STATUS reports every sensor of the girder that was asked for, by its own mix and readings.
-  claim before messages.status(mix, standings, corrected, cast_at) {
+  claim before messages.status(mix, standings, caveats) {
     last protocol.parse returned request
       and request is :status(name)
       and last saved_state.Database<State>.state(_) returned state
       and state.girder(name) is some(girder)
       and state.own_mix(name) == mix
-      and corrected == girder.corrected_sensors(state.histories.strikes_of(name))
-      and cast_at == girder.corrected_cast(state.histories.strikes_of(name))
+      and caveats == girder.caveats(state.histories.strikes_of(name))
       and standings.size == girder.sensors.size
       and if state.is_valid() {
         every i, standing in standings {
@@ -153,8 +152,8 @@ fn respond(
       )
       messages.receipt(receipt)
     }
-    :correct(girder, sensor, correction) => {
-      total = save(edit connection, (state, _) => state.correct(girder, sensor, correction))
+    :change_spans(girder, sensor, change) => {
+      total = save(edit connection, (state, _) => state.change_spans(girder, sensor, change))
       messages.total(total)
     }
     :correct_cast(girder, time) => {
@@ -164,13 +163,8 @@ fn respond(
     :status(name) => {
       state = database.state()
       girder = state.girder(name) else fail Rejection.no_such_girder
-      strikes = state.histories.strikes_of(name)
-      messages.status(
-        state.mix_of(girder),
-        state.standings(name, girder),
-        girder.corrected_sensors(strikes),
-        girder.corrected_cast(strikes),
-      )
+      caveats = girder.caveats(state.histories.strikes_of(name))
+      messages.status(state.mix_of(girder), state.standings(name, girder), caveats)
     }
     :wait(id, call) => {
       calls.start(database.state(), id, call)

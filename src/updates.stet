@@ -187,7 +187,7 @@ fn fetch_history(state: Frozen<State>, girder: Name, required: [Name], sensor: N
 // READY comes last, so a client that has it has all of the spans and readings too.
 fn send_completion(edit connection: listener.Connection, id: Name, completion: Completion) {
   claim before messages.ready(_, _) {
-    every sensor in completion.corrected {
+    every sensor in completion.caveats.struck_sensors {
       every span in completion.records.strikes.spans_of(sensor) {
         messages.strike(id, sensor, span) returned _
       }
@@ -204,7 +204,7 @@ fn send_completion(edit connection: listener.Connection, id: Name, completion: C
     every sample in samples { sample.time >= cast_at }
   }
 
-  for sensor in completion.corrected {
+  for sensor in completion.caveats.struck_sensors {
     for span in completion.records.strikes.spans_of(sensor) {
       connection.send(messages.strike(id, sensor, span))
       for samples in completion.records.saved_in(sensor, span.period).chunks(samples_per_send) {
@@ -226,14 +226,14 @@ fn send_completion(edit connection: listener.Connection, id: Name, completion: C
 }
 
 // Whether the completion has this girder's mix and cast time, the counted readings and the total of
-// each of its required sensors, and the spans and the struck readings of each that's corrected.
+// each of its required sensors, and the spans and the struck readings of each that has any.
 spec fn is_evidence_for(completion: Completion, name: Name, state: State, now: UnixTime) -> Bool {
   girder = state.girder(name) else return false
   required = girder.required_sensors()
   strikes = state.histories.strikes_of(name)
   state.own_mix(name) == completion.mix
     and completion.at == now
-    and completion.corrected_cast == girder.corrected_cast(strikes)
+    and completion.caveats == girder.caveats(strikes)
     and completion.records.strikes.cast_at == strikes.cast_at
     and completion.standings.size == required.size
     and (every i, standing in completion.standings {
@@ -244,7 +244,7 @@ spec fn is_evidence_for(completion: Completion, name: Name, state: State, now: U
     })
     and every sensor in girder.sensors {
       if strikes.spans_of(sensor.name).size > 0 {
-        completion.corrected.has(sensor.name)
+        completion.caveats.struck_sensors.has(sensor.name)
           and completion.records.strikes.spans_of(sensor.name) == strikes.spans_of(sensor.name)
           and state.histories.is_listed_in(
             completion.records,
