@@ -1,6 +1,7 @@
 // A girder, and the sensors that were cast into it.
+import ./amendments { Amendments }
 import ./maturity { Sample }
-import ./strikes { Strikes }
+import ./timelines { Timeline }
 import ./units { DegreeMinutes, Name, UnixTime }
 
 const max_sensors = 16
@@ -11,7 +12,7 @@ pub data Sensor { name: Name, is_required: Bool }
 pub type Sensors = List<Sensor>
   where it.size <= max_sensors and it.any(sensor => sensor.is_required) and names_differ(it)
 
-// A girder as it was defined. If its cast time has been corrected since, that's in its Strikes.
+// A girder as it was defined. If its cast time has been corrected since, that's in its Amendments.
 pub data Girder { mix: Name, cast_at: UnixTime, sensors: Sensors }
 
 pub fn Girder.has_sensor(self, name: Name) -> Bool { @sensors.any(sensor => sensor.name == name) }
@@ -22,7 +23,9 @@ pub fn Girder.sensor_names(self) -> List<Name> {
   @sensors.map(sensor => sensor.name)
 }
 
-pub fn Girder.present_cast(self, strikes: Strikes) -> UnixTime { strikes.cast_at else @cast_at }
+pub fn Girder.timeline(self, amendments: Amendments) -> Timeline {
+  Timeline { cast_at: amendments.corrected_cast else @cast_at, strikes: amendments.strikes }
+}
 
 pub fn Girder.required_sensors(self) -> List<Sensor> {
   claim every sensor in @sensors { result.has(sensor) == sensor.is_required }
@@ -38,17 +41,16 @@ pub data Caveats {
   corrected_cast: UnixTime?,   // the present cast time, while it differs from the defined one
 }
 
-pub fn Girder.caveats(self, strikes: Strikes) -> Caveats {
+pub fn Girder.caveats(self, timeline: Timeline) -> Caveats {
   claim every sensor in @sensors {
-    result.struck_sensors.has(sensor.name) == (strikes.spans_of(sensor.name).size > 0)
+    result.struck_sensors.has(sensor.name) == (timeline.strikes.spans_of(sensor.name).size > 0)
   }
 
-  claim result.corrected_cast == if strikes.cast_at == @cast_at { none } else { strikes.cast_at }
+  claim result.corrected_cast == if timeline.cast_at == @cast_at { none } else { timeline.cast_at }
 
-  time = @present_cast(strikes)
   Caveats {
-    struck_sensors: @sensor_names().filter(name => not strikes.spans_of(name).is_empty()),
-    corrected_cast: if time == @cast_at { none } else { time },
+    struck_sensors: @sensor_names().filter(name => not timeline.strikes.spans_of(name).is_empty()),
+    corrected_cast: if timeline.cast_at == @cast_at { none } else { timeline.cast_at },
   }
 }
 

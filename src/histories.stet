@@ -3,11 +3,13 @@
 part proofs/histories
 
 import server/store
+import ./amendments { Amendments }
 import ./maturity { Credit, History, Sample, Subtotal, Temperatures }
 import ./mixes { Mix }
 import ./records { Records }
 import ./rejection { Rejection }
 import ./strikes { SpanChange, Period, Strikes }
+import ./timelines { Timeline }
 import ./units { Celsius, Name, UnixTime }
 
 // A call completes with its sensors' whole histories, so they have to fit in memory.
@@ -31,10 +33,10 @@ pub data Tally {
 pub type Histories {
   samples: store.Table<(Name, Name, UnixTime), Temperatures, store.OnDisk> = store.Table(),
   tallies: store.Table<(Name, Name), Tally> = store.Table(),
-  strikes: store.Table<Name, Frozen<Strikes>> = store.Table(),  // Every reading looks these up.
+  amendments: store.Table<Name, Frozen<Amendments>> = store.Table(),
 }
 
-pub Histories is store.Tables
+pub Histories is store.Tables { amendments as "strikes" }
 
 pub fn Histories.new() -> Histories { Histories {} }
 
@@ -43,12 +45,13 @@ pub fn Histories.tally(self, girder: Name, sensor: Name) -> Tally {
     else Tally { credit: 0, sample_count: 0, latest: none, trend_start: none }
 }
 
-pub fn Histories.strikes_of(self, girder: Name) -> Frozen<Strikes> {
-  claim every sensor: Name {
-    every time: UnixTime { result.source(sensor, time) == @source(girder, sensor, time) }
-  }
+pub fn Histories.amendments_of(self, girder: Name) -> Amendments {
+  @amendments.get(girder)?.value else Amendments.new()
+}
 
-  @strikes.get(girder) else Frozen.of(Strikes.new())
+fn Histories.timeline(self, girder: Name) -> Timeline {
+  amendments = @amendments_of(girder)
+  Timeline { cast_at: amendments.corrected_cast else 0, strikes: amendments.strikes }
 }
 
 // The size of `history`, without reading the rows.
@@ -87,7 +90,7 @@ pub fn Histories.history(self, girder: Name, sensor: Name, periods: [Period]) ->
 
 pub fn Histories.record_all(edit self, girder: Name, sensor: Name, mix: Mix, readings: [Reading]) {
   claim if succeeds { @has_merged(old self, girder, sensor, readings) }
-  claim @has_kept_all_of(old self) and identical(@strikes, old @strikes)
+  claim @has_kept_all_of(old self) and identical(@amendments, old @amendments)
   claim if succeeds and (old self).matches_recount(girder, mix) { @matches_recount(girder, mix) }
   claim every other: Name { other == girder or @agrees_on(old self, other) }
   claim if (old self).matches_recount(girder, mix)
@@ -95,14 +98,14 @@ pub fn Histories.record_all(edit self, girder: Name, sensor: Name, mix: Mix, rea
     succeeds
   }
 
-  strikes = @strikes_of(girder)
+  strikes = @amendments_of(girder).strikes
   affected = strikes.affected_by(sensor)
   span_count = strikes.with_spares(affected).keys().sum(name => strikes.spans_of(name).size)
   counts_later = readings.size * span_count > max_span_visits
   spec stale = if counts_later { affected[..] } else { [] }
   for done, reading in readings {
     invariant @has_merged(old self, girder, sensor, readings[..done])
-    invariant identical(@strikes, old @strikes)
+    invariant identical(@amendments, old @amendments)
     invariant every other: Name { other == girder or @agrees_on(old self, other) }
     invariant @saved(girder, sensor).size <= (old self).saved(girder, sensor).size + done
     invariant if (old self).matches_recount(girder, mix) {
@@ -130,7 +133,7 @@ pub fn Histories.record(edit self, girder: Name, sensor: Name, mix: Mix, reading
   }
 
   claim @samples.differs_only_at(old @samples, at)
-  claim identical(@strikes, old @strikes)
+  claim identical(@amendments, old @amendments)
 
   // The girder's tallies still equal a recount, and no other girder is affected.
   claim if succeeds and (old self).matches_recount(girder, mix) { @matches_recount(girder, mix) }
@@ -158,7 +161,7 @@ fn Histories.save(edit self, girder: Name, sensor: Name, reading: Reading) -> Te
     result == was and @samples.row(at) == maturity.merge(was, reading.celsius)
   }
 
-  claim @samples.differs_only_at(old @samples, at) and identical(@strikes, old @strikes)
+  claim @samples.differs_only_at(old @samples, at) and identical(@amendments, old @amendments)
   claim if fails { identical(self, old self) }
 
   // Only a new second takes room.
@@ -204,7 +207,7 @@ fn Histories.count(
     }
   }
 
-  counting = @strikes_of(girder).counting(sensor, sample.time)
+  counting = @timeline(girder).counting(sensor, sample.time)
   for name in counting {
     invariant @differs_only_in_totals(old self, girder)
     invariant every other: Name {
@@ -265,17 +268,19 @@ fn Histories.tally_with(
 
 // Changes a sensor's spans, and counts it and those that borrow from it again from scratch.
 pub fn Histories.change_spans(edit self, girder: Name, sensor: Name, mix: Mix, change: SpanChange) {
-  claim identical(@samples, old @samples) and @strikes.differs_only_at(old @strikes, girder)
+  claim identical(@samples, old @samples) and @amendments.differs_only_at(old @amendments, girder)
   claim if succeeds {
-    @strikes_of(girder).is_after((old self).strikes_of(girder), sensor, change)
+    @amendments_of(girder).strikes
+      .is_after((old self).amendments_of(girder).strikes, sensor, change)
   }
 
   claim if succeeds and (old self).matches_recount(girder, mix) { @matches_recount(girder, mix) }
   claim every other: Name { other == girder or @agrees_on(old self, other) }
 
-  var strikes = copy @strikes_of(girder).value
+  amendments = @amendments_of(girder)
+  var strikes = copy amendments.strikes.value
   strikes.change_spans(sensor, change)
-  @strikes.put(girder, Frozen.of(strikes))
+  @amendments.put(girder, Frozen.of(Amendments { ..amendments, strikes: Frozen.of(strikes) }))
 
   affected = strikes.affected_by(sensor)
   proof @only_strikes_changed(old self, girder)
@@ -284,10 +289,11 @@ pub fn Histories.change_spans(edit self, girder: Name, sensor: Name, mix: Mix, c
 
 // Changes a girder's cast time, and counts all of its sensors again from scratch.
 pub fn Histories.correct_cast(edit self, girder: Name, sensors: [Name], mix: Mix, time: UnixTime) {
-  claim identical(@samples, old @samples) and @strikes.differs_only_at(old @strikes, girder)
-  claim @strikes_of(girder).cast_at == time
+  claim identical(@samples, old @samples) and @amendments.differs_only_at(old @amendments, girder)
+  claim @amendments_of(girder).corrected_cast == time
   claim every sensor: Name {
-    @strikes_of(girder).spans_of(sensor) == (old self).strikes_of(girder).spans_of(sensor)
+    @amendments_of(girder).strikes.spans_of(sensor)
+      == (old self).amendments_of(girder).strikes.spans_of(sensor)
   }
 
   claim if (old self).matches_recount(girder, mix) and (old self).has_only(girder, sensors) {
@@ -304,21 +310,20 @@ pub fn Histories.correct_cast(edit self, girder: Name, sensors: [Name], mix: Mix
 // Counts nothing again, so by itself it only suits a time that leaves the same readings counted.
 pub fn Histories.set_cast(edit self, girder: Name, time: UnixTime) {
   claim identical(@samples, old @samples) and identical(@tallies, old @tallies)
-  claim @strikes.differs_only_at(old @strikes, girder)
-  claim @strikes_of(girder).cast_at == time
+  claim @amendments.differs_only_at(old @amendments, girder)
+  claim @amendments_of(girder).corrected_cast == time
   claim every sensor: Name {
-    @strikes_of(girder).spans_of(sensor) == (old self).strikes_of(girder).spans_of(sensor)
+    @amendments_of(girder).strikes.spans_of(sensor)
+      == (old self).amendments_of(girder).strikes.spans_of(sensor)
   }
 
   claim every other: Name { other == girder or @agrees_on(old self, other) }
-  claim if (old self).strikes_of(girder).cast_at is none
+  claim if (old self).amendments_of(girder).corrected_cast is none
       and (old self).has_nothing_before(girder, time) {
     @agrees_on(old self, girder)
   }
 
-  var strikes = copy @strikes_of(girder).value
-  strikes.correct_cast(time)
-  @strikes.put(girder, Frozen.of(strikes))
+  @amendments.put(girder, Frozen.of(Amendments { ..@amendments_of(girder), corrected_cast: time }))
   proof @only_strikes_changed(old self, girder)
 }
 
@@ -363,14 +368,14 @@ fn Histories.totals(self, girder: Name, sensors: [Name], mix: Mix) -> List<Subto
   claim result.size == sensors.size
   claim every i, sensor in sensors { result[i].sums_up(mix, @counted(girder, sensor)) }
 
-  strikes = @strikes_of(girder)
+  timeline = @timeline(girder)
   var totals = List.filled(sensors.size, Subtotal {}), time = 0
   while time < end_of_time {
     invariant every i, sensor in sensors {
       totals[i].sums_up(mix, @between(:counted, girder, sensor, 0, time))
     }
 
-    period = strikes.steady_period(sensors, time)
+    period = timeline.steady_period(sensors, time)
     var by_source = Map<Name, Subtotal>()
     for done, sensor in sensors {
       invariant every i, other in sensors {
@@ -383,7 +388,7 @@ fn Histories.totals(self, girder: Name, sensors: [Name], mix: Mix) -> List<Subto
       }
 
       proof @counts_one_source(girder, sensor, period)
-      source = strikes.stretch_at(sensor, time).source else continue
+      source = timeline.stretch_at(sensor, time).source else continue
       part = by_source.get(source) else @subtotal(girder, source, mix, period)
       proof maturity.subtotals_join(
         mix,
@@ -449,7 +454,7 @@ fn Histories.last_counted(self, girder: Name, sensor: Name, end: Int) -> Sample?
   require -1 <= end < end_of_time
   claim result == @between(:counted, girder, sensor, 0, end + 1).last()
 
-  strikes = @strikes_of(girder)
+  timeline = @timeline(girder)
   var time = end
   while time >= 0 {
     invariant -1 <= time <= end
@@ -457,7 +462,7 @@ fn Histories.last_counted(self, girder: Name, sensor: Name, end: Int) -> Sample?
       if time < other <= end { @counted_at(girder, sensor, other) is none }
     }
 
-    stretch = strikes.stretch_at(sensor, time)
+    stretch = timeline.stretch_at(sensor, time)
     if stretch.source is some(source)
         and @last_saved(girder, source, time) is some(sample)
         and sample.time >= stretch.period.from {
@@ -475,7 +480,7 @@ fn Histories.first_counted(self, girder: Name, sensor: Name, start: Int) -> Samp
   require 0 <= start <= end_of_time
   claim result == @between(:counted, girder, sensor, start, end_of_time).first()
 
-  strikes = @strikes_of(girder)
+  timeline = @timeline(girder)
   var time = start
   while time < end_of_time {
     invariant start <= time <= end_of_time
@@ -483,7 +488,7 @@ fn Histories.first_counted(self, girder: Name, sensor: Name, start: Int) -> Samp
       if start <= other < time { @counted_at(girder, sensor, other) is none }
     }
 
-    stretch = strikes.stretch_at(sensor, time)
+    stretch = timeline.stretch_at(sensor, time)
     if stretch.source is some(source)
         and @first_saved(girder, source, time) is some(sample)
         and sample.time <= stretch.period.to {
@@ -564,8 +569,7 @@ pub spec fn Histories.saved(self, girder: Name, sensor: Name) -> [Sample] {
 }
 
 pub spec fn Histories.source(self, girder: Name, sensor: Name, time: UnixTime) -> Name? {
-  strikes = @strikes.row(girder) else return sensor
-  strikes.source(sensor, time)
+  @timeline(girder).source(sensor, time)
 }
 
 pub spec fn Histories.counted_at(
@@ -652,7 +656,7 @@ spec fn Histories.counted_instead(
 
 spec fn Histories.differs_only_in_totals(self, other: Histories, girder: Name) -> Bool {
   identical(@samples, other.samples)
-    and identical(@strikes, other.strikes)
+    and identical(@amendments, other.amendments)
     and (every key: (Name, Name) {
       key.0 == girder or @tallies.row(key) == other.tallies.row(key)
     })
@@ -667,7 +671,7 @@ pub spec fn Histories.has_only(self, girder: Name, sensors: [Name]) -> Bool {
     every time: UnixTime {
       sensors.has(sensor)
         or (@saved_at(girder, sensor, time) is none
-          and @strikes_of(girder).status(sensor, time) is :own)
+          and @amendments_of(girder).strikes.status(sensor, time) is :own)
     }
   }
 }
@@ -679,7 +683,7 @@ pub spec fn Histories.has_nothing_before(self, girder: Name, start: UnixTime) ->
 }
 
 pub spec fn Histories.has_nothing_for(self, girder: Name) -> Bool {
-  @strikes.row(girder) is none and every sensor: Name {
+  @amendments.row(girder) is none and every sensor: Name {
     @saved(girder, sensor).is_empty()
       and @counted(girder, sensor).is_empty()
       and @tallies.row((girder, sensor)) is none
@@ -712,7 +716,7 @@ pub spec fn Histories.is_listed(
   every sample: Sample {
     samples.has(sample)
       == (@saved_at(girder, sensor, sample.time) == sample.temperatures
-        and @strikes_of(girder).lists(required, sensor, sample.time))
+        and @timeline(girder).lists(required, sensor, sample.time))
   }
 }
 
@@ -726,8 +730,8 @@ pub spec fn Histories.is_listed_in(
   records.saved.get(sensor) is some(history) and @is_listed(history, girder, required, sensor)
 }
 
-pub spec fn Histories.has_same_strikes(self, other: Histories, girder: Name) -> Bool {
-  identical(@strikes.row(girder), other.strikes.row(girder))
+pub spec fn Histories.has_same_amendments(self, other: Histories, girder: Name) -> Bool {
+  identical(@amendments.row(girder), other.amendments.row(girder))
 }
 
 pub spec fn Histories.agrees_on(self, other: Histories, girder: Name) -> Bool {

@@ -65,7 +65,7 @@ pub fn complete(
     completion.mix == mix
       and completion.at == now
       and identical(completion.records, old records)
-      and completion.caveats == girder.caveats((old records).strikes)
+      and completion.caveats == girder.caveats((old records).timeline)
       and completion.standings.size == girder.required_sensors().size
       and every i, standing in completion.standings {
         spec counted = (old records).counted(standing.sensor.name)
@@ -106,7 +106,7 @@ pub fn complete(
     standings.push(standing)
   }
 
-  Completion { mix, at: now, standings, caveats: girder.caveats(records.strikes), records }
+  Completion { mix, at: now, standings, caveats: girder.caveats(records.timeline), records }
 }
 
 pub spec fn justifies(history: [Sample], conditions: Conditions, mix: Mix, now: UnixTime) -> Bool {

@@ -2,6 +2,7 @@ import ./girders { Sensor }
 import ./maturity { History, Temperatures }
 import ./mixes { Point }
 import ./strikes { Period, Span, Strikes }
+import ./timelines { Timeline }
 
 // At 60 °C, this mix gains 1 MPa a minute.
 const mix = Mix {
@@ -27,12 +28,15 @@ fn history(readings: [(Int, Celsius)]) -> History {
   })
 }
 
-fn is_ready(conditions: Conditions, core: History, edge: History, now: UnixTime) -> Bool {
-  records = Records {
-    strikes: Strikes.new(),
-    saved: Map.of_pairs([("core", core), ("edge", edge)]),
-  }
+fn unstruck() -> Timeline { Timeline { cast_at: 0, strikes: Frozen.of(Strikes.new()) } }
 
+fn Records.strike(edit self, sensor: Name, second: UnixTime, spare: Name?) {
+  span = Span { period: Period { from: second, to: second }, spare }
+  @timeline.strikes.edit_value(strikes => strikes.change_spans(sensor, :strike(span)))
+}
+
+fn is_ready(conditions: Conditions, core: History, edge: History, now: UnixTime) -> Bool {
+  records = Records { timeline: unstruck(), saved: Map.of_pairs([("core", core), ("edge", edge)]) }
   complete(conditions, mix, girder, records, now) is not none
 }
 
@@ -83,18 +87,13 @@ test "nothing is ready while a required sensor has no readings" (conditions: Con
 test "a call goes by the counted readings, and names every struck sensor in the girder's order" {
   lift = Conditions { min_strength: 10 }
   strong = history([(0, 60), (10, 60)])
-  var records = Records { strikes: Strikes.new(), saved: Map() }
+  var records = Records { timeline: unstruck(), saved: Map() }
   for sensor in girder.sensors { records.saved.put(sensor.name, strong) }
 
-  period = Period { from: 600, to: 600 }
-  records.strikes.change_spans("edge", :strike(Span { period, spare: none }))
+  records.strike("edge", 600, none)
   expect complete(lift, mix, girder, records, 600) is none
 
-  records.strikes.change_spans("edge", :strike(Span { period, spare: "air" }))
-  records.strikes.change_spans("air", :strike(Span {
-    period: Period { from: 0, to: 0 },
-    spare: none,
-  }))
-
+  records.strike("edge", 600, "air")
+  records.strike("air", 0, none)
   expect complete(lift, mix, girder, records, 600)?.caveats.struck_sensors == ["air", "edge"]
 }

@@ -1,11 +1,12 @@
 // Sorts a girder's saved readings into those that count for a sensor and those that are struck.
 import ./maturity { History, Sample }
-import ./strikes { Period, Strikes }
+import ./strikes { Period }
+import ./timelines { Timeline }
 import ./units { Name, UnixTime }
 
-// A girder's Strikes, and the saved samples that a completion lists. Each is held once, however
+// A girder's timeline, and the saved samples that a completion lists. Each is held once, however
 // many sensors borrow it.
-pub data Records { strikes: Strikes, saved: Map<Name, History> }
+pub data Records { timeline: Timeline, saved: Map<Name, History> }
 
 // Counted samples that follow one another, and are all `source`'s own.
 pub data Run { source: Name, samples: [Sample] }
@@ -19,7 +20,7 @@ pub fn Records.runs(self, sensor: Name) -> List<Run> {
   }
 
   claim every run in result {
-    every sample in run.samples { @strikes.source(sensor, sample.time) == run.source }
+    every sample in run.samples { @timeline.source(sensor, sample.time) == run.source }
   }
 
   var runs = List<Run>(), time = 0
@@ -29,7 +30,7 @@ pub fn Records.runs(self, sensor: Name) -> List<Run> {
         == (sample.time < time and @counts(sensor, sample))
     }
 
-    stretch = @strikes.stretch_at(sensor, time)
+    stretch = @timeline.stretch_at(sensor, time)
     if stretch.source is some(source) {
       runs.push(Run { source, samples: @saved_in(source, Period { ..stretch.period, from: time }) })
     }
@@ -65,13 +66,13 @@ pub fn Records.saved_in(self, sensor: Name, period: Period) -> [Sample] {
   claim every sample: Sample {
     result.has(sample)
       == (period.has(sample.time)
-        and sample.time >= @strikes.start()
+        and sample.time >= @timeline.cast_at
         and @saved.get(sensor) is some(history)
         and history.has(sample))
   }
 
   history = @saved.get(sensor) else panic("the sensor's history was fetched")
-  from = max(period.from, @strikes.start())
+  from = max(period.from, @timeline.cast_at)
   if period.to < from { return [] }
   start = history.partition_point(sample => sample.time < from)
   end = history.partition_point(sample => sample.time <= period.to)
@@ -81,7 +82,7 @@ pub fn Records.saved_in(self, sensor: Name, period: Period) -> [Sample] {
 // ## For claims
 
 pub spec fn Records.counts(self, sensor: Name, sample: Sample) -> Bool {
-  source = @strikes.source(sensor, sample.time) else return false
+  source = @timeline.source(sensor, sample.time) else return false
   @saved.get(source) is some(history) and history.has(sample)
 }
 
@@ -100,7 +101,7 @@ spec fn Records.counted_before(self, sensor: Name, end: Int) -> [Sample] {
 
   if end <= 0 { return [] }
   earlier = @counted_before(sensor, end - 1)
-  source = @strikes.source(sensor, end - 1) else return earlier
+  source = @timeline.source(sensor, end - 1) else return earlier
   history = @saved.get(source) else return earlier
   last = history.first_where(sample => sample.time == end - 1) else return earlier
   earlier + [last]

@@ -1,17 +1,19 @@
-import ./strikes { Span }
+import ./strikes { Span, Strikes }
 import ./units { Celsius }
 
 // Each sensor has a reading for every second from 0 to 5, at a temperature that tells it apart.
 fn after_strikes(requests: [(Name, UnixTime, UnixTime, Name?)]) -> Records {
-  var records = Records { strikes: Strikes.new(), saved: Map() }
+  var strikes = Strikes.new()
+  for (sensor, from, to, spare) in requests {
+    strikes.change_spans(sensor, :strike(Span { period: Period { from, to }, spare }))
+  }
+
+  timeline = Timeline { cast_at: 0, strikes: Frozen.of(strikes) }
+  var records = Records { timeline, saved: Map() }
   sensors: List<(Name, Celsius)> = [("a", 1), ("b", 2), ("c", 3)]
   for (sensor, celsius) in sensors {
     temperatures = maturity.merge(none, celsius)
     records.saved[sensor] = List.filled_by(6, time => Sample { time, temperatures })
-  }
-
-  for (sensor, from, to, spare) in requests {
-    records.strikes.change_spans(sensor, :strike(Span { period: Period { from, to }, spare }))
   }
 
   records
@@ -50,7 +52,7 @@ test "two sensors may stand in for each other, except while both are struck" {
 test "nothing counts from before a corrected cast, whether it's a sensor's own or a spare's" {
   var records = after_strikes([("a", 1, 3, "b")])
   for (cast_at, expected) in [(2, "--2211"), (5, "-----1"), (6, "------"), (0, "122211")] {
-    records.strikes.correct_cast(cast_at)
+    records.timeline.cast_at = cast_at
     expect picture(records, "a") == expected
   }
 }
@@ -58,7 +60,7 @@ test "nothing counts from before a corrected cast, whether it's a sensor's own o
 test "a struck span has no readings to show from before a corrected cast" {
   var records = after_strikes([("a", 1, 3, none)])
   cast_at = each(0..=6)
-  records.strikes.correct_cast(cast_at)
+  records.timeline.cast_at = cast_at
   expect records.saved_in("a", Period { from: 1, to: 3 }).map(sample => sample.time)
     == [1, 2, 3].filter(time => time >= cast_at)
 }

@@ -8,6 +8,7 @@ import ./mixes { Mix, NewMix }
 import ./readiness { Conditions }
 import ./rejection { Rejection }
 import ./strikes { SpanChange, Period, Strikes }
+import ./timelines { Timeline }
 import ./units { DegreeMinutes, Name, UnixTime }
 
 pub type State {
@@ -77,6 +78,10 @@ pub fn State.mix_of(self, girder: Girder) -> Mix {
   @mixes.get(girder.mix) else panic("a girder's mix was defined first, and is never removed")
 }
 
+pub fn State.timeline(self, name: Name, girder: Girder) -> Timeline {
+  girder.timeline(@histories.amendments_of(name))
+}
+
 // Returns a Standing for each of the girder's sensors, in the order that they were defined.
 pub fn State.standings(self, name: Name, girder: Girder) -> List<Standing> {
   proved require @girder(name) == girder
@@ -144,8 +149,9 @@ pub fn State.record(edit self, name: Name, sensor: Name, batch: Batch, now: Unix
   // No span or cast time changes.
   claim @cast_time(name) == (old self).cast_time(name)
   claim every other: Name {
-    @histories.strikes_of(name).spans_of(other) == (old @histories).strikes_of(name).spans_of(other)
-      and (other == name or @histories.has_same_strikes(old @histories, other))
+    @histories.amendments_of(name).strikes.spans_of(other)
+        == (old @histories).amendments_of(name).strikes.spans_of(other)
+      and (other == name or @histories.has_same_amendments(old @histories, other))
   }
 
   claim identical(@girders, old @girders) and identical(@mixes, old @mixes)
@@ -163,14 +169,17 @@ pub fn State.record(edit self, name: Name, sensor: Name, batch: Batch, now: Unix
   if on_time.is_empty() { fail Rejection.in_the_future }
 
   mix = @mix_of(girder)
-  strikes = @histories.strikes_of(name)
-  before_cast = on_time.count(reading => reading.time < girder.present_cast(strikes))
+  cast_at = @timeline(name, girder).cast_at
+  before_cast = on_time.count(reading => reading.time < cast_at)
 
-  // Counting goes by the Strikes alone, so they need the cast time before anything earlier is
+  // Counting goes by the Amendments alone, so they need the cast time before anything earlier is
   // saved.
-  if before_cast > 0 and strikes.cast_at is none { @histories.set_cast(name, girder.cast_at) }
+  if before_cast > 0 and @histories.amendments_of(name).corrected_cast is none {
+    @histories.set_cast(name, girder.cast_at)
+  }
+
   prove if (old self).is_valid() { @is_valid() }
-  prove if (old self).is_valid() and @histories.strikes_of(name).cast_at is none {
+  prove if (old self).is_valid() and @histories.amendments_of(name).corrected_cast is none {
     every reading in on_time { reading.time >= girder.cast_at }
   }
 
@@ -192,11 +201,12 @@ pub fn State.change_spans(
   change: SpanChange,
 ) -> DegreeMinutes {
   claim if succeeds {
-    @histories.strikes_of(name).is_after((old @histories).strikes_of(name), sensor, change)
+    @histories.amendments_of(name).strikes
+      .is_after((old @histories).amendments_of(name).strikes, sensor, change)
   }
 
   claim every other: Name {
-    other == name or @histories.has_same_strikes(old @histories, other)
+    other == name or @histories.has_same_amendments(old @histories, other)
   }
 
   claim if succeeds and (old self).is_valid() { @is_valid() and result == @recount(name, sensor) }
@@ -222,12 +232,12 @@ pub fn State.correct_cast(edit self, name: Name, time: UnixTime) {
 
   // No span, saved reading or other girder's cast time changes.
   claim every sensor: Name {
-    @histories.strikes_of(name).spans_of(sensor)
-      == (old @histories).strikes_of(name).spans_of(sensor)
+    @histories.amendments_of(name).strikes.spans_of(sensor)
+      == (old @histories).amendments_of(name).strikes.spans_of(sensor)
   }
 
   claim every other: Name {
-    other == name or @histories.has_same_strikes(old @histories, other)
+    other == name or @histories.has_same_amendments(old @histories, other)
   }
 
   claim every key: (Name, Name) { @has_gained(old self, key.0, key.1, []) }
@@ -240,7 +250,7 @@ pub fn State.correct_cast(edit self, name: Name, time: UnixTime) {
 
 // Every girder has its mix, and every running total is what the sensor's counted readings come to
 // by that mix. Nothing is saved for a sensor that the girder doesn't have, or from before its cast
-// unless its Strikes have the time of that. A new State is valid, and `rules` has it proved that
+// unless its Amendments have the time of that. A new State is valid, and `rules` has it proved that
 // every change leaves it so.
 pub spec fn State.is_valid(self) -> Bool {
   every name: Name {
@@ -248,7 +258,7 @@ pub spec fn State.is_valid(self) -> Bool {
       @mixes.row(girder.mix) is some(mix)
         and @histories.matches_recount(name, mix)
         and @histories.has_only(name, girder.sensor_names())
-        and (@histories.strikes_of(name).cast_at is not none
+        and (@histories.amendments_of(name).corrected_cast is not none
           or @histories.has_nothing_before(name, girder.cast_at))
     } else {
       @histories.has_nothing_for(name)
@@ -267,7 +277,7 @@ pub spec fn State.own_mix(self, name: Name) -> Mix? {
 // The time in the girder's latest CAST, or else in its definition.
 pub spec fn State.cast_time(self, name: Name) -> UnixTime {
   girder = @girders.row(name) else return 0
-  @histories.strikes_of(name).cast_at else girder.cast_at
+  @histories.amendments_of(name).corrected_cast else girder.cast_at
 }
 
 // Whoever's reading it is, and whether the girder has had a CAST or not.
@@ -395,7 +405,7 @@ pub proof fn uncounted_readings_make_no_difference(
   require every sensor: Name {
     every time: UnixTime {
       time < one.cast_time(name)
-        or one.histories.strikes_of(name).status(sensor, time) is :struck(_)
+        or one.histories.amendments_of(name).strikes.status(sensor, time) is :struck(_)
         or one.histories.saved_at(name, sensor, time)
           == another.histories.saved_at(name, sensor, time)
     }
@@ -425,7 +435,7 @@ pub proof fn restoring_everything_undoes_every_strike(
     state.histories.saved(name, sensor).filter(sample => sample.time >= state.cast_time(name))
 
   require state.is_valid(), state.own_mix(name) == mix
-  require state.histories.strikes_of(name).is_after(before, sensor, :restore(all_time))
+  require state.histories.amendments_of(name).strikes.is_after(before, sensor, :restore(all_time))
 
   claim state.maturity(name, sensor) == maturity.total_earned(mix, since_cast) / 1200
 
@@ -441,8 +451,8 @@ spec fn State.has_the_mix_cast_and_spans_of(self, other: State, name: Name) -> B
     and @cast_time(name) == other.cast_time(name)
     and every sensor: Name {
       every time: UnixTime {
-        @histories.strikes_of(name).status(sensor, time)
-          == other.histories.strikes_of(name).status(sensor, time)
+        @histories.amendments_of(name).strikes.status(sensor, time)
+          == other.histories.amendments_of(name).strikes.status(sensor, time)
       }
     }
 }

@@ -1,5 +1,4 @@
 // The spans of time that the plant has struck out, and whose readings count in their place.
-// The cast time is kept with them, since no reading from before it counts.
 import server/store
 import ./rejection { Rejection }
 import ./units { Name, UnixTime }
@@ -32,24 +31,13 @@ fn SpanChange.period(self) -> Period {
 // What the plant has said of one second of a sensor's time.
 pub type Status = own | struck(spare: Name?)
 
-// All that decides which of one girder's saved readings count.
-pub type Strikes {
-  spans: Map<Name, Spans> = Map(),  // by sensor
-
-  // The present cast time. It's none only while the girder has had neither a CAST nor a reading
-  // from before its cast.
-  pub readonly cast_at: UnixTime? = none,
-}
+// One girder's spans, by sensor.
+pub type Strikes { pub readonly spans: Map<Name, Spans> = Map() }
 
 pub Strikes is store.Row
 pub Strikes is Equal
 
-pub fn Strikes.new() -> Strikes { Strikes {} }
-
-pub fn Strikes.correct_cast(edit self, time: UnixTime) { @cast_at = time }
-
-// No reading from before this time counts, or is shown.
-pub fn Strikes.start(self) -> UnixTime { @cast_at else 0 }
+pub fn Strikes.new(take spans: Map<Name, Spans> = Map()) -> Strikes { Strikes { spans } }
 
 pub fn Strikes.spans_of(self, sensor: Name) -> [Span] {
   from self
@@ -62,27 +50,13 @@ pub fn Strikes.spans_of(self, sensor: Name) -> [Span] {
 pub fn Strikes.with_spares(self, sensors: [Name]) -> Set<Name> {
   claim every sensor in sensors {
     result.has(sensor) and every time: UnixTime {
-      if @source(sensor, time) is some(source) { result.has(source) }
+      if @status(sensor, time) is :struck(some(spare)) { result.has(spare) }
     }
   }
 
   var names = Set.of(sensors)
   for sensor in sensors {
     names.extend(@spans_of(sensor).filter_map(span => span.spare))
-  }
-
-  names
-}
-
-// The sensors for which this one's reading at that time counts.
-pub fn Strikes.counting(self, sensor: Name, time: UnixTime) -> Set<Name> {
-  claim every other: Name { result.has(other) == (@source(other, time) == sensor) }
-
-  var names = Set<Name>()
-  if time < @start() or status_around(@spans_of(sensor), time).1 is not :own { return names }
-  names.add(sensor)
-  for borrower, spans in @spans {
-    if status_around(spans, time).1 == :struck(sensor) { names.add(borrower) }
   }
 
   names
@@ -100,78 +74,8 @@ pub fn Strikes.affected_by(self, sensor: Name) -> List<Name> {
   [sensor] + @spans.keys().filter(other => @spans_of(other).any(span => span.spare == sensor))
 }
 
-// Throughout its period, a sensor counts the readings of `source`, or none at all.
-pub data Stretch { period: Period, source: Name? }
-
-pub fn Strikes.stretch_at(self, sensor: Name, time: UnixTime) -> Stretch {
-  claim result.period.has(time)
-  claim every other: UnixTime {
-    if result.period.has(other) { @source(sensor, other) == result.source }
-  }
-
-  start = @start()
-  if time < start {
-    return Stretch { period: Period { from: 0, to: start - 1 }, source: none }
-  }
-
-  (around, status) = status_around(@spans_of(sensor), time)
-  period = Period { ..around, from: max(around.from, start) }
-  :struck(stand_in) = status else return Stretch { period, source: sensor }
-  spare = stand_in else return Stretch { period, source: none }
-  (spare_period, spare_status) = status_around(@spans_of(spare), time)
-  Stretch {
-    period: Period {
-      from: max(period.from, spare_period.from),
-      to: min(period.to, spare_period.to),
-    },
-    source: if spare_status is :own { spare } else { none },
-  }
-}
-
-// A period that begins at `from`, in which none of these sensors changes its source.
-pub fn Strikes.steady_period(self, sensors: [Name], from: UnixTime) -> Period {
-  claim result.from == from
-  claim every sensor in sensors {
-    every time: UnixTime {
-      if result.has(time) { @source(sensor, time) == @source(sensor, from) }
-    }
-  }
-
-  var to = onward
-  for sensor in sensors { to = min(to, @stretch_at(sensor, from).period.to) }
-  Period { from, to }
-}
-
-// The periods, in order, for which a completion lists this sensor's own readings.
-pub fn Strikes.listed_periods(self, required: [Name], sensor: Name) -> List<Period> {
-  claim every time: UnixTime {
-    (any period in result { period.has(time) }) == @lists(required, sensor, time)
-  }
-
-  if required.has(sensor) { return [Period { from: @start(), to: onward }] }
-  var periods = List<Period>(), time: Int = @start()
-  sensors = required + [sensor]
-  while time <= onward {
-    invariant time >= @start()
-    invariant every other: UnixTime {
-      (any period in periods { period.has(other) })
-        == (other < time and @lists(required, sensor, other))
-    }
-
-    period = @steady_period(sensors, time)
-    is_struck = @stretch_at(sensor, time).source != sensor
-    if is_struck or required.any(other => @stretch_at(other, time).source == sensor) {
-      periods.push(period)
-    }
-
-    time = period.to + 1
-  }
-
-  periods
-}
-
 // Finds the span that has this time, or else the period between two spans that does.
-fn status_around(spans: [Span], time: UnixTime) -> (Period, Status) {
+pub fn status_around(spans: [Span], time: UnixTime) -> (Period, Status) {
   next = spans.partition_point(span => span.period.to < time)
   if spans.get(next) is some(span) and span.period.has(time) {
     return (span.period, :struck(span.spare))
@@ -273,29 +177,9 @@ pub spec fn Strikes.status(self, sensor: Name, time: Int) -> Status {
   :struck(span.spare)
 }
 
-// The sensor whose own reading for this second counts for `sensor`, if any does.
-pub spec fn Strikes.source(self, sensor: Name, time: Int) -> Name? {
-  // Nobody counts a struck reading, and a spare never passes on what it borrowed.
-  claim if result is some(source) { @status(source, time) is :own }
-
-  if @cast_at is some(cast_at) and time < cast_at { return none }
-  match @status(sensor, time) {
-    :own => sensor
-    :struck(some(spare)) if @status(spare, time) is :own => spare
-    :struck(_) => none
-  }
-}
-
-// Whether a completion lists the sensor's own reading for this second, as struck or as counted.
-pub spec fn Strikes.lists(self, required: [Name], sensor: Name, time: Int) -> Bool {
-  time >= (@cast_at else 0)
-    and (@status(sensor, time) is :struck(_)
-      or any other in required { @source(other, time) == sensor })
-}
-
 // Whether the request stands for its own sensor and period, and all else is as it was `before`.
 pub spec fn Strikes.is_after(self, before: Strikes, sensor: Name, change: SpanChange) -> Bool {
-  @cast_at == before.cast_at and every name: Name {
+  every name: Name {
     every time: UnixTime {
       spec was = before.status(name, time)
       @status(name, time) == if name == sensor { change.status_after(was, time) } else { was }

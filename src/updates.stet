@@ -9,6 +9,7 @@ import ./messages
 import ./readiness { Completion }
 import ./records { Records }
 import ./state { database, State }
+import ./timelines { Timeline }
 import ./units { Name, UnixTime }
 
 const memory_per_sample = 64        // with room for its list to grow
@@ -115,7 +116,7 @@ fn complete(state: Frozen<State>, call: Call, now: UnixTime) -> Completion? {
   claim if succeeds and result is some(completion) and state.girder(call.girder) is some(girder) {
     every sensor, history in completion.records.saved {
       every sample in history {
-        completion.records.strikes.lists(girder.required_names(), sensor, sample.time)
+        completion.records.timeline.lists(girder.required_names(), sensor, sample.time)
       }
     }
   }
@@ -127,18 +128,16 @@ fn complete(state: Frozen<State>, call: Call, now: UnixTime) -> Completion? {
 
 fn completion_memory(state: Frozen<State>, name: Name) -> Int {
   girder = state.girder(name) else panic("a girder is never removed")
-  strikes = state.histories.strikes_of(name)
+  timeline = state.timeline(name, girder)
   memory_per_sample * store.read_state(state, saved => girder.sensors.sum(sensor => {
-    periods = strikes.listed_periods(girder.required_names(), sensor.name)
+    periods = timeline.listed_periods(girder.required_names(), sensor.name)
     saved.histories.sample_count(name, sensor.name, periods)
   }))
 }
 
 // Fetches the readings that a completion lists.
 fn fetch_records(state: Frozen<State>, name: Name, girder: Girder) -> Records {
-  claim if succeeds {
-    identical(result.strikes, state.histories.strikes_of(name).value)
-  }
+  claim if succeeds { identical(result.timeline, state.timeline(name, girder)) }
 
   claim if succeeds {
     every sensor: Name {
@@ -154,10 +153,10 @@ fn fetch_records(state: Frozen<State>, name: Name, girder: Girder) -> Records {
     }
   }
 
-  strikes = state.histories.strikes_of(name)
+  timeline = state.timeline(name, girder)
   required = girder.required_names()
-  var records = Records { strikes: strikes.value, saved: Map() }
-  needed = strikes.with_spares(girder.sensor_names())
+  var records = Records { timeline, saved: Map() }
+  needed = timeline.strikes.with_spares(girder.sensor_names())
   for sensor in needed {
     invariant every other: Name {
       if (needed.has(other) and not _rest.has(other)) or records.saved.has(other) {
@@ -165,7 +164,7 @@ fn fetch_records(state: Frozen<State>, name: Name, girder: Girder) -> Records {
       }
     }
 
-    records.saved.put(sensor, fetch_history(state, name, required, sensor))
+    records.saved.put(sensor, fetch_history(state, name, timeline, required, sensor))
   }
 
   prove every sensor in required {
@@ -177,10 +176,16 @@ fn fetch_records(state: Frozen<State>, name: Name, girder: Girder) -> Records {
   records
 }
 
-fn fetch_history(state: Frozen<State>, girder: Name, required: [Name], sensor: Name) -> History {
+fn fetch_history(
+  state: Frozen<State>,
+  girder: Name,
+  timeline: Timeline,
+  required: [Name],
+  sensor: Name,
+) -> History {
   claim if succeeds { state.histories.is_listed(result, girder, required, sensor) }
 
-  periods = state.histories.strikes_of(girder).listed_periods(required, sensor)
+  periods = timeline.listed_periods(required, sensor)
   store.read_state(state, saved => saved.histories.history(girder, sensor, periods))
 }
 
@@ -188,14 +193,14 @@ fn fetch_history(state: Frozen<State>, girder: Name, required: [Name], sensor: N
 fn send_completion(edit connection: listener.Connection, id: Name, completion: Completion) {
   claim before messages.ready(_, _) {
     every sensor in completion.caveats.struck_sensors {
-      every span in completion.records.strikes.spans_of(sensor) {
+      every span in completion.records.timeline.strikes.spans_of(sensor) {
         messages.strike(id, sensor, span) returned _
       }
     }
   }
 
   // Nothing is listed from before the cast, even as struck.
-  spec cast_at = completion.records.strikes.cast_at else 0
+  spec cast_at = completion.records.timeline.cast_at
   claim before messages.struck(_, _, samples) {
     every sample in samples { sample.time >= cast_at }
   }
@@ -205,7 +210,7 @@ fn send_completion(edit connection: listener.Connection, id: Name, completion: C
   }
 
   for sensor in completion.caveats.struck_sensors {
-    for span in completion.records.strikes.spans_of(sensor) {
+    for span in completion.records.timeline.strikes.spans_of(sensor) {
       connection.send(messages.strike(id, sensor, span))
       for samples in completion.records.saved_in(sensor, span.period).chunks(samples_per_send) {
         connection.send(messages.struck(id, sensor, samples))
@@ -230,11 +235,11 @@ fn send_completion(edit connection: listener.Connection, id: Name, completion: C
 spec fn is_evidence_for(completion: Completion, name: Name, state: State, now: UnixTime) -> Bool {
   girder = state.girder(name) else return false
   required = girder.required_sensors()
-  strikes = state.histories.strikes_of(name)
+  timeline = state.timeline(name, girder)
   state.own_mix(name) == completion.mix
     and completion.at == now
-    and completion.caveats == girder.caveats(strikes)
-    and completion.records.strikes.cast_at == strikes.cast_at
+    and completion.caveats == girder.caveats(timeline)
+    and completion.records.timeline.cast_at == timeline.cast_at
     and completion.standings.size == required.size
     and (every i, standing in completion.standings {
       standing.sensor == required[i]
@@ -243,9 +248,10 @@ spec fn is_evidence_for(completion: Completion, name: Name, state: State, now: U
         and standing.maturity == state.recount(name, required[i].name)
     })
     and every sensor in girder.sensors {
-      if strikes.spans_of(sensor.name).size > 0 {
+      if timeline.strikes.spans_of(sensor.name).size > 0 {
         completion.caveats.struck_sensors.has(sensor.name)
-          and completion.records.strikes.spans_of(sensor.name) == strikes.spans_of(sensor.name)
+          and completion.records.timeline.strikes.spans_of(sensor.name)
+            == timeline.strikes.spans_of(sensor.name)
           and state.histories.is_listed_in(
             completion.records,
             name,

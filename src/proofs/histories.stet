@@ -59,7 +59,7 @@ proof fn Histories.only_one_second_changed(
   time: UnixTime,
 ) {
   require @samples.differs_only_at(before.samples, (girder, sensor, time))
-  require identical(@strikes, before.strikes), @saved_at(girder, sensor, time) is not none
+  require identical(@amendments, before.amendments), @saved_at(girder, sensor, time) is not none
 
   spec known = before.saved_at(girder, sensor, time)
 
@@ -96,7 +96,7 @@ proof fn Histories.tallies_are_one_second_behind(
   time: UnixTime,
 ) {
   require @samples.differs_only_at(before.samples, (girder, sensor, time))
-  require identical(@strikes, before.strikes)
+  require identical(@amendments, before.amendments)
 
   spec known = before.saved_at(girder, sensor, time)
   claim every name: Name {
@@ -228,7 +228,7 @@ pub proof fn Histories.records_count_the_same(
 ) {
   require required.has(sensor)
   require every time: UnixTime {
-    records.strikes.source(sensor, time) == @source(girder, sensor, time)
+    records.timeline.source(sensor, time) == @source(girder, sensor, time)
       and if @source(girder, sensor, time) is some(source) {
         @is_listed_in(records, girder, required, source)
       }
@@ -242,9 +242,10 @@ pub proof fn Histories.records_count_the_same(
   )
 }
 
-// A change to a girder's Strikes leaves alone each history whose seconds all count as they did.
+// A change to a girder's Amendments leaves alone each history whose seconds all count as they did.
 proof fn Histories.only_strikes_changed(self, before: Histories, girder: Name) {
-  require identical(@samples, before.samples), @strikes.differs_only_at(before.strikes, girder)
+  require identical(@samples, before.samples),
+    @amendments.differs_only_at(before.amendments, girder)
 
   claim every key: (Name, Name) { @saved(key.0, key.1) == before.saved(key.0, key.1) } by {
     @same_rows_give_same_samples(before, :saved, key.0, key.1, 0, end_of_time)
