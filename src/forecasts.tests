@@ -16,7 +16,7 @@ const mix = Mix {
 
 const girder = Girder {
   mix: "m",
-  cast_at: 0,
+  defined_cast: 0,
   sensors: [
     Sensor { name: "air", is_required: false },
     Sensor { name: "core", is_required: true },
@@ -37,12 +37,13 @@ fn forecast_at(
 ) -> Forecast {
   girder_mix = Mix { ..mix, max_gap }
   var saved = Histories.new()
+  timeline = saved.timeline("g", girder)
   for (at, celsius) in core {
-    saved.record("g", "core", girder_mix, Reading { time: at * 60, celsius })
+    saved.record("g", timeline, "core", girder_mix, Reading { time: at * 60, celsius })
   }
 
   for (at, celsius) in edge {
-    saved.record("g", "edge", girder_mix, Reading { time: at * 60, celsius })
+    saved.record("g", timeline, "edge", girder_mix, Reading { time: at * 60, celsius })
   }
 
   forecast(conditions, girder_mix, girder, minute * 60, sensor => saved.tally("g", sensor))

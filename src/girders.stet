@@ -1,5 +1,5 @@
 // A girder, and the sensors that were cast into it.
-import ./amendments { Amendments }
+import server/store
 import ./maturity { Sample }
 import ./timelines { Timeline }
 import ./units { DegreeMinutes, Name, UnixTime }
@@ -12,8 +12,10 @@ pub data Sensor { name: Name, is_required: Bool }
 pub type Sensors = List<Sensor>
   where it.size <= max_sensors and it.any(sensor => sensor.is_required) and names_differ(it)
 
-// A girder as it was defined. If its cast time has been corrected since, that's in its Amendments.
-pub data Girder { mix: Name, cast_at: UnixTime, sensors: Sensors }
+// A girder as it was defined. Its Timeline has the present cast time, which a CAST may have
+// changed.
+pub data Girder { mix: Name, defined_cast: UnixTime, sensors: Sensors }
+pub Girder is store.Row { defined_cast as "cast_at" }
 
 pub fn Girder.has_sensor(self, name: Name) -> Bool { @sensors.any(sensor => sensor.name == name) }
 
@@ -21,10 +23,6 @@ pub fn Girder.sensor_names(self) -> List<Name> {
   claim every name: Name { result.has(name) == @has_sensor(name) }
 
   @sensors.map(sensor => sensor.name)
-}
-
-pub fn Girder.timeline(self, amendments: Amendments) -> Timeline {
-  Timeline { cast_at: amendments.corrected_cast else @cast_at, strikes: amendments.strikes }
 }
 
 pub fn Girder.required_sensors(self) -> List<Sensor> {
@@ -46,11 +44,12 @@ pub fn Girder.caveats(self, timeline: Timeline) -> Caveats {
     result.struck_sensors.has(sensor.name) == (timeline.strikes.spans_of(sensor.name).size > 0)
   }
 
-  claim result.corrected_cast == if timeline.cast_at == @cast_at { none } else { timeline.cast_at }
+  claim result.corrected_cast
+    == if timeline.cast_at == @defined_cast { none } else { timeline.cast_at }
 
   Caveats {
     struck_sensors: @sensor_names().filter(name => not timeline.strikes.spans_of(name).is_empty()),
-    corrected_cast: if timeline.cast_at == @cast_at { none } else { timeline.cast_at },
+    corrected_cast: if timeline.cast_at == @defined_cast { none } else { timeline.cast_at },
   }
 }
 

@@ -4,11 +4,12 @@ part proofs/histories
 
 import server/store
 import ./amendments { Amendments }
+import ./girders { Girder }
 import ./maturity { Credit, History, Sample, Subtotal, Temperatures }
 import ./mixes { Mix }
 import ./records { Records }
 import ./rejection { Rejection }
-import ./strikes { SpanChange, Period, Strikes }
+import ./strikes { Period, SpanChange }
 import ./timelines { Timeline }
 import ./units { Celsius, Name, UnixTime }
 
@@ -28,6 +29,19 @@ pub data Tally {
   latest: Sample?,
   trend_start: Sample?,  // the earliest sample that's within `trend_seconds` of the latest
 }
+
+// The new version is what keeps an earlier server from opening a folder that this one has saved
+// readings in. That server would count the ones from before a girder's defined cast time.
+pub Tally is store.Row {
+  version = 2
+  fn upgrade(take old: TallyV1) -> Tally {
+    TallyV1 { credit, sample_count, latest, trend_start } = take old
+    Tally { credit, sample_count, latest, trend_start }
+  }
+}
+
+data TallyV1 { credit: Credit, sample_count: Size, latest: Sample?, trend_start: Sample? }
+pub TallyV1 is store.Row
 
 // The keys begin with the girder's name, and then the sensor's.
 pub type Histories {
@@ -49,9 +63,13 @@ pub fn Histories.amendments_of(self, girder: Name) -> Amendments {
   @amendments.get(girder)?.value else Amendments.new()
 }
 
-fn Histories.timeline(self, girder: Name) -> Timeline {
+// Has the time from the girder's latest CAST, or else from its definition.
+pub fn Histories.timeline(self, girder: Name, definition: Girder) -> Timeline {
   amendments = @amendments_of(girder)
-  Timeline { cast_at: amendments.corrected_cast else 0, strikes: amendments.strikes }
+  Timeline {
+    cast_at: amendments.corrected_cast else definition.defined_cast,
+    strikes: amendments.strikes,
+  }
 }
 
 // The size of `history`, without reading the rows.
@@ -88,17 +106,27 @@ pub fn Histories.history(self, girder: Name, sensor: Name, periods: [Period]) ->
   samples
 }
 
-pub fn Histories.record_all(edit self, girder: Name, sensor: Name, mix: Mix, readings: [Reading]) {
+pub fn Histories.record_all(
+  edit self,
+  girder: Name,
+  timeline: Timeline,
+  sensor: Name,
+  mix: Mix,
+  readings: [Reading],
+) {
   claim if succeeds { @has_merged(old self, girder, sensor, readings) }
   claim @has_kept_all_of(old self) and identical(@amendments, old @amendments)
-  claim if succeeds and (old self).matches_recount(girder, mix) { @matches_recount(girder, mix) }
-  claim every other: Name { other == girder or @agrees_on(old self, other) }
-  claim if (old self).matches_recount(girder, mix)
+  claim if succeeds and (old self).matches_recount(girder, timeline, mix) {
+    @matches_recount(girder, timeline, mix)
+  }
+
+  claim @has_left_others_alone(old self, girder)
+  claim if (old self).matches_recount(girder, timeline, mix)
       and (old self).saved(girder, sensor).size + readings.size <= 100_000 {
     succeeds
   }
 
-  strikes = @amendments_of(girder).strikes
+  strikes = timeline.strikes
   affected = strikes.affected_by(sensor)
   span_count = strikes.with_spares(affected).keys().sum(name => strikes.spans_of(name).size)
   counts_later = readings.size * span_count > max_span_visits
@@ -106,26 +134,33 @@ pub fn Histories.record_all(edit self, girder: Name, sensor: Name, mix: Mix, rea
   for done, reading in readings {
     invariant @has_merged(old self, girder, sensor, readings[..done])
     invariant identical(@amendments, old @amendments)
-    invariant every other: Name { other == girder or @agrees_on(old self, other) }
+    invariant @has_left_others_alone(old self, girder)
     invariant @saved(girder, sensor).size <= (old self).saved(girder, sensor).size + done
-    invariant if (old self).matches_recount(girder, mix) {
-      @matches_recount_except(girder, mix, stale)
+    invariant if (old self).matches_recount(girder, timeline, mix) {
+      @matches_recount_except(girder, timeline, mix, stale)
     }
 
     if counts_later {
       spec before = self
       _ = @save(girder, sensor, reading)
-      proof @only_one_second_changed(before, girder, sensor, reading.time)
+      proof @only_one_second_changed(before, girder, timeline, sensor, reading.time)
     } else {
-      @record(girder, sensor, mix, reading)
+      @record(girder, timeline, sensor, mix, reading)
     }
   }
 
-  if counts_later { @recount(girder, affected, mix) }
+  if counts_later { @recount(girder, timeline, affected, mix) }
 }
 
 // Takes a reading wherever it falls in the history, without reading the rest of that.
-pub fn Histories.record(edit self, girder: Name, sensor: Name, mix: Mix, reading: Reading) {
+pub fn Histories.record(
+  edit self,
+  girder: Name,
+  timeline: Timeline,
+  sensor: Name,
+  mix: Mix,
+  reading: Reading,
+) {
   // The reading is merged with what's saved for its second, and no other second changes.
   spec at = (girder, sensor, reading.time)
   claim if succeeds {
@@ -136,21 +171,24 @@ pub fn Histories.record(edit self, girder: Name, sensor: Name, mix: Mix, reading
   claim identical(@amendments, old @amendments)
 
   // The girder's tallies still equal a recount, and no other girder is affected.
-  claim if succeeds and (old self).matches_recount(girder, mix) { @matches_recount(girder, mix) }
-  claim every other: Name { other == girder or @agrees_on(old self, other) }
+  claim if succeeds and (old self).matches_recount(girder, timeline, mix) {
+    @matches_recount(girder, timeline, mix)
+  }
+
+  claim @has_left_others_alone(old self, girder)
 
   // It adds one sample at most. Only a new second can be refused, and only at the limit.
   claim @saved(girder, sensor).size <= (old self).saved(girder, sensor).size + 1
-  claim if (old self).matches_recount(girder, mix) {
+  claim if (old self).matches_recount(girder, timeline, mix) {
     fails == (old @samples.row(at) is none and (old self).saved(girder, sensor).size >= 100_000)
   }
 
   spec before = self
   known = @save(girder, sensor, reading)
   sample = Sample { time: reading.time, temperatures: maturity.merge(known, reading.celsius) }
-  proof @only_one_second_changed(before, girder, sensor, reading.time)
-  proof @tallies_are_one_second_behind(before, girder, sensor, mix, reading.time)
-  if known != sample.temperatures { @count(girder, sensor, mix, sample, known) }
+  proof @only_one_second_changed(before, girder, timeline, sensor, reading.time)
+  proof @tallies_are_one_second_behind(before, girder, timeline, sensor, mix, reading.time)
+  if known != sample.temperatures { @count(girder, timeline, sensor, mix, sample, known) }
 }
 
 // Saves a reading without counting it, and returns what was known of its second.
@@ -192,6 +230,7 @@ fn Histories.save(edit self, girder: Name, sensor: Name, reading: Reading) -> Te
 fn Histories.count(
   edit self,
   girder: Name,
+  timeline: Timeline,
   sensor: Name,
   mix: Mix,
   sample: Sample,
@@ -200,25 +239,25 @@ fn Histories.count(
   proved require @saved_at(girder, sensor, sample.time) == sample.temperatures
   claim @differs_only_in_totals(old self, girder)
   claim every name: Name {
-    if (old self).source(girder, name, sample.time) != sensor {
+    if timeline.source(name, sample.time) != sensor {
       @tally(girder, name) == (old self).tally(girder, name)
-    } else if (old self).counted_instead(girder, name, mix, sample.time, known) {
-      @tally(girder, name).sums_up(mix, (old self).counted(girder, name))
+    } else if (old self).counted_instead(girder, timeline, name, mix, sample.time, known) {
+      @tally(girder, name).sums_up(mix, (old self).counted(girder, timeline, name))
     }
   }
 
-  counting = @timeline(girder).counting(sensor, sample.time)
+  counting = timeline.counting(sensor, sample.time)
   for name in counting {
     invariant @differs_only_in_totals(old self, girder)
     invariant every other: Name {
       if _rest.has(other) or not counting.has(other) {
         @tally(girder, other) == (old self).tally(girder, other)
-      } else if (old self).counted_instead(girder, other, mix, sample.time, known) {
-        @tally(girder, other).sums_up(mix, (old self).counted(girder, other))
+      } else if (old self).counted_instead(girder, timeline, other, mix, sample.time, known) {
+        @tally(girder, other).sums_up(mix, (old self).counted(girder, timeline, other))
       }
     }
 
-    @tallies.put((girder, name), @tally_with(girder, name, mix, sample, known))
+    @tallies.put((girder, name), @tally_with(girder, timeline, name, mix, sample, known))
   }
 }
 
@@ -226,23 +265,24 @@ fn Histories.count(
 fn Histories.tally_with(
   self,
   girder: Name,
+  timeline: Timeline,
   sensor: Name,
   mix: Mix,
   sample: Sample,
   known: Temperatures?,
 ) -> Tally {
-  proved require @counted_at(girder, sensor, sample.time) == sample.temperatures
+  proved require @counted_at(girder, timeline, sensor, sample.time) == sample.temperatures
   claim result.sample_count == @tally(girder, sensor).sample_count
-  claim if @counted_instead(girder, sensor, mix, sample.time, known) {
-    result.sums_up(mix, @counted(girder, sensor))
+  claim if @counted_instead(girder, timeline, sensor, mix, sample.time, known) {
+    result.sums_up(mix, @counted(girder, timeline, sensor))
   }
 
-  spec earlier = @between(:counted, girder, sensor, 0, sample.time)
-  spec later = @between(:counted, girder, sensor, sample.time + 1, end_of_time)
+  spec earlier = @between(:counted(timeline), girder, sensor, 0, sample.time)
+  spec later = @between(:counted(timeline), girder, sensor, sample.time + 1, end_of_time)
 
   // Both the new sample and any that it replaces lie between the same earlier and later ones.
   proof {
-    @divides_at(:counted, girder, sensor, sample.time)
+    @divides_at(:counted(timeline), girder, sensor, sample.time)
     maturity.credit_added_is_exact(mix, earlier, sample, later)
     if known is some(temperatures) {
       maturity.credit_added_is_exact(mix, earlier, Sample { ..sample, temperatures }, later)
@@ -250,8 +290,8 @@ fn Histories.tally_with(
   }
 
   tally = @tally(girder, sensor)
-  previous = @last_counted(girder, sensor, sample.time - 1)
-  next = @first_counted(girder, sensor, sample.time + 1)
+  previous = @last_counted(girder, timeline, sensor, sample.time - 1)
+  next = @first_counted(girder, timeline, sensor, sample.time + 1)
   var change = maturity.credit_added(mix, previous, sample, next)
   if known is some(temperatures) {
     change -= maturity.credit_added(mix, previous, Sample { ..sample, temperatures }, next)
@@ -262,87 +302,80 @@ fn Histories.tally_with(
     ..tally,
     credit: tally.credit + change,
     latest,
-    trend_start: @trend_start(girder, sensor, mix, latest),
+    trend_start: @trend_start(girder, timeline, sensor, mix, latest),
   }
 }
 
 // Changes a sensor's spans, and counts it and those that borrow from it again from scratch.
-pub fn Histories.change_spans(edit self, girder: Name, sensor: Name, mix: Mix, change: SpanChange) {
-  claim identical(@samples, old @samples) and @amendments.differs_only_at(old @amendments, girder)
+pub fn Histories.change_spans(
+  edit self,
+  girder: Name,
+  definition: Girder,
+  sensor: Name,
+  mix: Mix,
+  change: SpanChange,
+) {
+  spec before = (old self).timeline(girder, definition)
+  claim identical(@samples, old @samples) and @has_left_others_alone(old self, girder)
+  claim @timeline(girder, definition).cast_at == before.cast_at
   claim if succeeds {
-    @amendments_of(girder).strikes
-      .is_after((old self).amendments_of(girder).strikes, sensor, change)
+    @timeline(girder, definition).strikes.is_after(before.strikes, sensor, change)
   }
 
-  claim if succeeds and (old self).matches_recount(girder, mix) { @matches_recount(girder, mix) }
-  claim every other: Name { other == girder or @agrees_on(old self, other) }
+  claim if succeeds and (old self).matches_recount(girder, before, mix) {
+    @matches_recount(girder, @timeline(girder, definition), mix)
+  }
 
   amendments = @amendments_of(girder)
   var strikes = copy amendments.strikes.value
   strikes.change_spans(sensor, change)
   @amendments.put(girder, Frozen.of(Amendments { ..amendments, strikes: Frozen.of(strikes) }))
 
-  affected = strikes.affected_by(sensor)
-  proof @only_strikes_changed(old self, girder)
-  @recount(girder, affected, mix)
+  timeline = @timeline(girder, definition)
+  proof @only_the_timeline_changed(girder, before, timeline)
+  @recount(girder, timeline, timeline.strikes.affected_by(sensor), mix)
 }
 
 // Changes a girder's cast time, and counts all of its sensors again from scratch.
-pub fn Histories.correct_cast(edit self, girder: Name, sensors: [Name], mix: Mix, time: UnixTime) {
-  claim identical(@samples, old @samples) and @amendments.differs_only_at(old @amendments, girder)
-  claim @amendments_of(girder).corrected_cast == time
-  claim every sensor: Name {
-    @amendments_of(girder).strikes.spans_of(sensor)
-      == (old self).amendments_of(girder).strikes.spans_of(sensor)
-  }
-
-  claim if (old self).matches_recount(girder, mix) and (old self).has_only(girder, sensors) {
-    @matches_recount(girder, mix)
-  }
-
-  claim every other: Name { other == girder or @agrees_on(old self, other) }
-
-  @set_cast(girder, time)
-  proof @only_strikes_changed(old self, girder)
-  @recount(girder, sensors, mix)
-}
-
-// Counts nothing again, so by itself it only suits a time that leaves the same readings counted.
-pub fn Histories.set_cast(edit self, girder: Name, time: UnixTime) {
-  claim identical(@samples, old @samples) and identical(@tallies, old @tallies)
-  claim @amendments.differs_only_at(old @amendments, girder)
-  claim @amendments_of(girder).corrected_cast == time
-  claim every sensor: Name {
-    @amendments_of(girder).strikes.spans_of(sensor)
-      == (old self).amendments_of(girder).strikes.spans_of(sensor)
-  }
-
-  claim every other: Name { other == girder or @agrees_on(old self, other) }
-  claim if (old self).amendments_of(girder).corrected_cast is none
-      and (old self).has_nothing_before(girder, time) {
-    @agrees_on(old self, girder)
+pub fn Histories.correct_cast(
+  edit self,
+  girder: Name,
+  definition: Girder,
+  mix: Mix,
+  time: UnixTime,
+) {
+  spec before = (old self).timeline(girder, definition)
+  claim identical(@samples, old @samples) and @has_left_others_alone(old self, girder)
+  claim @timeline(girder, definition).cast_at == time
+  claim identical(@timeline(girder, definition).strikes, before.strikes)
+  claim if (old self).matches_recount(girder, before, mix)
+      and (old self).has_only(girder, before, definition.sensor_names()) {
+    @matches_recount(girder, @timeline(girder, definition), mix)
   }
 
   @amendments.put(girder, Frozen.of(Amendments { ..@amendments_of(girder), corrected_cast: time }))
-  proof @only_strikes_changed(old self, girder)
+
+  timeline = @timeline(girder, definition)
+  proof @only_the_timeline_changed(girder, before, timeline)
+  @recount(girder, timeline, definition.sensor_names(), mix)
 }
 
-fn Histories.recount(edit self, girder: Name, sensors: [Name], mix: Mix) {
+fn Histories.recount(edit self, girder: Name, timeline: Timeline, sensors: [Name], mix: Mix) {
   claim @differs_only_in_totals(old self, girder)
   claim every name: Name {
     if sensors.has(name) {
-      @tally(girder, name).sums_up(mix, (old self).counted(girder, name))
+      @tally(girder, name).sums_up(mix, (old self).counted(girder, timeline, name))
     } else {
       @tally(girder, name) == (old self).tally(girder, name)
     }
   }
 
-  totals = @totals(girder, sensors, mix)
+  totals = @totals(girder, timeline, sensors, mix)
   for done, name in sensors {
     invariant @differs_only_in_totals(old self, girder)
     invariant every other: Name {
       if sensors[..done].has(other) {
-        @tally(girder, other).sums_up(mix, (old self).counted(girder, other))
+        @tally(girder, other).sums_up(mix, (old self).counted(girder, timeline, other))
       } else {
         @tally(girder, other) == (old self).tally(girder, other)
       }
@@ -354,7 +387,7 @@ fn Histories.recount(edit self, girder: Name, sensors: [Name], mix: Mix) {
       credit: totals[done].credit,
       latest,
       trend_start: if latest is some(sample) {
-        @trend_start(girder, name, mix, sample)
+        @trend_start(girder, timeline, name, mix, sample)
       } else {
         none
       },
@@ -364,15 +397,20 @@ fn Histories.recount(edit self, girder: Name, sensors: [Name], mix: Mix) {
 
 // What each sensor's counted samples come to. No history is held in memory, since a write has to
 // work when little is left, and no row is read twice, however many sensors borrow it.
-fn Histories.totals(self, girder: Name, sensors: [Name], mix: Mix) -> List<Subtotal> {
+fn Histories.totals(
+  self,
+  girder: Name,
+  timeline: Timeline,
+  sensors: [Name],
+  mix: Mix,
+) -> List<Subtotal> {
   claim result.size == sensors.size
-  claim every i, sensor in sensors { result[i].sums_up(mix, @counted(girder, sensor)) }
+  claim every i, sensor in sensors { result[i].sums_up(mix, @counted(girder, timeline, sensor)) }
 
-  timeline = @timeline(girder)
   var totals = List.filled(sensors.size, Subtotal {}), time = 0
   while time < end_of_time {
     invariant every i, sensor in sensors {
-      totals[i].sums_up(mix, @between(:counted, girder, sensor, 0, time))
+      totals[i].sums_up(mix, @between(:counted(timeline), girder, sensor, 0, time))
     }
 
     period = timeline.steady_period(sensors, time)
@@ -380,21 +418,21 @@ fn Histories.totals(self, girder: Name, sensors: [Name], mix: Mix) -> List<Subto
     for done, sensor in sensors {
       invariant every i, other in sensors {
         spec end = if i < done { period.to + 1 } else { time }
-        totals[i].sums_up(mix, @between(:counted, girder, other, 0, end))
+        totals[i].sums_up(mix, @between(:counted(timeline), girder, other, 0, end))
       }
 
       invariant every source, part in by_source {
         part.sums_up(mix, @between(:saved, girder, source, time, period.to + 1))
       }
 
-      proof @counts_one_source(girder, sensor, period)
+      proof @counts_one_source(girder, timeline, sensor, period)
       source = timeline.stretch_at(sensor, time).source else continue
       part = by_source.get(source) else @subtotal(girder, source, mix, period)
       proof maturity.subtotals_join(
         mix,
         totals[done],
         part,
-        @between(:counted, girder, sensor, 0, time),
+        @between(:counted(timeline), girder, sensor, 0, time),
         @between(:saved, girder, source, time, period.to + 1),
       )
       totals[done] = totals[done].followed_by(mix, part)
@@ -445,21 +483,33 @@ inline fn Histories.rows_in(self, girder: Name, sensor: Name, period: Period) ->
   rows.from((girder, sensor, period.from)).through((girder, sensor, period.to))
 }
 
-fn Histories.trend_start(self, girder: Name, sensor: Name, mix: Mix, latest: Sample) -> Sample? {
-  @first_counted(girder, sensor, max(latest.time - trend_seconds(mix), 0))
+fn Histories.trend_start(
+  self,
+  girder: Name,
+  timeline: Timeline,
+  sensor: Name,
+  mix: Mix,
+  latest: Sample,
+) -> Sample? {
+  @first_counted(girder, timeline, sensor, max(latest.time - trend_seconds(mix), 0))
 }
 
 // The sensor's latest counted sample up to and including `end`.
-fn Histories.last_counted(self, girder: Name, sensor: Name, end: Int) -> Sample? {
+fn Histories.last_counted(
+  self,
+  girder: Name,
+  timeline: Timeline,
+  sensor: Name,
+  end: Int,
+) -> Sample? {
   require -1 <= end < end_of_time
-  claim result == @between(:counted, girder, sensor, 0, end + 1).last()
+  claim result == @between(:counted(timeline), girder, sensor, 0, end + 1).last()
 
-  timeline = @timeline(girder)
   var time = end
   while time >= 0 {
     invariant -1 <= time <= end
     invariant every other: UnixTime {
-      if time < other <= end { @counted_at(girder, sensor, other) is none }
+      if time < other <= end { @counted_at(girder, timeline, sensor, other) is none }
     }
 
     stretch = timeline.stretch_at(sensor, time)
@@ -476,16 +526,21 @@ fn Histories.last_counted(self, girder: Name, sensor: Name, end: Int) -> Sample?
 }
 
 // The sensor's earliest counted sample from `start` on.
-fn Histories.first_counted(self, girder: Name, sensor: Name, start: Int) -> Sample? {
+fn Histories.first_counted(
+  self,
+  girder: Name,
+  timeline: Timeline,
+  sensor: Name,
+  start: Int,
+) -> Sample? {
   require 0 <= start <= end_of_time
-  claim result == @between(:counted, girder, sensor, start, end_of_time).first()
+  claim result == @between(:counted(timeline), girder, sensor, start, end_of_time).first()
 
-  timeline = @timeline(girder)
   var time = start
   while time < end_of_time {
     invariant start <= time <= end_of_time
     invariant every other: UnixTime {
-      if start <= other < time { @counted_at(girder, sensor, other) is none }
+      if start <= other < time { @counted_at(girder, timeline, sensor, other) is none }
     }
 
     stretch = timeline.stretch_at(sensor, time)
@@ -568,22 +623,19 @@ pub spec fn Histories.saved(self, girder: Name, sensor: Name) -> [Sample] {
   @between(:saved, girder, sensor, 0, end_of_time)
 }
 
-pub spec fn Histories.source(self, girder: Name, sensor: Name, time: UnixTime) -> Name? {
-  @timeline(girder).source(sensor, time)
-}
-
 pub spec fn Histories.counted_at(
   self,
   girder: Name,
+  timeline: Timeline,
   sensor: Name,
   time: UnixTime,
 ) -> Temperatures? {
-  @saved_at(girder, try @source(girder, sensor, time), time)
+  @saved_at(girder, try timeline.source(sensor, time), time)
 }
 
 // A sample for each second that has a reading which counts for the sensor, in order.
-pub spec fn Histories.counted(self, girder: Name, sensor: Name) -> [Sample] {
-  @between(:counted, girder, sensor, 0, end_of_time)
+pub spec fn Histories.counted(self, girder: Name, timeline: Timeline, sensor: Name) -> [Sample] {
+  @between(:counted(timeline), girder, sensor, 0, end_of_time)
 }
 
 // What's saved for a second once these readings have arrived, if `known` was saved before them.
@@ -626,15 +678,21 @@ pub spec fn Histories.has_merged(
 }
 
 // Whether each of the girder's tallies is what its sensor's samples come to from scratch.
-pub spec fn Histories.matches_recount(self, girder: Name, mix: Mix) -> Bool {
-  @matches_recount_except(girder, mix, [])
+pub spec fn Histories.matches_recount(self, girder: Name, timeline: Timeline, mix: Mix) -> Bool {
+  @matches_recount_except(girder, timeline, mix, [])
 }
 
 // The `stale` sensors may have samples that are yet to be counted.
-spec fn Histories.matches_recount_except(self, girder: Name, mix: Mix, stale: [Name]) -> Bool {
+spec fn Histories.matches_recount_except(
+  self,
+  girder: Name,
+  timeline: Timeline,
+  mix: Mix,
+  stale: [Name],
+) -> Bool {
   every sensor: Name {
     spec tally = @tally(girder, sensor)
-    (stale.has(sensor) or tally.sums_up(mix, @counted(girder, sensor)))
+    (stale.has(sensor) or tally.sums_up(mix, @counted(girder, timeline, sensor)))
       and tally.sample_count == @saved(girder, sensor).size
   }
 }
@@ -643,13 +701,14 @@ spec fn Histories.matches_recount_except(self, girder: Name, mix: Mix, stale: [N
 spec fn Histories.counted_instead(
   self,
   girder: Name,
+  timeline: Timeline,
   sensor: Name,
   mix: Mix,
   time: UnixTime,
   known: Temperatures?,
 ) -> Bool {
-  earlier = @between(:counted, girder, sensor, 0, time)
-  later = @between(:counted, girder, sensor, time + 1, end_of_time)
+  earlier = @between(:counted(timeline), girder, sensor, 0, time)
+  later = @between(:counted(timeline), girder, sensor, time + 1, end_of_time)
   temperatures = known else return @tally(girder, sensor).sums_up(mix, earlier + later)
   @tally(girder, sensor).sums_up(mix, earlier + [Sample { time, temperatures }] + later)
 }
@@ -666,27 +725,20 @@ spec fn Histories.differs_only_in_totals(self, other: Histories, girder: Name) -
 }
 
 // Whether these are the only sensors of the girder's that have a reading or a struck span.
-pub spec fn Histories.has_only(self, girder: Name, sensors: [Name]) -> Bool {
+pub spec fn Histories.has_only(self, girder: Name, timeline: Timeline, sensors: [Name]) -> Bool {
   every sensor: Name {
     every time: UnixTime {
       sensors.has(sensor)
         or (@saved_at(girder, sensor, time) is none
-          and @amendments_of(girder).strikes.status(sensor, time) is :own)
+          and timeline.strikes.status(sensor, time) is :own)
     }
-  }
-}
-
-pub spec fn Histories.has_nothing_before(self, girder: Name, start: UnixTime) -> Bool {
-  every sensor: Name {
-    every time: UnixTime { time >= start or @saved_at(girder, sensor, time) is none }
   }
 }
 
 pub spec fn Histories.has_nothing_for(self, girder: Name) -> Bool {
   @amendments.row(girder) is none and every sensor: Name {
-    @saved(girder, sensor).is_empty()
-      and @counted(girder, sensor).is_empty()
-      and @tallies.row((girder, sensor)) is none
+    @tallies.row((girder, sensor)) is none
+      and every time: UnixTime { @saved_at(girder, sensor, time) is none }
   }
 }
 
@@ -710,13 +762,14 @@ pub spec fn Histories.is_listed(
   self,
   samples: [Sample],
   girder: Name,
+  timeline: Timeline,
   required: [Name],
   sensor: Name,
 ) -> Bool {
   every sample: Sample {
     samples.has(sample)
       == (@saved_at(girder, sensor, sample.time) == sample.temperatures
-        and @timeline(girder).lists(required, sensor, sample.time))
+        and timeline.lists(required, sensor, sample.time))
   }
 }
 
@@ -727,22 +780,22 @@ pub spec fn Histories.is_listed_in(
   required: [Name],
   sensor: Name,
 ) -> Bool {
-  records.saved.get(sensor) is some(history) and @is_listed(history, girder, required, sensor)
+  records.saved.get(sensor) is some(history)
+    and @is_listed(history, girder, records.timeline, required, sensor)
 }
 
-pub spec fn Histories.has_same_amendments(self, other: Histories, girder: Name) -> Bool {
-  identical(@amendments.row(girder), other.amendments.row(girder))
+// Whether every row that has changed since `before` is this girder's.
+pub spec fn Histories.has_left_others_alone(self, before: Histories, girder: Name) -> Bool {
+  @amendments.differs_only_at(before.amendments, girder)
+    and (every key: Key {
+      key.0 == girder or @samples.row(key) == before.samples.row(key)
+    })
+    and every key: (Name, Name) {
+      key.0 == girder or @tallies.row(key) == before.tallies.row(key)
+    }
 }
 
-pub spec fn Histories.agrees_on(self, other: Histories, girder: Name) -> Bool {
-  every sensor: Name {
-    @saved(girder, sensor) == other.saved(girder, sensor)
-      and @counted(girder, sensor) == other.counted(girder, sensor)
-      and @tallies.row((girder, sensor)) == other.tallies.row((girder, sensor))
-  }
-}
-
-type View = saved | counted
+type View = saved | counted(Timeline)
 
 spec fn Histories.at(
   self,
@@ -753,7 +806,7 @@ spec fn Histories.at(
 ) -> Temperatures? {
   match view {
     :saved => @saved_at(girder, sensor, time)
-    :counted => @counted_at(girder, sensor, time)
+    :counted(timeline) => @counted_at(girder, timeline, sensor, time)
   }
 }
 

@@ -1,7 +1,20 @@
 import random
+import ./girders { Sensor }
 import ./strikes { Period, Span }
 
 const mix = Mix { datum: 0, max_gap: 1, curve: [mixes.Point { maturity: 0, strength: 0 }] }
+
+const sensors: List<Name> = ["a", "b", "c"]
+
+const girder = Girder {
+  mix: "m",
+  defined_cast: 0,
+  sensors: sensors.map(name => Sensor { name, is_required: true }),
+}
+
+fn Histories.take_reading(edit self, sensor: Name, own_mix: Mix, time: UnixTime, celsius: Celsius) {
+  @record("g", @timeline("g", girder), sensor, own_mix, Reading { time, celsius })
+}
 
 // With so few times, readings often collide, and gaps fall on both sides of the longest allowed.
 type Slot = Int where 0 <= it <= 15
@@ -11,9 +24,9 @@ fn recorded(arrivals: [Arrival]) -> Histories {
   var histories = Histories.new()
   for arrival in arrivals {
     // The sensors whose keys come just before and after must make no difference.
-    histories.record("g", "a", mix, Reading { time: arrival.slot * 20, celsius: 99 })
-    histories.record("g", "b", mix, Reading { time: arrival.slot * 20, celsius: arrival.celsius })
-    histories.record("g", "b2", mix, Reading { time: arrival.slot * 20, celsius: 99 })
+    histories.take_reading("a", mix, arrival.slot * 20, 99)
+    histories.take_reading("b", mix, arrival.slot * 20, arrival.celsius)
+    histories.take_reading("b2", mix, arrival.slot * 20, 99)
   }
 
   histories
@@ -58,7 +71,7 @@ test "a trend starts an hour before the latest reading, or the longest gap if th
   times = arrivals.map(((slot, is_late)) => slot * 1800 + if is_late { 1 } else { 0 })
   var histories = Histories.new()
   for time in times {
-    histories.record("g", "b", Mix { ..mix, max_gap }, Reading { time, celsius: 20 })
+    histories.take_reading("b", Mix { ..mix, max_gap }, time, 20)
   }
 
   latest = times.max() else return
@@ -67,8 +80,6 @@ test "a trend starts an hour before the latest reading, or the longest gap if th
 }
 
 // ## Strikes and cast times
-
-const sensors: List<Name> = ["a", "b", "c"]
 
 type Which = Int where 0 <= it <= 2
 
@@ -87,15 +98,20 @@ fn period(one: Slot, other: Slot) -> Period {
 
 fn Histories.run(edit self, step: Step) {
   match step {
-    :reading(which, slot, celsius) =>
-      @record("g", sensors[which], slow_mix, Reading { time: slot * 600, celsius })
-    :strike(which, one, other, spare) => @change_spans("g", sensors[which], slow_mix, :strike(Span {
-      period: period(one, other),
-      spare: if spare == which { none } else { sensors[spare] },
-    }))
+    :reading(which, slot, celsius) => @take_reading(sensors[which], slow_mix, slot * 600, celsius)
+    :strike(which, one, other, spare) => @change_spans(
+      "g",
+      girder,
+      sensors[which],
+      slow_mix,
+      :strike(Span {
+        period: period(one, other),
+        spare: if spare == which { none } else { sensors[spare] },
+      }),
+    )
     :restore(which, one, other) =>
-      @change_spans("g", sensors[which], slow_mix, :restore(period(one, other)))
-    :cast(slot) => @correct_cast("g", sensors, slow_mix, slot * 600)
+      @change_spans("g", girder, sensors[which], slow_mix, :restore(period(one, other)))
+    :cast(slot) => @correct_cast("g", girder, slow_mix, slot * 600)
   }
 }
 
@@ -167,19 +183,19 @@ test "many readings among many spans come to what they would one at a time" (
   for step in steps { together.run(step) }
   for i in 0..48 {
     span = Span { period: Period { from: 10_000 + 2 * i, to: 10_000 + 2 * i }, spare: none }
-    together.change_spans("g", sensors[which], slow_mix, :strike(span))
+    together.change_spans("g", girder, sensors[which], slow_mix, :strike(span))
   }
 
   var one_at_a_time = copy together, readings = List<Reading>()
   for arrival in arrivals {
     reading = Reading { time: arrival.slot * 600, celsius: arrival.celsius }
-    one_at_a_time.record("g", sensors[which], slow_mix, reading)
+    one_at_a_time.take_reading(sensors[which], slow_mix, reading.time, reading.celsius)
     readings.push(reading)
   }
 
   // Repeats take the request over the limit.
   readings.grow_by(max_span_visits / 48, readings.last() else return)
-  together.record_all("g", sensors[which], slow_mix, readings)
+  together.record_all("g", together.timeline("g", girder), sensors[which], slow_mix, readings)
   for sensor in sensors {
     expect together.tally("g", sensor) == one_at_a_time.tally("g", sensor)
   }

@@ -37,9 +37,9 @@ pub fn parse(line: [u8]) -> Request {
   match words[..] {
     ["MIX", name, datum, max_gap, ..] =>
       :define_mix(parse_name(name), parse_mix(datum, max_gap, words[4..]))
-    ["GIRDER", name, mix, cast_at, ..] => :define_girder(parse_name(name), Girder {
+    ["GIRDER", name, mix, cast, ..] => :define_girder(parse_name(name), Girder {
       mix: parse_name(mix),
-      cast_at: parse_time(cast_at),
+      defined_cast: parse_time(cast),
       sensors: parse_sensors(words[4..]),
     })
     ["READINGS", girder, sensor, _, ..] =>

@@ -44,7 +44,7 @@ test "a girder has a mix, a time of casting and sensors" {
     Sensor { name: "air", is_required: false },
   ]
   expect parse("GIRDER g m 1970-01-01T01:01:00.9+01:00 core air?")
-    == :define_girder("g", Girder { mix: "m", cast_at: 60, sensors })
+    == :define_girder("g", Girder { mix: "m", defined_cast: 60, sensors })
 }
 
 test "a girder needs a required sensor, and can't have a name twice or too many" {

@@ -13,7 +13,7 @@ const mix = Mix {
 
 const girder = Girder {
   mix: "m",
-  cast_at: 0,
+  defined_cast: 0,
   sensors: [
     Sensor { name: "core", is_required: true },
     Sensor { name: "air", is_required: false },

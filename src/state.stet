@@ -3,7 +3,7 @@ import server/saved_state
 import server/store
 import ./girders { Girder, Standing }
 import ./histories { Histories, Reading }
-import ./maturity
+import ./maturity { Sample }
 import ./mixes { Mix, NewMix }
 import ./readiness { Conditions }
 import ./rejection { Rejection }
@@ -78,10 +78,6 @@ pub fn State.mix_of(self, girder: Girder) -> Mix {
   @mixes.get(girder.mix) else panic("a girder's mix was defined first, and is never removed")
 }
 
-pub fn State.timeline(self, name: Name, girder: Girder) -> Timeline {
-  girder.timeline(@histories.amendments_of(name))
-}
-
 // Returns a Standing for each of the girder's sensors, in the order that they were defined.
 pub fn State.standings(self, name: Name, girder: Girder) -> List<Standing> {
   proved require @girder(name) == girder
@@ -90,7 +86,7 @@ pub fn State.standings(self, name: Name, girder: Girder) -> List<Standing> {
     every i, standing in result {
       standing.sensor == girder.sensors[i]
         and standing.maturity == @recount(name, standing.sensor.name)
-        and standing.latest == @histories.counted(name, standing.sensor.name).last()
+        and standing.latest == @counted(name, standing.sensor.name).last()
     }
   }
 
@@ -147,13 +143,7 @@ pub fn State.record(edit self, name: Name, sensor: Name, batch: Batch, now: Unix
   claim @histories.has_kept_all_of(old @histories)
 
   // No span or cast time changes.
-  claim @cast_time(name) == (old self).cast_time(name)
-  claim every other: Name {
-    @histories.amendments_of(name).strikes.spans_of(other)
-        == (old @histories).amendments_of(name).strikes.spans_of(other)
-      and (other == name or @histories.has_same_amendments(old @histories, other))
-  }
-
+  claim every any_name: Name { @has_same_timeline(old self, any_name) }
   claim identical(@girders, old @girders) and identical(@mixes, old @mixes)
 
   // Good readings are accepted while there's room for them, whatever comes with them.
@@ -168,26 +158,13 @@ pub fn State.record(edit self, name: Name, sensor: Name, batch: Batch, now: Unix
   if not girder.has_sensor(sensor) { fail Rejection.no_such_sensor }
   if on_time.is_empty() { fail Rejection.in_the_future }
 
-  mix = @mix_of(girder)
-  cast_at = @timeline(name, girder).cast_at
-  before_cast = on_time.count(reading => reading.time < cast_at)
-
-  // Counting goes by the Amendments alone, so they need the cast time before anything earlier is
-  // saved.
-  if before_cast > 0 and @histories.amendments_of(name).corrected_cast is none {
-    @histories.set_cast(name, girder.cast_at)
-  }
-
-  prove if (old self).is_valid() { @is_valid() }
-  prove if (old self).is_valid() and @histories.amendments_of(name).corrected_cast is none {
-    every reading in on_time { reading.time >= girder.cast_at }
-  }
-
+  timeline = @histories.timeline(name, girder)
   prove on_time == good
-  @histories.record_all(name, sensor, mix, on_time)
+  @histories.record_all(name, timeline, sensor, @mix_of(girder), on_time)
+  proof @other_girders_stay_valid(old self, name)
   Receipt {
     maturity: @maturity(name, sensor),
-    before_cast,
+    before_cast: on_time.count(reading => reading.time < timeline.cast_at),
     out_of_range: batch.out_of_range,
     in_the_future: batch.readings.size - on_time.size,
   }
@@ -200,15 +177,13 @@ pub fn State.change_spans(
   sensor: Name,
   change: SpanChange,
 ) -> DegreeMinutes {
+  spec before = (old self).own_timeline(name)
   claim if succeeds {
-    @histories.amendments_of(name).strikes
-      .is_after((old @histories).amendments_of(name).strikes, sensor, change)
+    @own_timeline(name).strikes.is_after(before.strikes, sensor, change)
   }
 
-  claim every other: Name {
-    other == name or @histories.has_same_amendments(old @histories, other)
-  }
-
+  claim @own_timeline(name).cast_at == before.cast_at
+  claim every other: Name { other == name or @has_same_timeline(old self, other) }
   claim if succeeds and (old self).is_valid() { @is_valid() and result == @recount(name, sensor) }
 
   // Struck readings are still saved.
@@ -220,48 +195,51 @@ pub fn State.change_spans(
     fail Rejection.no_such_sensor
   }
 
-  @histories.change_spans(name, sensor, @mix_of(girder), change)
+  @histories.change_spans(name, girder, sensor, @mix_of(girder), change)
+  proof @other_girders_stay_valid(old self, name)
   @maturity(name, sensor)
 }
 
 // The girder's definition stays as it was, and so do the saved readings from before the new time.
 pub fn State.correct_cast(edit self, name: Name, time: UnixTime) {
   claim succeeds == (old @girders).has(name)
-  claim if succeeds { @cast_time(name) == time }
+  claim if succeeds { @own_timeline(name).cast_at == time }
   claim if succeeds and (old self).is_valid() { @is_valid() }
 
   // No span, saved reading or other girder's cast time changes.
-  claim every sensor: Name {
-    @histories.amendments_of(name).strikes.spans_of(sensor)
-      == (old @histories).amendments_of(name).strikes.spans_of(sensor)
-  }
-
-  claim every other: Name {
-    other == name or @histories.has_same_amendments(old @histories, other)
-  }
-
+  claim identical(@own_timeline(name).strikes, (old self).own_timeline(name).strikes)
+  claim every other: Name { other == name or @has_same_timeline(old self, other) }
   claim every key: (Name, Name) { @has_gained(old self, key.0, key.1, []) }
 
   girder = @girder(name) else fail Rejection.no_such_girder
-  @histories.correct_cast(name, girder.sensor_names(), @mix_of(girder), time)
+  @histories.correct_cast(name, girder, @mix_of(girder), time)
+  proof @other_girders_stay_valid(old self, name)
 }
 
 // ## For claims
 
-// Every girder has its mix, and every running total is what the sensor's counted readings come to
-// by that mix. Nothing is saved for a sensor that the girder doesn't have, or from before its cast
-// unless its Amendments have the time of that. A new State is valid, and `rules` has it proved that
-// every change leaves it so.
+// A new State is valid, and `rules` has it proved that every change leaves it so.
 pub spec fn State.is_valid(self) -> Bool {
-  every name: Name {
-    if @girders.row(name) is some(girder) {
-      @mixes.row(girder.mix) is some(mix)
-        and @histories.matches_recount(name, mix)
-        and @histories.has_only(name, girder.sensor_names())
-        and (@histories.amendments_of(name).corrected_cast is not none
-          or @histories.has_nothing_before(name, girder.cast_at))
-    } else {
-      @histories.has_nothing_for(name)
+  every name: Name { @is_valid_for(name) }
+}
+
+// The girder has its mix, and each of its running totals is what the sensor's counted readings come
+// to by that mix. Nothing is saved for a girder or a sensor that hasn't been defined.
+spec fn State.is_valid_for(self, name: Name) -> Bool {
+  girder = @girders.row(name) else return @histories.has_nothing_for(name)
+  @mixes.row(girder.mix) is some(mix)
+    and @histories.matches_recount(name, @own_timeline(name), mix)
+    and @histories.has_only(name, @own_timeline(name), girder.sensor_names())
+}
+
+proof fn State.other_girders_stay_valid(self, before: State, name: Name) {
+  require identical(@girders, before.girders), identical(@mixes, before.mixes)
+  require @histories.has_left_others_alone(before.histories, name)
+  claim every other: Name {
+    if other != name and before.is_valid_for(other) { @is_valid_for(other) }
+  } by {
+    if @own_mix(other) is some(mix) {
+      @histories.other_girders_still_match(before.histories, name, other, @own_timeline(other), mix)
     }
   }
 }
@@ -274,24 +252,33 @@ pub spec fn State.own_mix(self, name: Name) -> Mix? {
   @mixes.row(girder.mix)
 }
 
-// The time in the girder's latest CAST, or else in its definition.
-pub spec fn State.cast_time(self, name: Name) -> UnixTime {
-  girder = @girders.row(name) else return 0
-  @histories.amendments_of(name).corrected_cast else girder.cast_at
+// The girder's spans, and the time in its latest CAST, or else in its definition.
+pub spec fn State.own_timeline(self, name: Name) -> Timeline {
+  amendments = @histories.amendments_of(name)
+  defined_cast = @girders.row(name)?.defined_cast else 0  // An unknown girder has no readings.
+  Timeline { cast_at: amendments.corrected_cast else defined_cast, strikes: amendments.strikes }
+}
+
+spec fn State.has_same_timeline(self, before: State, name: Name) -> Bool {
+  identical(@own_timeline(name), before.own_timeline(name))
+}
+
+// The samples that count for the sensor, by its own girder's timeline.
+pub spec fn State.counted(self, name: Name, sensor: Name) -> [Sample] {
+  @histories.counted(name, @own_timeline(name), sensor)
 }
 
 // Whoever's reading it is, and whether the girder has had a CAST or not.
 pub proof fn nothing_counts_from_before_the_cast(state: State, name: Name, sensor: Name) {
-  require state.is_valid()
-  claim every sample in state.histories.counted(name, sensor) {
-    sample.time >= state.cast_time(name)
+  claim every sample in state.counted(name, sensor) {
+    sample.time >= state.own_timeline(name).cast_at
   }
 }
 
 // A sensor's whole degree-minutes, worked out from its counted readings by its own girder's mix.
 pub spec fn State.recount(self, name: Name, sensor: Name) -> Int {
   mix = @own_mix(name) else return 0
-  maturity.total_earned(mix, @histories.counted(name, sensor)) / 1200
+  maturity.total_earned(mix, @counted(name, sensor)) / 1200
 }
 
 // Whether the girder's own counted readings meet the conditions by its own mix, at every required
@@ -301,7 +288,7 @@ pub spec fn State.justifies(self, name: Name, conditions: Conditions, now: UnixT
   mix = @own_mix(name) else return false
   every sensor in girder.sensors {
     if sensor.is_required {
-      readiness.justifies(@histories.counted(name, sensor.name), conditions, mix, now)
+      readiness.justifies(@counted(name, sensor.name), conditions, mix, now)
     }
   }
 }
@@ -377,7 +364,7 @@ pub proof fn repeats_and_order_leave_the_total_alone(
 ) {
   require one.is_valid(), another.is_valid(), one.has_the_mix_cast_and_spans_of(another, name)
   require every time: UnixTime {
-    if one.histories.source(name, sensor, time) is some(source) {
+    if one.own_timeline(name).source(sensor, time) is some(source) {
       first.get(source) is some(sent)
         and second.get(source) is some(sent_again)
         and one.has_gained(start, name, source, sent)
@@ -389,7 +376,13 @@ pub proof fn repeats_and_order_leave_the_total_alone(
 
   claim one.maturity(name, sensor) == another.maturity(name, sensor)
 
-  one.histories.same_rows_give_same_history(another.histories, name, sensor)
+  one.histories.same_rows_give_same_history(
+    another.histories,
+    name,
+    one.own_timeline(name),
+    another.own_timeline(name),
+    sensor,
+  )
 }
 
 // Whatever readings are struck or from before the cast, and however the spans and the cast time
@@ -404,8 +397,8 @@ pub proof fn uncounted_readings_make_no_difference(
   require one.is_valid(), another.is_valid(), one.has_the_mix_cast_and_spans_of(another, name)
   require every sensor: Name {
     every time: UnixTime {
-      time < one.cast_time(name)
-        or one.histories.amendments_of(name).strikes.status(sensor, time) is :struck(_)
+      time < one.own_timeline(name).cast_at
+        or one.own_timeline(name).strikes.status(sensor, time) is :struck(_)
         or one.histories.saved_at(name, sensor, time)
           == another.histories.saved_at(name, sensor, time)
     }
@@ -414,10 +407,14 @@ pub proof fn uncounted_readings_make_no_difference(
   claim every sensor: Name { one.maturity(name, sensor) == another.maturity(name, sensor) }
   claim one.justifies(name, conditions, now) == another.justifies(name, conditions, now)
 
-  prove every sensor: Name {
-    one.histories.counted(name, sensor) == another.histories.counted(name, sensor)
-  } by {
-    one.histories.same_rows_give_same_history(another.histories, name, sensor)
+  prove every sensor: Name { one.counted(name, sensor) == another.counted(name, sensor) } by {
+    one.histories.same_rows_give_same_history(
+      another.histories,
+      name,
+      one.own_timeline(name),
+      another.own_timeline(name),
+      sensor,
+    )
   }
 }
 
@@ -431,28 +428,25 @@ pub proof fn restoring_everything_undoes_every_strike(
   mix: Mix,
 ) {
   spec all_time = Period { from: 0, to: strikes.onward }
-  spec since_cast =
-    state.histories.saved(name, sensor).filter(sample => sample.time >= state.cast_time(name))
+  spec since_cast = state.histories.saved(name, sensor)
+    .filter(sample => sample.time >= state.own_timeline(name).cast_at)
 
   require state.is_valid(), state.own_mix(name) == mix
-  require state.histories.amendments_of(name).strikes.is_after(before, sensor, :restore(all_time))
+  require state.own_timeline(name).strikes.is_after(before, sensor, :restore(all_time))
 
   claim state.maturity(name, sensor) == maturity.total_earned(mix, since_cast) / 1200
 
-  maturity.histories_with_the_same_samples_are_equal(
-    state.histories.counted(name, sensor),
-    since_cast,
-  )
+  maturity.histories_with_the_same_samples_are_equal(state.counted(name, sensor), since_cast)
 }
 
 spec fn State.has_the_mix_cast_and_spans_of(self, other: State, name: Name) -> Bool {
   @girders.row(name) == other.girders.row(name)
     and @own_mix(name) == other.own_mix(name)
-    and @cast_time(name) == other.cast_time(name)
+    and @own_timeline(name).cast_at == other.own_timeline(name).cast_at
     and every sensor: Name {
       every time: UnixTime {
-        @histories.amendments_of(name).strikes.status(sensor, time)
-          == other.histories.amendments_of(name).strikes.status(sensor, time)
+        @own_timeline(name).strikes.status(sensor, time)
+          == other.own_timeline(name).strikes.status(sensor, time)
       }
     }
 }

@@ -5,7 +5,7 @@ const mix = Mix { datum: 0, max_gap: 30, curve: [Point { maturity: 0, strength: 
 
 const girder = Girder {
   mix: "m",
-  cast_at: 60,
+  defined_cast: 60,
   sensors: [Sensor { name: "core", is_required: true }],
 }
 
@@ -33,7 +33,7 @@ test "a mix can be added, but not changed or removed" {
 
 test "a girder can be added, but not changed or removed" {
   expect is_allowed(state => state.girders.put("other", girder))
-  expect not is_allowed(state => state.girders.put("g", Girder { ..girder, cast_at: 0 }))
+  expect not is_allowed(state => state.girders.put("g", Girder { ..girder, defined_cast: 0 }))
   expect not is_allowed(state => state.girders.remove("g"))
 }
 
@@ -44,7 +44,7 @@ test "a mix or a girder can't be defined again with any part of it different" {
   }
 
   state.define_mix("m2", mix)
-  for other in [Girder { ..girder, mix: "m2" }, Girder { ..girder, cast_at: 61 }] {
+  for other in [Girder { ..girder, mix: "m2" }, Girder { ..girder, defined_cast: 61 }] {
     expect state.define_girder("g", other) fails :name_taken
   }
 }
@@ -64,7 +64,7 @@ test "a reading counts from the second of the cast, and up to a minute ahead of 
 
 test "a reading that's both ahead of the clock and before the cast is counted as in the future" {
   var state = with_girder()
-  state.define_girder("later", Girder { ..girder, cast_at: 1000 })
+  state.define_girder("later", Girder { ..girder, defined_cast: 1000 })
   expect state.record("later", "core", batch_at([60, 61]), now: 0)
     == Receipt { maturity: 0, before_cast: 1, out_of_range: 0, in_the_future: 1 }
 }

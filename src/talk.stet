@@ -109,7 +109,7 @@ fn respond(
       and last saved_state.Database<State>.state(_) returned state
       and state.girder(name) is some(girder)
       and state.own_mix(name) == mix
-      and caveats == girder.caveats(state.timeline(name, girder))
+      and caveats == girder.caveats(state.own_timeline(name))
       and standings.size == girder.sensors.size
       and if state.is_valid() {
         every i, standing in standings {
@@ -163,7 +163,7 @@ fn respond(
     :status(name) => {
       state = database.state()
       girder = state.girder(name) else fail Rejection.no_such_girder
-      caveats = girder.caveats(state.timeline(name, girder))
+      caveats = girder.caveats(state.histories.timeline(name, girder))
       messages.status(state.mix_of(girder), state.standings(name, girder), caveats)
     }
     :wait(id, call) => {

@@ -128,7 +128,7 @@ fn complete(state: Frozen<State>, call: Call, now: UnixTime) -> Completion? {
 
 fn completion_memory(state: Frozen<State>, name: Name) -> Int {
   girder = state.girder(name) else panic("a girder is never removed")
-  timeline = state.timeline(name, girder)
+  timeline = state.histories.timeline(name, girder)
   memory_per_sample * store.read_state(state, saved => girder.sensors.sum(sensor => {
     periods = timeline.listed_periods(girder.required_names(), sensor.name)
     saved.histories.sample_count(name, sensor.name, periods)
@@ -137,7 +137,8 @@ fn completion_memory(state: Frozen<State>, name: Name) -> Int {
 
 // Fetches the readings that a completion lists.
 fn fetch_records(state: Frozen<State>, name: Name, girder: Girder) -> Records {
-  claim if succeeds { identical(result.timeline, state.timeline(name, girder)) }
+  proved require state.girder(name) == girder
+  claim if succeeds { identical(result.timeline, state.own_timeline(name)) }
 
   claim if succeeds {
     every sensor: Name {
@@ -149,11 +150,11 @@ fn fetch_records(state: Frozen<State>, name: Name, girder: Girder) -> Records {
 
   claim if succeeds {
     every sensor in girder.required_names() {
-      result.counted(sensor) == state.histories.counted(name, sensor)
+      result.counted(sensor) == state.counted(name, sensor)
     }
   }
 
-  timeline = state.timeline(name, girder)
+  timeline = state.histories.timeline(name, girder)
   required = girder.required_names()
   var records = Records { timeline, saved: Map() }
   needed = timeline.strikes.with_spares(girder.sensor_names())
@@ -167,9 +168,7 @@ fn fetch_records(state: Frozen<State>, name: Name, girder: Girder) -> Records {
     records.saved.put(sensor, fetch_history(state, name, timeline, required, sensor))
   }
 
-  prove every sensor in required {
-    records.counted(sensor) == state.histories.counted(name, sensor)
-  } by {
+  prove every sensor in required { records.counted(sensor) == state.counted(name, sensor) } by {
     state.histories.records_count_the_same(records, name, required, sensor)
   }
 
@@ -183,7 +182,9 @@ fn fetch_history(
   required: [Name],
   sensor: Name,
 ) -> History {
-  claim if succeeds { state.histories.is_listed(result, girder, required, sensor) }
+  claim if succeeds {
+    state.histories.is_listed(result, girder, timeline, required, sensor)
+  }
 
   periods = timeline.listed_periods(required, sensor)
   store.read_state(state, saved => saved.histories.history(girder, sensor, periods))
@@ -230,28 +231,25 @@ fn send_completion(edit connection: listener.Connection, id: Name, completion: C
   connection.send(messages.ready(id, completion))
 }
 
-// Whether the completion has this girder's mix and cast time, the counted readings and the total of
-// each of its required sensors, and the spans and the struck readings of each that has any.
+// Whether the completion has this girder's mix and timeline, the counted readings and the total of
+// each of its required sensors, and the struck readings of each sensor that has a span.
 spec fn is_evidence_for(completion: Completion, name: Name, state: State, now: UnixTime) -> Bool {
   girder = state.girder(name) else return false
   required = girder.required_sensors()
-  timeline = state.timeline(name, girder)
+  timeline = state.own_timeline(name)
   state.own_mix(name) == completion.mix
     and completion.at == now
     and completion.caveats == girder.caveats(timeline)
-    and completion.records.timeline.cast_at == timeline.cast_at
+    and identical(completion.records.timeline, timeline)
     and completion.standings.size == required.size
     and (every i, standing in completion.standings {
       standing.sensor == required[i]
-        and completion.records.counted(required[i].name)
-          == state.histories.counted(name, required[i].name)
+        and completion.records.counted(required[i].name) == state.counted(name, required[i].name)
         and standing.maturity == state.recount(name, required[i].name)
     })
     and every sensor in girder.sensors {
       if timeline.strikes.spans_of(sensor.name).size > 0 {
         completion.caveats.struck_sensors.has(sensor.name)
-          and completion.records.timeline.strikes.spans_of(sensor.name)
-            == timeline.strikes.spans_of(sensor.name)
           and state.histories.is_listed_in(
             completion.records,
             name,

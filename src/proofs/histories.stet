@@ -55,11 +55,12 @@ proof fn Histories.only_one_second_changed(
   self,
   before: Histories,
   girder: Name,
+  timeline: Timeline,
   sensor: Name,
   time: UnixTime,
 ) {
   require @samples.differs_only_at(before.samples, (girder, sensor, time))
-  require identical(@amendments, before.amendments), @saved_at(girder, sensor, time) is not none
+  require @saved_at(girder, sensor, time) is not none
 
   spec known = before.saved_at(girder, sensor, time)
 
@@ -69,20 +70,18 @@ proof fn Histories.only_one_second_changed(
     @divides_at(:saved, girder, sensor, time)
   }
 
-  claim every other: (Name, Name) {
-    if other != (girder, sensor) { @saved(other.0, other.1) == before.saved(other.0, other.1) }
+  claim every other: Name {
+    if other != sensor { @saved(girder, other) == before.saved(girder, other) }
   } by {
-    @same_rows_give_same_samples(before, :saved, other.0, other.1, 0, end_of_time)
+    @same_rows_give_same_samples(before, :saved, girder, other, 0, end_of_time)
   }
 
-  claim every other: (Name, Name) {
-    if other.0 != girder
-        or @source(girder, other.1, time) != sensor
-        or @saved_at(girder, sensor, time) == known {
-      @counted(other.0, other.1) == before.counted(other.0, other.1)
+  claim every other: Name {
+    if timeline.source(other, time) != sensor or @saved_at(girder, sensor, time) == known {
+      @counted(girder, timeline, other) == before.counted(girder, timeline, other)
     }
   } by {
-    @same_rows_give_same_samples(before, :counted, other.0, other.1, 0, end_of_time)
+    @same_rows_give_same_samples(before, :counted(timeline), girder, other, 0, end_of_time)
   }
 }
 
@@ -91,22 +90,22 @@ proof fn Histories.tallies_are_one_second_behind(
   self,
   before: Histories,
   girder: Name,
+  timeline: Timeline,
   sensor: Name,
   mix: Mix,
   time: UnixTime,
 ) {
   require @samples.differs_only_at(before.samples, (girder, sensor, time))
-  require identical(@amendments, before.amendments)
 
   spec known = before.saved_at(girder, sensor, time)
   claim every name: Name {
-    if @source(girder, name, time) == sensor
-        and @tally(girder, name).sums_up(mix, before.counted(girder, name)) {
-      @counted_instead(girder, name, mix, time, known)
+    if timeline.source(name, time) == sensor
+        and @tally(girder, name).sums_up(mix, before.counted(girder, timeline, name)) {
+      @counted_instead(girder, timeline, name, mix, time, known)
     }
   } by {
-    @same_around(before, :counted, girder, name, time)
-    before.divides_at(:counted, girder, name, time)
+    @same_around(before, :counted(timeline), girder, name, time)
+    before.divides_at(:counted(timeline), girder, name, time)
   }
 }
 
@@ -179,25 +178,31 @@ proof fn Histories.skips_empty_time(
 }
 
 // While a sensor has one source, what it counts is what that one saved.
-proof fn Histories.counts_one_source(self, girder: Name, sensor: Name, period: Period) {
-  spec source = @source(girder, sensor, period.from)
-  spec earlier = @between(:counted, girder, sensor, 0, period.from)
+proof fn Histories.counts_one_source(
+  self,
+  girder: Name,
+  timeline: Timeline,
+  sensor: Name,
+  period: Period,
+) {
+  spec source = timeline.source(sensor, period.from)
+  spec earlier = @between(:counted(timeline), girder, sensor, 0, period.from)
 
   require every time: UnixTime {
-    if period.has(time) { @source(girder, sensor, time) == source }
+    if period.has(time) { timeline.source(sensor, time) == source }
   }
 
-  claim @between(:counted, girder, sensor, 0, period.to + 1)
+  claim @between(:counted(timeline), girder, sensor, 0, period.to + 1)
     == if source is some(name) {
       earlier + @between(:saved, girder, name, period.from, period.to + 1)
     } else {
       earlier
     }
 
-  @periods_join(:counted, girder, sensor, 0, period.from, period.to + 1)
+  @periods_join(:counted(timeline), girder, sensor, 0, period.from, period.to + 1)
   if source is some(name) {
     maturity.histories_with_the_same_samples_are_equal(
-      @between(:counted, girder, sensor, period.from, period.to + 1),
+      @between(:counted(timeline), girder, sensor, period.from, period.to + 1),
       @between(:saved, girder, name, period.from, period.to + 1),
     )
   }
@@ -207,18 +212,24 @@ pub proof fn Histories.same_rows_give_same_history(
   self,
   other: Histories,
   girder: Name,
+  timeline: Timeline,
+  other_timeline: Timeline,
   sensor: Name,
 ) {
   require every time: UnixTime {
-    @counted_at(girder, sensor, time) == other.counted_at(girder, sensor, time)
+    @counted_at(girder, timeline, sensor, time)
+      == other.counted_at(girder, other_timeline, sensor, time)
   }
 
-  claim @counted(girder, sensor) == other.counted(girder, sensor)
+  claim @counted(girder, timeline, sensor) == other.counted(girder, other_timeline, sensor)
 
-  @same_rows_give_same_samples(other, :counted, girder, sensor, 0, end_of_time)
+  maturity.histories_with_the_same_samples_are_equal(
+    @counted(girder, timeline, sensor),
+    other.counted(girder, other_timeline, sensor),
+  )
 }
 
-// A girder's spans and listed samples give a required sensor the same counted ones.
+// The listed samples give a required sensor the same counted ones as the saved samples do.
 pub proof fn Histories.records_count_the_same(
   self,
   records: Records,
@@ -228,37 +239,55 @@ pub proof fn Histories.records_count_the_same(
 ) {
   require required.has(sensor)
   require every time: UnixTime {
-    records.timeline.source(sensor, time) == @source(girder, sensor, time)
-      and if @source(girder, sensor, time) is some(source) {
-        @is_listed_in(records, girder, required, source)
-      }
+    if records.timeline.source(sensor, time) is some(source) {
+      @is_listed_in(records, girder, required, source)
+    }
   }
 
-  claim records.counted(sensor) == @counted(girder, sensor)
+  claim records.counted(sensor) == @counted(girder, records.timeline, sensor)
 
   maturity.histories_with_the_same_samples_are_equal(
     records.counted(sensor),
-    @counted(girder, sensor),
+    @counted(girder, records.timeline, sensor),
   )
 }
 
-// A change to a girder's Amendments leaves alone each history whose seconds all count as they did.
-proof fn Histories.only_strikes_changed(self, before: Histories, girder: Name) {
-  require identical(@samples, before.samples),
-    @amendments.differs_only_at(before.amendments, girder)
-
-  claim every key: (Name, Name) { @saved(key.0, key.1) == before.saved(key.0, key.1) } by {
-    @same_rows_give_same_samples(before, :saved, key.0, key.1, 0, end_of_time)
-  }
-
-  claim every key: (Name, Name) {
-    if key.0 != girder
-        or (every time: UnixTime {
-          @counted_at(girder, key.1, time) == before.counted_at(girder, key.1, time)
-        }) {
-      @counted(key.0, key.1) == before.counted(key.0, key.1)
+// A new timeline leaves alone each history whose seconds all count as they did.
+proof fn Histories.only_the_timeline_changed(
+  self,
+  girder: Name,
+  before: Timeline,
+  after: Timeline,
+) {
+  claim every sensor: Name {
+    if (every time: UnixTime {
+      @counted_at(girder, after, sensor, time) == @counted_at(girder, before, sensor, time)
+    }) {
+      @counted(girder, after, sensor) == @counted(girder, before, sensor)
     }
   } by {
-    @same_rows_give_same_samples(before, :counted, key.0, key.1, 0, end_of_time)
+    @same_rows_give_same_history(self, girder, after, before, sensor)
+  }
+}
+
+// A girder's tallies stay right while another girder changes.
+pub proof fn Histories.other_girders_still_match(
+  self,
+  before: Histories,
+  changed: Name,
+  girder: Name,
+  timeline: Timeline,
+  mix: Mix,
+) {
+  require @has_left_others_alone(before, changed), girder != changed
+  require before.matches_recount(girder, timeline, mix)
+  claim @matches_recount(girder, timeline, mix)
+
+  prove every sensor: Name {
+    @saved(girder, sensor) == before.saved(girder, sensor)
+      and @counted(girder, timeline, sensor) == before.counted(girder, timeline, sensor)
+  } by {
+    @same_rows_give_same_samples(before, :saved, girder, sensor, 0, end_of_time)
+    @same_rows_give_same_samples(before, :counted(timeline), girder, sensor, 0, end_of_time)
   }
 }
