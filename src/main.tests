@@ -38,10 +38,14 @@ fn set_clock(time_of_day: Str) {
   move_clock((time.parse(at(time_of_day)) else panic("that isn't a time")) - Clock.now())
 }
 
-// Sends a request on the named connection, which stays open, and returns the lines that follow.
+// Sends a request on the named connection, which stays open, and returns the lines that follow. Any
+// word such as "06:30" is sent as that time of day.
 fn send(connection: Str, request: Str) -> Text {
-  write_bytes(connection, "{request}\n", 1s).bytes().utf8_lossy().trim_end()
+  words = request.split(' ').map(word => if is_time_of_day(word) { at(word) } else { Text(word) })
+  write_bytes(connection, "{words.join(" ")}\n", 1s).bytes().utf8_lossy().trim_end()
 }
+
+fn is_time_of_day(word: Str) -> Bool { word.size == 5 and time.parse(at(word)) is not none }
 
 fn receive(connection: Str) -> Text {
   write_bytes(connection, "", 1s).bytes().utf8_lossy().trim_end()
@@ -54,20 +58,14 @@ const mix = "MIX fast 0 30 0:0 24000:40"
 fn with_girder(scenario: fn()) {
   with_server(() => {
     expect send("plant", mix) == "OK"
-    expect send("plant", "GIRDER g fast {at("06:00")} core edge air?") == "OK"
+    expect send("plant", "GIRDER g fast 06:00 core edge air?") == "OK"
     scenario()
   })
 }
 
-// Makes a request from pairs such as "06:30=60".
-fn readings(sensor: Str, pairs: Str, girder: Str = "g") -> Text {
-  words = pairs.words().map(pair => "{at(pair[..5])} {pair[6..]}")
-  "READINGS {girder} {sensor} {words.join(" ")}"
-}
-
 // Sends readings, and returns the sensor's total.
 fn record(sensor: Str, pairs: Str, connection: Str = "plant", girder: Str = "g") -> Int {
-  reply = send(connection, readings(sensor, pairs, girder))
+  reply = send(connection, "READINGS {girder} {sensor} {pairs}")
   reply.trim_prefix("OK maturity=").trim_suffix(" before_cast=0").to_int() else panic("{reply}")
 }
 
@@ -84,7 +82,7 @@ test "a mix survives a power failure, and can be repeated but not changed" {
 
 test "a girder needs its mix, and can be repeated but not changed" {
   with_server(() => {
-    girder = "GIRDER g fast 2027-01-09T06:00:00Z core edge"
+    girder = "GIRDER g fast 06:00 core edge"
     expect send("plant", girder) == "ERR no_such_mix"
     for request in [mix, girder[..], girder[..]] { expect send("plant", request) == "OK" }
     expect send("plant", "{girder}?") == "ERR name_taken"
@@ -167,19 +165,19 @@ test "a token may be a phrase, and all of it is needed" {
 test "a supervisor can't write" {
   with_girder(() => {
     expect send("ann", "MIX other 0 30 1:1") == "ERR forbidden"
-    expect send("ann", "GIRDER h fast {at("06:00")} core") == "ERR forbidden"
-    expect send("ann", readings("core", "06:00=60 06:10=60")) == "ERR forbidden"
-    expect record("core", "06:00=60") == 0
+    expect send("ann", "GIRDER h fast 06:00 core") == "ERR forbidden"
+    expect send("ann", "READINGS g core 06:00 60 06:10 60") == "ERR forbidden"
+    expect record("core", "06:00 60") == 0
   })
 }
 
 test "a supervisor is told of a malformed write first, and of an unknown girder never" {
   with_core("08:00", () => {
-    expect correct("STRIKE g core 08:00 07:59", "ann") == "ERR bad_span"
-    expect correct("STRIKE g core 08:00 08:00 core", "ann") == "ERR bad_spare"
+    expect send("ann", "STRIKE g core 08:00 07:59") == "ERR bad_span"
+    expect send("ann", "STRIKE g core 08:00 08:00 core") == "ERR bad_spare"
     expect send("ann", "CAST g noon") == "ERR bad_time"
-    expect correct("STRIKE nowhere core 08:00 08:00", "ann") == "ERR forbidden"
-    expect correct("CAST nowhere 08:00", "ann") == "ERR forbidden"
+    expect send("ann", "STRIKE nowhere core 08:00 08:00") == "ERR forbidden"
+    expect send("ann", "CAST nowhere 08:00") == "ERR forbidden"
     expect send("ann", "STATUS g") == "OK strength=0.00 weakest=core maturity=core:0"
   })
 }
@@ -188,42 +186,42 @@ test "a supervisor is told of a malformed write first, and of an unknown girder 
 
 test "late readings fill a gap or lower the total, and repeats change nothing" {
   with_girder(() => {
-    expect record("core", "07:00=60 06:00=60") == 0
-    expect record("core", "06:30=60") == 3600
-    expect record("core", "06:30=60 06:00=60") == 3600
-    expect record("core", "06:10=20") == 3000
-    expect record("core", "06:10=90") == 3000
+    expect record("core", "07:00 60 06:00 60") == 0
+    expect record("core", "06:30 60") == 3600
+    expect record("core", "06:30 60 06:00 60") == 3600
+    expect record("core", "06:10 20") == 3000
+    expect record("core", "06:10 90") == 3000
   })
 }
 
 test "readings from before the cast aren't counted" {
   with_girder(() => {
-    expect send("plant", readings("core", "05:50=60 06:00=60 06:10=60"))
+    expect send("plant", "READINGS g core 05:50 60 06:00 60 06:10 60")
       == "OK maturity=600 before_cast=1"
   })
 }
 
 test "a reading from over a minute ahead is left out" {
   with_girder(() => {
-    expect send("plant", readings("core", "07:50=60 08:02=60"))
+    expect send("plant", "READINGS g core 07:50 60 08:02 60")
       == "OK maturity=0 before_cast=0 out_of_range=0 in_the_future=1"
-    expect record("core", "08:00=60 08:01=60") == 660
+    expect record("core", "08:00 60 08:01 60") == 660
   })
 }
 
 test "readings need a girder and one of its sensors" {
   with_girder(() => {
-    expect send("plant", "READINGS h core {at("07:00")} 60") == "ERR no_such_girder"
-    expect send("plant", readings("top", "07:00=60")) == "ERR no_such_sensor"
+    expect send("plant", "READINGS h core 07:00 60") == "ERR no_such_girder"
+    expect send("plant", "READINGS g top 07:00 60") == "ERR no_such_sensor"
   })
 }
 
 test "loggers that send one sensor's readings at once get the same total in any order" {
   with_girder(() => {
     for i in 0..3 { log_in_as_plant("logger-{i}") }
-    batches = ["06:00=20 06:40=60", "06:20=50 06:40=60", "06:20=40 07:00=60"]
+    batches = ["06:00 20 06:40 60", "06:20 50 06:40 60", "06:20 40 07:00 60"]
     _ = simulate(only: [], () => tasks.map_index(3, i => record("core", batches[i], "logger-{i}")))
-    expect record("core", "06:00=20") == 600 + 1000 + 1200
+    expect record("core", "06:00 20") == 600 + 1000 + 1200
   })
 }
 
@@ -231,23 +229,23 @@ test "loggers that send one sensor's readings at once get the same total in any 
 // full disk or a failed sync, at each write and sync in turn.
 test "whatever fails, confirmed readings are kept, and sending them again is safe" {
   with_girder(() => {
-    expect record("core", "06:00=60") == 0
-    reply = simulate(() => send("plant", readings("core", "06:10=60 06:20=60")))
+    expect record("core", "06:00 60") == 0
+    reply = simulate(() => send("plant", "READINGS g core 06:10 60 06:20 60"))
 
     log_in_as_plant("again")
-    total = record("core", "06:00=60", "again")
+    total = record("core", "06:00 60", "again")
     expect total == 1200 or (total == 0 and not reply.starts_with("OK"))
-    expect record("core", "06:10=60 06:20=60", "again") == 1200
+    expect record("core", "06:10 60 06:20 60", "again") == 1200
   })
 }
 
 test "the weakest required sensor decides the strength" {
   with_girder(() => {
-    expect record("core", "06:00=60 06:30=60") == 1800
+    expect record("core", "06:00 60 06:30 60") == 1800
     expect send("ann", "STATUS g")
       == "OK strength=0.00 weakest=edge maturity=core:1800,edge:0,air:0"
 
-    expect record("edge", "06:00=50 06:30=50 07:00=50") == 3000
+    expect record("edge", "06:00 50 06:30 50 07:00 50") == 3000
     expect send("ann", "STATUS g")
       == "OK strength=3.00 weakest=core maturity=core:1800,edge:3000,air:0"
     expect send("ann", "STATUS h") == "ERR no_such_girder"
@@ -264,13 +262,13 @@ fn completed(lines: Str) -> List<Text> {
 test "a call waits for the weakest sensor, and completes once, with its readings" {
   with_girder(() => {
     expect completed(send("ann", "WAIT lift g strength>=3")) == []
-    _ = record("core", "06:00=60 06:30=70 06:30=80")
-    _ = record("edge", "06:00=60 06:40=60")
-    _ = record("air", "06:00=5")
+    _ = record("core", "06:00 60 06:30 70 06:30 80")
+    _ = record("edge", "06:00 60 06:40 60")
+    _ = record("air", "06:00 5")
     expect completed(receive("ann")) == []
 
     set_clock("08:05")
-    _ = record("edge", "06:20=60")
+    _ = record("edge", "06:20 60")
     expect receive("ann") == """
       SENSOR lift core strength=3.25 maturity=1950
       READING lift core {at("06:00")} 60.0
@@ -283,7 +281,7 @@ test "a call waits for the weakest sensor, and completes once, with its readings
       READY lift {at("08:05")} strength=3.25 weakest=core
       """
 
-    _ = record("edge", "07:00=60")
+    _ = record("edge", "07:00 60")
     expect receive("ann") == ""
     expect send("ann", "CANCEL lift") == "ERR no_such_call"
   })
@@ -291,12 +289,12 @@ test "a call waits for the weakest sensor, and completes once, with its readings
 
 test "a call to uncover needs the girder to be strong and cool at the same time" {
   with_girder(() => {
-    for sensor in ["core", "edge"] { _ = record(sensor, "07:20=20 07:30=20") }
+    for sensor in ["core", "edge"] { _ = record(sensor, "07:20 20 07:30 20") }
     expect completed(send("ann", "WAIT uncover g strength>=1 temperature<=30")) == []
-    for sensor in ["core", "edge"] { _ = record(sensor, "07:50=60") }
-    _ = record("core", "08:00=30")
+    for sensor in ["core", "edge"] { _ = record(sensor, "07:50 60") }
+    _ = record("core", "08:00 30")
     expect completed(receive("ann")) == []
-    _ = record("edge", "08:00=30")
+    _ = record("edge", "08:00 30")
     expect completed(receive("ann")) == ["uncover"]
   })
 }
@@ -307,7 +305,7 @@ test "a canceled call doesn't complete, and the others on its connection do" {
     expect send("ann", "WAIT a g strength>=2") == "ERR name_taken"
     expect send("bob", "CANCEL b") == "ERR no_such_call"
     expect send("ann", "CANCEL a") == "OK"
-    for sensor in ["core", "edge"] { _ = record(sensor, "06:00=60 06:10=60") }
+    for sensor in ["core", "edge"] { _ = record(sensor, "06:00 60 06:10 60") }
     expect completed(receive("ann")) == ["b"]
   })
 }
@@ -323,7 +321,7 @@ test "a call outlasts a quiet night, and can be opened again after a restart" {
   with_girder(() => {
     _ = send("ann", "WAIT lift g strength>=1")
     wait(12h)
-    for sensor in ["core", "edge"] { _ = record(sensor, "06:00=60 06:10=60") }
+    for sensor in ["core", "edge"] { _ = record(sensor, "06:00 60 06:10 60") }
     expect completed(receive("ann")) == ["lift"]
 
     _ = send("ann", "WAIT ship g strength>=40")
@@ -349,8 +347,8 @@ test "a client that's slow to read holds nobody up, and gets the readings that w
   with_girder(() => {
     record_two_hours_of_core()
     _ = send("ann", "WAIT lift g strength>=1")
-    expect record("edge", "06:00=60 06:10=60") == 600
-    expect record("edge", "06:05=0") == 300
+    expect record("edge", "06:00 60 06:10 60") == 600
+    expect record("edge", "06:05 0") == 300
     expect completed(send("bob", "WAIT lift g strength>=1")) == []
 
     lines = receive("ann").lines().map(line => Text(line))
@@ -367,8 +365,8 @@ test "a call that's met while another's readings are being sent completes right 
       _ = send("ann", request)
     }
 
-    expect record("edge", "06:00=60 06:10=60") == 600
-    expect record("edge", "06:20=60") == 1200
+    expect record("edge", "06:00 60 06:10 60") == 600
+    expect record("edge", "06:20 60") == 1200
     expect completed(receive("ann")) == ["lift", "ship"]
   })
 }
@@ -376,8 +374,8 @@ test "a call that's met while another's readings are being sent completes right 
 test "calls that are opened as the last readings arrive each complete once" {
   with_girder(() => {
     requests = [
-      readings("core", "06:00=60 06:10=60"),
-      readings("edge", "06:00=60 06:10=60"),
+      "READINGS g core 06:00 60 06:10 60",
+      "READINGS g edge 06:00 60 06:10 60",
       "WAIT lift g strength>=1",
       "WAIT lift g strength>=1",
     ]
@@ -396,19 +394,19 @@ test "calls that are opened as the last readings arrive each complete once" {
 fn with_core(cast_at: Str, scenario: fn()) {
   with_server(() => {
     expect send("plant", "MIX m 0 30 0:0 3000:20 9000:40") == "OK"
-    expect send("plant", "GIRDER g m {at(cast_at)} core") == "OK"
+    expect send("plant", "GIRDER g m {cast_at} core") == "OK"
     scenario()
   })
 }
 
 test "a hot reading holds up a call to uncover, though a bad one came with it" {
   (pairs, reply) = each(
-    ("07:59=70 08:00=-127", "OK maturity=5250 before_cast=0 out_of_range=1 in_the_future=0"),
-    ("18:00=70 08:00=70", "OK maturity=5300 before_cast=0 out_of_range=0 in_the_future=1"),
+    ("07:59 70 08:00 -127", "OK maturity=5250 before_cast=0 out_of_range=1 in_the_future=0"),
+    ("18:00 70 08:00 70", "OK maturity=5300 before_cast=0 out_of_range=0 in_the_future=1"),
   )
   with_core("06:30", () => {
-    expect record("core", "06:30=70 07:00=70 07:30=50 07:40=30") == 4300
-    for _ in 0..2 { expect send("plant", readings("core", pairs)) == reply }
+    expect record("core", "06:30 70 07:00 70 07:30 50 07:40 30") == 4300
+    for _ in 0..2 { expect send("plant", "READINGS g core {pairs}") == reply }
     expect send("plant", "WAIT uncover g strength>=20 temperature<=35")
       == "OK\nFORECAST uncover unknown sensor=core why=not_cooling"
   })
@@ -416,8 +414,8 @@ test "a hot reading holds up a call to uncover, though a bad one came with it" {
 
 test "a reading that's left out is counted once, and isn't saved" {
   with_core("07:30", () => {
-    pairs = "07:20=20 07:20=-127 07:30=-50 07:40=120 07:45=120.1 07:48=-50.1 07:50=60"
-    expect send("plant", readings("core", "{pairs} 18:00=999 18:00=20"))
+    pairs = "07:20 20 07:20 -127 07:30 -50 07:40 120 07:45 120.1 07:48 -50.1 07:50 60"
+    expect send("plant", "READINGS g core {pairs} 18:00 999 18:00 20")
       == "OK maturity=1250 before_cast=1 out_of_range=4 in_the_future=1"
     expect send("plant", "WAIT c g strength>=8") == """
       OK
@@ -432,19 +430,19 @@ test "a reading that's left out is counted once, and isn't saved" {
 
 test "a request is rejected whole if it's malformed, or if all of its readings are bad" {
   with_core("07:30", () => {
-    expect record("core", "07:30=-50 07:40=120 07:50=60") == 1250
-    expect send("plant", readings("core", "18:00=20")) == "ERR in_the_future"
+    expect record("core", "07:30 -50 07:40 120 07:50 60") == 1250
+    expect send("plant", "READINGS g core 18:00 20") == "ERR in_the_future"
     for pairs in [
-      "08:00=-127",
-      "18:00=20 08:00=-127",
-      "07:55=60 08:00=20.25",
-      "07:55=60 08:00=warm",
+      "08:00 -127",
+      "18:00 20 08:00 -127",
+      "07:55 60 08:00 20.25",
+      "07:55 60 08:00 warm",
     ] {
-      expect send("plant", readings("core", pairs)) == "ERR bad_temperature"
+      expect send("plant", "READINGS g core {pairs}") == "ERR bad_temperature"
     }
 
-    expect send("plant", "{readings("core", "07:55=60")} noon 60") == "ERR bad_time"
-    expect send("plant", "{readings("core", "07:55=60")} {at("08:00")}") == "ERR bad_arguments"
+    expect send("plant", "READINGS g core 07:55 60 noon 60") == "ERR bad_time"
+    expect send("plant", "READINGS g core 07:55 60 08:00") == "ERR bad_arguments"
 
     status = "OK strength=8.33 weakest=core maturity=core:1250"
     expect send("plant", "STATUS g") == status
@@ -457,18 +455,18 @@ test "a request is rejected whole if it's malformed, or if all of its readings a
 
 test "a logger's code for a fault is left out, though it has two decimal places" {
   with_core("07:50", () => {
-    expect send("plant", readings("core", "07:50=20 07:55=327.67 07:56=120.01 08:00=20"))
+    expect send("plant", "READINGS g core 07:50 20 07:55 327.67 07:56 120.01 08:00 20")
       == "OK maturity=200 before_cast=0 out_of_range=2 in_the_future=0"
-    expect send("plant", readings("core", "07:55=60 08:00=20.25")) == "ERR bad_temperature"
+    expect send("plant", "READINGS g core 07:55 60 08:00 20.25") == "ERR bad_temperature"
   })
 }
 
 test "of a request with only bad readings, a temperature is refused first and a date last" {
   with_core("07:30", () => {
-    expect send("ann", readings("core", "08:00=-127")) == "ERR bad_temperature"
-    expect send("plant", readings("core", "18:00=20 08:00=-127", "h")) == "ERR bad_temperature"
-    expect send("plant", readings("core", "18:00=20", "h")) == "ERR no_such_girder"
-    expect send("plant", readings("top", "18:00=20")) == "ERR no_such_sensor"
+    expect send("ann", "READINGS g core 08:00 -127") == "ERR bad_temperature"
+    expect send("plant", "READINGS h core 18:00 20 08:00 -127") == "ERR bad_temperature"
+    expect send("plant", "READINGS h core 18:00 20") == "ERR no_such_girder"
+    expect send("plant", "READINGS g top 18:00 20") == "ERR no_such_sensor"
   })
 }
 
@@ -476,7 +474,7 @@ test "of a request with only bad readings, a temperature is refused first and a 
 
 test "a call needs a strength, so fresh concrete isn't called ready to uncover" {
   with_core("07:55", () => {
-    _ = record("core", "07:55=20 08:00=21")
+    _ = record("core", "07:55 20 08:00 21")
     expect send("plant", "WAIT u g temperature<=35") == "ERR needs_strength"
     expect send("plant", "WAIT u nowhere temperature<=35") == "ERR needs_strength"
     expect send("plant", "WAIT u g temperature<=warm") == "ERR bad_temperature"
@@ -504,10 +502,10 @@ test "a curve can't give strength to concrete that has no maturity" {
 test "a reading that was dated by a fast clock doesn't get a hot girder called cool" {
   with_girder(() => {
     set_clock("20:00")
-    for sensor in ["core", "edge"] { _ = record(sensor, "20:00=20") }
+    for sensor in ["core", "edge"] { _ = record(sensor, "20:00 20") }
 
     set_clock("08:00")
-    for sensor in ["core", "edge"] { _ = record(sensor, "08:00=70") }
+    for sensor in ["core", "edge"] { _ = record(sensor, "08:00 70") }
     expect send("ann", "WAIT uncover g strength>=0 temperature<=30")
       == "OK\nFORECAST uncover unknown sensor=core why=in_the_future"
   })
@@ -515,18 +513,18 @@ test "a reading that was dated by a fast clock doesn't get a hot girder called c
 
 test "a clock that has fallen behind doesn't keep an old, cool reading fresh" {
   with_girder(() => {
-    for sensor in ["core", "edge"] { _ = record(sensor, "08:00=20") }
+    for sensor in ["core", "edge"] { _ = record(sensor, "08:00 20") }
 
     set_clock("01:00")
     wait(2h)
-    expect send("plant", readings("core", "10:00=70")) == "ERR in_the_future"
+    expect send("plant", "READINGS g core 10:00 70") == "ERR in_the_future"
     expect completed(send("ann", "WAIT uncover g strength>=0 temperature<=30")) == []
   })
 }
 
 test "a girder isn't called strong for hours that the clock says are still to come" {
   with_girder(() => {
-    for sensor in ["core", "edge"] { _ = record(sensor, "06:00=60 06:30=60 07:00=60 07:30=60") }
+    for sensor in ["core", "edge"] { _ = record(sensor, "06:00 60 06:30 60 07:00 60 07:30 60") }
 
     set_clock("06:10")
     expect send("ann", "WAIT lift g strength>=9")
@@ -546,14 +544,14 @@ test "a girder isn't called strong for hours that the clock says are still to co
 fn with_two_girders(scenario: fn()) {
   with_girder(() => {
     expect send("plant", "MIX slow 10 60 0:0 50000:10") == "OK"
-    expect send("plant", "GIRDER g2 slow {at("05:00")} core edge air?") == "OK"
+    expect send("plant", "GIRDER g2 slow 05:00 core edge air?") == "OK"
     scenario()
   })
 }
 
 test "the same readings give each girder the total and the strength of its own mix" {
   with_two_girders(() => {
-    pairs = "06:00=60 06:30=60 07:30=60"
+    pairs = "06:00 60 06:30 60 07:30 60"
     for sensor in ["core", "edge"] {
       expect record(sensor, pairs) == 1800
       expect record(sensor, pairs, girder: "g2") == 4500
@@ -570,19 +568,19 @@ test "the same readings give each girder the total and the strength of its own m
 
 test "a call is judged by its own girder's curve, and completes with its own girder's readings" {
   with_two_girders(() => {
-    for sensor in ["core", "edge"] { _ = record(sensor, "07:00=60 08:00=60", girder: "g2") }
+    for sensor in ["core", "edge"] { _ = record(sensor, "07:00 60 08:00 60", girder: "g2") }
     expect send("ann", "WAIT a g2 strength>=1") == "OK\nFORECAST a {at("08:40")} sensor=core"
     expect send("ann", "WAIT b g strength>=1")
       == "OK\nFORECAST b unknown sensor=core why=no_readings"
 
-    for sensor in ["core", "edge"] { _ = record(sensor, "06:00=90 06:30=90 07:00=90 07:30=90") }
+    for sensor in ["core", "edge"] { _ = record(sensor, "06:00 90 06:30 90 07:00 90 07:30 90") }
     expect completed(receive("ann")) == ["b"]
 
-    _ = record("core", "06:00=70", girder: "g2")
+    _ = record("core", "06:00 70", girder: "g2")
     expect completed(receive("ann")) == []
 
     set_clock("08:05")
-    _ = record("edge", "06:20=60", girder: "g2")
+    _ = record("edge", "06:20 60", girder: "g2")
     expect receive("ann") == """
       SENSOR a core strength=1.26 maturity=6300
       READING a core {at("06:00")} 70.0
@@ -600,7 +598,7 @@ test "a call is judged by its own girder's curve, and completes with its own gir
 test "a sensor goes silent by its own girder's longest gap" {
   with_two_girders(() => {
     for girder in ["g", "g2"] {
-      for sensor in ["core", "edge"] { _ = record(sensor, "07:15=20", girder: girder) }
+      for sensor in ["core", "edge"] { _ = record(sensor, "07:15 20", girder: girder) }
     }
 
     expect send("ann", "WAIT a g strength>=0 temperature<=30")
@@ -615,7 +613,7 @@ test "two girders' readings that arrive at once complete only the call that they
     loggers = [("g", "core"), ("g", "edge"), ("g2", "core"), ("g2", "edge")]
     for i in 0..4 { log_in_as_plant("logger-{i}") }
     totals = simulate(only: [], () => tasks.map_index(4, i => {
-      record(loggers[i].1, "07:30=60 08:00=60", "logger-{i}", loggers[i].0)
+      record(loggers[i].1, "07:30 60 08:00 60", "logger-{i}", loggers[i].0)
     }))
 
     expect totals == [1800, 1800, 1500, 1500]
@@ -630,48 +628,48 @@ test "a forecast is revised as readings arrive, in order or not" {
     expect send("ann", "WAIT lift g strength>=20")
       == "OK\nFORECAST lift unknown sensor=core why=no_readings"
 
-    _ = record("core", "06:00=60 06:30=60 07:00=60 07:30=60 08:00=60")
+    _ = record("core", "06:00 60 06:30 60 07:00 60 07:30 60 08:00 60")
     expect receive("ann") == "FORECAST lift unknown sensor=edge why=no_readings"
 
     // The edge has no credit for the gap from 06:30 to 07:30.
-    _ = record("edge", "06:00=50 06:30=50 07:30=50 08:00=50")
+    _ = record("edge", "06:00 50 06:30 50 07:30 50 08:00 50")
     expect receive("ann") == "FORECAST lift {at("11:00")} sensor=edge"
 
-    _ = record("edge", "07:00=50")
+    _ = record("edge", "07:00 50")
     expect receive("ann") == "FORECAST lift {at("10:00")} sensor=edge"
 
-    _ = record("edge", "06:15=30")
+    _ = record("edge", "06:15 30")
     expect receive("ann") == "FORECAST lift {at("10:06")} sensor=edge"
 
-    _ = record("edge", "07:00=50 06:15=30")
-    _ = record("air", "08:00=5")
+    _ = record("edge", "07:00 50 06:15 30")
+    _ = record("air", "08:00 5")
     expect receive("ann") == ""
   })
 }
 
 test "a forecast that comes due completes nothing, and is withdrawn when its sensor goes silent" {
   with_girder(() => {
-    for sensor in ["core", "edge"] { _ = record(sensor, "08:00=60") }
+    for sensor in ["core", "edge"] { _ = record(sensor, "08:00 60") }
     expect send("ann", "WAIT lift g strength>=1") == "OK\nFORECAST lift {at("08:10")} sensor=core"
     wait(29m)
     expect receive("ann") == ""
     wait(2m)
     expect receive("ann") == "FORECAST lift unknown sensor=core why=silent"
 
-    for sensor in ["core", "edge"] { _ = record(sensor, "08:10=60") }
+    for sensor in ["core", "edge"] { _ = record(sensor, "08:10 60") }
     expect completed(receive("ann")) == ["lift"]
   })
 }
 
 test "a forecast that's already past completes nothing, and a completed call's name is free" {
   with_core("07:30", () => {
-    expect record("core", "07:30=-5 07:40=-5") == 0
+    expect record("core", "07:30 -5 07:40 -5") == 0
     expect send("plant", "WAIT w g strength>=2")
       == "OK\nFORECAST w unknown sensor=core why=too_cold"
-    expect send("plant", readings("core", "07:50=25"))
+    expect send("plant", "READINGS g core 07:50 25")
       == "OK maturity=100 before_cast=0\nFORECAST w {at("07:58")} sensor=core"
 
-    lines = send("plant", readings("core", "08:00=25"))
+    lines = send("plant", "READINGS g core 08:00 25")
     expect lines.starts_with("OK maturity=350 before_cast=0\n")
     expect lines.ends_with("\nREADY w {at("08:00")} strength=2.33 weakest=core")
     expect send("plant", "WAIT w g strength>=4") == "OK\nFORECAST w {at("08:10")} sensor=core"
@@ -680,7 +678,7 @@ test "a forecast that's already past completes nothing, and a completed call's n
 
 test "a forecast is withdrawn within ten seconds of its sensor going silent" {
   with_girder(() => {
-    for sensor in ["core", "edge"] { _ = record(sensor, "08:00=60") }
+    for sensor in ["core", "edge"] { _ = record(sensor, "08:00 60") }
     _ = send("ann", "WAIT lift g strength>=1")
     set_clock("08:31")
     wait(10s)
@@ -691,7 +689,7 @@ test "a forecast is withdrawn within ten seconds of its sensor going silent" {
 test "news isn't held up by half a request, and requests that are sent together all run" {
   with_girder(() => {
     _ = write_bytes("ann", "WAIT a g strength>=1\nWAIT b g strength>=9\nCANC", 1s)
-    for sensor in ["core", "edge"] { _ = record(sensor, "06:00=60 06:10=60") }
+    for sensor in ["core", "edge"] { _ = record(sensor, "06:00 60 06:10 60") }
     expect completed(receive("ann")) == ["a"]
     expect send("ann", "EL b\nCANCEL b") == "OK\nERR no_such_call"
   })
@@ -710,33 +708,26 @@ test "a client with a call open can't send an endless line, or leave one unfinis
 
 // ## Strikes and spares
 
-// Makes a request from words such as "STRIKE a edge 07:40 onward".
-fn dated(request: Str) -> Text {
-  request.words().map(word => if word.has(':') { at(word) } else { Text(word) }).join(" ")
-}
-
-fn correct(request: Str, connection: Str = "plant") -> Text { send(connection, dated(request)) }
-
 // Starts the server with the girder a, whose edge stuck at 120 °C at 07:40. It's now 08:00.
 fn with_stuck_edge(scenario: fn()) {
   with_core("07:00", () => {
-    expect send("plant", "GIRDER a m {at("07:00")} core edge backup?") == "OK"
-    _ = record("core", "07:00=70 07:30=70 08:00=70", girder: "a")
-    _ = record("edge", "07:00=40 07:20=40 07:40=120 08:00=120", girder: "a")
-    _ = record("backup", "07:00=30 07:20=30 07:40=50 08:00=50", girder: "a")
+    expect send("plant", "GIRDER a m 07:00 core edge backup?") == "OK"
+    _ = record("core", "07:00 70 07:30 70 08:00 70", girder: "a")
+    _ = record("edge", "07:00 40 07:20 40 07:40 120 08:00 120", girder: "a")
+    _ = record("backup", "07:00 30 07:20 30 07:40 50 08:00 50", girder: "a")
     scenario()
   })
 }
 
 test "a stuck sensor is struck out, and its call completes once a spare stands in" {
   with_stuck_edge(() => {
-    expect correct("STRIKE a edge 07:40 onward") == "OK maturity=800"
+    expect send("plant", "STRIKE a edge 07:40 onward") == "OK maturity=800"
     expect send("ann", "STATUS a")
       == "OK strength=5.33 weakest=edge maturity=core:4200,edge:800,backup:2400 corrected=edge"
     expect send("ann", "WAIT lift a strength>=18")
       == "OK\nFORECAST lift unknown sensor=edge why=silent"
 
-    expect correct("STRIKE a edge 07:40 onward backup") == "OK maturity=2700"
+    expect send("plant", "STRIKE a edge 07:40 onward backup") == "OK maturity=2700"
     expect receive("ann") == """
       STRIKE lift edge {at("07:40")} onward spare=backup
       STRUCK lift edge {at("07:40")} 120.0
@@ -753,18 +744,18 @@ test "a stuck sensor is struck out, and its call completes once a spare stands i
       READY lift {at("08:00")} strength=18.00 weakest=edge corrected=edge
       """
 
-    expect correct("STRIKE a edge 07:00 onward") == "OK maturity=0"
+    expect send("plant", "STRIKE a edge 07:00 onward") == "OK maturity=0"
     expect receive("ann") == ""
   })
 }
 
 test "late readings follow the spans, which outlast a power failure and can be restored" {
   with_stuck_edge(() => {
-    expect correct("STRIKE a edge 07:40 onward backup") == "OK maturity=2700"
-    expect record("edge", "07:50=120", girder: "a") == 2700
-    expect record("backup", "07:50=60", girder: "a") == 2500
+    expect send("plant", "STRIKE a edge 07:40 onward backup") == "OK maturity=2700"
+    expect record("edge", "07:50 120", girder: "a") == 2700
+    expect record("backup", "07:50 60", girder: "a") == 2500
     expect send("ann", "STATUS a").contains("edge:2800")
-    expect correct("STRIKE a backup 07:55 08:00 core") == "OK maturity=2600"
+    expect send("plant", "STRIKE a backup 07:55 08:00 core") == "OK maturity=2600"
     status = "OK strength=15.00 weakest=edge maturity=core:4200,edge:2250,backup:2600 corrected=edge,backup"
     expect send("ann", "STATUS a") == status
 
@@ -773,10 +764,10 @@ test "late readings follow the spans, which outlast a power failure and can be r
     log_in_as_plant("again")
     expect send("again", "STATUS a") == status
     for _ in 0..2 {
-      expect correct("RESTORE a edge 07:00 onward", "again") == "OK maturity=4800"
+      expect send("again", "RESTORE a edge 07:00 onward") == "OK maturity=4800"
     }
 
-    expect correct("RESTORE a backup 07:00 onward", "again") == "OK maturity=2500"
+    expect send("again", "RESTORE a backup 07:00 onward") == "OK maturity=2500"
     expect send("again", "STATUS a")
       == "OK strength=24.00 weakest=core maturity=core:4200,edge:4800,backup:2500"
   })
@@ -784,12 +775,12 @@ test "late readings follow the spans, which outlast a power failure and can be r
 
 test "spans join and split, and strike out readings that arrive later" {
   with_core("06:30", () => {
-    expect correct("STRIKE g core 06:50 07:10") == "OK maturity=0"
-    expect correct("STRIKE g core 07:00 07:20") == "OK maturity=0"
-    first_hour = "06:30=60 06:40=60 06:50=60 07:00=60 07:10=60 07:20=60"
-    expect record("core", "{first_hour} 07:30=60 07:40=-40 07:50=60 08:00=60") == 1400
-    expect correct("STRIKE g core 07:40 07:40") == "OK maturity=2400"
-    expect correct("RESTORE g core 07:00 07:10") == "OK maturity=5400"
+    expect send("plant", "STRIKE g core 06:50 07:10") == "OK maturity=0"
+    expect send("plant", "STRIKE g core 07:00 07:20") == "OK maturity=0"
+    first_hour = "06:30 60 06:40 60 06:50 60 07:00 60 07:10 60 07:20 60"
+    expect record("core", "{first_hour} 07:30 60 07:40 -40 07:50 60 08:00 60") == 1400
+    expect send("plant", "STRIKE g core 07:40 07:40") == "OK maturity=2400"
+    expect send("plant", "RESTORE g core 07:00 07:10") == "OK maturity=5400"
 
     lines = send("ann", "WAIT w g strength>=28")
     expect lines.starts_with("""
@@ -810,32 +801,32 @@ test "spans join and split, and strike out readings that arrive later" {
 // Starts the server with the girder c, whose core reads falsely cool at 07:40. It's now 08:00.
 fn with_cool_core(scenario: fn()) {
   with_core("07:00", () => {
-    expect send("plant", "GIRDER c m {at("07:00")} core backup?") == "OK"
-    _ = record("core", "07:00=70 07:20=70 07:40=30", girder: "c")
-    _ = record("backup", "07:40=70 08:00=60", girder: "c")
+    expect send("plant", "GIRDER c m 07:00 core backup?") == "OK"
+    _ = record("core", "07:00 70 07:20 70 07:40 30", girder: "c")
+    _ = record("backup", "07:40 70 08:00 60", girder: "c")
     scenario()
   })
 }
 
 test "cooling and its forecast go by a spare's readings" {
   with_cool_core(() => {
-    expect correct("STRIKE c core 07:40 onward backup") == "OK maturity=4100"
+    expect send("plant", "STRIKE c core 07:40 onward backup") == "OK maturity=4100"
     expect send("ann", "WAIT u c strength>=10 temperature<=35")
       == "OK\nFORECAST u {at("10:30")} sensor=core"
 
-    _ = record("core", "08:01=30", girder: "c")
+    _ = record("core", "08:01 30", girder: "c")
     expect receive("ann") == ""
-    _ = record("backup", "08:01=35", girder: "c")
+    _ = record("backup", "08:01 35", girder: "c")
     expect completed(receive("ann")) == ["u"]
   })
 }
 
 test "once a hot reading is struck, an earlier cool one can complete a call to uncover" {
   with_core("07:40", () => {
-    _ = record("core", "07:40=30 07:50=30 08:00=120")
+    _ = record("core", "07:40 30 07:50 30 08:00 120")
     expect send("ann", "WAIT u g strength>=1 temperature<=35")
       == "OK\nFORECAST u unknown sensor=core why=not_cooling"
-    expect correct("STRIKE g core 08:00 08:00") == "OK maturity=300"
+    expect send("plant", "STRIKE g core 08:00 08:00") == "OK maturity=300"
     expect receive("ann")
       .ends_with("\nREADY u {at("08:00")} strength=2.00 weakest=core corrected=core")
   })
@@ -844,15 +835,15 @@ test "once a hot reading is struck, an earlier cool one can complete a call to u
 test "a strike or a restore that's rejected changes nothing" {
   with_cool_core(() => {
     status = send("ann", "STATUS c")
-    expect correct("STRIKE c core 08:00 07:59") == "ERR bad_span"
-    expect correct("STRIKE c core 07:59 08:00 core") == "ERR bad_spare"
-    expect correct("STRIKE c core 07:59 08:00 nowhere") == "ERR no_such_sensor"
-    expect correct("STRIKE c core onward 08:00") == "ERR bad_time"
-    expect correct("RESTORE c core 07:59 08:00 backup") == "ERR bad_arguments"
+    expect send("plant", "STRIKE c core 08:00 07:59") == "ERR bad_span"
+    expect send("plant", "STRIKE c core 07:59 08:00 core") == "ERR bad_spare"
+    expect send("plant", "STRIKE c core 07:59 08:00 nowhere") == "ERR no_such_sensor"
+    expect send("plant", "STRIKE c core onward 08:00") == "ERR bad_time"
+    expect send("plant", "RESTORE c core 07:59 08:00 backup") == "ERR bad_arguments"
     for command in ["STRIKE", "RESTORE"] {
-      expect correct("{command} c core 07:59 08:00", "ann") == "ERR forbidden"
-      expect correct("{command} h core 07:59 08:00") == "ERR no_such_girder"
-      expect correct("{command} c top 07:59 08:00") == "ERR no_such_sensor"
+      expect send("ann", "{command} c core 07:59 08:00") == "ERR forbidden"
+      expect send("plant", "{command} h core 07:59 08:00") == "ERR no_such_girder"
+      expect send("plant", "{command} c top 07:59 08:00") == "ERR no_such_sensor"
     }
 
     expect send("ann", "STATUS c") == status
@@ -866,17 +857,17 @@ test "a sensor may have 64 spans" {
       expect send("plant", "STRIKE c backup {moment} {moment}") == "OK maturity=1300"
     }
 
-    expect correct("STRIKE c backup 09:05 09:05") == "ERR too_many_strikes"
-    expect correct("STRIKE c backup 09:04 09:05") == "OK maturity=1300"
+    expect send("plant", "STRIKE c backup 09:05 09:05") == "ERR too_many_strikes"
+    expect send("plant", "STRIKE c backup 09:04 09:05") == "OK maturity=1300"
   })
 }
 
 test "a restore completes an open call, which then shows no strike" {
   with_stuck_edge(() => {
-    expect correct("STRIKE a edge 07:00 onward") == "OK maturity=0"
+    expect send("plant", "STRIKE a edge 07:00 onward") == "OK maturity=0"
     expect send("ann", "WAIT lift a strength>=18")
       == "OK\nFORECAST lift unknown sensor=edge why=no_readings"
-    expect correct("RESTORE a edge 07:00 onward") == "OK maturity=4800"
+    expect send("plant", "RESTORE a edge 07:00 onward") == "OK maturity=4800"
     lines = receive("ann")
     expect lines.starts_with("SENSOR lift core")
     expect lines.ends_with("READY lift {at("08:00")} strength=24.00 weakest=core")
@@ -885,21 +876,21 @@ test "a restore completes an open call, which then shows no strike" {
 
 test "a spare stands in for a sensor that never reported" {
   with_girder(() => {
-    _ = record("core", "06:00=60 06:10=60")
-    expect correct("STRIKE g edge 05:00 onward air") == "OK maturity=0"
+    _ = record("core", "06:00 60 06:10 60")
+    expect send("plant", "STRIKE g edge 05:00 onward air") == "OK maturity=0"
     expect completed(send("ann", "WAIT lift g strength>=1")) == []
-    _ = record("air", "06:00=60 06:10=60")
+    _ = record("air", "06:00 60 06:10 60")
     expect completed(receive("ann")) == ["lift"]
   })
 }
 
 test "a completion shows the span of a sensor that isn't required, but not what it borrowed" {
   with_core("07:00", () => {
-    expect correct("GIRDER d m 07:00 core air? backup?") == "OK"
-    _ = record("core", "07:00=60 07:30=60 08:00=60", girder: "d")
-    _ = record("air", "07:00=10 07:30=99 08:00=10", girder: "d")
-    _ = record("backup", "07:30=12", girder: "d")
-    expect correct("STRIKE d air 07:30 07:30 backup") == "OK maturity=660"
+    expect send("plant", "GIRDER d m 07:00 core air? backup?") == "OK"
+    _ = record("core", "07:00 60 07:30 60 08:00 60", girder: "d")
+    _ = record("air", "07:00 10 07:30 99 08:00 10", girder: "d")
+    _ = record("backup", "07:30 12", girder: "d")
+    expect send("plant", "STRIKE d air 07:30 07:30 backup") == "OK maturity=660"
     expect send("plant", "WAIT w d strength>=20") == """
       OK
       STRIKE w air {at("07:30")} {at("07:30")} spare=backup
@@ -916,26 +907,26 @@ test "a completion shows the span of a sensor that isn't required, but not what 
 test "a reading that was dated by a fast clock holds up calls only where it's counted" {
   with_girder(() => {
     set_clock("20:00")
-    for sensor in ["core", "edge", "air"] { _ = record(sensor, "06:00=60 06:10=60 20:00=20") }
+    for sensor in ["core", "edge", "air"] { _ = record(sensor, "06:00 60 06:10 60 20:00 20") }
 
     set_clock("08:00")
-    expect correct("STRIKE g core 20:00 20:00") == "OK maturity=600"
-    expect correct("STRIKE g edge 20:00 20:00 air") == "OK maturity=600"
+    expect send("plant", "STRIKE g core 20:00 20:00") == "OK maturity=600"
+    expect send("plant", "STRIKE g edge 20:00 20:00 air") == "OK maturity=600"
     expect send("ann", "WAIT lift g strength>=1")
       == "OK\nFORECAST lift unknown sensor=edge why=in_the_future"
-    expect correct("STRIKE g air 20:00 20:00") == "OK maturity=600"
+    expect send("plant", "STRIKE g air 20:00 20:00") == "OK maturity=600"
     expect receive("ann").ends_with("strength=1.00 weakest=core corrected=core,edge,air")
   })
 }
 
 test "strikes, readings and a call that arrive at once come to the same in any order" {
   with_stuck_edge(() => {
-    expect correct("STRIKE a edge 07:40 onward") == "OK maturity=800"
+    expect send("plant", "STRIKE a edge 07:40 onward") == "OK maturity=800"
     requests = [
-      dated("STRIKE a edge 07:40 onward backup"),
-      dated("STRIKE a backup 07:55 08:00 core"),
-      readings("edge", "07:50=120", "a"),
-      readings("backup", "07:50=60", "a"),
+      "STRIKE a edge 07:40 onward backup",
+      "STRIKE a backup 07:55 08:00 core",
+      "READINGS a edge 07:50 120",
+      "READINGS a backup 07:50 60",
       "WAIT lift a strength>=15",
     ]
 
@@ -952,16 +943,16 @@ test "strikes, readings and a call that arrive at once come to the same in any o
 
 test "whatever fails, a confirmed strike is kept with all of its totals, and can be sent again" {
   with_stuck_edge(() => {
-    expect correct("STRIKE a edge 07:40 onward backup") == "OK maturity=2700"
+    expect send("plant", "STRIKE a edge 07:40 onward backup") == "OK maturity=2700"
     before = send("plant", "STATUS a")
     after = "OK strength=11.33 weakest=edge maturity=core:4200,edge:1700,backup:1400"
-    reply = simulate(() => correct("STRIKE a backup 08:00 onward"))
+    reply = simulate(() => send("plant", "STRIKE a backup 08:00 onward"))
 
     log_in_as_plant("again")
     status = send("again", "STATUS a")
     expect status == "{after} corrected=edge,backup"
       or (status == before and not reply.starts_with("OK"))
-    expect correct("STRIKE a backup 08:00 onward", "again") == "OK maturity=1400"
+    expect send("again", "STRIKE a backup 08:00 onward") == "OK maturity=1400"
     expect send("again", "STATUS a") == "{after} corrected=edge,backup"
   })
 }
@@ -972,9 +963,9 @@ test "whatever fails, a confirmed strike is kept with all of its totals, and can
 // now 08:00.
 fn with_late_pour(scenario: fn()) {
   with_core("07:00", () => {
-    expect send("plant", "GIRDER a m {at("06:30")} core edge") == "OK"
-    _ = record("core", "06:30=20 07:00=60 07:30=60 08:00=60", girder: "a")
-    _ = record("edge", "06:30=20 07:00=50 07:30=50 08:00=50", girder: "a")
+    expect send("plant", "GIRDER a m 06:30 core edge") == "OK"
+    _ = record("core", "06:30 20 07:00 60 07:30 60 08:00 60", girder: "a")
+    _ = record("edge", "06:30 20 07:00 50 07:30 50 08:00 50", girder: "a")
     scenario()
   })
 }
@@ -988,28 +979,27 @@ fn status_as_poured() -> Text {
 test "a corrected cast time can be repeated, and outlasts a repeated definition and a restart" {
   with_late_pour(() => {
     expect send("ann", "STATUS a") == status_as_defined
-    expect correct("CAST a 07:00") == "OK"
+    expect send("plant", "CAST a 07:00") == "OK"
     expect send("ann", "STATUS a") == status_as_poured()
 
-    expect correct("CAST a 07:00") == "OK"
-    expect correct("GIRDER a m 06:30 core edge") == "OK"
-    expect correct("GIRDER a m 07:00 core edge") == "ERR name_taken"
+    expect send("plant", "CAST a 07:00") == "OK"
+    expect send("plant", "GIRDER a m 06:30 core edge") == "OK"
+    expect send("plant", "GIRDER a m 07:00 core edge") == "ERR name_taken"
     expect send("ann", "STATUS a") == status_as_poured()
 
     power_loss()
     start([])
     log_in_as_plant("again")
     expect send("again", "STATUS a") == status_as_poured()
-    expect correct("CAST a 06:30", "again") == "OK"
+    expect send("again", "CAST a 06:30") == "OK"
     expect send("again", "STATUS a") == status_as_defined
   })
 }
 
 test "replies, completions and open calls' forecasts go by a corrected cast time" {
   with_late_pour(() => {
-    expect correct("CAST a 07:00") == "OK"
-    expect send("plant", readings("edge", "06:50=50 07:50=50", "a"))
-      == "OK maturity=3000 before_cast=1"
+    expect send("plant", "CAST a 07:00") == "OK"
+    expect send("plant", "READINGS a edge 06:50 50 07:50 50") == "OK maturity=3000 before_cast=1"
     expect send("plant", "WAIT lift a strength>=20") == """
       OK
       SENSOR lift core strength=22.00 maturity=3600
@@ -1025,35 +1015,35 @@ test "replies, completions and open calls' forecasts go by a corrected cast time
       """
 
     expect send("ann", "WAIT more a strength>=22") == "OK\nFORECAST more {at("08:12")} sensor=edge"
-    expect correct("CAST a 07:01") == "OK"
+    expect send("plant", "CAST a 07:01") == "OK"
     expect receive("ann") == "FORECAST more {at("08:42")} sensor=edge"
-    expect correct("CAST a 08:10") == "OK"
+    expect send("plant", "CAST a 08:10") == "OK"
     expect receive("ann") == "FORECAST more unknown sensor=core why=no_readings"
     expect send("ann", "STATUS a")
       == "OK strength=0.00 weakest=core maturity=core:0,edge:0 cast={at("08:10")}"
 
     set_clock("08:05")
-    expect correct("CAST a 06:30") == "OK"
+    expect send("plant", "CAST a 06:30") == "OK"
     expect receive("ann").ends_with("\nREADY more {at("08:05")} strength=24.00 weakest=edge")
   })
 }
 
 test "readings from an earlier cast time stop counting when the defined one is put back" {
   with_core("07:30", () => {
-    expect correct("CAST g 07:00") == "OK"
-    expect record("core", "07:00=40 07:30=40 08:00=40") == 2400
-    expect correct("CAST g 07:30") == "OK"
+    expect send("plant", "CAST g 07:00") == "OK"
+    expect record("core", "07:00 40 07:30 40 08:00 40") == 2400
+    expect send("plant", "CAST g 07:30") == "OK"
     expect send("ann", "STATUS g") == "OK strength=8.00 weakest=core maturity=core:1200"
   })
 }
 
 test "a completion shows a span whole, but no struck or borrowed reading from before the cast" {
   with_core("07:00", () => {
-    expect correct("GIRDER c m 07:00 edge backup?") == "OK"
-    _ = record("edge", "07:00=120 07:20=120 07:40=40 08:00=40", girder: "c")
-    _ = record("backup", "07:00=30 07:20=30", girder: "c")
-    expect correct("STRIKE c edge 07:00 07:20 backup") == "OK maturity=2100"
-    expect correct("CAST c 07:20") == "OK"
+    expect send("plant", "GIRDER c m 07:00 edge backup?") == "OK"
+    _ = record("edge", "07:00 120 07:20 120 07:40 40 08:00 40", girder: "c")
+    _ = record("backup", "07:00 30 07:20 30", girder: "c")
+    expect send("plant", "STRIKE c edge 07:00 07:20 backup") == "OK maturity=2100"
+    expect send("plant", "CAST c 07:20") == "OK"
     expect send("ann", "WAIT w c strength>=10") == """
       OK
       STRIKE w edge {at("07:00")} {at("07:20")} spare=backup
@@ -1069,12 +1059,12 @@ test "a completion shows a span whole, but no struck or borrowed reading from be
 
 test "a cooling forecast doesn't go by the form's warmth from before the cast" {
   with_core("07:00", () => {
-    _ = record("core", "07:00=80 07:30=40 08:00=50")
+    _ = record("core", "07:00 80 07:30 40 08:00 50")
     expect send("ann", "WAIT u g strength>=1 temperature<=35")
       == "OK\nFORECAST u {at("08:30")} sensor=core"
-    expect correct("CAST g 07:30") == "OK"
+    expect send("plant", "CAST g 07:30") == "OK"
     expect receive("ann") == "FORECAST u unknown sensor=core why=not_cooling"
-    _ = record("core", "07:45=50")
+    _ = record("core", "07:45 50")
     expect receive("ann") == ""
   })
 }
@@ -1085,9 +1075,9 @@ test "a name that's used for a new pour keeps the old one's credit until it gets
     yesterday = ["07:00", "07:30", "08:00"].map(time => "2027-01-08T{time}:00Z 60").join(" ")
     expect send("plant", "READINGS bed1 core {yesterday}") == "OK maturity=3600 before_cast=0"
 
-    expect correct("GIRDER bed1 m 07:55 core") == "ERR name_taken"
-    expect record("core", "07:55=20 08:00=20", girder: "bed1") == 3700
-    expect correct("CAST bed1 07:55") == "OK"
+    expect send("plant", "GIRDER bed1 m 07:55 core") == "ERR name_taken"
+    expect record("core", "07:55 20 08:00 20", girder: "bed1") == 3700
+    expect send("plant", "CAST bed1 07:55") == "OK"
     expect send("plant", "STATUS bed1")
       == "OK strength=0.66 weakest=core maturity=core:100 cast={at("07:55")}"
     expect send("plant", "WAIT lift bed1 strength>=20")
@@ -1097,11 +1087,11 @@ test "a name that's used for a new pour keeps the old one's credit until it gets
 
 test "a CAST to the year 9999 stops a girder's calls from completing" {
   with_core("07:00", () => {
-    _ = record("core", "07:00=60 07:30=60 08:00=60")
+    _ = record("core", "07:00 60 07:30 60 08:00 60")
     expect send("plant", "CAST g 9999-01-01T00:00:00Z") == "OK"
     expect send("plant", "WAIT w g strength>=0")
       == "OK\nFORECAST w unknown sensor=core why=no_readings"
-    expect send("plant", readings("core", "07:45=60")) == "OK maturity=0 before_cast=1"
+    expect send("plant", "READINGS g core 07:45 60") == "OK maturity=0 before_cast=1"
     expect send("plant", "STATUS g")
       == "OK strength=0.00 weakest=core maturity=core:0 cast=9999-01-01T00:00:00Z"
   })
@@ -1109,23 +1099,23 @@ test "a CAST to the year 9999 stops a girder's calls from completing" {
 
 test "a CAST that's rejected changes nothing" {
   with_late_pour(() => {
-    expect correct("CAST a 07:00") == "OK"
-    expect correct("CAST nowhere 08:00") == "ERR no_such_girder"
-    expect correct("CAST a onward") == "ERR bad_time"
-    expect correct("CAST a") == "ERR bad_arguments"
-    expect correct("CAST a 08:00 edge") == "ERR bad_arguments"
-    expect correct("CAST a 08:00", "ann") == "ERR forbidden"
+    expect send("plant", "CAST a 07:00") == "OK"
+    expect send("plant", "CAST nowhere 08:00") == "ERR no_such_girder"
+    expect send("plant", "CAST a onward") == "ERR bad_time"
+    expect send("plant", "CAST a") == "ERR bad_arguments"
+    expect send("plant", "CAST a 08:00 edge") == "ERR bad_arguments"
+    expect send("ann", "CAST a 08:00") == "ERR forbidden"
     expect send("ann", "STATUS a") == status_as_poured()
   })
 }
 
 test "a CAST, a strike, readings and a call that arrive at once come to the same in any order" {
   with_late_pour(() => {
-    expect correct("CAST a 07:30") == "OK"
+    expect send("plant", "CAST a 07:30") == "OK"
     requests = [
-      dated("CAST a 07:00"),
-      dated("STRIKE a edge 06:30 07:00 core"),
-      readings("core", "06:45=120 07:45=60", "a"),
+      "CAST a 07:00",
+      "STRIKE a edge 06:30 07:00 core",
+      "READINGS a core 06:45 120 07:45 60",
       "WAIT lift a strength>=20",
     ]
 
@@ -1145,13 +1135,13 @@ test "a CAST, a strike, readings and a call that arrive at once come to the same
 
 test "whatever fails, a confirmed cast time is kept with all of its totals, and can be sent again" {
   with_late_pour(() => {
-    reply = simulate(() => correct("CAST a 07:00"))
+    reply = simulate(() => send("plant", "CAST a 07:00"))
 
     log_in_as_plant("again")
     status = send("again", "STATUS a")
     expect status == status_as_poured()
       or (status == status_as_defined and not reply.starts_with("OK"))
-    expect correct("CAST a 07:00", "again") == "OK"
+    expect send("again", "CAST a 07:00") == "OK"
     expect send("again", "STATUS a") == status_as_poured()
   })
 }
@@ -1160,23 +1150,23 @@ test "whatever fails, a confirmed cast time is kept with all of its totals, and 
 
 test "hot readings that arrive under a wrong cast time hold up a call once it's put right" {
   with_core("06:30", () => {
-    _ = record("core", "06:30=60 07:00=60 07:30=60 07:40=30")
+    _ = record("core", "06:30 60 07:00 60 07:30 60 07:40 30")
     expect send("plant", "CAST g 2027-01-10T08:00:00Z") == "OK"
-    expect send("plant", readings("core", "07:50=70 08:00=80")) == "OK maturity=0 before_cast=2"
+    expect send("plant", "READINGS g core 07:50 70 08:00 80") == "OK maturity=0 before_cast=2"
 
     kill()
     start([])
     log_in_as_plant("again")
     expect send("again", "WAIT u g strength>=20 temperature<=35")
       == "OK\nFORECAST u unknown sensor=core why=no_readings"
-    expect correct("CAST g 06:30", "again") == "OK\nFORECAST u unknown sensor=core why=not_cooling"
+    expect send("again", "CAST g 06:30") == "OK\nFORECAST u unknown sensor=core why=not_cooling"
     expect send("again", "STATUS g") == "OK strength=27.66 weakest=core maturity=core:5300"
   })
 }
 
 test "readings from before the defined cast are listed and counted only once it's moved earlier" {
   with_core("07:30", () => {
-    expect send("plant", readings("core", "06:30=60 07:00=60 07:30=60 08:00=60"))
+    expect send("plant", "READINGS g core 06:30 60 07:00 60 07:30 60 08:00 60")
       == "OK maturity=1800 before_cast=2"
     expect send("ann", "WAIT w g strength>=12") == """
       OK
@@ -1187,7 +1177,7 @@ test "readings from before the defined cast are listed and counted only once it'
       """
 
     expect send("ann", "WAIT more g strength>=28") == "OK\nFORECAST more {at("09:00")} sensor=core"
-    expect correct("CAST g 06:30") == "OK"
+    expect send("plant", "CAST g 06:30") == "OK"
     expect receive("ann") == """
       SENSOR more core strength=28.00 maturity=5400
       READING more core {at("06:30")} 60.0
@@ -1201,15 +1191,15 @@ test "readings from before the defined cast are listed and counted only once it'
 
 test "readings from before the defined cast outlast a kill, and aren't taken for a CAST" {
   with_core("07:30", () => {
-    expect send("plant", readings("core", "07:00=40 07:00=80 07:30=60 08:00=60"))
+    expect send("plant", "READINGS g core 07:00 40 07:00 80 07:30 60 08:00 60")
       == "OK maturity=1800 before_cast=2"
 
     kill()
     start([])
     log_in_as_plant("again")
-    expect correct("GIRDER g m 07:30 core", "again") == "OK"
+    expect send("again", "GIRDER g m 07:30 core") == "OK"
     expect send("again", "STATUS g") == "OK strength=12.00 weakest=core maturity=core:1800"
-    expect correct("CAST g 07:00", "again") == "OK"
+    expect send("again", "CAST g 07:00") == "OK"
     expect send("again", "WAIT w g strength>=21") == """
       OK
       SENSOR w core strength=21.00 maturity=3300
@@ -1224,22 +1214,21 @@ test "readings from before the defined cast outlast a kill, and aren't taken for
 
 test "a cold reading from before a corrected cast lowers the total when that's moved back" {
   with_core("07:00", () => {
-    _ = record("core", "07:00=60 07:30=60 08:00=60")
-    expect correct("CAST g 07:30") == "OK"
-    expect send("plant", readings("core", "07:15=0")) == "OK maturity=1800 before_cast=1"
-    expect correct("CAST g 07:00") == "OK"
+    _ = record("core", "07:00 60 07:30 60 08:00 60")
+    expect send("plant", "CAST g 07:30") == "OK"
+    expect send("plant", "READINGS g core 07:15 0") == "OK maturity=1800 before_cast=1"
+    expect send("plant", "CAST g 07:00") == "OK"
     expect send("ann", "STATUS g") == "OK strength=18.00 weakest=core maturity=core:2700"
   })
 }
 
 test "struck and borrowed readings from before the defined cast wait for it to move too" {
   with_core("07:40", () => {
-    expect correct("GIRDER d m 07:40 edge backup?") == "OK"
-    expect send("plant", readings("edge", "07:00=120 07:20=120 07:40=40 08:00=40", "d"))
+    expect send("plant", "GIRDER d m 07:40 edge backup?") == "OK"
+    expect send("plant", "READINGS d edge 07:00 120 07:20 120 07:40 40 08:00 40")
       == "OK maturity=800 before_cast=2"
-    expect send("plant", readings("backup", "07:00=30 07:20=30", "d"))
-      == "OK maturity=0 before_cast=2"
-    expect correct("STRIKE d edge 07:00 07:20 backup") == "OK maturity=800"
+    expect send("plant", "READINGS d backup 07:00 30 07:20 30") == "OK maturity=0 before_cast=2"
+    expect send("plant", "STRIKE d edge 07:00 07:20 backup") == "OK maturity=800"
     expect send("ann", "WAIT w d strength>=5") == """
       OK
       STRIKE w edge {at("07:00")} {at("07:20")} spare=backup
@@ -1249,7 +1238,7 @@ test "struck and borrowed readings from before the defined cast wait for it to m
       READY w {at("08:00")} strength=5.33 weakest=edge corrected=edge
       """
 
-    expect correct("CAST d 07:00") == "OK"
+    expect send("plant", "CAST d 07:00") == "OK"
     expect send("ann", "STATUS d")
       == "OK strength=14.00 weakest=edge maturity=edge:2100,backup:600 corrected=edge cast={at("07:00")}"
   })
@@ -1274,19 +1263,19 @@ test "a call to uncover needs a reading from the last hour, however long a gap i
     expect send("ann", "WAIT old e strength>=20 temperature<=35")
       == "OK\nFORECAST old unknown sensor=core why=silent"
     expect send("bob", "WAIT w e strength>=20").ends_with(" strength=20.66 weakest=core")
-    expect record("core", "06:59=20", girder: "e") == 24_780
+    expect record("core", "06:59 20", girder: "e") == 24_780
     expect receive("ann") == ""
 
     set_clock("08:00")
-    expect record("core", "07:05=20", girder: "e") == 24_900
+    expect record("core", "07:05 20", girder: "e") == 24_900
     expect receive("ann").ends_with("\nREADY old {at("08:00")} strength=40.00 weakest=core")
   })
 }
 
 test "after an hour's silence, only a call with a temperature loses its forecast" {
   with_old_readings(() => {
-    expect send("plant", "GIRDER f day {at("08:00")} core") == "OK"
-    _ = record("core", "08:00=20", girder: "f")
+    expect send("plant", "GIRDER f day 08:00 core") == "OK"
+    _ = record("core", "08:00 20", girder: "f")
     for (client, conditions) in [("ann", "strength>=20 temperature<=35"), ("bob", "strength>=20")] {
       expect send(client, "WAIT w f {conditions}") == "OK\nFORECAST w {at("10:30")} sensor=core"
     }
@@ -1304,11 +1293,11 @@ test "after an hour's silence, only a call with a temperature loses its forecast
 fn each_write() -> (Text, Text) {
   each(
     ("MIX other 0 30 1:1", "OK"),
-    (dated("GIRDER h fast 06:00 core"), "OK"),
-    (readings("core", "06:00=60 06:10=60"), "OK maturity=600 before_cast=0"),
-    (dated("STRIKE g core 06:00 onward"), "OK maturity=0"),
-    (dated("RESTORE g core 06:00 onward"), "OK maturity=0"),
-    (dated("CAST g 07:00"), "OK"),
+    ("GIRDER h fast 06:00 core", "OK"),
+    ("READINGS g core 06:00 60 06:10 60", "OK maturity=600 before_cast=0"),
+    ("STRIKE g core 06:00 onward", "OK maturity=0"),
+    ("RESTORE g core 06:00 onward", "OK maturity=0"),
+    ("CAST g 07:00", "OK"),
   )
 }
 
@@ -1339,7 +1328,7 @@ test "a write that gets no memory is told so, and changes nothing" {
 test "a write that's waiting for memory is told of a shutdown" {
   with_girder(() => {
     runtime.simulate_memory_shortage(true)
-    expect correct("CAST g 07:00") == ""
+    expect send("plant", "CAST g 07:00") == ""
     send_sigterm()
     expect receive("plant") == "BYE shutting_down"
   })
@@ -1349,9 +1338,9 @@ test "writes that wait for memory at once are all saved, and complete a call" {
   with_girder(() => {
     _ = send("ann", "WAIT lift g strength>=1")
     requests = [
-      readings("core", "05:50=60 06:00=60"),
-      readings("edge", "05:50=60 06:00=60"),
-      dated("CAST g 05:50"),
+      "READINGS g core 05:50 60 06:00 60",
+      "READINGS g edge 05:50 60 06:00 60",
+      "CAST g 05:50",
     ]
 
     for i in 0..3 { log_in_as_plant("client-{i}") }
