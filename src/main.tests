@@ -4,7 +4,8 @@ import runtime
 import tasks
 import time
 import server/scenarios {
-  checkpoint, kill, move_clock, power_loss, send_sigterm, set_disk_fault, start, wait, write_bytes,
+  checkpoint, close, kill, move_clock, power_loss, send_sigterm, set_disk_fault, start, wait,
+  write_bytes,
 }
 import ./model
 
@@ -31,6 +32,22 @@ fn log_in_as_plant(connection: Str) {
   expect send(connection, "LOGIN {plant_token}") == "OK role=plant"
 }
 
+fn reconnect_plant() {
+  close("plant")
+  log_in_as_plant("plant")
+}
+
+// Starts the server on the same disk, and reconnects the plant but not the supervisors.
+fn start_again() {
+  start([])
+  reconnect_plant()
+}
+
+fn restart_after(stop: fn()) {
+  stop()
+  start_again()
+}
+
 // The tests all happen on one day, and write a time as in "06:30".
 fn at(time_of_day: Str) -> Text { "2027-01-09T{time_of_day}:00Z" }
 
@@ -46,6 +63,13 @@ fn send(connection: Str, request: Str) -> Text {
 }
 
 fn is_time_of_day(word: Str) -> Bool { word.size == 5 and time.parse(at(word)) is not none }
+
+// Sends each request as the plant, on a connection of its own such as "client-0". The test is run
+// again for each order in which they can be handled.
+fn send_at_once(requests: [Str]) -> List<Text> {
+  for i in 0..requests.size { log_in_as_plant("client-{i}") }
+  simulate(only: [], () => tasks.map_index(requests.size, i => send("client-{i}", requests[i])))
+}
 
 fn receive(connection: Str) -> Text {
   write_bytes(connection, "", 1s).bytes().utf8_lossy().trim_end()
@@ -72,11 +96,9 @@ fn record(sensor: Str, pairs: Str, connection: Str = "plant", girder: Str = "g")
 test "a mix survives a power failure, and can be repeated but not changed" {
   with_server(() => {
     expect send("plant", mix) == "OK"
-    power_loss()
-    start([])
-    log_in_as_plant("again")
-    expect send("again", "MIX fast 0 30 0:0 100:40") == "ERR name_taken"
-    expect send("again", mix) == "OK"
+    restart_after(power_loss)
+    expect send("plant", "MIX fast 0 30 0:0 100:40") == "ERR name_taken"
+    expect send("plant", mix) == "OK"
   })
 }
 
@@ -94,8 +116,8 @@ test "a line that isn't a command closes the connection, and the lines after it 
     reply = write_bytes("plant", "HELLO\nMIX fast 0 30 1:1\n", 1s)
     expect reply.bytes() == "ERR unknown_command\n"
     expect reply.is_closed()
-    log_in_as_plant("again")
-    expect send("again", mix) == "OK"
+    reconnect_plant()
+    expect send("plant", mix) == "OK"
   })
 }
 
@@ -116,8 +138,8 @@ test "a write that can't be saved isn't confirmed" {
     set_disk_fault(:full)
     expect send("plant", "MIX fast 0 30 1:1") == "BYE store_failed"
     set_disk_fault(:ok)
-    log_in_as_plant("again")
-    expect send("again", mix) == "OK"
+    reconnect_plant()
+    expect send("plant", mix) == "OK"
   })
 }
 
@@ -232,10 +254,10 @@ test "whatever fails, confirmed readings are kept, and sending them again is saf
     expect record("core", "06:00 60") == 0
     reply = simulate(() => send("plant", "READINGS g core 06:10 60 06:20 60"))
 
-    log_in_as_plant("again")
-    total = record("core", "06:00 60", "again")
+    reconnect_plant()
+    total = record("core", "06:00 60")
     expect total == 1200 or (total == 0 and not reply.starts_with("OK"))
-    expect record("core", "06:10 60 06:20 60", "again") == 1200
+    expect record("core", "06:10 60 06:20 60") == 1200
   })
 }
 
@@ -327,9 +349,8 @@ test "a call outlasts a quiet night, and can be opened again after a restart" {
     _ = send("ann", "WAIT ship g strength>=40")
     send_sigterm()
     expect receive("ann") == "BYE shutting_down"
-    start([])
-    log_in_as_plant("again")
-    expect completed(send("again", "WAIT lift g strength>=1")) == ["lift"]
+    start_again()
+    expect completed(send("plant", "WAIT lift g strength>=1")) == ["lift"]
   })
 }
 
@@ -380,8 +401,7 @@ test "calls that are opened as the last readings arrive each complete once" {
       "WAIT lift g strength>=1",
     ]
 
-    for i in 0..4 { log_in_as_plant("client-{i}") }
-    replies = simulate(only: [], () => tasks.map_index(4, i => send("client-{i}", requests[i])))
+    replies = send_at_once(requests)
     for i in 2..4 {
       expect completed("{replies[i]}\n{receive("client-{i}")}") == ["lift"]
     }
@@ -390,14 +410,17 @@ test "calls that are opened as the last readings arrive each complete once" {
 
 // ## Bad readings beside good ones
 
-// Starts the server with a girder g that has the one sensor `core`. It's now 08:00.
-fn with_core(cast_at: Str, scenario: fn()) {
+// Starts the server with a girder g that has these sensors. It's now 08:00. Its mix gains 20 MPa by
+// 3,000 degree-minutes, and 40 MPa by 9,000.
+fn with_sensors(cast_at: Str, sensors: Str, scenario: fn()) {
   with_server(() => {
     expect send("plant", "MIX m 0 30 0:0 3000:20 9000:40") == "OK"
-    expect send("plant", "GIRDER g m {cast_at} core") == "OK"
+    expect send("plant", "GIRDER g m {cast_at} {sensors}") == "OK"
     scenario()
   })
 }
+
+fn with_core(cast_at: Str, scenario: fn()) { with_sensors(cast_at, "core", scenario) }
 
 test "a hot reading holds up a call to uncover, though a bad one came with it" {
   (pairs, reply) = each(
@@ -446,10 +469,8 @@ test "a request is rejected whole if it's malformed, or if all of its readings a
 
     status = "OK strength=8.33 weakest=core maturity=core:1250"
     expect send("plant", "STATUS g") == status
-    send_sigterm()
-    start([])
-    log_in_as_plant("again")
-    expect send("again", "STATUS g") == status
+    restart_after(send_sigterm)
+    expect send("plant", "STATUS g") == status
   })
 }
 
@@ -708,26 +729,25 @@ test "a client with a call open can't send an endless line, or leave one unfinis
 
 // ## Strikes and spares
 
-// Starts the server with the girder a, whose edge stuck at 120 °C at 07:40. It's now 08:00.
+// Starts the server with the girder g, whose edge stuck at 120 °C at 07:40. It's now 08:00.
 fn with_stuck_edge(scenario: fn()) {
-  with_core("07:00", () => {
-    expect send("plant", "GIRDER a m 07:00 core edge backup?") == "OK"
-    _ = record("core", "07:00 70 07:30 70 08:00 70", girder: "a")
-    _ = record("edge", "07:00 40 07:20 40 07:40 120 08:00 120", girder: "a")
-    _ = record("backup", "07:00 30 07:20 30 07:40 50 08:00 50", girder: "a")
+  with_sensors("07:00", "core edge backup?", () => {
+    _ = record("core", "07:00 70 07:30 70 08:00 70")
+    _ = record("edge", "07:00 40 07:20 40 07:40 120 08:00 120")
+    _ = record("backup", "07:00 30 07:20 30 07:40 50 08:00 50")
     scenario()
   })
 }
 
 test "a stuck sensor is struck out, and its call completes once a spare stands in" {
   with_stuck_edge(() => {
-    expect send("plant", "STRIKE a edge 07:40 onward") == "OK maturity=800"
-    expect send("ann", "STATUS a")
+    expect send("plant", "STRIKE g edge 07:40 onward") == "OK maturity=800"
+    expect send("ann", "STATUS g")
       == "OK strength=5.33 weakest=edge maturity=core:4200,edge:800,backup:2400 corrected=edge"
-    expect send("ann", "WAIT lift a strength>=18")
+    expect send("ann", "WAIT lift g strength>=18")
       == "OK\nFORECAST lift unknown sensor=edge why=silent"
 
-    expect send("plant", "STRIKE a edge 07:40 onward backup") == "OK maturity=2700"
+    expect send("plant", "STRIKE g edge 07:40 onward backup") == "OK maturity=2700"
     expect receive("ann") == """
       STRIKE lift edge {at("07:40")} onward spare=backup
       STRUCK lift edge {at("07:40")} 120.0
@@ -744,31 +764,29 @@ test "a stuck sensor is struck out, and its call completes once a spare stands i
       READY lift {at("08:00")} strength=18.00 weakest=edge corrected=edge
       """
 
-    expect send("plant", "STRIKE a edge 07:00 onward") == "OK maturity=0"
+    expect send("plant", "STRIKE g edge 07:00 onward") == "OK maturity=0"
     expect receive("ann") == ""
   })
 }
 
 test "late readings follow the spans, which outlast a power failure and can be restored" {
   with_stuck_edge(() => {
-    expect send("plant", "STRIKE a edge 07:40 onward backup") == "OK maturity=2700"
-    expect record("edge", "07:50 120", girder: "a") == 2700
-    expect record("backup", "07:50 60", girder: "a") == 2500
-    expect send("ann", "STATUS a").contains("edge:2800")
-    expect send("plant", "STRIKE a backup 07:55 08:00 core") == "OK maturity=2600"
+    expect send("plant", "STRIKE g edge 07:40 onward backup") == "OK maturity=2700"
+    expect record("edge", "07:50 120") == 2700
+    expect record("backup", "07:50 60") == 2500
+    expect send("ann", "STATUS g").contains("edge:2800")
+    expect send("plant", "STRIKE g backup 07:55 08:00 core") == "OK maturity=2600"
     status = "OK strength=15.00 weakest=edge maturity=core:4200,edge:2250,backup:2600 corrected=edge,backup"
-    expect send("ann", "STATUS a") == status
+    expect send("ann", "STATUS g") == status
 
-    power_loss()
-    start([])
-    log_in_as_plant("again")
-    expect send("again", "STATUS a") == status
+    restart_after(power_loss)
+    expect send("plant", "STATUS g") == status
     for _ in 0..2 {
-      expect send("again", "RESTORE a edge 07:00 onward") == "OK maturity=4800"
+      expect send("plant", "RESTORE g edge 07:00 onward") == "OK maturity=4800"
     }
 
-    expect send("again", "RESTORE a backup 07:00 onward") == "OK maturity=2500"
-    expect send("again", "STATUS a")
+    expect send("plant", "RESTORE g backup 07:00 onward") == "OK maturity=2500"
+    expect send("plant", "STATUS g")
       == "OK strength=24.00 weakest=core maturity=core:4200,edge:4800,backup:2500"
   })
 }
@@ -798,25 +816,24 @@ test "spans join and split, and strike out readings that arrive later" {
   })
 }
 
-// Starts the server with the girder c, whose core reads falsely cool at 07:40. It's now 08:00.
+// Starts the server with the girder g, whose core reads falsely cool at 07:40. It's now 08:00.
 fn with_cool_core(scenario: fn()) {
-  with_core("07:00", () => {
-    expect send("plant", "GIRDER c m 07:00 core backup?") == "OK"
-    _ = record("core", "07:00 70 07:20 70 07:40 30", girder: "c")
-    _ = record("backup", "07:40 70 08:00 60", girder: "c")
+  with_sensors("07:00", "core backup?", () => {
+    _ = record("core", "07:00 70 07:20 70 07:40 30")
+    _ = record("backup", "07:40 70 08:00 60")
     scenario()
   })
 }
 
 test "cooling and its forecast go by a spare's readings" {
   with_cool_core(() => {
-    expect send("plant", "STRIKE c core 07:40 onward backup") == "OK maturity=4100"
-    expect send("ann", "WAIT u c strength>=10 temperature<=35")
+    expect send("plant", "STRIKE g core 07:40 onward backup") == "OK maturity=4100"
+    expect send("ann", "WAIT u g strength>=10 temperature<=35")
       == "OK\nFORECAST u {at("10:30")} sensor=core"
 
-    _ = record("core", "08:01 30", girder: "c")
+    _ = record("core", "08:01 30")
     expect receive("ann") == ""
-    _ = record("backup", "08:01 35", girder: "c")
+    _ = record("backup", "08:01 35")
     expect completed(receive("ann")) == ["u"]
   })
 }
@@ -834,19 +851,19 @@ test "once a hot reading is struck, an earlier cool one can complete a call to u
 
 test "a strike or a restore that's rejected changes nothing" {
   with_cool_core(() => {
-    status = send("ann", "STATUS c")
-    expect send("plant", "STRIKE c core 08:00 07:59") == "ERR bad_span"
-    expect send("plant", "STRIKE c core 07:59 08:00 core") == "ERR bad_spare"
-    expect send("plant", "STRIKE c core 07:59 08:00 nowhere") == "ERR no_such_sensor"
-    expect send("plant", "STRIKE c core onward 08:00") == "ERR bad_time"
-    expect send("plant", "RESTORE c core 07:59 08:00 backup") == "ERR bad_arguments"
+    status = send("ann", "STATUS g")
+    expect send("plant", "STRIKE g core 08:00 07:59") == "ERR bad_span"
+    expect send("plant", "STRIKE g core 07:59 08:00 core") == "ERR bad_spare"
+    expect send("plant", "STRIKE g core 07:59 08:00 nowhere") == "ERR no_such_sensor"
+    expect send("plant", "STRIKE g core onward 08:00") == "ERR bad_time"
+    expect send("plant", "RESTORE g core 07:59 08:00 backup") == "ERR bad_arguments"
     for command in ["STRIKE", "RESTORE"] {
-      expect send("ann", "{command} c core 07:59 08:00") == "ERR forbidden"
+      expect send("ann", "{command} g core 07:59 08:00") == "ERR forbidden"
       expect send("plant", "{command} h core 07:59 08:00") == "ERR no_such_girder"
-      expect send("plant", "{command} c top 07:59 08:00") == "ERR no_such_sensor"
+      expect send("plant", "{command} g top 07:59 08:00") == "ERR no_such_sensor"
     }
 
-    expect send("ann", "STATUS c") == status
+    expect send("ann", "STATUS g") == status
   })
 }
 
@@ -854,20 +871,20 @@ test "a sensor may have 64 spans" {
   with_cool_core(() => {
     for minute in 121..=184 {
       moment = model.timestamp(minute)
-      expect send("plant", "STRIKE c backup {moment} {moment}") == "OK maturity=1300"
+      expect send("plant", "STRIKE g backup {moment} {moment}") == "OK maturity=1300"
     }
 
-    expect send("plant", "STRIKE c backup 09:05 09:05") == "ERR too_many_strikes"
-    expect send("plant", "STRIKE c backup 09:04 09:05") == "OK maturity=1300"
+    expect send("plant", "STRIKE g backup 09:05 09:05") == "ERR too_many_strikes"
+    expect send("plant", "STRIKE g backup 09:04 09:05") == "OK maturity=1300"
   })
 }
 
 test "a restore completes an open call, which then shows no strike" {
   with_stuck_edge(() => {
-    expect send("plant", "STRIKE a edge 07:00 onward") == "OK maturity=0"
-    expect send("ann", "WAIT lift a strength>=18")
+    expect send("plant", "STRIKE g edge 07:00 onward") == "OK maturity=0"
+    expect send("ann", "WAIT lift g strength>=18")
       == "OK\nFORECAST lift unknown sensor=edge why=no_readings"
-    expect send("plant", "RESTORE a edge 07:00 onward") == "OK maturity=4800"
+    expect send("plant", "RESTORE g edge 07:00 onward") == "OK maturity=4800"
     lines = receive("ann")
     expect lines.starts_with("SENSOR lift core")
     expect lines.ends_with("READY lift {at("08:00")} strength=24.00 weakest=core")
@@ -885,13 +902,12 @@ test "a spare stands in for a sensor that never reported" {
 }
 
 test "a completion shows the span of a sensor that isn't required, but not what it borrowed" {
-  with_core("07:00", () => {
-    expect send("plant", "GIRDER d m 07:00 core air? backup?") == "OK"
-    _ = record("core", "07:00 60 07:30 60 08:00 60", girder: "d")
-    _ = record("air", "07:00 10 07:30 99 08:00 10", girder: "d")
-    _ = record("backup", "07:30 12", girder: "d")
-    expect send("plant", "STRIKE d air 07:30 07:30 backup") == "OK maturity=660"
-    expect send("plant", "WAIT w d strength>=20") == """
+  with_sensors("07:00", "core air? backup?", () => {
+    _ = record("core", "07:00 60 07:30 60 08:00 60")
+    _ = record("air", "07:00 10 07:30 99 08:00 10")
+    _ = record("backup", "07:30 12")
+    expect send("plant", "STRIKE g air 07:30 07:30 backup") == "OK maturity=660"
+    expect send("plant", "WAIT w g strength>=20") == """
       OK
       STRIKE w air {at("07:30")} {at("07:30")} spare=backup
       STRUCK w air {at("07:30")} 99.0
@@ -921,18 +937,17 @@ test "a reading that was dated by a fast clock holds up calls only where it's co
 
 test "strikes, readings and a call that arrive at once come to the same in any order" {
   with_stuck_edge(() => {
-    expect send("plant", "STRIKE a edge 07:40 onward") == "OK maturity=800"
+    expect send("plant", "STRIKE g edge 07:40 onward") == "OK maturity=800"
     requests = [
-      "STRIKE a edge 07:40 onward backup",
-      "STRIKE a backup 07:55 08:00 core",
-      "READINGS a edge 07:50 120",
-      "READINGS a backup 07:50 60",
-      "WAIT lift a strength>=15",
+      "STRIKE g edge 07:40 onward backup",
+      "STRIKE g backup 07:55 08:00 core",
+      "READINGS g edge 07:50 120",
+      "READINGS g backup 07:50 60",
+      "WAIT lift g strength>=15",
     ]
 
-    for i in 0..5 { log_in_as_plant("client-{i}") }
-    replies = simulate(only: [], () => tasks.map_index(5, i => send("client-{i}", requests[i])))
-    expect send("ann", "STATUS a").contains(" maturity=core:4200,edge:2250,backup:2600 ")
+    replies = send_at_once(requests)
+    expect send("ann", "STATUS g").contains(" maturity=core:4200,edge:2250,backup:2600 ")
 
     lines = "{replies[4]}\n{receive("client-4")}"
     expect completed(lines) == ["lift"]
@@ -943,29 +958,28 @@ test "strikes, readings and a call that arrive at once come to the same in any o
 
 test "whatever fails, a confirmed strike is kept with all of its totals, and can be sent again" {
   with_stuck_edge(() => {
-    expect send("plant", "STRIKE a edge 07:40 onward backup") == "OK maturity=2700"
-    before = send("plant", "STATUS a")
+    expect send("plant", "STRIKE g edge 07:40 onward backup") == "OK maturity=2700"
+    before = send("plant", "STATUS g")
     after = "OK strength=11.33 weakest=edge maturity=core:4200,edge:1700,backup:1400"
-    reply = simulate(() => send("plant", "STRIKE a backup 08:00 onward"))
+    reply = simulate(() => send("plant", "STRIKE g backup 08:00 onward"))
 
-    log_in_as_plant("again")
-    status = send("again", "STATUS a")
+    reconnect_plant()
+    status = send("plant", "STATUS g")
     expect status == "{after} corrected=edge,backup"
       or (status == before and not reply.starts_with("OK"))
-    expect send("again", "STRIKE a backup 08:00 onward") == "OK maturity=1400"
-    expect send("again", "STATUS a") == "{after} corrected=edge,backup"
+    expect send("plant", "STRIKE g backup 08:00 onward") == "OK maturity=1400"
+    expect send("plant", "STATUS g") == "{after} corrected=edge,backup"
   })
 }
 
 // ## Cast times
 
-// Starts the server with the girder a, which was defined as cast at 06:30 but poured at 07:00. It's
+// Starts the server with the girder g, which was defined as cast at 06:30 but poured at 07:00. It's
 // now 08:00.
 fn with_late_pour(scenario: fn()) {
-  with_core("07:00", () => {
-    expect send("plant", "GIRDER a m 06:30 core edge") == "OK"
-    _ = record("core", "06:30 20 07:00 60 07:30 60 08:00 60", girder: "a")
-    _ = record("edge", "06:30 20 07:00 50 07:30 50 08:00 50", girder: "a")
+  with_sensors("06:30", "core edge", () => {
+    _ = record("core", "06:30 20 07:00 60 07:30 60 08:00 60")
+    _ = record("edge", "06:30 20 07:00 50 07:30 50 08:00 50")
     scenario()
   })
 }
@@ -978,29 +992,27 @@ fn status_as_poured() -> Text {
 
 test "a corrected cast time can be repeated, and outlasts a repeated definition and a restart" {
   with_late_pour(() => {
-    expect send("ann", "STATUS a") == status_as_defined
-    expect send("plant", "CAST a 07:00") == "OK"
-    expect send("ann", "STATUS a") == status_as_poured()
+    expect send("ann", "STATUS g") == status_as_defined
+    expect send("plant", "CAST g 07:00") == "OK"
+    expect send("ann", "STATUS g") == status_as_poured()
 
-    expect send("plant", "CAST a 07:00") == "OK"
-    expect send("plant", "GIRDER a m 06:30 core edge") == "OK"
-    expect send("plant", "GIRDER a m 07:00 core edge") == "ERR name_taken"
-    expect send("ann", "STATUS a") == status_as_poured()
+    expect send("plant", "CAST g 07:00") == "OK"
+    expect send("plant", "GIRDER g m 06:30 core edge") == "OK"
+    expect send("plant", "GIRDER g m 07:00 core edge") == "ERR name_taken"
+    expect send("ann", "STATUS g") == status_as_poured()
 
-    power_loss()
-    start([])
-    log_in_as_plant("again")
-    expect send("again", "STATUS a") == status_as_poured()
-    expect send("again", "CAST a 06:30") == "OK"
-    expect send("again", "STATUS a") == status_as_defined
+    restart_after(power_loss)
+    expect send("plant", "STATUS g") == status_as_poured()
+    expect send("plant", "CAST g 06:30") == "OK"
+    expect send("plant", "STATUS g") == status_as_defined
   })
 }
 
 test "replies, completions and open calls' forecasts go by a corrected cast time" {
   with_late_pour(() => {
-    expect send("plant", "CAST a 07:00") == "OK"
-    expect send("plant", "READINGS a edge 06:50 50 07:50 50") == "OK maturity=3000 before_cast=1"
-    expect send("plant", "WAIT lift a strength>=20") == """
+    expect send("plant", "CAST g 07:00") == "OK"
+    expect send("plant", "READINGS g edge 06:50 50 07:50 50") == "OK maturity=3000 before_cast=1"
+    expect send("plant", "WAIT lift g strength>=20") == """
       OK
       SENSOR lift core strength=22.00 maturity=3600
       READING lift core {at("07:00")} 60.0
@@ -1014,16 +1026,16 @@ test "replies, completions and open calls' forecasts go by a corrected cast time
       READY lift {at("08:00")} strength=20.00 weakest=edge cast={at("07:00")}
       """
 
-    expect send("ann", "WAIT more a strength>=22") == "OK\nFORECAST more {at("08:12")} sensor=edge"
-    expect send("plant", "CAST a 07:01") == "OK"
+    expect send("ann", "WAIT more g strength>=22") == "OK\nFORECAST more {at("08:12")} sensor=edge"
+    expect send("plant", "CAST g 07:01") == "OK"
     expect receive("ann") == "FORECAST more {at("08:42")} sensor=edge"
-    expect send("plant", "CAST a 08:10") == "OK"
+    expect send("plant", "CAST g 08:10") == "OK"
     expect receive("ann") == "FORECAST more unknown sensor=core why=no_readings"
-    expect send("ann", "STATUS a")
+    expect send("ann", "STATUS g")
       == "OK strength=0.00 weakest=core maturity=core:0,edge:0 cast={at("08:10")}"
 
     set_clock("08:05")
-    expect send("plant", "CAST a 06:30") == "OK"
+    expect send("plant", "CAST g 06:30") == "OK"
     expect receive("ann").ends_with("\nREADY more {at("08:05")} strength=24.00 weakest=edge")
   })
 }
@@ -1038,13 +1050,12 @@ test "readings from an earlier cast time stop counting when the defined one is p
 }
 
 test "a completion shows a span whole, but no struck or borrowed reading from before the cast" {
-  with_core("07:00", () => {
-    expect send("plant", "GIRDER c m 07:00 edge backup?") == "OK"
-    _ = record("edge", "07:00 120 07:20 120 07:40 40 08:00 40", girder: "c")
-    _ = record("backup", "07:00 30 07:20 30", girder: "c")
-    expect send("plant", "STRIKE c edge 07:00 07:20 backup") == "OK maturity=2100"
-    expect send("plant", "CAST c 07:20") == "OK"
-    expect send("ann", "WAIT w c strength>=10") == """
+  with_sensors("07:00", "edge backup?", () => {
+    _ = record("edge", "07:00 120 07:20 120 07:40 40 08:00 40")
+    _ = record("backup", "07:00 30 07:20 30")
+    expect send("plant", "STRIKE g edge 07:00 07:20 backup") == "OK maturity=2100"
+    expect send("plant", "CAST g 07:20") == "OK"
+    expect send("ann", "WAIT w g strength>=10") == """
       OK
       STRIKE w edge {at("07:00")} {at("07:20")} spare=backup
       STRUCK w edge {at("07:20")} 120.0
@@ -1070,17 +1081,16 @@ test "a cooling forecast doesn't go by the form's warmth from before the cast" {
 }
 
 test "a name that's used for a new pour keeps the old one's credit until it gets a CAST" {
-  with_core("07:00", () => {
-    expect send("plant", "GIRDER bed1 m 2027-01-08T07:00:00Z core") == "OK"
+  with_core("2027-01-08T07:00:00Z", () => {
     yesterday = ["07:00", "07:30", "08:00"].map(time => "2027-01-08T{time}:00Z 60").join(" ")
-    expect send("plant", "READINGS bed1 core {yesterday}") == "OK maturity=3600 before_cast=0"
+    expect send("plant", "READINGS g core {yesterday}") == "OK maturity=3600 before_cast=0"
 
-    expect send("plant", "GIRDER bed1 m 07:55 core") == "ERR name_taken"
-    expect record("core", "07:55 20 08:00 20", girder: "bed1") == 3700
-    expect send("plant", "CAST bed1 07:55") == "OK"
-    expect send("plant", "STATUS bed1")
+    expect send("plant", "GIRDER g m 07:55 core") == "ERR name_taken"
+    expect record("core", "07:55 20 08:00 20") == 3700
+    expect send("plant", "CAST g 07:55") == "OK"
+    expect send("plant", "STATUS g")
       == "OK strength=0.66 weakest=core maturity=core:100 cast={at("07:55")}"
-    expect send("plant", "WAIT lift bed1 strength>=20")
+    expect send("plant", "WAIT lift g strength>=20")
       == "OK\nFORECAST lift {at("10:25")} sensor=core"
   })
 }
@@ -1099,29 +1109,28 @@ test "a CAST to the year 9999 stops a girder's calls from completing" {
 
 test "a CAST that's rejected changes nothing" {
   with_late_pour(() => {
-    expect send("plant", "CAST a 07:00") == "OK"
+    expect send("plant", "CAST g 07:00") == "OK"
     expect send("plant", "CAST nowhere 08:00") == "ERR no_such_girder"
-    expect send("plant", "CAST a onward") == "ERR bad_time"
-    expect send("plant", "CAST a") == "ERR bad_arguments"
-    expect send("plant", "CAST a 08:00 edge") == "ERR bad_arguments"
-    expect send("ann", "CAST a 08:00") == "ERR forbidden"
-    expect send("ann", "STATUS a") == status_as_poured()
+    expect send("plant", "CAST g onward") == "ERR bad_time"
+    expect send("plant", "CAST g") == "ERR bad_arguments"
+    expect send("plant", "CAST g 08:00 edge") == "ERR bad_arguments"
+    expect send("ann", "CAST g 08:00") == "ERR forbidden"
+    expect send("ann", "STATUS g") == status_as_poured()
   })
 }
 
 test "a CAST, a strike, readings and a call that arrive at once come to the same in any order" {
   with_late_pour(() => {
-    expect send("plant", "CAST a 07:30") == "OK"
+    expect send("plant", "CAST g 07:30") == "OK"
     requests = [
-      "CAST a 07:00",
-      "STRIKE a edge 06:30 07:00 core",
-      "READINGS a core 06:45 120 07:45 60",
-      "WAIT lift a strength>=20",
+      "CAST g 07:00",
+      "STRIKE g edge 06:30 07:00 core",
+      "READINGS g core 06:45 120 07:45 60",
+      "WAIT lift g strength>=20",
     ]
 
-    for i in 0..4 { log_in_as_plant("client-{i}") }
-    replies = simulate(only: [], () => tasks.map_index(4, i => send("client-{i}", requests[i])))
-    expect send("ann", "STATUS a")
+    replies = send_at_once(requests)
+    expect send("ann", "STATUS g")
       == "OK strength=20.50 weakest=edge maturity=core:3600,edge:3150 corrected=edge cast={at("07:00")}"
 
     lines = "{replies[3]}\n{receive("client-3")}"
@@ -1135,14 +1144,14 @@ test "a CAST, a strike, readings and a call that arrive at once come to the same
 
 test "whatever fails, a confirmed cast time is kept with all of its totals, and can be sent again" {
   with_late_pour(() => {
-    reply = simulate(() => send("plant", "CAST a 07:00"))
+    reply = simulate(() => send("plant", "CAST g 07:00"))
 
-    log_in_as_plant("again")
-    status = send("again", "STATUS a")
+    reconnect_plant()
+    status = send("plant", "STATUS g")
     expect status == status_as_poured()
       or (status == status_as_defined and not reply.starts_with("OK"))
-    expect send("again", "CAST a 07:00") == "OK"
-    expect send("again", "STATUS a") == status_as_poured()
+    expect send("plant", "CAST g 07:00") == "OK"
+    expect send("plant", "STATUS g") == status_as_poured()
   })
 }
 
@@ -1154,13 +1163,11 @@ test "hot readings that arrive under a wrong cast time hold up a call once it's 
     expect send("plant", "CAST g 2027-01-10T08:00:00Z") == "OK"
     expect send("plant", "READINGS g core 07:50 70 08:00 80") == "OK maturity=0 before_cast=2"
 
-    kill()
-    start([])
-    log_in_as_plant("again")
-    expect send("again", "WAIT u g strength>=20 temperature<=35")
+    restart_after(kill)
+    expect send("plant", "WAIT u g strength>=20 temperature<=35")
       == "OK\nFORECAST u unknown sensor=core why=no_readings"
-    expect send("again", "CAST g 06:30") == "OK\nFORECAST u unknown sensor=core why=not_cooling"
-    expect send("again", "STATUS g") == "OK strength=27.66 weakest=core maturity=core:5300"
+    expect send("plant", "CAST g 06:30") == "OK\nFORECAST u unknown sensor=core why=not_cooling"
+    expect send("plant", "STATUS g") == "OK strength=27.66 weakest=core maturity=core:5300"
   })
 }
 
@@ -1194,13 +1201,11 @@ test "readings from before the defined cast outlast a kill, and aren't taken for
     expect send("plant", "READINGS g core 07:00 40 07:00 80 07:30 60 08:00 60")
       == "OK maturity=1800 before_cast=2"
 
-    kill()
-    start([])
-    log_in_as_plant("again")
-    expect send("again", "GIRDER g m 07:30 core") == "OK"
-    expect send("again", "STATUS g") == "OK strength=12.00 weakest=core maturity=core:1800"
-    expect send("again", "CAST g 07:00") == "OK"
-    expect send("again", "WAIT w g strength>=21") == """
+    restart_after(kill)
+    expect send("plant", "GIRDER g m 07:30 core") == "OK"
+    expect send("plant", "STATUS g") == "OK strength=12.00 weakest=core maturity=core:1800"
+    expect send("plant", "CAST g 07:00") == "OK"
+    expect send("plant", "WAIT w g strength>=21") == """
       OK
       SENSOR w core strength=21.00 maturity=3300
       READING w core {at("07:00")} 40.0
@@ -1223,13 +1228,12 @@ test "a cold reading from before a corrected cast lowers the total when that's m
 }
 
 test "struck and borrowed readings from before the defined cast wait for it to move too" {
-  with_core("07:40", () => {
-    expect send("plant", "GIRDER d m 07:40 edge backup?") == "OK"
-    expect send("plant", "READINGS d edge 07:00 120 07:20 120 07:40 40 08:00 40")
+  with_sensors("07:40", "edge backup?", () => {
+    expect send("plant", "READINGS g edge 07:00 120 07:20 120 07:40 40 08:00 40")
       == "OK maturity=800 before_cast=2"
-    expect send("plant", "READINGS d backup 07:00 30 07:20 30") == "OK maturity=0 before_cast=2"
-    expect send("plant", "STRIKE d edge 07:00 07:20 backup") == "OK maturity=800"
-    expect send("ann", "WAIT w d strength>=5") == """
+    expect send("plant", "READINGS g backup 07:00 30 07:20 30") == "OK maturity=0 before_cast=2"
+    expect send("plant", "STRIKE g edge 07:00 07:20 backup") == "OK maturity=800"
+    expect send("ann", "WAIT w g strength>=5") == """
       OK
       STRIKE w edge {at("07:00")} {at("07:20")} spare=backup
       SENSOR w edge strength=5.33 maturity=800
@@ -1238,46 +1242,44 @@ test "struck and borrowed readings from before the defined cast wait for it to m
       READY w {at("08:00")} strength=5.33 weakest=edge corrected=edge
       """
 
-    expect send("plant", "CAST d 07:00") == "OK"
-    expect send("ann", "STATUS d")
+    expect send("plant", "CAST g 07:00") == "OK"
+    expect send("ann", "STATUS g")
       == "OK strength=14.00 weakest=edge maturity=edge:2100,backup:600 corrected=edge cast={at("07:00")}"
   })
 }
 
 // ## Old temperatures
 
-// Starts the server with the girder e, whose mix allows a gap of a day. It's strong enough by
-// readings that end at 13:00 yesterday, and it's now 08:00.
-fn with_old_readings(scenario: fn()) {
+// Starts the server with a girder g whose mix allows a gap of a day. It's now 08:00.
+fn with_daylong_gap(cast_at: Str, scenario: fn()) {
   with_server(() => {
     expect send("plant", "MIX day 0 1440 0:0 3000:20 9000:40") == "OK"
-    expect send("plant", "GIRDER e day 2027-01-08T10:20:00Z core") == "OK"
-    expect send("plant", "READINGS e core 2027-01-08T10:20:00Z 20 2027-01-08T13:00:00Z 20")
-      == "OK maturity=3200 before_cast=0"
+    expect send("plant", "GIRDER g day {cast_at} core") == "OK"
     scenario()
   })
 }
 
 test "a call to uncover needs a reading from the last hour, however long a gap its mix allows" {
-  with_old_readings(() => {
-    expect send("ann", "WAIT old e strength>=20 temperature<=35")
+  with_daylong_gap("2027-01-08T10:20:00Z", () => {
+    expect send("plant", "READINGS g core 2027-01-08T10:20:00Z 20 2027-01-08T13:00:00Z 20")
+      == "OK maturity=3200 before_cast=0"
+    expect send("ann", "WAIT old g strength>=20 temperature<=35")
       == "OK\nFORECAST old unknown sensor=core why=silent"
-    expect send("bob", "WAIT w e strength>=20").ends_with(" strength=20.66 weakest=core")
-    expect record("core", "06:59 20", girder: "e") == 24_780
+    expect send("bob", "WAIT w g strength>=20").ends_with(" strength=20.66 weakest=core")
+    expect record("core", "06:59 20") == 24_780
     expect receive("ann") == ""
 
     set_clock("08:00")
-    expect record("core", "07:05 20", girder: "e") == 24_900
+    expect record("core", "07:05 20") == 24_900
     expect receive("ann").ends_with("\nREADY old {at("08:00")} strength=40.00 weakest=core")
   })
 }
 
 test "after an hour's silence, only a call with a temperature loses its forecast" {
-  with_old_readings(() => {
-    expect send("plant", "GIRDER f day 08:00 core") == "OK"
-    _ = record("core", "08:00 20", girder: "f")
+  with_daylong_gap("08:00", () => {
+    _ = record("core", "08:00 20")
     for (client, conditions) in [("ann", "strength>=20 temperature<=35"), ("bob", "strength>=20")] {
-      expect send(client, "WAIT w f {conditions}") == "OK\nFORECAST w {at("10:30")} sensor=core"
+      expect send(client, "WAIT w g {conditions}") == "OK\nFORECAST w {at("10:30")} sensor=core"
     }
 
     set_clock("09:01")
