@@ -3,206 +3,15 @@ import random
 import runtime
 import tasks
 import time
-import server/scenarios {
-  checkpoint, close, kill, move_clock, power_loss, send_sigterm, set_disk_fault, start, wait,
-  write_bytes,
+import server/scenarios { kill, power_loss, send_sigterm, wait }
+import ./scenes/harness {
+  at, completed, log_in_as_plant, receive, reconnect_plant, record, restart_after, send,
+  send_at_once, set_clock, start_again, with_core, with_girder, with_sensors, with_server,
+  with_two_girders,
 }
 import ./model
 
 with scenarios
-
-const plant_token = "the-plant-token-0123"
-const supervisor_token = "a-supervisor-token-4567"
-
-// Starts the server at 08:00, with connections for the plant and for two supervisors.
-fn with_server(scenario: fn()) {
-  tokens = "TOKENS=plant:{plant_token},supervisors:{supervisor_token}"
-  scenarios.run(main, settings: [tokens, "--listen", "127.0.0.1:8090"], () => {
-    log_in_as_plant("plant")
-    for name in ["ann", "bob"] {
-      expect send(name, "LOGIN {supervisor_token}") == "OK role=supervisor"
-    }
-
-    set_clock("08:00")
-    scenario()
-  })
-}
-
-fn log_in_as_plant(connection: Str) {
-  expect send(connection, "LOGIN {plant_token}") == "OK role=plant"
-}
-
-fn reconnect_plant() {
-  close("plant")
-  log_in_as_plant("plant")
-}
-
-// Starts the server on the same disk, and reconnects the plant but not the supervisors.
-fn start_again() {
-  start([])
-  reconnect_plant()
-}
-
-fn restart_after(stop: fn()) {
-  stop()
-  start_again()
-}
-
-// The tests all happen on one day, and write a time as in "06:30".
-fn at(time_of_day: Str) -> Text { "2027-01-09T{time_of_day}:00Z" }
-
-fn set_clock(time_of_day: Str) {
-  move_clock((time.parse(at(time_of_day)) else panic("that isn't a time")) - Clock.now())
-}
-
-// Sends a request on the named connection, which stays open, and returns the lines that follow. Any
-// word such as "06:30" is sent as that time of day.
-fn send(connection: Str, request: Str) -> Text {
-  words = request.split(' ').map(word => if is_time_of_day(word) { at(word) } else { Text(word) })
-  write_bytes(connection, "{words.join(" ")}\n", 1s).bytes().utf8_lossy().trim_end()
-}
-
-fn is_time_of_day(word: Str) -> Bool { word.size == 5 and time.parse(at(word)) is not none }
-
-// Sends each request as the plant, on a connection of its own such as "client-0". The test is run
-// again for each order in which they can be handled.
-fn send_at_once(requests: [Str]) -> List<Text> {
-  for i in 0..requests.size { log_in_as_plant("client-{i}") }
-  simulate(only: [], () => tasks.map_index(requests.size, i => send("client-{i}", requests[i])))
-}
-
-fn receive(connection: Str) -> Text {
-  write_bytes(connection, "", 1s).bytes().utf8_lossy().trim_end()
-}
-
-// At 60 °C, this mix gains 1 MPa every ten minutes, up to 40 MPa.
-const mix = "MIX fast 0 30 0:0 24000:40"
-
-// Starts the server with the girder g, which was cast at 06:00. It's now 08:00.
-fn with_girder(scenario: fn()) {
-  with_server(() => {
-    expect send("plant", mix) == "OK"
-    expect send("plant", "GIRDER g fast 06:00 core edge air?") == "OK"
-    scenario()
-  })
-}
-
-// Sends readings, and returns the sensor's total.
-fn record(sensor: Str, pairs: Str, connection: Str = "plant", girder: Str = "g") -> Int {
-  reply = send(connection, "READINGS {girder} {sensor} {pairs}")
-  reply.trim_prefix("OK maturity=").trim_suffix(" before_cast=0").to_int() else panic("{reply}")
-}
-
-test "a mix survives a power failure, and can be repeated but not changed" {
-  with_server(() => {
-    expect send("plant", mix) == "OK"
-    restart_after(power_loss)
-    expect send("plant", "MIX fast 0 30 0:0 100:40") == "ERR name_taken"
-    expect send("plant", mix) == "OK"
-  })
-}
-
-test "a girder needs its mix, and can be repeated but not changed" {
-  with_server(() => {
-    girder = "GIRDER g fast 06:00 core edge"
-    expect send("plant", girder) == "ERR no_such_mix"
-    for request in [mix, girder[..], girder[..]] { expect send("plant", request) == "OK" }
-    expect send("plant", "{girder}?") == "ERR name_taken"
-  })
-}
-
-test "a line that isn't a command closes the connection, and the lines after it aren't run" {
-  with_server(() => {
-    reply = write_bytes("plant", "HELLO\nMIX fast 0 30 1:1\n", 1s)
-    expect reply.bytes() == "ERR unknown_command\n"
-    expect reply.is_closed()
-    reconnect_plant()
-    expect send("plant", mix) == "OK"
-  })
-}
-
-test "words may have any space around them, but a command has to be spelled exactly" {
-  with_core("08:00", () => {
-    expect send("plant", "  STATUS\tg\r") == "OK strength=0.00 weakest=core maturity=core:0"
-    for i, line in ["", "status g", "LOGIN {plant_token}"] {
-      log_in_as_plant("client-{i}")
-      reply = write_bytes("client-{i}", "{line}\n", 1s)
-      expect reply.bytes() == "ERR unknown_command\n"
-      expect reply.is_closed()
-    }
-  })
-}
-
-test "a write that can't be saved isn't confirmed" {
-  with_server(() => {
-    set_disk_fault(:full)
-    expect send("plant", "MIX fast 0 30 1:1") == "BYE store_failed"
-    set_disk_fault(:ok)
-    reconnect_plant()
-    expect send("plant", mix) == "OK"
-  })
-}
-
-test "a shutdown doesn't wait for an idle client" {
-  with_server(() => {
-    expect send("plant", mix) == "OK"
-    since = checkpoint()
-    send_sigterm()
-    expect since.exit_codes() == [0]
-    expect checkpoint().at - since.at < 1000
-  })
-}
-
-// ## Access
-
-test "nothing runs without a good token" {
-  with_server(() => {
-    for first_line in [mix, "LOGIN", "LOGIN plant", "LOGIN not-the-plant-token-0123"] {
-      reply = write_bytes(first_line, "{first_line}\nMIX fast 0 30 1:1\n", 1s)
-      expect reply.bytes() == "ERR bad_login\n"
-      expect reply.is_closed()
-    }
-
-    expect send("plant", mix) == "OK"
-  })
-}
-
-test "only the token that's named exactly plant can write" {
-  name = each("plant2", "plant-manager", "plan", "Plant", "the-plant")
-  tokens = "TOKENS=plant:{plant_token},{name}:{supervisor_token}"
-  scenarios.run(main, settings: [tokens, "--listen", "127.0.0.1:8090"], () => {
-    expect send("ann", "LOGIN {supervisor_token}") == "OK role=supervisor"
-    expect send("ann", mix) == "ERR forbidden"
-  })
-}
-
-test "a token may be a phrase, and all of it is needed" {
-  phrase = "warm concrete hardens  faster"
-  scenarios.run(main, settings: ["TOKENS=plant:{phrase}", "--listen", "127.0.0.1:8090"], () => {
-    expect send("plant", "LOGIN {phrase}") == "OK role=plant"
-    expect send("stranger", "LOGIN warm concrete") == "ERR bad_login"
-  })
-}
-
-test "a supervisor can't write" {
-  with_girder(() => {
-    expect send("ann", "MIX other 0 30 1:1") == "ERR forbidden"
-    expect send("ann", "GIRDER h fast 06:00 core") == "ERR forbidden"
-    expect send("ann", "READINGS g core 06:00 60 06:10 60") == "ERR forbidden"
-    expect record("core", "06:00 60") == 0
-  })
-}
-
-test "a supervisor is told of a malformed write first, and of an unknown girder never" {
-  with_core("08:00", () => {
-    expect send("ann", "STRIKE g core 08:00 07:59") == "ERR bad_span"
-    expect send("ann", "STRIKE g core 08:00 08:00 core") == "ERR bad_spare"
-    expect send("ann", "CAST g noon") == "ERR bad_time"
-    expect send("ann", "STRIKE nowhere core 08:00 08:00") == "ERR forbidden"
-    expect send("ann", "CAST nowhere 08:00") == "ERR forbidden"
-    expect send("ann", "STATUS g") == "OK strength=0.00 weakest=core maturity=core:0"
-  })
-}
 
 // ## Readings
 
@@ -275,11 +84,6 @@ test "the weakest required sensor decides the strength" {
 }
 
 // ## Calls
-
-// The calls that these lines complete.
-fn completed(lines: Str) -> List<Text> {
-  lines.lines().filter(line => line.starts_with("READY ")).map(line => Text(line.words().list()[1]))
-}
 
 test "a call waits for the weakest sensor, and completes once, with its readings" {
   with_girder(() => {
@@ -410,18 +214,6 @@ test "calls that are opened as the last readings arrive each complete once" {
 
 // ## Bad readings beside good ones
 
-// Starts the server with a girder g that has these sensors. It's now 08:00. Its mix gains 20 MPa by
-// 3,000 degree-minutes, and 40 MPa by 9,000.
-fn with_sensors(cast_at: Str, sensors: Str, scenario: fn()) {
-  with_server(() => {
-    expect send("plant", "MIX m 0 30 0:0 3000:20 9000:40") == "OK"
-    expect send("plant", "GIRDER g m {cast_at} {sensors}") == "OK"
-    scenario()
-  })
-}
-
-fn with_core(cast_at: Str, scenario: fn()) { with_sensors(cast_at, "core", scenario) }
-
 test "a hot reading holds up a call to uncover, though a bad one came with it" {
   (pairs, reply) = each(
     ("07:59 70 08:00 -127", "OK maturity=5250 before_cast=0 out_of_range=1 in_the_future=0"),
@@ -509,15 +301,6 @@ test "a call needs a strength, so fresh concrete isn't called ready to uncover" 
   })
 }
 
-test "a curve can't give strength to concrete that has no maturity" {
-  with_server(() => {
-    expect send("plant", "MIX z 0 30 0:25 9000:40") == "ERR bad_curve"
-    expect send("plant", "MIX z 0 30 0:0.01") == "ERR bad_curve"
-    expect send("plant", "MIX z 0 30 3000:20 9000:40") == "OK"
-    expect send("plant", "MIX z 0 30 0:25 9000:40") == "ERR bad_curve"
-  })
-}
-
 // ## A clock that's set back
 
 test "a reading that was dated by a fast clock doesn't get a hot girder called cool" {
@@ -560,62 +343,6 @@ test "a girder isn't called strong for hours that the clock says are still to co
 
 // ## Several girders
 
-// Adds the girder g2, which has g's sensors and a mix with another datum, gap and curve. At 60 °C,
-// it gains 1 MPa every hundred minutes, up to 10 MPa.
-fn with_two_girders(scenario: fn()) {
-  with_girder(() => {
-    expect send("plant", "MIX slow 10 60 0:0 50000:10") == "OK"
-    expect send("plant", "GIRDER g2 slow 05:00 core edge air?") == "OK"
-    scenario()
-  })
-}
-
-test "the same readings give each girder the total and the strength of its own mix" {
-  with_two_girders(() => {
-    pairs = "06:00 60 06:30 60 07:30 60"
-    for sensor in ["core", "edge"] {
-      expect record(sensor, pairs) == 1800
-      expect record(sensor, pairs, girder: "g2") == 4500
-    }
-
-    expect send("ann", "STATUS g")
-      == "OK strength=3.00 weakest=core maturity=core:1800,edge:1800,air:0"
-    expect send("ann", "STATUS g2")
-      == "OK strength=0.90 weakest=core maturity=core:4500,edge:4500,air:0"
-    expect send("ann", "WAIT ship g2 strength>=10.01") == "ERR beyond_curve"
-    expect send("ann", "WAIT ship g strength>=10.01").starts_with("OK")
-  })
-}
-
-test "a call is judged by its own girder's curve, and completes with its own girder's readings" {
-  with_two_girders(() => {
-    for sensor in ["core", "edge"] { _ = record(sensor, "07:00 60 08:00 60", girder: "g2") }
-    expect send("ann", "WAIT a g2 strength>=1") == "OK\nFORECAST a {at("08:40")} sensor=core"
-    expect send("ann", "WAIT b g strength>=1")
-      == "OK\nFORECAST b unknown sensor=core why=no_readings"
-
-    for sensor in ["core", "edge"] { _ = record(sensor, "06:00 90 06:30 90 07:00 90 07:30 90") }
-    expect completed(receive("ann")) == ["b"]
-
-    _ = record("core", "06:00 70", girder: "g2")
-    expect completed(receive("ann")) == []
-
-    set_clock("08:05")
-    _ = record("edge", "06:20 60", girder: "g2")
-    expect receive("ann") == """
-      SENSOR a core strength=1.26 maturity=6300
-      READING a core {at("06:00")} 70.0
-      READING a core {at("07:00")} 60.0
-      READING a core {at("08:00")} 60.0
-      SENSOR a edge strength=1.00 maturity=5000
-      READING a edge {at("06:20")} 60.0
-      READING a edge {at("07:00")} 60.0
-      READING a edge {at("08:00")} 60.0
-      READY a {at("08:05")} strength=1.00 weakest=edge
-      """
-  })
-}
-
 test "a sensor goes silent by its own girder's longest gap" {
   with_two_girders(() => {
     for girder in ["g", "g2"] {
@@ -625,20 +352,6 @@ test "a sensor goes silent by its own girder's longest gap" {
     expect send("ann", "WAIT a g strength>=0 temperature<=30")
       == "OK\nFORECAST a unknown sensor=core why=silent"
     expect completed(send("ann", "WAIT b g2 strength>=0 temperature<=30")) == ["b"]
-  })
-}
-
-test "two girders' readings that arrive at once complete only the call that they justify" {
-  with_two_girders(() => {
-    for girder in ["g", "g2"] { _ = send("ann", "WAIT {girder} {girder} strength>=1") }
-    loggers = [("g", "core"), ("g", "edge"), ("g2", "core"), ("g2", "edge")]
-    for i in 0..4 { log_in_as_plant("logger-{i}") }
-    totals = simulate(only: [], () => tasks.map_index(4, i => {
-      record(loggers[i].1, "07:30 60 08:00 60", "logger-{i}", loggers[i].0)
-    }))
-
-    expect totals == [1800, 1800, 1500, 1500]
-    expect completed(receive("ann")) == ["g"]
   })
 }
 
@@ -704,26 +417,6 @@ test "a forecast is withdrawn within ten seconds of its sensor going silent" {
     set_clock("08:31")
     wait(10s)
     expect receive("ann") == "FORECAST lift unknown sensor=core why=silent"
-  })
-}
-
-test "news isn't held up by half a request, and requests that are sent together all run" {
-  with_girder(() => {
-    _ = write_bytes("ann", "WAIT a g strength>=1\nWAIT b g strength>=9\nCANC", 1s)
-    for sensor in ["core", "edge"] { _ = record(sensor, "06:00 60 06:10 60") }
-    expect completed(receive("ann")) == ["a"]
-    expect send("ann", "EL b\nCANCEL b") == "OK\nERR no_such_call"
-  })
-}
-
-test "a client with a call open can't send an endless line, or leave one unfinished" {
-  with_girder(() => {
-    for client in ["ann", "bob"] { _ = send(client, "WAIT lift g strength>=1") }
-    expect write_bytes("ann", "x".repeat(70_000), 1s).bytes() == "BYE line_too_long\n"
-
-    _ = write_bytes("bob", "STAT", 1s)
-    wait(1m)
-    expect receive("bob") == "BYE idle"
   })
 }
 
