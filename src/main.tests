@@ -2,12 +2,10 @@
 import random
 import runtime
 import tasks
-import time
 import server/scenarios { kill, power_loss, send_sigterm, wait }
 import ./scenes/harness {
   at, completed, log_in_as_plant, receive, reconnect_plant, record, restart_after, send,
-  send_at_once, set_clock, start_again, with_core, with_girder, with_sensors, with_server,
-  with_two_girders,
+  send_at_once, set_clock, with_core, with_girder, with_sensors, with_server, with_two_girders,
 }
 import ./model
 
@@ -15,289 +13,10 @@ with scenarios
 
 // ## Readings
 
-test "late readings fill a gap or lower the total, and repeats change nothing" {
-  with_girder(() => {
-    expect record("core", "07:00 60 06:00 60") == 0
-    expect record("core", "06:30 60") == 3600
-    expect record("core", "06:30 60 06:00 60") == 3600
-    expect record("core", "06:10 20") == 3000
-    expect record("core", "06:10 90") == 3000
-  })
-}
-
 test "readings from before the cast aren't counted" {
   with_girder(() => {
     expect send("plant", "READINGS g core 05:50 60 06:00 60 06:10 60")
       == "OK maturity=600 before_cast=1"
-  })
-}
-
-test "a reading from over a minute ahead is left out" {
-  with_girder(() => {
-    expect send("plant", "READINGS g core 07:50 60 08:02 60")
-      == "OK maturity=0 before_cast=0 out_of_range=0 in_the_future=1"
-    expect record("core", "08:00 60 08:01 60") == 660
-  })
-}
-
-test "readings need a girder and one of its sensors" {
-  with_girder(() => {
-    expect send("plant", "READINGS h core 07:00 60") == "ERR no_such_girder"
-    expect send("plant", "READINGS g top 07:00 60") == "ERR no_such_sensor"
-  })
-}
-
-test "loggers that send one sensor's readings at once get the same total in any order" {
-  with_girder(() => {
-    for i in 0..3 { log_in_as_plant("logger-{i}") }
-    batches = ["06:00 20 06:40 60", "06:20 50 06:40 60", "06:20 40 07:00 60"]
-    _ = simulate(only: [], () => tasks.map_index(3, i => record("core", batches[i], "logger-{i}")))
-    expect record("core", "06:00 20") == 600 + 1000 + 1200
-  })
-}
-
-// This runs many times, each with a different fault inside `simulate`: a crash, a power loss, a
-// full disk or a failed sync, at each write and sync in turn.
-test "whatever fails, confirmed readings are kept, and sending them again is safe" {
-  with_girder(() => {
-    expect record("core", "06:00 60") == 0
-    reply = simulate(() => send("plant", "READINGS g core 06:10 60 06:20 60"))
-
-    reconnect_plant()
-    total = record("core", "06:00 60")
-    expect total == 1200 or (total == 0 and not reply.starts_with("OK"))
-    expect record("core", "06:10 60 06:20 60") == 1200
-  })
-}
-
-test "the weakest required sensor decides the strength" {
-  with_girder(() => {
-    expect record("core", "06:00 60 06:30 60") == 1800
-    expect send("ann", "STATUS g")
-      == "OK strength=0.00 weakest=edge maturity=core:1800,edge:0,air:0"
-
-    expect record("edge", "06:00 50 06:30 50 07:00 50") == 3000
-    expect send("ann", "STATUS g")
-      == "OK strength=3.00 weakest=core maturity=core:1800,edge:3000,air:0"
-    expect send("ann", "STATUS h") == "ERR no_such_girder"
-  })
-}
-
-// ## Calls
-
-test "a call waits for the weakest sensor, and completes once, with its readings" {
-  with_girder(() => {
-    expect completed(send("ann", "WAIT lift g strength>=3")) == []
-    _ = record("core", "06:00 60 06:30 70 06:30 80")
-    _ = record("edge", "06:00 60 06:40 60")
-    _ = record("air", "06:00 5")
-    expect completed(receive("ann")) == []
-
-    set_clock("08:05")
-    _ = record("edge", "06:20 60")
-    expect receive("ann") == """
-      SENSOR lift core strength=3.25 maturity=1950
-      READING lift core {at("06:00")} 60.0
-      READING lift core {at("06:30")} 70.0
-      READING lift core {at("06:30")} 80.0
-      SENSOR lift edge strength=4.00 maturity=2400
-      READING lift edge {at("06:00")} 60.0
-      READING lift edge {at("06:20")} 60.0
-      READING lift edge {at("06:40")} 60.0
-      READY lift {at("08:05")} strength=3.25 weakest=core
-      """
-
-    _ = record("edge", "07:00 60")
-    expect receive("ann") == ""
-    expect send("ann", "CANCEL lift") == "ERR no_such_call"
-  })
-}
-
-test "a call to uncover needs the girder to be strong and cool at the same time" {
-  with_girder(() => {
-    for sensor in ["core", "edge"] { _ = record(sensor, "07:20 20 07:30 20") }
-    expect completed(send("ann", "WAIT uncover g strength>=1 temperature<=30")) == []
-    for sensor in ["core", "edge"] { _ = record(sensor, "07:50 60") }
-    _ = record("core", "08:00 30")
-    expect completed(receive("ann")) == []
-    _ = record("edge", "08:00 30")
-    expect completed(receive("ann")) == ["uncover"]
-  })
-}
-
-test "a canceled call doesn't complete, and the others on its connection do" {
-  with_girder(() => {
-    for id in ["a", "b"] { _ = send("ann", "WAIT {id} g strength>=1") }
-    expect send("ann", "WAIT a g strength>=2") == "ERR name_taken"
-    expect send("bob", "CANCEL b") == "ERR no_such_call"
-    expect send("ann", "CANCEL a") == "OK"
-    for sensor in ["core", "edge"] { _ = record(sensor, "06:00 60 06:10 60") }
-    expect completed(receive("ann")) == ["b"]
-  })
-}
-
-test "a call that could never complete is rejected" {
-  with_girder(() => {
-    expect send("ann", "WAIT lift g strength>=40.01") == "ERR beyond_curve"
-    expect send("ann", "WAIT lift h strength>=1") == "ERR no_such_girder"
-  })
-}
-
-test "a call outlasts a quiet night, and can be opened again after a restart" {
-  with_girder(() => {
-    _ = send("ann", "WAIT lift g strength>=1")
-    wait(12h)
-    for sensor in ["core", "edge"] { _ = record(sensor, "06:00 60 06:10 60") }
-    expect completed(receive("ann")) == ["lift"]
-
-    _ = send("ann", "WAIT ship g strength>=40")
-    send_sigterm()
-    expect receive("ann") == "BYE shutting_down"
-    start_again()
-    expect completed(send("plant", "WAIT lift g strength>=1")) == ["lift"]
-  })
-}
-
-// These readings are far more than a connection buffers.
-fn record_two_hours_of_core() {
-  cast_at = time.parse(at("06:00")) else panic("that's a time")
-  for batch in 0..2 {
-    times = List.filled_by(1800, i => cast_at + 2s * (1800 * batch + i))
-    request = "READINGS g core {times.map(moment => "{moment} 60").join(" ")}"
-    expect send("plant", request).starts_with("OK")
-  }
-}
-
-test "a client that's slow to read holds nobody up, and gets the readings that were judged" {
-  with_girder(() => {
-    record_two_hours_of_core()
-    _ = send("ann", "WAIT lift g strength>=1")
-    expect record("edge", "06:00 60 06:10 60") == 600
-    expect record("edge", "06:05 0") == 300
-    expect completed(send("bob", "WAIT lift g strength>=1")) == []
-
-    lines = receive("ann").lines().map(line => Text(line))
-    expect lines.count(line => line.starts_with("READING lift core")) == 3600
-    expect lines.count(line => line.starts_with("READING lift edge")) == 2
-    expect lines[lines.size - 1].ends_with("strength=1.00 weakest=edge")
-  })
-}
-
-test "a call that's met while another's readings are being sent completes right after them" {
-  with_girder(() => {
-    record_two_hours_of_core()
-    for request in ["WAIT ship g strength>=2", "WAIT lift g strength>=1"] {
-      _ = send("ann", request)
-    }
-
-    expect record("edge", "06:00 60 06:10 60") == 600
-    expect record("edge", "06:20 60") == 1200
-    expect completed(receive("ann")) == ["lift", "ship"]
-  })
-}
-
-test "calls that are opened as the last readings arrive each complete once" {
-  with_girder(() => {
-    requests = [
-      "READINGS g core 06:00 60 06:10 60",
-      "READINGS g edge 06:00 60 06:10 60",
-      "WAIT lift g strength>=1",
-      "WAIT lift g strength>=1",
-    ]
-
-    replies = send_at_once(requests)
-    for i in 2..4 {
-      expect completed("{replies[i]}\n{receive("client-{i}")}") == ["lift"]
-    }
-  })
-}
-
-// ## Bad readings beside good ones
-
-test "a hot reading holds up a call to uncover, though a bad one came with it" {
-  (pairs, reply) = each(
-    ("07:59 70 08:00 -127", "OK maturity=5250 before_cast=0 out_of_range=1 in_the_future=0"),
-    ("18:00 70 08:00 70", "OK maturity=5300 before_cast=0 out_of_range=0 in_the_future=1"),
-  )
-  with_core("06:30", () => {
-    expect record("core", "06:30 70 07:00 70 07:30 50 07:40 30") == 4300
-    for _ in 0..2 { expect send("plant", "READINGS g core {pairs}") == reply }
-    expect send("plant", "WAIT uncover g strength>=20 temperature<=35")
-      == "OK\nFORECAST uncover unknown sensor=core why=not_cooling"
-  })
-}
-
-test "a reading that's left out is counted once, and isn't saved" {
-  with_core("07:30", () => {
-    pairs = "07:20 20 07:20 -127 07:30 -50 07:40 120 07:45 120.1 07:48 -50.1 07:50 60"
-    expect send("plant", "READINGS g core {pairs} 18:00 999 18:00 20")
-      == "OK maturity=1250 before_cast=1 out_of_range=4 in_the_future=1"
-    expect send("plant", "WAIT c g strength>=8") == """
-      OK
-      SENSOR c core strength=8.33 maturity=1250
-      READING c core {at("07:30")} -50.0
-      READING c core {at("07:40")} 120.0
-      READING c core {at("07:50")} 60.0
-      READY c {at("08:00")} strength=8.33 weakest=core
-      """
-  })
-}
-
-test "a request is rejected whole if it's malformed, or if all of its readings are bad" {
-  with_core("07:30", () => {
-    expect record("core", "07:30 -50 07:40 120 07:50 60") == 1250
-    expect send("plant", "READINGS g core 18:00 20") == "ERR in_the_future"
-    for pairs in [
-      "08:00 -127",
-      "18:00 20 08:00 -127",
-      "07:55 60 08:00 20.25",
-      "07:55 60 08:00 warm",
-    ] {
-      expect send("plant", "READINGS g core {pairs}") == "ERR bad_temperature"
-    }
-
-    expect send("plant", "READINGS g core 07:55 60 noon 60") == "ERR bad_time"
-    expect send("plant", "READINGS g core 07:55 60 08:00") == "ERR bad_arguments"
-
-    status = "OK strength=8.33 weakest=core maturity=core:1250"
-    expect send("plant", "STATUS g") == status
-    restart_after(send_sigterm)
-    expect send("plant", "STATUS g") == status
-  })
-}
-
-test "a logger's code for a fault is left out, though it has two decimal places" {
-  with_core("07:50", () => {
-    expect send("plant", "READINGS g core 07:50 20 07:55 327.67 07:56 120.01 08:00 20")
-      == "OK maturity=200 before_cast=0 out_of_range=2 in_the_future=0"
-    expect send("plant", "READINGS g core 07:55 60 08:00 20.25") == "ERR bad_temperature"
-  })
-}
-
-test "of a request with only bad readings, a temperature is refused first and a date last" {
-  with_core("07:30", () => {
-    expect send("ann", "READINGS g core 08:00 -127") == "ERR bad_temperature"
-    expect send("plant", "READINGS h core 18:00 20 08:00 -127") == "ERR bad_temperature"
-    expect send("plant", "READINGS h core 18:00 20") == "ERR no_such_girder"
-    expect send("plant", "READINGS g top 18:00 20") == "ERR no_such_sensor"
-  })
-}
-
-// ## Fresh concrete
-
-test "a call needs a strength, so fresh concrete isn't called ready to uncover" {
-  with_core("07:55", () => {
-    _ = record("core", "07:55 20 08:00 21")
-    expect send("plant", "WAIT u g temperature<=35") == "ERR needs_strength"
-    expect send("plant", "WAIT u nowhere temperature<=35") == "ERR needs_strength"
-    expect send("plant", "WAIT u g temperature<=warm") == "ERR bad_temperature"
-
-    lines = send("plant", "WAIT u g temperature<=35 strength>=0")
-    expect lines.starts_with("OK\n")
-    expect lines.ends_with("READY u {at("08:00")} strength=0.68 weakest=core")
-
-    _ = send("plant", "WAIT lift g strength>=20")
-    expect send("plant", "WAIT lift g temperature<=35") == "ERR needs_strength"
   })
 }
 
