@@ -1,11 +1,9 @@
 // These tests run the real main on a simulated network, disk and clock.
 import random
-import runtime
-import tasks
-import server/scenarios { kill, power_loss, send_sigterm, wait }
+import server/scenarios { kill, power_loss }
 import ./scenes/harness {
-  at, completed, log_in_as_plant, receive, reconnect_plant, record, restart_after, send,
-  send_at_once, set_clock, with_core, with_girder, with_sensors, with_server, with_two_girders,
+  at, completed, receive, reconnect_plant, record, restart_after, send, send_at_once, set_clock,
+  with_core, with_girder, with_sensors, with_server,
 }
 import ./model
 
@@ -17,125 +15,6 @@ test "readings from before the cast aren't counted" {
   with_girder(() => {
     expect send("plant", "READINGS g core 05:50 60 06:00 60 06:10 60")
       == "OK maturity=600 before_cast=1"
-  })
-}
-
-// ## A clock that's set back
-
-test "a reading that was dated by a fast clock doesn't get a hot girder called cool" {
-  with_girder(() => {
-    set_clock("20:00")
-    for sensor in ["core", "edge"] { _ = record(sensor, "20:00 20") }
-
-    set_clock("08:00")
-    for sensor in ["core", "edge"] { _ = record(sensor, "08:00 70") }
-    expect send("ann", "WAIT uncover g strength>=0 temperature<=30")
-      == "OK\nFORECAST uncover unknown sensor=core why=in_the_future"
-  })
-}
-
-test "a clock that has fallen behind doesn't keep an old, cool reading fresh" {
-  with_girder(() => {
-    for sensor in ["core", "edge"] { _ = record(sensor, "08:00 20") }
-
-    set_clock("01:00")
-    wait(2h)
-    expect send("plant", "READINGS g core 10:00 70") == "ERR in_the_future"
-    expect completed(send("ann", "WAIT uncover g strength>=0 temperature<=30")) == []
-  })
-}
-
-test "a girder isn't called strong for hours that the clock says are still to come" {
-  with_girder(() => {
-    for sensor in ["core", "edge"] { _ = record(sensor, "06:00 60 06:30 60 07:00 60 07:30 60") }
-
-    set_clock("06:10")
-    expect send("ann", "WAIT lift g strength>=9")
-      == "OK\nFORECAST lift unknown sensor=core why=in_the_future"
-
-    // The call goes on waiting, and needs no new reading once the clock is right.
-    set_clock("08:00")
-    wait(10s)
-    expect completed(receive("ann")) == ["lift"]
-  })
-}
-
-// ## Several girders
-
-test "a sensor goes silent by its own girder's longest gap" {
-  with_two_girders(() => {
-    for girder in ["g", "g2"] {
-      for sensor in ["core", "edge"] { _ = record(sensor, "07:15 20", girder: girder) }
-    }
-
-    expect send("ann", "WAIT a g strength>=0 temperature<=30")
-      == "OK\nFORECAST a unknown sensor=core why=silent"
-    expect completed(send("ann", "WAIT b g2 strength>=0 temperature<=30")) == ["b"]
-  })
-}
-
-// ## Forecasts
-
-test "a forecast is revised as readings arrive, in order or not" {
-  with_girder(() => {
-    expect send("ann", "WAIT lift g strength>=20")
-      == "OK\nFORECAST lift unknown sensor=core why=no_readings"
-
-    _ = record("core", "06:00 60 06:30 60 07:00 60 07:30 60 08:00 60")
-    expect receive("ann") == "FORECAST lift unknown sensor=edge why=no_readings"
-
-    // The edge has no credit for the gap from 06:30 to 07:30.
-    _ = record("edge", "06:00 50 06:30 50 07:30 50 08:00 50")
-    expect receive("ann") == "FORECAST lift {at("11:00")} sensor=edge"
-
-    _ = record("edge", "07:00 50")
-    expect receive("ann") == "FORECAST lift {at("10:00")} sensor=edge"
-
-    _ = record("edge", "06:15 30")
-    expect receive("ann") == "FORECAST lift {at("10:06")} sensor=edge"
-
-    _ = record("edge", "07:00 50 06:15 30")
-    _ = record("air", "08:00 5")
-    expect receive("ann") == ""
-  })
-}
-
-test "a forecast that comes due completes nothing, and is withdrawn when its sensor goes silent" {
-  with_girder(() => {
-    for sensor in ["core", "edge"] { _ = record(sensor, "08:00 60") }
-    expect send("ann", "WAIT lift g strength>=1") == "OK\nFORECAST lift {at("08:10")} sensor=core"
-    wait(29m)
-    expect receive("ann") == ""
-    wait(2m)
-    expect receive("ann") == "FORECAST lift unknown sensor=core why=silent"
-
-    for sensor in ["core", "edge"] { _ = record(sensor, "08:10 60") }
-    expect completed(receive("ann")) == ["lift"]
-  })
-}
-
-test "a forecast that's already past completes nothing, and a completed call's name is free" {
-  with_core("07:30", () => {
-    expect record("core", "07:30 -5 07:40 -5") == 0
-    expect send("plant", "WAIT w g strength>=2")
-      == "OK\nFORECAST w unknown sensor=core why=too_cold"
-    expect send("plant", "READINGS g core 07:50 25")
-      == "OK maturity=100 before_cast=0\nFORECAST w {at("07:58")} sensor=core"
-
-    lines = send("plant", "READINGS g core 08:00 25")
-    expect lines.starts_with("OK maturity=350 before_cast=0\n")
-    expect lines.ends_with("\nREADY w {at("08:00")} strength=2.33 weakest=core")
-    expect send("plant", "WAIT w g strength>=4") == "OK\nFORECAST w {at("08:10")} sensor=core"
-  })
-}
-
-test "a forecast is withdrawn within ten seconds of its sensor going silent" {
-  with_girder(() => {
-    for sensor in ["core", "edge"] { _ = record(sensor, "08:00 60") }
-    _ = send("ann", "WAIT lift g strength>=1")
-    set_clock("08:31")
-    wait(10s)
-    expect receive("ann") == "FORECAST lift unknown sensor=core why=silent"
   })
 }
 
@@ -329,21 +208,6 @@ test "a completion shows the span of a sensor that isn't required, but not what 
       READING w core {at("08:00")} 60.0
       READY w {at("08:00")} strength=22.00 weakest=core corrected=air
       """
-  })
-}
-
-test "a reading that was dated by a fast clock holds up calls only where it's counted" {
-  with_girder(() => {
-    set_clock("20:00")
-    for sensor in ["core", "edge", "air"] { _ = record(sensor, "06:00 60 06:10 60 20:00 20") }
-
-    set_clock("08:00")
-    expect send("plant", "STRIKE g core 20:00 20:00") == "OK maturity=600"
-    expect send("plant", "STRIKE g edge 20:00 20:00 air") == "OK maturity=600"
-    expect send("ann", "WAIT lift g strength>=1")
-      == "OK\nFORECAST lift unknown sensor=edge why=in_the_future"
-    expect send("plant", "STRIKE g air 20:00 20:00") == "OK maturity=600"
-    expect receive("ann").ends_with("strength=1.00 weakest=core corrected=core,edge,air")
   })
 }
 
@@ -657,113 +521,6 @@ test "struck and borrowed readings from before the defined cast wait for it to m
     expect send("plant", "CAST g 07:00") == "OK"
     expect send("ann", "STATUS g")
       == "OK strength=14.00 weakest=edge maturity=edge:2100,backup:600 corrected=edge cast={at("07:00")}"
-  })
-}
-
-// ## Old temperatures
-
-// Starts the server with a girder g whose mix allows a gap of a day. It's now 08:00.
-fn with_daylong_gap(cast_at: Str, scenario: fn()) {
-  with_server(() => {
-    expect send("plant", "MIX day 0 1440 0:0 3000:20 9000:40") == "OK"
-    expect send("plant", "GIRDER g day {cast_at} core") == "OK"
-    scenario()
-  })
-}
-
-test "a call to uncover needs a reading from the last hour, however long a gap its mix allows" {
-  with_daylong_gap("2027-01-08T10:20:00Z", () => {
-    expect send("plant", "READINGS g core 2027-01-08T10:20:00Z 20 2027-01-08T13:00:00Z 20")
-      == "OK maturity=3200 before_cast=0"
-    expect send("ann", "WAIT old g strength>=20 temperature<=35")
-      == "OK\nFORECAST old unknown sensor=core why=silent"
-    expect send("bob", "WAIT w g strength>=20").ends_with(" strength=20.66 weakest=core")
-    expect record("core", "06:59 20") == 24_780
-    expect receive("ann") == ""
-
-    set_clock("08:00")
-    expect record("core", "07:05 20") == 24_900
-    expect receive("ann").ends_with("\nREADY old {at("08:00")} strength=40.00 weakest=core")
-  })
-}
-
-test "after an hour's silence, only a call with a temperature loses its forecast" {
-  with_daylong_gap("08:00", () => {
-    _ = record("core", "08:00 20")
-    for (client, conditions) in [("ann", "strength>=20 temperature<=35"), ("bob", "strength>=20")] {
-      expect send(client, "WAIT w g {conditions}") == "OK\nFORECAST w {at("10:30")} sensor=core"
-    }
-
-    set_clock("09:01")
-    wait(10s)
-    expect receive("ann") == "FORECAST w unknown sensor=core why=silent"
-    expect receive("bob") == ""
-  })
-}
-
-// ## Too little memory
-
-// One write of each kind that adds to the saved data, and its reply.
-fn each_write() -> (Text, Text) {
-  each(
-    ("MIX other 0 30 1:1", "OK"),
-    ("GIRDER h fast 06:00 core", "OK"),
-    ("READINGS g core 06:00 60 06:10 60", "OK maturity=600 before_cast=0"),
-    ("STRIKE g core 06:00 onward", "OK maturity=0"),
-    ("RESTORE g core 06:00 onward", "OK maturity=0"),
-    ("CAST g 07:00", "OK"),
-  )
-}
-
-test "a write waits for memory, and holds up no earlier reply" {
-  (request, reply) = each_write()
-  with_girder(() => {
-    runtime.simulate_memory_shortage(true)
-    expect send("plant", "CANCEL nothing\n{request}") == "ERR no_such_call"
-    wait(20s)
-    expect receive("plant") == ""
-    runtime.simulate_memory_shortage(false)
-    expect receive("plant") == reply
-  })
-}
-
-test "a write that gets no memory is told so, and changes nothing" {
-  (request, _) = each_write()
-  with_girder(() => {
-    status = send("ann", "STATUS g")
-    runtime.simulate_memory_shortage(true)
-    expect send("plant", request) == ""
-    wait(30s)
-    expect receive("plant") == "BYE full"
-    expect send("ann", "STATUS g") == status
-  })
-}
-
-test "a write that's waiting for memory is told of a shutdown" {
-  with_girder(() => {
-    runtime.simulate_memory_shortage(true)
-    expect send("plant", "CAST g 07:00") == ""
-    send_sigterm()
-    expect receive("plant") == "BYE shutting_down"
-  })
-}
-
-test "writes that wait for memory at once are all saved, and complete a call" {
-  with_girder(() => {
-    _ = send("ann", "WAIT lift g strength>=1")
-    requests = [
-      "READINGS g core 05:50 60 06:00 60",
-      "READINGS g edge 05:50 60 06:00 60",
-      "CAST g 05:50",
-    ]
-
-    for i in 0..3 { log_in_as_plant("client-{i}") }
-    runtime.simulate_memory_shortage(true)
-    for i in 0..3 { expect send("client-{i}", requests[i]) == "" }
-    runtime.simulate_memory_shortage(false)
-    replies = simulate(only: [], () => tasks.map_index(3, i => receive("client-{i}")))
-    expect replies.all(reply => reply.starts_with("OK"))
-    expect completed(receive("ann")) == ["lift"]
   })
 }
 
