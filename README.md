@@ -187,7 +187,7 @@ Three things are also checked as the server runs: that the definition of a mix o
 - That a completion asks for memory only for the readings that it lists, and that a write needs little, however large its girder.
 - That a write which meets a damaged file gets `BYE store_failed`.
 
-One test runs the whole server beside a plain model (src/model.tests), with two girders whose datums, gaps, curves, readings and calls are drawn at random, with bad readings among the good, and with strikes, restores and corrected cast times on one of them. It compares every reply and completion, but not the forecasts.
+One test runs the whole server beside a plain model (src/scenes/model.tests), with two girders whose datums, gaps, curves, readings and calls are drawn at random, with bad readings among the good, and with strikes, restores and corrected cast times on one of them. It compares every reply and completion, but not the forecasts.
 
 The largest girder has 1.6 million readings. A call on it completed within 3 s. test/memory.py runs that size under memory limits, and slow/largest.sh with shuffled readings and spares.
 

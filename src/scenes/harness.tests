@@ -99,7 +99,7 @@ pub fn send(connection: Str, request: Str) -> Text {
 fn is_time_of_day(word: Str) -> Bool { word.size == 5 and time.parse(at(word)) is not none }
 
 // Sends each request as the plant, on a connection of its own such as "client-0". The test is run
-// again for each order in which they can be handled.
+// many times, with the requests handled in different orders.
 pub fn send_at_once(requests: [Str]) -> List<Text> {
   for i in 0..requests.size { log_in_as_plant("client-{i}") }
   simulate(only: [], () => tasks.map_index(requests.size, i => send("client-{i}", requests[i])))
@@ -109,7 +109,7 @@ pub fn receive(connection: Str) -> Text {
   write_bytes(connection, "", 1s).bytes().utf8_lossy().trim_end()
 }
 
-// Sends readings, and returns the sensor's total.
+// Sends readings such as "06:00 60 06:30 70", and returns the sensor's total.
 pub fn record(sensor: Str, pairs: Str, connection: Str = "plant", girder: Str = "g") -> Int {
   reply = send(connection, "READINGS {girder} {sensor} {pairs}")
   reply.trim_prefix("OK maturity=").trim_suffix(" before_cast=0").to_int() else panic("{reply}")

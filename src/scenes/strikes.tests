@@ -4,7 +4,6 @@ import ./harness {
   at, completed, receive, reconnect_plant, record, restart_after, send, send_at_once, with_core,
   with_girder, with_sensors,
 }
-import ../model
 
 with scenarios
 
@@ -149,8 +148,8 @@ test "a strike or a restore that's rejected changes nothing" {
 
 test "a sensor may have 64 spans" {
   with_cool_core(() => {
-    for minute in 121..=184 {
-      moment = model.timestamp(minute)
+    for minute in 1..=64 {
+      moment = "0{8 + minute / 60}:{(minute % 60).zero_pad(2)}"
       expect send("plant", "STRIKE g backup {moment} {moment}") == "OK maturity=1300"
     }
 

@@ -1,12 +1,62 @@
-// These tests run the real main on a simulated network, disk and clock.
+// Sends the same drawn requests to the server and to model.tests, and compares their answers.
 import random
 import server/scenarios
-import ./scenes/harness { receive, send, set_clock, with_server }
+import ./harness { receive, send, set_clock, with_server }
 import ./model
 
 with scenarios
 
-// ## The server against a model
+test "the server agrees with a model, for two girders of drawn mixes" (seed: u64) {
+  set_time_limit(120s)
+  var rng = random.new(seed)
+  var girders: List<model.Girder> = [draw_girder(edit rng, "g"), draw_girder(edit rng, "g2")]
+  var open = List<model.Call>()
+  with_server(() => {
+    for girder in girders { define(girder) }
+    for step in 0..64 {
+      now = 120 + step / 2
+      set_clock("08:{(now - 120).zero_pad(2)}")
+      which: Size = rng.below(2)
+      edit girder = girders[which]
+
+      // The second girder gets no strikes or CASTs, and has to be untouched by the first one's.
+      news = if which == 0 and rng.below(3) == 0 {
+        change = draw_span_change(edit rng)
+        expect send("plant", span_request(change, girder.name)) == girder.change_spans(change)
+        receive("ann")
+      } else if which == 0 and rng.below(6) == 0 {
+        minute = draw_cast(edit rng)
+        expect send("plant", "CAST {girder.name} {model.timestamp(minute)}")
+          == girder.correct_cast(minute)
+        receive("ann")
+      } else if rng.below(4) == 0 {
+        call = draw_call(edit rng, "call-{step}", which, girder.mix.curve[2].1)
+        open.push(call)
+        lines = send("ann", wait_request(call, girder.name))
+        expect lines.starts_with("OK\n")
+        Text(lines.trim_prefix("OK\n"))
+      } else {
+        drawn = draw_readings(edit rng, now)
+        words = drawn.map(each => "{model.timestamp(each.minute)} {model.degrees(each.tenths)}")
+        expect send("plant", "READINGS {girder.name} {drawn[0].sensor} {words.join(" ")}")
+          == girder.record(drawn, now)
+        receive("ann")
+      }
+
+      for each in girders { expect send("bob", "STATUS {each.name}") == each.status() }
+
+      // The calls that are due complete, in any order, and nothing else is sent but forecasts.
+      due = open.filter_map(call => girders[call.girder].completion(call, now))
+      open.retain(call => girders[call.girder].completion(call, now) is none)
+      sent = news.lines().filter(line => not line.starts_with("FORECAST ")).map(line => Text(line))
+      by_call = sent.chunks_by(line => Text(line.words().list()[1]))
+      expect by_call.map(lines => lines.join("\n")).sorted()
+        == due.map(lines => lines.join("\n")).sorted()
+    }
+  })
+}
+
+// ## Drawing requests
 
 fn draw_girder(edit rng: random.Rng, name: Str) -> model.Girder {
   var curve = List<(Int, Int)>(), maturity = rng.below(300), strength = rng.below(50)
@@ -64,12 +114,7 @@ fn draw_span_change(edit rng: random.Rng) -> model.SpanChange {
 // Most are near the first readings, and some are after the last, or still to come.
 fn draw_cast(edit rng: random.Rng) -> Int { [50, 60, 60, 61, 70, 70, 80, 100, 140][rng.below(9)] }
 
-fn span_request(change: model.SpanChange, girder: Str) -> Text {
-  command = if change.is_strike { "STRIKE" } else { "RESTORE" }
-  to = change.to.map(minute => model.timestamp(minute)) else "onward"
-  span = "{model.timestamp(change.from)} {to}"
-  "{command} {girder} {change.sensor} {span} {change.spare else ""}"
-}
+// ## Wording them
 
 fn define(girder: model.Girder) {
   curve = girder.mix.curve.map(point => "{point.0}:{model.megapascals(point.1)}").join(" ")
@@ -79,58 +124,14 @@ fn define(girder: model.Girder) {
   expect send("plant", "GIRDER {girder.name} mix-{girder.name} {cast_at} core edge air?") == "OK"
 }
 
+fn span_request(change: model.SpanChange, girder: Str) -> Text {
+  command = if change.is_strike { "STRIKE" } else { "RESTORE" }
+  to = change.to.map(minute => model.timestamp(minute)) else "onward"
+  span = "{model.timestamp(change.from)} {to}"
+  "{command} {girder} {change.sensor} {span} {change.spare else ""}"
+}
+
 fn wait_request(call: model.Call, girder: Str) -> Text {
   temperature = call.max_tenths.map(most => "temperature<={model.degrees(most)}") else ""
   "WAIT {call.id} {girder} strength>={model.megapascals(call.min_strength)} {temperature}"
-}
-
-test "the server agrees with a model, for two girders of drawn mixes" (seed: u64) {
-  set_time_limit(120s)
-  var rng = random.new(seed)
-  var girders: List<model.Girder> = [draw_girder(edit rng, "g"), draw_girder(edit rng, "g2")]
-  var open = List<model.Call>()
-  with_server(() => {
-    for girder in girders { define(girder) }
-    for step in 0..64 {
-      now = 120 + step / 2
-      set_clock("08:{(now - 120).zero_pad(2)}")
-      which: Size = rng.below(2)
-      edit girder = girders[which]
-
-      // The second girder is never corrected, so it has to answer as if there were no strikes
-      // or CASTs.
-      news = if which == 0 and rng.below(3) == 0 {
-        change = draw_span_change(edit rng)
-        expect send("plant", span_request(change, girder.name)) == girder.change_spans(change)
-        receive("ann")
-      } else if which == 0 and rng.below(6) == 0 {
-        minute = draw_cast(edit rng)
-        expect send("plant", "CAST {girder.name} {model.timestamp(minute)}")
-          == girder.correct_cast(minute)
-        receive("ann")
-      } else if rng.below(4) == 0 {
-        call = draw_call(edit rng, "call-{step}", which, girder.mix.curve[2].1)
-        open.push(call)
-        lines = send("ann", wait_request(call, girder.name))
-        expect lines.starts_with("OK\n")
-        Text(lines.trim_prefix("OK\n"))
-      } else {
-        drawn = draw_readings(edit rng, now)
-        words = drawn.map(each => "{model.timestamp(each.minute)} {model.degrees(each.tenths)}")
-        expect send("plant", "READINGS {girder.name} {drawn[0].sensor} {words.join(" ")}")
-          == girder.record(drawn, now)
-        receive("ann")
-      }
-
-      for each in girders { expect send("bob", "STATUS {each.name}") == each.status() }
-
-      // The calls that are due complete, in any order, and nothing else is sent but forecasts.
-      due = open.filter_map(call => girders[call.girder].completion(call, now))
-      open.retain(call => girders[call.girder].completion(call, now) is none)
-      sent = news.lines().filter(line => not line.starts_with("FORECAST ")).map(line => Text(line))
-      by_call = sent.chunks_by(line => Text(line.words().list()[1]))
-      expect by_call.map(lines => lines.join("\n")).sorted()
-        == due.map(lines => lines.join("\n")).sorted()
-    }
-  })
 }
