@@ -1,6 +1,6 @@
 // Every sensor's readings, which are kept on disk, and its struck spans and its tally, which are
 // kept in memory. Only this module can edit them, so they always change together.
-part histories/terms, proofs/histories
+part histories/rows, histories/neighbors, histories/terms, proofs/histories
 
 import server/store
 import ./amendments { Amendments }
@@ -12,9 +12,6 @@ import ./rejection { Rejection }
 import ./strikes { Period, SpanChange }
 import ./timelines { Timeline }
 import ./units { Celsius, Name, UnixTime }
-
-// A call completes with its sensors' whole histories, so they have to fit in memory.
-const max_samples_per_sensor = 100_000
 
 // Finding a reading's neighbors can take a look at the disk for each span. Once a request's
 // readings multiplied by the spans come to more than this, counting from scratch is quicker.
@@ -70,40 +67,6 @@ pub fn Histories.timeline(self, girder: Name, definition: Girder) -> Timeline {
     cast_at: amendments.corrected_cast else definition.defined_cast,
     strikes: amendments.strikes,
   }
-}
-
-// The size of `history`, without reading the rows.
-pub fn Histories.sample_count(self, girder: Name, sensor: Name, periods: [Period]) -> Int {
-  periods.sum(period => @rows_in(girder, sensor, period).count())
-}
-
-// The periods have to be in order, and not overlap.
-pub fn Histories.history(self, girder: Name, sensor: Name, periods: [Period]) -> History {
-  // It has all that's saved for the sensor in those periods, and nothing else.
-  claim every sample: Sample {
-    result.has(sample)
-      == (@saved_at(girder, sensor, sample.time) == sample.temperatures
-        and any period in periods { period.has(sample.time) })
-  }
-
-  // A list of the rows would hold both names for each, and take several times the memory.
-  var samples = List<Sample>()
-  for period in periods {
-    spec before = samples
-    for row in @rows_in(girder, sensor, period) {
-      invariant every sample: Sample {
-        samples.has(sample)
-          == (before.has(sample)
-            or (@saved_at(girder, sensor, sample.time) == sample.temperatures
-              and period.has(sample.time)
-              and not _rest.rows_left().has((girder, sensor, sample.time))))
-      }
-
-      samples.push(Sample { time: row.key().2, temperatures: row.value() })
-    }
-  }
-
-  samples
 }
 
 pub fn Histories.record_all(
@@ -189,41 +152,6 @@ pub fn Histories.record(
   proof @only_one_second_changed(before, girder, timeline, sensor, reading.time)
   proof @tallies_are_one_second_behind(before, girder, timeline, sensor, mix, reading.time)
   if known != sample.temperatures { @count(girder, timeline, sensor, mix, sample, known) }
-}
-
-// Saves a reading without counting it, and returns what was known of its second.
-fn Histories.save(edit self, girder: Name, sensor: Name, reading: Reading) -> Temperatures? {
-  spec at = (girder, sensor, reading.time)
-  spec was = old @samples.row(at)
-  claim if succeeds {
-    result == was and @samples.row(at) == maturity.merge(was, reading.celsius)
-  }
-
-  claim @samples.differs_only_at(old @samples, at) and identical(@amendments, old @amendments)
-  claim if fails { identical(self, old self) }
-
-  // Only a new second takes room.
-  spec tally = (old self).tally(girder, sensor)
-  claim fails == (was is none and tally.sample_count >= 100_000)
-  claim @tallies.differs_only_at(old @tallies, (girder, sensor))
-  claim if succeeds {
-    @tally(girder, sensor).sample_count == tally.sample_count + (if was is none { 1 } else { 0 })
-      and @tally(girder, sensor).credit == tally.credit
-      and @tally(girder, sensor).latest == tally.latest
-  }
-
-  key = (girder, sensor, reading.time)
-  known = @samples.get(key)
-  temperatures = maturity.merge(known, reading.celsius)
-  if known == temperatures { return known }
-  if known is none {
-    own = @tally(girder, sensor)
-    if own.sample_count >= max_samples_per_sensor { fail Rejection.too_many_readings }
-    @tallies.put((girder, sensor), Tally { ..own, sample_count: own.sample_count + 1 })
-  }
-
-  @samples.put(key, temperatures)
-  known
 }
 
 // Updates the tallies for a sample of this sensor's that has just been saved in place of `known`.
@@ -472,142 +400,4 @@ fn Histories.subtotal(self, girder: Name, sensor: Name, mix: Mix, period: Period
 
   proof @skips_empty_time(girder, sensor, period.from, next, period.to + 1)
   total
-}
-
-inline fn Histories.rows_in(self, girder: Name, sensor: Name, period: Period) -> Walk {
-  from self
-
-  proof keys_go_by_time(girder, sensor, period.from)
-  proof keys_go_by_time(girder, sensor, period.to)
-  rows = @samples.all().under((girder, sensor))
-  rows.from((girder, sensor, period.from)).through((girder, sensor, period.to))
-}
-
-fn Histories.trend_start(
-  self,
-  girder: Name,
-  timeline: Timeline,
-  sensor: Name,
-  mix: Mix,
-  latest: Sample,
-) -> Sample? {
-  @first_counted(girder, timeline, sensor, max(latest.time - trend_seconds(mix), 0))
-}
-
-// The sensor's latest counted sample up to and including `end`.
-fn Histories.last_counted(
-  self,
-  girder: Name,
-  timeline: Timeline,
-  sensor: Name,
-  end: Int,
-) -> Sample? {
-  require -1 <= end < end_of_time
-  claim result == @between(:counted(timeline), girder, sensor, 0, end + 1).last()
-
-  var time = end
-  while time >= 0 {
-    invariant -1 <= time <= end
-    invariant every other: UnixTime {
-      if time < other <= end { @counted_at(girder, timeline, sensor, other) is none }
-    }
-
-    stretch = timeline.stretch_at(sensor, time)
-    if stretch.source is some(source)
-        and @last_saved(girder, source, time) is some(sample)
-        and sample.time >= stretch.period.from {
-      return sample
-    }
-
-    time = stretch.period.from - 1
-  }
-
-  none
-}
-
-// The sensor's earliest counted sample from `start` on.
-fn Histories.first_counted(
-  self,
-  girder: Name,
-  timeline: Timeline,
-  sensor: Name,
-  start: Int,
-) -> Sample? {
-  require 0 <= start <= end_of_time
-  claim result == @between(:counted(timeline), girder, sensor, start, end_of_time).first()
-
-  var time = start
-  while time < end_of_time {
-    invariant start <= time <= end_of_time
-    invariant every other: UnixTime {
-      if start <= other < time { @counted_at(girder, timeline, sensor, other) is none }
-    }
-
-    stretch = timeline.stretch_at(sensor, time)
-    if stretch.source is some(source)
-        and @first_saved(girder, source, time) is some(sample)
-        and sample.time <= stretch.period.to {
-      return sample
-    }
-
-    time = stretch.period.to + 1
-  }
-
-  none
-}
-
-fn Histories.last_saved(self, girder: Name, sensor: Name, end: UnixTime) -> Sample? {
-  claim if result is some(sample) {
-    sample.time <= end and @saved_at(girder, sensor, sample.time) == sample.temperatures
-  }
-
-  claim every time: UnixTime {
-    if (result?.time else -1) < time <= end { @saved_at(girder, sensor, time) is none }
-  }
-
-  proof keys_go_by_time(girder, sensor, end)
-  first_sample(@samples.all().under((girder, sensor)).through((girder, sensor, end)).reversed())
-}
-
-fn Histories.first_saved(self, girder: Name, sensor: Name, start: UnixTime) -> Sample? {
-  claim if result is some(sample) {
-    sample.time >= start and @saved_at(girder, sensor, sample.time) == sample.temperatures
-  }
-
-  claim every time: UnixTime {
-    if start <= time < (result?.time else end_of_time) { @saved_at(girder, sensor, time) is none }
-  }
-
-  proof keys_go_by_time(girder, sensor, start)
-  first_sample(@samples.all().under((girder, sensor)).from((girder, sensor, start)))
-}
-
-// An hour, unless the mix allows readings to be further apart than that.
-fn trend_seconds(mix: Mix) -> Int { max(60, mix.max_gap) * 60 }
-
-const end_of_time = strikes.onward + 1  // later than any UnixTime
-
-type Key = (Name, Name, UnixTime)
-type Walk = store.Iter<Key, Temperatures, store.OnDisk>
-
-fn first_sample(take walk: Walk) -> Sample? {
-  proved require not walk.has_started and walk.plan.is_exact and not walk.plan.is_limited
-  proved require identical(walk.rows_left(), walk.plan.rows)
-
-  // It's the row that the walk reaches before any other.
-  spec plan = (old walk).plan
-  claim if result is none {
-    every key: Key { not plan.rows.has(key) }
-  }
-
-  claim if result is some(sample) {
-    any key: Key {
-      key.2 == sample.time and plan.rows.get(key) == sample.temperatures and every other: Key {
-        if plan.rows.has(other) { not plan.has_before(other, key) }
-      }
-    }
-  }
-
-  row = try walk.next()
-  Sample { time: row.key().2, temperatures: row.value() }
 }
