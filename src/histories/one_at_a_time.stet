@@ -1,0 +1,121 @@
+// Updates the tallies a reading at a time, going by each one's neighbors.
+part of histories
+
+// Takes a reading wherever it falls in the history, without reading the rest of that.
+pub fn Histories.record(
+  edit self,
+  girder: Name,
+  timeline: Timeline,
+  sensor: Name,
+  mix: Mix,
+  reading: Reading,
+) {
+  // The reading is merged with what's saved for its second, and no other second changes.
+  spec at = (girder, sensor, reading.time)
+  claim if succeeds {
+    @samples.row(at) == maturity.merge(old @samples.row(at), reading.celsius)
+  }
+
+  claim @samples.differs_only_at(old @samples, at)
+  claim identical(@amendments, old @amendments)
+
+  // The girder's tallies still equal a recount, and no other girder is affected.
+  claim if succeeds and (old self).matches_recount(girder, timeline, mix) {
+    @matches_recount(girder, timeline, mix)
+  }
+
+  claim @has_left_others_alone(old self, girder)
+
+  // It adds one sample at most. Only a new second can be refused, and only at the limit.
+  claim @saved(girder, sensor).size <= (old self).saved(girder, sensor).size + 1
+  claim if (old self).matches_recount(girder, timeline, mix) {
+    fails == (old @samples.row(at) is none and (old self).saved(girder, sensor).size >= 100_000)
+  }
+
+  spec before = self
+  known = @save(girder, sensor, reading)
+  sample = Sample { time: reading.time, temperatures: maturity.merge(known, reading.celsius) }
+  proof @only_one_second_changed(before, girder, timeline, sensor, reading.time)
+  proof @tallies_are_one_second_behind(before, girder, timeline, sensor, mix, reading.time)
+  if known != sample.temperatures { @count(girder, timeline, sensor, mix, sample, known) }
+}
+
+// Updates the tallies for a sample of this sensor's that has just been saved in place of `known`.
+fn Histories.count(
+  edit self,
+  girder: Name,
+  timeline: Timeline,
+  sensor: Name,
+  mix: Mix,
+  sample: Sample,
+  known: Temperatures?,
+) {
+  proved require @saved_at(girder, sensor, sample.time) == sample.temperatures
+  claim @differs_only_in_totals(old self, girder)
+  claim every name: Name {
+    if timeline.source(name, sample.time) != sensor {
+      @tally(girder, name) == (old self).tally(girder, name)
+    } else if (old self).counted_instead(girder, timeline, name, mix, sample.time, known) {
+      @tally(girder, name).sums_up(mix, (old self).counted(girder, timeline, name))
+    }
+  }
+
+  counting = timeline.counting(sensor, sample.time)
+  for name in counting {
+    invariant @differs_only_in_totals(old self, girder)
+    invariant every other: Name {
+      if _rest.has(other) or not counting.has(other) {
+        @tally(girder, other) == (old self).tally(girder, other)
+      } else if (old self).counted_instead(girder, timeline, other, mix, sample.time, known) {
+        @tally(girder, other).sums_up(mix, (old self).counted(girder, timeline, other))
+      }
+    }
+
+    @tallies.put((girder, name), @tally_with(girder, timeline, name, mix, sample, known))
+  }
+}
+
+// A sensor's tally, once it counts a sample that has just been saved in place of `known`.
+fn Histories.tally_with(
+  self,
+  girder: Name,
+  timeline: Timeline,
+  sensor: Name,
+  mix: Mix,
+  sample: Sample,
+  known: Temperatures?,
+) -> Tally {
+  proved require @counted_at(girder, timeline, sensor, sample.time) == sample.temperatures
+  claim result.sample_count == @tally(girder, sensor).sample_count
+  claim if @counted_instead(girder, timeline, sensor, mix, sample.time, known) {
+    result.sums_up(mix, @counted(girder, timeline, sensor))
+  }
+
+  spec earlier = @between(:counted(timeline), girder, sensor, 0, sample.time)
+  spec later = @between(:counted(timeline), girder, sensor, sample.time + 1, end_of_time)
+
+  // Both the new sample and any that it replaces lie between the same earlier and later ones.
+  proof {
+    @divides_at(:counted(timeline), girder, sensor, sample.time)
+    maturity.credit_added_is_exact(mix, earlier, sample, later)
+    if known is some(temperatures) {
+      maturity.credit_added_is_exact(mix, earlier, Sample { ..sample, temperatures }, later)
+    }
+  }
+
+  tally = @tally(girder, sensor)
+  previous = @last_counted(girder, timeline, sensor, sample.time - 1)
+  next = @first_counted(girder, timeline, sensor, sample.time + 1)
+  var change = maturity.credit_added(mix, previous, sample, next)
+  if known is some(temperatures) {
+    change -= maturity.credit_added(mix, previous, Sample { ..sample, temperatures }, next)
+  }
+
+  latest = if next is none { sample } else { tally.latest else panic("it has counted `next`") }
+  Tally {
+    ..tally,
+    credit: tally.credit + change,
+    latest,
+    trend_start: @trend_start(girder, timeline, sensor, mix, latest),
+  }
+}
