@@ -10,7 +10,7 @@ import ./maturity { Credit, History, Sample, Subtotal, Temperatures }
 import ./mixes { Mix }
 import ./records { Records }
 import ./rejection { Rejection }
-import ./strikes { Period, SpanChange }
+import ./strikes { Period, SpanChange, Strikes }
 import ./timelines { Timeline }
 import ./units { Celsius, Name, UnixTime }
 
@@ -70,6 +70,7 @@ pub fn Histories.timeline(self, girder: Name, definition: Girder) -> Timeline {
   }
 }
 
+// Saves a sensor's readings, and brings the tally of each sensor that counts them up to date.
 pub fn Histories.record_all(
   edit self,
   girder: Name,
@@ -90,30 +91,17 @@ pub fn Histories.record_all(
     succeeds
   }
 
-  strikes = timeline.strikes
-  affected = strikes.affected_by(sensor)
-  span_count = strikes.with_spares(affected).keys().sum(name => strikes.spans_of(name).size)
-  counts_later = readings.size * span_count > max_span_visits
-  spec stale = if counts_later { affected[..] } else { [] }
-  for done, reading in readings {
-    invariant @has_merged(old self, girder, sensor, readings[..done])
-    invariant identical(@amendments, old @amendments)
-    invariant @has_left_others_alone(old self, girder)
-    invariant @saved(girder, sensor).size <= (old self).saved(girder, sensor).size + done
-    invariant if (old self).matches_recount(girder, timeline, mix) {
-      @matches_recount_except(girder, timeline, mix, stale)
-    }
-
-    if counts_later {
-      spec before = self
-      _ = @save(girder, sensor, reading)
-      proof @only_one_second_changed(before, girder, timeline, sensor, reading.time)
-    } else {
-      @record(girder, timeline, sensor, mix, reading)
-    }
+  if is_quicker_from_scratch(timeline.strikes, sensor, readings.size) {
+    @record_from_scratch(girder, timeline, sensor, mix, readings)
+  } else {
+    @record_one_at_a_time(girder, timeline, sensor, mix, readings)
   }
+}
 
-  if counts_later { @recount(girder, timeline, affected, mix) }
+fn is_quicker_from_scratch(strikes: Strikes, sensor: Name, reading_count: Size) -> Bool {
+  searched = strikes.with_spares(strikes.affected_by(sensor))
+  span_count = searched.keys().sum(name => strikes.spans_of(name).size)
+  reading_count * span_count > max_span_visits
 }
 
 // Changes a sensor's spans, and counts it and those that borrow from it again from scratch.

@@ -1,6 +1,33 @@
 // Works out tallies again from all of the samples that count for them.
 part of histories
 
+// Saves all of the readings first, and only then counts them.
+fn Histories.record_from_scratch(
+  edit self,
+  girder: Name,
+  timeline: Timeline,
+  sensor: Name,
+  mix: Mix,
+  readings: [Reading],
+) {
+  affected = timeline.strikes.affected_by(sensor)
+  for done, reading in readings {
+    invariant @has_merged(old self, girder, sensor, readings[..done])
+    invariant identical(@amendments, old @amendments)
+    invariant @has_left_others_alone(old self, girder)
+    invariant @saved(girder, sensor).size <= (old self).saved(girder, sensor).size + done
+    invariant if (old self).matches_recount(girder, timeline, mix) {
+      @matches_recount_except(girder, timeline, mix, affected)
+    }
+
+    spec before = self
+    _ = @save(girder, sensor, reading)
+    proof @only_one_second_changed(before, girder, timeline, sensor, reading.time)
+  }
+
+  @recount(girder, timeline, affected, mix)
+}
+
 fn Histories.recount(edit self, girder: Name, timeline: Timeline, sensors: [Name], mix: Mix) {
   claim @differs_only_in_totals(old self, girder)
   claim every name: Name {

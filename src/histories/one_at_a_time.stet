@@ -1,6 +1,27 @@
 // Updates the tallies a reading at a time, going by each one's neighbors.
 part of histories
 
+fn Histories.record_one_at_a_time(
+  edit self,
+  girder: Name,
+  timeline: Timeline,
+  sensor: Name,
+  mix: Mix,
+  readings: [Reading],
+) {
+  for done, reading in readings {
+    invariant @has_merged(old self, girder, sensor, readings[..done])
+    invariant identical(@amendments, old @amendments)
+    invariant @has_left_others_alone(old self, girder)
+    invariant @saved(girder, sensor).size <= (old self).saved(girder, sensor).size + done
+    invariant if (old self).matches_recount(girder, timeline, mix) {
+      @matches_recount(girder, timeline, mix)
+    }
+
+    @record(girder, timeline, sensor, mix, reading)
+  }
+}
+
 // Takes a reading wherever it falls in the history, without reading the rest of that.
 pub fn Histories.record(
   edit self,
