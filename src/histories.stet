@@ -81,12 +81,12 @@ pub fn Histories.record_all(
 ) {
   claim if succeeds { @has_merged(old self, girder, sensor, readings) }
   claim @has_kept_all_of(old self) and identical(@amendments, old @amendments)
-  claim if succeeds and (old self).matches_recount(girder, timeline, mix) {
-    @matches_recount(girder, timeline, mix)
+  claim if succeeds and (old self).has_right_tallies(girder, timeline, mix) {
+    @has_right_tallies(girder, timeline, mix)
   }
 
   claim @has_left_others_alone(old self, girder)
-  claim if (old self).matches_recount(girder, timeline, mix)
+  claim if (old self).has_right_tallies(girder, timeline, mix)
       and (old self).saved(girder, sensor).size + readings.size <= 100_000 {
     succeeds
   }
@@ -120,8 +120,8 @@ pub fn Histories.change_spans(
     @timeline(girder, definition).strikes.is_after(before.strikes, sensor, change)
   }
 
-  claim if succeeds and (old self).matches_recount(girder, before, mix) {
-    @matches_recount(girder, @timeline(girder, definition), mix)
+  claim if succeeds and (old self).has_right_tallies(girder, before, mix) {
+    @has_right_tallies(girder, @timeline(girder, definition), mix)
   }
 
   amendments = @amendments_of(girder)
@@ -146,9 +146,9 @@ pub fn Histories.correct_cast(
   claim identical(@samples, old @samples) and @has_left_others_alone(old self, girder)
   claim @timeline(girder, definition).cast_at == time
   claim identical(@timeline(girder, definition).strikes, before.strikes)
-  claim if (old self).matches_recount(girder, before, mix)
-      and (old self).has_only(girder, before, definition.sensor_names()) {
-    @matches_recount(girder, @timeline(girder, definition), mix)
+  claim if (old self).has_right_tallies(girder, before, mix)
+      and (old self).has_only_sensors(girder, before, definition.sensor_names()) {
+    @has_right_tallies(girder, @timeline(girder, definition), mix)
   }
 
   @amendments.put(girder, Frozen.of(Amendments { ..@amendments_of(girder), corrected_cast: time }))

@@ -228,8 +228,8 @@ pub spec fn State.is_valid(self) -> Bool {
 spec fn State.is_valid_for(self, name: Name) -> Bool {
   girder = @girders.row(name) else return @histories.has_nothing_for(name)
   @mixes.row(girder.mix) is some(mix)
-    and @histories.matches_recount(name, @own_timeline(name), mix)
-    and @histories.has_only(name, @own_timeline(name), girder.sensor_names())
+    and @histories.has_right_tallies(name, @own_timeline(name), mix)
+    and @histories.has_only_sensors(name, @own_timeline(name), girder.sensor_names())
 }
 
 proof fn State.other_girders_stay_valid(self, before: State, name: Name) {
@@ -239,7 +239,7 @@ proof fn State.other_girders_stay_valid(self, before: State, name: Name) {
     if other != name and before.is_valid_for(other) { @is_valid_for(other) }
   } by {
     if @own_mix(other) is some(mix) {
-      @histories.other_girders_still_match(before.histories, name, other, @own_timeline(other), mix)
+      @histories.other_tallies_stay_right(before.histories, name, other, @own_timeline(other), mix)
     }
   }
 }

@@ -16,8 +16,8 @@ fn Histories.record_from_scratch(
     invariant identical(@amendments, old @amendments)
     invariant @has_left_others_alone(old self, girder)
     invariant @saved(girder, sensor).size <= (old self).saved(girder, sensor).size + done
-    invariant if (old self).matches_recount(girder, timeline, mix) {
-      @matches_recount_except(girder, timeline, mix, affected)
+    invariant if (old self).has_right_tallies(girder, timeline, mix) {
+      @has_right_tallies_except(girder, timeline, mix, affected)
     }
 
     spec before = self
@@ -29,7 +29,7 @@ fn Histories.record_from_scratch(
 }
 
 fn Histories.recount(edit self, girder: Name, timeline: Timeline, sensors: [Name], mix: Mix) {
-  claim @differs_only_in_totals(old self, girder)
+  claim @has_saved_nothing_since(old self) and @has_left_others_alone(old self, girder)
   claim every name: Name {
     if sensors.has(name) {
       @tally(girder, name).sums_up(mix, (old self).counted(girder, timeline, name))
@@ -40,7 +40,7 @@ fn Histories.recount(edit self, girder: Name, timeline: Timeline, sensors: [Name
 
   totals = @totals(girder, timeline, sensors, mix)
   for done, name in sensors {
-    invariant @differs_only_in_totals(old self, girder)
+    invariant @has_saved_nothing_since(old self) and @has_left_others_alone(old self, girder)
     invariant every other: Name {
       if sensors[..done].has(other) {
         @tally(girder, other).sums_up(mix, (old self).counted(girder, timeline, other))

@@ -14,8 +14,8 @@ fn Histories.record_one_at_a_time(
     invariant identical(@amendments, old @amendments)
     invariant @has_left_others_alone(old self, girder)
     invariant @saved(girder, sensor).size <= (old self).saved(girder, sensor).size + done
-    invariant if (old self).matches_recount(girder, timeline, mix) {
-      @matches_recount(girder, timeline, mix)
+    invariant if (old self).has_right_tallies(girder, timeline, mix) {
+      @has_right_tallies(girder, timeline, mix)
     }
 
     @record(girder, timeline, sensor, mix, reading)
@@ -40,28 +40,29 @@ pub fn Histories.record(
   claim @samples.differs_only_at(old @samples, at)
   claim identical(@amendments, old @amendments)
 
-  // The girder's tallies still equal a recount, and no other girder is affected.
-  claim if succeeds and (old self).matches_recount(girder, timeline, mix) {
-    @matches_recount(girder, timeline, mix)
+  // The girder's tallies are still right, and no other girder is affected.
+  claim if succeeds and (old self).has_right_tallies(girder, timeline, mix) {
+    @has_right_tallies(girder, timeline, mix)
   }
 
   claim @has_left_others_alone(old self, girder)
 
   // It adds one sample at most. Only a new second can be refused, and only at the limit.
   claim @saved(girder, sensor).size <= (old self).saved(girder, sensor).size + 1
-  claim if (old self).matches_recount(girder, timeline, mix) {
+  claim if (old self).has_right_tallies(girder, timeline, mix) {
     fails == (old @samples.row(at) is none and (old self).saved(girder, sensor).size >= 100_000)
   }
 
   spec before = self
-  known = @save(girder, sensor, reading)
-  sample = Sample { time: reading.time, temperatures: maturity.merge(known, reading.celsius) }
+  replaced = @save(girder, sensor, reading)
+  sample = Sample { time: reading.time, temperatures: maturity.merge(replaced, reading.celsius) }
   proof @only_one_second_changed(before, girder, timeline, sensor, reading.time)
-  proof @tallies_are_one_second_behind(before, girder, timeline, sensor, mix, reading.time)
-  if known != sample.temperatures { @count(girder, timeline, sensor, mix, sample, known) }
+  proof @counted_before_saving_is_exact(before, girder, timeline, sensor, reading.time)
+  if replaced != sample.temperatures { @count(girder, timeline, sensor, mix, sample, replaced) }
 }
 
-// Updates the tallies for a sample of this sensor's that has just been saved in place of `known`.
+// Updates the tallies for a sample of this sensor's that has just been saved in place of
+// `replaced`.
 fn Histories.count(
   edit self,
   girder: Name,
@@ -69,34 +70,40 @@ fn Histories.count(
   sensor: Name,
   mix: Mix,
   sample: Sample,
-  known: Temperatures?,
+  replaced: Temperatures?,
 ) {
   proved require @saved_at(girder, sensor, sample.time) == sample.temperatures
-  claim @differs_only_in_totals(old self, girder)
+  claim @has_saved_nothing_since(old self) and @has_left_others_alone(old self, girder)
+
+  // Only the sensors that count the sample change, and each tally that was right still is.
   claim every name: Name {
+    spec tally = (old self).tally(girder, name)
+    spec had = (old self).counted_before_saving(girder, timeline, name, sample.time, replaced)
     if timeline.source(name, sample.time) != sensor {
-      @tally(girder, name) == (old self).tally(girder, name)
-    } else if (old self).counted_instead(girder, timeline, name, mix, sample.time, known) {
+      @tally(girder, name) == tally
+    } else if tally.sums_up(mix, had) {
       @tally(girder, name).sums_up(mix, (old self).counted(girder, timeline, name))
     }
   }
 
   counting = timeline.counting(sensor, sample.time)
   for name in counting {
-    invariant @differs_only_in_totals(old self, girder)
+    invariant @has_saved_nothing_since(old self) and @has_left_others_alone(old self, girder)
     invariant every other: Name {
+      spec tally = (old self).tally(girder, other)
+      spec had = (old self).counted_before_saving(girder, timeline, other, sample.time, replaced)
       if _rest.has(other) or not counting.has(other) {
-        @tally(girder, other) == (old self).tally(girder, other)
-      } else if (old self).counted_instead(girder, timeline, other, mix, sample.time, known) {
+        @tally(girder, other) == tally
+      } else if tally.sums_up(mix, had) {
         @tally(girder, other).sums_up(mix, (old self).counted(girder, timeline, other))
       }
     }
 
-    @tallies.put((girder, name), @tally_with(girder, timeline, name, mix, sample, known))
+    @tallies.put((girder, name), @tally_with(girder, timeline, name, mix, sample, replaced))
   }
 }
 
-// A sensor's tally, once it counts a sample that has just been saved in place of `known`.
+// A sensor's tally, once it counts a sample that has just been saved in place of `replaced`.
 fn Histories.tally_with(
   self,
   girder: Name,
@@ -104,11 +111,12 @@ fn Histories.tally_with(
   sensor: Name,
   mix: Mix,
   sample: Sample,
-  known: Temperatures?,
+  replaced: Temperatures?,
 ) -> Tally {
   proved require @counted_at(girder, timeline, sensor, sample.time) == sample.temperatures
   claim result.sample_count == @tally(girder, sensor).sample_count
-  claim if @counted_instead(girder, timeline, sensor, mix, sample.time, known) {
+  spec had = @counted_before_saving(girder, timeline, sensor, sample.time, replaced)
+  claim if @tally(girder, sensor).sums_up(mix, had) {
     result.sums_up(mix, @counted(girder, timeline, sensor))
   }
 
@@ -119,7 +127,7 @@ fn Histories.tally_with(
   proof {
     @divides_at(:counted(timeline), girder, sensor, sample.time)
     maturity.credit_added_is_exact(mix, earlier, sample, later)
-    if known is some(temperatures) {
+    if replaced is some(temperatures) {
       maturity.credit_added_is_exact(mix, earlier, Sample { ..sample, temperatures }, later)
     }
   }
@@ -128,7 +136,7 @@ fn Histories.tally_with(
   previous = @last_counted(girder, timeline, sensor, sample.time - 1)
   next = @first_counted(girder, timeline, sensor, sample.time + 1)
   var change = maturity.credit_added(mix, previous, sample, next)
-  if known is some(temperatures) {
+  if replaced is some(temperatures) {
     change -= maturity.credit_added(mix, previous, Sample { ..sample, temperatures }, next)
   }
 

@@ -1,6 +1,8 @@
 // The terms that claims use for what's saved and what counts. None of this runs.
 part of histories
 
+// ## What's saved and what counts
+
 pub spec fn Histories.saved_at(self, girder: Name, sensor: Name, time: UnixTime) -> Temperatures? {
   @samples.row((girder, sensor, time))
 }
@@ -24,6 +26,132 @@ pub spec fn Histories.counted_at(
 pub spec fn Histories.counted(self, girder: Name, timeline: Timeline, sensor: Name) -> [Sample] {
   @between(:counted(timeline), girder, sensor, 0, end_of_time)
 }
+
+// A history can be seen as all that a sensor has saved, or as what counts for it.
+type View = saved | counted(Timeline)
+
+spec fn Histories.at(
+  self,
+  view: View,
+  girder: Name,
+  sensor: Name,
+  time: UnixTime,
+) -> Temperatures? {
+  match view {
+    :saved => @saved_at(girder, sensor, time)
+    :counted(timeline) => @counted_at(girder, timeline, sensor, time)
+  }
+}
+
+// The samples from `start` up to but not including `end`, in order.
+spec fn Histories.between(
+  self,
+  view: View,
+  girder: Name,
+  sensor: Name,
+  start: Int,
+  end: Int,
+) -> [Sample] {
+  decreases end - start
+  claim every sample in result {
+    start <= sample.time < end and @at(view, girder, sensor, sample.time) == sample.temperatures
+  }
+
+  claim every time: UnixTime {
+    if start <= time < end and @at(view, girder, sensor, time) is some(temperatures) {
+      result.has(Sample { time, temperatures })
+    }
+  }
+
+  claim every later in 0..result.size {
+    every earlier in 0..later { result[earlier].time < result[later].time }
+  }
+
+  if end <= start { return [] }
+  earlier = @between(view, girder, sensor, start, end - 1)
+  time = UnixTime.of(end - 1) else return earlier
+  temperatures = @at(view, girder, sensor, time) else return earlier
+  earlier + [Sample { time, temperatures }]
+}
+
+// Whether these are the only sensors of the girder's that have a reading or a struck span.
+pub spec fn Histories.has_only_sensors(
+  self,
+  girder: Name,
+  timeline: Timeline,
+  sensors: [Name],
+) -> Bool {
+  every sensor: Name {
+    every time: UnixTime {
+      sensors.has(sensor)
+        or (@saved_at(girder, sensor, time) is none
+          and timeline.strikes.status(sensor, time) is :own)
+    }
+  }
+}
+
+// Whether no row is this girder's.
+pub spec fn Histories.has_nothing_for(self, girder: Name) -> Bool {
+  @amendments.row(girder) is none and every sensor: Name {
+    @tallies.row((girder, sensor)) is none
+      and every time: UnixTime { @saved_at(girder, sensor, time) is none }
+  }
+}
+
+// Whether these are just those of the sensor's saved samples that a completion lists.
+pub spec fn Histories.is_listed(
+  self,
+  samples: [Sample],
+  girder: Name,
+  timeline: Timeline,
+  required: [Name],
+  sensor: Name,
+) -> Bool {
+  every sample: Sample {
+    samples.has(sample)
+      == (@saved_at(girder, sensor, sample.time) == sample.temperatures
+        and timeline.lists(required, sensor, sample.time))
+  }
+}
+
+pub spec fn Histories.is_listed_in(
+  self,
+  records: Records,
+  girder: Name,
+  required: [Name],
+  sensor: Name,
+) -> Bool {
+  records.saved.get(sensor) is some(history)
+    and @is_listed(history, girder, records.timeline, required, sensor)
+}
+
+// ## Whether the tallies are right
+
+pub spec fn Tally.sums_up(self, mix: Mix, counted: [Sample]) -> Bool {
+  @credit == maturity.total_earned(mix, counted) and @latest == counted.last()
+}
+
+// Whether each of the girder's tallies is what its sensor's samples come to from scratch.
+pub spec fn Histories.has_right_tallies(self, girder: Name, timeline: Timeline, mix: Mix) -> Bool {
+  @has_right_tallies_except(girder, timeline, mix, [])
+}
+
+// The `stale` sensors may have samples that are yet to be counted.
+spec fn Histories.has_right_tallies_except(
+  self,
+  girder: Name,
+  timeline: Timeline,
+  mix: Mix,
+  stale: [Name],
+) -> Bool {
+  every sensor: Name {
+    spec tally = @tally(girder, sensor)
+    (stale.has(sensor) or tally.sums_up(mix, @counted(girder, timeline, sensor)))
+      and tally.sample_count == @saved(girder, sensor).size
+  }
+}
+
+// ## What a change has done
 
 // What's saved for a second once these readings have arrived, if `known` was saved before them.
 pub spec fn merged(known: Temperatures?, readings: [Reading], time: UnixTime) -> Temperatures? {
@@ -64,75 +192,6 @@ pub spec fn Histories.has_merged(
   }
 }
 
-// Whether each of the girder's tallies is what its sensor's samples come to from scratch.
-pub spec fn Histories.matches_recount(self, girder: Name, timeline: Timeline, mix: Mix) -> Bool {
-  @matches_recount_except(girder, timeline, mix, [])
-}
-
-// The `stale` sensors may have samples that are yet to be counted.
-spec fn Histories.matches_recount_except(
-  self,
-  girder: Name,
-  timeline: Timeline,
-  mix: Mix,
-  stale: [Name],
-) -> Bool {
-  every sensor: Name {
-    spec tally = @tally(girder, sensor)
-    (stale.has(sensor) or tally.sums_up(mix, @counted(girder, timeline, sensor)))
-      and tally.sample_count == @saved(girder, sensor).size
-  }
-}
-
-// Whether the sensor's tally would be right if `known` were what counted for that second.
-spec fn Histories.counted_instead(
-  self,
-  girder: Name,
-  timeline: Timeline,
-  sensor: Name,
-  mix: Mix,
-  time: UnixTime,
-  known: Temperatures?,
-) -> Bool {
-  earlier = @between(:counted(timeline), girder, sensor, 0, time)
-  later = @between(:counted(timeline), girder, sensor, time + 1, end_of_time)
-  temperatures = known else return @tally(girder, sensor).sums_up(mix, earlier + later)
-  @tally(girder, sensor).sums_up(mix, earlier + [Sample { time, temperatures }] + later)
-}
-
-spec fn Histories.differs_only_in_totals(self, other: Histories, girder: Name) -> Bool {
-  identical(@samples, other.samples)
-    and identical(@amendments, other.amendments)
-    and (every key: (Name, Name) {
-      key.0 == girder or @tallies.row(key) == other.tallies.row(key)
-    })
-    and every sensor: Name {
-      @tally(girder, sensor).sample_count == other.tally(girder, sensor).sample_count
-    }
-}
-
-// Whether these are the only sensors of the girder's that have a reading or a struck span.
-pub spec fn Histories.has_only(self, girder: Name, timeline: Timeline, sensors: [Name]) -> Bool {
-  every sensor: Name {
-    every time: UnixTime {
-      sensors.has(sensor)
-        or (@saved_at(girder, sensor, time) is none
-          and timeline.strikes.status(sensor, time) is :own)
-    }
-  }
-}
-
-pub spec fn Histories.has_nothing_for(self, girder: Name) -> Bool {
-  @amendments.row(girder) is none and every sensor: Name {
-    @tallies.row((girder, sensor)) is none
-      and every time: UnixTime { @saved_at(girder, sensor, time) is none }
-  }
-}
-
-pub spec fn Tally.sums_up(self, mix: Mix, counted: [Sample]) -> Bool {
-  @credit == maturity.total_earned(mix, counted) and @latest == counted.last()
-}
-
 // Whether every second that was saved still is, with temperatures at least as cold and as warm.
 pub spec fn Histories.has_kept_all_of(self, before: Histories) -> Bool {
   every key: Key {
@@ -142,33 +201,6 @@ pub spec fn Histories.has_kept_all_of(self, before: Histories) -> Bool {
         and kept.warmest >= was.warmest
     }
   }
-}
-
-// Whether these are just those of the sensor's saved samples that a completion lists.
-pub spec fn Histories.is_listed(
-  self,
-  samples: [Sample],
-  girder: Name,
-  timeline: Timeline,
-  required: [Name],
-  sensor: Name,
-) -> Bool {
-  every sample: Sample {
-    samples.has(sample)
-      == (@saved_at(girder, sensor, sample.time) == sample.temperatures
-        and timeline.lists(required, sensor, sample.time))
-  }
-}
-
-pub spec fn Histories.is_listed_in(
-  self,
-  records: Records,
-  girder: Name,
-  required: [Name],
-  sensor: Name,
-) -> Bool {
-  records.saved.get(sensor) is some(history)
-    and @is_listed(history, girder, records.timeline, required, sensor)
 }
 
 // Whether every row that has changed since `before` is this girder's.
@@ -182,47 +214,27 @@ pub spec fn Histories.has_left_others_alone(self, before: Histories, girder: Nam
     }
 }
 
-type View = saved | counted(Timeline)
-
-spec fn Histories.at(
-  self,
-  view: View,
-  girder: Name,
-  sensor: Name,
-  time: UnixTime,
-) -> Temperatures? {
-  match view {
-    :saved => @saved_at(girder, sensor, time)
-    :counted(timeline) => @counted_at(girder, timeline, sensor, time)
-  }
+// Whether the samples, the room that they take and the amendments are all as they were `before`.
+spec fn Histories.has_saved_nothing_since(self, before: Histories) -> Bool {
+  identical(@samples, before.samples)
+    and identical(@amendments, before.amendments)
+    and every key: (Name, Name) {
+      @tally(key.0, key.1).sample_count == before.tally(key.0, key.1).sample_count
+    }
 }
 
-spec fn Histories.between(
+// The sensor's counted samples as they were before the one for `time` was saved in place of
+// `replaced`.
+spec fn Histories.counted_before_saving(
   self,
-  view: View,
   girder: Name,
+  timeline: Timeline,
   sensor: Name,
-  start: Int,
-  end: Int,
+  time: UnixTime,
+  replaced: Temperatures?,
 ) -> [Sample] {
-  decreases end - start
-  claim every sample in result {
-    start <= sample.time < end and @at(view, girder, sensor, sample.time) == sample.temperatures
-  }
-
-  claim every time: UnixTime {
-    if start <= time < end and @at(view, girder, sensor, time) is some(temperatures) {
-      result.has(Sample { time, temperatures })
-    }
-  }
-
-  claim every later in 0..result.size {
-    every earlier in 0..later { result[earlier].time < result[later].time }
-  }
-
-  if end <= start { return [] }
-  earlier = @between(view, girder, sensor, start, end - 1)
-  time = UnixTime.of(end - 1) else return earlier
-  temperatures = @at(view, girder, sensor, time) else return earlier
-  earlier + [Sample { time, temperatures }]
+  earlier = @between(:counted(timeline), girder, sensor, 0, time)
+  later = @between(:counted(timeline), girder, sensor, time + 1, end_of_time)
+  temperatures = replaced else return earlier + later
+  earlier + [Sample { time, temperatures }] + later
 }

@@ -85,23 +85,22 @@ proof fn Histories.only_one_second_changed(
   }
 }
 
-// Each tally that was right only has to count that second again.
-proof fn Histories.tallies_are_one_second_behind(
+// So a tally that was right only has to count that second again.
+proof fn Histories.counted_before_saving_is_exact(
   self,
   before: Histories,
   girder: Name,
   timeline: Timeline,
   sensor: Name,
-  mix: Mix,
   time: UnixTime,
 ) {
   require @samples.differs_only_at(before.samples, (girder, sensor, time))
 
-  spec known = before.saved_at(girder, sensor, time)
+  spec replaced = before.saved_at(girder, sensor, time)
   claim every name: Name {
-    if timeline.source(name, time) == sensor
-        and @tally(girder, name).sums_up(mix, before.counted(girder, timeline, name)) {
-      @counted_instead(girder, timeline, name, mix, time, known)
+    if timeline.source(name, time) == sensor {
+      @counted_before_saving(girder, timeline, name, time, replaced)
+        == before.counted(girder, timeline, name)
     }
   } by {
     @same_around(before, :counted(timeline), girder, name, time)
@@ -271,7 +270,7 @@ proof fn Histories.only_the_timeline_changed(
 }
 
 // A girder's tallies stay right while another girder changes.
-pub proof fn Histories.other_girders_still_match(
+pub proof fn Histories.other_tallies_stay_right(
   self,
   before: Histories,
   changed: Name,
@@ -280,8 +279,8 @@ pub proof fn Histories.other_girders_still_match(
   mix: Mix,
 ) {
   require @has_left_others_alone(before, changed), girder != changed
-  require before.matches_recount(girder, timeline, mix)
-  claim @matches_recount(girder, timeline, mix)
+  require before.has_right_tallies(girder, timeline, mix)
+  claim @has_right_tallies(girder, timeline, mix)
 
   prove every sensor: Name {
     @saved(girder, sensor) == before.saved(girder, sensor)
