@@ -74,8 +74,9 @@ pub fn Calls.have_news(self, state: State, now: UnixTime) -> Bool {
   @open.any((_, open) => open.news(state, now) is not none)
 }
 
-// Returns a call's news, and counts a forecast as told.
-pub fn Calls.take_news(edit self, id: Name, state: State, now: UnixTime) -> News? {
+// Returns a call's news, and counts a forecast as told. A call that's ready stays open, since it
+// may yet have to wait for memory.
+pub fn Calls.check_for_news(edit self, id: Name, state: State, now: UnixTime) -> News? {
   // Only an open call has news, and it stays open.
   claim if result is not none { (old @open).has(id) }
   claim @call(id) == (old self).call(id)

@@ -23,7 +23,7 @@ pub data Reading { time: UnixTime, celsius: Celsius }
 // What a sensor's counted samples come to, and how much room its own take.
 pub data Tally {
   credit: Credit,
-  sample_count: Size,  // its own, struck or not
+  room_taken: Size,  // how many samples of its own are saved, whether or not they count
   latest: Sample?,
   trend_start: Sample?,  // the earliest sample that's within `trend_seconds` of the latest
 }
@@ -32,10 +32,13 @@ pub data Tally {
 // readings in. That server would count the ones from before a girder's defined cast time.
 pub Tally is store.Row {
   version = 2
+
   fn upgrade(take old: TallyV1) -> Tally {
     TallyV1 { credit, sample_count, latest, trend_start } = take old
-    Tally { credit, sample_count, latest, trend_start }
+    Tally { credit, room_taken: sample_count, latest, trend_start }
   }
+
+  room_taken as "sample_count"
 }
 
 data TallyV1 { credit: Credit, sample_count: Size, latest: Sample?, trend_start: Sample? }
@@ -54,7 +57,7 @@ pub fn Histories.new() -> Histories { Histories {} }
 
 pub fn Histories.tally(self, girder: Name, sensor: Name) -> Tally {
   @tallies.get((girder, sensor))
-    else Tally { credit: 0, sample_count: 0, latest: none, trend_start: none }
+    else Tally { credit: 0, room_taken: 0, latest: none, trend_start: none }
 }
 
 pub fn Histories.amendments_of(self, girder: Name) -> Amendments {
@@ -131,7 +134,7 @@ pub fn Histories.change_spans(
 
   timeline = @timeline(girder, definition)
   proof @only_the_timeline_changed(girder, before, timeline)
-  @recount(girder, timeline, timeline.strikes.affected_by(sensor), mix)
+  @count_from_scratch(girder, timeline, timeline.strikes.affected_by(sensor), mix)
 }
 
 // Changes a girder's cast time, and counts all of its sensors again from scratch.
@@ -155,5 +158,5 @@ pub fn Histories.correct_cast(
 
   timeline = @timeline(girder, definition)
   proof @only_the_timeline_changed(girder, before, timeline)
-  @recount(girder, timeline, definition.sensor_names(), mix)
+  @count_from_scratch(girder, timeline, definition.sensor_names(), mix)
 }

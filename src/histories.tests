@@ -157,7 +157,7 @@ test "a tally is as if the counted readings were all that had been sent" (steps:
     })
 
     expect histories.tally("g", sensor)
-      == Tally { ..as_if_sent(steps, which), sample_count: Set.of(own).size }
+      == Tally { ..as_if_sent(steps, which), room_taken: Set.of(own).size }
   }
 }
 

@@ -18,8 +18,9 @@ import ./updates
 claim never uses messages.ready except [updates.send_completion]
 claim never uses updates.send_completion except [updates.send_news_of]
 
-// No write goes round `save`, which waits for memory and lives to tell the plant of a failure.
-claim never uses saved_state.Database.change except [talk.save]
+// No write goes round `save_change`, which waits for memory and lives to tell the plant of a
+// failure.
+claim never uses saved_state.Database.change except [talk.save_change]
 
 data Options is cli.Cli {
   listen: net.Address,  // where clients connect

@@ -36,7 +36,7 @@ fn Records.strike(edit self, sensor: Name, second: UnixTime, spare: Name?) {
 }
 
 fn is_ready(conditions: Conditions, core: History, edge: History, now: UnixTime) -> Bool {
-  records = Records { timeline: unstruck(), saved: Map.of_pairs([("core", core), ("edge", edge)]) }
+  records = Records { timeline: unstruck(), listed: Map.of_pairs([("core", core), ("edge", edge)]) }
   complete(conditions, mix, girder, records, now) is not none
 }
 
@@ -87,8 +87,8 @@ test "nothing is ready while a required sensor has no readings" (conditions: Con
 test "a call goes by the counted readings, and names every struck sensor in the girder's order" {
   lift = Conditions { min_strength: 10 }
   strong = history([(0, 60), (10, 60)])
-  var records = Records { timeline: unstruck(), saved: Map() }
-  for sensor in girder.sensors { records.saved.put(sensor.name, strong) }
+  var records = Records { timeline: unstruck(), listed: Map() }
+  for sensor in girder.sensors { records.listed.put(sensor.name, strong) }
 
   records.strike("edge", 600, none)
   expect complete(lift, mix, girder, records, 600) is none

@@ -6,12 +6,12 @@ import ./units { Name, UnixTime }
 
 // A girder's timeline, and the saved samples that a completion lists. Each is held once, however
 // many sensors borrow it.
-pub data Records { timeline: Timeline, saved: Map<Name, History> }
+pub data Records { timeline: Timeline, listed: Map<Name, History> }
 
 // Counted samples that follow one another, and are all `source`'s own.
 pub data Run { source: Name, samples: [Sample] }
 
-// What counts for the sensor, in order. It and its spares have to be in `saved`.
+// What counts for the sensor, in order. It and its spares have to be in `listed`.
 pub fn Records.runs(self, sensor: Name) -> List<Run> {
   from self
 
@@ -32,7 +32,8 @@ pub fn Records.runs(self, sensor: Name) -> List<Run> {
 
     stretch = @timeline.stretch_at(sensor, time)
     if stretch.source is some(source) {
-      runs.push(Run { source, samples: @saved_in(source, Period { ..stretch.period, from: time }) })
+      period = Period { ..stretch.period, from: time }
+      runs.push(Run { source, samples: @listed_in(source, period) })
     }
 
     time = stretch.period.to + 1
@@ -59,19 +60,19 @@ pub fn Records.counted_history(self, sensor: Name) -> History {
   history
 }
 
-// The sensor's own samples in that period, struck or not, apart from any from before the cast.
-pub fn Records.saved_in(self, sensor: Name, period: Period) -> [Sample] {
+// The sensor's own listed samples in that period, struck or not. None is from before the cast.
+pub fn Records.listed_in(self, sensor: Name, period: Period) -> [Sample] {
   from self
 
   claim every sample: Sample {
     result.has(sample)
       == (period.has(sample.time)
         and sample.time >= @timeline.cast_at
-        and @saved.get(sensor) is some(history)
+        and @listed.get(sensor) is some(history)
         and history.has(sample))
   }
 
-  history = @saved.get(sensor) else panic("the sensor's history was fetched")
+  history = @listed.get(sensor) else panic("the sensor's history was fetched")
   from = max(period.from, @timeline.cast_at)
   if period.to < from { return [] }
   start = history.partition_point(sample => sample.time < from)
@@ -83,7 +84,7 @@ pub fn Records.saved_in(self, sensor: Name, period: Period) -> [Sample] {
 
 pub spec fn Records.counts(self, sensor: Name, sample: Sample) -> Bool {
   source = @timeline.source(sensor, sample.time) else return false
-  @saved.get(source) is some(history) and history.has(sample)
+  @listed.get(source) is some(history) and history.has(sample)
 }
 
 // The samples that count for the sensor, in order.
@@ -102,7 +103,7 @@ spec fn Records.counted_before(self, sensor: Name, end: Int) -> [Sample] {
   if end <= 0 { return [] }
   earlier = @counted_before(sensor, end - 1)
   source = @timeline.source(sensor, end - 1) else return earlier
-  history = @saved.get(source) else return earlier
+  history = @listed.get(source) else return earlier
   last = history.first_where(sample => sample.time == end - 1) else return earlier
   earlier + [last]
 }

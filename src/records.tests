@@ -9,11 +9,11 @@ fn after_strikes(requests: [(Name, UnixTime, UnixTime, Name?)]) -> Records {
   }
 
   timeline = Timeline { cast_at: 0, strikes: Frozen.of(strikes) }
-  var records = Records { timeline, saved: Map() }
+  var records = Records { timeline, listed: Map() }
   sensors: List<(Name, Celsius)> = [("a", 1), ("b", 2), ("c", 3)]
   for (sensor, celsius) in sensors {
     temperatures = maturity.merge(none, celsius)
-    records.saved[sensor] = List.filled_by(6, time => Sample { time, temperatures })
+    records.listed[sensor] = List.filled_by(6, time => Sample { time, temperatures })
   }
 
   records
@@ -61,6 +61,6 @@ test "a struck span has no readings to show from before a corrected cast" {
   var records = after_strikes([("a", 1, 3, none)])
   cast_at = each(0..=6)
   records.timeline.cast_at = cast_at
-  expect records.saved_in("a", Period { from: 1, to: 3 }).map(sample => sample.time)
+  expect records.listed_in("a", Period { from: 1, to: 3 }).map(sample => sample.time)
     == [1, 2, 3].filter(time => time >= cast_at)
 }

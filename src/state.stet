@@ -85,7 +85,7 @@ pub fn State.standings(self, name: Name, girder: Girder) -> List<Standing> {
   claim if @is_valid() {
     every i, standing in result {
       standing.sensor == girder.sensors[i]
-        and standing.maturity == @recount(name, standing.sensor.name)
+        and standing.maturity == @earned_maturity(name, standing.sensor.name)
         and standing.latest == @counted(name, standing.sensor.name).last()
     }
   }
@@ -98,7 +98,7 @@ pub fn State.standings(self, name: Name, girder: Girder) -> List<Standing> {
 }
 
 fn State.maturity(self, girder: Name, sensor: Name) -> DegreeMinutes {
-  claim if @is_valid() { result == @recount(girder, sensor) }
+  claim if @is_valid() { result == @earned_maturity(girder, sensor) }
 
   maturity.whole_degree_minutes(@histories.tally(girder, sensor).credit)
 }
@@ -130,7 +130,7 @@ pub fn State.record(edit self, name: Name, sensor: Name, batch: Batch, now: Unix
   }
 
   claim if succeeds and (old self).is_valid() {
-    @is_valid() and result.maturity == @recount(name, sensor)
+    @is_valid() and result.maturity == @earned_maturity(name, sensor)
   }
 
   // The good ones are all saved for that sensor, whatever the cast time, and no other gains any.
@@ -184,7 +184,9 @@ pub fn State.change_spans(
 
   claim @own_timeline(name).cast_at == before.cast_at
   claim every other: Name { other == name or @has_same_timeline(old self, other) }
-  claim if succeeds and (old self).is_valid() { @is_valid() and result == @recount(name, sensor) }
+  claim if succeeds and (old self).is_valid() {
+    @is_valid() and result == @earned_maturity(name, sensor)
+  }
 
   // Struck readings are still saved.
   claim every key: (Name, Name) { @has_gained(old self, key.0, key.1, []) }
@@ -276,7 +278,7 @@ pub proof fn nothing_counts_from_before_the_cast(state: State, name: Name, senso
 }
 
 // A sensor's whole degree-minutes, worked out from its counted readings by its own girder's mix.
-pub spec fn State.recount(self, name: Name, sensor: Name) -> Int {
+pub spec fn State.earned_maturity(self, name: Name, sensor: Name) -> Int {
   mix = @own_mix(name) else return 0
   maturity.total_earned(mix, @counted(name, sensor)) / 1200
 }

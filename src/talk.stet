@@ -114,7 +114,7 @@ fn respond(
       and if state.is_valid() {
         every i, standing in standings {
           standing.sensor == girder.sensors[i]
-            and standing.maturity == state.recount(name, standing.sensor.name)
+            and standing.maturity == state.earned_maturity(name, standing.sensor.name)
         }
       }
   }
@@ -131,33 +131,33 @@ fn respond(
 
   // A CAST gets a reply only once its change has been saved.
   claim if succeeds {
-    after protocol.parse(_) returned :correct_cast(_, _) { save returned _ }
+    after protocol.parse(_) returned :correct_cast(_, _) { save_change returned _ }
   }
 
   request = protocol.parse(line)
   if not role.may_send(request) { fail Rejection.forbidden }
   match request {
     :define_mix(name, mix) => {
-      save(edit connection, (state, _) => state.define_mix(name, mix))
+      save_change(edit connection, (state, _) => state.define_mix(name, mix))
       messages.ok
     }
     :define_girder(name, girder) => {
-      save(edit connection, (state, _) => state.define_girder(name, girder))
+      save_change(edit connection, (state, _) => state.define_girder(name, girder))
       messages.ok
     }
     :record(girder, sensor, batch) => {
-      receipt = save(
+      receipt = save_change(
         edit connection,
         (state, tx) => state.record(girder, sensor, batch, units.clock_time(tx.now)),
       )
       messages.receipt(receipt)
     }
     :change_spans(girder, sensor, change) => {
-      total = save(edit connection, (state, _) => state.change_spans(girder, sensor, change))
+      total = save_change(edit connection, (state, _) => state.change_spans(girder, sensor, change))
       messages.total(total)
     }
     :correct_cast(girder, time) => {
-      save(edit connection, (state, _) => state.correct_cast(girder, time))
+      save_change(edit connection, (state, _) => state.correct_cast(girder, time))
       messages.ok
     }
     :status(name) => {
@@ -179,7 +179,7 @@ fn respond(
 
 // Makes a change, after waiting for memory if need be. It has a task of its own, so that the
 // connection is still there to say why if that task is stopped.
-fn save<T: Copy + Owned>(
+fn save_change<T: Copy + Owned>(
   edit connection: listener.Connection,
   change: saved_state.Edit<State, T, Rejection>,
 ) -> T {

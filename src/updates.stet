@@ -90,7 +90,7 @@ fn send_news_of(
   claim if succeeds and send_completion never called { calls.call(id) == (old calls).call(id) }
   claim every other: Name { other == id or calls.call(other) == (old calls).call(other) }
 
-  match calls.take_news(id, state, now) else return :done {
+  match calls.check_for_news(id, state, now) else return :done {
     :forecast(forecast) => connection.send(messages.forecast(id, forecast))
     :ready(call) => {
       needed = completion_memory(state, call.girder)
@@ -114,7 +114,7 @@ fn complete(state: Frozen<State>, call: Call, now: UnixTime) -> Completion? {
 
   // It holds no reading that it doesn't list.
   claim if succeeds and result is some(completion) and state.girder(call.girder) is some(girder) {
-    every sensor, history in completion.records.saved {
+    every sensor, history in completion.records.listed {
       every sample in history {
         completion.records.timeline.lists(girder.required_names(), sensor, sample.time)
       }
@@ -131,7 +131,7 @@ fn completion_memory(state: Frozen<State>, name: Name) -> Int {
   timeline = state.histories.timeline(name, girder)
   memory_per_sample * store.read_state(state, saved => girder.sensors.sum(sensor => {
     periods = timeline.listed_periods(girder.required_names(), sensor.name)
-    saved.histories.sample_count(name, sensor.name, periods)
+    saved.histories.count_samples_in(name, sensor.name, periods)
   }))
 }
 
@@ -142,7 +142,7 @@ fn fetch_records(state: Frozen<State>, name: Name, girder: Girder) -> Records {
 
   claim if succeeds {
     every sensor: Name {
-      if girder.has_sensor(sensor) or result.saved.has(sensor) {
+      if girder.has_sensor(sensor) or result.listed.has(sensor) {
         state.histories.is_listed_in(result, name, girder.required_names(), sensor)
       }
     }
@@ -156,16 +156,16 @@ fn fetch_records(state: Frozen<State>, name: Name, girder: Girder) -> Records {
 
   timeline = state.histories.timeline(name, girder)
   required = girder.required_names()
-  var records = Records { timeline, saved: Map() }
+  var records = Records { timeline, listed: Map() }
   needed = timeline.strikes.with_spares(girder.sensor_names())
   for sensor in needed {
     invariant every other: Name {
-      if (needed.has(other) and not _rest.has(other)) or records.saved.has(other) {
+      if (needed.has(other) and not _rest.has(other)) or records.listed.has(other) {
         state.histories.is_listed_in(records, name, required, other)
       }
     }
 
-    records.saved.put(sensor, fetch_history(state, name, timeline, required, sensor))
+    records.listed.put(sensor, fetch_history(state, name, timeline, required, sensor))
   }
 
   prove every sensor in required { records.counted(sensor) == state.counted(name, sensor) } by {
@@ -187,7 +187,7 @@ fn fetch_history(
   }
 
   periods = timeline.listed_periods(required, sensor)
-  store.read_state(state, saved => saved.histories.history(girder, sensor, periods))
+  store.read_state(state, saved => saved.histories.samples_in(girder, sensor, periods))
 }
 
 // READY comes last, so a client that has it has all of the spans and readings too.
@@ -213,7 +213,7 @@ fn send_completion(edit connection: listener.Connection, id: Name, completion: C
   for sensor in completion.caveats.struck_sensors {
     for span in completion.records.timeline.strikes.spans_of(sensor) {
       connection.send(messages.strike(id, sensor, span))
-      for samples in completion.records.saved_in(sensor, span.period).chunks(samples_per_send) {
+      for samples in completion.records.listed_in(sensor, span.period).chunks(samples_per_send) {
         connection.send(messages.struck(id, sensor, samples))
       }
     }
@@ -245,7 +245,7 @@ spec fn is_evidence_for(completion: Completion, name: Name, state: State, now: U
     and (every i, standing in completion.standings {
       standing.sensor == required[i]
         and completion.records.counted(required[i].name) == state.counted(name, required[i].name)
-        and standing.maturity == state.recount(name, required[i].name)
+        and standing.maturity == state.earned_maturity(name, required[i].name)
     })
     and every sensor in girder.sensors {
       if timeline.strikes.spans_of(sensor.name).size > 0 {

@@ -21,14 +21,20 @@ fn Histories.record_from_scratch(
     }
 
     spec before = self
-    _ = @save(girder, sensor, reading)
+    _ = @put_reading(girder, sensor, reading)
     proof @only_one_second_changed(before, girder, timeline, sensor, reading.time)
   }
 
-  @recount(girder, timeline, affected, mix)
+  @count_from_scratch(girder, timeline, affected, mix)
 }
 
-fn Histories.recount(edit self, girder: Name, timeline: Timeline, sensors: [Name], mix: Mix) {
+fn Histories.count_from_scratch(
+  edit self,
+  girder: Name,
+  timeline: Timeline,
+  sensors: [Name],
+  mix: Mix,
+) {
   claim @has_saved_nothing_since(old self) and @has_left_others_alone(old self, girder)
   claim every name: Name {
     if sensors.has(name) {

@@ -54,16 +54,18 @@ pub fn Histories.record(
   }
 
   spec before = self
-  replaced = @save(girder, sensor, reading)
+  replaced = @put_reading(girder, sensor, reading)
   sample = Sample { time: reading.time, temperatures: maturity.merge(replaced, reading.celsius) }
   proof @only_one_second_changed(before, girder, timeline, sensor, reading.time)
   proof @counted_before_saving_is_exact(before, girder, timeline, sensor, reading.time)
-  if replaced != sample.temperatures { @count(girder, timeline, sensor, mix, sample, replaced) }
+  if replaced != sample.temperatures {
+    @count_new_sample(girder, timeline, sensor, mix, sample, replaced)
+  }
 }
 
 // Updates the tallies for a sample of this sensor's that has just been saved in place of
 // `replaced`.
-fn Histories.count(
+fn Histories.count_new_sample(
   edit self,
   girder: Name,
   timeline: Timeline,
@@ -114,7 +116,7 @@ fn Histories.tally_with(
   replaced: Temperatures?,
 ) -> Tally {
   proved require @counted_at(girder, timeline, sensor, sample.time) == sample.temperatures
-  claim result.sample_count == @tally(girder, sensor).sample_count
+  claim result.room_taken == @tally(girder, sensor).room_taken
   spec had = @counted_before_saving(girder, timeline, sensor, sample.time, replaced)
   claim if @tally(girder, sensor).sums_up(mix, had) {
     result.sums_up(mix, @counted(girder, timeline, sensor))

@@ -10,7 +10,7 @@ type Key = (Name, Name, UnixTime)
 type Walk = store.Iter<Key, Temperatures, store.OnDisk>
 
 // Saves a reading without counting it, and returns what was known of its second.
-fn Histories.save(edit self, girder: Name, sensor: Name, reading: Reading) -> Temperatures? {
+fn Histories.put_reading(edit self, girder: Name, sensor: Name, reading: Reading) -> Temperatures? {
   spec at = (girder, sensor, reading.time)
   spec was = old @samples.row(at)
   claim if succeeds {
@@ -22,10 +22,10 @@ fn Histories.save(edit self, girder: Name, sensor: Name, reading: Reading) -> Te
 
   // Only a new second takes room.
   spec tally = (old self).tally(girder, sensor)
-  claim fails == (was is none and tally.sample_count >= 100_000)
+  claim fails == (was is none and tally.room_taken >= 100_000)
   claim @tallies.differs_only_at(old @tallies, (girder, sensor))
   claim if succeeds {
-    @tally(girder, sensor).sample_count == tally.sample_count + (if was is none { 1 } else { 0 })
+    @tally(girder, sensor).room_taken == tally.room_taken + (if was is none { 1 } else { 0 })
       and @tally(girder, sensor).credit == tally.credit
       and @tally(girder, sensor).latest == tally.latest
   }
@@ -36,21 +36,21 @@ fn Histories.save(edit self, girder: Name, sensor: Name, reading: Reading) -> Te
   if known == temperatures { return known }
   if known is none {
     own = @tally(girder, sensor)
-    if own.sample_count >= max_samples_per_sensor { fail Rejection.too_many_readings }
-    @tallies.put((girder, sensor), Tally { ..own, sample_count: own.sample_count + 1 })
+    if own.room_taken >= max_samples_per_sensor { fail Rejection.too_many_readings }
+    @tallies.put((girder, sensor), Tally { ..own, room_taken: own.room_taken + 1 })
   }
 
   @samples.put(key, temperatures)
   known
 }
 
-// The size of `history`, without reading the rows.
-pub fn Histories.sample_count(self, girder: Name, sensor: Name, periods: [Period]) -> Int {
+// How many `samples_in` would return, without reading the rows.
+pub fn Histories.count_samples_in(self, girder: Name, sensor: Name, periods: [Period]) -> Int {
   periods.sum(period => @rows_in(girder, sensor, period).count())
 }
 
 // The periods have to be in order, and not overlap.
-pub fn Histories.history(self, girder: Name, sensor: Name, periods: [Period]) -> History {
+pub fn Histories.samples_in(self, girder: Name, sensor: Name, periods: [Period]) -> History {
   // It has all that's saved for the sensor in those periods, and nothing else.
   claim every sample: Sample {
     result.has(sample)

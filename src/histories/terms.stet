@@ -121,7 +121,7 @@ pub spec fn Histories.is_listed_in(
   required: [Name],
   sensor: Name,
 ) -> Bool {
-  records.saved.get(sensor) is some(history)
+  records.listed.get(sensor) is some(history)
     and @is_listed(history, girder, records.timeline, required, sensor)
 }
 
@@ -147,7 +147,7 @@ spec fn Histories.has_right_tallies_except(
   every sensor: Name {
     spec tally = @tally(girder, sensor)
     (stale.has(sensor) or tally.sums_up(mix, @counted(girder, timeline, sensor)))
-      and tally.sample_count == @saved(girder, sensor).size
+      and tally.room_taken == @saved(girder, sensor).size
   }
 }
 
@@ -219,7 +219,7 @@ spec fn Histories.has_saved_nothing_since(self, before: Histories) -> Bool {
   identical(@samples, before.samples)
     and identical(@amendments, before.amendments)
     and every key: (Name, Name) {
-      @tally(key.0, key.1).sample_count == before.tally(key.0, key.1).sample_count
+      @tally(key.0, key.1).room_taken == before.tally(key.0, key.1).room_taken
     }
 }
 
