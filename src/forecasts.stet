@@ -1,9 +1,9 @@
 // Guesses when a girder will be ready. Nothing here has any say in whether it is.
 import ./girders { Girder }
-import ./histories { Tally }
 import ./maturity { Credit, Sample }
 import ./mixes { Mix }
 import ./readiness { Conditions }
+import ./tallies { Tally }
 import ./units { Celsius, DegreeMinutes, Name, UnixTime }
 
 // Why a sensor's ready time can't be guessed.

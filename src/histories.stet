@@ -11,6 +11,7 @@ import ./mixes { Mix }
 import ./records { Records }
 import ./rejection { Rejection }
 import ./strikes { Period, SpanChange, Strikes }
+import ./tallies { Tally }
 import ./timelines { Timeline }
 import ./units { Celsius, Name, UnixTime }
 
@@ -19,30 +20,6 @@ import ./units { Celsius, Name, UnixTime }
 const max_span_visits = 5_000
 
 pub data Reading { time: UnixTime, celsius: Celsius }
-
-// What a sensor's counted samples come to, and how much room its own take.
-pub data Tally {
-  credit: Credit,
-  room_taken: Size,  // how many samples of its own are saved, whether or not they count
-  latest: Sample?,
-  trend_start: Sample?,  // the earliest sample that's within `trend_seconds` of the latest
-}
-
-// The new version is what keeps an earlier server from opening a folder that this one has saved
-// readings in. That server would count the ones from before a girder's defined cast time.
-pub Tally is store.Row {
-  version = 2
-
-  fn upgrade(take old: TallyV1) -> Tally {
-    TallyV1 { credit, sample_count, latest, trend_start } = take old
-    Tally { credit, room_taken: sample_count, latest, trend_start }
-  }
-
-  room_taken as "sample_count"
-}
-
-data TallyV1 { credit: Credit, sample_count: Size, latest: Sample?, trend_start: Sample? }
-pub TallyV1 is store.Row
 
 // The keys begin with the girder's name, and then the sensor's.
 pub type Histories {

@@ -127,10 +127,6 @@ pub spec fn Histories.is_listed_in(
 
 // ## Whether the tallies are right
 
-pub spec fn Tally.sums_up(self, mix: Mix, counted: [Sample]) -> Bool {
-  @credit == maturity.total_earned(mix, counted) and @latest == counted.last()
-}
-
 // Whether each of the girder's tallies is what its sensor's samples come to from scratch.
 pub spec fn Histories.has_right_tallies(self, girder: Name, timeline: Timeline, mix: Mix) -> Bool {
   @has_right_tallies_except(girder, timeline, mix, [])
