@@ -120,30 +120,22 @@ pub data Receipt {
 pub fn State.record(edit self, name: Name, sensor: Name, batch: Batch, now: UnixTime) -> Receipt {
   spec good = not_ahead(batch.readings, now)
 
-  // Nothing is saved for a time that's over a minute ahead.
-  claim if succeeds {
-    every time: UnixTime {
-      if time > now + 60 {
-        @histories.saved_at(name, sensor, time) == (old @histories).saved_at(name, sensor, time)
-      }
-    }
-  }
-
   claim if succeeds and (old self).is_valid() {
     @is_valid() and result.maturity == @earned_maturity(name, sensor)
   }
 
-  // The good ones are all saved for that sensor, whatever the cast time, and no other gains any.
+  // That sensor gains just the good ones, whatever the cast time, and no other gains any. So
+  // nothing is saved for a time that's over a minute ahead.
   claim if succeeds {
-    every other: (Name, Name) {
-      @has_gained(old self, other.0, other.1, if other == (name, sensor) { good } else { [] })
+    every key: (Name, Name) {
+      @has_gained(old self, key.0, key.1, if key == (name, sensor) { good } else { [] })
     }
   }
 
   claim @histories.has_kept_all_of(old @histories)
 
   // No span or cast time changes.
-  claim every any_name: Name { @has_same_timeline(old self, any_name) }
+  claim every girder_name: Name { @has_same_timeline(old self, girder_name) }
   claim identical(@girders, old @girders) and identical(@mixes, old @mixes)
 
   // Good readings are accepted while there's room for them, whatever comes with them.
