@@ -15,6 +15,11 @@ pub const ok = "OK\n"
 
 pub fn rejected(reason: Rejection) -> Text { "ERR {reason.name}\n" }
 
+// Why the server is closing a connection.
+pub type Goodbye = full | idle | shutting_down | line_too_long | store_failed
+
+pub fn goodbye(reason: Goodbye) -> Text { "BYE {reason.name}\n" }
+
 pub fn logged_in(role: Role) -> Text { "OK role={role.name}\n" }
 
 pub fn receipt(receipt: Receipt) -> Text {

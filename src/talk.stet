@@ -50,7 +50,7 @@ pub fn handle_connection(edit connection: listener.Connection, tokens: Tokens) {
   connection.idle_timeout = forever
   converse(edit connection, role) catch error.Error(failure) {
     Log.line("the store failed: {failure}")
-    connection.send("BYE store_failed\n")
+    connection.send(messages.goodbye(:store_failed))
   }
 }
 
@@ -209,13 +209,13 @@ fn save_change<T: Copy + Owned>(
 
 // The listener calls this whenever a connection ends, unless handle_connection returned normally.
 pub fn send_goodbye(socket: net.Conn, reason: listener.EndReason) {
-  word = match reason {
-    :full => "full"
-    :idle => "idle"
-    :draining => "shutting_down"
-    :too_long => "line_too_long"
+  goodbye: messages.Goodbye = match reason {
+    :full => :full
+    :idle => :idle
+    :draining => :shutting_down
+    :too_long => :line_too_long
     :stopped(_) | :closed | :aborted => return
   }
 
-  _ = Net.write(socket, "BYE {word}\n")
+  _ = Net.write(socket, messages.goodbye(goodbye))
 }
