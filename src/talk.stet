@@ -190,21 +190,37 @@ fn save_change<T: Copy + Owned>(
   deadline = Clock.monotonic() + max_wait_for_memory
   loop {
     return tasks.isolated(() => database.change(rules.no_caller(), change)) catch failure {
-      is_unsaved = match failure {
+      // Only a lack of memory is worth waiting out.
+      is_surely_unsaved = match failure {
         error.Error(problem) if problem.cause is :no_memory => problem.had_no_effect()
-        tasks.StopReport(stop) if stop.reason is :memory =>
-          stop.in_change or not stop.had_side_effect
+        tasks.StopReport(stop) if stop.reason is :memory => came_before_saving(stop)
         tasks.StopReport(stop) => fail error.other("a change was stopped: {stop}")
         else => fail failure
       }
 
-      connection.mark_idle()
-      connection.flush()
-      if not is_unsaved or Clock.monotonic() >= deadline { fail listener.EndReason.full }
+      finish_earlier_replies(edit connection)
+
+      // A change that may have been saved isn't tried again. That could undo one that another
+      // client has made since, or get an ERR, which says that nothing was changed.
+      if not is_surely_unsaved or Clock.monotonic() >= deadline { fail listener.EndReason.full }
       if tasks.sleep(memory_check_interval) is not :woke { fail listener.EndReason.draining }
       continue
     }
   }
+}
+
+// The store works a change out on a draft, which is thrown away if the task is stopped meanwhile.
+// Outside that, writing to the disk counts as a side effect, so a task that has had none has saved
+// nothing.
+fn came_before_saving(stop: tasks.StopReport) -> Bool { stop.in_change or not stop.had_side_effect }
+
+// Call this before a wait that may be long, or may end the connection.
+fn finish_earlier_replies(edit connection: listener.Connection) {
+  // Otherwise the listener takes a reply to be half sent, and ends with a reset in place of a BYE.
+  connection.mark_idle()
+
+  // It holds replies back while more requests are queued, and they mustn't wait for memory too.
+  connection.flush()
 }
 
 // The listener calls this whenever a connection ends, unless handle_connection returned normally.
