@@ -64,11 +64,31 @@ pub fn Timeline.steady_period(self, sensors: [Name], from: UnixTime) -> Period {
   Period { from, to }
 }
 
-// The periods, in order, for which a completion lists this sensor's own readings.
-pub fn Timeline.listed_periods(self, required: [Name], sensor: Name) -> List<Period> {
-  claim every time: UnixTime {
-    (any period in result { period.has(time) }) == @lists(required, sensor, time)
+// For each sensor, the periods, in order, for which a completion lists its own readings.
+pub type Listing = Map<Name, List<Period>>
+
+// A completion lists what the required sensors count, which may be their spares' readings, and
+// whatever any sensor has had struck.
+pub fn Timeline.listing(self, required: [Name]) -> Listing {
+  claim @is_listing(result, required)
+
+  var sensors = @strikes.with_spares(required), listing = Listing()
+  sensors.extend(@strikes.spans.keys())
+  for sensor in sensors {
+    invariant every other: Name {
+      listing.has(other) == (sensors.has(other) and not _rest.has(other))
+    }
+
+    invariant every other, periods in listing { @are_listed_periods(periods, required, other) }
+
+    listing.put(sensor, @listed_periods(required, sensor))
   }
+
+  listing
+}
+
+fn Timeline.listed_periods(self, required: [Name], sensor: Name) -> List<Period> {
+  claim @are_listed_periods(result, required, sensor)
 
   if required.has(sensor) { return [Period { from: @cast_at, to: onward }] }
   var periods = List<Period>(), time: Int = @cast_at
@@ -112,4 +132,30 @@ pub spec fn Timeline.lists(self, required: [Name], sensor: Name, time: Int) -> B
   time >= @cast_at
     and (@strikes.status(sensor, time) is :struck(_)
       or any other in required { @source(other, time) == sensor })
+}
+
+// Whether these periods have just the seconds for which a completion lists the sensor's readings.
+spec fn Timeline.are_listed_periods(
+  self,
+  periods: [Period],
+  required: [Name],
+  sensor: Name,
+) -> Bool {
+  every time: UnixTime {
+    (any period in periods { period.has(time) }) == @lists(required, sensor, time)
+  }
+}
+
+// Whether it has the right periods for each of its sensors, and leaves out none that's required or
+// struck, or has anything to list.
+pub spec fn Timeline.is_listing(self, listing: Listing, required: [Name]) -> Bool {
+  every sensor: Name {
+    if listing.get(sensor) is some(periods) {
+      @are_listed_periods(periods, required, sensor)
+    } else {
+      not required.has(sensor)
+        and @strikes.spans_of(sensor).is_empty()
+        and @are_listed_periods([], required, sensor)
+    }
+  }
 }

@@ -4,12 +4,11 @@ import server/saved_state
 import server/store
 import ./calls { Call, Calls }
 import ./girders { Girder }
-import ./maturity { History }
 import ./messages
 import ./readiness { Completion }
 import ./records { Records }
 import ./state { database, State }
-import ./timelines { Timeline }
+import ./timelines { Listing }
 import ./units { Name, UnixTime }
 
 const memory_per_sample = 64        // with room for its list to grow
@@ -93,10 +92,12 @@ fn send_news_of(
   match calls.check_for_news(id, state, now) else return :done {
     :forecast(forecast) => connection.send(messages.forecast(id, forecast))
     :ready(call) => {
-      needed = completion_memory(state, call.girder)
+      // One listing is both measured and fetched, so the memory is enough for what's fetched.
+      listing = listing_for(state, call.girder)
+      needed = memory_to_fetch(state, call.girder, listing)
       if needed > memory { return :needs_memory(needed) }
       completion =
-        complete(state, call, now) else panic("the running totals agree with the readings")
+        complete(state, call, listing, now) else panic("the running totals agree with the readings")
       calls.close(id)
       send_completion(edit connection, id, completion)
     }
@@ -105,8 +106,24 @@ fn send_news_of(
   :done
 }
 
+fn listing_for(state: State, name: Name) -> Listing {
+  claim is_listing_for(result, name, state)
+
+  girder = state.girder(name) else panic("a girder is never removed")
+  state.histories.timeline(name, girder).listing(girder.required_names())
+}
+
+fn memory_to_fetch(state: Frozen<State>, name: Name, listing: Listing) -> Int {
+  counts = store.read_state(state, saved => {
+    listing.map((sensor, periods) => saved.histories.count_samples_in(name, sensor, periods))
+  })
+
+  memory_per_sample * counts.sum()
+}
+
 // Fetches the readings, and works out the totals again from them alone.
-fn complete(state: Frozen<State>, call: Call, now: UnixTime) -> Completion? {
+fn complete(state: Frozen<State>, call: Call, listing: Listing, now: UnixTime) -> Completion? {
+  proved require is_listing_for(listing, call.girder, state)
   claim if succeeds { (result is not none) == call.is_justified(state, now) }
   claim if succeeds and result is some(completion) {
     is_evidence_for(completion, call.girder, state, now)
@@ -122,50 +139,36 @@ fn complete(state: Frozen<State>, call: Call, now: UnixTime) -> Completion? {
   }
 
   girder = state.girder(call.girder) else panic("a girder is never removed")
-  records = fetch_records(state, call.girder, girder)
+  records = fetch_records(state, call.girder, girder, listing)
   readiness.complete(call.conditions, state.mix_of(girder), girder, records, now)
 }
 
-fn completion_memory(state: Frozen<State>, name: Name) -> Int {
-  girder = state.girder(name) else panic("a girder is never removed")
-  timeline = state.histories.timeline(name, girder)
-  memory_per_sample * store.read_state(state, saved => girder.sensors.sum(sensor => {
-    periods = timeline.listed_periods(girder.required_names(), sensor.name)
-    saved.histories.count_samples_in(name, sensor.name, periods)
-  }))
-}
-
-// Fetches the readings that a completion lists.
-fn fetch_records(state: Frozen<State>, name: Name, girder: Girder) -> Records {
-  proved require state.girder(name) == girder
+fn fetch_records(state: Frozen<State>, name: Name, girder: Girder, listing: Listing) -> Records {
+  proved require state.girder(name) == girder and is_listing_for(listing, name, state)
+  spec required = girder.required_names()
   claim if succeeds { identical(result.timeline, state.own_timeline(name)) }
-
   claim if succeeds {
     every sensor: Name {
-      if girder.has_sensor(sensor) or result.listed.has(sensor) {
-        state.histories.is_listed_in(result, name, girder.required_names(), sensor)
+      if listing.has(sensor) or result.listed.has(sensor) {
+        state.histories.is_listed_in(result, name, required, sensor)
       }
     }
   }
 
   claim if succeeds {
-    every sensor in girder.required_names() {
-      result.counted(sensor) == state.counted(name, sensor)
-    }
+    every sensor in required { result.counted(sensor) == state.counted(name, sensor) }
   }
 
-  timeline = state.histories.timeline(name, girder)
-  required = girder.required_names()
-  var records = Records { timeline, listed: Map() }
-  needed = timeline.strikes.with_spares(girder.sensor_names())
-  for sensor in needed {
+  var records = Records { timeline: state.histories.timeline(name, girder), listed: Map() }
+  for sensor, periods in listing {
     invariant every other: Name {
-      if (needed.has(other) and not _rest.has(other)) or records.listed.has(other) {
+      if (listing.has(other) and not _rest.has(other)) or records.listed.has(other) {
         state.histories.is_listed_in(records, name, required, other)
       }
     }
 
-    records.listed.put(sensor, fetch_history(state, name, timeline, required, sensor))
+    history = store.read_state(state, saved => saved.histories.samples_in(name, sensor, periods))
+    records.listed.put(sensor, history)
   }
 
   prove every sensor in required { records.counted(sensor) == state.counted(name, sensor) } by {
@@ -173,21 +176,6 @@ fn fetch_records(state: Frozen<State>, name: Name, girder: Girder) -> Records {
   }
 
   records
-}
-
-fn fetch_history(
-  state: Frozen<State>,
-  girder: Name,
-  timeline: Timeline,
-  required: [Name],
-  sensor: Name,
-) -> History {
-  claim if succeeds {
-    state.histories.is_listed(result, girder, timeline, required, sensor)
-  }
-
-  periods = timeline.listed_periods(required, sensor)
-  store.read_state(state, saved => saved.histories.samples_in(girder, sensor, periods))
 }
 
 // READY comes last, so a client that has it has all of the spans and readings too.
@@ -229,6 +217,13 @@ fn send_completion(edit connection: listener.Connection, id: Name, completion: C
   }
 
   connection.send(messages.ready(id, completion))
+}
+
+// ## For claims
+
+spec fn is_listing_for(listing: Listing, name: Name, state: State) -> Bool {
+  girder = state.girder(name) else return false
+  state.own_timeline(name).is_listing(listing, girder.required_names())
 }
 
 // Whether the completion has this girder's mix and timeline, the counted readings and the total of
