@@ -4,10 +4,12 @@ import server/saved_state
 import server/store
 import ./calls { Call, Calls }
 import ./girders { Girder }
+import ./maturity { History }
 import ./messages
 import ./readiness { Completion }
 import ./records { Records }
 import ./state { database, State }
+import ./strikes { Period }
 import ./timelines { Listing }
 import ./units { Name, UnixTime }
 
@@ -167,7 +169,8 @@ fn fetch_records(state: Frozen<State>, name: Name, girder: Girder, listing: List
       }
     }
 
-    history = store.read_state(state, saved => saved.histories.samples_in(name, sensor, periods))
+    history = fetch_history(state, name, sensor, periods)
+    prove state.histories.is_listed(history, name, records.timeline, required, sensor)
     records.listed.put(sensor, history)
   }
 
@@ -176,6 +179,14 @@ fn fetch_records(state: Frozen<State>, name: Name, girder: Girder, listing: List
   }
 
   records
+}
+
+fn fetch_history(state: Frozen<State>, name: Name, sensor: Name, periods: [Period]) -> History {
+  claim if succeeds {
+    state.histories.are_samples_in(result, name, sensor, periods)
+  }
+
+  store.read_state(state, saved => saved.histories.samples_in(name, sensor, periods))
 }
 
 // READY comes last, so a client that has it has all of the spans and readings too.

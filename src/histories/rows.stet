@@ -51,12 +51,7 @@ pub fn Histories.count_samples_in(self, girder: Name, sensor: Name, periods: [Pe
 
 // The periods have to be in order, and not overlap.
 pub fn Histories.samples_in(self, girder: Name, sensor: Name, periods: [Period]) -> History {
-  // It has all that's saved for the sensor in those periods, and nothing else.
-  claim every sample: Sample {
-    result.has(sample)
-      == (@saved_at(girder, sensor, sample.time) == sample.temperatures
-        and any period in periods { period.has(sample.time) })
-  }
+  claim @are_samples_in(result, girder, sensor, periods)
 
   // A list of the rows would hold both names for each, and take several times the memory.
   var samples = List<Sample>()

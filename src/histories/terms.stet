@@ -98,6 +98,21 @@ pub spec fn Histories.has_nothing_for(self, girder: Name) -> Bool {
   }
 }
 
+// Whether these are all that's saved for the sensor in those periods, and nothing else.
+pub spec fn Histories.are_samples_in(
+  self,
+  samples: [Sample],
+  girder: Name,
+  sensor: Name,
+  periods: [Period],
+) -> Bool {
+  every sample: Sample {
+    samples.has(sample)
+      == (@saved_at(girder, sensor, sample.time) == sample.temperatures
+        and any period in periods { period.has(sample.time) })
+  }
+}
+
 // Whether these are just those of the sensor's saved samples that a completion lists.
 pub spec fn Histories.is_listed(
   self,
