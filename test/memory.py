@@ -3,13 +3,11 @@
 import shutil
 import time
 from concurrent.futures import ThreadPoolExecutor
-from contextlib import contextmanager
 from pathlib import Path
 
-from harness import Client, start_server, timestamp
+from harness import MAX_READINGS, Client, serving, timestamp
 
 SENSORS = [f"s{i}" for i in range(16)]
-MAX_READINGS = 100_000
 NOW = int(time.time()) // 60 * 60
 
 
@@ -17,23 +15,11 @@ def ago(minutes):
     return timestamp(NOW - 60 * minutes)
 
 
-@contextmanager
-def serving(megabytes=None):
-    server = start_server(**({"STET_MEMORY": f"{megabytes}M"} if megabytes else {}))
-    try:
-        yield Client("plant")
-    finally:
-        server.kill()
-        server.wait()
-
-
-def record(plant, girder, sensors, count):
+def record_minutes(plant, girder, sensors, count):
     """Sends each sensor readings of 40 °C a minute apart, up to now."""
     words = [f"{ago(minutes)} 40" for minutes in reversed(range(count))]
     for sensor in sensors:
-        for at in range(0, count, 2000):
-            reply = plant.ask(f"READINGS {girder} {sensor} {' '.join(words[at:at + 2000])}")
-            assert reply.startswith("OK"), reply
+        plant.record(girder, sensor, words)
 
 
 def make_folder(sensors, full_sensors):
@@ -43,7 +29,7 @@ def make_folder(sensors, full_sensors):
         assert plant.ask("MIX m 0 30 0:0 3000:20 9000:40") == "OK"
         assert plant.ask(f"GIRDER g m {ago(MAX_READINGS)} {' '.join(sensors)}") == "OK"
         assert plant.ask(f"CAST g {ago(-1)}") == "OK"
-        record(plant, "g", full_sensors, MAX_READINGS)
+        record_minutes(plant, "g", full_sensors, MAX_READINGS)
         assert plant.ask(f"CAST g {ago(MAX_READINGS)}") == "OK"
 
 
@@ -102,9 +88,9 @@ def check_calls_wait_their_turn():
     with serving(64) as plant, ThreadPoolExecutor(8) as pool:
         assert plant.ask(f"GIRDER L m {ago(40_320)} a b c e") == "OK"
         assert plant.ask(f"GIRDER other m {ago(MAX_READINGS)} a b c e") == "OK"
-        record(plant, "L", "abce", 40_320)
+        record_minutes(plant, "L", "abce", 40_320)
         endings = pool.map(read_slowly, [Client("ann") for _ in range(8)])
-        record(plant, "other", "abce", MAX_READINGS)
+        record_minutes(plant, "other", "abce", MAX_READINGS)
         for line in endings:
             assert line.startswith("READY w ") or line == "BYE full", line
 

@@ -30,93 +30,79 @@ girder named `moved`, and:
     READINGS early core 07:00 40 07:30 60 08:00 60
 """
 import os
-import socket
+import re
 import subprocess
+from fnmatch import fnmatchcase
 from pathlib import Path
 
-PORT = int(os.environ["PORT"])
-TOKEN = "the-plant-token-0123"
+from harness import serving
 
-# Each request, and how the lines that follow it begin.
+# Each request, and the lines that follow it. A * stands for any text.
 OLD_CURVE = [
-    (f"LOGIN {TOKEN}", ["OK role=plant\n"]),
-    ("STATUS g", ["OK strength=25.00 weakest=core maturity=core:0\n"]),
-    ("GIRDER h old 2026-01-09T06:00:00Z core", ["OK\n"]),
-    ("READINGS h core 2026-01-09T06:00:00Z 20", ["OK maturity=0 before_cast=0\n"]),
+    ("STATUS g", ["OK strength=25.00 weakest=core maturity=core:0"]),
+    ("GIRDER h old 06:00 core", ["OK"]),
+    ("READINGS h core 06:00 20", ["OK maturity=0 before_cast=0"]),
     ("WAIT c h strength>=25", [
-        "OK\n",
-        "SENSOR c core strength=25.00 maturity=0\n",
-        "READING c core 2026-01-09T06:00:00Z 20.0\n",
-        "READY c ",
+        "OK",
+        "SENSOR c core strength=25.00 maturity=0",
+        "READING c core 06:00 20.0",
+        "READY c *",
     ]),
-    ("MIX old 0 30 0:25 9000:40", ["ERR bad_curve\n"]),
+    ("MIX old 0 30 0:25 9000:40", ["ERR bad_curve"]),
 ]
 
 OLD_READINGS = [
-    (f"LOGIN {TOKEN}", ["OK role=plant\n"]),
-    ("STATUS g", ["OK strength=16.00 weakest=edge maturity=edge:2400,backup:800\n"]),
-    ("WAIT c g strength>=17", ["OK\n", "FORECAST c unknown sensor=edge why=silent\n"]),
-    ("CANCEL c", ["OK\n"]),
-    ("READINGS g backup 2026-01-09T07:30:00Z 60", ["OK maturity=1000 before_cast=0\n"]),
-    ("STRIKE g edge 2026-01-09T07:40:00Z onward backup", ["OK maturity=1700\n"]),
-    ("RESTORE g edge 2026-01-09T07:40:00Z onward", ["OK maturity=2400\n"]),
-    ("READINGS g edge 2026-01-09T06:40:00Z 40", ["OK maturity=2400 before_cast=1\n"]),
-    ("STATUS g", ["OK strength=16.00 weakest=edge maturity=edge:2400,backup:1000\n"]),
-    ("CAST g 2026-01-09T06:40:00Z", ["OK\n"]),
-    ("STATUS g", ["OK strength=20.66 weakest=edge maturity=edge:3200,backup:1000 cast="]),
+    ("STATUS g", ["OK strength=16.00 weakest=edge maturity=edge:2400,backup:800"]),
+    ("WAIT c g strength>=17", ["OK", "FORECAST c unknown sensor=edge why=silent"]),
+    ("CANCEL c", ["OK"]),
+    ("READINGS g backup 07:30 60", ["OK maturity=1000 before_cast=0"]),
+    ("STRIKE g edge 07:40 onward backup", ["OK maturity=1700"]),
+    ("RESTORE g edge 07:40 onward", ["OK maturity=2400"]),
+    ("READINGS g edge 06:40 40", ["OK maturity=2400 before_cast=1"]),
+    ("STATUS g", ["OK strength=16.00 weakest=edge maturity=edge:2400,backup:1000"]),
+    ("CAST g 06:40", ["OK"]),
+    ("STATUS g", ["OK strength=20.66 weakest=edge maturity=edge:3200,backup:1000 cast=06:40"]),
 ]
 
 OLD_STRIKES = [
-    (f"LOGIN {TOKEN}", ["OK role=plant\n"]),
-    ("STATUS g", ["OK strength=14.00 weakest=edge maturity=edge:2100,backup:600 corrected=edge\n"]),
-    ("CAST g 2026-01-09T07:20:00Z", ["OK\n"]),
+    ("STATUS g", ["OK strength=14.00 weakest=edge maturity=edge:2100,backup:600 corrected=edge"]),
+    ("CAST g 07:20", ["OK"]),
     ("STATUS g", [
-        "OK strength=10.00 weakest=edge maturity=edge:1500,backup:0 corrected=edge"
-        " cast=2026-01-09T07:20:00Z\n",
+        "OK strength=10.00 weakest=edge maturity=edge:1500,backup:0 corrected=edge cast=07:20",
     ]),
 ]
 
 OLD_CASTS = [
-    (f"LOGIN {TOKEN}", ["OK role=plant\n"]),
     ("STATUS moved", [
-        "OK strength=10.00 weakest=edge maturity=edge:1500,backup:0 corrected=edge"
-        " cast=2026-01-09T07:20:00Z\n",
+        "OK strength=10.00 weakest=edge maturity=edge:1500,backup:0 corrected=edge cast=07:20",
     ]),
-    ("READINGS moved backup 2026-01-09T07:10:00Z 30", ["OK maturity=0 before_cast=1\n"]),
-    ("CAST moved 2026-01-09T07:00:00Z", ["OK\n"]),
+    ("READINGS moved backup 07:10 30", ["OK maturity=0 before_cast=1"]),
+    ("CAST moved 07:00", ["OK"]),
     ("STATUS moved", [
-        "OK strength=14.00 weakest=edge maturity=edge:2100,backup:600 corrected=edge\n",
+        "OK strength=14.00 weakest=edge maturity=edge:2100,backup:600 corrected=edge",
     ]),
-    ("STATUS early", ["OK strength=12.00 weakest=core maturity=core:1800\n"]),
-    ("RESTORE early core 2026-01-09T07:00:00Z onward", ["OK maturity=1800\n"]),
-    ("CAST early 2026-01-09T07:00:00Z", ["OK\n"]),
-    ("STATUS early", [
-        "OK strength=21.00 weakest=core maturity=core:3300 cast=2026-01-09T07:00:00Z\n",
-    ]),
+    ("STATUS early", ["OK strength=12.00 weakest=core maturity=core:1800"]),
+    ("RESTORE early core 07:00 onward", ["OK maturity=1800"]),
+    ("CAST early 07:00", ["OK"]),
+    ("STATUS early", ["OK strength=21.00 weakest=core maturity=core:3300 cast=07:00"]),
 ]
+
+
+def dated(line):
+    """Puts each time such as 07:40 on the day that the folders' readings are from."""
+    return re.sub(r"\b\d\d:\d\d\b", r"2026-01-09T\g<0>:00Z", line)
 
 
 def check(name, exchanges):
     os.mkdir(name)
     archive = Path(__file__).parent / f"data/{name}.tar.gz"
     subprocess.run(["tar", "-xzf", archive, "-C", name], check=True)
-    server = subprocess.Popen(
-        [os.environ["PROGRAM"], "--listen", f"127.0.0.1:{PORT}", "--data", f"{name}/data"],
-        env={**os.environ, "TOKENS": f"plant:{TOKEN}"},
-        stdout=subprocess.PIPE,
-    )
-    try:
-        assert server.stdout.readline().startswith(b"listening on")
-        client = socket.create_connection(("127.0.0.1", PORT), timeout=60)
-        lines = client.makefile()
-        for request, starts in exchanges:
-            client.sendall(f"{request}\n".encode())
-            for start in starts:
-                line = lines.readline()
-                assert line.startswith(start), (request, line)
-    finally:
-        server.kill()
-        server.wait()
+    with serving(data=f"{name}/data") as plant:
+        for request, lines in exchanges:
+            plant.send(dated(request))
+            for expected in lines:
+                line = plant.next_line()
+                assert fnmatchcase(line, dated(expected)), (request, line)
 
 
 check("old_curve", OLD_CURVE)

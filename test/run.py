@@ -13,10 +13,10 @@ from concurrent.futures import ThreadPoolExecutor
 from fractions import Fraction
 from itertools import islice
 
-from harness import Client, start_server, timestamp
+from harness import MAX_READINGS, Client, serving, timestamp
 
 SENSORS = [f"s{i}" for i in range(int(sys.argv[1]) if len(sys.argv) > 1 else 2)]
-MAX_READINGS, MAX_POINTS, MAX_CALLS, MAX_SPANS = 100_000, 256, 256, 64
+MAX_POINTS, MAX_CALLS, MAX_SPANS = 256, 256, 64
 DATUM, MAX_GAP_MINUTES = -10, 2
 CAST_AT = int(time.time()) - 200 * 86_400
 LONGEST_NAME = "n" * 64
@@ -47,10 +47,7 @@ def send_shuffled(plant, sensor, history, rng):
     """Sends every reading out of order, and some twice. Returns the last reply."""
     readings = history + rng.sample(history, 1000)
     rng.shuffle(readings)
-    for at in range(0, len(readings), 2000):
-        reply = plant.ask(f"READINGS g {sensor} " + " ".join(map(words, readings[at:at + 2000])))
-        assert reply.startswith("OK"), reply
-    return reply
+    return plant.record("g", sensor, [words(reading) for reading in readings])[-1]
 
 
 def check_completion(client, histories, totals):
@@ -139,16 +136,14 @@ def check_cast_moves(plant, counted):
 
 def record_under_longest_names(plant):
     assert plant.ask(f"GIRDER {LONGEST_NAME} m {timestamp(CAST_AT)} {LONGEST_NAME}") == "OK"
-    for start in range(CAST_AT, CAST_AT + MAX_READINGS, 2000):
-        readings = " ".join(words((seconds, 600)) for seconds in range(start, start + 2000))
-        assert plant.ask(f"READINGS {LONGEST_NAME} {LONGEST_NAME} {readings}").startswith("OK")
+    readings = [words((CAST_AT + second, 600)) for second in range(MAX_READINGS)]
+    plant.record(LONGEST_NAME, LONGEST_NAME, readings)
 
 
 def check_early_readings_take_room(plant):
     assert plant.ask(f"GIRDER early m {timestamp(CAST_AT)} core") == "OK"
-    for start in range(CAST_AT - MAX_READINGS, CAST_AT, 2000):
-        readings = " ".join(words((seconds, 200)) for seconds in range(start, start + 2000))
-        assert plant.ask(f"READINGS early core {readings}") == "OK maturity=0 before_cast=2000"
+    readings = [words((seconds, 200)) for seconds in range(CAST_AT - MAX_READINGS, CAST_AT)]
+    assert set(plant.record("early", "core", readings)) == {"OK maturity=0 before_cast=2000"}
     assert plant.ask(f"READINGS early core {words((CAST_AT, 200))}") == "ERR too_many_readings"
     reply = plant.ask(f"READINGS early core {words((CAST_AT - 1, 200))}")
     assert reply == "OK maturity=0 before_cast=1", reply
@@ -170,7 +165,7 @@ def check_goodbye_when_memory_runs_out():
     """Each client stops reading its completion, until there's no memory for another."""
     clients = [Client("ann") for _ in range(40)]
     for client in clients:
-        client.socket.sendall(f"WAIT lift {LONGEST_NAME} strength>=0\n".encode())
+        client.send(f"WAIT lift {LONGEST_NAME} strength>=0")
         client.socket.shutdown(socket.SHUT_WR)  # so that the server won't wait long for memory
         assert client.next_line() == "OK"
         line = client.next_line()
@@ -183,9 +178,8 @@ def main():
     rng = random.Random(1)
     histories = {sensor: make_history(rng) for sensor in SENSORS}
     totals = {sensor: degree_minutes(history) for sensor, history in histories.items()}
-    server = start_server()
-    try:
-        plant, ann = Client("plant"), Client("ann")
+    with serving() as plant:
+        ann = Client("ann")
         curve = " ".join(f"{point * 100_000}:{point}" for point in range(MAX_POINTS))
         assert plant.ask(f"MIX m {DATUM} {MAX_GAP_MINUTES} {curve}") == "OK"
         assert plant.ask(f"GIRDER g m {timestamp(CAST_AT)} {' '.join(SENSORS)}") == "OK"
@@ -212,20 +206,13 @@ def main():
         check_early_readings_take_room(plant)
         record_under_longest_names(plant)
 
-        server.kill()
-        server.wait()
-        server = start_server()
+    with serving(shut_down=True) as plant:
         check_completion(Client("ann"), histories, totals)
-        check_spare_stands_in(Client("plant"), histories, totals)
+        check_spare_stands_in(plant, histories, totals)
 
-        server.terminate()
-        assert server.wait(30) == 0
-
-        server = start_server(STET_MEMORY="64M")
+    with serving(64):
         check_calls_take_turns_for_memory()
         check_goodbye_when_memory_runs_out()
-    finally:
-        server.kill()
 
 
 main()
