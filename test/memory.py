@@ -1,13 +1,16 @@
 #!/usr/bin/env python3
 """Runs the built server on the largest girder, with little memory to spare or a damaged file."""
 import shutil
+import socket
 import time
 from concurrent.futures import ThreadPoolExecutor
+from itertools import islice
 from pathlib import Path
 
 from harness import MAX_READINGS, Client, serving, timestamp
 
 SENSORS = [f"s{i}" for i in range(16)]
+LONGEST_NAME = "n" * 64
 NOW = int(time.time()) // 60 * 60
 
 
@@ -75,7 +78,7 @@ def check_recounts_need_little_memory():
             assert plant.ask(f"RESTORE g {sensor} {ago(MAX_READINGS)} onward") == total
 
 
-def check_calls_wait_their_turn():
+def check_waiting_calls_outlast_writes():
     """The plant writes enough meanwhile for the store to let go of its earlier versions."""
     def read_slowly(client):
         assert client.ask("WAIT w L strength>=20") == "OK"
@@ -93,6 +96,37 @@ def check_calls_wait_their_turn():
         record_minutes(plant, "other", "abce", MAX_READINGS)
         for line in endings:
             assert line.startswith("READY w ") or line == "BYE full", line
+
+
+def record_under_longest_names():
+    with serving(shut_down=True) as plant:
+        assert plant.ask(f"GIRDER {LONGEST_NAME} m {ago(MAX_READINGS)} {LONGEST_NAME}") == "OK"
+        record_minutes(plant, LONGEST_NAME, [LONGEST_NAME], MAX_READINGS)
+
+
+def check_calls_take_turns_for_memory():
+    """There isn't room for all of these completions at once, but each one has to arrive."""
+    def complete(client):
+        assert client.ask(f"WAIT lift {LONGEST_NAME} strength>=0") == "OK"
+        last = next(islice(client.lines, 1 + MAX_READINGS, None))
+        assert last.startswith("READY lift "), last
+
+    clients = [Client("ann") for _ in range(12)]
+    with ThreadPoolExecutor(len(clients)) as pool:
+        list(pool.map(complete, clients))
+
+
+def check_goodbye_when_memory_runs_out():
+    """Each client stops reading its completion, until there's no memory for another."""
+    clients = [Client("ann") for _ in range(40)]
+    for client in clients:
+        client.send(f"WAIT lift {LONGEST_NAME} strength>=0")
+        client.socket.shutdown(socket.SHUT_WR)  # so that the server won't wait long for memory
+        assert client.next_line() == "OK"
+        line = client.next_line()
+        if not line.startswith("SENSOR "):
+            break
+    assert line == "BYE full", line
 
 
 def check_short_completion(strike_lines, corrections=""):
@@ -157,9 +191,14 @@ def check_writes_report_damage():
 def main():
     make_folder(SENSORS, SENSORS)
     check_cast_needs_little_memory()
-    check_calls_wait_their_turn()
+    check_waiting_calls_outlast_writes()
     check_recounts_need_little_memory()
     check_early_readings_need_no_memory()
+
+    record_under_longest_names()
+    with serving(64):
+        check_calls_take_turns_for_memory()
+        check_goodbye_when_memory_runs_out()
 
     make_folder(["core", *(f"{sensor}?" for sensor in SENSORS[1:])], SENSORS[1:])
     check_unlisted_readings_need_no_memory()

@@ -1,17 +1,14 @@
 #!/usr/bin/env python3
-"""Runs the built server on real sockets, at the largest sizes that it allows.
+"""Checks the built server at and just past its limits, and that its answers there are exact.
 
-The test runner sets PROGRAM and PORT. A number of sensors may be given, from 2 to 16. Each one gets a
-full history, which takes a few seconds.
+A number of sensors may be given, from 2 to 16. Each one gets a full history, which takes a few
+seconds.
 """
 import random
-import socket
 import sys
 import time
 from collections import defaultdict
-from concurrent.futures import ThreadPoolExecutor
 from fractions import Fraction
-from itertools import islice
 
 from harness import MAX_READINGS, Client, serving, timestamp
 
@@ -19,7 +16,6 @@ SENSORS = [f"s{i}" for i in range(int(sys.argv[1]) if len(sys.argv) > 1 else 2)]
 MAX_POINTS, MAX_CALLS, MAX_SPANS = 256, 256, 64
 DATUM, MAX_GAP_MINUTES = -10, 2
 CAST_AT = int(time.time()) - 200 * 86_400
-LONGEST_NAME = "n" * 64
 
 
 def make_history(rng):
@@ -43,15 +39,45 @@ def words(reading):
     return f"{timestamp(reading[0])} {reading[1] / 10}"
 
 
-def send_shuffled(plant, sensor, history, rng):
-    """Sends every reading out of order, and some twice. Returns the last reply."""
-    readings = history + rng.sample(history, 1000)
-    rng.shuffle(readings)
-    return plant.record("g", sensor, [words(reading) for reading in readings])[-1]
+def define_girder(plant):
+    """Its curve has as many points as it may, and gives 0.01 MPa for each 1,000 degree-minutes."""
+    curve = " ".join(f"{point * 100_000}:{point}" for point in range(MAX_POINTS))
+    assert plant.ask(f"MIX m {DATUM} {MAX_GAP_MINUTES} {curve}") == "OK"
+    assert plant.ask(f"GIRDER g m {timestamp(CAST_AT)} {' '.join(SENSORS)}") == "OK"
+
+
+def check_limit_on_calls(client):
+    for call in range(MAX_CALLS):
+        assert client.ask(f"WAIT call-{call} g strength>=255") == "OK"
+    assert client.ask("WAIT one-more g strength>=255") == "ERR too_many_calls"
+
+
+def check_shuffled_totals(plant, histories, totals, rng):
+    """Sends every reading out of order, and some twice."""
+    for sensor, history in histories.items():
+        readings = history + rng.sample(history, 1000)
+        rng.shuffle(readings)
+        reply = plant.record("g", sensor, [words(reading) for reading in readings])[-1]
+        assert reply == f"OK maturity={totals[sensor]} before_cast=0", reply
+
+
+def check_full_sensor_refuses_new_seconds(plant):
+    # The first reading would lower the total, so the later checks show that it isn't kept.
+    too_many = f"{timestamp(CAST_AT)} -50 {timestamp(time.time())} 20"
+    for bad in ["", f"{timestamp(CAST_AT)} -127"]:
+        assert plant.ask(f"READINGS g s0 {too_many} {bad}") == "ERR too_many_readings"
+    assert plant.ask(f"READINGS g s0 {timestamp(CAST_AT - 1)} 20") == "ERR too_many_readings"
+
+
+def check_bad_readings_take_no_room(plant, history, total):
+    """A full sensor accepts a line of them."""
+    left_out = [f"{timestamp(time.time())} -127", f"{timestamp(time.time() + 36_000)} 20"]
+    reply = plant.ask(f"READINGS g s0 {words(history[0])} {' '.join(left_out * 1300)}")
+    counts = "before_cast=0 out_of_range=1300 in_the_future=1300"
+    assert reply == f"OK maturity={total} {counts}", reply
 
 
 def check_completion(client, histories, totals):
-    """The curve gives 0.01 MPa for each 1,000 degree-minutes."""
     strengths = {sensor: f"{total // 1000 / 100:.2f}" for sensor, total in totals.items()}
     weakest = min(totals, key=totals.get)
     assert client.ask(f"WAIT lift g strength>={strengths[weakest]}") == "OK"
@@ -134,12 +160,6 @@ def check_cast_moves(plant, counted):
         assert plant.ask(f"READINGS g s0 {timestamp(time.time())} 20") == "ERR too_many_readings"
 
 
-def record_under_longest_names(plant):
-    assert plant.ask(f"GIRDER {LONGEST_NAME} m {timestamp(CAST_AT)} {LONGEST_NAME}") == "OK"
-    readings = [words((CAST_AT + second, 600)) for second in range(MAX_READINGS)]
-    plant.record(LONGEST_NAME, LONGEST_NAME, readings)
-
-
 def check_early_readings_take_room(plant):
     assert plant.ask(f"GIRDER early m {timestamp(CAST_AT)} core") == "OK"
     readings = [words((seconds, 200)) for seconds in range(CAST_AT - MAX_READINGS, CAST_AT)]
@@ -149,70 +169,23 @@ def check_early_readings_take_room(plant):
     assert reply == "OK maturity=0 before_cast=1", reply
 
 
-def check_calls_take_turns_for_memory():
-    """There isn't room for all of these completions at once, but each one has to arrive."""
-    def complete(client):
-        assert client.ask(f"WAIT lift {LONGEST_NAME} strength>=0") == "OK"
-        last = next(islice(client.lines, 1 + MAX_READINGS, None))
-        assert last.startswith("READY lift "), last
-
-    clients = [Client("ann") for _ in range(12)]
-    with ThreadPoolExecutor(len(clients)) as pool:
-        list(pool.map(complete, clients))
-
-
-def check_goodbye_when_memory_runs_out():
-    """Each client stops reading its completion, until there's no memory for another."""
-    clients = [Client("ann") for _ in range(40)]
-    for client in clients:
-        client.send(f"WAIT lift {LONGEST_NAME} strength>=0")
-        client.socket.shutdown(socket.SHUT_WR)  # so that the server won't wait long for memory
-        assert client.next_line() == "OK"
-        line = client.next_line()
-        if not line.startswith("SENSOR "):
-            break
-    assert line == "BYE full", line
-
-
 def main():
     rng = random.Random(1)
     histories = {sensor: make_history(rng) for sensor in SENSORS}
     totals = {sensor: degree_minutes(history) for sensor, history in histories.items()}
     with serving() as plant:
-        ann = Client("ann")
-        curve = " ".join(f"{point * 100_000}:{point}" for point in range(MAX_POINTS))
-        assert plant.ask(f"MIX m {DATUM} {MAX_GAP_MINUTES} {curve}") == "OK"
-        assert plant.ask(f"GIRDER g m {timestamp(CAST_AT)} {' '.join(SENSORS)}") == "OK"
-        for call in range(MAX_CALLS):
-            assert ann.ask(f"WAIT call-{call} g strength>=255") == "OK"
-        assert ann.ask("WAIT one-more g strength>=255") == "ERR too_many_calls"
-
-        for sensor, history in histories.items():
-            reply = send_shuffled(plant, sensor, history, rng)
-            assert reply == f"OK maturity={totals[sensor]} before_cast=0", reply
-
-        # The first reading would lower the total, so this also checks that none of them is kept.
-        too_many = f"{timestamp(CAST_AT)} -50 {timestamp(time.time())} 20"
-        for bad in ["", f"{timestamp(CAST_AT)} -127"]:
-            assert plant.ask(f"READINGS g s0 {too_many} {bad}") == "ERR too_many_readings"
-
-        # Readings that are left out take no room, so a full sensor accepts a line of them.
-        left_out = [f"{timestamp(time.time())} -127", f"{timestamp(time.time() + 36_000)} 20"]
-        reply = plant.ask(f"READINGS g s0 {words(histories['s0'][0])} {' '.join(left_out * 1300)}")
-        counts = "before_cast=0 out_of_range=1300 in_the_future=1300"
-        assert reply == f"OK maturity={totals['s0']} {counts}", reply
-        assert plant.ask(f"READINGS g s0 {timestamp(CAST_AT - 1)} 20") == "ERR too_many_readings"
-
+        define_girder(plant)
+        ann = Client("ann")  # Her calls stay open while the readings arrive.
+        check_limit_on_calls(ann)
+        check_shuffled_totals(plant, histories, totals, rng)
+        check_full_sensor_refuses_new_seconds(plant)
+        check_bad_readings_take_no_room(plant, histories["s0"], totals["s0"])
         check_early_readings_take_room(plant)
-        record_under_longest_names(plant)
 
+    # The server was killed, so these go by what it had saved.
     with serving(shut_down=True) as plant:
         check_completion(Client("ann"), histories, totals)
         check_spare_stands_in(plant, histories, totals)
-
-    with serving(64):
-        check_calls_take_turns_for_memory()
-        check_goodbye_when_memory_runs_out()
 
 
 main()
