@@ -8,7 +8,7 @@ import ./mixes { Curve, Mix, NewMix, Point }
 import ./readiness { Conditions }
 import ./rejection { Rejection }
 import ./state { Batch }
-import ./strikes { SpanChange, Period, Span }
+import ./strikes { Period, Span, SpanChange }
 import ./units {
   Celsius, DegreeMinutes, Degrees, GapMinutes, Megapascals, Name, Strength, UnixTime,
 }

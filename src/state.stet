@@ -7,7 +7,7 @@ import ./maturity { Sample }
 import ./mixes { Mix, NewMix }
 import ./readiness { Conditions }
 import ./rejection { Rejection }
-import ./strikes { SpanChange, Period, Strikes }
+import ./strikes { Period, SpanChange, Strikes }
 import ./timelines { Timeline }
 import ./units { DegreeMinutes, Name, UnixTime }
 
