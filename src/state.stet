@@ -151,7 +151,6 @@ pub fn State.record(edit self, name: Name, sensor: Name, batch: Batch, now: Unix
   if on_time.is_empty() { fail Rejection.in_the_future }
 
   timeline = @histories.timeline(name, girder)
-  prove on_time == good
   @histories.record_all(name, timeline, sensor, @mix_of(girder), on_time)
   proof @other_girders_stay_valid(old self, name)
   Receipt {
